@@ -1,0 +1,6 @@
+// Where homes are.
+import json { Json }
+
+pub type Latitude = F64 where -90.0 <= it <= 90.0
+pub type Longitude = F64 where -180.0 <= it <= 180.0
+pub data Place is Json { latitude: Latitude, longitude: Longitude }

@@ -1,0 +1,28 @@
+// The routes with which occupants list their homes, and agents find them.
+import json { Json }
+import server/http { Created, Reply, Request, Response, SignedIn }
+import server/verbs { Verbs }
+import ./driving { Place }
+import ./homes { Address, Home }
+import ./ids
+import ./state { database }
+
+pub fn add_routes(edit router: http.Router<Text>) { router.write("POST /homes", create) }
+
+// This leaves out who lives there.
+data Listing is Json { id: Text, address: Text, place: Place }
+
+fn listing(id: Str, home: Home) -> Listing {
+  Listing { id, address: home.address, place: home.place }
+}
+
+data NewHome is Json { address: Address, place: Place }
+
+fn create(caller: SignedIn<Text>, request: Request, new: NewHome) -> Response {
+  database.write(request, caller, (state, tx) => {
+    id = ids.new()
+    home = Home { occupant: tx.user_id, address: new.address, place: new.place }
+    state.homes.insert(id, home)
+    Created(listing(id, home)).respond()
+  })
+}

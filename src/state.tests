@@ -1,0 +1,32 @@
+// These tests break each rule in `State.rules` on purpose. The routes never do, so nothing else
+// would notice if a rule were weakened or removed.
+import ./driving { Place }
+import ./homes { Home }
+
+fn home_of(occupant: Str) -> Home {
+  Home { occupant, address: "1 Elm St", place: Place { latitude: 0.0, longitude: 0.0 } }
+}
+
+// Returns whether the rules let `user_id` make this edit, in a State where Olga has a home.
+fn is_allowed(user_id: Str, make_edit: fn(edit State)) -> Bool {
+  var before = State {}
+  before.homes.insert("elm", home_of("olga"))
+  var after = copy before, tx = saved_state.fake_tx(user_id, Moment.epoch())
+  make_edit(edit after)
+  saved_state.run_rules(before, after, edit tx)
+  tx.broken_rule is none
+}
+
+test "only its occupant can list or change a home" {
+  expect is_allowed("olga", state => state.homes.remove("elm"))
+  expect not is_allowed("ann", state => state.homes.remove("elm"))
+  expect not is_allowed("ann", state => state.homes.put("elm", home_of("ann")))
+  expect not is_allowed("ann", state => state.homes.put("oak", home_of("olga")))
+}
+
+test "a member lists at most 1,000 homes" {
+  expect is_allowed("olga", state => for i in 1..1_000 { state.homes.put("{i}", home_of("olga")) })
+  expect not is_allowed("olga", state => {
+    for i in 1..1_001 { state.homes.put("{i}", home_of("olga")) }
+  })
+}
