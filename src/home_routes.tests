@@ -3,7 +3,10 @@ import ./scenes { sign_up, with_server }
 
 with scenarios
 
-const elm = `{"address":"1 Elm St","place":{"latitude":40,"longitude":-75}}`
+const elm = """
+  \{"address":"1 Elm St","place":\{"latitude":40,"longitude":-75},
+  "terms":\{"notice_minutes":60,"time_zone":"America/New_York","hours":[]}}
+  """
 
 test "a member lists a home" {
   with_server(() => {
@@ -13,11 +16,13 @@ test "a member lists a home" {
   })
 }
 
-test "a home needs an address, and a place on Earth" {
+test "a home needs an address, a place on Earth and sound terms" {
   with_server(() => {
     olga = sign_up("olga")
     expect olga.post("/homes", elm.replace("1 Elm St", " ")).status() == 400
     expect olga.post("/homes", elm.replace("40", "91")).status() == 400
     expect olga.post("/homes", elm.replace("-75", "-181")).status() == 400
+    expect olga.post("/homes", elm.replace("60", "-1")).status() == 400
+    expect olga.post("/homes", elm.replace("New_York", "Gotham")).status() == 400
   })
 }

@@ -1,11 +1,12 @@
 // The homes that can be shown.
 import server/store
 import ./driving { Place }
+import ./terms { Terms }
 
 pub type Address = Text where not it.is_blank() and it.size <= 500
 
 // Tours rely on a home's address and place, so those never change.
-pub data Home { occupant: Text, address: Address, place: Place }
+pub data Home { occupant: Text, address: Address, place: Place, terms: Terms }
 
 pub data HomeIndexes { occupant: store.Index<Text> }
 

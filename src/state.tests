@@ -2,9 +2,11 @@
 // would notice if a rule were weakened or removed.
 import ./driving { Place }
 import ./homes { Home }
+import ./terms { Terms }
 
 fn home_of(occupant: Str) -> Home {
-  Home { occupant, address: "1 Elm St", place: Place { latitude: 0.0, longitude: 0.0 } }
+  terms = Terms { notice_minutes: 0, time_zone: "UTC", hours: [] }
+  Home { occupant, address: "1 Elm St", place: Place { latitude: 0.0, longitude: 0.0 }, terms }
 }
 
 // Returns whether the rules let `user_id` make this edit, in a State where Olga has a home.
