@@ -1,16 +1,22 @@
 // The routes with which occupants list their homes, and agents find them.
+import error
 import json { Json }
 import server/http { Created, Reply, Request, Response, SignedIn }
 import server/verbs { Verbs }
 import ./driving { Place }
 import ./homes { Address, Home }
 import ./ids
+import ./paging { Page, PageSize }
 import ./state { database }
 import ./terms { Terms }
 
-pub fn add_routes(edit router: http.Router<Text>) { router.write("POST /homes", create) }
+pub fn add_routes(edit router: http.Router<Text>) {
+  router.write("POST /homes", create)
+  router.read("GET /homes", list)
+  router.read("GET /homes/:id", show)
+}
 
-// This leaves out who lives there.
+// Every member may see this, so it leaves out who lives there and who is coming.
 data Listing is Json { id: Text, address: Text, place: Place, terms: Terms }
 
 fn listing(id: Str, home: Home) -> Listing {
@@ -26,4 +32,26 @@ fn create(caller: SignedIn<Text>, request: Request, new: NewHome) -> Response {
     state.homes.insert(id, home)
     Created(listing(id, home)).respond()
   })
+}
+
+data Wanted is http.Query { mine: Bool = false, from: Text = "", limit: PageSize = 50 }
+
+fn list(caller: SignedIn<Text>, request: Request, wanted: Wanted) -> Page<Listing> {
+  database.read(request, state => {
+    paging.of(
+      if wanted.mine {
+        state.homes.all_with_key(it => it.occupant, caller.id).page<Listing>(
+          wanted.from,
+          wanted.limit,
+          (id, home) => listing(id, home),
+        )
+      } else {
+        state.homes.all().page<Listing>(wanted.from, wanted.limit, (id, home) => listing(id, home))
+      }
+    )
+  })
+}
+
+fn show(_: SignedIn<Text>, request: Request, id: Str) -> Listing {
+  database.read(request, state => listing(id, error.found(state.homes.get(id))))
 }

@@ -26,3 +26,23 @@ test "a home needs an address, a place on Earth and sound terms" {
     expect olga.post("/homes", elm.replace("New_York", "Gotham")).status() == 400
   })
 }
+
+test "any member can browse the homes, without seeing who lives in them" {
+  with_server(() => {
+    (olga, ann) = (sign_up("olga"), sign_up("ann"))
+    id = olga.post("/homes", elm).text_at("id")
+    _ = ann.post("/homes", elm.replace("Elm", "Oak"))
+
+    shown = ann.get("/homes/{id}")
+    expect shown.int_at("terms.notice_minutes") == 60 and not shown.contains("olga")
+    expect ann.get("/homes/nowhere").status() == 404
+
+    first = ann.get("/homes?limit=1")
+    second = ann.get("/homes?limit=1&from={first.text_at("next")}")
+    expect first.text_at("items.0.id") != second.text_at("items.0.id")
+    expect second.json_at("next") == "null"
+
+    mine = olga.get("/homes?mine=true")
+    expect mine.int_at("items.size") == 1 and mine.text_at("items.0.id") == id
+  })
+}
