@@ -1,0 +1,44 @@
+import ./slots { Minute }
+
+// A private half-hour visit. All homes are in one place, so every drive takes 5 minutes.
+pub fn visit(tour: Str, home: Str, start: Minute) -> Visit {
+  Visit {
+    tour,
+    agent: "ann",
+    speed: 30,
+    home,
+    occupant: "olga",
+    address: "{home} St",
+    place: Place { latitude: 0.0, longitude: 0.0 },
+    slot: slots.starting_at(start, 30),
+    is_private: true,
+  }
+}
+
+fn shared(take private: Visit) -> Visit { Visit { ..private, is_private: false } }
+
+fn go_together(first: Visit, second: Visit) -> Bool {
+  var book = Book()
+  book.plan("first", first)
+  book.has_room_for("second", Showing { visit: second, status: :planned })
+}
+
+test "private showings may touch, but not overlap" {
+  held = visit("t1", "elm", 100)
+  expect go_together(held, visit("t2", "elm", each(70, 130)))
+  expect not go_together(held, visit("t2", "elm", each(71, 100, 129)))
+  expect go_together(held, visit("t2", "oak", 100))
+}
+
+test "showings overlap only if neither is private" {
+  (first, second) = (visit("t1", "elm", 100), visit("t2", "elm", 110))
+  expect go_together(shared(first), shared(second))
+  expect not go_together(shared(first), second)
+  expect not go_together(first, shared(second))
+}
+
+test "a tour's stops leave time for the drive, before and after" {
+  held = visit("t1", "elm", 100)
+  expect go_together(held, visit("t1", "oak", each(65, 135)))
+  expect not go_together(held, visit("t1", "oak", each(66, 100, 134)))
+}
