@@ -8,14 +8,22 @@ import server/auth
 import server/config
 import server/http
 import server/members
+import server/private_rows
 import server/saved_state
+import ./access
 import ./accounts
 import ./home_routes
 import ./state { database }
+import ./tour_routes
+
+// A buyer's name can only be read for the signed-in agent who saved it. That takes this claim and
+// the one on `access.buyer`.
+claim never uses private_rows.read_as except [access.buyer]
 
 fn add_routes(edit router: http.Router<Text>) {
   accounts.add_routes(edit router)
   home_routes.add_routes(edit router)
+  tour_routes.add_routes(edit router)
   router.health("/healthz", () => true)
 }
 

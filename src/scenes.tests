@@ -1,5 +1,6 @@
 // Steps that the scenario tests share. They run the real server on a simulated network, disk and
-// clock.
+// clock, starting on Monday 2027-03-01 at 09:00 UTC. Tours are on the next afternoon.
+import json
 import server/scenarios { TestClient, anonymous, as_user }
 import ./main
 
@@ -7,4 +8,58 @@ pub fn with_server(scene: fn()) { scenarios.run(main.main, scene) }
 
 pub fn sign_up(name: Str) -> TestClient {
   as_user(name).with_login(anonymous().post("/join", "name={name}&password={name}+password", :form))
+}
+
+pub fn terms_body(from: Str, to: Str, notice: Int = 0, is_private: Bool = true) -> Text {
+  """
+    \{"notice_minutes":{notice},"time_zone":"UTC","is_private":{is_private},
+    "hours":[\{"days":["mon","tue","sun"],"from":"{from}","to":"{to}"}]}
+    """
+}
+
+// Returns the home's id. Homes stand in a row, and each step along it is a drive of 10 minutes.
+// Parking takes 5 more.
+pub fn list_home(
+  occupant: TestClient,
+  address: Str,
+  step: Int = 0,
+  from: Str = "13:00",
+  to: Str = "17:00",
+  notice: Int = 0,
+  is_private: Bool = true,
+) -> Text {
+  body = """
+    \{"address":"{address}","place":\{"latitude":0,"longitude":{F64(step) * 0.0449}},
+    "terms":{terms_body(from, to, notice, is_private)}}
+    """
+  occupant.post("/homes", body).text_at("id")
+}
+
+pub fn tour_body(homes: [Text], is_private: Bool = true) -> Text {
+  wishes = homes.map(home => json.object().put("home", home).finish()).join(",")
+  """
+    \{"buyer":"Bea Buyer","start":"2027-03-02T13:00:00Z","end":"2027-03-02T17:00:00Z",
+    "is_private":{is_private},"homes":[{wishes}]}
+    """
+}
+
+// Returns the tour's path.
+pub fn start_tour(agent: TestClient, homes: [Text], is_private: Bool = true) -> Text {
+  "/tours/{agent.post("/tours", tour_body(homes, is_private)).text_at("id")}"
+}
+
+// Sums up a tour, as in "elm 13:00 accepted, oak declined".
+pub fn plan(agent: TestClient, tour: Str) -> Text {
+  shown = agent.get(tour)
+  var lines = List<Text>()
+  for i in 0..shown.int_at("stops.size") {
+    (address, start) = (shown.text_at("stops.{i}.address"), shown.text_at("stops.{i}.start"))
+    lines.push("{address} {start[11..16]} {shown.text_at("stops.{i}.status")}")
+  }
+
+  for i in 0..shown.int_at("left_out.size") {
+    lines.push("{shown.text_at("left_out.{i}.address")} {shown.text_at("left_out.{i}.reason")}")
+  }
+
+  lines.join(", ")
 }

@@ -109,3 +109,10 @@ pub fn Book.plan(edit self, id: Str, take visit: Visit) {
   if not @has_room_for(id, showing) { panic("a plan only has times that are free") }
   @rows.insert(id, showing)
 }
+
+// Gives up a time that was only planned.
+pub fn Book.release(edit self, id: Str) {
+  claim if (old self).is_free_of_clashes() { @is_free_of_clashes() }
+
+  @rows.remove(id)
+}

@@ -2,8 +2,15 @@
 import server/saved_state { Tx }
 import server/store
 import ./homes { Homes }
+import ./showings { Book }
+import ./tours { Tours }
 
-pub type State { pub homes: Homes = store.Table() }
+pub type State {
+  pub homes: Homes = store.Table(),
+  pub tours: Tours = store.Table(),
+  pub book: Book = Book(),
+}
+
 pub State is store.Tables
 
 pub const database = saved_state.Database<State>.new()
@@ -14,7 +21,7 @@ pub State is saved_state.Stored {
   // This runs after every change, whichever route or job made it. If a rule is broken, nothing is
   // saved.
   fn rules(before: State, after: State, edit tx: Tx) {
-    State { homes } = after  // A new table won't compile until it's listed here.
+    State { homes, tours, book: _ } = after  // A new table won't compile until it's listed here.
 
     only_own_homes = homes.all_old_rows(before.homes, home => home.occupant == tx.user_id)
       and homes.all_new_values(before.homes, home => home.occupant, id => id == tx.user_id)
@@ -24,6 +31,12 @@ pub State is saved_state.Stored {
       "a member lists at most 1,000 homes",
       homes.count_by(it => it.occupant, tx.user_id) <= 1_000,
       message: "You have too many homes.",
+    )
+
+    tx.guard_rule(
+      "a member has at most 1,000 tours",
+      tours.all_by(it => it.agent).under(tx.user_id).count() <= 1_000,
+      message: "You have too many tours.",
     )
   }
 }

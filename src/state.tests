@@ -1,8 +1,11 @@
 // These tests break each rule in `State.rules` on purpose. The routes never do, so nothing else
 // would notice if a rule were weakened or removed.
+import server/private_rows { Private }
 import ./driving { Place }
 import ./homes { Home }
+import ./slots
 import ./terms { Terms }
+import ./tours { Tour }
 
 fn home_of(occupant: Str) -> Home {
   terms = Terms { notice_minutes: 0, time_zone: "UTC", hours: [] }
@@ -31,4 +34,22 @@ test "a member lists at most 1,000 homes" {
   expect not is_allowed("olga", state => {
     for i in 1..1_001 { state.homes.put("{i}", home_of("olga")) }
   })
+}
+
+fn add_tours(edit state: State, count: Int) {
+  for i in 0..count {
+    state.tours.put("{i}", Tour {
+      agent: "ann",
+      buyer: Private<Text>("ann", "Bea"),
+      window: slots.starting_at(0, 240),
+      speed: 30,
+      is_private: true,
+      stops: [],
+    })
+  }
+}
+
+test "a member has at most 1,000 tours" {
+  expect is_allowed("ann", state => add_tours(edit state, 1_000))
+  expect not is_allowed("ann", state => add_tours(edit state, 1_001))
 }

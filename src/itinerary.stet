@@ -1,0 +1,72 @@
+// A tour, as its agent sees it.
+import json { Json }
+import time { Timestamp }
+import server/http { SignedIn }
+import ./access
+import ./driving
+import ./schedule
+import ./showings { Showing, Status }
+import ./slots
+import ./state { State }
+import ./tours { Reason }
+
+// `drive_minutes` is the drive from the stop before.
+pub data Visited {
+  home: Text,
+  address: Text,
+  rank: Int,
+  status: Status,
+  start: Timestamp,
+  end: Timestamp,
+  drive_minutes: Int?,
+}
+
+pub data LeftOut { home: Text, address: Text, rank: Int, reason: Reason }
+
+// `stops` are in driving order.
+pub data Itinerary is Json {
+  id: Text,
+  buyer: Text,
+  start: Timestamp,
+  end: Timestamp,
+  stops: List<Visited>,
+  left_out: List<LeftOut>,
+}
+
+// Fails with 404 unless the tour is the caller's.
+pub fn of(state: State, caller: SignedIn<Text>, id: Str) -> Itinerary {
+  tour = access.own_tour(state, caller, id)
+  var held = List<(Int, Showing)>(), left_out = List<LeftOut>()
+  for i, stop in tour.stops {
+    if stop.left_out is some(reason) {
+      left_out.push(LeftOut { home: stop.home, address: stop.address, rank: i + 1, reason })
+    } else {
+      (_, showing) = schedule.hold_at(state.book, id, stop.home) else panic("a stop holds a time")
+      held.push((i + 1, showing))
+    }
+  }
+
+  held.sort_by(((_, showing)) => showing.visit.slot.start)
+  var stops = List<Visited>()
+  for i, (rank, Showing { visit, status, .. }) in held {
+    stops.push(Visited {
+      home: visit.home,
+      address: visit.address,
+      rank,
+      status,
+      start: slots.timestamp(visit.slot.start),
+      end: slots.timestamp(visit.slot.end),
+      drive_minutes: held.get(i - 1)
+        .map(((_, last)) => driving.minutes(last.visit.place, visit.place, tour.speed)),
+    })
+  }
+
+  Itinerary {
+    id,
+    buyer: access.buyer(tour, caller),
+    start: slots.timestamp(tour.window.start),
+    end: slots.timestamp(tour.window.end),
+    stops,
+    left_out,
+  }
+}

@@ -1,0 +1,120 @@
+// Brings a tour's holds in line with the best plan for it.
+import ./homes { Home }
+import ./ids
+import ./planner { Candidate, Standing }
+import ./showings { Book, Showing, Visit }
+import ./slots { Minute, Slot }
+import ./state { State }
+import ./tours { Stop, Tour }
+
+// The service proposes times that are multiples of this.
+const step_minutes = 5
+
+fn visit_at(id: Str, tour: Tour, stop: Stop, home: Home, start: Minute) -> Visit {
+  Visit {
+    tour: id,
+    agent: tour.agent,
+    speed: tour.speed,
+    home: stop.home,
+    occupant: home.occupant,
+    address: home.address,
+    place: home.place,
+    slot: slots.starting_at(start, stop.minutes),
+    is_private: tour.is_private or home.terms.is_private,
+  }
+}
+
+// The starts that the home's notice, visiting hours and other viewers allow, in rising order.
+fn open_starts(
+  book: Book,
+  id: Str,
+  tour: Tour,
+  stop: Stop,
+  home: Home,
+  now: Moment,
+) -> List<Minute> {
+  others = book.held_at(stop.home).filter(((_, other)) => other.visit.slot.overlaps(tour.window))
+  var starts = List<Minute>(), visit = visit_at(id, tour, stop, home, tour.window.start)
+  for open in home.terms.open_slots(tour.window) {
+    first = max(open.start, home.terms.earliest_start(now)).round_up(step_minutes)
+    for start in first..=open.end - stop.minutes by step_minutes {
+      visit.slot = slots.starting_at(start, stop.minutes)
+      if not others.any(((_, other)) => visit.intrudes_on(other.visit)) { starts.push(start) }
+    }
+  }
+
+  starts
+}
+
+// The showing that gives the tour its time at this home.
+pub fn hold_at(book: Book, id: Str, home: Str) -> (Text, Showing)? {
+  book.held_by(id).first_where(((_, showing)) => showing.visit.home == home)
+}
+
+// A stop that the next plan may visit. `rank` is its position in the tour's stops.
+data Choice { rank: Int, home: Home, candidate: Candidate }
+
+fn choice_for(state: State, id: Str, tour: Tour, rank: Int, now: Moment) -> Choice? {
+  stop = tour.stops[rank]
+  if stop.left_out?.is_final == true { return none }
+  home = try state.homes.get(stop.home)
+  starts = open_starts(state.book, id, tour, stop, home, now)
+  standing: Standing = if hold_at(state.book, id, stop.home) is some((_, held)) {
+    start = held.visit.slot.start
+    match held.status {
+      :accepted => :accepted(start)
+      :requested => :requested(start)
+      // Nobody has been given notice of it yet, so it's only good while it could still be asked
+      // for.
+      else => if starts.has(start) { :planned(start) } else { :none_yet }
+    }
+  } else {
+    :none_yet
+  }
+
+  Choice {
+    rank,
+    home,
+    candidate: Candidate { place: home.place, minutes: stop.minutes, starts, standing },
+  }
+}
+
+// Plans the tour again, releases the holds that it no longer needs, and takes those that it does.
+pub fn rebuild(edit state: State, id: Str, now: Moment) {
+  var tour = state.tours.get(id) else panic("a tour outlasts the times that it can hold")
+  var choices = List<Choice>()
+  for rank in 0..tour.stops.size {
+    if choice_for(state, id, tour, rank, now) is some(choice) { choices.push(choice) }
+  }
+
+  plan = planner.best_plan(choices.map(choice => choice.candidate), tour.speed)
+
+  // New holds come last, since they may need the times that others give up.
+  var new_visits = List<Visit>()
+  for i, choice in choices {
+    stop = tour.stops[choice.rank]
+    visit = plan[i].map(start => visit_at(id, tour, stop, choice.home, start))
+    held = hold_at(state.book, id, stop.home)
+    if held is none or (held is some((_, showing)) and not serves(showing, visit)) {
+      if held is some((held_id, _)) { state.book.release(held_id) }
+      if visit is some(wanted) { new_visits.push(wanted) }
+    }
+
+    tour.stops[choice.rank].left_out = if visit is not none {
+      none
+    } else if choice.candidate.starts.is_empty() {
+      :unavailable
+    } else {
+      :no_room
+    }
+  }
+
+  for visit in take new_visits { state.book.plan(ids.new(), visit) }
+  state.tours.put(id, tour)
+}
+
+// Whether a hold can stay. Until its occupant is asked, it also follows changes to the home's
+// terms.
+fn serves(held: Showing, wanted: Visit?) -> Bool {
+  if held.status is :planned { wanted == held.visit } else { wanted?.slot == held.visit.slot }
+}

@@ -1,0 +1,100 @@
+// The routes with which agents arrange their tours.
+import error
+import json { Json }
+import server/http { Created, Reply, Request, Response, SignedIn }
+import server/private_rows { Private }
+import server/verbs { Verbs }
+import ./driving { Speed }
+import ./ids
+import ./itinerary { Itinerary }
+import ./paging { Page, PageSize }
+import ./planner
+import ./schedule
+import ./slots { Slot, WholeMinute }
+import ./state { State, database }
+import ./tours { ShowingMinutes, Stop, Tour }
+
+pub fn add_routes(edit router: http.Router<Text>) {
+  router.write("POST /tours", create)
+  router.read("GET /tours", list)
+  router.read("GET /tours/:id", show)
+}
+
+type BuyerName = Text where not it.is_blank() and it.size <= 500
+data Wish { home: Text, minutes: ShowingMinutes = 30 }
+type Wishes = List<Wish> where 1 <= it.size <= planner.max_homes, "must have 1 to 10 homes"
+
+// `homes` are in order of rank, best first.
+data NewTour is Json {
+  buyer: BuyerName,
+  start: WholeMinute,
+  end: WholeMinute,
+  homes: Wishes,
+  speed_kph: Speed = 30,
+  is_private: Bool = true,
+}
+
+fn NewTour.window(self, now: Moment) -> Slot {
+  (start, end) = (slots.minute_of(@start), slots.minute_of(@end))
+  error.check(
+    start < end <= start + 24 * 60,
+    "a tour ends within a day of its start",
+    code: "bad_window",
+  )
+  error.check(
+    now < slots.moment(end) <= now + 24h * 366,
+    "a tour ends in the coming year",
+    code: "bad_window",
+  )
+
+  Slot { start, end }
+}
+
+fn NewTour.stops(self, state: State) -> List<Stop> {
+  var stops = List<Stop>()
+  for wish in @homes {
+    home = state.homes.get(wish.home)
+      else fail error.bad_request("a home isn't listed", code: "unknown_home")
+    error.check(
+      stops.all(stop => stop.home != wish.home),
+      "a home is named twice",
+      code: "repeated_home",
+    )
+    stops.push(Stop { home: wish.home, address: home.address, minutes: wish.minutes })
+  }
+
+  stops
+}
+
+fn create(caller: SignedIn<Text>, request: Request, new: NewTour) -> Response {
+  database.write(request, caller, (state, tx) => {
+    id = ids.new()
+    state.tours.insert(id, Tour {
+      agent: tx.user_id,
+      buyer: Private<Text>(tx.user_id, new.buyer),
+      window: new.window(tx.now),
+      speed: new.speed_kph,
+      is_private: new.is_private,
+      stops: new.stops(state),
+    })
+
+    schedule.rebuild(edit state, id, tx.now)
+    Created(itinerary.of(state, caller, id)).respond()
+  })
+}
+
+data Wanted is http.Query { from: Text = "", limit: PageSize = 50 }
+
+// The tour that starts last comes first.
+fn list(caller: SignedIn<Text>, request: Request, wanted: Wanted) -> Page<Itinerary> {
+  database.read(request, state => {
+    own = state.tours.all_by(it => it.agent).under(caller.id).reversed()
+    paging.of(
+      own.page<Itinerary>(wanted.from, wanted.limit, (id, _) => itinerary.of(state, caller, id))
+    )
+  })
+}
+
+fn show(caller: SignedIn<Text>, request: Request, id: Str) -> Itinerary {
+  database.read(request, state => itinerary.of(state, caller, id))
+}

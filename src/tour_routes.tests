@@ -1,0 +1,79 @@
+import server/scenarios
+import ./scenes { list_home, plan, sign_up, start_tour, tour_body, with_server }
+
+with scenarios
+
+test "a tour takes its homes in driving order" {
+  with_server(() => {
+    (olga, ann) = (sign_up("olga"), sign_up("ann"))
+    homes = [
+      list_home(olga, "far", step: 2),
+      list_home(olga, "near", to: "13:30"),
+      list_home(olga, "middle", step: 1),
+    ]
+
+    tour = start_tour(ann, homes)
+    expect plan(ann, tour) == "near 13:00 planned, middle 13:45 planned, far 14:30 planned"
+    shown = ann.get(tour)
+    expect shown.text_at("buyer") == "Bea Buyer" and shown.int_at("stops.1.drive_minutes") == 15
+    expect shown.int_at("stops.2.rank") == 1
+    expect ann.get("/tours").json_at("items.0") == shown.body
+  })
+}
+
+test "a home is left out if it can't be seen, or if a better one needs its time" {
+  with_server(() => {
+    (olga, ann) = (sign_up("olga"), sign_up("ann"))
+    homes = [
+      list_home(olga, "slow", notice: 48 * 60),
+      list_home(olga, "best", to: "14:00"),
+      list_home(olga, "worse", to: "14:00"),
+      list_home(olga, "evening", from: "16:45", to: "20:00"),
+    ]
+
+    expect plan(ann, start_tour(ann, homes))
+      == "best 13:00 planned, slow unavailable, worse no_room, evening unavailable"
+  })
+}
+
+test "a tour works around other viewers, unless everyone is willing to share" {
+  with_server(() => {
+    (olga, ann, rex) = (sign_up("olga"), sign_up("ann"), sign_up("rex"))
+    (home_is_private, first_is_private) = (each(true, false), each(true, false))
+    second_is_private = each(true, false)
+    elm = list_home(olga, "elm", is_private: home_is_private)
+    _ = start_tour(rex, [elm], is_private: first_is_private)
+    start = if home_is_private or first_is_private or second_is_private { "13:30" } else { "13:00" }
+    expect plan(ann, start_tour(ann, [elm], is_private: second_is_private)) == "elm {start} planned"
+  })
+}
+
+test "a tour needs listed homes, each once, and a window in the coming year" {
+  with_server(() => {
+    (olga, ann) = (sign_up("olga"), sign_up("ann"))
+    elm = list_home(olga, "elm")
+    for (body, code) in [
+      (tour_body(["nowhere"]), "unknown_home"),
+      (tour_body([elm, elm]), "repeated_home"),
+      (tour_body([elm]).replace("T17", "T13"), "bad_window"),
+      (tour_body([elm]).replace("02T17", "03T17"), "bad_window"),
+      (tour_body([elm]).replace("2027", "1927"), "bad_window"),
+      (tour_body([elm]).replace("2027", "9999"), "bad_window"),
+    ] {
+      refused = ann.post("/tours", body)
+      expect refused.status() == 400 and refused.text_at("error") == code
+    }
+
+    expect ann.post("/tours", tour_body([])).status() == 400
+    expect ann.post("/tours", tour_body([elm]).replace("17:00:00", "17:00:30")).status() == 400
+    expect ann.get("/tours").int_at("items.size") == 0
+  })
+}
+
+test "only its agent sees a tour" {
+  with_server(() => {
+    (olga, ann) = (sign_up("olga"), sign_up("ann"))
+    tour = start_tour(ann, [list_home(olga, "elm")])
+    expect olga.get(tour).status() == 404 and olga.get("/tours").int_at("items.size") == 0
+  })
+}

@@ -1,0 +1,34 @@
+// What an agent wants from a tour. The times that it holds are in the book of showings.
+import server/private_rows { Private }
+import server/store
+import ./driving { Speed }
+import ./slots { Minute, Slot }
+
+// Why a home isn't on the tour. Unless that's final, each new plan tries the home again.
+pub table Reason | is_final: Bool {
+  unavailable    | false  // Its notice, its hours and its other viewers leave no time.
+  no_room        | false  // It would push out a better home, or an accepted one.
+}
+
+pub type ShowingMinutes = Int where 5 <= it <= 240
+
+pub data Stop { home: Text, address: Text, minutes: ShowingMinutes, left_out: Reason? = none }
+
+// `stops` are in order of rank, best first. Occupants' answers have to rebuild the tour, but only
+// access.stet can open `buyer`, and only for the agent.
+pub data Tour {
+  agent: Text,
+  buyer: Private<Text>,
+  window: Slot,
+  speed: Speed,
+  is_private: Bool,
+  stops: List<Stop>,
+}
+
+pub data TourIndexes { agent: store.Index<(Text, Minute)> }
+
+pub TourIndexes is store.Indexes<Text, Tour> {
+  fn add_keys(edit self, _id: Text, tour: Tour) { @agent.add((tour.agent, tour.window.start)) }
+}
+
+pub type Tours = store.Table<Text, Tour, store.InMemory, TourIndexes>
