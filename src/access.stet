@@ -2,6 +2,7 @@
 import error
 import server/http { SignedIn }
 import server/private_rows
+import ./showings { Showing }
 import ./state { State }
 import ./tours { Tour }
 
@@ -17,4 +18,15 @@ pub fn buyer(tour: Tour, caller: SignedIn<Text>) -> Text {
   claim if succeeds { tour.buyer.owner == caller.id }
 
   error.found(tour.buyer.read(private_rows.read_as(caller.id)))
+}
+
+// A showing that this occupant has been asked about.
+pub fn own_request(state: State, occupant: Str, id: Str) -> Showing {
+  claim if succeeds {
+    result.visit.occupant == occupant and result.status is not :planned
+  }
+
+  showing = error.found(state.book.get(id))
+  if showing.visit.occupant != occupant or showing.status is :planned { fail error.not_found() }
+  showing
 }

@@ -13,6 +13,7 @@ import server/saved_state
 import ./access
 import ./accounts
 import ./home_routes
+import ./inbox
 import ./state { database }
 import ./tour_routes
 
@@ -24,6 +25,7 @@ fn add_routes(edit router: http.Router<Text>) {
   accounts.add_routes(edit router)
   home_routes.add_routes(edit router)
   tour_routes.add_routes(edit router)
+  inbox.add_routes(edit router)
   router.health("/healthz", () => true)
 }
 

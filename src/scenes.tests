@@ -63,3 +63,21 @@ pub fn plan(agent: TestClient, tour: Str) -> Text {
 
   lines.join(", ")
 }
+
+// Sums up an inbox in the same way, in alphabetical order.
+pub fn inbox(occupant: TestClient) -> Text {
+  shown = occupant.get("/inbox")
+  lines = List.filled_by(shown.int_at("items.size"), i => {
+    (address, start) = (shown.text_at("items.{i}.address"), shown.text_at("items.{i}.start"))
+    "{address} {start[11..16]} {shown.text_at("items.{i}.status")}"
+  })
+
+  lines.sorted().join(", ")
+}
+
+// Returns the path of the occupant's only open request.
+pub fn open_request(occupant: TestClient) -> Text {
+  shown = occupant.get("/inbox?status=requested")
+  expect shown.int_at("items.size") == 1
+  "/inbox/{shown.text_at("items.0.id")}"
+}

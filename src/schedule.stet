@@ -1,4 +1,5 @@
 // Brings a tour's holds in line with the best plan for it.
+import ./asking { Unasked }
 import ./homes { Home }
 import ./ids
 import ./planner { Candidate, Standing }
@@ -14,6 +15,7 @@ fn visit_at(id: Str, tour: Tour, stop: Stop, home: Home, start: Minute) -> Visit
   Visit {
     tour: id,
     agent: tour.agent,
+    agent_name: tour.agent_name,
     speed: tour.speed,
     home: stop.home,
     occupant: home.occupant,
@@ -52,7 +54,7 @@ pub fn hold_at(book: Book, id: Str, home: Str) -> (Text, Showing)? {
 }
 
 // A stop that the next plan may visit. `rank` is its position in the tour's stops.
-data Choice { rank: Int, home: Home, candidate: Candidate }
+data Choice { rank: Int, home_id: Text, home: Home, candidate: Candidate }
 
 fn choice_for(state: State, id: Str, tour: Tour, rank: Int, now: Moment) -> Choice? {
   stop = tour.stops[rank]
@@ -74,12 +76,14 @@ fn choice_for(state: State, id: Str, tour: Tour, rank: Int, now: Moment) -> Choi
 
   Choice {
     rank,
+    home_id: stop.home,
     home,
     candidate: Candidate { place: home.place, minutes: stop.minutes, starts, standing },
   }
 }
 
-// Plans the tour again, releases the holds that it no longer needs, and takes those that it does.
+// Plans the tour again, releases the holds that it no longer needs, takes those that it does, and
+// sends the requests that are due.
 pub fn rebuild(edit state: State, id: Str, now: Moment) {
   var tour = state.tours.get(id) else panic("a tour outlasts the times that it can hold")
   var choices = List<Choice>()
@@ -110,7 +114,29 @@ pub fn rebuild(edit state: State, id: Str, now: Moment) {
   }
 
   for visit in take new_visits { state.book.plan(ids.new(), visit) }
+  send_requests(edit state.book, id, choices, now)
   state.tours.put(id, tour)
+}
+
+fn send_requests(edit book: Book, id: Str, choices: [Choice], now: Moment) {
+  var unasked = List<Unasked>()
+  for choice in choices {
+    (showing_id, showing) = hold_at(book, id, choice.home_id) else continue
+    if showing.status is not :planned { continue }
+    unasked.push(Unasked {
+      showing: showing_id,
+      choices: choice.candidate.starts.size,
+      last_chance: slots.moment(showing.visit.slot.start - choice.home.terms.lead_minutes()),
+      rank: choice.rank,
+    })
+  }
+
+  for showing_id in asking.due(unasked, last_asked(book, id), now) { book.ask(showing_id, now) }
+}
+
+// When the tour's newest open request was sent.
+fn last_asked(book: Book, id: Str) -> Moment? {
+  book.held_by(id).filter_map(((_, showing)) => showing.open_request()?.at).max()
 }
 
 // Whether a hold can stay. Until its occupant is asked, it also follows changes to the home's

@@ -9,6 +9,7 @@ import ./slots { Slot }
 pub data Visit {
   tour: Text,
   agent: Text,
+  agent_name: Text,
   speed: Speed,
   home: Text,
   occupant: Text,
@@ -22,9 +23,20 @@ pub table Status | holds_time: Bool {
   planned        | true  // The occupant hasn't been asked yet, and can't see it.
   requested      | true
   accepted       | true
+  withdrawn      | false  // The tour no longer wants it. The occupant isn't told why.
 }
 
-pub data Showing { visit: Visit, status: Status }
+pub data Asked { at: Moment, expires: Moment }
+
+// `asked` is none while it's only planned.
+pub data Showing { visit: Visit, status: Status, asked: Asked? = none }
+
+pub fn Showing.open_request(self) -> Asked? {
+  if @status is :requested { @asked } else { none }
+}
+
+// How long an occupant has to answer, unless the showing starts sooner.
+const time_to_answer = 24h
 
 // Whether two parties would be in a home together, when one of them was promised privacy.
 pub fn Visit.intrudes_on(self, other: Visit) -> Bool {
@@ -57,13 +69,23 @@ fn clash(a: Showing, b: Showing) -> Bool {
       or (is_same_stop and a.status is :accepted and b.status is :accepted))
 }
 
-data ShowingIndexes { held_at: store.Index<Text>, held_by: store.Index<Text> }
+data ShowingIndexes {
+  held_at: store.Index<Text>,          // by home
+  held_by: store.Index<Text>,          // by tour
+  inbox: store.Index<(Text, Moment)>,  // by occupant
+  inbox_by_status: store.Index<(Text, Text, Moment)>,
+}
 
 ShowingIndexes is store.Indexes<Text, Showing> {
   fn add_keys(edit self, _id: Text, showing: Showing) {
     if showing.status.holds_time {
       @held_at.add(showing.visit.home)
       @held_by.add(showing.visit.tour)
+    }
+
+    if showing.asked is some(asked) {
+      @inbox.add((showing.visit.occupant, asked.at))
+      @inbox_by_status.add((showing.visit.occupant, showing.status.name, asked.at))
     }
   }
 }
@@ -93,6 +115,23 @@ pub fn Book.held_by(self, tour: Str) -> List<(Text, Showing)> {
   @rows.all_with_key(it => it.held_by, tour).to_list()
 }
 
+// A page of the showings that this occupant has been asked about, newest first.
+pub fn Book.inbox(
+  self,
+  occupant: Str,
+  status: Status?,
+  from: Str,
+  limit: Int,
+) -> store.Page<(Text, Showing)> {
+  if status is some(wanted) {
+    rows = @rows.all_by(it => it.inbox_by_status).under((occupant, wanted.name)).reversed()
+    rows.page<(Text, Showing)>(from, limit, (id, showing) => (id, showing))
+  } else {
+    rows = @rows.all_by(it => it.inbox).under(occupant).reversed()
+    rows.page<(Text, Showing)>(from, limit, (id, showing) => (id, showing))
+  }
+}
+
 // Whether the showing could be saved under this id without a clash.
 pub fn Book.has_room_for(self, id: Str, showing: Showing) -> Bool {
   @held_at(showing.visit.home)
@@ -110,9 +149,30 @@ pub fn Book.plan(edit self, id: Str, take visit: Visit) {
   @rows.insert(id, showing)
 }
 
-// Gives up a time that was only planned.
+fn Book.holding(self, id: Str) -> Showing {
+  showing = @rows.get(id) else panic("the showing was just looked up")
+  if not showing.status.holds_time { panic("a showing that has ended never changes") }
+  showing
+}
+
+// Puts a planned showing in its occupant's inbox.
+pub fn Book.ask(edit self, id: Str, now: Moment) {
+  claim if (old self).is_free_of_clashes() { @is_free_of_clashes() }
+
+  showing = @holding(id)
+  if showing.status is not :planned { panic("an occupant is asked about a showing once") }
+  expires = min(now + time_to_answer, slots.moment(showing.visit.slot.start))
+  @rows.put(id, Showing { ..showing, status: :requested, asked: Asked { at: now, expires } })
+}
+
+// Gives up a time that the tour no longer wants. If it was only planned, it leaves no trace.
 pub fn Book.release(edit self, id: Str) {
   claim if (old self).is_free_of_clashes() { @is_free_of_clashes() }
 
-  @rows.remove(id)
+  showing = @holding(id)
+  if showing.status is :planned {
+    @rows.remove(id)
+  } else {
+    @rows.put(id, Showing { ..showing, status: :withdrawn })
+  }
 }

@@ -5,6 +5,7 @@ pub fn visit(tour: Str, home: Str, start: Minute) -> Visit {
   Visit {
     tour,
     agent: "ann",
+    agent_name: "ann",
     speed: 30,
     home,
     occupant: "olga",

@@ -40,6 +40,7 @@ fn add_tours(edit state: State, count: Int) {
   for i in 0..count {
     state.tours.put("{i}", Tour {
       agent: "ann",
+      agent_name: "ann",
       buyer: Private<Text>("ann", "Bea"),
       window: slots.starting_at(0, 240),
       speed: 30,

@@ -71,6 +71,7 @@ fn create(caller: SignedIn<Text>, request: Request, new: NewTour) -> Response {
     id = ids.new()
     state.tours.insert(id, Tour {
       agent: tx.user_id,
+      agent_name: error.found(tx.members.get(tx.user_id)).name,
       buyer: Private<Text>(tx.user_id, new.buyer),
       window: new.window(tx.now),
       speed: new.speed_kph,

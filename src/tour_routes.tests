@@ -13,7 +13,7 @@ test "a tour takes its homes in driving order" {
     ]
 
     tour = start_tour(ann, homes)
-    expect plan(ann, tour) == "near 13:00 planned, middle 13:45 planned, far 14:30 planned"
+    expect plan(ann, tour) == "near 13:00 requested, middle 13:45 planned, far 14:30 planned"
     shown = ann.get(tour)
     expect shown.text_at("buyer") == "Bea Buyer" and shown.int_at("stops.1.drive_minutes") == 15
     expect shown.int_at("stops.2.rank") == 1
@@ -32,7 +32,7 @@ test "a home is left out if it can't be seen, or if a better one needs its time"
     ]
 
     expect plan(ann, start_tour(ann, homes))
-      == "best 13:00 planned, slow unavailable, worse no_room, evening unavailable"
+      == "best 13:00 requested, slow unavailable, worse no_room, evening unavailable"
   })
 }
 
@@ -44,7 +44,8 @@ test "a tour works around other viewers, unless everyone is willing to share" {
     elm = list_home(olga, "elm", is_private: home_is_private)
     _ = start_tour(rex, [elm], is_private: first_is_private)
     start = if home_is_private or first_is_private or second_is_private { "13:30" } else { "13:00" }
-    expect plan(ann, start_tour(ann, [elm], is_private: second_is_private)) == "elm {start} planned"
+    expect plan(ann, start_tour(ann, [elm], is_private: second_is_private))
+      == "elm {start} requested"
   })
 }
 

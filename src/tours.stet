@@ -18,6 +18,7 @@ pub data Stop { home: Text, address: Text, minutes: ShowingMinutes, left_out: Re
 // access.stet can open `buyer`, and only for the agent.
 pub data Tour {
   agent: Text,
+  agent_name: Text,
   buyer: Private<Text>,
   window: Slot,
   speed: Speed,
