@@ -1,9 +1,10 @@
 // The routes with which occupants read and answer their requests.
 import json { Json }
 import time { Timestamp }
-import server/http { Request, SignedIn }
+import server/http { Request, Response, SignedIn }
 import server/verbs { Verbs }
 import ./access
+import ./answers
 import ./paging { Page, PageSize }
 import ./showings { Showing, Status }
 import ./slots
@@ -12,6 +13,8 @@ import ./state { database }
 pub fn add_routes(edit router: http.Router<Text>) {
   router.read("GET /inbox", list)
   router.read("GET /inbox/:id", show)
+  router.write("POST /inbox/:id/accept", accept)
+  router.write("POST /inbox/:id/decline", decline)
 }
 
 // All that an occupant is told about a showing.
@@ -53,4 +56,18 @@ fn list(caller: SignedIn<Text>, request: Request, wanted: Wanted) -> Page<Notice
 
 fn show(caller: SignedIn<Text>, request: Request, id: Str) -> Notice {
   database.read(request, state => notice(id, access.own_request(state, caller.id, id)))
+}
+
+fn accept(caller: SignedIn<Text>, request: Request, id: Str) -> Response {
+  database.write(request, caller, (state, tx) => {
+    answers.accept(edit state, tx.user_id, id, tx.now)
+    http.json_of(200, notice(id, access.own_request(state, tx.user_id, id)))
+  })
+}
+
+fn decline(caller: SignedIn<Text>, request: Request, id: Str) -> Response {
+  database.write(request, caller, (state, tx) => {
+    answers.decline(edit state, tx.user_id, id, tx.now)
+    http.json_of(200, notice(id, access.own_request(state, tx.user_id, id)))
+  })
 }

@@ -1,7 +1,7 @@
 // Steps that the scenario tests share. They run the real server on a simulated network, disk and
 // clock, starting on Monday 2027-03-01 at 09:00 UTC. Tours are on the next afternoon.
 import json
-import server/scenarios { TestClient, anonymous, as_user }
+import server/scenarios { Reply, TestClient, anonymous, as_user }
 import ./main
 
 pub fn with_server(scene: fn()) { scenarios.run(main.main, scene) }
@@ -80,4 +80,11 @@ pub fn open_request(occupant: TestClient) -> Text {
   shown = occupant.get("/inbox?status=requested")
   expect shown.int_at("items.size") == 1
   "/inbox/{shown.text_at("items.0.id")}"
+}
+
+// Accepts or declines the occupant's only open request.
+pub fn answer(occupant: TestClient, verb: Str) -> Reply {
+  reply = occupant.post("{open_request(occupant)}/{verb}", "")
+  expect reply.status() == 200
+  reply
 }

@@ -6,7 +6,7 @@ import ./planner { Candidate, Standing }
 import ./showings { Book, Showing, Visit }
 import ./slots { Minute, Slot }
 import ./state { State }
-import ./tours { Stop, Tour }
+import ./tours { Reason, Stop, Tour }
 
 // The service proposes times that are multiples of this.
 const step_minutes = 5
@@ -100,7 +100,7 @@ pub fn rebuild(edit state: State, id: Str, now: Moment) {
     visit = plan[i].map(start => visit_at(id, tour, stop, choice.home, start))
     held = hold_at(state.book, id, stop.home)
     if held is none or (held is some((_, showing)) and not serves(showing, visit)) {
-      if held is some((held_id, _)) { state.book.release(held_id) }
+      if held is some((held_id, _)) { state.book.end(held_id, :withdrawn) }
       if visit is some(wanted) { new_visits.push(wanted) }
     }
 
@@ -143,4 +143,25 @@ fn last_asked(book: Book, id: Str) -> Moment? {
 // terms.
 fn serves(held: Showing, wanted: Visit?) -> Bool {
   if held.status is :planned { wanted == held.visit } else { wanted?.slot == held.visit.slot }
+}
+
+fn edit_stop(edit state: State, id: Str, home: Str, change: fn(edit Stop)) {
+  found = state.tours.update(id, tour => {
+    for edit stop in tour.stops {
+      if stop.home == home { change(edit stop) }
+    }
+  })
+
+  if not found { panic("a tour outlasts the times that it can hold") }
+}
+
+// Takes a home off the tour for good, and releases what the tour holds there.
+pub fn leave_out(edit state: State, id: Str, home: Str, reason: Reason) {
+  require reason.is_final
+
+  for (showing_id, showing) in state.book.held_by(id) {
+    if showing.visit.home == home { state.book.end(showing_id, :withdrawn) }
+  }
+
+  edit_stop(edit state, id, home, stop => stop.left_out = reason)
 }

@@ -23,6 +23,7 @@ pub table Status | holds_time: Bool {
   planned        | true  // The occupant hasn't been asked yet, and can't see it.
   requested      | true
   accepted       | true
+  declined       | false
   withdrawn      | false  // The tour no longer wants it. The occupant isn't told why.
 }
 
@@ -33,6 +34,10 @@ pub data Showing { visit: Visit, status: Status, asked: Asked? = none }
 
 pub fn Showing.open_request(self) -> Asked? {
   if @status is :requested { @asked } else { none }
+}
+
+pub fn Showing.is_upcoming(self, now: Moment) -> Bool {
+  @status is :accepted and now < slots.moment(@visit.slot.start)
 }
 
 // How long an occupant has to answer, unless the showing starts sooner.
@@ -165,14 +170,42 @@ pub fn Book.ask(edit self, id: Str, now: Moment) {
   @rows.put(id, Showing { ..showing, status: :requested, asked: Asked { at: now, expires } })
 }
 
-// Gives up a time that the tour no longer wants. If it was only planned, it leaves no trace.
-pub fn Book.release(edit self, id: Str) {
+pub fn Book.accept(edit self, id: Str) {
+  claim if (old self).is_free_of_clashes() { @is_free_of_clashes() }
+
+  accepted = Showing { ..@holding(id), status: :accepted }
+  if not @has_room_for(id, accepted) { panic("a request holds its time") }
+  @rows.put(id, accepted)
+}
+
+// Frees a showing's time. One that was only planned leaves no trace.
+pub fn Book.end(edit self, id: Str, ending: Status) {
+  require not ending.holds_time
   claim if (old self).is_free_of_clashes() { @is_free_of_clashes() }
 
   showing = @holding(id)
   if showing.status is :planned {
     @rows.remove(id)
   } else {
-    @rows.put(id, Showing { ..showing, status: :withdrawn })
+    @rows.put(id, Showing { ..showing, status: ending })
   }
+}
+
+// Whether `user` may make this change to one showing. None stands for a row that isn't there.
+pub fn respects_approval(before: Showing?, after: Showing?, user: Str) -> Bool {
+  match (before, after) {
+    (none, none) => true
+    (none, some(new)) => new.status is not :accepted or user == new.visit.occupant
+    (some(was), none) => was.status is not :accepted
+    (some(was), some(new)) => was.visit == new.visit and match (was.status, new.status) {
+      (:accepted, :accepted) => true
+      (:accepted, :withdrawn) => user == was.visit.agent
+      (:accepted, _) | (_, :accepted) => user == was.visit.occupant
+      else => true
+    }
+  }
+}
+
+pub inline fn Book.respects_approvals(self, before: Book, user: Str) -> Bool {
+  @rows.all_changes(before.rows, (_, was, new) => respects_approval(was, new, user))
 }

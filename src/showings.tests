@@ -43,3 +43,25 @@ test "a tour's stops leave time for the drive, before and after" {
   expect go_together(held, visit("t1", "oak", each(65, 135)))
   expect not go_together(held, visit("t1", "oak", each(66, 100, 134)))
 }
+
+fn at(start: Minute, status: Status) -> Showing {
+  Showing { visit: visit("t1", "elm", start), status }
+}
+
+// The agent, the occupant, someone else, and a job.
+fn who_may(before: Showing?, after: Showing?) -> List<Str> {
+  ["ann", "olga", "rex", ""].filter(user => respects_approval(before, after, user))
+}
+
+test "only the occupant accepts a showing" {
+  expect who_may(at(100, :requested), at(100, :accepted)) == ["olga"]
+  expect who_may(none, at(100, :accepted)) == ["olga"]
+}
+
+test "an accepted showing never moves or vanishes, and only its parties end it" {
+  accepted = at(100, :accepted)
+  expect who_may(accepted, at(105, each(Status.all))).is_empty()
+  expect who_may(accepted, none).is_empty()
+  expect who_may(accepted, at(100, :declined)) == ["olga"]
+  expect who_may(accepted, at(100, :withdrawn)) == ["ann"]
+}

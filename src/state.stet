@@ -21,11 +21,16 @@ pub State is saved_state.Stored {
   // This runs after every change, whichever route or job made it. If a rule is broken, nothing is
   // saved.
   fn rules(before: State, after: State, edit tx: Tx) {
-    State { homes, tours, book: _ } = after  // A new table won't compile until it's listed here.
+    State { homes, tours, book } = after  // A new table won't compile until it's listed here.
 
     only_own_homes = homes.all_old_rows(before.homes, home => home.occupant == tx.user_id)
       and homes.all_new_values(before.homes, home => home.occupant, id => id == tx.user_id)
     tx.guard_rule("only its occupant can list or change a home", only_own_homes)
+
+    tx.guard_rule(
+      "only the occupant accepts a showing, which then never moves, and only its parties end it",
+      book.respects_approvals(before.book, tx.user_id),
+    )
 
     tx.guard_rule(
       "a member lists at most 1,000 homes",

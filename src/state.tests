@@ -3,6 +3,7 @@
 import server/private_rows { Private }
 import ./driving { Place }
 import ./homes { Home }
+import ./showings
 import ./slots
 import ./terms { Terms }
 import ./tours { Tour }
@@ -53,4 +54,12 @@ fn add_tours(edit state: State, count: Int) {
 test "a member has at most 1,000 tours" {
   expect is_allowed("ann", state => add_tours(edit state, 1_000))
   expect not is_allowed("ann", state => add_tours(edit state, 1_001))
+}
+
+test "only the occupant accepts a showing" {
+  user = each("olga", "ann", "")
+  expect is_allowed(user, state => {
+    state.book.plan("s1", showings.visit("t1", "elm", 100))
+    state.book.accept("s1")
+  }) == (user == "olga")
 }

@@ -8,6 +8,7 @@ import ./slots { Minute, Slot }
 pub table Reason | is_final: Bool {
   unavailable    | false  // Its notice, its hours and its other viewers leave no time.
   no_room        | false  // It would push out a better home, or an accepted one.
+  declined       | true
 }
 
 pub type ShowingMinutes = Int where 5 <= it <= 240
