@@ -22,7 +22,7 @@ pub fn accept(edit state: State, occupant: Str, id: Str, now: Moment) {
 pub fn decline(edit state: State, occupant: Str, id: Str, now: Moment) {
   showing = access.own_request(state, occupant, id)
   if not showing.is_upcoming(now) { require_open(showing, now) }
-  state.book.end(id, :declined)
-  schedule.leave_out(edit state, showing.visit.tour, showing.visit.home, :declined)
+  schedule.release(edit state, id, :declined, now)
+  schedule.leave_out(edit state, showing.visit.tour, showing.visit.home, :declined, now)
   schedule.rebuild(edit state, showing.visit.tour, now)
 }

@@ -16,6 +16,7 @@ import ./home_routes
 import ./inbox
 import ./state { database }
 import ./tour_routes
+import ./upkeep
 
 // A buyer's name can only be read for the signed-in agent who saved it. That takes this claim and
 // the one on `access.buyer`.
@@ -26,6 +27,7 @@ fn add_routes(edit router: http.Router<Text>) {
   home_routes.add_routes(edit router)
   tour_routes.add_routes(edit router)
   inbox.add_routes(edit router)
+  upkeep.add_jobs(edit router)
   router.health("/healthz", () => true)
 }
 

@@ -10,6 +10,11 @@ pub fn sign_up(name: Str) -> TestClient {
   as_user(name).with_login(anonymous().post("/join", "name={name}&password={name}+password", :form))
 }
 
+pub fn log_in(name: Str) -> TestClient {
+  as_user(name)
+    .with_login(anonymous().post("/login", "name={name}&password={name}+password", :form))
+}
+
 pub fn terms_body(from: Str, to: Str, notice: Int = 0, is_private: Bool = true) -> Text {
   """
     \{"notice_minutes":{notice},"time_zone":"UTC","is_private":{is_private},

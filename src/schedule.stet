@@ -3,7 +3,7 @@ import ./asking { Unasked }
 import ./homes { Home }
 import ./ids
 import ./planner { Candidate, Standing }
-import ./showings { Book, Showing, Visit }
+import ./showings { Book, Showing, Status, Visit }
 import ./slots { Minute, Slot }
 import ./state { State }
 import ./tours { Reason, Stop, Tour }
@@ -58,7 +58,7 @@ data Choice { rank: Int, home_id: Text, home: Home, candidate: Candidate }
 
 fn choice_for(state: State, id: Str, tour: Tour, rank: Int, now: Moment) -> Choice? {
   stop = tour.stops[rank]
-  if stop.left_out?.is_final == true { return none }
+  if not stop.is_wanted() { return none }
   home = try state.homes.get(stop.home)
   starts = open_starts(state.book, id, tour, stop, home, now)
   standing: Standing = if hold_at(state.book, id, stop.home) is some((_, held)) {
@@ -85,6 +85,7 @@ fn choice_for(state: State, id: Str, tour: Tour, rank: Int, now: Moment) -> Choi
 // Plans the tour again, releases the holds that it no longer needs, takes those that it does, and
 // sends the requests that are due.
 pub fn rebuild(edit state: State, id: Str, now: Moment) {
+  expire_requests(edit state, id, now)
   var tour = state.tours.get(id) else panic("a tour outlasts the times that it can hold")
   var choices = List<Choice>()
   for rank in 0..tour.stops.size {
@@ -100,7 +101,7 @@ pub fn rebuild(edit state: State, id: Str, now: Moment) {
     visit = plan[i].map(start => visit_at(id, tour, stop, choice.home, start))
     held = hold_at(state.book, id, stop.home)
     if held is none or (held is some((_, showing)) and not serves(showing, visit)) {
-      if held is some((held_id, _)) { state.book.end(held_id, :withdrawn) }
+      if held is some((held_id, _)) { release(edit state, held_id, :withdrawn, now) }
       if visit is some(wanted) { new_visits.push(wanted) }
     }
 
@@ -115,7 +116,31 @@ pub fn rebuild(edit state: State, id: Str, now: Moment) {
 
   for visit in take new_visits { state.book.plan(ids.new(), visit) }
   send_requests(edit state.book, id, choices, now)
+  tour.review_at = next_review(state.book, id, tour)
   state.tours.put(id, tour)
+}
+
+fn expire_requests(edit state: State, id: Str, now: Moment) {
+  for (showing_id, showing) in state.book.held_by(id) {
+    if showing.open_request() is some(asked) and now >= asked.expires {
+      release(edit state, showing_id, :expired, now)
+      leave_out(edit state, id, showing.visit.home, :unanswered, now)
+    }
+  }
+}
+
+// When a request expires or the next one is due, or else when the tour is removed.
+fn next_review(book: Book, id: Str, tour: Tour) -> Moment {
+  var next = tour.kept_until()
+  for (_, showing) in book.held_by(id) {
+    if showing.open_request() is some(asked) { next = min(next, asked.expires) }
+    if showing.status is :planned {
+      waiting_since = last_asked(book, id) else panic("a stop only waits behind an open request")
+      next = min(next, waiting_since + asking.patience)
+    }
+  }
+
+  next
 }
 
 fn send_requests(edit book: Book, id: Str, choices: [Choice], now: Moment) {
@@ -155,12 +180,35 @@ fn edit_stop(edit state: State, id: Str, home: Str, change: fn(edit Stop)) {
   if not found { panic("a tour outlasts the times that it can hold") }
 }
 
+// Has a job rebuild the tour, so that one change never has to plan many.
+fn review_soon(edit state: State, id: Str, now: Moment) {
+  tour = state.tours.get(id) else panic("a tour outlasts the times that it can hold")
+  if tour.review_at > now { state.tours.put(id, Tour { ..tour, review_at: now }) }
+}
+
+// Offers a time at this home to the tours that may gain by it.
+fn wake_waiting_tours(edit state: State, home: Str, free: Slot, now: Moment) {
+  var woken = List<Text>()
+  for row in state.tours.all_by(it => it.waiting).under(home).after((home, free.start)) {
+    if row.value().window.overlaps(free) { woken.push(row.key()) }
+  }
+
+  for id in woken { review_soon(edit state, id, now) }
+}
+
+// Ends a showing, and lets other tours have its time.
+pub fn release(edit state: State, showing_id: Str, ending: Status, now: Moment) {
+  showing = state.book.get(showing_id) else panic("the showing was just looked up")
+  state.book.end(showing_id, ending)
+  wake_waiting_tours(edit state, showing.visit.home, showing.visit.slot, now)
+}
+
 // Takes a home off the tour for good, and releases what the tour holds there.
-pub fn leave_out(edit state: State, id: Str, home: Str, reason: Reason) {
+pub fn leave_out(edit state: State, id: Str, home: Str, reason: Reason, now: Moment) {
   require reason.is_final
 
   for (showing_id, showing) in state.book.held_by(id) {
-    if showing.visit.home == home { state.book.end(showing_id, :withdrawn) }
+    if showing.visit.home == home { release(edit state, showing_id, :withdrawn, now) }
   }
 
   edit_stop(edit state, id, home, stop => stop.left_out = reason)

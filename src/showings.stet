@@ -24,6 +24,7 @@ pub table Status | holds_time: Bool {
   requested      | true
   accepted       | true
   declined       | false
+  expired        | false
   withdrawn      | false  // The tour no longer wants it. The occupant isn't told why.
 }
 
@@ -39,6 +40,9 @@ pub fn Showing.open_request(self) -> Asked? {
 pub fn Showing.is_upcoming(self, now: Moment) -> Bool {
   @status is :accepted and now < slots.moment(@visit.slot.start)
 }
+
+// This is a day longer than a tour is kept, so that a tour never outlasts its showings.
+fn Showing.kept_until(self) -> Moment { slots.moment(@visit.slot.end) + 24h * 31 }
 
 // How long an occupant has to answer, unless the showing starts sooner.
 const time_to_answer = 24h
@@ -79,10 +83,12 @@ data ShowingIndexes {
   held_by: store.Index<Text>,          // by tour
   inbox: store.Index<(Text, Moment)>,  // by occupant
   inbox_by_status: store.Index<(Text, Text, Moment)>,
+  removal: store.Due,
 }
 
 ShowingIndexes is store.Indexes<Text, Showing> {
   fn add_keys(edit self, _id: Text, showing: Showing) {
+    @removal.add(showing.kept_until())
     if showing.status.holds_time {
       @held_at.add(showing.visit.home)
       @held_by.add(showing.visit.tour)
@@ -191,12 +197,20 @@ pub fn Book.end(edit self, id: Str, ending: Status) {
   }
 }
 
+pub fn Book.removal_times(self) -> store.Times<Text> { @rows.times(it => it.removal) }
+
+pub fn Book.remove(edit self, id: Str) {
+  claim if (old self).is_free_of_clashes() { @is_free_of_clashes() }
+
+  @rows.remove(id)
+}
+
 // Whether `user` may make this change to one showing. None stands for a row that isn't there.
-pub fn respects_approval(before: Showing?, after: Showing?, user: Str) -> Bool {
+pub fn respects_approval(before: Showing?, after: Showing?, user: Str, now: Moment) -> Bool {
   match (before, after) {
     (none, none) => true
     (none, some(new)) => new.status is not :accepted or user == new.visit.occupant
-    (some(was), none) => was.status is not :accepted
+    (some(was), none) => was.status is not :accepted or now >= slots.moment(was.visit.slot.end)
     (some(was), some(new)) => was.visit == new.visit and match (was.status, new.status) {
       (:accepted, :accepted) => true
       (:accepted, :withdrawn) => user == was.visit.agent
@@ -206,6 +220,6 @@ pub fn respects_approval(before: Showing?, after: Showing?, user: Str) -> Bool {
   }
 }
 
-pub inline fn Book.respects_approvals(self, before: Book, user: Str) -> Bool {
-  @rows.all_changes(before.rows, (_, was, new) => respects_approval(was, new, user))
+pub inline fn Book.respects_approvals(self, before: Book, user: Str, now: Moment) -> Bool {
+  @rows.all_changes(before.rows, (_, was, new) => respects_approval(was, new, user, now))
 }

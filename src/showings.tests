@@ -50,7 +50,7 @@ fn at(start: Minute, status: Status) -> Showing {
 
 // The agent, the occupant, someone else, and a job.
 fn who_may(before: Showing?, after: Showing?) -> List<Str> {
-  ["ann", "olga", "rex", ""].filter(user => respects_approval(before, after, user))
+  ["ann", "olga", "rex", ""].filter(user => respects_approval(before, after, user, slots.moment(0)))
 }
 
 test "only the occupant accepts a showing" {
@@ -62,6 +62,8 @@ test "an accepted showing never moves or vanishes, and only its parties end it" 
   accepted = at(100, :accepted)
   expect who_may(accepted, at(105, each(Status.all))).is_empty()
   expect who_may(accepted, none).is_empty()
+  expect respects_approval(accepted, none, "", slots.moment(130))
+  expect who_may(accepted, at(100, :expired)) == ["olga"]
   expect who_may(accepted, at(100, :declined)) == ["olga"]
   expect who_may(accepted, at(100, :withdrawn)) == ["ann"]
 }

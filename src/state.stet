@@ -29,7 +29,7 @@ pub State is saved_state.Stored {
 
     tx.guard_rule(
       "only the occupant accepts a showing, which then never moves, and only its parties end it",
-      book.respects_approvals(before.book, tx.user_id),
+      book.respects_approvals(before.book, tx.user_id, tx.now),
     )
 
     tx.guard_rule(

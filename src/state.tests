@@ -47,6 +47,7 @@ fn add_tours(edit state: State, count: Int) {
       speed: 30,
       is_private: true,
       stops: [],
+      review_at: Moment.epoch(),
     })
   }
 }

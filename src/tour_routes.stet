@@ -77,6 +77,7 @@ fn create(caller: SignedIn<Text>, request: Request, new: NewTour) -> Response {
       speed: new.speed_kph,
       is_private: new.is_private,
       stops: new.stops(state),
+      review_at: tx.now,
     })
 
     schedule.rebuild(edit state, id, tx.now)

@@ -9,6 +9,7 @@ pub table Reason | is_final: Bool {
   unavailable    | false  // Its notice, its hours and its other viewers leave no time.
   no_room        | false  // It would push out a better home, or an accepted one.
   declined       | true
+  unanswered     | true
 }
 
 pub type ShowingMinutes = Int where 5 <= it <= 240
@@ -25,12 +26,32 @@ pub data Tour {
   speed: Speed,
   is_private: Bool,
   stops: List<Stop>,
+  review_at: Moment,  // when it next has to be planned again, if nobody answers first
 }
 
-pub data TourIndexes { agent: store.Index<(Text, Minute)> }
+pub fn Tour.kept_until(self) -> Moment { slots.moment(@window.end) + 24h * 30 }
+
+pub fn Stop.is_wanted(self) -> Bool { @left_out?.is_final != true }
+
+pub data TourIndexes {
+  agent: store.Index<(Text, Minute)>,
+  review: store.Due,
+
+  // A tour that's short of a home is listed, with its end, under every home that it wants. More
+  // freedom at any of them may let it fit one more in.
+  waiting: store.Index<(Text, Minute)>,
+}
 
 pub TourIndexes is store.Indexes<Text, Tour> {
-  fn add_keys(edit self, _id: Text, tour: Tour) { @agent.add((tour.agent, tour.window.start)) }
+  fn add_keys(edit self, _id: Text, tour: Tour) {
+    @agent.add((tour.agent, tour.window.start))
+    @review.add(tour.review_at)
+    if tour.stops.any(stop => stop.is_wanted() and stop.left_out is not none) {
+      for stop in tour.stops {
+        if stop.is_wanted() { @waiting.add((stop.home, tour.window.end)) }
+      }
+    }
+  }
 }
 
 pub type Tours = store.Table<Text, Tour, store.InMemory, TourIndexes>

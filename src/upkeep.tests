@@ -1,0 +1,54 @@
+import server/scenarios { becomes_true, day, kill, move_clock, start, wait }
+import ./scenes { answer, inbox, list_home, log_in, plan, sign_up, start_tour, with_server }
+
+with scenarios
+
+test "a silent occupant holds up the next request for only half an hour" {
+  with_server(() => {
+    (olga, pia, ann) = (sign_up("olga"), sign_up("pia"), sign_up("ann"))
+    tour = start_tour(ann, [list_home(olga, "hard", to: "13:30"), list_home(pia, "easy")])
+    wait(29m, jumps: 2)
+    expect inbox(pia) == ""
+    wait(2m, jumps: 2)
+    expect plan(ann, tour) == "hard 13:00 requested, easy 13:35 requested"
+  })
+}
+
+test "an unanswered request gives up its time after a day, even across a restart" {
+  with_server(() => {
+    (olga, pia, ann) = (sign_up("olga"), sign_up("pia"), sign_up("ann"))
+    homes = [list_home(olga, "best", to: "13:30"), list_home(pia, "worse", to: "13:30")]
+    tour = start_tour(ann, homes)
+    kill()
+    move_clock(day + 1m)
+    start([])
+    expect becomes_true(5s, () => plan(ann, tour) == "worse 13:00 requested, best unanswered")
+    expect inbox(olga) == "best 13:00 expired"
+  })
+}
+
+test "a time that's released goes to a tour that was waiting for it" {
+  with_server(() => {
+    (olga, ann, rex) = (sign_up("olga"), sign_up("ann"), sign_up("rex"))
+    elm = list_home(olga, "elm", to: "13:30")
+    _ = start_tour(rex, [elm])
+    tour = start_tour(ann, [elm])
+    expect plan(ann, tour) == "elm unavailable"
+    _ = answer(olga, "decline")
+    expect becomes_true(5s, () => plan(ann, tour) == "elm 13:00 requested")
+  })
+}
+
+test "tours and their showings are removed a month after they end" {
+  with_server(() => {
+    (olga, ann) = (sign_up("olga"), sign_up("ann"))
+    _ = start_tour(ann, [list_home(olga, "elm")])
+    _ = answer(olga, "accept")
+    move_clock(day * 31)
+    wait(5s)
+    expect log_in("ann").get("/tours").int_at("items.size") == 1
+    move_clock(day * 2)
+    wait(5s)
+    expect log_in("ann").get("/tours").int_at("items.size") == 0 and inbox(log_in("olga")) == ""
+  })
+}
