@@ -15,6 +15,7 @@
 2. I always have time to drive from one stop of my tour to the next.
 3. Nobody else is in the home during a private showing.
 4. Occupants and rival agents never learn who my buyer is, or where else my tour goes.
-5. I'm only asked for a time that's in my visiting hours, and with the notice that I need.
+5. I'm only asked for a time that's in my visiting hours or that I suggested, and with the notice
+   that I need.
 6. A home is never left out of my tour to make room for an unconfirmed one that I ranked lower.
 7. A time that no tour is going to use doesn't stay held at my home.

@@ -2,8 +2,10 @@
 import error
 import ./access
 import ./schedule
-import ./showings { Showing }
+import ./showings { Showing, Visit }
+import ./slots { Minute }
 import ./state { State }
+import ./terms
 
 // The deadline is checked here, since the job that ends a request may be late.
 fn require_open(showing: Showing, now: Moment) {
@@ -25,4 +27,30 @@ pub fn decline(edit state: State, occupant: Str, id: Str, now: Moment) {
   schedule.release(edit state, id, :declined, now)
   schedule.leave_out(edit state, showing.visit.tour, showing.visit.home, :declined, now)
   schedule.rebuild(edit state, showing.visit.tour, now)
+}
+
+// Turns down the requested time and offers another. Returns the id of the accepted showing, if the
+// tour takes it.
+//
+// This ends the request either way. Otherwise an occupant could try one time after another, and so
+// map out the rest of the tour.
+pub fn suggest(edit state: State, occupant: Str, id: Str, start: Minute, now: Moment) -> Text? {
+  showing = access.own_request(state, occupant, id)
+  require_open(showing, now)
+  offer = Visit { ..showing.visit, slot: slots.starting_at(start, showing.visit.slot.minutes()) }
+  error.check(offer != showing.visit, "that's the time that was asked for", code: "same_time")
+  error.check(
+    start >= slots.first_minute_from(now) + terms.least_notice_minutes,
+    "suggest a time that's at least 15 minutes away",
+    code: "too_soon",
+  )
+
+  if state.book.held_at(offer.home).any(((_, other)) => offer.intrudes_on(other.visit)) {
+    fail error.conflict("that time is held for another viewer", code: "time_taken")
+  }
+
+  schedule.release(edit state, id, :countered, now)
+  schedule.edit_stop(edit state, offer.tour, offer.home, stop => stop.suggested = start)
+  schedule.rebuild(edit state, offer.tour, now, offered_by: offer.home)
+  schedule.hold_at(state.book, offer.tour, offer.home).map(((booked, _)) => booked)
 }

@@ -1,5 +1,7 @@
-import server/scenarios { move_clock }
-import ./scenes { answer, inbox, list_home, open_request, plan, sign_up, start_tour, with_server }
+import server/scenarios { move_clock, wait }
+import ./scenes {
+  answer, counter, inbox, list_home, open_request, plan, sign_up, start_tour, with_server,
+}
 
 with scenarios
 
@@ -58,5 +60,88 @@ test "a request can't be accepted late, and a showing that has begun can't be ca
     expect pia.post("{late}/accept", "").text_at("error") == "not_open"
     move_clock(4h)
     expect olga.post("{accepted}/decline", "").text_at("error") == "not_open"
+  })
+}
+
+test "a suggested time is booked, even outside visiting hours, and planned stops make way" {
+  with_server(() => {
+    (olga, pia, ann) = (sign_up("olga"), sign_up("pia"), sign_up("ann"))
+    tour = start_tour(ann, [list_home(olga, "easy"), list_home(pia, "hard", from: "16:30")])
+    reply = counter(pia, "13:07")
+    expect reply.text_at("request.status") == "countered"
+    expect reply.text_at("booked.start") == "2027-03-02T13:07:00Z"
+    expect plan(ann, tour) == "hard 13:07 accepted, easy 13:45 requested"
+  })
+}
+
+test "an occupant needs no notice of a time that they suggest" {
+  with_server(() => {
+    (olga, ann) = (sign_up("olga"), sign_up("ann"))
+    tour = start_tour(ann, [list_home(olga, "slow", notice: 30 * 60)])
+    _ = counter(olga, "13:00")
+    expect plan(ann, tour) == "slow 13:00 accepted"
+  })
+}
+
+test "a suggestion can move another request, whose old time can then no longer be accepted" {
+  with_server(() => {
+    (olga, pia, ann) = (sign_up("olga"), sign_up("pia"), sign_up("ann"))
+    tour =
+      start_tour(ann, [list_home(olga, "elm", to: "15:00"), list_home(pia, "oak", from: "16:30")])
+    wait(31m, jumps: 2)
+    old_request = open_request(olga)
+    _ = counter(pia, "13:00")
+    expect plan(ann, tour) == "oak 13:00 accepted, elm 13:35 requested"
+    expect inbox(olga) == "elm 13:00 withdrawn, elm 13:35 requested"
+    expect olga.post("{old_request}/accept", "").status() == 409
+  })
+}
+
+test "a suggestion pushes out a lower-ranked home" {
+  with_server(() => {
+    (olga, pia, ann) = (sign_up("olga"), sign_up("pia"), sign_up("ann"))
+    tour = start_tour(ann, [
+      list_home(olga, "best", to: "13:30"),
+      list_home(pia, "worse", from: "16:30"),
+    ])
+    _ = counter(olga, "16:15")
+    expect plan(ann, tour) == "best 16:15 accepted, worse no_room"
+  })
+}
+
+test "a suggestion doesn't push out a better home, and is asked for again if that one declines" {
+  with_server(() => {
+    (olga, pia, ann) = (sign_up("olga"), sign_up("pia"), sign_up("ann"))
+    homes = [list_home(olga, "best", from: "16:25"), list_home(pia, "worse", to: "13:30")]
+    tour = start_tour(ann, homes)
+    expect counter(pia, "16:15").json_at("booked") == "null"
+    expect plan(ann, tour) == "best 16:25 requested, worse no_room"
+    expect ann.get(tour).text_at("left_out.0.suggested") == "2027-03-02T16:15:00Z"
+    _ = answer(olga, "decline")
+    expect plan(ann, tour) == "worse 16:15 requested, best declined"
+  })
+}
+
+test "a suggestion never moves an accepted stop, or stretches the tour" {
+  with_server(() => {
+    (olga, pia, ann) = (sign_up("olga"), sign_up("pia"), sign_up("ann"))
+    tour = start_tour(ann, [list_home(olga, "best"), list_home(pia, "worse", to: "14:00")])
+    _ = answer(pia, "accept")
+    (time, reason) = each(("13:34", "no_room"), ("16:31", "unavailable"), ("12:00", "unavailable"))
+    expect counter(olga, time).json_at("booked") == "null"
+    expect plan(ann, tour) == "worse 13:00 accepted, best {reason}"
+  })
+}
+
+test "a suggestion that can't be meant is refused, and leaves the request open" {
+  with_server(() => {
+    (olga, ann, rex) = (sign_up("olga"), sign_up("ann"), sign_up("rex"))
+    elm = list_home(olga, "elm")
+    _ = (start_tour(rex, [elm]), answer(olga, "accept"), start_tour(ann, [elm]))
+    expect counter(olga, "13:29").text_at("error") == "time_taken"
+    expect counter(olga, "13:30").text_at("error") == "same_time"
+    past = olga.post("{open_request(olga)}/suggest", `{"start":"2027-03-01T09:10:00Z"}`)
+    expect past.text_at("error") == "too_soon"
+    expect inbox(olga) == "elm 13:00 accepted, elm 13:30 requested"
   })
 }

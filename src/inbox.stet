@@ -6,15 +6,16 @@ import server/verbs { Verbs }
 import ./access
 import ./answers
 import ./paging { Page, PageSize }
-import ./showings { Showing, Status }
-import ./slots
-import ./state { database }
+import ./showings { Status }
+import ./slots { WholeMinute }
+import ./state { State, database }
 
 pub fn add_routes(edit router: http.Router<Text>) {
   router.read("GET /inbox", list)
   router.read("GET /inbox/:id", show)
   router.write("POST /inbox/:id/accept", accept)
   router.write("POST /inbox/:id/decline", decline)
+  router.write("POST /inbox/:id/suggest", suggest)
 }
 
 // All that an occupant is told about a showing.
@@ -30,7 +31,9 @@ pub data Notice is Json {
   answer_by: Timestamp?,
 }
 
-fn notice(id: Str, showing: Showing) -> Notice {
+// Fails with 404 unless the showing is in this occupant's inbox.
+fn notice(state: State, occupant: Str, id: Str) -> Notice {
+  showing = access.own_request(state, occupant, id)
   visit = showing.visit
   Notice {
     id,
@@ -50,24 +53,40 @@ data Wanted is http.Query { status: Status?, from: Text = "", limit: PageSize = 
 fn list(caller: SignedIn<Text>, request: Request, wanted: Wanted) -> Page<Notice> {
   database.read(request, state => {
     page = state.book.inbox(caller.id, wanted.status, wanted.from, wanted.limit)
-    Page { items: page.items.map(((id, showing)) => notice(id, showing)), next: page.next }
+    Page { items: page.items.map(id => notice(state, caller.id, id)), next: page.next }
   })
 }
 
 fn show(caller: SignedIn<Text>, request: Request, id: Str) -> Notice {
-  database.read(request, state => notice(id, access.own_request(state, caller.id, id)))
+  database.read(request, state => notice(state, caller.id, id))
 }
 
 fn accept(caller: SignedIn<Text>, request: Request, id: Str) -> Response {
   database.write(request, caller, (state, tx) => {
     answers.accept(edit state, tx.user_id, id, tx.now)
-    http.json_of(200, notice(id, access.own_request(state, tx.user_id, id)))
+    http.json_of(200, notice(state, tx.user_id, id))
   })
 }
 
 fn decline(caller: SignedIn<Text>, request: Request, id: Str) -> Response {
   database.write(request, caller, (state, tx) => {
     answers.decline(edit state, tx.user_id, id, tx.now)
-    http.json_of(200, notice(id, access.own_request(state, tx.user_id, id)))
+    http.json_of(200, notice(state, tx.user_id, id))
+  })
+}
+
+data Suggestion is Json { start: WholeMinute }
+
+// `booked` is null if the tour didn't take the time. It doesn't say why.
+data Outcome { request: Notice, booked: Notice? }
+Outcome is Json { writes_null = true }
+
+fn suggest(caller: SignedIn<Text>, request: Request, id: Str, sent: Suggestion) -> Response {
+  database.write(request, caller, (state, tx) => {
+    booked = answers.suggest(edit state, tx.user_id, id, slots.minute_of(sent.start), tx.now)
+    http.json_of(200, Outcome {
+      request: notice(state, tx.user_id, id),
+      booked: booked.map(booked_id => notice(state, tx.user_id, booked_id)),
+    })
   })
 }

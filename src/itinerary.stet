@@ -21,7 +21,7 @@ pub data Visited {
   drive_minutes: Int?,
 }
 
-pub data LeftOut { home: Text, address: Text, rank: Int, reason: Reason }
+pub data LeftOut { home: Text, address: Text, rank: Int, reason: Reason, suggested: Timestamp? }
 
 // `stops` are in driving order.
 pub data Itinerary is Json {
@@ -39,7 +39,13 @@ pub fn of(state: State, caller: SignedIn<Text>, id: Str) -> Itinerary {
   var held = List<(Int, Showing)>(), left_out = List<LeftOut>()
   for i, stop in tour.stops {
     if stop.left_out is some(reason) {
-      left_out.push(LeftOut { home: stop.home, address: stop.address, rank: i + 1, reason })
+      left_out.push(LeftOut {
+        home: stop.home,
+        address: stop.address,
+        rank: i + 1,
+        reason,
+        suggested: stop.suggested.map(slots.timestamp),
+      })
     } else {
       (_, showing) = schedule.hold_at(state.book, id, stop.home) else panic("a stop holds a time")
       held.push((i + 1, showing))

@@ -93,3 +93,11 @@ pub fn answer(occupant: TestClient, verb: Str) -> Reply {
   expect reply.status() == 200
   reply
 }
+
+// The body of a request that names a time on the day of the tours.
+pub fn start_at(time: Str) -> Text { json.object().put("start", "2027-03-02T{time}:00Z").finish() }
+
+// Answers the occupant's only open request with another time.
+pub fn counter(occupant: TestClient, time: Str) -> Reply {
+  occupant.post("{open_request(occupant)}/suggest", start_at(time))
+}

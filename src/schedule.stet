@@ -26,24 +26,34 @@ fn visit_at(id: Str, tour: Tour, stop: Stop, home: Home, start: Minute) -> Visit
   }
 }
 
-// The starts that the home's notice, visiting hours and other viewers allow, in rising order.
+// The starts from `earliest` on that the home's occupant and its other viewers allow, in rising
+// order.
 fn open_starts(
   book: Book,
   id: Str,
   tour: Tour,
   stop: Stop,
   home: Home,
-  now: Moment,
+  earliest: Minute,
 ) -> List<Minute> {
-  others = book.held_at(stop.home).filter(((_, other)) => other.visit.slot.overlaps(tour.window))
-  var starts = List<Minute>(), visit = visit_at(id, tour, stop, home, tour.window.start)
-  for open in home.terms.open_slots(tour.window) {
-    first = max(open.start, home.terms.earliest_start(now)).round_up(step_minutes)
-    for start in first..=open.end - stop.minutes by step_minutes {
-      visit.slot = slots.starting_at(start, stop.minutes)
-      if not others.any(((_, other)) => visit.intrudes_on(other.visit)) { starts.push(start) }
+  var starts = List<Minute>()
+  if stop.suggested is some(start) {
+    if start >= earliest and tour.window.contains(slots.starting_at(start, stop.minutes)) {
+      starts.push(start)
+    }
+  } else {
+    for open in home.terms.open_slots(tour.window) {
+      first = max(open.start, earliest).round_up(step_minutes)
+      for start in first..=open.end - stop.minutes by step_minutes { starts.push(start) }
     }
   }
+
+  others = book.held_at(stop.home).filter(((_, other)) => other.visit.slot.overlaps(tour.window))
+  var visit = visit_at(id, tour, stop, home, tour.window.start)
+  starts.retain(start => {
+    visit.slot = slots.starting_at(start, stop.minutes)
+    not others.any(((_, other)) => visit.intrudes_on(other.visit))
+  })
 
   starts
 }
@@ -56,11 +66,26 @@ pub fn hold_at(book: Book, id: Str, home: Str) -> (Text, Showing)? {
 // A stop that the next plan may visit. `rank` is its position in the tour's stops.
 data Choice { rank: Int, home_id: Text, home: Home, candidate: Candidate }
 
-fn choice_for(state: State, id: Str, tour: Tour, rank: Int, now: Moment) -> Choice? {
+fn choice_for(
+  state: State,
+  id: Str,
+  tour: Tour,
+  rank: Int,
+  now: Moment,
+  offered_by: Str?,
+) -> Choice? {
   stop = tour.stops[rank]
   if not stop.is_wanted() { return none }
   home = try state.homes.get(stop.home)
-  starts = open_starts(state.book, id, tour, stop, home, now)
+
+  // An occupant needs no notice of a time that they've just suggested.
+  earliest = if offered_by == stop.home {
+    slots.first_minute_from(now)
+  } else {
+    home.terms.earliest_start(now)
+  }
+
+  starts = open_starts(state.book, id, tour, stop, home, earliest)
   standing: Standing = if hold_at(state.book, id, stop.home) is some((_, held)) {
     start = held.visit.slot.start
     match held.status {
@@ -84,12 +109,15 @@ fn choice_for(state: State, id: Str, tour: Tour, rank: Int, now: Moment) -> Choi
 
 // Plans the tour again, releases the holds that it no longer needs, takes those that it does, and
 // sends the requests that are due.
-pub fn rebuild(edit state: State, id: Str, now: Moment) {
+//
+// `offered_by` is a home whose occupant is suggesting a time in this change. That counts as their
+// approval, so it's accepted if the plan has room for it. Later on, they'd have to be asked.
+pub fn rebuild(edit state: State, id: Str, now: Moment, offered_by: Str? = none) {
   expire_requests(edit state, id, now)
   var tour = state.tours.get(id) else panic("a tour outlasts the times that it can hold")
   var choices = List<Choice>()
   for rank in 0..tour.stops.size {
-    if choice_for(state, id, tour, rank, now) is some(choice) { choices.push(choice) }
+    if choice_for(state, id, tour, rank, now, offered_by) is some(choice) { choices.push(choice) }
   }
 
   plan = planner.best_plan(choices.map(choice => choice.candidate), tour.speed)
@@ -115,6 +143,11 @@ pub fn rebuild(edit state: State, id: Str, now: Moment) {
   }
 
   for visit in take new_visits { state.book.plan(ids.new(), visit) }
+  if offered_by is some(home) and hold_at(state.book, id, home) is some((showing_id, _)) {
+    state.book.ask(showing_id, now)
+    state.book.accept(showing_id)
+  }
+
   send_requests(edit state.book, id, choices, now)
   tour.review_at = next_review(state.book, id, tour)
   state.tours.put(id, tour)
@@ -170,7 +203,7 @@ fn serves(held: Showing, wanted: Visit?) -> Bool {
   if held.status is :planned { wanted == held.visit } else { wanted?.slot == held.visit.slot }
 }
 
-fn edit_stop(edit state: State, id: Str, home: Str, change: fn(edit Stop)) {
+pub fn edit_stop(edit state: State, id: Str, home: Str, change: fn(edit Stop)) {
   found = state.tours.update(id, tour => {
     for edit stop in tour.stops {
       if stop.home == home { change(edit stop) }

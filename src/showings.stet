@@ -24,6 +24,7 @@ pub table Status | holds_time: Bool {
   requested      | true
   accepted       | true
   declined       | false
+  countered      | false  // The occupant suggested another time.
   expired        | false
   withdrawn      | false  // The tour no longer wants it. The occupant isn't told why.
 }
@@ -126,20 +127,14 @@ pub fn Book.held_by(self, tour: Str) -> List<(Text, Showing)> {
   @rows.all_with_key(it => it.held_by, tour).to_list()
 }
 
-// A page of the showings that this occupant has been asked about, newest first.
-pub fn Book.inbox(
-  self,
-  occupant: Str,
-  status: Status?,
-  from: Str,
-  limit: Int,
-) -> store.Page<(Text, Showing)> {
+// A page of ids of the showings that this occupant has been asked about, newest first.
+pub fn Book.inbox(self, occupant: Str, status: Status?, from: Str, limit: Int) -> store.Page<Text> {
   if status is some(wanted) {
     rows = @rows.all_by(it => it.inbox_by_status).under((occupant, wanted.name)).reversed()
-    rows.page<(Text, Showing)>(from, limit, (id, showing) => (id, showing))
+    rows.page<Text>(from, limit, (id, _) => id)
   } else {
     rows = @rows.all_by(it => it.inbox).under(occupant).reversed()
-    rows.page<(Text, Showing)>(from, limit, (id, showing) => (id, showing))
+    rows.page<Text>(from, limit, (id, _) => id)
   }
 }
 

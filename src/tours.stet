@@ -14,7 +14,14 @@ pub table Reason | is_final: Bool {
 
 pub type ShowingMinutes = Int where 5 <= it <= 240
 
-pub data Stop { home: Text, address: Text, minutes: ShowingMinutes, left_out: Reason? = none }
+// Once the occupant has `suggested` a start, no other is asked for.
+pub data Stop {
+  home: Text,
+  address: Text,
+  minutes: ShowingMinutes,
+  suggested: Minute? = none,
+  left_out: Reason? = none,
+}
 
 // `stops` are in order of rank, best first. Occupants' answers have to rebuild the tour, but only
 // access.stet can open `buyer`, and only for the agent.
