@@ -4,6 +4,7 @@ import json { Json }
 import server/http { Created, Reply, Request, Response, SignedIn }
 import server/private_rows { Private }
 import server/verbs { Verbs }
+import ./changes
 import ./driving { Speed }
 import ./ids
 import ./itinerary { Itinerary }
@@ -18,6 +19,8 @@ pub fn add_routes(edit router: http.Router<Text>) {
   router.write("POST /tours", create)
   router.read("GET /tours", list)
   router.read("GET /tours/:id", show)
+  router.write("DELETE /tours/:id/stops/:home", remove_stop)
+  router.write("POST /tours/:id/cancel", cancel)
 }
 
 type BuyerName = Text where not it.is_blank() and it.size <= 500
@@ -99,4 +102,18 @@ fn list(caller: SignedIn<Text>, request: Request, wanted: Wanted) -> Page<Itiner
 
 fn show(caller: SignedIn<Text>, request: Request, id: Str) -> Itinerary {
   database.read(request, state => itinerary.of(state, caller, id))
+}
+
+fn remove_stop(caller: SignedIn<Text>, request: Request, id: Str, home: Str) -> Response {
+  database.write(request, caller, (state, tx) => {
+    changes.remove_stop(edit state, caller, id, home, tx.now)
+    http.json_of(200, itinerary.of(state, caller, id))
+  })
+}
+
+fn cancel(caller: SignedIn<Text>, request: Request, id: Str) -> Response {
+  database.write(request, caller, (state, tx) => {
+    changes.cancel(edit state, caller, id, tx.now)
+    http.json_of(200, itinerary.of(state, caller, id))
+  })
 }

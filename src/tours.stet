@@ -10,6 +10,7 @@ pub table Reason | is_final: Bool {
   no_room        | false  // It would push out a better home, or an accepted one.
   declined       | true
   unanswered     | true
+  removed        | true  // by the agent
 }
 
 pub type ShowingMinutes = Int where 5 <= it <= 240

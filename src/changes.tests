@@ -1,0 +1,54 @@
+import server/scenarios { becomes_true, move_clock }
+import ./scenes { answer, inbox, list_home, plan, sign_up, start_tour, with_server }
+
+with scenarios
+
+test "removing a stop withdraws its request, and makes room for another home" {
+  with_server(() => {
+    (olga, pia, ann) = (sign_up("olga"), sign_up("pia"), sign_up("ann"))
+    (best, worse) = (list_home(olga, "best", to: "13:30"), list_home(pia, "worse", to: "13:30"))
+    tour = start_tour(ann, [best, worse])
+    expect olga.delete("{tour}/stops/{best}").status() == 404
+    expect ann.delete("{tour}/stops/nowhere").status() == 404
+    expect ann.delete("{tour}/stops/{best}").status() == 200
+    expect plan(ann, tour) == "worse 13:00 requested, best removed"
+    expect inbox(olga) == "best 13:00 withdrawn"
+  })
+}
+
+test "canceling a tour releases its accepted, requested and planned times" {
+  with_server(() => {
+    (olga, ann, rex) = (sign_up("olga"), sign_up("ann"), sign_up("rex"))
+    homes = [
+      list_home(olga, "a", to: "13:30"),
+      list_home(olga, "b", from: "14:00", to: "14:30"),
+      list_home(olga, "c", from: "15:00", to: "15:30"),
+    ]
+
+    tour = start_tour(ann, homes)
+    _ = answer(olga, "accept")
+    rival = start_tour(rex, homes)
+    expect plan(rex, rival) == "a unavailable, b unavailable, c unavailable"
+    expect rex.post("{tour}/cancel", "").status() == 404
+    expect ann.post("{tour}/cancel", "").status() == 200
+    expect plan(ann, tour) == "a removed, b removed, c removed"
+    expect becomes_true(
+      5s,
+      () => plan(rex, rival) == "a 13:00 requested, b 14:00 planned, c 15:00 planned",
+    )
+    expect inbox(olga) == "a 13:00 requested, a 13:00 withdrawn, b 14:00 withdrawn"
+  })
+}
+
+test "a showing that has begun stays on the tour" {
+  with_server(() => {
+    (olga, ann) = (sign_up("olga"), sign_up("ann"))
+    elm = list_home(olga, "elm", to: "13:30")
+    tour = start_tour(ann, [elm, list_home(olga, "oak")])
+    _ = (answer(olga, "accept"), answer(olga, "accept"))
+    move_clock(28h + 10m)
+    expect ann.delete("{tour}/stops/{elm}").text_at("error") == "begun"
+    _ = ann.post("{tour}/cancel", "")
+    expect plan(ann, tour) == "elm 13:00 accepted, oak removed"
+  })
+}
