@@ -7,6 +7,7 @@ import ./driving { Place }
 import ./homes { Address, Home }
 import ./ids
 import ./paging { Page, PageSize }
+import ./schedule
 import ./state { database }
 import ./terms { Terms }
 
@@ -14,6 +15,7 @@ pub fn add_routes(edit router: http.Router<Text>) {
   router.write("POST /homes", create)
   router.read("GET /homes", list)
   router.read("GET /homes/:id", show)
+  router.write("PUT /homes/:id/terms", set_terms)
 }
 
 // Every member may see this, so it leaves out who lives there and who is coming.
@@ -54,4 +56,16 @@ fn list(caller: SignedIn<Text>, request: Request, wanted: Wanted) -> Page<Listin
 
 fn show(_: SignedIn<Text>, request: Request, id: Str) -> Listing {
   database.read(request, state => listing(id, error.found(state.homes.get(id))))
+}
+
+// Requests that were already sent stay as they are, for the occupant to answer.
+fn set_terms(caller: SignedIn<Text>, request: Request, id: Str, new: Terms) -> Response {
+  database.write(request, caller, (state, tx) => {
+    var home = error.found(state.homes.get(id))
+    if home.occupant != tx.user_id { fail error.forbidden() }
+    home.terms = new
+    state.homes.put(id, home)
+    schedule.follow_new_terms(edit state, id, tx.now)
+    http.json_of(200, listing(id, home))
+  })
 }

@@ -1,5 +1,5 @@
-import server/scenarios { anonymous }
-import ./scenes { sign_up, with_server }
+import server/scenarios { anonymous, becomes_true }
+import ./scenes { list_home, plan, sign_up, start_tour, terms_body, with_server }
 
 with scenarios
 
@@ -44,5 +44,23 @@ test "any member can browse the homes, without seeing who lives in them" {
 
     mine = olga.get("/homes?mine=true")
     expect mine.int_at("items.size") == 1 and mine.text_at("items.0.id") == id
+  })
+}
+
+test "new terms apply to the stops that haven't been asked for, and only the occupant sets them" {
+  with_server(() => {
+    (olga, ann) = (sign_up("olga"), sign_up("ann"))
+    (asked, planned) = (list_home(olga, "asked", to: "13:30"), list_home(olga, "planned"))
+    closed = list_home(olga, "closed", from: "18:00", to: "19:00")
+    tour = start_tour(ann, [asked, planned, closed])
+    expect ann.put("/homes/{closed}/terms", terms_body("13:00", "17:00")).status() == 403
+
+    expect olga.put("/homes/{closed}/terms", terms_body("16:00", "17:00")).status() == 200
+    expect becomes_true(5s, () => plan(ann, tour).ends_with("closed 16:00 planned"))
+    _ = olga.put("/homes/{asked}/terms", terms_body("14:00", "15:00"))
+    _ = olga.put("/homes/{planned}/terms", terms_body("15:00", "16:00"))
+    expect becomes_true(5s, () => {
+      plan(ann, tour) == "asked 13:00 requested, planned 15:00 planned, closed 16:00 planned"
+    })
   })
 }

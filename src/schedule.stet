@@ -229,6 +229,17 @@ fn wake_waiting_tours(edit state: State, home: Str, free: Slot, now: Moment) {
   for id in woken { review_soon(edit state, id, now) }
 }
 
+// Has the tours that a change to this home's terms may affect planned again.
+pub fn follow_new_terms(edit state: State, home: Str, now: Moment) {
+  for (_, showing) in state.book.held_at(home) {
+    if showing.status is :planned { review_soon(edit state, showing.visit.tour, now) }
+  }
+
+  from_now =
+    state.tours.all_by(it => it.waiting).under(home).after((home, slots.first_minute_from(now)))
+  for id in from_now.keys() { review_soon(edit state, id, now) }
+}
+
 // Ends a showing, and lets other tours have its time.
 pub fn release(edit state: State, showing_id: Str, ending: Status, now: Moment) {
   showing = state.book.get(showing_id) else panic("the showing was just looked up")
