@@ -1,6 +1,7 @@
 // What an occupant's answer does to a showing, and to the tour around it.
 import error
 import ./access
+import ./holds
 import ./schedule
 import ./showings { Showing, Visit }
 import ./slots { Minute }
@@ -24,8 +25,8 @@ pub fn accept(edit state: State, occupant: Str, id: Str, now: Moment) {
 pub fn decline(edit state: State, occupant: Str, id: Str, now: Moment) {
   showing = access.own_request(state, occupant, id)
   if not showing.is_upcoming(now) { require_open(showing, now) }
-  schedule.release(edit state, id, :declined, now)
-  schedule.leave_out(edit state, showing.visit.tour, showing.visit.home, :declined, now)
+  holds.release(edit state, id, :declined, now)
+  holds.leave_out(edit state, showing.visit.tour, showing.visit.home, :declined, now)
   schedule.rebuild(edit state, showing.visit.tour, now)
 }
 
@@ -49,8 +50,8 @@ pub fn suggest(edit state: State, occupant: Str, id: Str, start: Minute, now: Mo
     fail error.conflict("that time is held for another viewer", code: "time_taken")
   }
 
-  schedule.release(edit state, id, :countered, now)
-  schedule.edit_stop(edit state, offer.tour, offer.home, stop => stop.suggested = start)
+  holds.release(edit state, id, :countered, now)
+  holds.edit_stop(edit state, offer.tour, offer.home, stop => stop.suggested = start)
   schedule.rebuild(edit state, offer.tour, now, offered_by: offer.home)
-  schedule.hold_at(state.book, offer.tour, offer.home).map(((booked, _)) => booked)
+  holds.hold_at(state.book, offer.tour, offer.home).map(((booked, _)) => booked)
 }

@@ -2,6 +2,7 @@
 import error
 import server/http { SignedIn }
 import ./access
+import ./holds
 import ./schedule
 import ./state { State }
 import ./tours { Stop, Tour }
@@ -11,7 +12,7 @@ fn stop_at(tour: Tour, home: Str) -> Stop {
 }
 
 fn has_begun(state: State, id: Str, home: Str, now: Moment) -> Bool {
-  (_, held) = schedule.hold_at(state.book, id, home) else return false
+  (_, held) = holds.hold_at(state.book, id, home) else return false
   held.status is :accepted and not held.is_upcoming(now)
 }
 
@@ -21,7 +22,7 @@ pub fn remove_stop(edit state: State, caller: SignedIn<Text>, id: Str, home: Str
     fail error.conflict("that showing has begun", code: "begun")
   }
 
-  schedule.leave_out(edit state, id, home, :removed, now)
+  holds.leave_out(edit state, id, home, :removed, now)
   schedule.rebuild(edit state, id, now)
 }
 
@@ -29,7 +30,7 @@ pub fn remove_stop(edit state: State, caller: SignedIn<Text>, id: Str, home: Str
 pub fn cancel(edit state: State, caller: SignedIn<Text>, id: Str, now: Moment) {
   for stop in access.own_tour(state, caller, id).stops {
     if stop.is_wanted() and not has_begun(state, id, stop.home, now) {
-      schedule.leave_out(edit state, id, stop.home, :removed, now)
+      holds.leave_out(edit state, id, stop.home, :removed, now)
     }
   }
 

@@ -4,7 +4,7 @@ import time { Timestamp }
 import server/http { SignedIn }
 import ./access
 import ./driving
-import ./schedule
+import ./holds
 import ./showings { Showing, Status }
 import ./slots
 import ./state { State }
@@ -47,7 +47,7 @@ pub fn of(state: State, caller: SignedIn<Text>, id: Str) -> Itinerary {
         suggested: stop.suggested.map(slots.timestamp),
       })
     } else {
-      (_, showing) = schedule.hold_at(state.book, id, stop.home) else panic("a stop holds a time")
+      (_, showing) = holds.hold_at(state.book, id, stop.home) else panic("a stop holds a time")
       held.push((i + 1, showing))
     }
   }

@@ -1,12 +1,13 @@
 // Brings a tour's holds in line with the best plan for it.
 import ./asking { Unasked }
+import ./holds
 import ./homes { Home }
 import ./ids
 import ./planner { Candidate, Standing }
-import ./showings { Book, Showing, Status, Visit }
-import ./slots { Minute, Slot }
+import ./showings { Book, Showing, Visit }
+import ./slots { Minute }
 import ./state { State }
-import ./tours { Reason, Stop, Tour }
+import ./tours { Stop, Tour }
 
 // The service proposes times that are multiples of this.
 const step_minutes = 5
@@ -58,11 +59,6 @@ fn open_starts(
   starts
 }
 
-// The showing that gives the tour its time at this home.
-pub fn hold_at(book: Book, id: Str, home: Str) -> (Text, Showing)? {
-  book.held_by(id).first_where(((_, showing)) => showing.visit.home == home)
-}
-
 // A stop that the next plan may visit. `rank` is its position in the tour's stops.
 data Choice { rank: Int, home_id: Text, home: Home, candidate: Candidate }
 
@@ -76,7 +72,7 @@ fn choice_for(
 ) -> Choice? {
   stop = tour.stops[rank]
   if not stop.is_wanted() { return none }
-  home = try state.homes.get(stop.home)
+  home = state.homes.get(stop.home) else panic("a home is never removed")
 
   // An occupant needs no notice of a time that they've just suggested.
   earliest = if offered_by == stop.home {
@@ -86,7 +82,7 @@ fn choice_for(
   }
 
   starts = open_starts(state.book, id, tour, stop, home, earliest)
-  standing: Standing = if hold_at(state.book, id, stop.home) is some((_, held)) {
+  standing: Standing = if holds.hold_at(state.book, id, stop.home) is some((_, held)) {
     start = held.visit.slot.start
     match held.status {
       :accepted => :accepted(start)
@@ -127,9 +123,9 @@ pub fn rebuild(edit state: State, id: Str, now: Moment, offered_by: Str? = none)
   for i, choice in choices {
     stop = tour.stops[choice.rank]
     visit = plan[i].map(start => visit_at(id, tour, stop, choice.home, start))
-    held = hold_at(state.book, id, stop.home)
+    held = holds.hold_at(state.book, id, stop.home)
     if held is none or (held is some((_, showing)) and not serves(showing, visit)) {
-      if held is some((held_id, _)) { release(edit state, held_id, :withdrawn, now) }
+      if held is some((held_id, _)) { holds.release(edit state, held_id, :withdrawn, now) }
       if visit is some(wanted) { new_visits.push(wanted) }
     }
 
@@ -143,7 +139,7 @@ pub fn rebuild(edit state: State, id: Str, now: Moment, offered_by: Str? = none)
   }
 
   for visit in take new_visits { state.book.plan(ids.new(), visit) }
-  if offered_by is some(home) and hold_at(state.book, id, home) is some((showing_id, _)) {
+  if offered_by is some(home) and holds.hold_at(state.book, id, home) is some((showing_id, _)) {
     state.book.ask(showing_id, now)
     state.book.accept(showing_id)
   }
@@ -156,8 +152,8 @@ pub fn rebuild(edit state: State, id: Str, now: Moment, offered_by: Str? = none)
 fn expire_requests(edit state: State, id: Str, now: Moment) {
   for (showing_id, showing) in state.book.held_by(id) {
     if showing.open_request() is some(asked) and now >= asked.expires {
-      release(edit state, showing_id, :expired, now)
-      leave_out(edit state, id, showing.visit.home, :unanswered, now)
+      holds.release(edit state, showing_id, :expired, now)
+      holds.leave_out(edit state, id, showing.visit.home, :unanswered, now)
     }
   }
 }
@@ -179,7 +175,7 @@ fn next_review(book: Book, id: Str, tour: Tour) -> Moment {
 fn send_requests(edit book: Book, id: Str, choices: [Choice], now: Moment) {
   var unasked = List<Unasked>()
   for choice in choices {
-    (showing_id, showing) = hold_at(book, id, choice.home_id) else continue
+    (showing_id, showing) = holds.hold_at(book, id, choice.home_id) else continue
     if showing.status is not :planned { continue }
     unasked.push(Unasked {
       showing: showing_id,
@@ -201,59 +197,4 @@ fn last_asked(book: Book, id: Str) -> Moment? {
 // terms.
 fn serves(held: Showing, wanted: Visit?) -> Bool {
   if held.status is :planned { wanted == held.visit } else { wanted?.slot == held.visit.slot }
-}
-
-pub fn edit_stop(edit state: State, id: Str, home: Str, change: fn(edit Stop)) {
-  found = state.tours.update(id, tour => {
-    for edit stop in tour.stops {
-      if stop.home == home { change(edit stop) }
-    }
-  })
-
-  if not found { panic("a tour outlasts the times that it can hold") }
-}
-
-// Has a job rebuild the tour, so that one change never has to plan many.
-fn review_soon(edit state: State, id: Str, now: Moment) {
-  tour = state.tours.get(id) else panic("a tour outlasts the times that it can hold")
-  if tour.review_at > now { state.tours.put(id, Tour { ..tour, review_at: now }) }
-}
-
-// Offers a time at this home to the tours that may gain by it.
-fn wake_waiting_tours(edit state: State, home: Str, free: Slot, now: Moment) {
-  var woken = List<Text>()
-  for row in state.tours.all_by(it => it.waiting).under(home).after((home, free.start)) {
-    if row.value().window.overlaps(free) { woken.push(row.key()) }
-  }
-
-  for id in woken { review_soon(edit state, id, now) }
-}
-
-// Has the tours that a change to this home's terms may affect planned again.
-pub fn follow_new_terms(edit state: State, home: Str, now: Moment) {
-  for (_, showing) in state.book.held_at(home) {
-    if showing.status is :planned { review_soon(edit state, showing.visit.tour, now) }
-  }
-
-  from_now =
-    state.tours.all_by(it => it.waiting).under(home).after((home, slots.first_minute_from(now)))
-  for id in from_now.keys() { review_soon(edit state, id, now) }
-}
-
-// Ends a showing, and lets other tours have its time.
-pub fn release(edit state: State, showing_id: Str, ending: Status, now: Moment) {
-  showing = state.book.get(showing_id) else panic("the showing was just looked up")
-  state.book.end(showing_id, ending)
-  wake_waiting_tours(edit state, showing.visit.home, showing.visit.slot, now)
-}
-
-// Takes a home off the tour for good, and releases what the tour holds there.
-pub fn leave_out(edit state: State, id: Str, home: Str, reason: Reason, now: Moment) {
-  require reason.is_final
-
-  for (showing_id, showing) in state.book.held_by(id) {
-    if showing.visit.home == home { release(edit state, showing_id, :withdrawn, now) }
-  }
-
-  edit_stop(edit state, id, home, stop => stop.left_out = reason)
 }

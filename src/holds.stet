@@ -1,0 +1,66 @@
+// Finds and releases the times that a tour holds. A release may let other tours do better, so it
+// has them planned again.
+import ./showings { Book, Showing, Status }
+import ./slots { Slot }
+import ./state { State }
+import ./tours { Reason, Stop, Tour }
+
+// The showing that gives the tour its time at this home.
+pub fn hold_at(book: Book, id: Str, home: Str) -> (Text, Showing)? {
+  book.held_by(id).first_where(((_, showing)) => showing.visit.home == home)
+}
+
+pub fn edit_stop(edit state: State, id: Str, home: Str, change: fn(edit Stop)) {
+  found = state.tours.update(id, tour => {
+    for edit stop in tour.stops {
+      if stop.home == home { change(edit stop) }
+    }
+  })
+
+  if not found { panic("a tour outlasts the times that it can hold") }
+}
+
+// Has a job rebuild the tour, so that one change never has to plan many.
+fn review_soon(edit state: State, id: Str, now: Moment) {
+  tour = state.tours.get(id) else panic("a tour outlasts the times that it can hold")
+  if tour.review_at > now { state.tours.put(id, Tour { ..tour, review_at: now }) }
+}
+
+// Offers a time at this home to the tours that may gain by it.
+fn wake_waiting_tours(edit state: State, home: Str, free: Slot, now: Moment) {
+  var woken = List<Text>()
+  for row in state.tours.all_by(it => it.waiting).under(home).after((home, free.start)) {
+    if row.value().window.overlaps(free) { woken.push(row.key()) }
+  }
+
+  for id in woken { review_soon(edit state, id, now) }
+}
+
+// Has the tours that a change to this home's terms may affect planned again.
+pub fn follow_new_terms(edit state: State, home: Str, now: Moment) {
+  for (_, showing) in state.book.held_at(home) {
+    if showing.status is :planned { review_soon(edit state, showing.visit.tour, now) }
+  }
+
+  from_now =
+    state.tours.all_by(it => it.waiting).under(home).after((home, slots.first_minute_from(now)))
+  for id in from_now.keys() { review_soon(edit state, id, now) }
+}
+
+// Ends a showing, and lets other tours have its time.
+pub fn release(edit state: State, showing_id: Str, ending: Status, now: Moment) {
+  showing = state.book.get(showing_id) else panic("the showing was just looked up")
+  state.book.end(showing_id, ending)
+  wake_waiting_tours(edit state, showing.visit.home, showing.visit.slot, now)
+}
+
+// Takes a home off the tour for good, and releases what the tour holds there.
+pub fn leave_out(edit state: State, id: Str, home: Str, reason: Reason, now: Moment) {
+  require reason.is_final
+
+  for (showing_id, showing) in state.book.held_by(id) {
+    if showing.visit.home == home { release(edit state, showing_id, :withdrawn, now) }
+  }
+
+  edit_stop(edit state, id, home, stop => stop.left_out = reason)
+}
