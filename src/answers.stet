@@ -2,6 +2,7 @@
 import error
 import ./access
 import ./holds
+import ./moves
 import ./schedule
 import ./showings { Showing, Visit }
 import ./slots { Minute }
@@ -17,7 +18,7 @@ fn require_open(showing: Showing, now: Moment) {
 pub fn accept(edit state: State, occupant: Str, id: Str, now: Moment) {
   showing = access.own_request(state, occupant, id)
   require_open(showing, now)
-  state.book.accept(id)
+  holds.accept(edit state, id, now)
   schedule.rebuild(edit state, showing.visit.tour, now)
 }
 
@@ -26,7 +27,10 @@ pub fn decline(edit state: State, occupant: Str, id: Str, now: Moment) {
   showing = access.own_request(state, occupant, id)
   if not showing.is_upcoming(now) { require_open(showing, now) }
   holds.release(edit state, id, :declined, now)
-  holds.leave_out(edit state, showing.visit.tour, showing.visit.home, :declined, now)
+  if not showing.is_move_request() {
+    holds.leave_out(edit state, showing.visit.tour, showing.visit.home, :declined, now)
+  }
+
   schedule.rebuild(edit state, showing.visit.tour, now)
 }
 
@@ -46,11 +50,17 @@ pub fn suggest(edit state: State, occupant: Str, id: Str, start: Minute, now: Mo
     code: "too_soon",
   )
 
-  if state.book.held_at(offer.home).any(((_, other)) => offer.intrudes_on(other.visit)) {
+  if not state.book.is_free_for(offer) {
     fail error.conflict("that time is held for another viewer", code: "time_taken")
   }
 
   holds.release(edit state, id, :countered, now)
+  if showing.replaces is some(accepted_id) {
+    booked = moves.take_offer(edit state, accepted_id, offer, now)
+    schedule.rebuild(edit state, offer.tour, now)
+    return booked
+  }
+
   holds.edit_stop(edit state, offer.tour, offer.home, stop => stop.suggested = start)
   schedule.rebuild(edit state, offer.tour, now, offered_by: offer.home)
   holds.hold_at(state.book, offer.tour, offer.home).map(((booked, _)) => booked)

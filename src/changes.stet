@@ -1,15 +1,10 @@
-// The changes that an agent can make to a tour.
+// Taking homes off a tour, for its agent.
 import error
 import server/http { SignedIn }
 import ./access
 import ./holds
 import ./schedule
 import ./state { State }
-import ./tours { Stop, Tour }
-
-fn stop_at(tour: Tour, home: Str) -> Stop {
-  error.found(tour.stops.first_where(stop => stop.home == home))
-}
 
 fn has_begun(state: State, id: Str, home: Str, now: Moment) -> Bool {
   (_, held) = holds.hold_at(state.book, id, home) else return false
@@ -17,7 +12,7 @@ fn has_begun(state: State, id: Str, home: Str, now: Moment) -> Bool {
 }
 
 pub fn remove_stop(edit state: State, caller: SignedIn<Text>, id: Str, home: Str, now: Moment) {
-  if not stop_at(access.own_tour(state, caller, id), home).is_wanted() { return }
+  if not access.own_tour(state, caller, id).stop_at(home).is_wanted() { return }
   if has_begun(state, id, home, now) {
     fail error.conflict("that showing has begun", code: "begun")
   }

@@ -1,13 +1,21 @@
 // Finds and releases the times that a tour holds. A release may let other tours do better, so it
 // has them planned again.
-import ./showings { Book, Showing, Status }
+import ./showings { Book, Showing, Status, Visit }
 import ./slots { Slot }
 import ./state { State }
 import ./tours { Reason, Stop, Tour }
 
 // The showing that gives the tour its time at this home.
 pub fn hold_at(book: Book, id: Str, home: Str) -> (Text, Showing)? {
-  book.held_by(id).first_where(((_, showing)) => showing.visit.home == home)
+  book.held_by(id)
+    .first_where(((_, showing)) => showing.visit.home == home and not showing.is_move_request())
+}
+
+// The other times that the tour holds while it asks to move accepted showings.
+pub fn moves_asked(book: Book, id: Str) -> List<Visit> {
+  book.held_by(id)
+    .filter(((_, showing)) => showing.is_move_request())
+    .map(((_, showing)) => showing.visit)
 }
 
 pub fn edit_stop(edit state: State, id: Str, home: Str, change: fn(edit Stop)) {
@@ -52,6 +60,13 @@ pub fn release(edit state: State, showing_id: Str, ending: Status, now: Moment) 
   showing = state.book.get(showing_id) else panic("the showing was just looked up")
   state.book.end(showing_id, ending)
   wake_waiting_tours(edit state, showing.visit.home, showing.visit.slot, now)
+}
+
+// Accepts a request, and releases the showing that it replaces, if any.
+pub fn accept(edit state: State, showing_id: Str, now: Moment) {
+  showing = state.book.get(showing_id) else panic("the showing was just looked up")
+  if showing.replaces is some(earlier) { release(edit state, earlier, :moved, now) }
+  state.book.accept(showing_id)
 }
 
 // Takes a home off the tour for good, and releases what the tour holds there.

@@ -7,7 +7,7 @@ import ./access
 import ./answers
 import ./paging { Page, PageSize }
 import ./showings { Status }
-import ./slots { WholeMinute }
+import ./slots { NewStart }
 import ./state { State, database }
 
 pub fn add_routes(edit router: http.Router<Text>) {
@@ -29,6 +29,7 @@ pub data Notice is Json {
   is_private: Bool,
   status: Status,
   answer_by: Timestamp?,
+  replaces: Text?,
 }
 
 // Fails with 404 unless the showing is in this occupant's inbox.
@@ -45,6 +46,7 @@ fn notice(state: State, occupant: Str, id: Str) -> Notice {
     is_private: visit.is_private,
     status: showing.status,
     answer_by: showing.open_request().map(asked => Timestamp.of(asked.expires)),
+    replaces: showing.replaces,
   }
 }
 
@@ -75,13 +77,11 @@ fn decline(caller: SignedIn<Text>, request: Request, id: Str) -> Response {
   })
 }
 
-data Suggestion is Json { start: WholeMinute }
-
 // `booked` is null if the tour didn't take the time. It doesn't say why.
 data Outcome { request: Notice, booked: Notice? }
 Outcome is Json { writes_null = true }
 
-fn suggest(caller: SignedIn<Text>, request: Request, id: Str, sent: Suggestion) -> Response {
+fn suggest(caller: SignedIn<Text>, request: Request, id: Str, sent: NewStart) -> Response {
   database.write(request, caller, (state, tx) => {
     booked = answers.suggest(edit state, tx.user_id, id, slots.minute_of(sent.start), tx.now)
     http.json_of(200, Outcome {

@@ -10,7 +10,8 @@ import ./slots
 import ./state { State }
 import ./tours { Reason }
 
-// `drive_minutes` is the drive from the stop before.
+// `drive_minutes` is the drive from the stop before. `moving_to` is a new start that the occupant
+// has yet to approve.
 pub data Visited {
   home: Text,
   address: Text,
@@ -19,6 +20,7 @@ pub data Visited {
   start: Timestamp,
   end: Timestamp,
   drive_minutes: Int?,
+  moving_to: Timestamp?,
 }
 
 pub data LeftOut { home: Text, address: Text, rank: Int, reason: Reason, suggested: Timestamp? }
@@ -53,6 +55,7 @@ pub fn of(state: State, caller: SignedIn<Text>, id: Str) -> Itinerary {
   }
 
   held.sort_by(((_, showing)) => showing.visit.slot.start)
+  moves = holds.moves_asked(state.book, id)
   var stops = List<Visited>()
   for i, (rank, Showing { visit, status, .. }) in held {
     stops.push(Visited {
@@ -62,6 +65,9 @@ pub fn of(state: State, caller: SignedIn<Text>, id: Str) -> Itinerary {
       status,
       start: slots.timestamp(visit.slot.start),
       end: slots.timestamp(visit.slot.end),
+      moving_to: moves
+        .first_where(move => move.home == visit.home)
+        .map(move => slots.timestamp(move.slot.start)),
       drive_minutes: held.get(i - 1)
         .map(((_, last)) => driving.minutes(last.visit.place, visit.place, tour.speed)),
     })

@@ -12,7 +12,7 @@ import ./tours { Stop, Tour }
 // The service proposes times that are multiples of this.
 const step_minutes = 5
 
-fn visit_at(id: Str, tour: Tour, stop: Stop, home: Home, start: Minute) -> Visit {
+pub fn visit_at(id: Str, tour: Tour, stop: Stop, home: Home, start: Minute) -> Visit {
   Visit {
     tour: id,
     agent: tour.agent,
@@ -28,7 +28,7 @@ fn visit_at(id: Str, tour: Tour, stop: Stop, home: Home, start: Minute) -> Visit
 }
 
 // The starts from `earliest` on that the home's occupant and its other viewers allow, in rising
-// order.
+// order. They also keep clear of the tour's own moves, which the planner doesn't know about.
 fn open_starts(
   book: Book,
   id: Str,
@@ -50,10 +50,12 @@ fn open_starts(
   }
 
   others = book.held_at(stop.home).filter(((_, other)) => other.visit.slot.overlaps(tour.window))
+  moves = holds.moves_asked(book, id)
   var visit = visit_at(id, tour, stop, home, tour.window.start)
   starts.retain(start => {
     visit.slot = slots.starting_at(start, stop.minutes)
     not others.any(((_, other)) => visit.intrudes_on(other.visit))
+      and not moves.any(move => visit.crowds(move))
   })
 
   starts
@@ -153,7 +155,9 @@ fn expire_requests(edit state: State, id: Str, now: Moment) {
   for (showing_id, showing) in state.book.held_by(id) {
     if showing.open_request() is some(asked) and now >= asked.expires {
       holds.release(edit state, showing_id, :expired, now)
-      holds.leave_out(edit state, id, showing.visit.home, :unanswered, now)
+      if not showing.is_move_request() {
+        holds.leave_out(edit state, id, showing.visit.home, :unanswered, now)
+      }
     }
   }
 }

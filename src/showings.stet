@@ -2,7 +2,7 @@
 // never lets two holds clash.
 import server/store
 import ./driving { Place, Speed }
-import ./slots { Slot }
+import ./slots { Minute, Slot }
 
 // One party's visit to one home. A showing's visit never changes, so an answer to a showing is
 // always an answer about the time that the occupant saw. Another time is another showing.
@@ -25,18 +25,27 @@ pub table Status | holds_time: Bool {
   accepted       | true
   declined       | false
   countered      | false  // The occupant suggested another time.
+  moved          | false  // The occupant approved another time in its place.
   expired        | false
   withdrawn      | false  // The tour no longer wants it. The occupant isn't told why.
 }
 
 pub data Asked { at: Moment, expires: Moment }
 
-// `asked` is none while it's only planned.
-pub data Showing { visit: Visit, status: Status, asked: Asked? = none }
+// An occupant has a day to answer, unless the showing starts sooner.
+fn Asked.new(now: Moment, start: Minute) -> Asked {
+  Asked { at: now, expires: min(now + 24h, slots.moment(start)) }
+}
+
+// `asked` is none while it's only planned. `replaces` is the accepted showing that this one was
+// asked for in place of.
+pub data Showing { visit: Visit, status: Status, asked: Asked? = none, replaces: Text? = none }
 
 pub fn Showing.open_request(self) -> Asked? {
   if @status is :requested { @asked } else { none }
 }
+
+pub fn Showing.is_move_request(self) -> Bool { @status is :requested and @replaces is not none }
 
 pub fn Showing.is_upcoming(self, now: Moment) -> Bool {
   @status is :accepted and now < slots.moment(@visit.slot.start)
@@ -44,9 +53,6 @@ pub fn Showing.is_upcoming(self, now: Moment) -> Bool {
 
 // This is a day longer than a tour is kept, so that a tour never outlasts its showings.
 fn Showing.kept_until(self) -> Moment { slots.moment(@visit.slot.end) + 24h * 31 }
-
-// How long an occupant has to answer, unless the showing starts sooner.
-const time_to_answer = 24h
 
 // Whether two parties would be in a home together, when one of them was promised privacy.
 pub fn Visit.intrudes_on(self, other: Visit) -> Bool {
@@ -138,6 +144,11 @@ pub fn Book.inbox(self, occupant: Str, status: Status?, from: Str, limit: Int) -
   }
 }
 
+// Whether the home's other viewers leave room for this visit.
+pub fn Book.is_free_for(self, visit: Visit) -> Bool {
+  not @held_at(visit.home).any(((_, other)) => visit.intrudes_on(other.visit))
+}
+
 // Whether the showing could be saved under this id without a clash.
 pub fn Book.has_room_for(self, id: Str, showing: Showing) -> Bool {
   @held_at(showing.visit.home)
@@ -167,8 +178,28 @@ pub fn Book.ask(edit self, id: Str, now: Moment) {
 
   showing = @holding(id)
   if showing.status is not :planned { panic("an occupant is asked about a showing once") }
-  expires = min(now + time_to_answer, slots.moment(showing.visit.slot.start))
-  @rows.put(id, Showing { ..showing, status: :requested, asked: Asked { at: now, expires } })
+  @rows.put(id, Showing {
+    ..showing,
+    status: :requested,
+    asked: Asked(now, showing.visit.slot.start),
+  })
+}
+
+// Holds another time for an accepted showing, and asks its occupant for it. They have to answer
+// before either time comes.
+pub fn Book.ask_to_move(edit self, accepted_id: Str, id: Str, take visit: Visit, now: Moment) {
+  claim if (old self).is_free_of_clashes() { @is_free_of_clashes() }
+
+  first_start = min(@holding(accepted_id).visit.slot.start, visit.slot.start)
+  showing = Showing {
+    visit,
+    status: :requested,
+    asked: Asked(now, first_start),
+    replaces: accepted_id,
+  }
+
+  if not @has_room_for(id, showing) { panic("a move is only to a time that's free") }
+  @rows.insert(id, showing)
 }
 
 pub fn Book.accept(edit self, id: Str) {

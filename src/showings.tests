@@ -1,5 +1,3 @@
-import ./slots { Minute }
-
 // A private half-hour visit. All homes are in one place, so every drive takes 5 minutes.
 pub fn visit(tour: Str, home: Str, start: Minute) -> Visit {
   Visit {

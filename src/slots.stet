@@ -1,4 +1,5 @@
 // Showings are scheduled in whole minutes.
+import json { Json }
 import time { Timestamp }
 
 // Minutes since the start of 1970, in UTC.
@@ -27,6 +28,9 @@ pub fn first_minute_from(at: Moment) -> Minute { at.micros().ceil_div(60_000_000
 // A time as a client sends it.
 pub type WholeMinute = Timestamp
   where it.to_parts().0 % 60 == 0 and it.to_parts().1 == 0, "must be a whole minute"
+
+// The body of a request that names another time for a showing.
+pub data NewStart is Json { start: WholeMinute }
 
 pub fn minute_of(sent: WholeMinute) -> Minute { sent.to_parts().0 / 60 }
 

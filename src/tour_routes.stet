@@ -8,10 +8,11 @@ import ./changes
 import ./driving { Speed }
 import ./ids
 import ./itinerary { Itinerary }
+import ./moves
 import ./paging { Page, PageSize }
 import ./planner
 import ./schedule
-import ./slots { Slot, WholeMinute }
+import ./slots { NewStart, Slot, WholeMinute }
 import ./state { State, database }
 import ./tours { ShowingMinutes, Stop, Tour }
 
@@ -19,6 +20,7 @@ pub fn add_routes(edit router: http.Router<Text>) {
   router.write("POST /tours", create)
   router.read("GET /tours", list)
   router.read("GET /tours/:id", show)
+  router.write("POST /tours/:id/stops/:home/move", move_stop)
   router.write("DELETE /tours/:id/stops/:home", remove_stop)
   router.write("POST /tours/:id/cancel", cancel)
 }
@@ -102,6 +104,19 @@ fn list(caller: SignedIn<Text>, request: Request, wanted: Wanted) -> Page<Itiner
 
 fn show(caller: SignedIn<Text>, request: Request, id: Str) -> Itinerary {
   database.read(request, state => itinerary.of(state, caller, id))
+}
+
+fn move_stop(
+  caller: SignedIn<Text>,
+  request: Request,
+  id: Str,
+  home: Str,
+  sent: NewStart,
+) -> Response {
+  database.write(request, caller, (state, tx) => {
+    moves.ask(edit state, caller, id, home, slots.minute_of(sent.start), tx.now)
+    http.json_of(200, itinerary.of(state, caller, id))
+  })
 }
 
 fn remove_stop(caller: SignedIn<Text>, request: Request, id: Str, home: Str) -> Response {

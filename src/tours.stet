@@ -1,4 +1,5 @@
 // What an agent wants from a tour. The times that it holds are in the book of showings.
+import error
 import server/private_rows { Private }
 import server/store
 import ./driving { Speed }
@@ -22,6 +23,7 @@ pub data Stop {
   minutes: ShowingMinutes,
   suggested: Minute? = none,
   left_out: Reason? = none,
+  moves_asked: Int = 0,
 }
 
 // `stops` are in order of rank, best first. Occupants' answers have to rebuild the tour, but only
@@ -38,6 +40,11 @@ pub data Tour {
 }
 
 pub fn Tour.kept_until(self) -> Moment { slots.moment(@window.end) + 24h * 30 }
+
+// Fails with 404 if the home was never on the tour.
+pub fn Tour.stop_at(self, home: Str) -> Stop {
+  error.found(@stops.first_where(stop => stop.home == home))
+}
 
 pub fn Stop.is_wanted(self) -> Bool { @left_out?.is_final != true }
 

@@ -1,0 +1,76 @@
+// Moving an accepted showing. The tour holds both times until the occupant answers, and keeps the
+// old one unless they approve the new one.
+import error
+import server/http { SignedIn }
+import ./access
+import ./holds
+import ./ids
+import ./schedule
+import ./showings { Showing, Visit }
+import ./slots { Minute }
+import ./state { State }
+
+// Each one is a message to the occupant, and a row that's kept for a month.
+const max_moves = 20
+
+pub fn ask(
+  edit state: State,
+  caller: SignedIn<Text>,
+  id: Str,
+  home_id: Str,
+  start: Minute,
+  now: Moment,
+) {
+  tour = access.own_tour(state, caller, id)
+  stop = tour.stop_at(home_id)
+  not_accepted =
+    error.conflict("only an accepted showing that's still to come can move", code: "not_accepted")
+  (accepted_id, accepted) = holds.hold_at(state.book, id, home_id) else fail not_accepted
+  if not accepted.is_upcoming(now) { fail not_accepted }
+  if stop.moves_asked >= max_moves {
+    fail error.conflict("this occupant has been asked to move too often", code: "too_many_moves")
+  }
+
+  home = state.homes.get(home_id) else panic("a home is never removed")
+  visit = schedule.visit_at(id, tour, stop, home, start)
+  error.check(visit.slot != accepted.visit.slot, "that's the accepted time", code: "same_time")
+  is_available = start >= home.terms.earliest_start(now)
+    and home.terms.open_slots(tour.window).any(open => open.contains(visit.slot))
+    and state.book.is_free_for(visit)
+  if not is_available {
+    fail error.conflict("the home can't be seen then", code: "unavailable")
+  }
+
+  make_way(edit state, visit, now)
+  state.book.ask_to_move(accepted_id, ids.new(), visit, now)
+  holds.edit_stop(edit state, id, home_id, it => it.moves_asked += 1)
+  schedule.rebuild(edit state, id, now)
+}
+
+// Releases the tour's unconfirmed stops that are in the way, and any earlier request to move this
+// one. The next plan finds those stops other times if it can.
+fn make_way(edit state: State, visit: Visit, now: Moment) {
+  for (id, held) in state.book.held_by(visit.tour) {
+    is_earlier_move = held.is_move_request() and held.visit.home == visit.home
+    if not is_earlier_move and not visit.crowds(held.visit) { continue }
+    if not is_earlier_move and (held.status is :accepted or held.is_move_request()) {
+      fail error.conflict("that leaves too little time for another stop", code: "no_room")
+    }
+
+    holds.release(edit state, id, :withdrawn, now)
+  }
+}
+
+// Takes the time that an occupant offers in answer to a move, if no other stop has to give way.
+// Returns the id of the new showing.
+pub fn take_offer(edit state: State, accepted_id: Str, offer: Visit, now: Moment) -> Text? {
+  tour = state.tours.get(offer.tour) else panic("a tour outlasts the times that it can hold")
+  id = ids.new()
+  fits = tour.window.contains(offer.slot)
+    and state.book.has_room_for(id, Showing { visit: offer, status: :requested })
+  if not fits { return none }
+
+  state.book.ask_to_move(accepted_id, id, offer, now)
+  holds.accept(edit state, id, now)
+  id
+}
