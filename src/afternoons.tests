@@ -1,0 +1,255 @@
+// Plays random afternoons through the real server, with rival agents after the same few homes.
+// After each step it checks the rules in NOTES.md against what everyone is shown. The checks use
+// their own arithmetic, and none of the server's.
+import json { Json }
+import random
+import time { Timestamp }
+import server/scenarios { TestClient, checkpoint, move_clock, wait }
+import ./inbox { Notice }
+import ./itinerary { Itinerary }
+import ./paging { Page }
+import ./scenes { list_home, sign_up, start_at, terms_body, tour_body, with_server }
+
+with scenarios
+
+// Times are minutes from midnight on the day of the tours.
+fn minute(at: Timestamp) -> Int { (at.moment().seconds() - 1_803_945_600).floor_div(60) }
+
+fn clock(minutes: Int) -> Text { "{(minutes / 60).zero_pad(2)}:{(minutes % 60).zero_pad(2)}" }
+
+// The first whole minute that's still to come.
+fn now() -> Int { (checkpoint().at - 1_803_945_600_000).ceil_div(60_000) }
+
+expect minute(Timestamp.parse("2027-03-02T13:05:00Z")) == 785
+
+data Listed {
+  id: Text,
+  occupant: TestClient,
+  step: Int,
+  from: Int,
+  to: Int,
+  notice: Int,
+  is_private: Bool,
+}
+
+data Booked { id: Text, agent: TestClient, is_private: Bool }
+
+// A time that a tour has at a home, as its agent sees it.
+data Held { tour: Text, home: Text, start: Int, is_private: Bool }
+
+type World {
+  rng: random.Rng,
+  agents: List<TestClient>,
+  homes: List<Listed> = [],
+  tours: List<Booked> = [],
+  approved: Map<(Text, Text), Int> = Map(),   // the start, by tour and home
+  suggested: Map<(Text, Text), Int> = Map(),  // likewise
+  seen: Set<Text> = Set(),                    // the requests that have been checked
+}
+
+fn World.home(self, id: Str) -> Listed {
+  @homes.first_where(it => it.id == id) else panic("no such home")
+}
+
+fn World.drive(self, from: Str, to: Str) -> Int {
+  5 + 10 * (@home(from).step - @home(to).step).abs()
+}
+
+fn Booked.shown(self) -> Itinerary { json.decode<Itinerary>(@agent.get("/tours/{@id}").body) }
+
+fn Listed.inbox(self) -> List<Notice> {
+  json.decode<Page<Notice>>(@occupant.get("/inbox?limit=200").body).items
+}
+
+// Each tour has an agent of its own, so a request's agent says which tour it's for.
+fn World.tour_of(self, notice: Notice) -> Text {
+  @tours.first_where(it => it.agent.name == notice.agent)?.id else panic("no such agent")
+}
+
+fn World.any_time(edit self) -> Int { 770 + @rng.below(230) }
+
+fn World.add_home(edit self, take occupant: TestClient) {
+  (step, from) = (@homes.size * 2 % 5, 780 + 10 * @rng.below(15))
+  (to, is_private) = (from + 30 + 10 * @rng.below(18), @rng.below(3) > 0)
+  notice = [0, 60, 120, 29 * 60][@rng.below(4)]
+  id = list_home(occupant, "{occupant.name} St", step, clock(from), clock(to), notice, is_private)
+  @homes.push(Listed { id, occupant, step, from, to, notice, is_private })
+}
+
+fn World.add_tour(edit self) {
+  agent = @agents.pop() else return
+  var homes = @homes.map(it => it.id)
+  @rng.shuffle(edit homes)
+  is_private = @rng.below(2) == 0
+  reply = agent.post("/tours", tour_body(homes[..2 + @rng.below(homes.size - 1)], is_private))
+  if now() <= 17 * 60 {
+    @tours.push(Booked { id: reply.text_at("id"), agent, is_private })
+  }
+}
+
+fn World.answer(edit self) {
+  live = @homes.flat_map(home => home.inbox()).filter(it => it.status is :requested | :accepted)
+  if live.is_empty() { return }
+  notice = live[@rng.below(live.size)]
+  occupant = @home(notice.home).occupant
+  stop = (@tour_of(notice), notice.home)
+  choice = @rng.below(10)
+  if choice < 6 {
+    status = occupant.post("/inbox/{notice.id}/accept", "").status()
+    expect status == if notice.status is :requested { 200 } else { 409 }
+    if status == 200 { @approved[stop] = minute(notice.start) }
+  } else if choice < 9 {
+    start = @any_time()
+    reply = occupant.post("/inbox/{notice.id}/suggest", start_at(clock(start)))
+    if reply.status() != 200 { return expect_refusal(reply.status()) }
+    if notice.replaces is none { @suggested[stop] = start }
+    if reply.json_at("booked") != "null" { @approved[stop] = start }
+  } else {
+    status = occupant.post("/inbox/{notice.id}/decline", "").status()
+    expect status == if now() <= minute(notice.start) { 200 } else { 409 }
+    if status == 200 and notice.status is :accepted { _ = @approved.swap_remove(stop) }
+  }
+}
+
+fn expect_refusal(status: Int) { expect status == 400 or status == 409 }
+
+fn World.change_tour(edit self) {
+  if @tours.is_empty() { return }
+  tour = @tours[@rng.below(@tours.size)]
+  stops = tour.shown().stops
+  if stops.is_empty() { return }
+  home = stops[@rng.below(stops.size)].home
+  path = "/tours/{tour.id}/stops/{home}"
+  if @rng.below(8) > 0 {
+    status = tour.agent.post("{path}/move", start_at(clock(@any_time()))).status()
+    if status != 200 { expect_refusal(status) }
+  } else if tour.agent.delete(path).status() == 200 {
+    _ = @approved.swap_remove((tour.id, home))
+  }
+}
+
+fn World.change_hours(edit self) {
+  (at, from) = (@rng.below(@homes.size), 780 + 10 * @rng.below(15))
+  edit home = @homes[at]
+  (home.from, home.to) = (from, from + 90)
+  body = terms_body(clock(home.from), clock(home.to), home.notice, home.is_private)
+  expect home.occupant.put("/homes/{home.id}/terms", body).status() == 200
+}
+
+fn World.held(self, tour: Booked, shown: Itinerary) -> List<Held> {
+  shown.stops.flat_map(
+    stop => [some(stop.start), stop.moving_to].filter_map(it => it).map(start => Held {
+      tour: tour.id,
+      home: stop.home,
+      start: minute(start),
+      is_private: tour.is_private or @home(stop.home).is_private,
+    })
+  )
+}
+
+// Rules 2 and 3. Every showing lasts half an hour.
+fn World.conflict(self, a: Held, b: Held) -> Bool {
+  apart = (a.start - b.start).abs()
+  if a.tour == b.tour {
+    return a.home != b.home and apart < 30 + @drive(a.home, b.home)
+  }
+
+  a.home == b.home and (a.is_private or b.is_private) and apart < 30
+}
+
+// Rule 6. No home that's left out would fit beside the accepted stops and the better ones.
+fn World.check_ranks(self, tour: Booked, shown: Itinerary, held: [Held]) {
+  for out in shown.left_out {
+    if out.reason is not :no_room | :unavailable { continue }
+    home = @home(out.home)
+    weaker =
+      shown.stops.filter(it => it.rank > out.rank and it.status is not :accepted).map(it => it.home)
+    firm = held.filter(it => it.tour != tour.id or not weaker.has(it.home))
+    for start in max(780, now() + max(home.notice, 15))..=990 {
+      is_offered = if @suggested.get((tour.id, home.id)) is some(only) {
+        start == only
+      } else {
+        start % 5 == 0 and home.from <= start <= home.to - 30
+      }
+
+      wanted = Held {
+        tour: tour.id,
+        home: home.id,
+        start,
+        is_private: tour.is_private or home.is_private,
+      }
+
+      if is_offered { expect firm.any(it => @conflict(wanted, it)) }
+    }
+  }
+}
+
+// Rules 4, 5 and 7. `since` is when the step began.
+fn World.check_inbox(edit self, home: Listed, held: [Held], since: Int) {
+  text = home.occupant.get("/inbox?limit=200").body
+  expect not text.contains("Bea") and not @tours.any(it => text.contains(it.id))
+  expect not @homes.any(it => it.id != home.id and text.contains(it.id))
+
+  for notice in home.inbox() {
+    (tour, start) = (@tour_of(notice), minute(notice.start))
+    if notice.status is :requested | :accepted {
+      expect held.any(it => it.tour == tour and it.home == home.id and it.start == start)
+    }
+
+    if notice.status is :requested and not @seen.has(notice.id) {
+      expect start >= since + home.notice
+      expect home.from <= start <= home.to - 30 or @suggested.get((tour, home.id)) == start
+      @seen.add(notice.id)
+    }
+  }
+}
+
+fn World.check(edit self, since: Int) {
+  shown = @tours.map(it => it.shown())
+  var held = List<Held>(), accepted = Map<(Text, Text), Int>()
+  for i, tour in @tours {
+    held.append(@held(tour, shown[i]))
+    for stop in shown[i].stops {
+      if stop.status is :accepted { accepted[(tour.id, stop.home)] = minute(stop.start) }
+      if stop.status is not :accepted { expect minute(stop.start) >= now() }
+    }
+  }
+
+  expect accepted == @approved  // Rule 1.
+  for a in held {
+    expect 780 <= a.start <= 990 and not held.any(b => @conflict(a, b))
+  }
+
+  for i, tour in @tours { @check_ranks(tour, shown[i], held) }
+  for home in copy @homes { @check_inbox(home, held, since) }
+}
+
+test "the rules hold through random afternoons" (seed: u32) {
+  set_time_limit(120s)
+  with_server(() => {
+    var world = World {
+      rng: random.new(seed),
+      agents: ["ann", "rex", "sue"].map(name => sign_up(name)),
+    }
+
+    for name in ["olga", "pia", "quinn", "ravi", "tess"] { world.add_home(sign_up(name)) }
+
+    // Half of the runs begin on the morning itself, and go on into the tours.
+    if seed % 2 == 0 { move_clock(25h + 30m) }
+    for step in 0..40 {
+      choice = if step == 0 { 0 } else { world.rng.below(20) }
+      if choice >= 17 { move_clock(1m * [10, 31, 75][choice - 17]) }
+      since = now()
+      match choice {
+        0..=2 => world.add_tour()
+        3..=11 => world.answer()
+        12..=15 => world.change_tour()
+        16 => world.change_hours()
+        else => {}
+      }
+
+      wait(3s)  // for the jobs
+      world.check(since)
+    }
+  })
+}
