@@ -1,0 +1,136 @@
+// Tests of the whole server: races, crashes, and who can see or do what.
+import tasks
+import server/access_test { Customer }
+import server/request_search
+import server/scenarios {
+  Reply, TestClient, anonymous, checkpoint, kill, move_clock, power_loss, start,
+}
+import server/two_worlds
+import ./scenes {
+  answer, inbox, list_home, log_in, open_request, plan, sign_up, start_at, start_tour, terms_body,
+  tour_body, with_server,
+}
+
+with scenarios
+
+test "agents who ask for one home at once get different times" {
+  with_server(() => {
+    elm = list_home(sign_up("olga"), "elm", to: "14:00")
+    agents = ["ann", "rex", "sue"].map(name => sign_up(name))
+    tours = simulate(only: [], () => tasks.map_index(3, i => start_tour(agents[i], [elm])))
+    expect List.filled_by(3, i => plan(agents[i], tours[i])).sorted()
+      == ["elm 13:00 requested", "elm 13:30 requested", "elm unavailable"]
+  })
+}
+
+test "when two occupants suggest the same time at once, only one is booked" {
+  with_server(() => {
+    (occupants, ann) = ([sign_up("olga"), sign_up("pia")], sign_up("ann"))
+    homes = List.filled_by(2, i => list_home(occupants[i], "home", notice: 28 * 60 - 10))
+    tour = start_tour(ann, homes)
+    requests = occupants.map(occupant => open_request(occupant))
+    replies = simulate(only: [], () => {
+      tasks.map_index(2, i => occupants[i].post("{requests[i]}/suggest", start_at("16:00")))
+    })
+
+    expect replies.count(reply => reply.json_at("booked") == "null") == 1
+    expect plan(ann, tour) == "home 16:00 accepted, home no_room"
+  })
+}
+
+test "an acceptance that races a cancellation leaves nothing held" {
+  with_server(() => {
+    (olga, ann) = (sign_up("olga"), sign_up("ann"))
+    tour = start_tour(ann, [list_home(olga, "elm")])
+    request = open_request(olga)
+    _ = simulate(only: [], () => {
+      tasks.all(() => olga.post("{request}/accept", ""), () => ann.post("{tour}/cancel", ""))
+    })
+
+    expect plan(ann, tour) == "elm removed" and inbox(olga) == "elm 13:00 withdrawn"
+  })
+}
+
+test "whatever fails, an answer is saved whole, and a retry doesn't apply it twice" {
+  with_server(() => {
+    (olga, pia, ann) = (sign_up("olga"), sign_up("pia"), sign_up("ann"))
+    tour = start_tour(ann, [list_home(olga, "elm", to: "13:30"), list_home(pia, "oak")])
+    (retrying, path) = (olga.with_header("idempotency-key", "k"), "{open_request(olga)}/suggest")
+    (before, after) =
+      ("elm 13:00 requested, oak 13:35 planned", "elm 13:10 accepted, oak 13:45 requested")
+
+    reply = simulate(() => retrying.post(path, start_at("13:10")))
+    expect plan(ann, tour) == after or (plan(ann, tour) == before and reply.end is not :status(200))
+    expect retrying.post(path, start_at("13:10")).status() == 200
+    power_loss()
+    start([])
+    expect plan(ann, tour) == after and inbox(pia) == "oak 13:45 requested"
+  })
+}
+
+// Anyone who asks for a home finds out which of its times are free. So the same times are held in
+// both worlds, and the secret is which of them belong to the tour that visits Olga.
+test "occupants and rivals can't tell who the buyer is, or where else the tour goes" {
+  set_time_limit(5m)
+  two_worlds.run(with_server, worlds => {
+    (olga, pia, ann) = (sign_up("olga"), sign_up("pia"), sign_up("ann"))
+    (rex, sue) = (sign_up("rex"), sign_up("sue"))
+    elm = list_home(olga, "elm", to: "14:00")
+    oak = list_home(pia, "oak", step: 1, from: "15:00")
+    ash = list_home(pia, "ash", step: 3, from: "15:00")
+    _ = worlds.secretly_either(
+      owner: ann,
+      outsiders: [olga, rex, anonymous()],
+      () => {
+        _ = start_tour(sue, [ash])
+        ann.post("/tours", tour_body([elm, oak]))
+      },
+      () => {
+        _ = start_tour(sue, [oak])
+        ann.post("/tours", tour_body([elm, ash]).replace("Bea Buyer", "Cy Client"))
+      },
+    )
+
+    _ = (answer(olga, "accept"), start_tour(rex, [elm, oak, ash]))
+    for client in [rex, olga] {
+      _ = client.post("{open_request(olga)}/suggest", start_at("16:30"))
+    }
+  })
+}
+
+test "the buyer's name is never logged" {
+  with_server(() => {
+    (olga, ann) = (sign_up("olga"), sign_up("ann"))
+    since = checkpoint()
+    _ = (start_tour(ann, [list_home(olga, "elm")]), ann.post("/tours", tour_body(["nowhere"])))
+    _ = answer(olga, "accept")
+    expect since.was_logged("POST /tours") and since.places_reached("Bea Buyer").is_empty()
+  })
+}
+
+// A member who tours their own homes, so that each route has something to work on. The next two
+// tests find the routes by themselves.
+fn set_up_customer(name: Str) -> Customer {
+  (member, spare) = (sign_up(name), log_in(name))
+  homes = List.filled_by(4, i => list_home(member, "{i} {name} St"))
+  tour = "/tours/{member.post("/tours", tour_body(homes).replace("Bea", name)).text_at("id")}"
+  accepted = answer(member, "accept").text_at("home")
+  _ = member.post("{open_request(member)}/suggest", start_at("15:00"))
+  _ = member.post("{tour}/stops/{accepted}/move", start_at("16:30"))
+  _ = member.put("/homes/{homes[0]}/terms", terms_body("12:00", "17:00"))
+  Customer { people: [member], leavers: [(spare, spare.new_request("POST", "/logout", ""))] }
+}
+
+test "each route keeps members apart" {
+  set_time_limit(5m)
+  access_test.run(with_server, set_up_customer, [
+    // Any member may find a home, and ask to see it.
+    :shared_reply("GET /homes"),
+    :shared("GET /homes/:id"),
+    :shared_input("POST /tours", "home"),
+  ])
+}
+
+test "no sequence of requests breaks a rule" (seed: request_search.Seed) {
+  request_search.run(with_server, seed, set_up_customer)
+}
