@@ -49,13 +49,12 @@ fn open_starts(
     }
   }
 
-  others = book.held_at(stop.home).filter(((_, other)) => other.visit.slot.overlaps(tour.window))
+  var visit = Visit { ..visit_at(id, tour, stop, home, tour.window.start), slot: tour.window }
+  taken = book.taken_during(visit)
   moves = holds.moves_asked(book, id)
-  var visit = visit_at(id, tour, stop, home, tour.window.start)
   starts.retain(start => {
     visit.slot = slots.starting_at(start, stop.minutes)
-    not others.any(((_, other)) => visit.intrudes_on(other.visit))
-      and not moves.any(move => visit.crowds(move))
+    not taken.any(slot => slot.overlaps(visit.slot)) and not moves.any(move => visit.crowds(move))
   })
 
   starts

@@ -144,17 +144,27 @@ pub fn Book.inbox(self, occupant: Str, status: Status?, from: Str, limit: Int) -
   }
 }
 
-// Whether the home's other viewers leave room for this visit.
-pub fn Book.is_free_for(self, visit: Visit) -> Bool {
-  not @held_at(visit.home).any(((_, other)) => visit.intrudes_on(other.visit))
+// The times at which other viewers keep this visit out of its home. A shared home can have
+// thousands of holds, so this and `has_room_for` don't copy them.
+pub fn Book.taken_during(self, visit: Visit) -> List<Slot> {
+  var taken = List<Slot>()
+  for row in @rows.all_with_key(it => it.held_at, visit.home) {
+    if visit.intrudes_on(row.value().visit) { taken.push(row.value().visit.slot) }
+  }
+
+  taken
 }
+
+pub fn Book.is_free_for(self, visit: Visit) -> Bool { @taken_during(visit).is_empty() }
 
 // Whether the showing could be saved under this id without a clash.
 pub fn Book.has_room_for(self, id: Str, showing: Showing) -> Bool {
-  @held_at(showing.visit.home)
-      .all(((other_id, other)) => other_id == id or not clash(showing, other))
-    and @held_by(showing.visit.tour)
-      .all(((other_id, other)) => other_id == id or not clash(showing, other))
+  for row in @rows.all_with_key(it => it.held_at, showing.visit.home) {
+    if row.key() != id and clash(showing, row.value()) { return false }
+  }
+
+  @held_by(showing.visit.tour)
+    .all(((other_id, other)) => other_id == id or not clash(showing, other))
 }
 
 // Holds a time that the occupant will be asked about later.

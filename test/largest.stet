@@ -1,0 +1,96 @@
+// Runs the built server at its limits: the most homes in the longest tour, each with the most
+// visiting hours, and then as many such tours as one agent may have. Then it kills the server, and
+// checks that an accepted showing is still there.
+import exec
+import json { Json }
+import settings
+import time
+import web
+
+data Joined is Json { token: Text }
+data Saved is Json { id: Text }
+data Inbox is Json { items: List<Saved> }
+data Stop is Json { home: Text, status: Text, start: Text }
+data Tour is Json { id: Text, stops: List<Stop> }
+
+fn start() -> exec.Child {
+  program = settings.program("PROGRAM") else panic("PROGRAM isn't set")
+  options = exec.Start { output: :pipe, overrides: exec.any_environment() }
+  :started(server) = exec.start(program, options) else panic("the server didn't start")
+  if Exec.stream(server, :output)?.next() is none { panic("the server didn't start") }
+  server
+}
+
+fn join(name: Str) -> web.Client {
+  url = settings.url("URL") else panic("URL isn't set")
+  var api = web.Client { site: web.site(url) }
+  login = json.object().put("name", name).put("password", "a long password").finish()
+  api.auth = web.bearer_from_secret(copy api.post_json<Joined>("/join", login).token, url)
+  api
+}
+
+data Place is Json { latitude: F64, longitude: F64 }
+data Hours is Json { days: List<Text>, from: Text, to: Text }
+data Terms is Json { notice_minutes: Int, time_zone: Text, hours: List<Hours>, is_private: Bool }
+data NewHome is Json { address: Text, place: Place, terms: Terms }
+data Wish is Json { home: Text, minutes: Int }
+data NewTour is Json { buyer: Text, start: Text, end: Text, homes: List<Wish>, is_private: Bool }
+
+fn clock(minutes: Int) -> Text { "{(minutes / 60).zero_pad(2)}:{(minutes % 60).zero_pad(2)}" }
+
+fn new_home(number: Int) -> NewHome {
+  days: List<Text> = ["mon", "tue", "wed", "thu", "fri", "sat", "sun"]
+  hours = List.filled_by(50, i => Hours {
+    days,
+    from: clock(i * 28 + number),
+    to: clock(i * 28 + number + 15),
+  })
+
+  NewHome {
+    address: "a".repeat(500),
+    place: Place {
+      latitude: 40.0 + F64(number * 7 % 10) / 100.0,
+      longitude: -75.0 + F64(number) / 100.0,
+    },
+    terms: Terms { notice_minutes: 60, time_zone: "America/New_York", hours, is_private: false },
+  }
+}
+
+fn main() {
+  var server = start(), homes = List<Wish>()
+  (olga, ann) = (join("olga"), join("ann"))
+  for number in 0..10 {
+    homes.push(Wish {
+      home: olga.post_json<Saved>("/homes", json.encode(new_home(number))).id,
+      minutes: 5,
+    })
+  }
+
+  begins = (Clock.now() + 72h).round_down(1h)
+  wanted = NewTour {
+    buyer: "b".repeat(500),
+    start: time.format(begins),
+    end: time.format(begins + 24h),
+    homes,
+    is_private: false,
+  }
+
+  id = ann.post_json<Tour>("/tours", json.encode(wanted)).id
+  for _ in homes {
+    request = olga.get_json<Inbox>("/inbox?status=requested").items[0].id
+    _ = olga.post_json<Saved>("/inbox/{request}/accept", json.object().finish())
+  }
+
+  confirmed = ann.get_json<Tour>("/tours/{id}")
+  if confirmed.stops.count(stop => stop.status == "accepted") != 10 { panic("a home is missing") }
+  for _ in 1..1_000 {
+    if ann.post_json<Tour>("/tours", json.encode(wanted)).stops.size != 10 {
+      panic("a home is missing")
+    }
+  }
+
+  _ = exec.stop(server, :kill, 0s)
+  server = start()
+  if ann.get_json<Tour>("/tours/{id}") != confirmed { panic("the confirmed tour has changed") }
+  if exec.stop(server, :term, 10s) is not :exited(0) { panic("the server didn't stop cleanly") }
+}
