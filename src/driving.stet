@@ -22,11 +22,20 @@ fn kilometers(from: Place, to: Place) -> F64 {
   2.0 * earth_radius_km * haversine.sqrt().asin()
 }
 
+fn minutes_on_the_road(from: Place, to: Place, speed: Speed) -> Int? {
+  (kilometers(from, to) * 60.0 / F64(speed)).ceil().to_int(0, 2_000_000)
+}
+
 // The minutes from leaving one home to standing at the door of another. A detour by a third home is
 // never quicker, so dropping a stop leaves enough time between its neighbors.
 pub fn minutes(from: Place, to: Place, speed: Speed) -> Int {
-  claim result >= parking_minutes
+  claim result == estimate(from, to, speed) and result >= parking_minutes
 
-  on_the_road = (kilometers(from, to) * 60.0 / F64(speed)).ceil().to_int(0, 2_000_000)
-  parking_minutes + (on_the_road else panic("no two places are over 20,100 km apart"))
+  parking_minutes
+    + (minutes_on_the_road(from, to, speed) else panic("no two places are over 20,100 km apart"))
+}
+
+// The same for claims, which can't call code that may panic.
+pub spec fn estimate(from: Place, to: Place, speed: Speed) -> Int {
+  parking_minutes + (minutes_on_the_road(from, to, speed) else 0)
 }

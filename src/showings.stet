@@ -74,9 +74,27 @@ pub fn Visit.crowds(self, other: Visit) -> Bool {
     and not other.can_be_followed_by(self)
 }
 
-// A tour may hold two times at one home, which may even overlap, while it asks to move from one to
-// the other. Only one of them can be accepted.
+spec fn is_in_time(first: Visit, next: Visit) -> Bool {
+  next.slot.start - first.slot.end >= driving.estimate(first.place, next.place, first.speed)
+}
+
+// What has to be true of any two showings. A tour may hold two times at one home, which may even
+// overlap, while it asks to move from one to the other. Only one of them can be accepted.
+spec fn go_together(a: Showing, b: Showing) -> Bool {
+  if not a.status.holds_time or not b.status.holds_time { return true }
+  match (a.visit.tour == b.visit.tour, a.visit.home == b.visit.home) {
+    (true, true) => a.status is not :accepted or b.status is not :accepted
+    (true, false) => is_in_time(a.visit, b.visit) or is_in_time(b.visit, a.visit)
+    (false, true) => not (a.visit.is_private or b.visit.is_private)
+      or a.visit.slot.end <= b.visit.slot.start
+      or b.visit.slot.end <= a.visit.slot.start
+    (false, false) => true
+  }
+}
+
 fn clash(a: Showing, b: Showing) -> Bool {
+  claim result == not go_together(a, b)
+
   is_same_stop = a.visit.tour == b.visit.tour and a.visit.home == b.visit.home
   a.status.holds_time
     and b.status.holds_time
@@ -114,7 +132,7 @@ pub Book is store.Tables
 pub spec fn Book.is_free_of_clashes(self) -> Bool {
   every a: Text, b: Text {
     if a != b and @rows.row(a) is some(first) and @rows.row(b) is some(second) {
-      not clash(first, second)
+      go_together(first, second)
     }
   }
 }
@@ -159,7 +177,21 @@ pub fn Book.is_free_for(self, visit: Visit) -> Bool { @taken_during(visit).is_em
 
 // Whether the showing could be saved under this id without a clash.
 pub fn Book.has_room_for(self, id: Str, showing: Showing) -> Bool {
+  claim if result {
+    every other_id: Text {
+      if other_id != id and @rows.row(other_id) is some(other) { go_together(showing, other) }
+    }
+  }
+
   for row in @rows.all_with_key(it => it.held_at, showing.visit.home) {
+    invariant every other_id: Text {
+      if other_id != id
+          and @rows.row(other_id) is some(other)
+          and other.visit.home == showing.visit.home {
+        go_together(showing, other) or _rest.rows_left().has(other_id)
+      }
+    }
+
     if row.key() != id and clash(showing, row.value()) { return false }
   }
 
@@ -258,4 +290,36 @@ pub fn respects_approval(before: Showing?, after: Showing?, user: Str, now: Mome
 
 pub inline fn Book.respects_approvals(self, before: Book, user: Str, now: Moment) -> Bool {
   @rows.all_changes(before.rows, (_, was, new) => respects_approval(was, new, user, now))
+}
+
+// What being free of clashes means for the people involved, in terms that don't use `clash`.
+
+pub proof fn nobody_walks_in_on_a_private_showing(book: Book, a: Text, b: Text, minute: Minute) {
+  require book.is_free_of_clashes()
+
+  claim if book.rows.row(a) is some(mine) and book.rows.row(b) is some(theirs) {
+    if a != b
+        and mine.status is :accepted
+        and theirs.status is :accepted
+        and mine.visit.is_private
+        and mine.visit.home == theirs.visit.home
+        and mine.visit.slot.start <= minute < mine.visit.slot.end {
+      minute < theirs.visit.slot.start or theirs.visit.slot.end <= minute
+    }
+  }
+}
+
+pub proof fn no_agent_is_late(book: Book, a: Text, b: Text) {
+  require book.is_free_of_clashes()
+
+  claim if book.rows.row(a) is some(first) and book.rows.row(b) is some(next) {
+    if first.status is :planned | :requested | :accepted
+        and next.status is :planned | :requested | :accepted
+        and first.visit.tour == next.visit.tour
+        and first.visit.home != next.visit.home
+        and first.visit.slot.start <= next.visit.slot.start {
+      next.visit.slot.start - first.visit.slot.end
+        >= driving.estimate(first.visit.place, next.visit.place, first.visit.speed)
+    }
+  }
 }

@@ -16,7 +16,7 @@ pub fn visit(tour: Str, home: Str, start: Minute) -> Visit {
 
 fn shared(take private: Visit) -> Visit { Visit { ..private, is_private: false } }
 
-fn go_together(first: Visit, second: Visit) -> Bool {
+fn can_both_be_held(first: Visit, second: Visit) -> Bool {
   var book = Book()
   book.plan("first", first)
   book.has_room_for("second", Showing { visit: second, status: :planned })
@@ -24,22 +24,22 @@ fn go_together(first: Visit, second: Visit) -> Bool {
 
 test "private showings may touch, but not overlap" {
   held = visit("t1", "elm", 100)
-  expect go_together(held, visit("t2", "elm", each(70, 130)))
-  expect not go_together(held, visit("t2", "elm", each(71, 100, 129)))
-  expect go_together(held, visit("t2", "oak", 100))
+  expect can_both_be_held(held, visit("t2", "elm", each(70, 130)))
+  expect not can_both_be_held(held, visit("t2", "elm", each(71, 100, 129)))
+  expect can_both_be_held(held, visit("t2", "oak", 100))
 }
 
 test "showings overlap only if neither is private" {
   (first, second) = (visit("t1", "elm", 100), visit("t2", "elm", 110))
-  expect go_together(shared(first), shared(second))
-  expect not go_together(shared(first), second)
-  expect not go_together(first, shared(second))
+  expect can_both_be_held(shared(first), shared(second))
+  expect not can_both_be_held(shared(first), second)
+  expect not can_both_be_held(first, shared(second))
 }
 
 test "a tour's stops leave time for the drive, before and after" {
   held = visit("t1", "elm", 100)
-  expect go_together(held, visit("t1", "oak", each(65, 135)))
-  expect not go_together(held, visit("t1", "oak", each(66, 100, 134)))
+  expect can_both_be_held(held, visit("t1", "oak", each(65, 135)))
+  expect not can_both_be_held(held, visit("t1", "oak", each(66, 100, 134)))
 }
 
 fn at(start: Minute, status: Status) -> Showing {

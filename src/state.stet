@@ -27,9 +27,10 @@ pub State is saved_state.Stored {
       and homes.all_new_values(before.homes, home => home.occupant, id => id == tx.user_id)
     tx.guard_rule("only its occupant can list or change a home", only_own_homes)
 
+    approvals_hold = book.respects_approvals(before.book, tx.user_id, tx.now)
     tx.guard_rule(
       "only the occupant accepts a showing, which then never moves, and only its parties end it",
-      book.respects_approvals(before.book, tx.user_id, tx.now),
+      approvals_hold,
     )
 
     tx.guard_rule(
@@ -43,5 +44,12 @@ pub State is saved_state.Stored {
       tours.all_by(it => it.agent).under(tx.user_id).count() <= 1_000,
       message: "You have too many tours.",
     )
+
+    // With `new_state_is_free_of_clashes`, this covers every state that the server can reach.
+    if not tx.skips_proof {
+      proved require if before.book.is_free_of_clashes() { book.is_free_of_clashes() }
+    }
   }
 }
+
+pub proof fn new_state_is_free_of_clashes() { claim State {}.book.is_free_of_clashes() }
