@@ -145,3 +145,14 @@ test "a suggestion that can't be meant is refused, and leaves the request open" 
     expect inbox(olga) == "elm 13:00 accepted, elm 13:30 requested"
   })
 }
+
+test "a suggestion at the end of time doesn't break the agent's view of the tour" {
+  with_server(() => {
+    (olga, ann) = (sign_up("olga"), sign_up("ann"))
+    tour = start_tour(ann, [list_home(olga, "elm")])
+    path = "{open_request(olga)}/suggest"
+    expect olga.post(path, `{"start":"9999-12-31T23:59:00-12:00"}`).status() == 400
+    expect olga.post(path, `{"start":"9999-12-31T23:59:00Z"}`).json_at("booked") == "null"
+    expect ann.get(tour).text_at("left_out.0.suggested") == "9999-12-31T23:59:00Z"
+  })
+}
