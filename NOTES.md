@@ -6,8 +6,11 @@
   traffic.
 - **May an occupant know who the agent is?** We assume so, since they're letting that person in.
   Occupants who compare notes outside the service can then tell that one agent visited both.
+- **How much may availability give away?** An agent who asks for a home can tell that someone holds
+  a time there, though not who. An occupant who suggests a time learns whether the tour took it,
+  though not why. We see no way to schedule without those. Each request allows one suggestion.
 - **Who may list a home, or act as an agent?** Any member. Nobody checks that they live there or
-  hold a license.
+  hold a license, and only the quotas stop an agent from holding times that they don't need.
 
 ## Rules that must always hold
 1. A showing that I accepted never moves unless I approve the new time, and nobody but me can
@@ -19,3 +22,36 @@
    that I need.
 6. A home is never left out of my tour to make room for an unconfirmed one that I ranked lower.
 7. A time that no tour is going to use doesn't stay held at my home.
+
+## Other rules
+- A drive takes 5 minutes to park, plus the straight-line distance at the tour's `speed_kph`. A tour
+  begins at its first home and ends at its last. An agent's tours aren't checked against each other.
+- One home outweighs any number of lower-ranked ones, unless they're accepted. Among plans with the
+  same homes, the best takes back the fewest requests, then drives least, then ends soonest.
+- The service proposes starts on multiples of 5 minutes. People may name any whole minute.
+- Notice runs from when a request is sent, and is at least 15 minutes. A suggested time only has to
+  be 15 minutes away, and may be outside visiting hours.
+- The hardest home has the fewest possible starts, then the least time left to give notice, then the
+  best rank.
+- The next request goes out when no other is open, or after 30 minutes of silence. A home with an
+  hour or less left to give notice is asked at once, along with any harder ones.
+- A request expires after a day, or when the showing would start. Its home then leaves the tour for
+  good, as it does when its occupant declines.
+- A request that has to move is withdrawn, and a new one is sent in its turn.
+- A suggestion ends its request, and counts as approval of the suggested time. It's booked unless
+  it's outside the tour, or would cost an accepted stop, a pending move or a higher-ranked home. The
+  home then stays off the tour until that time fits, when its occupant is asked for it.
+- A suggestion that clashes with another viewer's hold, even a planned one, is refused, and leaves
+  the request open.
+- An agent can ask to move an accepted showing to a time that the home's terms allow, up to 20
+  times. Both times are held, and unconfirmed stops give way. The old time stands unless the
+  occupant accepts, or suggests a time for which no other stop has to give way.
+- A showing that has begun can't be called off, moved or removed.
+- A showing is private unless both the home and the tour say otherwise.
+- New terms don't change requests that were already sent. Visiting hours that end at 00:00 run to
+  the end of the day.
+- A home's address and place never change, and a home is never removed. With no hours, it gets no
+  new requests, apart from a time that its occupant suggested.
+- A tour lasts at most 24 hours, and ends within 366 days. A showing lasts 5 to 240 minutes. A
+  member has at most 1,000 homes and 1,000 tours.
+- A tour is removed 30 days after it ends, and a request 31 days after its showing's end.
