@@ -8,7 +8,7 @@ import server/scenarios { TestClient, checkpoint, move_clock, wait }
 import ./inbox { Notice }
 import ./itinerary { Itinerary }
 import ./paging { Page }
-import ./scenes { list_home, sign_up, start_at, terms_body, tour_body, with_server }
+import ./scenes { list_home, sign_up, start_at, terms_body, with_server }
 
 with scenarios
 
@@ -32,10 +32,28 @@ data Listed {
   is_private: Bool,
 }
 
-data Booked { id: Text, agent: TestClient, is_private: Bool }
+data Wish is Json { home: Text, minutes: Int }
+
+data Booked {
+  id: Text,
+  agent: TestClient,
+  from: Int,
+  to: Int,
+  speed: Int,
+  is_private: Bool,
+  wishes: List<Wish>,
+}
+
+fn Booked.minutes_at(self, home: Str) -> Int {
+  @wishes.first_where(it => it.home == home)?.minutes else panic("no such stop")
+}
 
 // A time that a tour has at a home, as its agent sees it.
-data Held { tour: Text, home: Text, start: Int, is_private: Bool }
+data Held { tour: Text, home: Text, start: Int, end: Int, is_private: Bool }
+
+fn Booked.covers(self, held: Held) -> Bool { @from <= held.start and held.end <= @to }
+
+fn Listed.is_open_for(self, held: Held) -> Bool { @from <= held.start and held.end <= @to }
 
 type World {
   rng: random.Rng,
@@ -51,8 +69,25 @@ fn World.home(self, id: Str) -> Listed {
   @homes.first_where(it => it.id == id) else panic("no such home")
 }
 
-fn World.drive(self, from: Str, to: Str) -> Int {
-  5 + 10 * (@home(from).step - @home(to).step).abs()
+fn World.tour(self, id: Str) -> Booked {
+  @tours.first_where(it => it.id == id) else panic("no such tour")
+}
+
+// The homes stand in a row, 4,993 meters apart.
+fn World.drive(self, tour: Str, from: Str, to: Str) -> Int {
+  meters = 4_993 * (@home(from).step - @home(to).step).abs()
+  5 + (meters * 60).ceil_div(@tour(tour).speed * 1_000)
+}
+
+// The showing that this tour would be given, if it were arranged now.
+fn World.showing(self, tour: Str, home: Str, start: Int) -> Held {
+  Held {
+    tour,
+    home,
+    start,
+    end: start + @tour(tour).minutes_at(home),
+    is_private: @tour(tour).is_private or @home(home).is_private,
+  }
 }
 
 fn Booked.shown(self) -> Itinerary { json.decode<Itinerary>(@agent.get("/tours/{@id}").body) }
@@ -66,10 +101,14 @@ fn World.tour_of(self, notice: Notice) -> Text {
   @tours.first_where(it => it.agent.name == notice.agent)?.id else panic("no such agent")
 }
 
-fn World.any_time(edit self) -> Int { 770 + @rng.below(230) }
+// A time in the tour, or just outside it.
+fn World.any_time(edit self, id: Str) -> Int {
+  tour = @tour(id)
+  tour.from - 10 + @rng.below(tour.to - tour.from + 10)
+}
 
 fn World.add_home(edit self, take occupant: TestClient) {
-  (step, from) = (@homes.size * 2 % 5, 780 + 10 * @rng.below(15))
+  (step, from) = (@rng.below(5), 780 + 10 * @rng.below(15))
   (to, is_private) = (from + 30 + 10 * @rng.below(18), @rng.below(3) > 0)
   notice = [0, 60, 120, 29 * 60][@rng.below(4)]
   id = list_home(occupant, "{occupant.name} St", step, clock(from), clock(to), notice, is_private)
@@ -80,10 +119,23 @@ fn World.add_tour(edit self) {
   agent = @agents.pop() else return
   var homes = @homes.map(it => it.id)
   @rng.shuffle(edit homes)
-  is_private = @rng.below(2) == 0
-  reply = agent.post("/tours", tour_body(homes[..2 + @rng.below(homes.size - 1)], is_private))
-  if now() <= 17 * 60 {
-    @tours.push(Booked { id: reply.text_at("id"), agent, is_private })
+  homes.truncate(2 + @rng.below(homes.size - 1))
+  wishes = homes.map(home => Wish { home, minutes: [5, 12, 20, 30, 47, 90][@rng.below(6)] })
+  (from, to) = (740 + @rng.below(120), 900 + @rng.below(200))
+  (speed, is_private) = ([7, 18, 30, 55, 120][@rng.below(5)], @rng.below(3) == 0)
+  body = json.object()
+    .put("buyer", "Bea Buyer")
+    .put("start", "2027-03-02T{clock(from)}:00Z")
+    .put("end", "2027-03-02T{clock(to)}:00Z")
+    .put("speed_kph", speed)
+    .put("is_private", is_private)
+    .put("homes", wishes)
+
+  is_in_time = now() <= to
+  reply = agent.post("/tours", body.finish())
+  expect reply.status() == if is_in_time { 201 } else { 400 }
+  if is_in_time {
+    @tours.push(Booked { id: reply.text_at("id"), agent, from, to, speed, is_private, wishes })
   }
 }
 
@@ -99,7 +151,7 @@ fn World.answer(edit self) {
     expect status == if notice.status is :requested { 200 } else { 409 }
     if status == 200 { @approved[stop] = minute(notice.start) }
   } else if choice < 9 {
-    start = @any_time()
+    start = @any_time(stop.0)
     reply = occupant.post("/inbox/{notice.id}/suggest", start_at(clock(start)))
     if reply.status() != 200 { return expect_refusal(reply.status()) }
     if notice.replaces is none { @suggested[stop] = start }
@@ -121,7 +173,7 @@ fn World.change_tour(edit self) {
   home = stops[@rng.below(stops.size)].home
   path = "/tours/{tour.id}/stops/{home}"
   if @rng.below(8) > 0 {
-    status = tour.agent.post("{path}/move", start_at(clock(@any_time()))).status()
+    status = tour.agent.post("{path}/move", start_at(clock(@any_time(tour.id)))).status()
     if status != 200 { expect_refusal(status) }
   } else if tour.agent.delete(path).status() == 200 {
     _ = @approved.swap_remove((tour.id, home))
@@ -137,24 +189,35 @@ fn World.change_hours(edit self) {
 }
 
 fn World.held(self, tour: Booked, shown: Itinerary) -> List<Held> {
-  shown.stops.flat_map(
-    stop => [some(stop.start), stop.moving_to].filter_map(it => it).map(start => Held {
-      tour: tour.id,
-      home: stop.home,
-      start: minute(start),
-      is_private: tour.is_private or @home(stop.home).is_private,
-    })
-  )
-}
-
-// Rules 2 and 3. Every showing lasts half an hour.
-fn World.conflict(self, a: Held, b: Held) -> Bool {
-  apart = (a.start - b.start).abs()
-  if a.tour == b.tour {
-    return a.home != b.home and apart < 30 + @drive(a.home, b.home)
+  var held = List<Held>()
+  for stop in shown.stops {
+    held.push(@showing(tour.id, stop.home, minute(stop.start)))
+    if stop.moving_to is some(start) { held.push(@showing(tour.id, stop.home, minute(start))) }
   }
 
-  a.home == b.home and (a.is_private or b.is_private) and apart < 30
+  held
+}
+
+// Rules 2 and 3.
+fn World.conflict(self, a: Held, b: Held) -> Bool {
+  gap = max(a.start, b.start) - min(a.end, b.end)
+  if a.tour == b.tour {
+    return a.home != b.home and gap < @drive(a.tour, a.home, b.home)
+  }
+
+  a.home == b.home and (a.is_private or b.is_private) and gap < 0
+}
+
+// Each home is listed once, and the stops have the lengths and drives that the agent asked for.
+fn World.check_itinerary(self, tour: Booked, shown: Itinerary) {
+  ranked = shown.stops.map(it => (it.rank, it.home)) + shown.left_out.map(it => (it.rank, it.home))
+  expect ranked.sorted() == List.filled_by(tour.wishes.size, i => (i + 1, tour.wishes[i].home))
+  for i, stop in shown.stops {
+    expect minute(stop.end) - minute(stop.start) == tour.minutes_at(stop.home)
+    expect stop.drive_minutes
+      == shown.stops.get(i - 1).map(it => @drive(tour.id, it.home, stop.home))
+    if shown.stops.get(i - 1) is some(last) { expect minute(last.end) < minute(stop.start) }
+  }
 }
 
 // Rule 6. No home that's left out would fit beside the accepted stops and the better ones.
@@ -165,21 +228,15 @@ fn World.check_ranks(self, tour: Booked, shown: Itinerary, held: [Held]) {
     weaker =
       shown.stops.filter(it => it.rank > out.rank and it.status is not :accepted).map(it => it.home)
     firm = held.filter(it => it.tour != tour.id or not weaker.has(it.home))
-    for start in max(780, now() + max(home.notice, 15))..=990 {
+    for start in max(tour.from, now() + max(home.notice, 15))..tour.to {
+      wanted = @showing(tour.id, home.id, start)
       is_offered = if @suggested.get((tour.id, home.id)) is some(only) {
         start == only
       } else {
-        start % 5 == 0 and home.from <= start <= home.to - 30
+        start % 5 == 0 and home.is_open_for(wanted)
       }
 
-      wanted = Held {
-        tour: tour.id,
-        home: home.id,
-        start,
-        is_private: tour.is_private or home.is_private,
-      }
-
-      if is_offered { expect firm.any(it => @conflict(wanted, it)) }
+      if is_offered and tour.covers(wanted) { expect firm.any(it => @conflict(wanted, it)) }
     }
   }
 }
@@ -192,13 +249,13 @@ fn World.check_inbox(edit self, home: Listed, held: [Held], since: Int) {
 
   for notice in home.inbox() {
     (tour, start) = (@tour_of(notice), minute(notice.start))
-    if notice.status is :requested | :accepted {
-      expect held.any(it => it.tour == tour and it.home == home.id and it.start == start)
-    }
+    showing = @showing(tour, home.id, start)
+    expect minute(notice.end) == showing.end
+    if notice.status is :requested | :accepted { expect held.has(showing) }
 
     if notice.status is :requested and not @seen.has(notice.id) {
       expect start >= since + home.notice
-      expect home.from <= start <= home.to - 30 or @suggested.get((tour, home.id)) == start
+      expect home.is_open_for(showing) or @suggested.get((tour, home.id)) == start
       @seen.add(notice.id)
     }
   }
@@ -208,6 +265,7 @@ fn World.check(edit self, since: Int) {
   shown = @tours.map(it => it.shown())
   var held = List<Held>(), accepted = Map<(Text, Text), Int>()
   for i, tour in @tours {
+    @check_itinerary(tour, shown[i])
     held.append(@held(tour, shown[i]))
     for stop in shown[i].stops {
       if stop.status is :accepted { accepted[(tour.id, stop.home)] = minute(stop.start) }
@@ -217,7 +275,7 @@ fn World.check(edit self, since: Int) {
 
   expect accepted == @approved  // Rule 1.
   for a in held {
-    expect 780 <= a.start <= 990 and not held.any(b => @conflict(a, b))
+    expect @tour(a.tour).covers(a) and not held.any(b => @conflict(a, b))
   }
 
   for i, tour in @tours { @check_ranks(tour, shown[i], held) }
