@@ -1,12 +1,13 @@
 // Plays random afternoons through the real server, with rival agents after the same few homes.
 // After each step it checks the rules in NOTES.md against what everyone is shown. The checks use
-// their own arithmetic, and none of the server's.
+// their own arithmetic, and none of the server's. They also work out each reply's verdict, so a
+// server can't pass by refusing what it should allow.
 import json { Json }
 import random
 import time { Timestamp }
-import server/scenarios { TestClient, checkpoint, move_clock, wait }
+import server/scenarios { Reply, TestClient, checkpoint, move_clock, wait }
 import ./inbox { Notice }
-import ./itinerary { Itinerary }
+import ./itinerary { Itinerary, Visited }
 import ./paging { Page }
 import ./scenes { list_home, sign_up, start_at, terms_body, with_server }
 
@@ -62,6 +63,7 @@ type World {
   tours: List<Booked> = [],
   approved: Map<(Text, Text), Int> = Map(),   // the start, by tour and home
   suggested: Map<(Text, Text), Int> = Map(),  // likewise
+  held: List<Held> = [],                      // as of the last check
   seen: Set<Text> = Set(),                    // the requests that have been checked
 }
 
@@ -139,6 +141,11 @@ fn World.add_tour(edit self) {
   }
 }
 
+// The error's code, or "ok".
+fn verdict(reply: Reply) -> Text {
+  if reply.status() == 200 { "ok" } else { reply.text_at("error") }
+}
+
 fn World.answer(edit self) {
   live = @homes.flat_map(home => home.inbox()).filter(it => it.status is :requested | :accepted)
   if live.is_empty() { return }
@@ -151,11 +158,7 @@ fn World.answer(edit self) {
     expect status == if notice.status is :requested { 200 } else { 409 }
     if status == 200 { @approved[stop] = minute(notice.start) }
   } else if choice < 9 {
-    start = @any_time(stop.0)
-    reply = occupant.post("/inbox/{notice.id}/suggest", start_at(clock(start)))
-    if reply.status() != 200 { return expect_refusal(reply.status()) }
-    if notice.replaces is none { @suggested[stop] = start }
-    if reply.json_at("booked") != "null" { @approved[stop] = start }
+    @suggest(notice)
   } else {
     status = occupant.post("/inbox/{notice.id}/decline", "").status()
     expect status == if now() <= minute(notice.start) { 200 } else { 409 }
@@ -163,20 +166,95 @@ fn World.answer(edit self) {
   }
 }
 
-fn expect_refusal(status: Int) { expect status == 400 or status == 409 }
+fn World.is_taken(self, wanted: Held) -> Bool {
+  @held.any(it => it.tour != wanted.tour and @conflict(wanted, it))
+}
+
+// Whether the showing leaves too little time for a stop of its own tour that won't give way.
+fn World.is_crowded_out(self, wanted: Held, shown: Itinerary, stays: fn(Visited) -> Bool) -> Bool {
+  firm = shown.stops.filter(stop => stop.status is :accepted or stays(stop)).map(it => it.home)
+  @held.any(it => it.tour == wanted.tour and firm.has(it.home) and @conflict(wanted, it))
+}
+
+fn World.suggest(edit self, notice: Notice) {
+  tour = copy @tour(@tour_of(notice))
+  (start, shown) = (@any_time(tour.id), tour.shown())
+  offer = @showing(tour.id, notice.home, start)
+  expected = if notice.status is not :requested {
+    "not_open"
+  } else if start == minute(notice.start) {
+    "same_time"
+  } else if start < now() + 15 {
+    "too_soon"
+  } else if @is_taken(offer) {
+    "time_taken"
+  } else {
+    "ok"
+  }
+
+  reply = @home(notice.home).occupant.post("/inbox/{notice.id}/suggest", start_at(clock(start)))
+  expect verdict(reply) == expected
+  if expected != "ok" { return }
+
+  is_booked = reply.json_at("booked") != "null"
+  rank = shown.stops.first_where(it => it.home == notice.home)?.rank else panic("no such stop")
+  if notice.replaces is not none {
+    expect is_booked == (tour.covers(offer) and not @is_crowded_out(offer, shown, _ => true))
+  } else if tour.covers(offer) and not @is_crowded_out(offer, shown, it => it.rank < rank) {
+    // A better home that was waiting may get the time first.
+    expect is_booked or shown.left_out.any(it => it.rank < rank and not it.reason.is_final)
+  }
+
+  if notice.replaces is none { @suggested[(tour.id, notice.home)] = start }
+  if is_booked { @approved[(tour.id, notice.home)] = start }
+}
 
 fn World.change_tour(edit self) {
   if @tours.is_empty() { return }
-  tour = @tours[@rng.below(@tours.size)]
-  stops = tour.shown().stops
-  if stops.is_empty() { return }
-  home = stops[@rng.below(stops.size)].home
-  path = "/tours/{tour.id}/stops/{home}"
-  if @rng.below(8) > 0 {
-    status = tour.agent.post("{path}/move", start_at(clock(@any_time(tour.id)))).status()
-    if status != 200 { expect_refusal(status) }
-  } else if tour.agent.delete(path).status() == 200 {
-    _ = @approved.swap_remove((tour.id, home))
+  tour = copy @tours[@rng.below(@tours.size)]
+  shown = tour.shown()
+  if shown.stops.is_empty() { return }
+  stop = shown.stops[@rng.below(shown.stops.size)]
+  match @rng.below(20) {
+    0 => {
+      expect verdict(tour.agent.post("/tours/{tour.id}/cancel", "")) == "ok"
+      @approved.retain((at, start) => at.0 != tour.id or start < now())
+      expect tour.shown().stops.all(has_begun)
+    }
+    1..=2 => {
+      reply = tour.agent.delete("/tours/{tour.id}/stops/{stop.home}")
+      expect verdict(reply) == if has_begun(stop) { "begun" } else { "ok" }
+      if not has_begun(stop) { _ = @approved.swap_remove((tour.id, stop.home)) }
+    }
+    else => @ask_to_move(tour, shown, stop)
+  }
+}
+
+fn has_begun(stop: Visited) -> Bool { stop.status is :accepted and minute(stop.start) < now() }
+
+fn World.ask_to_move(edit self, tour: Booked, shown: Itinerary, stop: Visited) {
+  // Most of a tour is outside any one home's hours, so aim at those.
+  home = copy @home(stop.home)
+  start = home.from - 10 + @rng.below(home.to - home.from + 10)
+  wanted = @showing(tour.id, home.id, start)
+  is_allowed =
+    tour.covers(wanted) and home.is_open_for(wanted) and start >= now() + max(home.notice, 15)
+  expected = if stop.status is not :accepted or has_begun(stop) {
+    "not_accepted"
+  } else if start == minute(stop.start) {
+    "same_time"
+  } else if not is_allowed or @is_taken(wanted) {
+    "unavailable"
+  } else if @is_crowded_out(wanted, shown, _ => false) {
+    "no_room"
+  } else {
+    "ok"
+  }
+
+  reply = tour.agent.post("/tours/{tour.id}/stops/{home.id}/move", start_at(clock(start)))
+  expect verdict(reply) == expected
+  if expected == "ok" {
+    expect tour.shown().stops.any(it => it.home == home.id and it.moving_to.map(minute) == start)
   }
 }
 
@@ -188,7 +266,7 @@ fn World.change_hours(edit self) {
   expect home.occupant.put("/homes/{home.id}/terms", body).status() == 200
 }
 
-fn World.held(self, tour: Booked, shown: Itinerary) -> List<Held> {
+fn World.times_of(self, tour: Booked, shown: Itinerary) -> List<Held> {
   var held = List<Held>()
   for stop in shown.stops {
     held.push(@showing(tour.id, stop.home, minute(stop.start)))
@@ -266,7 +344,7 @@ fn World.check(edit self, since: Int) {
   var held = List<Held>(), accepted = Map<(Text, Text), Int>()
   for i, tour in @tours {
     @check_itinerary(tour, shown[i])
-    held.append(@held(tour, shown[i]))
+    held.append(@times_of(tour, shown[i]))
     for stop in shown[i].stops {
       if stop.status is :accepted { accepted[(tour.id, stop.home)] = minute(stop.start) }
       if stop.status is not :accepted { expect minute(stop.start) >= now() }
@@ -280,6 +358,7 @@ fn World.check(edit self, since: Int) {
 
   for i, tour in @tours { @check_ranks(tour, shown[i], held) }
   for home in copy @homes { @check_inbox(home, held, since) }
+  @held = held
 }
 
 test "the rules hold through random afternoons" (seed: u32) {
