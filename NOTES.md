@@ -48,8 +48,9 @@
   occupant accepts, or suggests a time for which no other stop has to give way.
 - A showing that has begun can't be called off, moved or removed.
 - A showing is private unless both the home and the tour say otherwise.
-- New terms don't change requests that were already sent. Visiting hours that end at 00:00 run to
-  the end of the day.
+- New terms don't change requests that were already sent, or accepted showings, so a shared one stays
+  shared. Planned stops, moves and suggested times follow the new terms.
+- Visiting hours that end at 00:00 run to the end of the day.
 - A home's address and place never change, and a home is never removed. With no hours, it gets no
   new requests, apart from a time that its occupant suggested.
 - A tour lasts at most 24 hours, and ends within 366 days. A showing lasts 5 to 240 minutes. A

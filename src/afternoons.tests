@@ -64,7 +64,7 @@ type World {
   approved: Map<(Text, Text), Int> = Map(),   // the start, by tour and home
   suggested: Map<(Text, Text), Int> = Map(),  // likewise
   held: List<Held> = [],                      // as of the last check
-  seen: Set<Text> = Set(),                    // the requests that have been checked
+  seen: Map<Text, Bool> = Map(),              // whether each request was private when it was sent
 }
 
 fn World.home(self, id: Str) -> Listed {
@@ -111,7 +111,7 @@ fn World.any_time(edit self, id: Str) -> Int {
 
 fn World.add_home(edit self, take occupant: TestClient) {
   (step, from) = (@rng.below(5), 780 + 10 * @rng.below(15))
-  (to, is_private) = (from + 30 + 10 * @rng.below(18), @rng.below(3) > 0)
+  (to, is_private) = (from + 30 + 10 * @rng.below(18), @rng.below(2) == 0)
   notice = [0, 60, 120, 29 * 60][@rng.below(4)]
   id = list_home(occupant, "{occupant.name} St", step, clock(from), clock(to), notice, is_private)
   @homes.push(Listed { id, occupant, step, from, to, notice, is_private })
@@ -146,8 +146,12 @@ fn verdict(reply: Reply) -> Text {
   if reply.status() == 200 { "ok" } else { reply.text_at("error") }
 }
 
+fn World.live_notices(self) -> List<Notice> {
+  @homes.flat_map(home => home.inbox()).filter(it => it.status is :requested | :accepted)
+}
+
 fn World.answer(edit self) {
-  live = @homes.flat_map(home => home.inbox()).filter(it => it.status is :requested | :accepted)
+  live = @live_notices()
   if live.is_empty() { return }
   notice = live[@rng.below(live.size)]
   occupant = @home(notice.home).occupant
@@ -258,19 +262,31 @@ fn World.ask_to_move(edit self, tour: Booked, shown: Itinerary, stop: Visited) {
   }
 }
 
-fn World.change_hours(edit self) {
+fn World.change_terms(edit self) {
   (at, from) = (@rng.below(@homes.size), 780 + 10 * @rng.below(15))
   edit home = @homes[at]
-  (home.from, home.to) = (from, from + 90)
+  match @rng.below(4) {
+    0 => (home.from, home.to) = (from, from + 90)
+    1 => home.notice = [0, 60, 120, 29 * 60][@rng.below(4)]
+    else => home.is_private = not home.is_private
+  }
+
   body = terms_body(clock(home.from), clock(home.to), home.notice, home.is_private)
   expect home.occupant.put("/homes/{home.id}/terms", body).status() == 200
 }
 
-fn World.times_of(self, tour: Booked, shown: Itinerary) -> List<Held> {
+// A time keeps the privacy that its occupant was told of. Until then, it follows the home's terms.
+fn World.times_of(self, tour: Booked, shown: Itinerary, live: [Notice]) -> List<Held> {
   var held = List<Held>()
   for stop in shown.stops {
-    held.push(@showing(tour.id, stop.home, minute(stop.start)))
-    if stop.moving_to is some(start) { held.push(@showing(tour.id, stop.home, minute(start))) }
+    for start in [some(stop.start), stop.moving_to].filter_map(it => it) {
+      showing = @showing(tour.id, stop.home, minute(start))
+      told = live.first_where(
+        it => @tour_of(it) == tour.id and it.home == stop.home and it.start == start
+      )
+      expect (told is none) == (stop.status is :planned)
+      held.push(Held { ..showing, is_private: told?.is_private else showing.is_private })
+    }
   }
 
   held
@@ -319,7 +335,7 @@ fn World.check_ranks(self, tour: Booked, shown: Itinerary, held: [Held]) {
   }
 }
 
-// Rules 4, 5 and 7. `since` is when the step began.
+// Rules 3, 4, 5 and 7. `since` is when the step began.
 fn World.check_inbox(edit self, home: Listed, held: [Held], since: Int) {
   text = home.occupant.get("/inbox?limit=200").body
   expect not text.contains("Bea") and not @tours.any(it => text.contains(it.id))
@@ -329,22 +345,25 @@ fn World.check_inbox(edit self, home: Listed, held: [Held], since: Int) {
     (tour, start) = (@tour_of(notice), minute(notice.start))
     showing = @showing(tour, home.id, start)
     expect minute(notice.end) == showing.end
-    if notice.status is :requested | :accepted { expect held.has(showing) }
+    if notice.status is :requested | :accepted {
+      expect held.has(Held { ..showing, is_private: notice.is_private })
+    }
 
     if notice.status is :requested and not @seen.has(notice.id) {
-      expect start >= since + home.notice
+      expect start >= since + max(home.notice, 15)
       expect home.is_open_for(showing) or @suggested.get((tour, home.id)) == start
-      @seen.add(notice.id)
     }
+
+    expect notice.is_private == @seen.get_or_insert(notice.id, showing.is_private)
   }
 }
 
 fn World.check(edit self, since: Int) {
-  shown = @tours.map(it => it.shown())
+  (shown, live) = (@tours.map(it => it.shown()), @live_notices())
   var held = List<Held>(), accepted = Map<(Text, Text), Int>()
   for i, tour in @tours {
     @check_itinerary(tour, shown[i])
-    held.append(@times_of(tour, shown[i]))
+    held.append(@times_of(tour, shown[i], live))
     for stop in shown[i].stops {
       if stop.status is :accepted { accepted[(tour.id, stop.home)] = minute(stop.start) }
       if stop.status is not :accepted { expect minute(stop.start) >= now() }
@@ -374,14 +393,14 @@ test "the rules hold through random afternoons" (seed: u32) {
     // Half of the runs begin on the morning itself, and go on into the tours.
     if seed % 2 == 0 { move_clock(25h + 30m) }
     for step in 0..40 {
-      choice = if step == 0 { 0 } else { world.rng.below(20) }
-      if choice >= 17 { move_clock(1m * [10, 31, 75][choice - 17]) }
+      choice = if step == 0 { 0 } else { world.rng.below(23) }
+      if choice >= 20 { move_clock(1m * [10, 31, 75][choice - 20]) }
       since = now()
       match choice {
         0..=2 => world.add_tour()
         3..=11 => world.answer()
         12..=15 => world.change_tour()
-        16 => world.change_hours()
+        16..=19 => world.change_terms()
         else => {}
       }
 

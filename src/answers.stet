@@ -4,7 +4,7 @@ import ./access
 import ./holds
 import ./moves
 import ./schedule
-import ./showings { Showing, Visit }
+import ./showings { Showing }
 import ./slots { Minute }
 import ./state { State }
 import ./terms
@@ -42,14 +42,22 @@ pub fn decline(edit state: State, occupant: Str, id: Str, now: Moment) {
 pub fn suggest(edit state: State, occupant: Str, id: Str, start: Minute, now: Moment) -> Text? {
   showing = access.own_request(state, occupant, id)
   require_open(showing, now)
-  offer = Visit { ..showing.visit, slot: slots.starting_at(start, showing.visit.slot.minutes()) }
-  error.check(offer != showing.visit, "that's the time that was asked for", code: "same_time")
+  error.check(
+    start != showing.visit.slot.start,
+    "that's the time that was asked for",
+    code: "same_time",
+  )
   error.check(
     start >= slots.first_minute_from(now) + terms.least_notice_minutes,
     "suggest a time that's at least 15 minutes away",
     code: "too_soon",
   )
 
+  // This is a new showing, so it follows the home's terms as they are now.
+  tour =
+    state.tours.get(showing.visit.tour) else panic("a tour outlasts the times that it can hold")
+  home = state.homes.get(showing.visit.home) else panic("a home is never removed")
+  offer = schedule.visit_at(showing.visit.tour, tour, tour.stop_at(showing.visit.home), home, start)
   if not state.book.is_free_for(offer) {
     fail error.conflict("that time is held for another viewer", code: "time_taken")
   }

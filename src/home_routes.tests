@@ -1,5 +1,8 @@
-import server/scenarios { anonymous, becomes_true }
-import ./scenes { list_home, plan, sign_up, start_tour, terms_body, with_server }
+import server/scenarios { TestClient, anonymous, becomes_true }
+import ./scenes {
+  answer, counter, inbox, list_home, open_request, plan, sign_up, start_at, start_tour, terms_body,
+  with_server,
+}
 
 with scenarios
 
@@ -62,5 +65,78 @@ test "new terms apply to the stops that haven't been asked for, and only the occ
     expect becomes_true(5s, () => {
       plan(ann, tour) == "asked 13:00 requested, planned 15:00 planned, closed 16:00 planned"
     })
+  })
+}
+
+fn set_privacy(occupant: TestClient, home: Str, is_private: Bool) {
+  body = terms_body("13:00", "17:00", is_private: is_private)
+  expect occupant.put("/homes/{home}/terms", body).status() == 200
+}
+
+// Rex has a showing at 13:00 in Olga's home, and he and Ann are both willing to share.
+data Sharing { olga: TestClient, ann: TestClient, home: Text }
+
+fn set_up_sharing(home_is_private: Bool) -> Sharing {
+  (olga, ann, rex) = (sign_up("olga"), sign_up("ann"), sign_up("rex"))
+  home = list_home(olga, "elm", is_private: home_is_private)
+  _ = (start_tour(rex, [home], is_private: false), answer(olga, "accept"))
+  Sharing { olga, ann, home }
+}
+
+test "a planned stop follows its home's privacy" {
+  with_server(() => {
+    Sharing { olga, ann, home } = set_up_sharing(home_is_private: false)
+    hard = list_home(sign_up("pia"), "hard", from: "13:35", to: "14:05")
+    tour = start_tour(ann, [home, hard], is_private: false)
+    sharing = "elm 13:00 planned, hard 13:35 requested"
+    expect plan(ann, tour) == sharing
+    set_privacy(olga, home, true)
+    expect becomes_true(5s, () => plan(ann, tour) == "hard 13:35 requested, elm 14:10 planned")
+    set_privacy(olga, home, false)
+    expect becomes_true(5s, () => plan(ann, tour) == sharing)
+  })
+}
+
+test "a request keeps the privacy that it was sent with" {
+  with_server(() => {
+    was_private = each(true, false)
+    Sharing { olga, ann, home } = set_up_sharing(home_is_private: was_private)
+    tour = start_tour(ann, [home], is_private: false)
+    set_privacy(olga, home, not was_private)
+    expect answer(olga, "accept").json_at("is_private") == "{was_private}"
+    expect plan(ann, tour) == if was_private { "elm 13:30 accepted" } else { "elm 13:00 accepted" }
+
+    // Either the two showings or the new one is private, so it can't join them.
+    sue = sign_up("sue")
+    expect plan(sue, start_tour(sue, [home], is_private: false))
+      == if was_private { "elm 14:00 requested" } else { "elm 13:30 requested" }
+  })
+}
+
+test "a time that's suggested in a home that has become private can't be shared" {
+  with_server(() => {
+    Sharing { olga, ann, home } = set_up_sharing(home_is_private: false)
+    tour = start_tour(ann, [home], is_private: false)
+    is_move = each(true, false)
+    if is_move {
+      _ = (answer(olga, "accept"), ann.post("{tour}/stops/{home}/move", start_at("15:00")))
+    }
+
+    set_privacy(olga, home, true)
+    expect counter(olga, "13:15").text_at("error") == "time_taken"
+    expect counter(olga, "13:30").json_at("booked.is_private") == "true"
+  })
+}
+
+test "a time that's suggested in a home that's no longer private can be shared" {
+  with_server(() => {
+    (olga, ann, rex) = (sign_up("olga"), sign_up("ann"), sign_up("rex"))
+    home = list_home(olga, "elm")
+    _ = start_tour(ann, [home], is_private: false)
+    request = open_request(olga)
+    set_privacy(olga, home, false)
+    expect plan(rex, start_tour(rex, [home], is_private: false)) == "elm 13:30 requested"
+    expect olga.post("{request}/suggest", start_at("13:00")).text_at("error") == "same_time"
+    expect olga.post("{request}/suggest", start_at("13:30")).json_at("booked.is_private") == "false"
   })
 }
