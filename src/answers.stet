@@ -70,6 +70,5 @@ pub fn suggest(edit state: State, occupant: Str, id: Str, start: Minute, now: Mo
   }
 
   holds.edit_stop(edit state, offer.tour, offer.home, stop => stop.suggested = start)
-  schedule.rebuild(edit state, offer.tour, now, offered_by: offer.home)
-  holds.hold_at(state.book, offer.tour, offer.home).map(((booked, _)) => booked)
+  schedule.rebuild_with_offer(edit state, offer.tour, offer.home, now)
 }

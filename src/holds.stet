@@ -19,6 +19,8 @@ pub fn moves_asked(book: Book, id: Str) -> List<Visit> {
 }
 
 pub fn edit_stop(edit state: State, id: Str, home: Str, change: fn(edit Stop)) {
+  claim state.keeps_facts_of(old state)
+
   found = state.tours.update(id, tour => {
     for edit stop in tour.stops {
       if stop.home == home { change(edit stop) }
@@ -36,6 +38,8 @@ fn review_soon(edit state: State, id: Str, now: Moment) {
 
 // Offers a time at this home to the tours that may gain by it.
 fn wake_waiting_tours(edit state: State, home: Str, free: Slot, now: Moment) {
+  claim state.keeps_facts_of(old state)
+
   var woken = List<Text>()
   for row in state.tours.all_by(it => it.waiting).under(home).after((home, free.start)) {
     if row.value().window.overlaps(free) { woken.push(row.key()) }
@@ -57,6 +61,8 @@ pub fn follow_new_terms(edit state: State, home: Str, now: Moment) {
 
 // Ends a showing, and lets other tours have its time.
 pub fn release(edit state: State, showing_id: Str, ending: Status, now: Moment) {
+  claim state.keeps_facts_of(old state)
+
   showing = state.book.get(showing_id) else panic("the showing was just looked up")
   state.book.end(showing_id, ending)
   wake_waiting_tours(edit state, showing.visit.home, showing.visit.slot, now)
@@ -72,6 +78,7 @@ pub fn accept(edit state: State, showing_id: Str, now: Moment) {
 // Takes a home off the tour for good, and releases what the tour holds there.
 pub fn leave_out(edit state: State, id: Str, home: Str, reason: Reason, now: Moment) {
   require reason.is_final
+  claim state.keeps_facts_of(old state)
 
   for (showing_id, showing) in state.book.held_by(id) {
     if showing.visit.home == home { release(edit state, showing_id, :withdrawn, now) }

@@ -106,12 +106,36 @@ fn choice_for(
 
 // Plans the tour again, releases the holds that it no longer needs, takes those that it does, and
 // sends the requests that are due.
-//
-// `offered_by` is a home whose occupant is suggesting a time in this change. That counts as their
+pub fn rebuild(edit state: State, id: Str, now: Moment) {
+  claim state.keeps_facts_of(old state)
+
+  choices = replan(edit state, id, now, offered_by: none)
+  follow_up(edit state, id, choices, now)
+}
+
+// The same, in a change in which this home's occupant suggests a time. That counts as their
 // approval, so it's accepted if the plan has room for it. Later on, they'd have to be asked.
-pub fn rebuild(edit state: State, id: Str, now: Moment, offered_by: Str? = none) {
+// Returns the id of the accepted showing.
+pub fn rebuild_with_offer(edit state: State, id: Str, home: Str, now: Moment) -> Text? {
+  claim state.keeps_facts_of(old state)
+
+  choices = replan(edit state, id, now, offered_by: home)
+  booked = holds.hold_at(state.book, id, home).map(((showing_id, _)) => showing_id)
+  if booked is some(showing_id) {
+    state.book.ask(showing_id, now)
+    state.book.accept(showing_id)
+  }
+
+  follow_up(edit state, id, choices, now)
+  booked
+}
+
+// Returns the stops that the plan was chosen from.
+fn replan(edit state: State, id: Str, now: Moment, offered_by: Str?) -> List<Choice> {
+  claim state.keeps_facts_of(old state)
+
   expire_requests(edit state, id, now)
-  var tour = state.tours.get(id) else panic("a tour outlasts the times that it can hold")
+  tour = state.tours.get(id) else panic("a tour outlasts the times that it can hold")
   var choices = List<Choice>()
   for rank in 0..tour.stops.size {
     if choice_for(state, id, tour, rank, now, offered_by) is some(choice) { choices.push(choice) }
@@ -120,17 +144,14 @@ pub fn rebuild(edit state: State, id: Str, now: Moment, offered_by: Str? = none)
   plan = planner.best_plan(choices.map(choice => choice.candidate), tour.speed)
 
   // New holds come last, since they may need the times that others give up.
-  var new_visits = List<Visit>()
+  var stops = copy tour.stops, new_visits = List<Visit>()
   for i, choice in choices {
-    stop = tour.stops[choice.rank]
-    visit = plan[i].map(start => visit_at(id, tour, stop, choice.home, start))
-    held = holds.hold_at(state.book, id, stop.home)
-    if held is none or (held is some((_, showing)) and not serves(showing, visit)) {
-      if held is some((held_id, _)) { holds.release(edit state, held_id, :withdrawn, now) }
-      if visit is some(wanted) { new_visits.push(wanted) }
+    visit = plan[i].map(start => visit_at(id, tour, stops[choice.rank], choice.home, start))
+    if not keep_or_release(edit state, id, choice.home_id, visit, now) and visit is some(wanted) {
+      new_visits.push(wanted)
     }
 
-    tour.stops[choice.rank].left_out = if visit is not none {
+    stops[choice.rank].left_out = if visit is not none {
       none
     } else if choice.candidate.starts.is_empty() {
       :unavailable
@@ -140,17 +161,33 @@ pub fn rebuild(edit state: State, id: Str, now: Moment, offered_by: Str? = none)
   }
 
   for visit in take new_visits { state.book.plan(ids.new(), visit) }
-  if offered_by is some(home) and holds.hold_at(state.book, id, home) is some((showing_id, _)) {
-    state.book.ask(showing_id, now)
-    state.book.accept(showing_id)
-  }
+  state.tours.put(id, Tour { ..tour, stops })
+  choices
+}
 
-  send_requests(edit state.book, id, choices, now)
-  tour.review_at = next_review(state.book, id, tour)
-  state.tours.put(id, tour)
+// Returns whether the tour already holds the time that it wants at this home. If it holds another,
+// that's released.
+fn keep_or_release(edit state: State, id: Str, home: Str, wanted: Visit?, now: Moment) -> Bool {
+  claim state.keeps_facts_of(old state)
+
+  (held_id, held) = holds.hold_at(state.book, id, home) else return false
+  if serves(held, wanted) { return true }
+  holds.release(edit state, held_id, :withdrawn, now)
+  false
+}
+
+// Sends the requests that are due, and notes when to look at the tour again.
+fn follow_up(edit state: State, id: Str, choices: [Choice], now: Moment) {
+  claim state.keeps_facts_of(old state)
+
+  for showing_id in due_requests(state.book, id, choices, now) { state.book.ask(showing_id, now) }
+  tour = state.tours.get(id) else panic("a tour outlasts the times that it can hold")
+  state.tours.put(id, Tour { ..tour, review_at: next_review(state.book, id, tour) })
 }
 
 fn expire_requests(edit state: State, id: Str, now: Moment) {
+  claim state.keeps_facts_of(old state)
+
   for (showing_id, showing) in state.book.held_by(id) {
     if showing.open_request() is some(asked) and now >= asked.expires {
       holds.release(edit state, showing_id, :expired, now)
@@ -175,7 +212,7 @@ fn next_review(book: Book, id: Str, tour: Tour) -> Moment {
   next
 }
 
-fn send_requests(edit book: Book, id: Str, choices: [Choice], now: Moment) {
+fn due_requests(book: Book, id: Str, choices: [Choice], now: Moment) -> List<Text> {
   var unasked = List<Unasked>()
   for choice in choices {
     (showing_id, showing) = holds.hold_at(book, id, choice.home_id) else continue
@@ -188,7 +225,7 @@ fn send_requests(edit book: Book, id: Str, choices: [Choice], now: Moment) {
     })
   }
 
-  for showing_id in asking.due(unasked, last_asked(book, id), now) { book.ask(showing_id, now) }
+  asking.due(unasked, last_asked(book, id), now)
 }
 
 // When the tour's newest open request was sent.

@@ -1,9 +1,11 @@
 // The stored data, and the rules that every change to it has to follow.
+part facts
+
 import server/saved_state { Tx }
 import server/store
-import ./homes { Homes }
+import ./homes { Home, Homes }
 import ./showings { Book }
-import ./tours { Tours }
+import ./tours { Tour, Tours }
 
 pub type State {
   pub homes: Homes = store.Table(),
@@ -25,7 +27,18 @@ pub State is saved_state.Stored {
 
     only_own_homes = homes.all_old_rows(before.homes, home => home.occupant == tx.user_id)
       and homes.all_new_values(before.homes, home => home.occupant, id => id == tx.user_id)
-    tx.guard_rule("only its occupant can list or change a home", only_own_homes)
+    kept_only_own_homes =
+      tx.keeps_rule("only its occupant can list or change a home", only_own_homes)
+    proved require kept_only_own_homes
+
+    homes_stay = homes.all_changes(before.homes, (_, was, new) => is_same_home(was, new))
+    kept_homes_stay =
+      tx.keeps_rule("a home is never removed, and only its terms change", homes_stay)
+    proved require kept_homes_stay
+
+    tours_stay = tours.all_changes(before.tours, (_, was, new) => is_same_tour(was, new))
+    kept_tours_stay = tx.keeps_rule("a tour keeps its agent, window, speed and privacy", tours_stay)
+    proved require kept_tours_stay
 
     approvals_hold = book.respects_approvals(before.book, tx.user_id, tx.now)
     tx.guard_rule(

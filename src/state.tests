@@ -13,21 +13,59 @@ fn home_of(occupant: Str) -> Home {
   Home { occupant, address: "1 Elm St", place: Place { latitude: 0.0, longitude: 0.0 }, terms }
 }
 
-// Returns whether the rules let `user_id` make this edit, in a State where Olga has a home.
+fn tour_of(agent: Str) -> Tour {
+  Tour {
+    agent,
+    agent_name: agent,
+    buyer: Private<Text>(agent, "Bea"),
+    window: slots.starting_at(0, 240),
+    speed: 30,
+    is_private: true,
+    stops: [],
+    review_at: Moment.epoch(),
+  }
+}
+
+// Returns whether the rules let `user_id` make this edit, in a State where Olga has a home and Ann
+// has a tour.
 fn is_allowed(user_id: Str, make_edit: fn(edit State)) -> Bool {
   var before = State {}
   before.homes.insert("elm", home_of("olga"))
+  before.tours.insert("t1", tour_of("ann"))
   var after = copy before, tx = saved_state.fake_tx(user_id, Moment.epoch())
   make_edit(edit after)
   saved_state.run_rules(before, after, edit tx)
   tx.broken_rule is none
 }
 
+fn may_edit_home(user_id: Str, change: fn(edit Home)) -> Bool {
+  is_allowed(user_id, state => _ = state.homes.update("elm", change))
+}
+
+fn may_edit_tour(change: fn(edit Tour)) -> Bool {
+  is_allowed("ann", state => _ = state.tours.update("t1", change))
+}
+
 test "only its occupant can list or change a home" {
-  expect is_allowed("olga", state => state.homes.remove("elm"))
+  expect may_edit_home("olga", home => home.terms.notice_minutes = 60)
+  expect not may_edit_home("ann", home => home.terms.notice_minutes = 60)
   expect not is_allowed("ann", state => state.homes.remove("elm"))
   expect not is_allowed("ann", state => state.homes.put("elm", home_of("ann")))
   expect not is_allowed("ann", state => state.homes.put("oak", home_of("olga")))
+}
+
+test "a home is never removed, and only its terms change" {
+  expect not is_allowed("olga", state => state.homes.remove("elm"))
+  expect not may_edit_home("olga", home => home.address = "2 Elm St")
+  expect not may_edit_home("olga", home => home.place.latitude = 1.0)
+}
+
+test "a tour keeps its agent, window, speed and privacy" {
+  expect may_edit_tour(tour => tour.review_at += 1h)
+  expect not may_edit_tour(tour => tour.agent = "rex")
+  expect not may_edit_tour(tour => tour.window = slots.starting_at(0, 30))
+  expect not may_edit_tour(tour => tour.speed = 5)
+  expect not may_edit_tour(tour => tour.is_private = false)
 }
 
 test "a member lists at most 1,000 homes" {
@@ -38,18 +76,7 @@ test "a member lists at most 1,000 homes" {
 }
 
 fn add_tours(edit state: State, count: Int) {
-  for i in 0..count {
-    state.tours.put("{i}", Tour {
-      agent: "ann",
-      agent_name: "ann",
-      buyer: Private<Text>("ann", "Bea"),
-      window: slots.starting_at(0, 240),
-      speed: 30,
-      is_private: true,
-      stops: [],
-      review_at: Moment.epoch(),
-    })
-  }
+  for i in 1..=count { state.tours.put("t{i}", tour_of("ann")) }
 }
 
 test "a member has at most 1,000 tours" {
