@@ -18,6 +18,48 @@ fn is_same_tour(before: Tour?, after: Tour?) -> Bool {
     and new.is_private == was.is_private
 }
 
+// Whether the visit has its home's and its tour's facts, and the privacy that they ask for now.
+fn State.agrees_with(self, visit: Visit) -> Bool {
+  (some(home), some(tour)) = (@homes.get(visit.home), @tours.get(visit.tour)) else return false
+  (visit.occupant, visit.address, visit.place) == (home.occupant, home.address, home.place)
+    and (visit.agent, visit.speed) == (tour.agent, tour.speed)
+    and visit.is_private == (tour.is_private or home.terms.is_private)
+}
+
+// The same for proofs, which need a place to be identical, since 0.0 == -0.0.
+pub spec fn State.is_current(self, visit: Visit) -> Bool {
+  @homes.row(visit.home) is some(home)
+    and @tours.row(visit.tour) is some(tour)
+    and is_at(visit, home)
+    and is_part_of(visit, tour)
+    and visit.is_private == (tour.is_private or home.terms.is_private)
+}
+
+spec fn is_at(visit: Visit, home: Home) -> Bool {
+  visit.occupant == home.occupant
+    and visit.address == home.address
+    and identical(visit.place, home.place)
+}
+
+spec fn is_part_of(visit: Visit, tour: Tour) -> Bool {
+  visit.agent == tour.agent
+    and visit.speed == tour.speed
+    and (visit.is_private or not tour.is_private)
+}
+
+// Each showing's copies agree with its home, and while it holds a time, with its tour. A tour is
+// removed a day before its last showing.
+pub spec fn State.has_true_copies(self) -> Bool {
+  every id: Text {
+    if @book.row(id) is some(showing) {
+      (@homes.row(showing.visit.home) is some(home) and is_at(showing.visit, home))
+        and (if showing.status.holds_time and @tours.row(showing.visit.tour) is some(tour) {
+          is_part_of(showing.visit, tour)
+        })
+    }
+  }
+}
+
 // What every function that rearranges a tour claims, so that `State.rules` can be proved of any
 // sequence of them.
 pub spec fn State.keeps_facts_of(self, earlier: State) -> Bool {
@@ -26,5 +68,51 @@ pub spec fn State.keeps_facts_of(self, earlier: State) -> Bool {
       (@tours.row(id) is none) == (earlier.tours.row(id) is none)
         and is_same_tour(earlier.tours.row(id), @tours.row(id))
     })
+    and (every id: Text {
+      if @book.row(id) is some(showing) {
+        carries_on(earlier.book.row(id), showing) or @is_current(showing.visit)
+      }
+    })
     and (if earlier.book.is_free_of_clashes() { @book.is_free_of_clashes() })
+}
+
+spec fn carries_on(before: Showing?, new: Showing) -> Bool {
+  before is some(was)
+    and identical(was.visit, new.visit)
+    and (was.status.holds_time or not new.status.holds_time)
+}
+
+// What the book's promises come to, in terms of the homes and tours and not of the copies.
+
+pub proof fn there_is_time_to_drive_between_the_homes(state: State, a: Text, b: Text) {
+  require state.book.is_free_of_clashes() and state.has_true_copies()
+
+  claim if state.book.row(a) is some(first) and state.book.row(b) is some(next) {
+    if first.status is :planned | :requested | :accepted
+        and next.status is :planned | :requested | :accepted
+        and first.visit.tour == next.visit.tour
+        and first.visit.home != next.visit.home
+        and first.visit.slot.start <= next.visit.slot.start
+        and state.tours.row(first.visit.tour) is some(tour) {
+      state.homes.row(first.visit.home) is some(from)
+        and state.homes.row(next.visit.home) is some(to)
+        and next.visit.slot.start - first.visit.slot.end
+          >= driving.estimate(from.place, to.place, tour.speed)
+    }
+  }
+}
+
+pub proof fn a_private_tour_has_each_home_to_itself(state: State, a: Text, b: Text) {
+  require state.book.is_free_of_clashes() and state.has_true_copies()
+
+  claim if state.book.row(a) is some(mine) and state.book.row(b) is some(theirs) {
+    if mine.status is :planned | :requested | :accepted
+        and theirs.status is :planned | :requested | :accepted
+        and mine.visit.tour != theirs.visit.tour
+        and mine.visit.home == theirs.visit.home
+        and state.tours.row(mine.visit.tour)?.is_private == true {
+      mine.visit.slot.end <= theirs.visit.slot.start
+        or theirs.visit.slot.end <= mine.visit.slot.start
+    }
+  }
 }

@@ -21,6 +21,8 @@ pub fn ask(
   start: Minute,
   now: Moment,
 ) {
+  claim state.keeps_facts_of(old state)
+
   tour = access.own_tour(state, caller, id)
   stop = tour.stop_at(home_id)
   not_accepted =
@@ -50,6 +52,8 @@ pub fn ask(
 // Releases the tour's unconfirmed stops that are in the way, and any earlier request to move this
 // one. The next plan finds those stops other times if it can.
 fn make_way(edit state: State, visit: Visit, now: Moment) {
+  claim state.keeps_facts_of(old state)
+
   for (id, held) in state.book.held_by(visit.tour) {
     is_earlier_move = held.is_move_request() and held.visit.home == visit.home
     if not is_earlier_move and not visit.crowds(held.visit) { continue }

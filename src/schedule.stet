@@ -61,7 +61,7 @@ fn open_starts(
 }
 
 // A stop that the next plan may visit. `rank` is its position in the tour's stops.
-data Choice { rank: Int, home_id: Text, home: Home, candidate: Candidate }
+data Choice { rank: Int, stop: Stop, home: Home, candidate: Candidate }
 
 fn choice_for(
   state: State,
@@ -71,6 +71,10 @@ fn choice_for(
   now: Moment,
   offered_by: Str?,
 ) -> Choice? {
+  claim if result is some(choice) {
+    identical(state.homes.row(choice.stop.home), some(choice.home))
+  }
+
   stop = tour.stops[rank]
   if not stop.is_wanted() { return none }
   home = state.homes.get(stop.home) else panic("a home is never removed")
@@ -98,7 +102,7 @@ fn choice_for(
 
   Choice {
     rank,
-    home_id: stop.home,
+    stop,
     home,
     candidate: Candidate { place: home.place, minutes: stop.minutes, starts, standing },
   }
@@ -138,6 +142,10 @@ fn replan(edit state: State, id: Str, now: Moment, offered_by: Str?) -> List<Cho
   tour = state.tours.get(id) else panic("a tour outlasts the times that it can hold")
   var choices = List<Choice>()
   for rank in 0..tour.stops.size {
+    invariant every choice in choices {
+      identical(state.homes.row(choice.stop.home), some(choice.home))
+    }
+
     if choice_for(state, id, tour, rank, now, offered_by) is some(choice) { choices.push(choice) }
   }
 
@@ -146,8 +154,11 @@ fn replan(edit state: State, id: Str, now: Moment, offered_by: Str?) -> List<Cho
   // New holds come last, since they may need the times that others give up.
   var stops = copy tour.stops, new_visits = List<Visit>()
   for i, choice in choices {
-    visit = plan[i].map(start => visit_at(id, tour, stops[choice.rank], choice.home, start))
-    if not keep_or_release(edit state, id, choice.home_id, visit, now) and visit is some(wanted) {
+    invariant state.keeps_facts_of(old state)
+    invariant every visit in new_visits { state.is_current(visit) }
+
+    visit = plan[i].map(start => visit_at(id, tour, choice.stop, choice.home, start))
+    if not keep_or_release(edit state, id, choice.stop.home, visit, now) and visit is some(wanted) {
       new_visits.push(wanted)
     }
 
@@ -160,7 +171,7 @@ fn replan(edit state: State, id: Str, now: Moment, offered_by: Str?) -> List<Cho
     }
   }
 
-  for visit in take new_visits { state.book.plan(ids.new(), visit) }
+  hold_all(edit state, new_visits)
   state.tours.put(id, Tour { ..tour, stops })
   choices
 }
@@ -174,6 +185,13 @@ fn keep_or_release(edit state: State, id: Str, home: Str, wanted: Visit?, now: M
   if serves(held, wanted) { return true }
   holds.release(edit state, held_id, :withdrawn, now)
   false
+}
+
+fn hold_all(edit state: State, visits: [Visit]) {
+  proved require every visit in visits { state.is_current(visit) }
+  claim state.keeps_facts_of(old state)
+
+  for visit in visits { state.book.plan(ids.new(), visit) }
 }
 
 // Sends the requests that are due, and notes when to look at the tour again.
@@ -215,7 +233,7 @@ fn next_review(book: Book, id: Str, tour: Tour) -> Moment {
 fn due_requests(book: Book, id: Str, choices: [Choice], now: Moment) -> List<Text> {
   var unasked = List<Unasked>()
   for choice in choices {
-    (showing_id, showing) = holds.hold_at(book, id, choice.home_id) else continue
+    (showing_id, showing) = holds.hold_at(book, id, choice.stop.home) else continue
     if showing.status is not :planned { continue }
     unasked.push(Unasked {
       showing: showing_id,

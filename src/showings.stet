@@ -129,6 +129,8 @@ ShowingIndexes is store.Indexes<Text, Showing> {
 pub type Book { rows: store.Table<Text, Showing, store.InMemory, ShowingIndexes> = store.Table() }
 pub Book is store.Tables
 
+pub spec fn Book.row(self, id: Text) -> Showing? { @rows.row(id) }
+
 pub spec fn Book.is_free_of_clashes(self) -> Bool {
   every a: Text, b: Text {
     if a != b and @rows.row(a) is some(first) and @rows.row(b) is some(second) {
@@ -149,6 +151,16 @@ pub fn Book.held_at(self, home: Str) -> List<(Text, Showing)> {
 // The showings that hold a time for this tour, with their ids.
 pub fn Book.held_by(self, tour: Str) -> List<(Text, Showing)> {
   @rows.all_with_key(it => it.held_by, tour).to_list()
+}
+
+pub fn Book.holds_nothing_for(self, tour: Str) -> Bool {
+  claim if result {
+    every id: Text {
+      if @row(id) is some(showing) and showing.status.holds_time { showing.visit.tour != tour }
+    }
+  }
+
+  @held_by(tour).is_empty()
 }
 
 // A page of ids of the showings that this occupant has been asked about, newest first.
@@ -290,6 +302,13 @@ pub fn respects_approval(before: Showing?, after: Showing?, user: Str, now: Mome
 
 pub inline fn Book.respects_approvals(self, before: Book, user: Str, now: Moment) -> Bool {
   @rows.all_changes(before.rows, (_, was, new) => respects_approval(was, new, user, now))
+}
+
+pub inline fn Book.all_new_visits(self, before: Book, rule: fn(Visit) -> Bool) -> Bool {
+  @rows.all_changes(before.rows, (_, was, new) => match (was, new) {
+    (none, some(added)) => rule(added.visit)
+    else => true
+  })
 }
 
 // What being free of clashes means for the people involved, in terms that don't use `clash`.

@@ -3,8 +3,9 @@ part facts
 
 import server/saved_state { Tx }
 import server/store
+import ./driving
 import ./homes { Home, Homes }
-import ./showings { Book }
+import ./showings { Book, Showing, Visit }
 import ./tours { Tour, Tours }
 
 pub type State {
@@ -40,6 +41,11 @@ pub State is saved_state.Stored {
     kept_tours_stay = tx.keeps_rule("a tour keeps its agent, window, speed and privacy", tours_stay)
     proved require kept_tours_stay
 
+    visits_are_true = book.all_new_visits(before.book, visit => after.agrees_with(visit))
+    kept_visits_are_true =
+      tx.keeps_rule("a new showing follows its home and its tour", visits_are_true)
+    proved require kept_visits_are_true
+
     approvals_hold = book.respects_approvals(before.book, tx.user_id, tx.now)
     tx.guard_rule(
       "only the occupant accepts a showing, which then never moves, and only its parties end it",
@@ -58,11 +64,14 @@ pub State is saved_state.Stored {
       message: "You have too many tours.",
     )
 
-    // With `new_state_is_free_of_clashes`, this covers every state that the server can reach.
+    // With `new_state_is_sound`, these cover every state that the server can reach.
     if not tx.skips_proof {
       proved require if before.book.is_free_of_clashes() { book.is_free_of_clashes() }
+      proved require if before.has_true_copies() { after.has_true_copies() }
     }
   }
 }
 
-pub proof fn new_state_is_free_of_clashes() { claim State {}.book.is_free_of_clashes() }
+pub proof fn new_state_is_sound() {
+  claim State {}.book.is_free_of_clashes() and State {}.has_true_copies()
+}

@@ -3,14 +3,14 @@
 import server/private_rows { Private }
 import ./driving { Place }
 import ./homes { Home }
-import ./showings
+import ./showings { Visit }
 import ./slots
 import ./terms { Terms }
 import ./tours { Tour }
 
 fn home_of(occupant: Str) -> Home {
   terms = Terms { notice_minutes: 0, time_zone: "UTC", hours: [] }
-  Home { occupant, address: "1 Elm St", place: Place { latitude: 0.0, longitude: 0.0 }, terms }
+  Home { occupant, address: "elm St", place: Place { latitude: 0.0, longitude: 0.0 }, terms }
 }
 
 fn tour_of(agent: Str) -> Tour {
@@ -56,7 +56,7 @@ test "only its occupant can list or change a home" {
 
 test "a home is never removed, and only its terms change" {
   expect not is_allowed("olga", state => state.homes.remove("elm"))
-  expect not may_edit_home("olga", home => home.address = "2 Elm St")
+  expect not may_edit_home("olga", home => home.address = "oak St")
   expect not may_edit_home("olga", home => home.place.latitude = 1.0)
 }
 
@@ -90,4 +90,31 @@ test "only the occupant accepts a showing" {
     state.book.plan("s1", showings.visit("t1", "elm", 100))
     state.book.accept("s1")
   }) == (user == "olga")
+}
+
+fn may_plan(visit: Visit) -> Bool { is_allowed("ann", state => state.book.plan("s1", visit)) }
+
+test "a new showing has the facts of its home and its tour" {
+  visit = showings.visit("t1", "elm", 100)
+  expect may_plan(visit)
+  expect not may_plan(
+    each(
+      Visit { ..visit, home: "nowhere" },
+      Visit { ..visit, occupant: "pia" },
+      Visit { ..visit, address: "oak St" },
+      Visit { ..visit, place: Place { latitude: 1.0, longitude: 0.0 } },
+      Visit { ..visit, tour: "nobody's" },
+      Visit { ..visit, agent: "rex" },
+      Visit { ..visit, speed: 120 },
+    )
+  )
+}
+
+test "a new showing is private unless both its home and its tour say otherwise" {
+  (in_home, in_tour, in_showing) = (each(true, false), each(true, false), each(true, false))
+  expect is_allowed("olga", state => {
+    _ = state.homes.update("elm", home => home.terms.is_private = in_home)
+    state.tours.insert("t2", Tour { ..tour_of("ann"), is_private: in_tour })
+    state.book.plan("s1", Visit { ..showings.visit("t2", "elm", 100), is_private: in_showing })
+  }) == (in_showing == (in_home or in_tour))
 }

@@ -74,6 +74,7 @@ fn NewTour.stops(self, state: State) -> List<Stop> {
 fn create(caller: SignedIn<Text>, request: Request, new: NewTour) -> Response {
   database.write(request, caller, (state, tx) => {
     id = ids.new()
+    if not state.book.holds_nothing_for(id) { panic("a random id is never drawn twice") }
     state.tours.insert(id, Tour {
       agent: tx.user_id,
       agent_name: error.found(tx.members.get(tx.user_id)).name,
