@@ -6,11 +6,13 @@ import ./showings { Showing }
 import ./state { State }
 import ./tours { Tour }
 
-pub fn own_tour(state: State, caller: SignedIn<Text>, id: Str) -> Tour {
-  claim if succeeds { result.agent == caller.id }
+pub fn own_tour(state: State, agent: Str, id: Str) -> Tour {
+  claim if succeeds {
+    result.agent == agent and identical(state.tours.row(id), some(result))
+  }
 
   tour = error.found(state.tours.get(id))
-  if tour.agent != caller.id { fail error.not_found() }
+  if tour.agent != agent { fail error.not_found() }
   tour
 }
 
@@ -23,7 +25,9 @@ pub fn buyer(tour: Tour, caller: SignedIn<Text>) -> Text {
 // A showing that this occupant has been asked about.
 pub fn own_request(state: State, occupant: Str, id: Str) -> Showing {
   claim if succeeds {
-    result.visit.occupant == occupant and result.status is not :planned
+    result.visit.occupant == occupant
+      and result.status is not :planned
+      and identical(state.book.row(id), some(result))
   }
 
   showing = error.found(state.book.get(id))

@@ -70,5 +70,5 @@ pub fn suggest(edit state: State, occupant: Str, id: Str, start: Minute, now: Mo
   }
 
   holds.edit_stop(edit state, offer.tour, offer.home, stop => stop.suggested = start)
-  schedule.rebuild_with_offer(edit state, offer.tour, offer.home, now)
+  schedule.rebuild_with_offer(edit state, offer, now)
 }

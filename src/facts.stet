@@ -73,6 +73,11 @@ pub spec fn State.keeps_facts_of(self, earlier: State) -> Bool {
         carries_on(earlier.book.row(id), showing) or @is_current(showing.visit)
       }
     })
+    and (every id: Text {
+      if earlier.book.row(id) is some(was) and was.status is not :planned {
+        stays_on_record(was, @book.row(id))
+      }
+    })
     and (if earlier.book.is_free_of_clashes() { @book.is_free_of_clashes() })
 }
 
@@ -80,6 +85,19 @@ spec fn carries_on(before: Showing?, new: Showing) -> Bool {
   before is some(was)
     and identical(was.visit, new.visit)
     and (was.status.holds_time or not new.status.holds_time)
+}
+
+spec fn stays_on_record(was: Showing, after: Showing?) -> Bool {
+  after is some(new)
+    and identical(was.visit, new.visit)
+    and new.status is not :planned
+    and (was.status.holds_time or new.status == was.status)
+}
+
+// The same, for a function that neither accepts a showing nor changes an accepted one.
+pub spec fn State.keeps_approvals_of(self, earlier: State) -> Bool {
+  @keeps_facts_of(earlier)
+    and (every id: Text { identical(@book.approved(id), earlier.book.approved(id)) })
 }
 
 // What the book's promises come to, in terms of the homes and tours and not of the copies.

@@ -11,6 +11,17 @@ pub fn hold_at(book: Book, id: Str, home: Str) -> (Text, Showing)? {
     .first_where(((_, showing)) => showing.visit.home == home and not showing.is_move_request())
 }
 
+pub fn accepted_at(book: Book, id: Str, home: Str) -> (Text, Showing)? {
+  claim if result is some((showing_id, showing)) {
+    identical(book.approved(showing_id), some(showing))
+      and showing.visit.tour == id
+      and showing.visit.home == home
+  }
+
+  book.held_by(id)
+    .first_where(((_, showing)) => showing.visit.home == home and showing.status is :accepted)
+}
+
 // The other times that the tour holds while it asks to move accepted showings.
 pub fn moves_asked(book: Book, id: Str) -> List<Visit> {
   book.held_by(id)
@@ -19,7 +30,7 @@ pub fn moves_asked(book: Book, id: Str) -> List<Visit> {
 }
 
 pub fn edit_stop(edit state: State, id: Str, home: Str, change: fn(edit Stop)) {
-  claim state.keeps_facts_of(old state)
+  claim state.keeps_facts_of(old state) and identical(state.book, old state.book)
 
   found = state.tours.update(id, tour => {
     for edit stop in tour.stops {
@@ -38,7 +49,7 @@ fn review_soon(edit state: State, id: Str, now: Moment) {
 
 // Offers a time at this home to the tours that may gain by it.
 fn wake_waiting_tours(edit state: State, home: Str, free: Slot, now: Moment) {
-  claim state.keeps_facts_of(old state)
+  claim state.keeps_facts_of(old state) and identical(state.book, old state.book)
 
   var woken = List<Text>()
   for row in state.tours.all_by(it => it.waiting).under(home).after((home, free.start)) {
@@ -62,6 +73,11 @@ pub fn follow_new_terms(edit state: State, home: Str, now: Moment) {
 // Ends a showing, and lets other tours have its time.
 pub fn release(edit state: State, showing_id: Str, ending: Status, now: Moment) {
   claim state.keeps_facts_of(old state)
+  claim state.book.row(showing_id) is none or state.book.row(showing_id)?.status == ending
+  claim state.book.approved(showing_id) is none
+  claim every other: Text {
+    other == showing_id or identical(state.book.row(other), (old state).book.row(other))
+  }
 
   showing = state.book.get(showing_id) else panic("the showing was just looked up")
   state.book.end(showing_id, ending)
@@ -71,17 +87,25 @@ pub fn release(edit state: State, showing_id: Str, ending: Status, now: Moment) 
 // Accepts a request, and releases the showing that it replaces, if any.
 pub fn accept(edit state: State, showing_id: Str, now: Moment) {
   showing = state.book.get(showing_id) else panic("the showing was just looked up")
-  if showing.replaces is some(earlier) { release(edit state, earlier, :moved, now) }
+  if showing.is_move_request() {
+    (earlier, _) = accepted_at(state.book, showing.visit.tour, showing.visit.home)
+      else panic("a request to move a showing ends when that showing does")
+    release(edit state, earlier, :moved, now)
+  }
+
   state.book.accept(showing_id)
 }
 
-// Takes a home off the tour for good, and releases what the tour holds there.
+// Takes a home off the tour for good, and releases the unconfirmed times that the tour holds there.
+// Only its occupant or its agent can end an accepted showing, so that's for the caller to do first.
 pub fn leave_out(edit state: State, id: Str, home: Str, reason: Reason, now: Moment) {
   require reason.is_final
-  claim state.keeps_facts_of(old state)
+  claim state.keeps_approvals_of(old state)
 
   for (showing_id, showing) in state.book.held_by(id) {
-    if showing.visit.home == home { release(edit state, showing_id, :withdrawn, now) }
+    if showing.visit.home == home and showing.status is not :accepted {
+      release(edit state, showing_id, :withdrawn, now)
+    }
   }
 
   edit_stop(edit state, id, home, stop => stop.left_out = reason)

@@ -37,7 +37,7 @@ pub data Itinerary is Json {
 
 // Fails with 404 unless the tour is the caller's.
 pub fn of(state: State, caller: SignedIn<Text>, id: Str) -> Itinerary {
-  tour = access.own_tour(state, caller, id)
+  tour = access.own_tour(state, caller.id, id)
   var held = List<(Int, Showing)>(), left_out = List<LeftOut>()
   for i, stop in tour.stops {
     if stop.left_out is some(reason) {

@@ -1,7 +1,6 @@
 // Moving an accepted showing. The tour holds both times until the occupant answers, and keeps the
 // old one unless they approve the new one.
 import error
-import server/http { SignedIn }
 import ./access
 import ./holds
 import ./ids
@@ -13,17 +12,10 @@ import ./state { State }
 // Each one is a message to the occupant, and a row that's kept for a month.
 const max_moves = 20
 
-pub fn ask(
-  edit state: State,
-  caller: SignedIn<Text>,
-  id: Str,
-  home_id: Str,
-  start: Minute,
-  now: Moment,
-) {
-  claim state.keeps_facts_of(old state)
+pub fn ask(edit state: State, agent: Str, id: Str, home_id: Str, start: Minute, now: Moment) {
+  claim state.keeps_approvals_of(old state)
 
-  tour = access.own_tour(state, caller, id)
+  tour = access.own_tour(state, agent, id)
   stop = tour.stop_at(home_id)
   not_accepted =
     error.conflict("only an accepted showing that's still to come can move", code: "not_accepted")
@@ -52,7 +44,7 @@ pub fn ask(
 // Releases the tour's unconfirmed stops that are in the way, and any earlier request to move this
 // one. The next plan finds those stops other times if it can.
 fn make_way(edit state: State, visit: Visit, now: Moment) {
-  claim state.keeps_facts_of(old state)
+  claim state.keeps_approvals_of(old state)
 
   for (id, held) in state.book.held_by(visit.tour) {
     is_earlier_move = held.is_move_request() and held.visit.home == visit.home

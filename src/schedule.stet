@@ -111,32 +111,41 @@ fn choice_for(
 // Plans the tour again, releases the holds that it no longer needs, takes those that it does, and
 // sends the requests that are due.
 pub fn rebuild(edit state: State, id: Str, now: Moment) {
-  claim state.keeps_facts_of(old state)
+  claim state.keeps_approvals_of(old state)
 
   choices = replan(edit state, id, now, offered_by: none)
   follow_up(edit state, id, choices, now)
 }
 
-// The same, in a change in which this home's occupant suggests a time. That counts as their
-// approval, so it's accepted if the plan has room for it. Later on, they'd have to be asked.
-// Returns the id of the accepted showing.
-pub fn rebuild_with_offer(edit state: State, id: Str, home: Str, now: Moment) -> Text? {
+// The same, in a change in which an occupant suggests this visit. That counts as their approval, so
+// it's accepted if the plan has room for it. Later on, they'd have to be asked. Returns the id of
+// the accepted showing.
+pub fn rebuild_with_offer(edit state: State, offer: Visit, now: Moment) -> Text? {
   claim state.keeps_facts_of(old state)
-
-  choices = replan(edit state, id, now, offered_by: home)
-  booked = holds.hold_at(state.book, id, home).map(((showing_id, _)) => showing_id)
-  if booked is some(showing_id) {
-    state.book.ask(showing_id, now)
-    state.book.accept(showing_id)
+  claim if result is some(id) {
+    state.book.approved(id)?.visit == offer
+      and ((old state).book.row(id) is none or (old state).book.row(id)?.status == :planned)
   }
 
-  follow_up(edit state, id, choices, now)
+  claim every other: Text {
+    result == other or identical(state.book.approved(other), (old state).book.approved(other))
+  }
+
+  choices = replan(edit state, offer.tour, now, offered_by: offer.home)
+  var booked: Text? = none
+  if holds.hold_at(state.book, offer.tour, offer.home) is some((id, held)) and held.visit == offer {
+    state.book.ask(id, now)
+    state.book.accept(id)
+    booked = id
+  }
+
+  follow_up(edit state, offer.tour, choices, now)
   booked
 }
 
 // Returns the stops that the plan was chosen from.
 fn replan(edit state: State, id: Str, now: Moment, offered_by: Str?) -> List<Choice> {
-  claim state.keeps_facts_of(old state)
+  claim state.keeps_approvals_of(old state)
 
   expire_requests(edit state, id, now)
   tour = state.tours.get(id) else panic("a tour outlasts the times that it can hold")
@@ -154,7 +163,7 @@ fn replan(edit state: State, id: Str, now: Moment, offered_by: Str?) -> List<Cho
   // New holds come last, since they may need the times that others give up.
   var stops = copy tour.stops, new_visits = List<Visit>()
   for i, choice in choices {
-    invariant state.keeps_facts_of(old state)
+    invariant state.keeps_approvals_of(old state)
     invariant every visit in new_visits { state.is_current(visit) }
 
     visit = plan[i].map(start => visit_at(id, tour, choice.stop, choice.home, start))
@@ -179,7 +188,7 @@ fn replan(edit state: State, id: Str, now: Moment, offered_by: Str?) -> List<Cho
 // Returns whether the tour already holds the time that it wants at this home. If it holds another,
 // that's released.
 fn keep_or_release(edit state: State, id: Str, home: Str, wanted: Visit?, now: Moment) -> Bool {
-  claim state.keeps_facts_of(old state)
+  claim state.keeps_approvals_of(old state)
 
   (held_id, held) = holds.hold_at(state.book, id, home) else return false
   if serves(held, wanted) { return true }
@@ -189,14 +198,14 @@ fn keep_or_release(edit state: State, id: Str, home: Str, wanted: Visit?, now: M
 
 fn hold_all(edit state: State, visits: [Visit]) {
   proved require every visit in visits { state.is_current(visit) }
-  claim state.keeps_facts_of(old state)
+  claim state.keeps_approvals_of(old state)
 
   for visit in visits { state.book.plan(ids.new(), visit) }
 }
 
 // Sends the requests that are due, and notes when to look at the tour again.
 fn follow_up(edit state: State, id: Str, choices: [Choice], now: Moment) {
-  claim state.keeps_facts_of(old state)
+  claim state.keeps_approvals_of(old state)
 
   for showing_id in due_requests(state.book, id, choices, now) { state.book.ask(showing_id, now) }
   tour = state.tours.get(id) else panic("a tour outlasts the times that it can hold")
@@ -204,7 +213,7 @@ fn follow_up(edit state: State, id: Str, choices: [Choice], now: Moment) {
 }
 
 fn expire_requests(edit state: State, id: Str, now: Moment) {
-  claim state.keeps_facts_of(old state)
+  claim state.keeps_approvals_of(old state)
 
   for (showing_id, showing) in state.book.held_by(id) {
     if showing.open_request() is some(asked) and now >= asked.expires {
@@ -252,7 +261,11 @@ fn last_asked(book: Book, id: Str) -> Moment? {
 }
 
 // Whether a hold can stay. Until its occupant is asked, it also follows changes to the home's
-// terms.
+// terms. Once they accept it, no plan can take it away.
 fn serves(held: Showing, wanted: Visit?) -> Bool {
-  if held.status is :planned { wanted == held.visit } else { wanted?.slot == held.visit.slot }
+  match held.status {
+    :planned => wanted == held.visit
+    :accepted => true
+    else => wanted?.slot == held.visit.slot
+  }
 }

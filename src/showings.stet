@@ -131,6 +131,11 @@ pub Book is store.Tables
 
 pub spec fn Book.row(self, id: Text) -> Showing? { @rows.row(id) }
 
+// The showing with this id, if it's accepted.
+pub spec fn Book.approved(self, id: Text) -> Showing? {
+  if @row(id) is some(showing) and showing.status is :accepted { showing } else { none }
+}
+
 pub spec fn Book.is_free_of_clashes(self) -> Bool {
   every a: Text, b: Text {
     if a != b and @rows.row(a) is some(first) and @rows.row(b) is some(second) {
@@ -291,17 +296,33 @@ pub fn respects_approval(before: Showing?, after: Showing?, user: Str, now: Mome
     (none, none) => true
     (none, some(new)) => new.status is not :accepted or user == new.visit.occupant
     (some(was), none) => was.status is not :accepted or now >= slots.moment(was.visit.slot.end)
-    (some(was), some(new)) => was.visit == new.visit and match (was.status, new.status) {
-      (:accepted, :accepted) => true
-      (:accepted, :withdrawn) => user == was.visit.agent
-      (:accepted, _) | (_, :accepted) => user == was.visit.occupant
-      else => true
-    }
+    (some(was), some(new)) => (was.status is :planned or was.visit == new.visit)
+      and match (was.status, new.status) {
+        (:accepted, :accepted) => true
+        (:accepted, :withdrawn) => user == was.visit.agent
+        (:accepted, :declined | :moved) | (:planned | :requested, :accepted) =>
+          user == new.visit.occupant
+        (:accepted, _) | (_, :accepted) => false
+        else => true
+      }
   }
 }
 
 pub inline fn Book.respects_approvals(self, before: Book, user: Str, now: Moment) -> Bool {
   @rows.all_changes(before.rows, (_, was, new) => respects_approval(was, new, user, now))
+}
+
+// Whether this edit leaves alone what's settled: the visit, and a showing that has begun or ended.
+pub fn keeps_settled(was: Showing, new: Showing, now: Moment) -> Bool {
+  is_open = was.status is :planned | :requested or was.is_upcoming(now)
+  was.visit == new.visit and (is_open or was == new)
+}
+
+pub inline fn Book.all_edits(self, before: Book, rule: fn(Showing, Showing) -> Bool) -> Bool {
+  @rows.all_changes(before.rows, (_, was, new) => match (was, new) {
+    (some(earlier), some(edited)) => rule(earlier, edited)
+    else => true
+  })
 }
 
 pub inline fn Book.all_new_visits(self, before: Book, rule: fn(Visit) -> Bool) -> Bool {

@@ -54,6 +54,8 @@ fn who_may(before: Showing?, after: Showing?) -> List<Str> {
 test "only the occupant accepts a showing" {
   expect who_may(at(100, :requested), at(100, :accepted)) == ["olga"]
   expect who_may(none, at(100, :accepted)) == ["olga"]
+  expect who_may(at(100, :requested), at(105, each(:requested, :accepted))).is_empty()
+  expect who_may(at(100, each(:declined, :expired, :withdrawn)), at(100, :accepted)).is_empty()
 }
 
 test "an accepted showing never moves or vanishes, and only its parties end it" {
@@ -61,7 +63,16 @@ test "an accepted showing never moves or vanishes, and only its parties end it" 
   expect who_may(accepted, at(105, each(Status.all))).is_empty()
   expect who_may(accepted, none).is_empty()
   expect respects_approval(accepted, none, "", slots.moment(130))
-  expect who_may(accepted, at(100, :expired)) == ["olga"]
-  expect who_may(accepted, at(100, :declined)) == ["olga"]
+  expect who_may(accepted, at(100, each(:planned, :requested, :countered, :expired))).is_empty()
+  expect who_may(accepted, at(100, each(:declined, :moved))) == ["olga"]
   expect who_may(accepted, at(100, :withdrawn)) == ["ann"]
+}
+
+test "a showing keeps its visit, and one that has begun or ended stays as it is" {
+  (early, begun) = (slots.moment(99), slots.moment(100))
+  expect keeps_settled(at(100, :accepted), at(100, :declined), early)
+  expect not keeps_settled(at(100, :accepted), at(100, each(:declined, :moved, :withdrawn)), begun)
+  expect keeps_settled(at(100, :requested), at(100, :expired), begun)
+  expect not keeps_settled(at(100, :planned), at(105, :planned), early)
+  expect not keeps_settled(at(100, :expired), at(100, :requested), early)
 }

@@ -53,6 +53,11 @@ pub State is saved_state.Stored {
     )
 
     tx.guard_rule(
+      "a showing keeps its visit, and one that has begun or ended stays as it is",
+      book.all_edits(before.book, (was, new) => showings.keeps_settled(was, new, tx.now)),
+    )
+
+    tx.guard_rule(
       "a member lists at most 1,000 homes",
       homes.count_by(it => it.occupant, tx.user_id) <= 1_000,
       message: "You have too many homes.",
@@ -68,6 +73,7 @@ pub State is saved_state.Stored {
     if not tx.skips_proof {
       proved require if before.book.is_free_of_clashes() { book.is_free_of_clashes() }
       proved require if before.has_true_copies() { after.has_true_copies() }
+      proved require if before.has_true_copies() { approvals_hold }
     }
   }
 }

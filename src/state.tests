@@ -3,7 +3,7 @@
 import server/private_rows { Private }
 import ./driving { Place }
 import ./homes { Home }
-import ./showings { Visit }
+import ./showings { Status, Visit }
 import ./slots
 import ./terms { Terms }
 import ./tours { Tour }
@@ -29,10 +29,18 @@ fn tour_of(agent: Str) -> Tour {
 // Returns whether the rules let `user_id` make this edit, in a State where Olga has a home and Ann
 // has a tour.
 fn is_allowed(user_id: Str, make_edit: fn(edit State)) -> Bool {
-  var before = State {}
-  before.homes.insert("elm", home_of("olga"))
-  before.tours.insert("t1", tour_of("ann"))
-  var after = copy before, tx = saved_state.fake_tx(user_id, Moment.epoch())
+  is_allowed_in(elm_and_tour(), user_id, Moment.epoch(), make_edit)
+}
+
+fn elm_and_tour() -> State {
+  var state = State {}
+  state.homes.insert("elm", home_of("olga"))
+  state.tours.insert("t1", tour_of("ann"))
+  state
+}
+
+fn is_allowed_in(before: State, user_id: Str, now: Moment, make_edit: fn(edit State)) -> Bool {
+  var after = copy before, tx = saved_state.fake_tx(user_id, now)
   make_edit(edit after)
   saved_state.run_rules(before, after, edit tx)
   tx.broken_rule is none
@@ -117,4 +125,15 @@ test "a new showing is private unless both its home and its tour say otherwise" 
     state.tours.insert("t2", Tour { ..tour_of("ann"), is_private: in_tour })
     state.book.plan("s1", Visit { ..showings.visit("t2", "elm", 100), is_private: in_showing })
   }) == (in_showing == (in_home or in_tour))
+}
+
+test "only its parties end an accepted showing, and only until it begins" {
+  var before = elm_and_tour()
+  before.book.plan("s1", showings.visit("t1", "elm", 100))
+  before.book.accept("s1")
+  (user, ending, minute) =
+    (each("olga", "ann", ""), each(Status.declined, :withdrawn), each(99, 100))
+  is_party = user == if ending is :declined { "olga" } else { "ann" }
+  expect is_allowed_in(before, user, slots.moment(minute), state => state.book.end("s1", ending))
+    == (is_party and minute < 100)
 }

@@ -115,21 +115,21 @@ fn move_stop(
   sent: NewStart,
 ) -> Response {
   database.write(request, caller, (state, tx) => {
-    moves.ask(edit state, caller, id, home, slots.minute_of(sent.start), tx.now)
+    moves.ask(edit state, tx.user_id, id, home, slots.minute_of(sent.start), tx.now)
     http.json_of(200, itinerary.of(state, caller, id))
   })
 }
 
 fn remove_stop(caller: SignedIn<Text>, request: Request, id: Str, home: Str) -> Response {
   database.write(request, caller, (state, tx) => {
-    changes.remove_stop(edit state, caller, id, home, tx.now)
+    changes.remove_stop(edit state, tx.user_id, id, home, tx.now)
     http.json_of(200, itinerary.of(state, caller, id))
   })
 }
 
 fn cancel(caller: SignedIn<Text>, request: Request, id: Str) -> Response {
   database.write(request, caller, (state, tx) => {
-    changes.cancel(edit state, caller, id, tx.now)
+    changes.cancel(edit state, tx.user_id, id, tx.now)
     http.json_of(200, itinerary.of(state, caller, id))
   })
 }

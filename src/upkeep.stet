@@ -3,6 +3,7 @@ import server/http
 import server/jobs
 import server/saved_state { Tx }
 import ./schedule
+import ./slots
 import ./state { State, database }
 
 pub fn add_jobs(edit router: http.Router<Text>) {
@@ -21,8 +22,9 @@ pub fn review(edit state: State, id: Str, now: Moment) {
   }
 }
 
-fn remove_showing(edit state: State, edit _tx: Tx, id: Str) {
+fn remove_showing(edit state: State, edit tx: Tx, id: Str) {
   showing = state.book.get(id) else panic("a row that's due is there")
+  if tx.now < slots.moment(showing.visit.slot.end) { return }  // The clock has been set back.
 
   // Its tour is overdue for removal, but after a long outage the jobs may run in either order.
   state.tours.remove(showing.visit.tour)
