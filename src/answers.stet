@@ -15,7 +15,18 @@ fn require_open(showing: Showing, now: Moment) {
   fail error.conflict("this request is no longer open", code: "not_open")
 }
 
+spec fn can_answer(state: State, occupant: Str, id: Str, now: Moment) -> Bool {
+  state.book.row(id) is some(showing)
+    and showing.visit.occupant == occupant
+    and showing.status is :requested
+    and showing.asked is some(asked)
+    and now < asked.expires
+}
+
 pub fn accept(edit state: State, occupant: Str, id: Str, now: Moment) {
+  claim succeeds == can_answer(old state, occupant, id, now)
+  claim if succeeds { state.books_only(old state, id) }
+
   showing = access.own_request(state, occupant, id)
   require_open(showing, now)
   holds.accept(edit state, id, now)
@@ -24,6 +35,17 @@ pub fn accept(edit state: State, occupant: Str, id: Str, now: Moment) {
 
 // An occupant can also take back their approval, until the showing starts.
 pub fn decline(edit state: State, occupant: Str, id: Str, now: Moment) {
+  claim if can_answer(old state, occupant, id, now) { succeeds }
+  claim if succeeds {
+    state.keeps_facts_of(old state)
+      and (old state).book.row(id)?.visit.occupant == occupant
+      and state.book.row(id)?.status == :declined
+  }
+
+  claim every other: Text {
+    other == id or identical(state.book.approved(other), (old state).book.approved(other))
+  }
+
   showing = access.own_request(state, occupant, id)
   if not showing.is_upcoming(now) { require_open(showing, now) }
   holds.release(edit state, id, :declined, now)
@@ -40,6 +62,17 @@ pub fn decline(edit state: State, occupant: Str, id: Str, now: Moment) {
 // This ends the request either way. Otherwise an occupant could try one time after another, and so
 // map out the rest of the tour.
 pub fn suggest(edit state: State, occupant: Str, id: Str, start: Minute, now: Moment) -> Text? {
+  claim if succeeds { can_answer(old state, occupant, id, now) }
+  claim if succeeds and result is none { state.keeps_approvals_of(old state) }
+  claim if succeeds and result is some(booked) {
+    state.books_only(old state, booked)
+      and state.book.row(booked) is some(new)
+      and (old state).book.row(id) is some(request)
+      and new.visit.tour == request.visit.tour
+      and new.visit.home == request.visit.home
+      and new.visit.slot.start == start
+  }
+
   showing = access.own_request(state, occupant, id)
   require_open(showing, now)
   error.check(

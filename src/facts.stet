@@ -100,6 +100,19 @@ pub spec fn State.keeps_approvals_of(self, earlier: State) -> Bool {
     and (every id: Text { identical(@book.approved(id), earlier.book.approved(id)) })
 }
 
+// The same, for one that accepts `booked`. No other accepted showing changes but the one that it
+// replaces, so an answer about one home can't move a showing of the same occupant's other home.
+pub spec fn State.books_only(self, earlier: State, booked: Text) -> Bool {
+  @keeps_facts_of(earlier) and @book.approved(booked) is some(new) and every other: Text {
+    other == booked
+      or identical(@book.approved(other), earlier.book.approved(other))
+      or (earlier.book.approved(other) is some(was)
+        and was.visit.tour == new.visit.tour
+        and was.visit.home == new.visit.home
+        and @book.row(other)?.status == :moved)
+  }
+}
+
 // What the book's promises come to, in terms of the homes and tours and not of the copies.
 
 pub proof fn there_is_time_to_drive_between_the_homes(state: State, a: Text, b: Text) {

@@ -60,6 +60,13 @@ fn make_way(edit state: State, visit: Visit, now: Moment) {
 // Takes the time that an occupant offers in answer to a move, if no other stop has to give way.
 // Returns the id of the new showing.
 pub fn take_offer(edit state: State, accepted_id: Str, offer: Visit, now: Moment) -> Text? {
+  proved require state.is_current(offer)
+  claim if result is some(id) {
+    state.books_only(old state, id) and identical(state.book.row(id)?.visit, some(offer))
+  } else {
+    identical(state, old state)
+  }
+
   tour = state.tours.get(offer.tour) else panic("a tour outlasts the times that it can hold")
   id = ids.new()
   fits = tour.window.contains(offer.slot)
