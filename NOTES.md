@@ -8,7 +8,10 @@
   Occupants who compare notes outside the service can then tell that one agent visited both.
 - **How much may availability give away?** An agent who asks for a home can tell that someone holds
   a time there, though not who. An occupant who suggests a time learns whether the tour took it,
-  though not why. We see no way to schedule without those. Each request allows one suggestion.
+  though not why. Each request allows one suggestion. An occupant who also asks for other homes can
+  see one of them freed just as their own request is withdrawn or answered, and so infer that it was
+  on the same tour. That falls short of rule 4, and we see no way around it while unused times are
+  released at once.
 - **Who may list a home, or act as an agent?** Any member. Nobody checks that they live there or
   hold a license, and only the quotas stop an agent from holding times that they don't need.
 

@@ -1,0 +1,172 @@
+// Plays scenes in two worlds that differ in a secret, and compares all that outsiders are sent.
+import server/scenarios { Reply, TestClient, anonymous, move_clock, wait }
+import server/two_worlds
+import ./scenes {
+  answer, counter, inbox, list_home, open_request, plan, sign_up, start_at, start_tour, tour_body,
+  with_server,
+}
+
+with scenarios
+
+// What becomes of a stop that an outsider mustn't hear of.
+type Fate = moved | countered | declined | called_off | removed | expired
+
+// Takes the stop at `home` to its fate, and calls `look` after each step. Its occupant has been
+// asked for 15:00.
+fn meet(fate: Fate, occupant: TestClient, agent: TestClient, home: Str, look: fn()) {
+  stop = "/tours/{agent.get("/tours").text_at("items.0.id")}/stops/{home}"
+  request = open_request(occupant)
+  if fate is :moved | :called_off | :removed {
+    _ = answer(occupant, "accept")
+    look()
+    expect agent.post("{stop}/move", start_at("15:30")).status() == 200
+    look()
+  }
+
+  match fate {
+    :moved => _ = answer(occupant, "accept")
+    :countered => expect counter(occupant, "16:15").text_at("booked.status") == "accepted"
+    :declined | :called_off => expect occupant.post("{request}/decline", "").status() == 200
+    :removed => expect agent.delete(stop).status() == 200
+    :expired => move_clock(24h + 1m)
+  }
+
+  wait(3s)  // for the jobs
+  expect occupant.get(request).text_at("status") == match fate {
+    :called_off => "declined"
+    :removed => "withdrawn"
+    else => fate.name
+  }
+
+  look()
+}
+
+fn tour_of(agent: TestClient, homes: [Text], buyer: Str = "Bea Buyer") -> Reply {
+  agent.post("/tours", tour_body(homes).replace("Bea Buyer", buyer))
+}
+
+// Has each caller answer the occupant's newest request in every way.
+fn try_every_answer(callers: [TestClient], occupant: TestClient) {
+  request = "/inbox/{occupant.get("/inbox").text_at("items.0.id")}"
+  for caller in callers {
+    _ = caller.post("{request}/suggest", start_at("14:00"))
+    _ = (caller.post("{request}/accept", ""), caller.post("{request}/decline", ""))
+  }
+}
+
+// Anyone who asks for a home finds out which of its times are free. So the same times are held in
+// both worlds, and meet the same fate. The secret is which belong to the tour that visits Olga.
+test "what happens at another home doesn't show whether it's on the same tour" {
+  set_time_limit(5m)
+  fate = each(Fate.all)
+  two_worlds.run(with_server, worlds => {
+    (olga, pia, quinn) = (sign_up("olga"), sign_up("pia"), sign_up("quinn"))
+    (ann, rex, sue) = (sign_up("ann"), sign_up("rex"), sign_up("sue"))
+    elm = list_home(olga, "elm", to: "13:30")
+    oak = list_home(pia, "oak", step: 1, from: "15:00", to: "16:00")
+    ash = list_home(quinn, "ash", step: 3, from: "15:00", to: "16:00")
+    _ = worlds.secretly_either(
+      owner: ann,
+      outsiders: [olga, rex, anonymous()],
+      () => (tour_of(sue, [ash]), tour_of(ann, [elm, oak])).1,
+      () => (tour_of(sue, [oak]), tour_of(ann, [elm, ash], "Cy Client")).1,
+    )
+
+    // Rex waits for the whole hour at oak, so he hears at once when it's free.
+    _ = (answer(olga, "accept"), answer(quinn, "accept"))
+    _ = rex.post("/tours", tour_body([oak]).replace(`"}]`, `","minutes":60}]`))
+    agent = if ann.get("/tours").contains(oak) { ann } else { sue }
+    meet(fate, pia, agent, oak, () => _ = (olga.get("/inbox"), rex.get("/tours")))
+    _ = start_tour(rex, [oak, elm, ash])
+    try_every_answer([rex, olga], olga)
+  })
+}
+
+// Olga could ask for oak as an agent, and find that someone holds a time there.
+const probing = ["POST /tours"]
+
+test "an occupant can't tell whether the tour has any other stop, or what becomes of it" {
+  set_time_limit(5m)
+  fate = each(Fate.all)
+  two_worlds.run(with_server, except: probing, scene: worlds => {
+    (olga, pia, ann, sue) = (sign_up("olga"), sign_up("pia"), sign_up("ann"), sign_up("sue"))
+    elm = list_home(olga, "elm", to: "13:30")
+    oak = list_home(pia, "oak", step: 1, from: "15:00", to: "16:00")
+    closed = list_home(pia, "closed", from: "18:00", to: "19:00")
+
+    // Elm is the first to be held in both worlds, so its request draws the same random id.
+    _ = worlds.secretly_either(
+      owner: ann,
+      outsiders: [olga],
+      () => (tour_of(ann, [closed, elm, oak]), tour_of(sue, [closed])).0,
+      () => (tour_of(ann, [elm]), tour_of(sue, [oak])).0,
+    )
+
+    // Olga's request is still open, until it expires along with Pia's.
+    move_clock(31m)
+    wait(3s)
+    agent = if ann.get("/tours").contains(oak) { ann } else { sue }
+    meet(fate, pia, agent, oak, () => _ = olga.get("/inbox"))
+    try_every_answer([olga], olga)
+  })
+}
+
+test "an occupant isn't told whether a request was withdrawn by the agent or for another home" {
+  set_time_limit(5m)
+  is_canceled = each(true, false)
+  two_worlds.run(with_server, except: probing, scene: worlds => {
+    (olga, pia, ann) = (sign_up("olga"), sign_up("pia"), sign_up("ann"))
+    elm = list_home(olga, "elm", to: "13:30")
+    tour = start_tour(ann, [list_home(pia, "oak", from: "15:00"), elm])
+    move_clock(31m)
+    wait(3s)
+    _ = worlds.secretly_either(
+      owner: ann,
+      outsiders: [olga],
+      () => counter(pia, "13:00"),
+      () => if is_canceled {
+        ann.post("{tour}/cancel", "")
+      } else {
+        ann.delete("{tour}/stops/{elm}")
+      },
+    )
+
+    expect olga.get("/inbox").text_at("items.0.status") == "withdrawn"
+    try_every_answer([olga], olga)
+  })
+}
+
+test "an occupant isn't told whether a suggestion was outside the tour or clashed with a stop" {
+  set_time_limit(5m)
+  two_worlds.run(with_server, except: probing, scene: worlds => {
+    (olga, pia, ann) = (sign_up("olga"), sign_up("pia"), sign_up("ann"))
+    elm = list_home(olga, "elm", to: "13:30")
+    oak = list_home(pia, "oak", from: "16:25")
+    _ = worlds.secretly_either(
+      owner: ann,
+      outsiders: [olga],
+      () => {
+        _ = tour_of(ann, [elm, oak])
+        wait(31m, jumps: 2)
+        answer(pia, "accept")
+      },
+      () => ann.post("/tours", tour_body([elm]).replace("T17", "T16")),
+    )
+
+    expect counter(olga, "16:15").json_at("booked") == "null"
+    try_every_answer([olga], olga)
+  })
+}
+
+// This is the limit of rule 4, and an open question in NOTES.md.
+test "an occupant who also waits for another home can see it freed when their request is withdrawn" {
+  with_server(() => {
+    (olga, pia, ann) = (sign_up("olga"), sign_up("pia"), sign_up("ann"))
+    (elm, oak) = (list_home(olga, "elm", to: "13:30"), list_home(pia, "oak", from: "16:30"))
+    (tour, probe) = (start_tour(ann, [elm, oak]), start_tour(olga, [oak]))
+    expect plan(olga, probe) == "oak unavailable"
+    _ = ann.post("{tour}/cancel", "")
+    wait(3s)
+    expect inbox(olga) == "elm 13:00 withdrawn" and plan(olga, probe) == "oak 16:30 requested"
+  })
+}
