@@ -33,7 +33,7 @@ pub data Notice is Json {
 }
 
 // Fails with 404 unless the showing is in this occupant's inbox.
-fn notice(state: State, occupant: Str, id: Str) -> Notice {
+pub fn notice(state: State, occupant: Str, id: Str) -> Notice {
   showing = access.own_request(state, occupant, id)
   visit = showing.visit
   Notice {
@@ -50,13 +50,15 @@ fn notice(state: State, occupant: Str, id: Str) -> Notice {
   }
 }
 
-data Wanted is http.Query { status: Status?, from: Text = "", limit: PageSize = 50 }
+pub data Wanted is http.Query { status: Status?, from: Text = "", limit: PageSize = 50 }
+
+pub fn page(state: State, occupant: Str, wanted: Wanted) -> Page<Notice> {
+  ids = state.book.inbox(occupant, wanted.status, wanted.from, wanted.limit)
+  Page { items: ids.items.map(id => notice(state, occupant, id)), next: ids.next }
+}
 
 fn list(caller: SignedIn<Text>, request: Request, wanted: Wanted) -> Page<Notice> {
-  database.read(request, state => {
-    page = state.book.inbox(caller.id, wanted.status, wanted.from, wanted.limit)
-    Page { items: page.items.map(id => notice(state, caller.id, id)), next: page.next }
-  })
+  database.read(request, state => page(state, caller.id, wanted))
 }
 
 fn show(caller: SignedIn<Text>, request: Request, id: Str) -> Notice {

@@ -5,10 +5,10 @@ import server/http { SignedIn }
 import ./access
 import ./driving
 import ./holds
-import ./showings { Showing, Status }
+import ./showings { Book, Showing, Status }
 import ./slots
 import ./state { State }
-import ./tours { Reason }
+import ./tours { Reason, Tour }
 
 // `drive_minutes` is the drive from the stop before. `moving_to` is a new start that the occupant
 // has yet to approve.
@@ -37,7 +37,10 @@ pub data Itinerary is Json {
 
 // Fails with 404 unless the tour is the caller's.
 pub fn of(state: State, caller: SignedIn<Text>, id: Str) -> Itinerary {
-  tour = access.own_tour(state, caller.id, id)
+  render(access.own_tour(state, caller.id, id), state.book, caller, id)
+}
+
+fn render(tour: Tour, book: Book, caller: SignedIn<Text>, id: Str) -> Itinerary {
   var held = List<(Int, Showing)>(), left_out = List<LeftOut>()
   for i, stop in tour.stops {
     if stop.left_out is some(reason) {
@@ -49,13 +52,13 @@ pub fn of(state: State, caller: SignedIn<Text>, id: Str) -> Itinerary {
         suggested: stop.suggested.map(slots.timestamp),
       })
     } else {
-      (_, showing) = holds.hold_at(state.book, id, stop.home) else panic("a stop holds a time")
+      (_, showing) = holds.hold_at(book, id, stop.home) else panic("a stop holds a time")
       held.push((i + 1, showing))
     }
   }
 
   held.sort_by(((_, showing)) => showing.visit.slot.start)
-  moves = holds.moves_asked(state.book, id)
+  moves = holds.moves_asked(book, id)
   var stops = List<Visited>()
   for i, (rank, Showing { visit, status, .. }) in held {
     stops.push(Visited {

@@ -14,6 +14,7 @@ import ./access
 import ./accounts
 import ./home_routes
 import ./inbox
+import ./privacy
 import ./state { database }
 import ./tour_routes
 import ./upkeep

@@ -1,0 +1,80 @@
+// Proves what the replies about showings and tours can't depend on. Each proof asks the same thing
+// of two states that may differ in everything else, and compares refusals too. Nothing calls this
+// code. It trusts the handlers to pass the real caller.
+import error
+import server/http { SignedIn }
+import ./inbox { Notice }
+import ./itinerary { Itinerary }
+import ./showings { Showing, Visit }
+import ./state { State }
+import ./tours { Tour }
+
+type Outcome<T> = replied(T) | refused(error.Error)
+
+fn outcome<T: Owned>(reply: fn() -> T fails error.Error) -> Outcome<T> {
+  :replied(reply() catch refusal { return :refused(refusal) })
+}
+
+// A showing that the viewer was asked about, without the parts that belong to its tour.
+spec fn asked_of(viewer: Str, row: Showing?) -> Showing? {
+  showing = row else return none
+  if showing.visit.occupant != viewer or showing.status is :planned { return none }
+  Showing { ..showing, visit: Visit { ..showing.visit, tour: "", agent: "", speed: 1 } }
+}
+
+spec fn booked_by(viewer: Str, row: Tour?) -> Tour? {
+  if row?.agent == viewer { row } else { none }
+}
+
+// What an occupant is told of a request depends on that request alone. Anyone else's, and one
+// that's only planned, can't be told from one that doesn't exist.
+pub fn a_notice_shows_only_its_request(
+  one: State,
+  other: State,
+  viewer: Str,
+  id: Str,
+) -> ProofOnly<Bool> fails nothing {
+  claim result
+
+  first = outcome(() => inbox.notice(one, viewer, id))
+  second = outcome(() => inbox.notice(other, viewer, id))
+  proof_only(
+    if identical(asked_of(viewer, one.book.row(id)), asked_of(viewer, other.book.row(id))) {
+      identical(first, second)
+    }
+  )
+}
+
+// An inbox doesn't depend on any tour's buyer, window or list of homes.
+pub fn an_inbox_ignores_the_tours(
+  one: State,
+  other: State,
+  viewer: Str,
+  wanted: inbox.Wanted,
+) -> ProofOnly<Bool> fails nothing {
+  claim result
+
+  first = outcome(() => inbox.page(one, viewer, wanted))
+  second = outcome(() => inbox.page(other, viewer, wanted))
+  proof_only(if identical(one.book, other.book) { identical(first, second) })
+}
+
+// A rival's tour can't be told from one that doesn't exist, and doesn't show in the caller's own.
+pub fn an_itinerary_ignores_rivals_tours(
+  one: State,
+  other: State,
+  caller: SignedIn<Text>,
+  id: Str,
+) -> ProofOnly<Bool> fails nothing {
+  claim result
+
+  first = outcome(() => itinerary.of(one, caller, id))
+  second = outcome(() => itinerary.of(other, caller, id))
+  spec own = booked_by(caller.id, one.tours.row(id))
+  proof_only(
+    if identical(own, booked_by(caller.id, other.tours.row(id)))
+        and (own is none or identical(one.book, other.book)) {
+      identical(first, second)
+    }
+  )
+}
