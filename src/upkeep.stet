@@ -2,6 +2,7 @@
 import server/http
 import server/jobs
 import server/saved_state { Tx }
+import ./holds
 import ./schedule
 import ./slots
 import ./state { State, database }
@@ -16,9 +17,26 @@ fn review_tour(edit state: State, edit tx: Tx, id: Str) { review(edit state, id,
 pub fn review(edit state: State, id: Str, now: Moment) {
   tour = state.tours.get(id) else panic("a row that's due is there")
   if now >= tour.kept_until() {
-    state.tours.remove(id)
+    remove_tour(edit state, id, now)
   } else {
     schedule.rebuild(edit state, id, now)
+  }
+}
+
+// After a long outage, a tour may still hold times that nobody confirmed.
+fn remove_tour(edit state: State, id: Str, now: Moment) {
+  release_unconfirmed(edit state, id, now)
+  state.tours.remove(id)
+}
+
+fn release_unconfirmed(edit state: State, id: Str, now: Moment) {
+  claim state.keeps_approvals_of(old state)
+  claim every other: Text {
+    state.book.row(other) is none or (old state).book.row(other) is not none
+  }
+
+  for (showing_id, showing) in state.book.held_by(id) {
+    if showing.status is not :accepted { holds.release(edit state, showing_id, :expired, now) }
   }
 }
 
@@ -27,6 +45,6 @@ fn remove_showing(edit state: State, edit tx: Tx, id: Str) {
   if tx.now < slots.moment(showing.visit.slot.end) { return }  // The clock has been set back.
 
   // Its tour is overdue for removal, but after a long outage the jobs may run in either order.
-  state.tours.remove(showing.visit.tour)
+  remove_tour(edit state, showing.visit.tour, tx.now)
   state.book.remove(id)
 }

@@ -1,5 +1,7 @@
 import server/scenarios { becomes_true, day, kill, move_clock, start, wait }
-import ./scenes { answer, inbox, list_home, log_in, plan, sign_up, start_tour, with_server }
+import ./scenes {
+  answer, inbox, list_home, log_in, plan, sign_up, start_tour, terms_body, with_server,
+}
 
 with scenarios
 
@@ -50,5 +52,23 @@ test "tours and their showings are removed a month after they end" {
     move_clock(day * 2)
     wait(5s)
     expect log_in("ann").get("/tours").int_at("items.size") == 0 and inbox(log_in("olga")) == ""
+  })
+}
+
+test "a tour that's removed after a month's outage leaves no time held" {
+  with_server(() => {
+    (olga, ann) = (sign_up("olga"), sign_up("ann"))
+    (hard, easy) = (list_home(olga, "hard", to: "13:30"), list_home(olga, "easy", from: "16:00"))
+    expect plan(ann, start_tour(ann, [hard, easy])) == "hard 13:00 requested, easy 16:00 planned"
+    kill()
+
+    // By then the tour is due to be removed, and in the second case its first showing is too.
+    (hours, left) = each((12, "hard 13:00 expired"), (29, ""))
+    move_clock(day * 31 + 1h * hours)
+    start([])
+    wait(5s)
+    back = log_in("olga")
+    expect back.put("/homes/{easy}/terms", terms_body("13:00", "17:00")).status() == 200
+    expect inbox(back) == left
   })
 }
