@@ -308,14 +308,15 @@ pub fn respects_approval(before: Showing?, after: Showing?, user: Str, now: Mome
   }
 }
 
-pub inline fn Book.respects_approvals(self, before: Book, user: Str, now: Moment) -> Bool {
-  @rows.all_changes(before.rows, (_, was, new) => respects_approval(was, new, user, now))
-}
-
 // Whether this edit leaves alone what's settled: the visit, and a showing that has begun or ended.
 pub fn keeps_settled(was: Showing, new: Showing, now: Moment) -> Bool {
   is_open = was.status is :planned | :requested or was.is_upcoming(now)
   was.visit == new.visit and (is_open or was == new)
+}
+
+// These three test the rows that differ from `before`, for `State.rules`.
+pub inline fn Book.all_changes(self, before: Book, rule: fn(Showing?, Showing?) -> Bool) -> Bool {
+  @rows.all_changes(before.rows, (_, was, new) => rule(was, new))
 }
 
 pub inline fn Book.all_edits(self, before: Book, rule: fn(Showing, Showing) -> Bool) -> Bool {

@@ -1,11 +1,12 @@
 // The stored data, and the rules that every change to it has to follow.
-part facts
+part courtesy, facts
 
 import server/saved_state { Tx }
 import server/store
 import ./driving
 import ./homes { Home, Homes }
 import ./showings { Book, Showing, Visit }
+import ./slots
 import ./tours { Tour, Tours }
 
 pub type State {
@@ -46,7 +47,10 @@ pub State is saved_state.Stored {
       tx.keeps_rule("a new showing follows its home and its tour", visits_are_true)
     proved require kept_visits_are_true
 
-    approvals_hold = book.respects_approvals(before.book, tx.user_id, tx.now)
+    approvals_hold = book.all_changes(
+      before.book,
+      (was, new) => showings.respects_approval(was, new, tx.user_id, tx.now),
+    )
     tx.guard_rule(
       "only the occupant accepts a showing, which then never moves, and only its parties end it",
       approvals_hold,
@@ -55,6 +59,16 @@ pub State is saved_state.Stored {
     tx.guard_rule(
       "a showing keeps its visit, and one that has begun or ended stays as it is",
       book.all_edits(before.book, (was, new) => showings.keeps_settled(was, new, tx.now)),
+    )
+
+    tx.guard_rule(
+      "an occupant is only asked on their own terms",
+      book.all_changes(before.book, (was, new) => after.asks_fairly(was, new, tx.now)),
+    )
+
+    tx.guard_rule(
+      "a tour holds just the times of its stops",
+      after.rearranged_tours(before).all(id => after.holds_just_its_stops(id)),
     )
 
     tx.guard_rule(

@@ -1,15 +1,18 @@
 // These tests break each rule in `State.rules` on purpose. The routes never do, so nothing else
 // would notice if a rule were weakened or removed.
+import json
 import server/private_rows { Private }
 import ./driving { Place }
 import ./homes { Home }
 import ./showings { Status, Visit }
 import ./slots
-import ./terms { Terms }
-import ./tours { Tour }
+import ./terms { Hours, Terms }
+import ./tours { Stop, Tour }
 
 fn home_of(occupant: Str) -> Home {
-  terms = Terms { notice_minutes: 0, time_zone: "UTC", hours: [] }
+  // Minute 0 is on a Thursday.
+  hours = json.decode<Hours>(`{"days":["thu"],"from":"01:00","to":"03:00"}`)
+  terms = Terms { notice_minutes: 0, time_zone: "UTC", hours: [hours] }
   Home { occupant, address: "elm St", place: Place { latitude: 0.0, longitude: 0.0 }, terms }
 }
 
@@ -35,8 +38,14 @@ fn is_allowed(user_id: Str, make_edit: fn(edit State)) -> Bool {
 fn elm_and_tour() -> State {
   var state = State {}
   state.homes.insert("elm", home_of("olga"))
-  state.tours.insert("t1", tour_of("ann"))
+  state.tours.insert("t1", Tour { ..tour_of("ann"), stops: [elm_stop] })
   state
+}
+
+const elm_stop = Stop { home: "elm", address: "elm St", minutes: 30 }
+
+fn leave_out_elm(edit state: State) {
+  _ = state.tours.update("t1", tour => tour.stops[0].left_out = :removed)
 }
 
 fn is_allowed_in(before: State, user_id: Str, now: Moment, make_edit: fn(edit State)) -> Bool {
@@ -122,7 +131,7 @@ test "a new showing is private unless both its home and its tour say otherwise" 
   (in_home, in_tour, in_showing) = (each(true, false), each(true, false), each(true, false))
   expect is_allowed("olga", state => {
     _ = state.homes.update("elm", home => home.terms.is_private = in_home)
-    state.tours.insert("t2", Tour { ..tour_of("ann"), is_private: in_tour })
+    state.tours.insert("t2", Tour { ..tour_of("ann"), is_private: in_tour, stops: [elm_stop] })
     state.book.plan("s1", Visit { ..showings.visit("t2", "elm", 100), is_private: in_showing })
   }) == (in_showing == (in_home or in_tour))
 }
@@ -134,6 +143,66 @@ test "only its parties end an accepted showing, and only until it begins" {
   (user, ending, minute) =
     (each("olga", "ann", ""), each(Status.declined, :withdrawn), each(99, 100))
   is_party = user == if ending is :declined { "olga" } else { "ann" }
-  expect is_allowed_in(before, user, slots.moment(minute), state => state.book.end("s1", ending))
-    == (is_party and minute < 100)
+  expect is_allowed_in(before, user, slots.moment(minute), state => {
+    state.book.end("s1", ending)
+    leave_out_elm(edit state)
+  }) == (is_party and minute < 100)
+}
+
+// Whether Olga may be asked at minute `now` for a planned showing, once `prepare` has run.
+fn may_ask(start: Int, now: Int, prepare: fn(edit Home, edit Tour)) -> Bool {
+  var before = State {}, home = home_of("olga"), tour = Tour { ..tour_of("ann"), stops: [elm_stop] }
+  prepare(edit home, edit tour)
+  before.homes.insert("elm", home)
+  before.tours.insert("t1", tour)
+  before.book.plan("s1", showings.visit("t1", "elm", start))
+  is_allowed_in(before, "", slots.moment(now), state => state.book.ask("s1", slots.moment(now)))
+}
+
+test "an occupant is asked with notice, for a time in their hours or one that they suggested" {
+  expect may_ask(each(60, 150), 45, (_, _) => {})
+  expect not may_ask(each(59, 151), 0, (_, _) => {})
+  expect not may_ask(60, 46, (_, _) => {})
+  expect may_ask(100, 0, (home, _) => home.terms.notice_minutes = 100)
+  expect not may_ask(100, 0, (home, _) => home.terms.notice_minutes = 101)
+  expect may_ask(210, 0, (_, tour) => tour.stops[0].suggested = 210)
+  expect not may_ask(211, 0, (_, tour) => tour.stops[0].suggested = 211)
+}
+
+test "a request has the privacy that's asked for when it's sent" {
+  expect may_ask(100, 0, (_, tour) => tour.is_private = false)
+  expect not may_ask(
+    100,
+    0,
+    (home, tour) => (home.terms.is_private, tour.is_private) = (false, false),
+  )
+}
+
+test "a tour holds one time for each of its stops, and one more while it asks to move" {
+  var planned = elm_and_tour()
+  planned.book.plan("s1", showings.visit("t1", "elm", 100))
+  var accepted = copy planned
+  accepted.book.accept("s1")
+  (later, now) = (showings.visit("t1", "elm", 140), Moment.epoch())
+
+  expect not is_allowed_in(planned, "ann", now, state => state.book.plan("s2", later))
+  expect not is_allowed_in(planned, "ann", now, state => state.book.end("s1", :withdrawn))
+  expect not is_allowed_in(planned, "ann", now, leave_out_elm)
+  expect not is_allowed_in(planned, "", now, state => state.tours.remove("t1"))
+  expect not is_allowed_in(
+    planned,
+    "ann",
+    now,
+    state => state.book.ask_to_move("s1", "s2", later, now),
+  )
+  expect is_allowed_in(accepted, "", now, state => state.tours.remove("t1"))
+  expect is_allowed_in(
+    accepted,
+    "ann",
+    now,
+    state => state.book.ask_to_move("s1", "s2", later, now),
+  )
+  expect not is_allowed_in(accepted, "ann", now, state => {
+    for id in ["s2", "s3"] { state.book.ask_to_move("s1", id, later, now) }
+  })
 }

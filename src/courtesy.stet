@@ -1,0 +1,46 @@
+// What occupants are owed: requests on their own terms, and no holds that a tour won't use. These
+// are checked on every change, and aren't proved.
+part of state
+
+// Whether a showing may go into an inbox now, if this change puts it there.
+fn State.asks_fairly(self, before: Showing?, after: Showing?, now: Moment) -> Bool {
+  showing = after else return true
+  if showing.status is not :requested or before?.status == :requested { return true }
+  visit = showing.visit
+  (some(home), some(tour)) = (@homes.get(visit.home), @tours.get(visit.tour)) else return false
+  was_suggested =
+    tour.stops.any(stop => stop.home == visit.home and stop.suggested == visit.slot.start)
+  @agrees_with(visit)
+    and slots.moment(visit.slot.start) - now >= 1m * max(home.terms.notice_minutes, 15)
+    and tour.window.contains(visit.slot)
+    and (was_suggested or home.terms.open_slots(visit.slot) == [visit.slot])
+}
+
+// Whether the tour holds one time at each stop that's on it, and nothing else but one other time
+// for an accepted showing that it has asked to move. A removed tour leaves only accepted showings.
+fn State.holds_just_its_stops(self, id: Str) -> Bool {
+  held = @book.held_by(id).map(((_, showing)) => showing)
+  tour = @tours.get(id) else return held.all(showing => showing.status is :accepted)
+  homes = tour.stops.filter(stop => stop.left_out is none).map(stop => stop.home)
+  held.all(showing => homes.has(showing.visit.home)) and homes.all(home => {
+    moves = held.count(it => it.visit.home == home and it.is_move_request())
+    held.count(it => it.visit.home == home) == 1 + moves
+      and moves <= held.count(it => it.visit.home == home and it.status is :accepted)
+  })
+}
+
+// The tours whose stops or showings differ from what they were before this change.
+fn State.rearranged_tours(self, before: State) -> Set<Text> {
+  var ids = Set<Text>()
+  _ = @tours.all_changes(before.tours, (id, was, new) => {
+    if was?.stops != new?.stops { ids.add(id) }
+    true
+  })
+
+  _ = @book.all_changes(before.book, (was, new) => {
+    if (new else was) is some(showing) { ids.add(showing.visit.tour) }
+    true
+  })
+
+  ids
+}
