@@ -72,25 +72,52 @@ NOTES.md has the finer rules, and the open questions.
 
 ## How we know that it works
 
-**Proved,** for every route and job, trusting the store's library:
-- Two tours never hold overlapping times at a home if either showing is marked private, and no tour
-  has two accepted showings at one home.
-- Any two times that a tour holds at different homes leave the estimated drive between them.
+**Proved,** for every route and job, starting from an empty store and trusting the store's library:
+- Only a home's occupant can accept a showing there, and its time never changes once they've been
+  asked. Until it's over, an accepted showing only ends if its occupant declines or moves it, or its
+  agent withdraws it.
+- Any two times that a tour holds at different homes leave the estimated drive between those homes'
+  places, at that tour's speed.
+- Two tours never hold overlapping times at a home if either showing is private, and no tour has two
+  accepted showings at one home. Every showing of a private tour is private, and so is every one
+  that's arranged while its home is private.
+- Only its occupant can change a home, and then only its terms. A tour keeps its agent, window, speed
+  and privacy.
 - A buyer's name can only be read for the signed-in member that it was saved under.
 
-The first two hold because each new hold is checked against the others before it's saved. That the
-planner never runs into that check, that a showing gets the right home, speed and privacy, and that
-the estimate is worked out rightly, are only tested.
+The proofs of driving time and overlaps hold because each new hold is checked against the others
+before it's saved, and a new tour's random id against those in use. That the planner never runs into
+that check, and that the estimate is worked out rightly, are only tested.
+
+**Proved of the functions behind the routes.** That each route passes them what was sent, and sends
+what they return, is only tested.
+- Planning a tour again never accepts a showing or changes an accepted one.
+- Accepting books the time that was asked for, and a suggestion books the suggested time or nothing.
+  No answer changes an accepted showing at another home, or of another tour. An open request is
+  never refused when its occupant accepts or declines it, though the proof doesn't rule out a panic.
+- What an occupant is shown of a request depends on that request alone, and an inbox depends on no
+  tour's buyer, window or list of homes. Someone else's request or tour, or a stop that's only
+  planned, gets the same refusal as one that doesn't exist. An itinerary depends on no other tour's
+  buyer, window or list of homes.
+
+Those last proofs stop at reading. Which requests a list has, and which times and answers a tour
+ends up with, are only tested for leaks. They do give something away: see the open question on
+availability in NOTES.md. Nothing checks how long a reply takes.
 
 **Checked on every change,** which is refused if it breaks them:
-- A showing's time never changes. Only its occupant can accept one, and only they or its agent can
-  end an accepted one before it's over.
-- Only its occupant can change a home.
+- A request is sent with the notice and the privacy that are asked for at that moment, for a time in
+  the tour's window that's in visiting hours or was suggested.
+- A tour holds one time for each stop that's on it, and at most one more while it asks to move it.
+- A planned showing keeps its time, and one that has begun or ended stays as it is.
+- A member has at most 1,000 homes and 1,000 tours.
 
 **Tested:**
 - The planner's answer is the best one, against trying every plan for five homes.
 - Occupants and rivals get the same replies whoever the buyer is, and whichever of the times held at
-  other homes belong to the tour. Members can't reach each other's tours or inboxes.
-- Notice, visiting hours, ranks and the release of holds, through random afternoons with rivals.
-- The order of requests, their expiry, races, crashes, and a real server with 1,000 of the largest
-  tours.
+  other homes belong to the tour, as those are moved, countered, declined, called off, removed or
+  left to expire. An occupant who doesn't ask for other homes can't tell why a request was withdrawn
+  or a suggestion wasn't taken. Members can't reach each other's tours or inboxes.
+- Notice, visiting hours, ranks, privacy and the verdict on each answer and move, through random
+  afternoons with rivals. Lengths, windows and speeds vary, and homes change their terms.
+- The order of requests, their expiry, races, crashes, a month's outage, and a real server with 1,000
+  of the largest tours.
