@@ -1,0 +1,95 @@
+// Any number of tours can wait for one home, and the store refuses a change that's too large. So
+// whatever happens at a home, one change may only edit a few of them.
+import json
+import server/private_rows { Private }
+import ./answers
+import ./changes
+import ./driving { Place }
+import ./homes { Home }
+import ./moves
+import ./schedule
+import ./slots
+import ./terms { Hours, Terms }
+import ./upkeep
+
+// This is a Thursday, and the tours are on the Saturday after.
+const dawn = Moment.epoch()
+const saturday = 2 * 1_440
+
+fn tour_on(day: Int, homes: [Text]) -> Tour {
+  Tour {
+    agent: "ann",
+    agent_name: "ann",
+    buyer: Private<Text>("ann", "Bea"),
+    window: slots.starting_at(saturday + day * 1_440, 600),
+    speed: 30,
+    is_private: true,
+    stops: homes.map(home => Stop { home, address: home, minutes: 30, left_out: :unavailable }),
+    review_at: dawn + 24h * 60,
+  }
+}
+
+// Ann's tour has ten homes, of which the first is accepted and the second requested. Each of them
+// has 300 other tours waiting for it.
+fn crowded_tour() -> State {
+  hours = json.decode<Hours>(`{"days":["sat"],"from":"00:00","to":"00:00"}`)
+  terms = Terms { notice_minutes: 0, time_zone: "UTC", hours: [hours] }
+  homes = List.filled_by(10, i => "{i}")
+  var state = State {}
+  for home in homes {
+    place = Place { latitude: 0.0, longitude: 0.0 }
+    state.homes.insert(home, Home { occupant: "olga", address: home, place, terms })
+  }
+
+  state.tours.insert("ann's", tour_on(0, homes))
+  schedule.rebuild(edit state, "ann's", dawn)
+  answers.accept(edit state, "olga", showing(state, :requested), dawn)
+  for home in homes {
+    for i in 0..300 { state.tours.insert("{home} {i}", tour_on(0, [home])) }
+  }
+
+  state
+}
+
+fn showing(state: State, status: Status) -> Text {
+  state.book.held_by("ann's").first_where(((_, it)) => it.status == status)?.0
+    else panic("no such showing")
+}
+
+type Event =
+  | declined
+  | called_off
+  | countered
+  | moved
+  | removed
+  | canceled
+  | expired
+  | forgotten
+  | new_terms
+
+// Makes the one change in which the event happens.
+fn play(edit state: State, event: Event) {
+  (accepted, requested) = (showing(state, :accepted), showing(state, :requested))
+  match event {
+    :declined => answers.decline(edit state, "olga", requested, dawn)
+    :called_off => answers.decline(edit state, "olga", accepted, dawn)
+    :countered => _ = answers.suggest(edit state, "olga", requested, saturday + 500, dawn)
+    :moved => moves.ask(edit state, "ann", "ann's", "0", saturday + 100, dawn)
+    :removed => changes.remove_stop(edit state, "ann", "ann's", "0", dawn)
+    :canceled => changes.cancel(edit state, "ann", "ann's", dawn)
+    :expired => upkeep.review(edit state, "ann's", dawn + 24h)
+    :forgotten => upkeep.review(edit state, "ann's", dawn + 24h * 40)
+    :new_terms => follow_new_terms(edit state, "0", dawn)
+  }
+}
+
+fn edited_tours(before: State, after: State) -> Int {
+  after.tours.all().to_list().count(((id, tour)) => before.tours.get(id) != tour)
+}
+
+test "a change edits its own tour, and at most 20 others for each of that tour's homes" {
+  before = crowded_tour()
+  var after = copy before
+  play(edit after, each(Event.all))
+  expect 1 < edited_tours(before, after) <= 201
+}
