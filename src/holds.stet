@@ -1,9 +1,9 @@
 // Finds and releases the times that a tour holds. A release may let other tours do better, so it
 // has them planned again.
 import ./showings { Book, Showing, Status, Visit }
-import ./slots { Slot }
 import ./state { State }
-import ./tours { Reason, Stop, Tour }
+import ./tours { Reason, Stop }
+import ./waking
 
 // The showing that gives the tour its time at this home.
 pub fn hold_at(book: Book, id: Str, home: Str) -> (Text, Showing)? {
@@ -41,35 +41,6 @@ pub fn edit_stop(edit state: State, id: Str, home: Str, change: fn(edit Stop)) {
   if not found { panic("a tour outlasts the times that it can hold") }
 }
 
-// Has a job rebuild the tour, so that one change never has to plan many.
-fn review_soon(edit state: State, id: Str, now: Moment) {
-  tour = state.tours.get(id) else panic("a tour outlasts the times that it can hold")
-  if tour.review_at > now { state.tours.put(id, Tour { ..tour, review_at: now }) }
-}
-
-// Offers a time at this home to the tours that may gain by it.
-fn wake_waiting_tours(edit state: State, home: Str, free: Slot, now: Moment) {
-  claim state.keeps_facts_of(old state) and identical(state.book, old state.book)
-
-  var woken = List<Text>()
-  for row in state.tours.all_by(it => it.waiting).under(home).after((home, free.start)) {
-    if row.value().window.overlaps(free) { woken.push(row.key()) }
-  }
-
-  for id in woken { review_soon(edit state, id, now) }
-}
-
-// Has the tours that a change to this home's terms may affect planned again.
-pub fn follow_new_terms(edit state: State, home: Str, now: Moment) {
-  for (_, showing) in state.book.held_at(home) {
-    if showing.status is :planned { review_soon(edit state, showing.visit.tour, now) }
-  }
-
-  from_now =
-    state.tours.all_by(it => it.waiting).under(home).after((home, slots.first_minute_from(now)))
-  for id in from_now.keys() { review_soon(edit state, id, now) }
-}
-
 // Ends a showing, and lets other tours have its time.
 pub fn release(edit state: State, showing_id: Str, ending: Status, now: Moment) {
   claim state.keeps_facts_of(old state)
@@ -81,7 +52,7 @@ pub fn release(edit state: State, showing_id: Str, ending: Status, now: Moment) 
 
   showing = state.book.get(showing_id) else panic("the showing was just looked up")
   state.book.end(showing_id, ending)
-  wake_waiting_tours(edit state, showing.visit.home, showing.visit.slot, now)
+  waking.offer_time(edit state, showing.visit.home, showing.visit.slot, now)
 }
 
 // Accepts a request, and releases the showing that it replaces, if any.

@@ -7,9 +7,9 @@ import ./driving { Place }
 import ./homes { Address, Home }
 import ./ids
 import ./paging { Page, PageSize }
-import ./holds
 import ./state { database }
 import ./terms { Terms }
+import ./waking
 
 pub fn add_routes(edit router: http.Router<Text>) {
   router.write("POST /homes", create)
@@ -65,7 +65,7 @@ fn set_terms(caller: SignedIn<Text>, request: Request, id: Str, new: Terms) -> R
     if home.occupant != tx.user_id { fail error.forbidden() }
     home.terms = new
     state.homes.put(id, home)
-    holds.follow_new_terms(edit state, id, tx.now)
+    waking.follow_new_terms(edit state, id, tx.now)
     http.json_of(200, listing(id, home))
   })
 }

@@ -148,11 +148,6 @@ pub fn Book.new() -> Book { Book {} }
 
 pub fn Book.get(self, id: Str) -> Showing? { @rows.get(id) }
 
-// The showings that hold a time at this home, with their ids.
-pub fn Book.held_at(self, home: Str) -> List<(Text, Showing)> {
-  @rows.all_with_key(it => it.held_at, home).to_list()
-}
-
 // The showings that hold a time for this tour, with their ids.
 pub fn Book.held_by(self, tour: Str) -> List<(Text, Showing)> {
   @rows.all_with_key(it => it.held_by, tour).to_list()

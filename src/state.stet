@@ -5,6 +5,7 @@ import server/saved_state { Tx }
 import server/store
 import ./driving
 import ./homes { Home, Homes }
+import ./rounds { Rounds }
 import ./showings { Book, Showing, Visit }
 import ./slots
 import ./tours { Tour, Tours }
@@ -13,6 +14,7 @@ pub type State {
   pub homes: Homes = store.Table(),
   pub tours: Tours = store.Table(),
   pub book: Book = Book(),
+  pub rounds: Rounds = store.Table(),
 }
 
 pub State is store.Tables
@@ -25,7 +27,8 @@ pub State is saved_state.Stored {
   // This runs after every change, whichever route or job made it. If a rule is broken, nothing is
   // saved.
   fn rules(before: State, after: State, edit tx: Tx) {
-    State { homes, tours, book } = after  // A new table won't compile until it's listed here.
+    // A new table won't compile until it's listed here.
+    State { homes, tours, book, rounds: _ } = after
 
     only_own_homes = homes.all_old_rows(before.homes, home => home.occupant == tx.user_id)
       and homes.all_new_values(before.homes, home => home.occupant, id => id == tx.user_id)

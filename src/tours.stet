@@ -48,23 +48,22 @@ pub fn Tour.stop_at(self, home: Str) -> Stop {
 
 pub fn Stop.is_wanted(self) -> Bool { @left_out?.is_final != true }
 
+pub fn Tour.is_short_of_a_home(self) -> Bool {
+  @stops.any(stop => stop.is_wanted() and stop.left_out is not none)
+}
+
 pub data TourIndexes {
   agent: store.Index<(Text, Minute)>,
   review: store.Due,
-
-  // A tour that's short of a home is listed, with its end, under every home that it wants. More
-  // freedom at any of them may let it fit one more in.
-  waiting: store.Index<(Text, Minute)>,
+  wanting: store.Index<Text>,  // by home
 }
 
 pub TourIndexes is store.Indexes<Text, Tour> {
   fn add_keys(edit self, _id: Text, tour: Tour) {
     @agent.add((tour.agent, tour.window.start))
     @review.add(tour.review_at)
-    if tour.stops.any(stop => stop.is_wanted() and stop.left_out is not none) {
-      for stop in tour.stops {
-        if stop.is_wanted() { @waiting.add((stop.home, tour.window.end)) }
-      }
+    for stop in tour.stops {
+      if stop.is_wanted() { @wanting.add(stop.home) }
     }
   }
 }

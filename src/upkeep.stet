@@ -6,10 +6,16 @@ import ./holds
 import ./schedule
 import ./slots
 import ./state { State, database }
+import ./waking
 
 pub fn add_jobs(edit router: http.Router<Text>) {
   router.background(() => jobs.when_due(database, s => s.tours.times(it => it.review), review_tour))
   router.background(() => jobs.when_due(database, s => s.book.removal_times(), remove_showing))
+  router.background(() => jobs.when_due(database, s => s.rounds.times(it => it.due), go_round))
+}
+
+fn go_round(edit state: State, edit tx: Tx, home: Str) {
+  waking.continue_round(edit state, home, tx.now)
 }
 
 fn review_tour(edit state: State, edit tx: Tx, id: Str) { review(edit state, id, tx.now) }

@@ -72,3 +72,15 @@ test "a tour that's removed after a month's outage leaves no time held" {
     expect inbox(back) == left
   })
 }
+
+test "new terms reach every tour at a crowded home, even across a restart" {
+  with_server(() => {
+    (olga, ann) = (sign_up("olga"), sign_up("ann"))
+    elm = list_home(olga, "elm", from: "18:00", to: "19:00")
+    for _ in 0..45 { _ = start_tour(ann, [elm], is_private: false) }
+    _ = olga.put("/homes/{elm}/terms", terms_body("13:00", "17:00", is_private: false))
+    kill()
+    start([])
+    expect becomes_true(5s, () => olga.get("/inbox?status=requested").int_at("items.size") == 45)
+  })
+}

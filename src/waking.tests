@@ -8,8 +8,9 @@ import ./driving { Place }
 import ./homes { Home }
 import ./moves
 import ./schedule
-import ./slots
+import ./showings { Status }
 import ./terms { Hours, Terms }
+import ./tours { Stop }
 import ./upkeep
 
 // This is a Thursday, and the tours are on the Saturday after.
@@ -29,7 +30,7 @@ fn tour_on(day: Int, homes: [Text]) -> Tour {
   }
 }
 
-// Ann's tour has ten homes, of which the first is accepted and the second requested. Each of them
+// Ann's tour has ten homes, of which one is accepted and one requested. Each of them
 // has 300 other tours waiting for it.
 fn crowded_tour() -> State {
   hours = json.decode<Hours>(`{"days":["sat"],"from":"00:00","to":"00:00"}`)
@@ -70,16 +71,17 @@ type Event =
 // Makes the one change in which the event happens.
 fn play(edit state: State, event: Event) {
   (accepted, requested) = (showing(state, :accepted), showing(state, :requested))
+  home = state.book.get(accepted)?.visit.home else panic("no such showing")
   match event {
     :declined => answers.decline(edit state, "olga", requested, dawn)
     :called_off => answers.decline(edit state, "olga", accepted, dawn)
     :countered => _ = answers.suggest(edit state, "olga", requested, saturday + 500, dawn)
-    :moved => moves.ask(edit state, "ann", "ann's", "0", saturday + 100, dawn)
-    :removed => changes.remove_stop(edit state, "ann", "ann's", "0", dawn)
+    :moved => moves.ask(edit state, "ann", "ann's", home, saturday + 100, dawn)
+    :removed => changes.remove_stop(edit state, "ann", "ann's", home, dawn)
     :canceled => changes.cancel(edit state, "ann", "ann's", dawn)
     :expired => upkeep.review(edit state, "ann's", dawn + 24h)
     :forgotten => upkeep.review(edit state, "ann's", dawn + 24h * 40)
-    :new_terms => follow_new_terms(edit state, "0", dawn)
+    :new_terms => follow_new_terms(edit state, home, dawn)
   }
 }
 
@@ -92,4 +94,44 @@ test "a change edits its own tour, and at most 20 others for each of that tour's
   var after = copy before
   play(edit after, each(Event.all))
   expect 1 < edited_tours(before, after) <= 201
+}
+
+// These tours all wait for elm, on the Saturday or the Sunday.
+fn waiting_for_elm(count: Int) -> State {
+  var state = State {}
+  for i in 0..count { state.tours.insert(i.zero_pad(2), tour_on(i % 2, ["elm"])) }
+  state
+}
+
+fn free_elm(edit state: State, day: Int) {
+  offer_time(edit state, "elm", slots.starting_at(saturday + day * 1_440, 30), dawn)
+}
+
+fn woken(state: State) -> Int {
+  state.tours.all().values().count(tour => tour.review_at == dawn)
+}
+
+test "each tour that waits for a time is woken, even if it's freed in the middle of a round" {
+  count = each(2, 18, 20, 22, 40, 70)
+  var state = waiting_for_elm(count)
+  free_elm(edit state, 0)
+  for _ in 0..each(0..5) {
+    if state.rounds.has("elm") { continue_round(edit state, "elm", dawn) }
+  }
+
+  day = each(-1, 0, 1)
+  free_elm(edit state, day)
+  while state.rounds.has("elm") { continue_round(edit state, "elm", dawn) }
+  expect woken(state) == if day == 1 { count } else { count / 2 }
+}
+
+test "a home that keeps changing doesn't keep a round from its last tours" {
+  var state = waiting_for_elm(70)
+  follow_new_terms(edit state, "elm", dawn)
+  for _ in 0..3 {
+    follow_new_terms(edit state, "elm", dawn)
+    continue_round(edit state, "elm", dawn)
+  }
+
+  expect woken(state) == 70
 }
