@@ -14,6 +14,7 @@ fn State.asks_fairly(self, before: Showing?, after: Showing?, now: Moment) -> Bo
     and slots.moment(visit.slot.start) - now >= 1m * max(home.terms.notice_minutes, 15)
     and tour.window.contains(visit.slot)
     and (was_suggested or home.terms.open_slots(visit.slot) == [visit.slot])
+    and (showing.is_move_request() or @book.times_asked(visit.tour, visit.home) <= 20)
 }
 
 // Whether the tour holds one time at each stop that's on it, and nothing else but one other time

@@ -108,6 +108,7 @@ data ShowingIndexes {
   held_by: store.Index<Text>,          // by tour
   inbox: store.Index<(Text, Moment)>,  // by occupant
   inbox_by_status: store.Index<(Text, Text, Moment)>,
+  asked_for: store.Index<(Text, Text)>,  // by tour and home, apart from moves
   removal: store.Due,
 }
 
@@ -122,6 +123,7 @@ ShowingIndexes is store.Indexes<Text, Showing> {
     if showing.asked is some(asked) {
       @inbox.add((showing.visit.occupant, asked.at))
       @inbox_by_status.add((showing.visit.occupant, showing.status.name, asked.at))
+      if showing.replaces is none { @asked_for.add((showing.visit.tour, showing.visit.home)) }
     }
   }
 }
@@ -161,6 +163,11 @@ pub fn Book.holds_nothing_for(self, tour: Str) -> Bool {
   }
 
   @held_by(tour).is_empty()
+}
+
+// How many times this tour has asked for this home, not counting moves.
+pub fn Book.times_asked(self, tour: Str, home: Str) -> Int {
+  @rows.count_by(it => it.asked_for, (tour, home))
 }
 
 // A page of ids of the showings that this occupant has been asked about, newest first.

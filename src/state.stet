@@ -65,7 +65,7 @@ pub State is saved_state.Stored {
     )
 
     tx.guard_rule(
-      "an occupant is only asked on their own terms",
+      "an occupant is only asked on their own terms, and not too often",
       book.all_changes(before.book, (was, new) => after.asks_fairly(was, new, tx.now)),
     )
 

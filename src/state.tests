@@ -169,6 +169,19 @@ test "an occupant is asked with notice, for a time in their hours or one that th
   expect not may_ask(211, 0, (_, tour) => tour.stops[0].suggested = 211)
 }
 
+test "a tour asks for a home at most 20 times" {
+  var before = elm_and_tour()
+  (earlier, now) = (each(19, 20), Moment.epoch())
+  for i in 0..earlier {
+    before.book.plan("{i}", showings.visit("t1", "elm", 100))
+    before.book.ask("{i}", now)
+    before.book.end("{i}", if i % 2 == 0 { :withdrawn } else { :countered })
+  }
+
+  before.book.plan("next", showings.visit("t1", "elm", 100))
+  expect is_allowed_in(before, "", now, state => state.book.ask("next", now)) == (earlier == 19)
+}
+
 test "a request has the privacy that's asked for when it's sent" {
   expect may_ask(100, 0, (_, tour) => tour.is_private = false)
   expect not may_ask(

@@ -94,7 +94,7 @@ test "an agent can't have an occupant asked without end, by changing another hom
       \{"days":["tue"],"from":"13:00","to":"13:30"},\{"days":["tue"],"from":"16:30","to":"17:00"}]}
       """
     _ = olga.put("/homes/{elm}/terms", first_and_last)
-    _ = start_tour(ann, [own, elm])
+    tour = start_tour(ann, [own, elm])
     for i in 0..30 {
       hours = if i % 2 == 0 { terms_body("13:00", "13:45") } else { terms_body("16:15", "17:00") }
       expect ann.put("/homes/{own}/terms", hours).status() == 200
@@ -102,5 +102,6 @@ test "an agent can't have an occupant asked without end, by changing another hom
     }
 
     expect olga.get("/inbox").int_at("items.size") == 20
+    expect plan(ann, tour) == "own 16:15 requested, elm asked_too_often"
   })
 }
