@@ -40,7 +40,9 @@
   hour or less left to give notice is asked at once, along with any harder ones.
 - A request expires after a day, or when the showing would start. Its home then leaves the tour for
   good, as it does when its occupant declines.
-- A request that has to move is withdrawn, and a new one is sent in its turn.
+- A request that has to move is withdrawn, and a new one is sent in its turn. A tour asks for a home
+  at most 20 times, apart from moves. The last request only gives way to a higher-ranked home or a
+  move, and if it's withdrawn, or its suggestion isn't booked, the home leaves the tour for good.
 - A suggestion ends its request, and counts as approval of the suggested time. It's booked unless
   it's outside the tour, or would cost an accepted stop, a pending move or a higher-ranked home. The
   home then stays off the tour until that time fits, when its occupant is asked for it.

@@ -65,7 +65,8 @@ has `items` and `next`, and takes `?limit=` and `?from=NEXT`. An error has an `e
 
 - A stop is `planned` (held, but not yet asked for), `requested` or `accepted`.
 - A home is left out as `unavailable` (its terms and other viewers leave no time), `no_room` (the
-  rest of the tour leaves none), `declined`, `unanswered` or `removed`. The first two may come back.
+  rest of the tour leaves none), `declined`, `unanswered`, `asked_too_often` or `removed`. The first
+  two may come back.
 - A request is `requested`, `accepted`, `declined`, `countered`, `moved`, `expired` or `withdrawn`.
 
 NOTES.md has the finer rules, and the open questions.

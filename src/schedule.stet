@@ -7,10 +7,14 @@ import ./planner { Candidate, Standing }
 import ./showings { Book, Showing, Visit }
 import ./slots { Minute }
 import ./state { State }
-import ./tours { Stop, Tour }
+import ./tours { Reason, Stop, Tour }
 
 // The service proposes times that are multiples of this.
 const step_minutes = 5
+
+// For one stop, apart from moves. Each is a message to the occupant, and a row that's kept for a
+// month.
+const max_requests = 20
 
 pub fn visit_at(id: Str, tour: Tour, stop: Stop, home: Home, start: Minute) -> Visit {
   Visit {
@@ -60,8 +64,9 @@ fn open_starts(
   starts
 }
 
-// A stop that the next plan may visit. `rank` is its position in the tour's stops.
-data Choice { rank: Int, stop: Stop, home: Home, candidate: Candidate }
+// A stop that the next plan may visit. `rank` is its position in the tour's stops, and `excuse` is
+// the reason that's given if the plan leaves it out.
+data Choice { rank: Int, stop: Stop, home: Home, candidate: Candidate, excuse: Reason }
 
 fn choice_for(
   state: State,
@@ -86,7 +91,15 @@ fn choice_for(
     home.terms.earliest_start(now)
   }
 
-  starts = open_starts(state.book, id, tour, stop, home, earliest)
+  var starts = open_starts(state.book, id, tour, stop, home, earliest)
+  var excuse: Reason = if starts.is_empty() { :unavailable } else { :no_room }
+
+  // Another time would take another request, unless it's the one that they've just suggested.
+  if state.book.times_asked(id, stop.home) >= max_requests {
+    excuse = :asked_too_often
+    if offered_by != stop.home { starts.clear() }
+  }
+
   standing: Standing = if holds.hold_at(state.book, id, stop.home) is some((_, held)) {
     start = held.visit.slot.start
     match held.status {
@@ -105,6 +118,7 @@ fn choice_for(
     stop,
     home,
     candidate: Candidate { place: home.place, minutes: stop.minutes, starts, standing },
+    excuse,
   }
 }
 
@@ -171,13 +185,7 @@ fn replan(edit state: State, id: Str, now: Moment, offered_by: Str?) -> List<Cho
       new_visits.push(wanted)
     }
 
-    stops[choice.rank].left_out = if visit is not none {
-      none
-    } else if choice.candidate.starts.is_empty() {
-      :unavailable
-    } else {
-      :no_room
-    }
+    stops[choice.rank].left_out = if visit is none { choice.excuse } else { none }
   }
 
   hold_all(edit state, new_visits)

@@ -6,12 +6,13 @@ import ./driving { Speed }
 import ./slots { Minute, Slot }
 
 // Why a home isn't on the tour. Unless that's final, each new plan tries the home again.
-pub table Reason | is_final: Bool {
-  unavailable    | false  // Its notice, its hours and its other viewers leave no time.
-  no_room        | false  // It would push out a better home, or an accepted one.
-  declined       | true
-  unanswered     | true
-  removed        | true  // by the agent
+pub table Reason  | is_final: Bool {
+  unavailable     | false  // Its notice, its hours and its other viewers leave no time.
+  no_room         | false  // It would push out a better home, or an accepted one.
+  declined        | true
+  unanswered      | true
+  removed         | true  // by the agent
+  asked_too_often | true  // Its last request came to nothing, and it can't be sent another.
 }
 
 pub type ShowingMinutes = Int where 5 <= it <= 240

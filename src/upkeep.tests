@@ -84,24 +84,3 @@ test "new terms reach every tour at a crowded home, even across a restart" {
     expect becomes_true(5s, () => olga.get("/inbox?status=requested").int_at("items.size") == 45)
   })
 }
-
-test "an agent can't have an occupant asked without end, by changing another home's hours" {
-  with_server(() => {
-    (olga, ann) = (sign_up("olga"), sign_up("ann"))
-    (elm, own) = (list_home(olga, "elm"), list_home(ann, "own", from: "18:00", to: "19:00"))
-    first_and_last = """
-      \{"notice_minutes":0,"time_zone":"UTC","hours":[
-      \{"days":["tue"],"from":"13:00","to":"13:30"},\{"days":["tue"],"from":"16:30","to":"17:00"}]}
-      """
-    _ = olga.put("/homes/{elm}/terms", first_and_last)
-    tour = start_tour(ann, [own, elm])
-    for i in 0..30 {
-      hours = if i % 2 == 0 { terms_body("13:00", "13:45") } else { terms_body("16:15", "17:00") }
-      expect ann.put("/homes/{own}/terms", hours).status() == 200
-      wait(3s)
-    }
-
-    expect olga.get("/inbox").int_at("items.size") == 20
-    expect plan(ann, tour) == "own 16:15 requested, elm asked_too_often"
-  })
-}

@@ -1,0 +1,56 @@
+import server/scenarios { TestClient, wait }
+import ./scenes { answer, counter, list_home, plan, sign_up, start_tour, terms_body, with_server }
+
+with scenarios
+
+data Cast { olga: TestClient, ann: TestClient, own: Text, tour: Text }
+
+// Ann's tour has Olga's home, which is open for its first and last half hour, and one of her own.
+fn set_up(is_own_better: Bool) -> Cast {
+  (olga, ann) = (sign_up("olga"), sign_up("ann"))
+  (elm, own) = (list_home(olga, "elm"), list_home(ann, "own", from: "18:00", to: "19:00"))
+  first_and_last = """
+    \{"notice_minutes":0,"time_zone":"UTC","hours":[
+    \{"days":["tue"],"from":"13:00","to":"13:30"},\{"days":["tue"],"from":"16:30","to":"17:00"}]}
+    """
+  _ = olga.put("/homes/{elm}/terms", first_and_last)
+  tour = start_tour(ann, if is_own_better { [own, elm] } else { [elm, own] })
+  Cast { olga, ann, own, tour }
+}
+
+// Keeps opening Ann's home at just the time that Olga was last asked for.
+fn Cast.pester(self, times: Int) {
+  for i in 0..times {
+    hours = if i % 2 == 0 { terms_body("13:00", "13:45") } else { terms_body("16:15", "17:00") }
+    expect @ann.put("/homes/{@own}/terms", hours).status() == 200
+    wait(3s)
+  }
+}
+
+test "an agent can't have an occupant asked without end, by changing another home's hours" {
+  (is_own_better, ending) = each(
+    (true, "own 16:15 requested, elm asked_too_often"),
+    // The last request doesn't give way to a worse home.
+    (false, "elm 16:30 requested, own no_room"),
+  )
+  with_server(() => {
+    cast = set_up(is_own_better)
+    cast.pester(30)
+    expect cast.olga.get("/inbox").int_at("items.size") == 20
+    expect plan(cast.ann, cast.tour) == ending
+  })
+}
+
+test "an occupant can still accept the last request, or suggest another time" {
+  with_server(() => {
+    cast = set_up(is_own_better: true)
+    cast.pester(19)
+    (time, ending) = each(
+      ("", "own 13:00 requested, elm 16:30 accepted"),
+      ("15:00", "own 13:00 requested, elm 15:00 accepted"),
+      ("13:05", "own 13:00 requested, elm asked_too_often"),
+    )
+    _ = if time == "" { answer(cast.olga, "accept") } else { counter(cast.olga, time) }
+    expect plan(cast.ann, cast.tour) == ending
+  })
+}
