@@ -106,3 +106,15 @@ test "an occupant is asked to move at most 20 times" {
     expect cast.move_to("15:00").text_at("error") == "too_many_moves"
   })
 }
+
+test "a home whose only time is kept for a move is left out for lack of room, and comes back" {
+  with_server(() => {
+    cast = set_up()
+    oak = cast.ann.get(cast.tour).text_at("stops.1.home")
+    _ = cast.pia.put("/homes/{oak}/terms", scenes.terms_body("13:35", "14:05"))
+    _ = cast.move_to("13:35")
+    expect cast.plan() == "elm 13:00 accepted, oak no_room"
+    _ = answer(cast.olga, "decline")
+    expect cast.plan() == "elm 13:00 accepted, oak 13:35 requested"
+  })
+}
