@@ -314,14 +314,16 @@ fn World.check_itinerary(self, tour: Booked, shown: Itinerary) {
   }
 }
 
-// Rule 6. No home that's left out would fit beside the accepted stops and the better ones.
+// Rule 6. No home that's left out would fit beside the accepted stops and the better ones. One
+// that's called unavailable wouldn't fit even if it were the tour's only stop.
 fn World.check_ranks(self, tour: Booked, shown: Itinerary, held: [Held]) {
   for out in shown.left_out {
     if out.reason is not :no_room | :unavailable { continue }
     home = @home(out.home)
     weaker =
       shown.stops.filter(it => it.rank > out.rank and it.status is not :accepted).map(it => it.home)
-    firm = held.filter(it => it.tour != tour.id or not weaker.has(it.home))
+    firm =
+      held.filter(it => it.tour != tour.id or (out.reason is :no_room and not weaker.has(it.home)))
     for start in max(tour.from, now() + max(home.notice, 15))..tour.to {
       wanted = @showing(tour.id, home.id, start)
       is_offered = if @suggested.get((tour.id, home.id)) is some(only) {
