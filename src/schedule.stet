@@ -32,7 +32,7 @@ pub fn visit_at(id: Str, tour: Tour, stop: Stop, home: Home, start: Minute) -> V
 }
 
 // The starts from `earliest` on that the home's occupant and its other viewers allow, in rising
-// order. They also keep clear of the tour's own moves, which the planner doesn't know about.
+// order.
 fn open_starts(
   book: Book,
   id: Str,
@@ -53,14 +53,14 @@ fn open_starts(
     }
   }
 
-  var visit = Visit { ..visit_at(id, tour, stop, home, tour.window.start), slot: tour.window }
-  taken = book.taken_during(visit)
-  moves = holds.moves_asked(book, id)
-  starts.retain(start => {
-    visit.slot = slots.starting_at(start, stop.minutes)
-    not taken.any(slot => slot.overlaps(visit.slot)) and not moves.any(move => visit.crowds(move))
+  taken = book.taken_during(Visit {
+    ..visit_at(id, tour, stop, home, tour.window.start),
+    slot: tour.window,
   })
 
+  starts.retain(
+    start => not taken.any(slot => slot.overlaps(slots.starting_at(start, stop.minutes)))
+  )
   starts
 }
 
@@ -93,6 +93,11 @@ fn choice_for(
 
   var starts = open_starts(state.book, id, tour, stop, home, earliest)
   var excuse: Reason = if starts.is_empty() { :unavailable } else { :no_room }
+
+  // The planner doesn't know about the times that the tour holds for moves.
+  for move in holds.moves_asked(state.book, id) {
+    starts.retain(start => not visit_at(id, tour, stop, home, start).crowds(move))
+  }
 
   // Another time would take another request, unless it's the one that they've just suggested.
   if state.book.times_asked(id, stop.home) >= max_requests {
