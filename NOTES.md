@@ -8,12 +8,25 @@
   Occupants who compare notes outside the service can then tell that one agent visited both.
 - **How much may availability give away?** An agent who asks for a home can tell that someone holds
   a time there, though not who. An occupant who suggests a time learns whether the tour took it,
-  though not why. Each request allows one suggestion. An occupant who also asks for other homes can
-  see one of them freed just as their own request is withdrawn or answered, and so infer that it was
-  on the same tour. That falls short of rule 4, and we see no way around it while unused times are
-  released at once.
-- **Who may list a home, or act as an agent?** Any member. Nobody checks that they live there or
-  hold a license, and only the quotas stop an agent from holding times that they don't need.
+  though not why. Each request allows one suggestion. But an occupant can also act as an agent, note
+  which times are free at other homes, answer their own request, and look again. A home whose times
+  changed is on the same tour. A rival can likewise see a canceled tour's homes freed together. That
+  falls short of rule 4. Letting only approved agents plan tours would narrow it, and so would
+  releasing times after a random delay, which goes against rule 7.
+- **Who may list a home, or act as an agent?** Any member, and anyone can join. Nobody checks that
+  they live there or hold a license.
+  - A house that's listed twice counts as two homes, so its private showings can overlap.
+  - An agent can hold a home's whole afternoon without needing it, until its occupant declines or
+    the request expires, and then again with a new tour.
+  - The quotas are for each member, so many accounts can slow the service down or fill its store.
+- **Should an agent's tours be checked against each other?** They aren't, in case an office shares
+  an account. So one agent can be booked in two places at once.
+- **What should happen to shared showings when a home turns private?** Those that were already
+  requested or accepted stay shared, so two parties may still come together. The occupant can
+  decline them. The service could instead withdraw the open requests, and ask again.
+- **Is 20 requests for one stop enough?** SPEC.md sets no limit. Without one, an agent could fill an
+  inbox and the store. With it, the occupant of a higher-ranked home who keeps changing their hours
+  can use up another home's requests, and so get it left out of that tour.
 
 ## Rules that must always hold
 1. A showing that I accepted never moves unless I approve the new time, and nobody but me can
@@ -28,7 +41,7 @@
 
 ## Other rules
 - A drive takes 5 minutes to park, plus the straight-line distance at the tour's `speed_kph`. A tour
-  begins at its first home and ends at its last. An agent's tours aren't checked against each other.
+  begins at its first home and ends at its last.
 - One home outweighs any number of lower-ranked ones, unless they're accepted. Among plans with the
   same homes, the best takes back the fewest requests, then drives least, then ends soonest.
 - The service proposes starts on multiples of 5 minutes. People may name any whole minute.

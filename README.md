@@ -81,10 +81,11 @@ NOTES.md has the finer rules, and the open questions.
   places, at that tour's speed.
 - Two tours never hold overlapping times at a home if either showing is private, and no tour has two
   accepted showings at one home. Every showing of a private tour is private, and so is every one
-  that's arranged while its home is private.
+  whose time is first held while its home is private.
 - Only its occupant can change a home, and then only its terms. A tour keeps its agent, window, speed
   and privacy.
-- A buyer's name can only be read for the signed-in member that it was saved under.
+- The buyer's name that's saved with a tour can only be read for the signed-in member that it was
+  saved under. That it's saved nowhere else that others can see is only tested.
 
 The proofs of driving time and overlaps hold because each new hold is checked against the others
 before it's saved, and a new tour's random id against those in use. That the planner never runs into
@@ -94,20 +95,22 @@ that check, and that the estimate is worked out rightly, are only tested.
 what they return, is only tested.
 - Planning a tour again never accepts a showing or changes an accepted one.
 - Accepting books the time that was asked for, and a suggestion books the suggested time or nothing.
-  No answer changes an accepted showing at another home, or of another tour. An open request is
-  never refused when its occupant accepts or declines it, though the proof doesn't rule out a panic.
-- What an occupant is shown of a request depends on that request alone, and an inbox depends on no
-  tour's buyer, window or list of homes. Someone else's request or tour, or a stop that's only
-  planned, gets the same refusal as one that doesn't exist. An itinerary depends on no other tour's
-  buyer, window or list of homes.
+  No answer changes an accepted showing at another home, or of another tour. These functions never
+  refuse to accept or decline an open request for its occupant. The proof doesn't rule out a panic,
+  or the store's refusing the change, as when it's full.
+- What an occupant is shown of a request depends on that request alone. Someone else's request or
+  tour, or a stop that's only planned, gets the same refusal as one that doesn't exist.
+- An inbox reads no tour's buyer, window or list of homes, and an itinerary reads no other tour's.
 
-Those last proofs stop at reading. Which requests a list has, and which times and answers a tour
-ends up with, are only tested for leaks. They do give something away: see the open question on
-availability in NOTES.md. Nothing checks how long a reply takes.
+Those last proofs don't keep a tour's route secret by themselves. That an inbox or an itinerary shows
+none of the times that others hold is only tested, and so is what the planning gives away. It does
+give something away: see the open question on availability in NOTES.md. Nothing checks how long a
+reply takes.
 
 **Checked on every change,** which is refused if it breaks them:
 - A request is sent with the notice and the privacy that are asked for at that moment, for a time in
   the tour's window that's in visiting hours or was suggested.
+- A tour asks for a home at most 20 times, apart from moves.
 - A tour holds one time for each stop that's on it, and at most one more while it asks to move it.
 - A planned showing keeps its time, and one that has begun or ended stays as it is.
 - A member has at most 1,000 homes and 1,000 tours.
@@ -121,4 +124,4 @@ availability in NOTES.md. Nothing checks how long a reply takes.
 - Notice, visiting hours, ranks, privacy and the verdict on each answer and move, through random
   afternoons with rivals. Lengths, windows and speeds vary, and homes change their terms.
 - The order of requests, their expiry, races, crashes, a month's outage, and a real server with 1,000
-  of the largest tours.
+  of the largest tours, or with 14,000 that wait for one home.
