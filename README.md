@@ -102,10 +102,10 @@ what they return, is only tested.
   tour, or a stop that's only planned, gets the same refusal as one that doesn't exist.
 - An inbox reads no tour's buyer, window or list of homes, and an itinerary reads no other tour's.
 
-Those last proofs don't keep a tour's route secret by themselves. That an inbox or an itinerary shows
-none of the times that others hold is only tested, and so is what the planning gives away. It does
-give something away: see the open question on availability in NOTES.md. Nothing checks how long a
-reply takes.
+Those last proofs don't keep a tour's route secret by themselves. That an inbox or an itinerary
+shows none of the times that others hold is only tested, and so is what the planning gives away. It
+does give something away: see the open question on availability in NOTES.md. Nothing checks how long
+a reply takes.
 
 **Checked on every change,** which is refused if it breaks them:
 - A request is sent with the notice and the privacy that are asked for at that moment, for a time in
