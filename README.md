@@ -46,6 +46,7 @@ curl -s $api/tours/$tour -H "$ann" | jq
 
 | Route | What it does |
 |-|-|
+| `PUT /agents/:name`, `DELETE /agents/:name` | Lets a manager approve a member as an agent, or take that back. Returns `name` and `is_agent` |
 | `POST /homes` | Lists a home: `address`, `place` and `terms` |
 | `GET /homes`, `GET /homes/:id` | Shows homes to any member. `?mine=true` keeps the caller's |
 | `PUT /homes/:id/terms` | Sets `notice_minutes`, `time_zone`, `hours` and `is_private` (true) |

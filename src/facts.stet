@@ -64,6 +64,7 @@ pub spec fn State.has_true_copies(self) -> Bool {
 // sequence of them.
 pub spec fn State.keeps_facts_of(self, earlier: State) -> Bool {
   identical(@homes, earlier.homes)
+    and identical(@agents, earlier.agents)
     and (every id: Text {
       (@tours.row(id) is none) == (earlier.tours.row(id) is none)
         and is_same_tour(earlier.tours.row(id), @tours.row(id))

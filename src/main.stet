@@ -12,6 +12,7 @@ import server/private_rows
 import server/saved_state
 import ./access
 import ./accounts
+import ./agent_routes
 import ./home_routes
 import ./inbox
 import ./privacy
@@ -25,6 +26,7 @@ claim never uses private_rows.read_as except [access.buyer]
 
 fn add_routes(edit router: http.Router<Text>) {
   accounts.add_routes(edit router)
+  agent_routes.add_routes(edit router)
   home_routes.add_routes(edit router)
   tour_routes.add_routes(edit router)
   inbox.add_routes(edit router)
@@ -36,7 +38,8 @@ fn sign_in(request: http.SignInRequest) -> auth.SignIn<Text> {
   members.identify_caller(request, database.members())
 }
 
-// HOSTS lists the names that the server answers to, and DATA is the folder for its data.
+// HOSTS lists the names that the server answers to, and DATA is the folder for its data. ADMIN_NAME
+// and ADMIN_PASSWORD add a manager.
 fn main() {
   system.private_file_modes()  // so that this machine's other users can't read what it saves
   host = settings.host("HOST") else "127.0.0.1"
@@ -44,12 +47,15 @@ fn main() {
 
   http_config = http.Config {
     max_body: 65_536,
+    staff_role: state.manager_role,
     logged_params: ["id"],  // The log shows each write's :id, so it mustn't be a secret.
   }
 
   // Check the settings first, since opening the data may upgrade it, and that can't be undone.
   http_config.validate(host)
   with saved_state.Store = database.open() {
+    members.add_admin_from_env("ADMIN_NAME", "ADMIN_PASSWORD", database, role: state.manager_role)
+
     // Up to four cores serve requests. They share what's provided above, and each has its own
     // copy of anything that's created inside this call.
     cores.each(config.core_count(port), _ => {

@@ -7,8 +7,8 @@ import server/scenarios {
 }
 import server/two_worlds
 import ./scenes {
-  answer, inbox, list_home, log_in, open_request, plan, sign_up, start_at, start_tour, terms_body,
-  tour_body, with_server,
+  answer, inbox, list_home, log_in, manager, open_request, plan, sign_up, start_at, start_tour,
+  terms_body, tour_body, with_server,
 }
 
 with scenarios
@@ -111,14 +111,20 @@ test "the buyer's name is never logged" {
 // A member who tours their own homes, so that each route has something to work on. The next two
 // tests find the routes by themselves.
 fn set_up_customer(name: Str) -> Customer {
-  (member, spare) = (sign_up(name), log_in(name))
+  (meg, member, spare) = (manager(), sign_up(name), log_in(name))
+  _ = meg.put("/agents/{name}", "")
   homes = List.filled_by(4, i => list_home(member, "{i} {name} St"))
   tour = "/tours/{member.post("/tours", tour_body(homes).replace("Bea", name)).text_at("id")}"
   accepted = answer(member, "accept").text_at("home")
   _ = member.post("{open_request(member)}/suggest", start_at("15:00"))
   _ = member.post("{tour}/stops/{accepted}/move", start_at("16:30"))
   _ = member.put("/homes/{homes[0]}/terms", terms_body("12:00", "17:00"))
-  Customer { people: [member], leavers: [(spare, spare.new_request("POST", "/logout", ""))] }
+  Customer {
+    people: [member],
+    staff: [meg],
+    staff_only: ["/agents/*"],
+    leavers: [(spare, spare.new_request("POST", "/logout", ""))],
+  }
 }
 
 test "each route keeps members apart" {

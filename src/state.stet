@@ -15,9 +15,12 @@ pub type State {
   pub tours: Tours = store.Table(),
   pub book: Book = Book(),
   pub rounds: Rounds = store.Table(),
+  pub agents: store.Table<Text, ()> = store.Table(),  // the ids of the members who are approved
 }
 
 pub State is store.Tables
+
+pub const manager_role = 1
 
 pub const database = saved_state.Database<State>.new()
 
@@ -28,7 +31,11 @@ pub State is saved_state.Stored {
   // saved.
   fn rules(before: State, after: State, edit tx: Tx) {
     // A new table won't compile until it's listed here.
-    State { homes, tours, book, rounds: _ } = after
+    State { homes, tours, book, rounds: _, agents } = after
+
+    by_manager = agents.all_changes(before.agents, (_, _, _) => tx.role >= manager_role)
+    kept_by_manager = tx.keeps_rule("only a manager decides who is an agent", by_manager)
+    proved require kept_by_manager
 
     only_own_homes = homes.all_old_rows(before.homes, home => home.occupant == tx.user_id)
       and homes.all_new_values(before.homes, home => home.occupant, id => id == tx.user_id)

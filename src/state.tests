@@ -63,6 +63,17 @@ fn may_edit_tour(change: fn(edit Tour)) -> Bool {
   is_allowed("ann", state => _ = state.tours.update("t1", change))
 }
 
+test "only a manager decides who is an agent" {
+  var before = State {}
+  before.agents.put("ann", ())
+  var after = copy before
+  if each(true, false) { after.agents.put("rex", ()) } else { after.agents.remove("ann") }
+  (user, role) = each(("meg", 1), ("ann", 0), ("rex", 0), ("", 0))
+  var tx = saved_state.fake_tx(user, Moment.epoch(), role)
+  saved_state.run_rules(before, after, edit tx)
+  expect (tx.broken_rule is none) == (user == "meg")
+}
+
 test "only its occupant can list or change a home" {
   expect may_edit_home("olga", home => home.terms.notice_minutes = 60)
   expect not may_edit_home("ann", home => home.terms.notice_minutes = 60)
