@@ -9,18 +9,25 @@ to, and releases the times that it no longer needs.
 ## Running it
 
     stet build
-    tmp/main
+    ADMIN_NAME=meg ADMIN_PASSWORD='a long password' tmp/main
 
-It listens on `HOST` and `PORT` (127.0.0.1:8080), and keeps its data in `DATA` (data/). With curl,
-jq and GNU date, this lists a home, plans a tour for the day after tomorrow, and makes a
-counteroffer:
+It listens on `HOST` and `PORT` (127.0.0.1:8080), and keeps its data in `DATA` (data/). `ADMIN_NAME`
+and `ADMIN_PASSWORD` add a manager, who approves agents, so choose a password of your own for real
+use. They never make a manager of someone who had already joined under that name, and the service
+also starts without them.
+
+With curl, jq and GNU date, this approves an agent, lists a home, plans a tour for the day after
+tomorrow, and makes a counteroffer:
 
 ```sh
 api=127.0.0.1:8080
 day=$(date -u -d '2 days' +%F)
-join() { curl -s $api/join --json '{"name":"'$1'","password":"a long password"}' | jq -r .token; }
-olga="Authorization: Bearer $(join olga)"
-ann="Authorization: Bearer $(join ann)"
+token() { curl -s $api/$1 --json '{"name":"'$2'","password":"a long password"}' | jq -r .token; }
+meg="Authorization: Bearer $(token login meg)"
+olga="Authorization: Bearer $(token join olga)"
+ann="Authorization: Bearer $(token join ann)"
+
+curl -s -X PUT $api/agents/ann -H "$meg" | jq
 
 home=$(curl -s $api/homes -H "$olga" --json '{
   "address": "12 Elm Street",

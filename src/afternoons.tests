@@ -9,7 +9,7 @@ import server/scenarios { Reply, TestClient, checkpoint, move_clock, wait }
 import ./inbox { Notice }
 import ./itinerary { Itinerary, Visited }
 import ./paging { Page }
-import ./scenes { list_home, sign_up, start_at, terms_body, with_server }
+import ./scenes { list_home, new_agent, sign_up, start_at, terms_body, with_server }
 
 with scenarios
 
@@ -387,7 +387,7 @@ test "the rules hold through random afternoons" (seed: u32) {
   with_server(() => {
     var world = World {
       rng: random.new(seed),
-      agents: ["ann", "rex", "sue"].map(name => sign_up(name)),
+      agents: ["ann", "rex", "sue"].map(name => new_agent(name)),
     }
 
     for name in ["olga", "pia", "quinn", "ravi", "tess"] { world.add_home(sign_up(name)) }

@@ -1,6 +1,6 @@
 import server/scenarios { TestClient, anonymous, start, stored_rows }
 import ./main
-import ./scenes { log_in, manager, sign_up, with_server }
+import ./scenes { log_in, manager, new_agent, sign_up, with_server }
 
 with scenarios
 
@@ -48,8 +48,7 @@ fn login_body(name: Str) -> Text {
 
 test "anyone but a manager is refused, whether or not the name exists" {
   with_server(() => {
-    (ann, rex, method) = (sign_up("ann"), sign_up("rex"), each("PUT", "DELETE"))
-    _ = manager().put("/agents/rex", "")
+    (ann, rex, method) = (sign_up("ann"), new_agent("rex"), each("PUT", "DELETE"))
     for member in [ann, rex] {
       refused = member.call(method, "/agents/nobody", "")
       expect refused.status() == 403

@@ -1,13 +1,14 @@
 import server/scenarios { move_clock, wait }
 import ./scenes {
-  answer, counter, inbox, list_home, open_request, plan, sign_up, start_tour, with_server,
+  answer, counter, inbox, list_home, new_agent, open_request, plan, sign_up, start_tour,
+  with_server,
 }
 
 with scenarios
 
 test "each answer sends the next request, until the tour is confirmed" {
   with_server(() => {
-    (olga, pia, ann) = (sign_up("olga"), sign_up("pia"), sign_up("ann"))
+    (olga, pia, ann) = (sign_up("olga"), sign_up("pia"), new_agent("ann"))
     tour = start_tour(ann, [list_home(olga, "easy"), list_home(pia, "hard", to: "13:30")])
     expect answer(pia, "accept").text_at("status") == "accepted"
     expect plan(ann, tour) == "hard 13:00 accepted, easy 13:35 requested"
@@ -18,7 +19,7 @@ test "each answer sends the next request, until the tour is confirmed" {
 
 test "a refusal makes room for a home that was left out, and frees the time" {
   with_server(() => {
-    (olga, pia, ann, rex) = (sign_up("olga"), sign_up("pia"), sign_up("ann"), sign_up("rex"))
+    (olga, pia, ann, rex) = (sign_up("olga"), sign_up("pia"), new_agent("ann"), new_agent("rex"))
     (best, worse) = (list_home(olga, "best", to: "13:30"), list_home(pia, "worse", to: "13:30"))
     tour = start_tour(ann, [best, worse])
     expect plan(ann, tour) == "best 13:00 requested, worse no_room"
@@ -30,7 +31,7 @@ test "a refusal makes room for a home that was left out, and frees the time" {
 
 test "an occupant can call off a showing, and the other accepted ones stay where they are" {
   with_server(() => {
-    (olga, pia, ann) = (sign_up("olga"), sign_up("pia"), sign_up("ann"))
+    (olga, pia, ann) = (sign_up("olga"), sign_up("pia"), new_agent("ann"))
     tour = start_tour(ann, [list_home(olga, "elm", to: "13:30"), list_home(pia, "oak")])
     request = open_request(olga)
     _ = (answer(olga, "accept"), answer(pia, "accept"))
@@ -43,7 +44,7 @@ test "an occupant can call off a showing, and the other accepted ones stay where
 
 test "only the occupant can answer" {
   with_server(() => {
-    (olga, ann) = (sign_up("olga"), sign_up("ann"))
+    (olga, ann) = (sign_up("olga"), new_agent("ann"))
     _ = start_tour(ann, [list_home(olga, "elm")])
     expect ann.post("{open_request(olga)}/{each("accept", "decline")}", "").status() == 404
   })
@@ -51,7 +52,7 @@ test "only the occupant can answer" {
 
 test "a request can't be accepted late, and a showing that has begun can't be called off" {
   with_server(() => {
-    (olga, pia, ann) = (sign_up("olga"), sign_up("pia"), sign_up("ann"))
+    (olga, pia, ann) = (sign_up("olga"), sign_up("pia"), new_agent("ann"))
     _ = start_tour(ann, [list_home(olga, "elm", to: "13:30"), list_home(pia, "oak")])
     accepted = open_request(olga)
     _ = answer(olga, "accept")
@@ -65,7 +66,7 @@ test "a request can't be accepted late, and a showing that has begun can't be ca
 
 test "a suggested time is booked, even outside visiting hours, and planned stops make way" {
   with_server(() => {
-    (olga, pia, ann) = (sign_up("olga"), sign_up("pia"), sign_up("ann"))
+    (olga, pia, ann) = (sign_up("olga"), sign_up("pia"), new_agent("ann"))
     tour = start_tour(ann, [list_home(olga, "easy"), list_home(pia, "hard", from: "16:30")])
     reply = counter(pia, "13:07")
     expect reply.text_at("request.status") == "countered"
@@ -76,7 +77,7 @@ test "a suggested time is booked, even outside visiting hours, and planned stops
 
 test "an occupant needs no notice of a time that they suggest" {
   with_server(() => {
-    (olga, ann) = (sign_up("olga"), sign_up("ann"))
+    (olga, ann) = (sign_up("olga"), new_agent("ann"))
     tour = start_tour(ann, [list_home(olga, "slow", notice: 30 * 60)])
     _ = counter(olga, "13:00")
     expect plan(ann, tour) == "slow 13:00 accepted"
@@ -85,7 +86,7 @@ test "an occupant needs no notice of a time that they suggest" {
 
 test "a suggestion can move another request, whose old time can then no longer be accepted" {
   with_server(() => {
-    (olga, pia, ann) = (sign_up("olga"), sign_up("pia"), sign_up("ann"))
+    (olga, pia, ann) = (sign_up("olga"), sign_up("pia"), new_agent("ann"))
     tour =
       start_tour(ann, [list_home(olga, "elm", to: "15:00"), list_home(pia, "oak", from: "16:30")])
     wait(31m, jumps: 2)
@@ -99,7 +100,7 @@ test "a suggestion can move another request, whose old time can then no longer b
 
 test "a suggestion pushes out a lower-ranked home" {
   with_server(() => {
-    (olga, pia, ann) = (sign_up("olga"), sign_up("pia"), sign_up("ann"))
+    (olga, pia, ann) = (sign_up("olga"), sign_up("pia"), new_agent("ann"))
     tour = start_tour(ann, [
       list_home(olga, "best", to: "13:30"),
       list_home(pia, "worse", from: "16:30"),
@@ -111,7 +112,7 @@ test "a suggestion pushes out a lower-ranked home" {
 
 test "a suggestion doesn't push out a better home, and is asked for again if that one declines" {
   with_server(() => {
-    (olga, pia, ann) = (sign_up("olga"), sign_up("pia"), sign_up("ann"))
+    (olga, pia, ann) = (sign_up("olga"), sign_up("pia"), new_agent("ann"))
     homes = [list_home(olga, "best", from: "16:25"), list_home(pia, "worse", to: "13:30")]
     tour = start_tour(ann, homes)
     expect counter(pia, "16:15").json_at("booked") == "null"
@@ -124,7 +125,7 @@ test "a suggestion doesn't push out a better home, and is asked for again if tha
 
 test "a suggestion never moves an accepted stop, or stretches the tour" {
   with_server(() => {
-    (olga, pia, ann) = (sign_up("olga"), sign_up("pia"), sign_up("ann"))
+    (olga, pia, ann) = (sign_up("olga"), sign_up("pia"), new_agent("ann"))
     tour = start_tour(ann, [list_home(olga, "best"), list_home(pia, "worse", to: "14:00")])
     _ = answer(pia, "accept")
     (time, reason) = each(("13:34", "no_room"), ("16:31", "unavailable"), ("12:00", "unavailable"))
@@ -135,7 +136,7 @@ test "a suggestion never moves an accepted stop, or stretches the tour" {
 
 test "a suggestion that can't be meant is refused, and leaves the request open" {
   with_server(() => {
-    (olga, ann, rex) = (sign_up("olga"), sign_up("ann"), sign_up("rex"))
+    (olga, ann, rex) = (sign_up("olga"), new_agent("ann"), new_agent("rex"))
     elm = list_home(olga, "elm")
     _ = (start_tour(rex, [elm]), answer(olga, "accept"), start_tour(ann, [elm]))
     expect counter(olga, "13:29").text_at("error") == "time_taken"
@@ -148,7 +149,7 @@ test "a suggestion that can't be meant is refused, and leaves the request open" 
 
 test "a suggestion at the end of time doesn't break the agent's view of the tour" {
   with_server(() => {
-    (olga, ann) = (sign_up("olga"), sign_up("ann"))
+    (olga, ann) = (sign_up("olga"), new_agent("ann"))
     tour = start_tour(ann, [list_home(olga, "elm")])
     path = "{open_request(olga)}/suggest"
     expect olga.post(path, `{"start":"9999-12-31T23:59:00-12:00"}`).status() == 400

@@ -1,11 +1,11 @@
 import server/scenarios { becomes_true, move_clock }
-import ./scenes { answer, inbox, list_home, plan, sign_up, start_tour, with_server }
+import ./scenes { answer, inbox, list_home, new_agent, plan, sign_up, start_tour, with_server }
 
 with scenarios
 
 test "removing a stop withdraws its request, and makes room for another home" {
   with_server(() => {
-    (olga, pia, ann) = (sign_up("olga"), sign_up("pia"), sign_up("ann"))
+    (olga, pia, ann) = (sign_up("olga"), sign_up("pia"), new_agent("ann"))
     (best, worse) = (list_home(olga, "best", to: "13:30"), list_home(pia, "worse", to: "13:30"))
     tour = start_tour(ann, [best, worse])
     expect olga.delete("{tour}/stops/{best}").status() == 404
@@ -18,7 +18,7 @@ test "removing a stop withdraws its request, and makes room for another home" {
 
 test "canceling a tour releases its accepted, requested and planned times" {
   with_server(() => {
-    (olga, ann, rex) = (sign_up("olga"), sign_up("ann"), sign_up("rex"))
+    (olga, ann, rex) = (sign_up("olga"), new_agent("ann"), new_agent("rex"))
     homes = [
       list_home(olga, "a", to: "13:30"),
       list_home(olga, "b", from: "14:00", to: "14:30"),
@@ -42,7 +42,7 @@ test "canceling a tour releases its accepted, requested and planned times" {
 
 test "a showing that has begun stays on the tour" {
   with_server(() => {
-    (olga, ann) = (sign_up("olga"), sign_up("ann"))
+    (olga, ann) = (sign_up("olga"), new_agent("ann"))
     elm = list_home(olga, "elm", to: "13:30")
     tour = start_tour(ann, [elm, list_home(olga, "oak")])
     _ = (answer(olga, "accept"), answer(olga, "accept"))

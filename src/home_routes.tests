@@ -1,7 +1,7 @@
 import server/scenarios { TestClient, anonymous, becomes_true }
 import ./scenes {
-  answer, counter, inbox, list_home, open_request, plan, sign_up, start_at, start_tour, terms_body,
-  with_server,
+  answer, counter, inbox, list_home, new_agent, open_request, plan, sign_up, start_at, start_tour,
+  terms_body, with_server,
 }
 
 with scenarios
@@ -32,7 +32,7 @@ test "a home needs an address, a place on Earth and sound terms" {
 
 test "any member can browse the homes, without seeing who lives in them" {
   with_server(() => {
-    (olga, ann) = (sign_up("olga"), sign_up("ann"))
+    (olga, ann) = (sign_up("olga"), new_agent("ann"))
     id = olga.post("/homes", elm).text_at("id")
     _ = ann.post("/homes", elm.replace("Elm", "Oak"))
 
@@ -52,7 +52,7 @@ test "any member can browse the homes, without seeing who lives in them" {
 
 test "new terms apply to the stops that haven't been asked for, and only the occupant sets them" {
   with_server(() => {
-    (olga, ann) = (sign_up("olga"), sign_up("ann"))
+    (olga, ann) = (sign_up("olga"), new_agent("ann"))
     (asked, planned) = (list_home(olga, "asked", to: "13:30"), list_home(olga, "planned"))
     closed = list_home(olga, "closed", from: "18:00", to: "19:00")
     tour = start_tour(ann, [asked, planned, closed])
@@ -77,7 +77,7 @@ fn set_privacy(occupant: TestClient, home: Str, is_private: Bool) {
 data Sharing { olga: TestClient, ann: TestClient, home: Text }
 
 fn set_up_sharing(home_is_private: Bool) -> Sharing {
-  (olga, ann, rex) = (sign_up("olga"), sign_up("ann"), sign_up("rex"))
+  (olga, ann, rex) = (sign_up("olga"), new_agent("ann"), new_agent("rex"))
   home = list_home(olga, "elm", is_private: home_is_private)
   _ = (start_tour(rex, [home], is_private: false), answer(olga, "accept"))
   Sharing { olga, ann, home }
@@ -107,7 +107,7 @@ test "a request keeps the privacy that it was sent with" {
     expect plan(ann, tour) == if was_private { "elm 13:30 accepted" } else { "elm 13:00 accepted" }
 
     // Either the two showings or the new one is private, so it can't join them.
-    sue = sign_up("sue")
+    sue = new_agent("sue")
     expect plan(sue, start_tour(sue, [home], is_private: false))
       == if was_private { "elm 14:00 requested" } else { "elm 13:30 requested" }
   })
@@ -130,7 +130,7 @@ test "a time that's suggested in a home that has become private can't be shared"
 
 test "a time that's suggested in a home that's no longer private can be shared" {
   with_server(() => {
-    (olga, ann, rex) = (sign_up("olga"), sign_up("ann"), sign_up("rex"))
+    (olga, ann, rex) = (sign_up("olga"), new_agent("ann"), new_agent("rex"))
     home = list_home(olga, "elm")
     _ = start_tour(ann, [home], is_private: false)
     request = open_request(olga)

@@ -7,8 +7,8 @@ import server/scenarios {
 }
 import server/two_worlds
 import ./scenes {
-  answer, inbox, list_home, log_in, manager, open_request, plan, sign_up, start_at, start_tour,
-  terms_body, tour_body, with_server,
+  answer, inbox, list_home, log_in, manager, new_agent, open_request, plan, sign_up, start_at,
+  start_tour, terms_body, tour_body, with_server,
 }
 
 with scenarios
@@ -16,7 +16,7 @@ with scenarios
 test "agents who ask for one home at once get different times" {
   with_server(() => {
     elm = list_home(sign_up("olga"), "elm", to: "14:00")
-    agents = ["ann", "rex", "sue"].map(name => sign_up(name))
+    agents = ["ann", "rex", "sue"].map(name => new_agent(name))
     tours = simulate(only: [], () => tasks.map_index(3, i => start_tour(agents[i], [elm])))
     expect List.filled_by(3, i => plan(agents[i], tours[i])).sorted()
       == ["elm 13:00 requested", "elm 13:30 requested", "elm unavailable"]
@@ -25,7 +25,7 @@ test "agents who ask for one home at once get different times" {
 
 test "when two occupants suggest the same time at once, only one is booked" {
   with_server(() => {
-    (occupants, ann) = ([sign_up("olga"), sign_up("pia")], sign_up("ann"))
+    (occupants, ann) = ([sign_up("olga"), sign_up("pia")], new_agent("ann"))
     homes = List.filled_by(2, i => list_home(occupants[i], "home", notice: 28 * 60 - 10))
     tour = start_tour(ann, homes)
     requests = occupants.map(occupant => open_request(occupant))
@@ -40,7 +40,7 @@ test "when two occupants suggest the same time at once, only one is booked" {
 
 test "an acceptance that races a cancellation leaves nothing held" {
   with_server(() => {
-    (olga, ann) = (sign_up("olga"), sign_up("ann"))
+    (olga, ann) = (sign_up("olga"), new_agent("ann"))
     tour = start_tour(ann, [list_home(olga, "elm")])
     request = open_request(olga)
     _ = simulate(only: [], () => {
@@ -53,7 +53,7 @@ test "an acceptance that races a cancellation leaves nothing held" {
 
 test "whatever fails, an answer is saved whole, and a retry doesn't apply it twice" {
   with_server(() => {
-    (olga, pia, ann) = (sign_up("olga"), sign_up("pia"), sign_up("ann"))
+    (olga, pia, ann) = (sign_up("olga"), sign_up("pia"), new_agent("ann"))
     tour = start_tour(ann, [list_home(olga, "elm", to: "13:30"), list_home(pia, "oak")])
     (retrying, path) = (olga.with_header("idempotency-key", "k"), "{open_request(olga)}/suggest")
     (before, after) =
@@ -73,8 +73,8 @@ test "whatever fails, an answer is saved whole, and a retry doesn't apply it twi
 test "occupants and rivals can't tell who the buyer is, or where else the tour goes" {
   set_time_limit(5m)
   two_worlds.run(with_server, worlds => {
-    (olga, pia, ann) = (sign_up("olga"), sign_up("pia"), sign_up("ann"))
-    (rex, sue) = (sign_up("rex"), sign_up("sue"))
+    (olga, pia, ann) = (sign_up("olga"), sign_up("pia"), new_agent("ann"))
+    (rex, sue) = (new_agent("rex"), new_agent("sue"))
     elm = list_home(olga, "elm", to: "14:00")
     oak = list_home(pia, "oak", step: 1, from: "15:00")
     ash = list_home(pia, "ash", step: 3, from: "15:00")
@@ -100,7 +100,7 @@ test "occupants and rivals can't tell who the buyer is, or where else the tour g
 
 test "the buyer's name is never logged" {
   with_server(() => {
-    (olga, ann) = (sign_up("olga"), sign_up("ann"))
+    (olga, ann) = (sign_up("olga"), new_agent("ann"))
     since = checkpoint()
     _ = (start_tour(ann, [list_home(olga, "elm")]), ann.post("/tours", tour_body(["nowhere"])))
     _ = answer(olga, "accept")

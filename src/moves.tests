@@ -1,6 +1,7 @@
 import server/scenarios { Reply, TestClient, becomes_true, move_clock }
 import ./scenes {
-  answer, counter, inbox, list_home, open_request, plan, sign_up, start_at, start_tour, with_server,
+  answer, counter, inbox, list_home, new_agent, open_request, plan, sign_up, start_at, start_tour,
+  with_server,
 }
 
 with scenarios
@@ -9,7 +10,7 @@ data Cast { olga: TestClient, pia: TestClient, ann: TestClient, elm: Text, tour:
 
 // Olga has accepted 13:00 at elm, and Pia has been asked for 13:35 at oak.
 fn set_up() -> Cast {
-  (olga, pia, ann) = (sign_up("olga"), sign_up("pia"), sign_up("ann"))
+  (olga, pia, ann) = (sign_up("olga"), sign_up("pia"), new_agent("ann"))
   elm = list_home(olga, "elm", to: "13:30")
   tour = start_tour(ann, [elm, list_home(pia, "oak")])
   _ = olga.put("/homes/{elm}/terms", scenes.terms_body("13:00", "16:00"))
@@ -23,7 +24,7 @@ fn Cast.plan(self) -> Text { plan(@ann, @tour) }
 
 test "a showing moves only once its occupant accepts, and both times are held until then" {
   with_server(() => {
-    (cast, rex) = (set_up(), sign_up("rex"))
+    (cast, rex) = (set_up(), new_agent("rex"))
     accepted = cast.olga.get("/inbox").text_at("items.0.id")
     expect cast.move_to("15:00").text_at("stops.0.moving_to") == "2027-03-02T15:00:00Z"
     expect cast.plan() == "elm 13:00 accepted, oak 13:35 requested"
@@ -79,7 +80,7 @@ test "calling off a showing also ends the request to move it" {
 
 test "a move needs an accepted showing, and a time that the home and the tour can both make" {
   with_server(() => {
-    (cast, rex) = (set_up(), sign_up("rex"))
+    (cast, rex) = (set_up(), new_agent("rex"))
     oak = cast.ann.get(cast.tour).text_at("stops.1.home")
     expect cast.ann.post("{cast.tour}/stops/{oak}/move", start_at("15:00")).text_at("error")
       == "not_accepted"

@@ -2,8 +2,8 @@
 import server/scenarios { Reply, TestClient, anonymous, move_clock, wait }
 import server/two_worlds
 import ./scenes {
-  answer, counter, inbox, list_home, open_request, plan, sign_up, start_at, start_tour, tour_body,
-  with_server,
+  answer, counter, inbox, list_home, new_agent, open_request, plan, sign_up, start_at, start_tour,
+  tour_body, with_server,
 }
 
 with scenarios
@@ -61,7 +61,7 @@ test "what happens at another home doesn't show whether it's on the same tour" {
   fate = each(Fate.all)
   two_worlds.run(with_server, worlds => {
     (olga, pia, quinn) = (sign_up("olga"), sign_up("pia"), sign_up("quinn"))
-    (ann, rex, sue) = (sign_up("ann"), sign_up("rex"), sign_up("sue"))
+    (ann, rex, sue) = (new_agent("ann"), new_agent("rex"), new_agent("sue"))
     elm = list_home(olga, "elm", to: "13:30")
     oak = list_home(pia, "oak", step: 1, from: "15:00", to: "16:00")
     ash = list_home(quinn, "ash", step: 3, from: "15:00", to: "16:00")
@@ -89,7 +89,7 @@ test "an occupant can't tell whether the tour has any other stop, or what become
   set_time_limit(5m)
   fate = each(Fate.all)
   two_worlds.run(with_server, except: probing, scene: worlds => {
-    (olga, pia, ann, sue) = (sign_up("olga"), sign_up("pia"), sign_up("ann"), sign_up("sue"))
+    (olga, pia, ann, sue) = (sign_up("olga"), sign_up("pia"), new_agent("ann"), new_agent("sue"))
     elm = list_home(olga, "elm", to: "13:30")
     oak = list_home(pia, "oak", step: 1, from: "15:00", to: "16:00")
     closed = list_home(pia, "closed", from: "18:00", to: "19:00")
@@ -115,7 +115,7 @@ test "an occupant isn't told whether a request was withdrawn by the agent or for
   set_time_limit(5m)
   is_canceled = each(true, false)
   two_worlds.run(with_server, except: probing, scene: worlds => {
-    (olga, pia, ann) = (sign_up("olga"), sign_up("pia"), sign_up("ann"))
+    (olga, pia, ann) = (sign_up("olga"), sign_up("pia"), new_agent("ann"))
     elm = list_home(olga, "elm", to: "13:30")
     tour = start_tour(ann, [list_home(pia, "oak", from: "15:00"), elm])
     move_clock(31m)
@@ -139,7 +139,7 @@ test "an occupant isn't told whether a request was withdrawn by the agent or for
 test "an occupant isn't told whether a suggestion was outside the tour or clashed with a stop" {
   set_time_limit(5m)
   two_worlds.run(with_server, except: probing, scene: worlds => {
-    (olga, pia, ann) = (sign_up("olga"), sign_up("pia"), sign_up("ann"))
+    (olga, pia, ann) = (sign_up("olga"), sign_up("pia"), new_agent("ann"))
     elm = list_home(olga, "elm", to: "13:30")
     oak = list_home(pia, "oak", from: "16:25")
     _ = worlds.secretly_either(
@@ -159,9 +159,9 @@ test "an occupant isn't told whether a suggestion was outside the tour or clashe
 }
 
 // This is the limit of rule 4, and an open question in NOTES.md.
-test "an occupant who also waits for another home can see it freed when their request is withdrawn" {
+test "an occupant who's also an agent can see another home freed when their request is withdrawn" {
   with_server(() => {
-    (olga, pia, ann) = (sign_up("olga"), sign_up("pia"), sign_up("ann"))
+    (olga, pia, ann) = (new_agent("olga"), sign_up("pia"), new_agent("ann"))
     (elm, oak) = (list_home(olga, "elm", to: "13:30"), list_home(pia, "oak", from: "16:30"))
     (tour, probe) = (start_tour(ann, [elm, oak]), start_tour(olga, [oak]))
     expect plan(olga, probe) == "oak unavailable"

@@ -19,6 +19,13 @@ pub fn log_in(name: Str) -> TestClient {
 
 pub fn manager() -> TestClient { log_in("meg") }
 
+// Signs up a member, and has the manager approve them.
+pub fn new_agent(name: Str) -> TestClient {
+  agent = sign_up(name)
+  expect manager().put("/agents/{name}", "").status() == 200
+  agent
+}
+
 pub fn terms_body(from: Str, to: Str, notice: Int = 0, is_private: Bool = true) -> Text {
   """
     \{"notice_minutes":{notice},"time_zone":"UTC","is_private":{is_private},

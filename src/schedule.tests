@@ -1,5 +1,7 @@
 import server/scenarios { TestClient, wait }
-import ./scenes { answer, counter, list_home, plan, sign_up, start_tour, terms_body, with_server }
+import ./scenes {
+  answer, counter, list_home, new_agent, plan, sign_up, start_tour, terms_body, with_server,
+}
 
 with scenarios
 
@@ -7,7 +9,7 @@ data Cast { olga: TestClient, ann: TestClient, own: Text, tour: Text }
 
 // Ann's tour has Olga's home, which is open for its first and last half hour, and one of her own.
 fn set_up(is_own_better: Bool) -> Cast {
-  (olga, ann) = (sign_up("olga"), sign_up("ann"))
+  (olga, ann) = (sign_up("olga"), new_agent("ann"))
   (elm, own) = (list_home(olga, "elm"), list_home(ann, "own", from: "18:00", to: "19:00"))
   first_and_last = """
     \{"notice_minutes":0,"time_zone":"UTC","hours":[

@@ -1,11 +1,11 @@
 import server/scenarios
-import ./scenes { list_home, plan, sign_up, start_tour, tour_body, with_server }
+import ./scenes { list_home, new_agent, plan, sign_up, start_tour, tour_body, with_server }
 
 with scenarios
 
 test "a tour takes its homes in driving order" {
   with_server(() => {
-    (olga, ann) = (sign_up("olga"), sign_up("ann"))
+    (olga, ann) = (sign_up("olga"), new_agent("ann"))
     homes = [
       list_home(olga, "far", step: 2),
       list_home(olga, "near", to: "13:30"),
@@ -23,7 +23,7 @@ test "a tour takes its homes in driving order" {
 
 test "a home is left out if it can't be seen, or if a better one needs its time" {
   with_server(() => {
-    (olga, ann) = (sign_up("olga"), sign_up("ann"))
+    (olga, ann) = (sign_up("olga"), new_agent("ann"))
     homes = [
       list_home(olga, "slow", notice: 48 * 60),
       list_home(olga, "best", to: "14:00"),
@@ -38,7 +38,7 @@ test "a home is left out if it can't be seen, or if a better one needs its time"
 
 test "a tour works around other viewers, unless everyone is willing to share" {
   with_server(() => {
-    (olga, ann, rex) = (sign_up("olga"), sign_up("ann"), sign_up("rex"))
+    (olga, ann, rex) = (sign_up("olga"), new_agent("ann"), new_agent("rex"))
     (home_is_private, first_is_private) = (each(true, false), each(true, false))
     second_is_private = each(true, false)
     elm = list_home(olga, "elm", is_private: home_is_private)
@@ -51,7 +51,7 @@ test "a tour works around other viewers, unless everyone is willing to share" {
 
 test "a tour needs listed homes, each once, and a window in the coming year" {
   with_server(() => {
-    (olga, ann) = (sign_up("olga"), sign_up("ann"))
+    (olga, ann) = (sign_up("olga"), new_agent("ann"))
     elm = list_home(olga, "elm")
     for (body, code) in [
       (tour_body(["nowhere"]), "unknown_home"),
@@ -73,7 +73,7 @@ test "a tour needs listed homes, each once, and a window in the coming year" {
 
 test "only its agent sees a tour" {
   with_server(() => {
-    (olga, ann) = (sign_up("olga"), sign_up("ann"))
+    (olga, ann) = (sign_up("olga"), new_agent("ann"))
     tour = start_tour(ann, [list_home(olga, "elm")])
     expect olga.get(tour).status() == 404 and olga.get("/tours").int_at("items.size") == 0
   })

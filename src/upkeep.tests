@@ -1,13 +1,13 @@
 import server/scenarios { becomes_true, day, kill, move_clock, start, wait }
 import ./scenes {
-  answer, inbox, list_home, log_in, plan, sign_up, start_tour, terms_body, with_server,
+  answer, inbox, list_home, log_in, new_agent, plan, sign_up, start_tour, terms_body, with_server,
 }
 
 with scenarios
 
 test "a silent occupant holds up the next request for only half an hour" {
   with_server(() => {
-    (olga, pia, ann) = (sign_up("olga"), sign_up("pia"), sign_up("ann"))
+    (olga, pia, ann) = (sign_up("olga"), sign_up("pia"), new_agent("ann"))
     tour = start_tour(ann, [list_home(olga, "hard", to: "13:30"), list_home(pia, "easy")])
     wait(29m, jumps: 2)
     expect inbox(pia) == ""
@@ -18,7 +18,7 @@ test "a silent occupant holds up the next request for only half an hour" {
 
 test "an unanswered request gives up its time after a day, even across a restart" {
   with_server(() => {
-    (olga, pia, ann) = (sign_up("olga"), sign_up("pia"), sign_up("ann"))
+    (olga, pia, ann) = (sign_up("olga"), sign_up("pia"), new_agent("ann"))
     homes = [list_home(olga, "best", to: "13:30"), list_home(pia, "worse", to: "13:30")]
     tour = start_tour(ann, homes)
     kill()
@@ -31,7 +31,7 @@ test "an unanswered request gives up its time after a day, even across a restart
 
 test "a time that's released goes to a tour that was waiting for it" {
   with_server(() => {
-    (olga, ann, rex) = (sign_up("olga"), sign_up("ann"), sign_up("rex"))
+    (olga, ann, rex) = (sign_up("olga"), new_agent("ann"), new_agent("rex"))
     elm = list_home(olga, "elm", to: "13:30")
     _ = start_tour(rex, [elm])
     tour = start_tour(ann, [elm])
@@ -43,7 +43,7 @@ test "a time that's released goes to a tour that was waiting for it" {
 
 test "tours and their showings are removed a month after they end" {
   with_server(() => {
-    (olga, ann) = (sign_up("olga"), sign_up("ann"))
+    (olga, ann) = (sign_up("olga"), new_agent("ann"))
     _ = start_tour(ann, [list_home(olga, "elm")])
     _ = answer(olga, "accept")
     move_clock(day * 31)
@@ -57,7 +57,7 @@ test "tours and their showings are removed a month after they end" {
 
 test "a tour that's removed after a month's outage leaves no time held" {
   with_server(() => {
-    (olga, ann) = (sign_up("olga"), sign_up("ann"))
+    (olga, ann) = (sign_up("olga"), new_agent("ann"))
     (hard, easy) = (list_home(olga, "hard", to: "13:30"), list_home(olga, "easy", from: "16:00"))
     expect plan(ann, start_tour(ann, [hard, easy])) == "hard 13:00 requested, easy 16:00 planned"
     kill()
@@ -75,7 +75,7 @@ test "a tour that's removed after a month's outage leaves no time held" {
 
 test "new terms reach every tour at a crowded home, even across a restart" {
   with_server(() => {
-    (olga, ann) = (sign_up("olga"), sign_up("ann"))
+    (olga, ann) = (sign_up("olga"), new_agent("ann"))
     elm = list_home(olga, "elm", from: "18:00", to: "19:00")
     for _ in 0..45 { _ = start_tour(ann, [elm], is_private: false) }
     _ = olga.put("/homes/{elm}/terms", terms_body("13:00", "17:00", is_private: false))

@@ -14,12 +14,19 @@ data Inbox is Json { items: List<Saved> }
 data Wish is Json { home: Text }
 data NewTour is Json { buyer: Text, start: Text, end: Text, homes: List<Wish> }
 
-fn join(name: Str) -> web.Client {
+// `route` is "join" or "login".
+fn sign_in(route: Str, name: Str) -> web.Client {
   url = settings.url("URL") else panic("URL isn't set")
   var api = web.Client { site: web.site(url) }
   login = json.object().put("name", name).put("password", "a long password").finish()
-  api.auth = web.bearer_from_secret(copy api.post_json<Joined>("/join", login).token, url)
+  api.auth = web.bearer_from_secret(copy api.post_json<Joined>("/{route}", login).token, url)
   api
+}
+
+fn new_agent(name: Str) -> web.Client {
+  agent = sign_in("join", name)
+  _ = sign_in("login", "meg").request("/agents/{name}", web.Request { method: "PUT" })
+  agent
 }
 
 const closed = `{"notice_minutes":0,"time_zone":"UTC","hours":[]}`
@@ -42,11 +49,19 @@ fn open_requests(occupant: web.Client) -> List<Saved> {
 
 fn main() {
   program = settings.program("PROGRAM") else panic("PROGRAM isn't set")
-  options = exec.Start { output: :pipe, overrides: exec.any_environment() }
+  options = exec.Start {
+    output: :pipe,
+    overrides: exec.any_environment(),
+    settings: [
+      exec.EnvVar { name: "ADMIN_NAME", value: "meg" },
+      exec.EnvVar { name: "ADMIN_PASSWORD", value: "a long password" },
+    ],
+  }
+
   :started(server) = exec.start(program, options) else panic("the server didn't start")
   if Exec.stream(server, :output)?.next() is none { panic("the server didn't start") }
 
-  olga = join("olga")
+  olga = sign_in("join", "olga")
   homes = List.filled_by(10, i => list_home(olga, if i == 0 { open } else { closed }))
   begins = (Clock.now() + 72h).round_down(1h)
   wanted = NewTour {
@@ -56,7 +71,7 @@ fn main() {
     homes,
   }
 
-  agents = List.filled_by(14, i => join("agent{i}"))
+  agents = List.filled_by(14, i => new_agent("agent{i}"))
   _ = tasks.map_index(agents.size, i => {
     for _ in 0..1_000 {
       _ = agents[i].post_json<Saved>("/tours", json.encode(wanted))

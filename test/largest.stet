@@ -15,18 +15,33 @@ data Tour is Json { id: Text, stops: List<Stop> }
 
 fn start() -> exec.Child {
   program = settings.program("PROGRAM") else panic("PROGRAM isn't set")
-  options = exec.Start { output: :pipe, overrides: exec.any_environment() }
+  options = exec.Start {
+    output: :pipe,
+    overrides: exec.any_environment(),
+    settings: [
+      exec.EnvVar { name: "ADMIN_NAME", value: "meg" },
+      exec.EnvVar { name: "ADMIN_PASSWORD", value: "a long password" },
+    ],
+  }
+
   :started(server) = exec.start(program, options) else panic("the server didn't start")
   if Exec.stream(server, :output)?.next() is none { panic("the server didn't start") }
   server
 }
 
-fn join(name: Str) -> web.Client {
+// `route` is "join" or "login".
+fn sign_in(route: Str, name: Str) -> web.Client {
   url = settings.url("URL") else panic("URL isn't set")
   var api = web.Client { site: web.site(url) }
   login = json.object().put("name", name).put("password", "a long password").finish()
-  api.auth = web.bearer_from_secret(copy api.post_json<Joined>("/join", login).token, url)
+  api.auth = web.bearer_from_secret(copy api.post_json<Joined>("/{route}", login).token, url)
   api
+}
+
+fn new_agent(name: Str) -> web.Client {
+  agent = sign_in("join", name)
+  _ = sign_in("login", "meg").request("/agents/{name}", web.Request { method: "PUT" })
+  agent
 }
 
 data Place is Json { latitude: F64, longitude: F64 }
@@ -58,7 +73,7 @@ fn new_home(number: Int) -> NewHome {
 
 fn main() {
   var server = start(), homes = List<Wish>()
-  (olga, ann) = (join("olga"), join("ann"))
+  (olga, ann) = (sign_in("join", "olga"), new_agent("ann"))
   for number in 0..10 {
     homes.push(Wish {
       home: olga.post_json<Saved>("/homes", json.encode(new_home(number))).id,
