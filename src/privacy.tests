@@ -158,6 +158,24 @@ test "an occupant isn't told whether a suggestion was outside the tour or clashe
   })
 }
 
+test "an occupant can't find the tour's other homes by planning a tour of their own" {
+  with_server(() => {
+    (olga, pia, ann) = (sign_up("olga"), sign_up("pia"), new_agent("ann"))
+    (elm, oak) = (list_home(olga, "elm", to: "13:30"), list_home(pia, "oak", to: "15:00"))
+    tour = start_tour(ann, [elm, oak])
+    expect plan(ann, tour) == "elm 13:00 requested, oak 13:35 planned"
+
+    probe = tour_body([oak]).replace("T13:00", "T13:35").replace("T17:00", "T14:05")
+    (reply, own_tours) = (olga.post("/tours", probe), olga.get("/tours"))
+    _ = answer(olga, "decline")
+    wait(3s)
+    expect olga.get("/tours").body == own_tours.body
+    expect reply.status() == 403 and reply.text_at("error") == "not_agent"
+    expect olga.post("/tours", each(probe, tour_body(["nowhere"]))).body == reply.body
+    expect plan(ann, tour) == "oak 13:00 requested"
+  })
+}
+
 // This is the limit of rule 4, and an open question in NOTES.md.
 test "an occupant who's also an agent can see another home freed when their request is withdrawn" {
   with_server(() => {
