@@ -68,7 +68,7 @@ test "whatever fails, an answer is saved whole, and a retry doesn't apply it twi
   })
 }
 
-// Anyone who asks for a home finds out which of its times are free. So the same times are held in
+// An agent who asks for a home finds out which of its times are free. So the same times are held in
 // both worlds, and the secret is which of them belong to the tour that visits Olga.
 test "occupants and rivals can't tell who the buyer is, or where else the tour goes" {
   set_time_limit(5m)

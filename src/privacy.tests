@@ -54,7 +54,7 @@ fn try_every_answer(callers: [TestClient], occupant: TestClient) {
   }
 }
 
-// Anyone who asks for a home finds out which of its times are free. So the same times are held in
+// An agent who asks for a home finds out which of its times are free. So the same times are held in
 // both worlds, and meet the same fate. The secret is which belong to the tour that visits Olga.
 test "what happens at another home doesn't show whether it's on the same tour" {
   set_time_limit(5m)
@@ -82,13 +82,10 @@ test "what happens at another home doesn't show whether it's on the same tour" {
   })
 }
 
-// Olga could ask for oak as an agent, and find that someone holds a time there.
-const probing = ["POST /tours"]
-
 test "an occupant can't tell whether the tour has any other stop, or what becomes of it" {
   set_time_limit(5m)
   fate = each(Fate.all)
-  two_worlds.run(with_server, except: probing, scene: worlds => {
+  two_worlds.run(with_server, worlds => {
     (olga, pia, ann, sue) = (sign_up("olga"), sign_up("pia"), new_agent("ann"), new_agent("sue"))
     elm = list_home(olga, "elm", to: "13:30")
     oak = list_home(pia, "oak", step: 1, from: "15:00", to: "16:00")
@@ -114,7 +111,7 @@ test "an occupant can't tell whether the tour has any other stop, or what become
 test "an occupant isn't told whether a request was withdrawn by the agent or for another home" {
   set_time_limit(5m)
   is_canceled = each(true, false)
-  two_worlds.run(with_server, except: probing, scene: worlds => {
+  two_worlds.run(with_server, worlds => {
     (olga, pia, ann) = (sign_up("olga"), sign_up("pia"), new_agent("ann"))
     elm = list_home(olga, "elm", to: "13:30")
     tour = start_tour(ann, [list_home(pia, "oak", from: "15:00"), elm])
@@ -138,7 +135,7 @@ test "an occupant isn't told whether a request was withdrawn by the agent or for
 
 test "an occupant isn't told whether a suggestion was outside the tour or clashed with a stop" {
   set_time_limit(5m)
-  two_worlds.run(with_server, except: probing, scene: worlds => {
+  two_worlds.run(with_server, worlds => {
     (olga, pia, ann) = (sign_up("olga"), sign_up("pia"), new_agent("ann"))
     elm = list_home(olga, "elm", to: "13:30")
     oak = list_home(pia, "oak", from: "16:25")
@@ -155,6 +152,16 @@ test "an occupant isn't told whether a suggestion was outside the tour or clashe
 
     expect counter(olga, "16:15").json_at("booked") == "null"
     try_every_answer([olga], olga)
+  })
+}
+
+test "someone who isn't an agent can't tell which times are held at other people's homes" {
+  set_time_limit(5m)
+  two_worlds.run(with_server, worlds => {
+    (olga, pia, ann) = (sign_up("olga"), sign_up("pia"), new_agent("ann"))
+    oak = list_home(pia, "oak", to: "13:30")
+    _ = worlds.secretly(owner: ann, outsiders: [olga], () => tour_of(ann, [oak]))
+    _ = tour_of(olga, [oak])
   })
 }
 
