@@ -78,3 +78,19 @@ test "only its agent sees a tour" {
     expect olga.get(tour).status() == 404 and olga.get("/tours").int_at("items.size") == 0
   })
 }
+
+test "a stranger can't shut buyers out of a home" {
+  with_server(() => {
+    (pia, sam, ann) = (sign_up("pia"), sign_up("sam"), new_agent("ann"))
+    ash = list_home(pia, "ash")
+
+    // The made-up home is asked first, so the time at ash would be held without Pia's hearing of
+    // it.
+    made_up = list_home(sam, "made up", from: "12:00", to: "12:30")
+    wishes = if each(true, false) { [made_up, ash][..] } else { [ash][..] }
+    body = tour_body(wishes).replace("T13", "T12").replace(`"}]`, `","minutes":240}]`)
+    reply = sam.post("/tours", body)
+    expect plan(ann, start_tour(ann, [ash])) == "ash 13:00 requested"
+    expect reply.status() == 403 and reply.text_at("error") == "not_agent"
+  })
+}
