@@ -62,7 +62,10 @@ pub spec fn State.has_true_copies(self) -> Bool {
 
 // What every function that rearranges a tour claims, so that `State.rules` can be proved of any
 // sequence of them.
-pub spec fn State.keeps_facts_of(self, earlier: State) -> Bool {
+pub spec fn State.keeps_facts_of(self, earlier: State) -> Bool { @follows(earlier, none) }
+
+// `mover` is the only agent who may have asked for a move since then.
+spec fn State.follows(self, earlier: State, mover: Text?) -> Bool {
   identical(@homes, earlier.homes)
     and identical(@agents, earlier.agents)
     and (every id: Text {
@@ -77,6 +80,11 @@ pub spec fn State.keeps_facts_of(self, earlier: State) -> Bool {
     and (every id: Text {
       if earlier.book.row(id) is some(was) and was.status is not :planned {
         stays_on_record(was, @book.row(id))
+      }
+    })
+    and (every id: Text {
+      if showings.opens_move(earlier.book.row(id), @book.row(id)) {
+        @book.row(id)?.visit.agent == mover
       }
     })
     and (if earlier.book.is_free_of_clashes() { @book.is_free_of_clashes() })
@@ -97,8 +105,16 @@ spec fn stays_on_record(was: Showing, after: Showing?) -> Bool {
 
 // The same, for a function that neither accepts a showing nor changes an accepted one.
 pub spec fn State.keeps_approvals_of(self, earlier: State) -> Bool {
-  @keeps_facts_of(earlier)
-    and (every id: Text { identical(@book.approved(id), earlier.book.approved(id)) })
+  @keeps_facts_of(earlier) and @has_approvals_of(earlier)
+}
+
+// The same again, except that it may ask for a move on one of this agent's tours.
+pub spec fn State.only_asks_to_move(self, earlier: State, agent: Text) -> Bool {
+  @follows(earlier, some(agent)) and @has_approvals_of(earlier)
+}
+
+spec fn State.has_approvals_of(self, earlier: State) -> Bool {
+  every id: Text { identical(@book.approved(id), earlier.book.approved(id)) }
 }
 
 // The same, for one that accepts `booked`. No other accepted showing changes but the one that it

@@ -13,7 +13,7 @@ import ./state { State }
 const max_moves = 20
 
 pub fn ask(edit state: State, agent: Str, id: Str, home_id: Str, start: Minute, now: Moment) {
-  claim state.keeps_approvals_of(old state)
+  claim state.only_asks_to_move(old state, agent)
 
   tour = access.own_tour(state, agent, id)
   stop = tour.stop_at(home_id)

@@ -310,6 +310,16 @@ pub fn respects_approval(before: Showing?, after: Showing?, user: Str, now: Mome
   }
 }
 
+// Whether this change to one showing holds another time for an accepted one, which its occupant
+// hasn't approved.
+pub fn opens_move(before: Showing?, after: Showing?) -> Bool {
+  is_open_move(after) and not is_open_move(before)
+}
+
+fn is_open_move(row: Showing?) -> Bool {
+  row is some(showing) and showing.status is :planned | :requested and showing.replaces is not none
+}
+
 // Whether this edit leaves alone what's settled: the visit, and a showing that has begun or ended.
 pub fn keeps_settled(was: Showing, new: Showing, now: Moment) -> Bool {
   is_open = was.status is :planned | :requested or was.is_upcoming(now)

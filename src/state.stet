@@ -20,6 +20,8 @@ pub type State {
 
 pub State is store.Tables
 
+pub fn State.is_agent(self, member: Str) -> Bool { @agents.has(member) }
+
 pub const manager_role = 1
 
 pub const database = saved_state.Database<State>.new()
@@ -36,6 +38,22 @@ pub State is saved_state.Stored {
     by_manager = agents.all_changes(before.agents, (_, _, _) => tx.role >= manager_role)
     kept_by_manager = tx.keeps_rule("only a manager decides who is an agent", by_manager)
     proved require kept_by_manager
+
+    is_agent = before.is_agent(tx.user_id)
+    started_by_agent = tours.all_changes(before.tours, (_, was, new) => match (was, new) {
+      (none, some(tour)) => is_agent and tour.agent == tx.user_id
+      else => true
+    })
+
+    kept_started_by_agent = tx.keeps_rule("only an agent starts a tour", started_by_agent)
+    proved require kept_started_by_agent
+
+    moved_by_agent = book.all_changes(before.book, (was, new) => {
+      if showings.opens_move(was, new) { is_agent and new?.visit.agent == tx.user_id } else { true }
+    })
+
+    kept_moved_by_agent = tx.keeps_rule("only an agent asks for a move", moved_by_agent)
+    proved require kept_moved_by_agent
 
     only_own_homes = homes.all_old_rows(before.homes, home => home.occupant == tx.user_id)
       and homes.all_new_values(before.homes, home => home.occupant, id => id == tx.user_id)

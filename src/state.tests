@@ -30,7 +30,7 @@ fn tour_of(agent: Str) -> Tour {
 }
 
 // Returns whether the rules let `user_id` make this edit, in a State where Olga has a home and Ann
-// has a tour.
+// is an agent with a tour.
 fn is_allowed(user_id: Str, make_edit: fn(edit State)) -> Bool {
   is_allowed_in(elm_and_tour(), user_id, Moment.epoch(), make_edit)
 }
@@ -38,6 +38,7 @@ fn is_allowed(user_id: Str, make_edit: fn(edit State)) -> Bool {
 fn elm_and_tour() -> State {
   var state = State {}
   state.homes.insert("elm", home_of("olga"))
+  state.agents.put("ann", ())
   state.tours.insert("t1", Tour { ..tour_of("ann"), stops: [elm_stop] })
   state
 }
@@ -72,6 +73,20 @@ test "only a manager decides who is an agent" {
   var tx = saved_state.fake_tx(user, Moment.epoch(), role)
   saved_state.run_rules(before, after, edit tx)
   expect (tx.broken_rule is none) == (user == "meg")
+}
+
+test "only an agent starts a tour or asks for a move, and only for themselves" {
+  var before = elm_and_tour()
+  before.book.plan("s1", showings.visit("t1", "elm", 100))
+  before.book.accept("s1")
+  before.agents.put("rex", ())
+  (user, is_approved, now) = (each("ann", "rex", "olga", ""), each(true, false), Moment.epoch())
+  if not is_approved { before.agents.remove("ann") }
+  may = user == "ann" and is_approved
+  expect is_allowed_in(before, user, now, state => state.tours.insert("t2", tour_of("ann"))) == may
+  expect is_allowed_in(before, user, now, state => {
+    state.book.ask_to_move("s1", "s2", showings.visit("t1", "elm", 140), now)
+  }) == may
 }
 
 test "only its occupant can list or change a home" {
@@ -140,8 +155,9 @@ test "a new showing has the facts of its home and its tour" {
 
 test "a new showing is private unless both its home and its tour say otherwise" {
   (in_home, in_tour, in_showing) = (each(true, false), each(true, false), each(true, false))
-  expect is_allowed("olga", state => {
-    _ = state.homes.update("elm", home => home.terms.is_private = in_home)
+  var before = elm_and_tour()
+  _ = before.homes.update("elm", home => home.terms.is_private = in_home)
+  expect is_allowed_in(before, "ann", Moment.epoch(), state => {
     state.tours.insert("t2", Tour { ..tour_of("ann"), is_private: in_tour, stops: [elm_stop] })
     state.book.plan("s1", Visit { ..showings.visit("t2", "elm", 100), is_private: in_showing })
   }) == (in_showing == (in_home or in_tour))
