@@ -2,9 +2,31 @@
 import error
 import server/http { SignedIn }
 import server/private_rows
+import server/verbs
 import ./showings { Showing }
-import ./state { State }
+import ./state { State, database }
 import ./tours { Tour }
+
+pub fn require_agent(state: State, member: Str) {
+  claim succeeds == state.is_agent(member)
+
+  if not state.is_agent(member) {
+    fail error.forbidden("only an approved agent can do this", code: "not_agent")
+  }
+}
+
+// A route that takes this refuses other members before it reads what they sent, or repeats an
+// earlier reply. Its change has to check again, since a manager may act in between.
+pub check Agent { pub readonly caller: SignedIn<Text> }
+
+pub Agent is verbs.Caller<Text> {
+  checks = ["agent"]
+
+  fn admit(take by: SignedIn<Text>, _given: (), edit _tx: verbs.NoDatabase) -> Agent {
+    require_agent(database.state(), by.id)
+    Agent { caller: by }
+  }
+}
 
 pub fn own_tour(state: State, agent: Str, id: Str) -> Tour {
   claim if succeeds {

@@ -1,4 +1,5 @@
-// Signing up, and logging in and out. Any member can be both an occupant and an agent.
+// Signing up, and logging in and out. Any member can be an occupant, and an agent too once
+// approved.
 import server/http { Anyone, NoLimit, Request, Response, SignedIn }
 import server/members
 import server/verbs { Verbs }

@@ -51,6 +51,31 @@ test "an acceptance that races a cancellation leaves nothing held" {
   })
 }
 
+test "a tour or a move that races the end of its agent's approval is saved whole or refused" {
+  with_server(() => {
+    (meg, olga, ann) = (manager(), sign_up("olga"), new_agent("ann"))
+    (elm, oak) = (list_home(olga, "elm"), list_home(olga, "oak"))
+    move = "{start_tour(ann, [elm])}/stops/{elm}/move"
+    _ = answer(olga, "accept")
+    (path, body, asked) = each(
+      ("/tours", tour_body([oak]), "oak 13:00 requested"),
+      (move, start_at("14:00"), "elm 14:00 requested"),
+    )
+
+    (_, reply) = simulate(only: [], () => {
+      tasks.all(() => meg.delete("/agents/ann"), () => ann.post(path, body))
+    })
+
+    if reply.status() == 403 {
+      expect reply.text_at("error") == "not_agent" and inbox(olga) == "elm 13:00 accepted"
+    } else {
+      expect reply.status() is 200 | 201 and inbox(olga) == "elm 13:00 accepted, {asked}"
+    }
+
+    expect ann.post(path, body).text_at("error") == "not_agent"
+  })
+}
+
 test "whatever fails, an answer is saved whole, and a retry doesn't apply it twice" {
   with_server(() => {
     (olga, pia, ann) = (sign_up("olga"), sign_up("pia"), new_agent("ann"))

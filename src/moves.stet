@@ -37,6 +37,7 @@ pub fn ask(edit state: State, agent: Str, id: Str, home_id: Str, start: Minute, 
 
   make_way(edit state, visit, now)
   state.book.ask_to_move(accepted_id, ids.new(), visit, now)
+  prove state.only_asks_to_move(old state, agent)
   holds.edit_stop(edit state, id, home_id, it => it.moves_asked += 1)
   schedule.rebuild(edit state, id, now)
 }

@@ -3,7 +3,7 @@ import server/scenarios { Reply, TestClient, anonymous, move_clock, wait }
 import server/two_worlds
 import ./scenes {
   answer, counter, inbox, list_home, new_agent, open_request, plan, sign_up, start_at, start_tour,
-  tour_body, with_server,
+  terms_body, tour_body, with_server,
 }
 
 with scenarios
@@ -52,6 +52,12 @@ fn try_every_answer(callers: [TestClient], occupant: TestClient) {
     _ = caller.post("{request}/suggest", start_at("14:00"))
     _ = (caller.post("{request}/accept", ""), caller.post("{request}/decline", ""))
   }
+}
+
+// Has the caller ask to move a stop of the agent's tour.
+fn try_to_move(caller: TestClient, agent: TestClient, home: Str) {
+  tour = agent.get("/tours").text_at("items.0.id")
+  _ = caller.post("/tours/{tour}/stops/{home}/move", start_at("15:00"))
 }
 
 // An agent who asks for a home finds out which of its times are free. So the same times are held in
@@ -105,6 +111,7 @@ test "an occupant can't tell whether the tour has any other stop, or what become
     agent = if ann.get("/tours").contains(oak) { ann } else { sue }
     meet(fate, pia, agent, oak, () => _ = olga.get("/inbox"))
     try_every_answer([olga], olga)
+    try_to_move(olga, ann, elm)
   })
 }
 
@@ -130,6 +137,7 @@ test "an occupant isn't told whether a request was withdrawn by the agent or for
 
     expect olga.get("/inbox").text_at("items.0.status") == "withdrawn"
     try_every_answer([olga], olga)
+    try_to_move(olga, ann, elm)
   })
 }
 
@@ -152,16 +160,20 @@ test "an occupant isn't told whether a suggestion was outside the tour or clashe
 
     expect counter(olga, "16:15").json_at("booked") == "null"
     try_every_answer([olga], olga)
+    try_to_move(olga, ann, elm)
   })
 }
 
 test "someone who isn't an agent can't tell which times are held at other people's homes" {
   set_time_limit(5m)
   two_worlds.run(with_server, worlds => {
-    (olga, pia, ann) = (sign_up("olga"), sign_up("pia"), new_agent("ann"))
-    oak = list_home(pia, "oak", to: "13:30")
+    (olga, pia, ann, sue) = (sign_up("olga"), sign_up("pia"), new_agent("ann"), new_agent("sue"))
+    (elm, oak) = (list_home(olga, "elm"), list_home(pia, "oak", to: "13:30"))
+    tour = start_tour(sue, [elm])
     _ = worlds.secretly(owner: ann, outsiders: [olga], () => tour_of(ann, [oak]))
-    _ = tour_of(olga, [oak])
+    _ = (tour_of(olga, [oak]), olga.post("{tour}/stops/{oak}/move", start_at("13:00")))
+    _ = olga.put("/homes/{oak}/terms", terms_body("13:00", "17:00"))
+    try_every_answer([olga], olga)
   })
 }
 
@@ -179,7 +191,7 @@ test "an occupant can't find the tour's other homes by planning a tour of their 
     expect olga.get("/tours").body == own_tours.body
     expect reply.status() == 403 and reply.text_at("error") == "not_agent"
     expect olga.post("/tours", each(probe, tour_body(["nowhere"]))).body == reply.body
-    expect plan(ann, tour) == "oak 13:00 requested"
+    expect plan(ann, tour) == "oak 13:00 requested, elm declined"
   })
 }
 

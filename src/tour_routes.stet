@@ -4,6 +4,7 @@ import json { Json }
 import server/http { Created, Reply, Request, Response, SignedIn }
 import server/private_rows { Private }
 import server/verbs { Verbs }
+import ./access { Agent }
 import ./changes
 import ./driving { Speed }
 import ./ids
@@ -71,8 +72,9 @@ fn NewTour.stops(self, state: State) -> List<Stop> {
   stops
 }
 
-fn create(caller: SignedIn<Text>, request: Request, new: NewTour) -> Response {
-  database.write(request, caller, (state, tx) => {
+fn create(agent: Agent, request: Request, new: NewTour) -> Response {
+  database.write(request, agent.caller, (state, tx) => {
+    access.require_agent(state, tx.user_id)
     id = ids.new()
     if not state.book.holds_nothing_for(id) { panic("a random id is never drawn twice") }
     state.tours.insert(id, Tour {
@@ -87,7 +89,7 @@ fn create(caller: SignedIn<Text>, request: Request, new: NewTour) -> Response {
     })
 
     schedule.rebuild(edit state, id, tx.now)
-    Created(itinerary.of(state, caller, id)).respond()
+    Created(itinerary.of(state, agent.caller, id)).respond()
   })
 }
 
@@ -107,16 +109,11 @@ fn show(caller: SignedIn<Text>, request: Request, id: Str) -> Itinerary {
   database.read(request, state => itinerary.of(state, caller, id))
 }
 
-fn move_stop(
-  caller: SignedIn<Text>,
-  request: Request,
-  id: Str,
-  home: Str,
-  sent: NewStart,
-) -> Response {
-  database.write(request, caller, (state, tx) => {
+fn move_stop(agent: Agent, request: Request, id: Str, home: Str, sent: NewStart) -> Response {
+  database.write(request, agent.caller, (state, tx) => {
+    access.require_agent(state, tx.user_id)
     moves.ask(edit state, tx.user_id, id, home, slots.minute_of(sent.start), tx.now)
-    http.json_of(200, itinerary.of(state, caller, id))
+    http.json_of(200, itinerary.of(state, agent.caller, id))
   })
 }
 

@@ -1,5 +1,8 @@
-import server/scenarios
-import ./scenes { list_home, new_agent, plan, sign_up, start_tour, tour_body, with_server }
+import server/scenarios { stored_rows }
+import ./scenes {
+  answer, list_home, manager, new_agent, plan, sign_up, start_at, start_tour, tour_body,
+  with_server,
+}
 
 with scenarios
 
@@ -92,5 +95,46 @@ test "a stranger can't shut buyers out of a home" {
     reply = sam.post("/tours", body)
     expect plan(ann, start_tour(ann, [ash])) == "ash 13:00 requested"
     expect reply.status() == 403 and reply.text_at("error") == "not_agent"
+  })
+}
+
+test "someone who isn't an agent gets one refusal for any tour or move, and nothing is saved" {
+  with_server(() => {
+    (olga, ann) = (sign_up("olga"), new_agent("ann"))
+    elm = list_home(olga, "elm")
+    tour = start_tour(ann, [elm])
+    _ = (answer(olga, "accept"), manager().delete("/agents/ann"))
+    (member, move) = (each(ann, olga, manager()), "{tour}/stops/{elm}/move")
+    (tours, showings) = (stored_rows("tours"), stored_rows("book.rows"))
+    for (path, body) in [
+      ("/tours", tour_body([elm])),
+      ("/tours", tour_body(["nowhere"])),
+      ("/tours", tour_body([])),
+      ("/tours", tour_body([elm]).replace("2027", "1927")),
+      ("/tours", tour_body([elm]).replace("17:00:00", "17:00:30")),
+      (move, start_at("14:00")),
+      (move, start_at("23:00")),
+      (move, start_at("noon")),
+      ("{tour}/stops/nowhere/move", start_at("14:00")),
+      ("/tours/none/stops/{elm}/move", start_at("14:00")),
+    ] {
+      refused = member.post(path, body)
+      expect refused.status() == 403 and refused.text_at("error") == "not_agent"
+    }
+
+    expect tours.size == 1 and stored_rows("tours") == tours
+    expect showings.size == 1 and stored_rows("book.rows") == showings
+  })
+}
+
+test "a former agent who repeats an idempotency key is refused too, until they're approved again" {
+  with_server(() => {
+    (meg, ann) = (manager(), new_agent("ann").with_header("idempotency-key", "k"))
+    body = tour_body([list_home(sign_up("olga"), "elm")])
+    first = ann.post("/tours", body)
+    _ = meg.delete("/agents/ann")
+    expect ann.post("/tours", body).text_at("error") == "not_agent"
+    _ = meg.put("/agents/ann", "")
+    expect ann.post("/tours", body).body == first.body and stored_rows("tours").size == 1
   })
 }
