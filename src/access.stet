@@ -3,6 +3,7 @@ import error
 import server/http { SignedIn }
 import server/private_rows
 import server/verbs
+import ./homes { Home }
 import ./showings { Showing }
 import ./state { State, database }
 import ./tours { Tour }
@@ -26,6 +27,17 @@ pub Agent is verbs.Caller<Text> {
     require_agent(database.state(), by.id)
     Agent { caller: by }
   }
+}
+
+// An agent sees every home, and anyone else only their own.
+pub fn visible_home(state: State, member: Str, id: Str) -> Home {
+  claim succeeds
+    == (state.homes.row(id) is some(home) and (home.occupant == member or state.is_agent(member)))
+  claim if succeeds { identical(state.homes.row(id), some(result)) }
+
+  home = error.found(state.homes.get(id))
+  if home.occupant != member and not state.is_agent(member) { fail error.not_found() }
+  home
 }
 
 pub fn own_tour(state: State, agent: Str, id: Str) -> Tour {

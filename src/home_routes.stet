@@ -3,11 +3,12 @@ import error
 import json { Json }
 import server/http { Created, Reply, Request, Response, SignedIn }
 import server/verbs { Verbs }
+import ./access
 import ./driving { Place }
 import ./homes { Address, Home }
 import ./ids
 import ./paging { Page, PageSize }
-import ./state { database }
+import ./state { State, database }
 import ./terms { Terms }
 import ./waking
 
@@ -18,7 +19,7 @@ pub fn add_routes(edit router: http.Router<Text>) {
   router.write("PUT /homes/:id/terms", set_terms)
 }
 
-// Every member may see this, so it leaves out who lives there and who is coming.
+// Every agent may see this, so it leaves out who lives there and who is coming.
 data Listing is Json { id: Text, address: Text, place: Place, terms: Terms }
 
 fn listing(id: Str, home: Home) -> Listing {
@@ -38,30 +39,40 @@ fn create(caller: SignedIn<Text>, request: Request, new: NewHome) -> Response {
 
 data Wanted is http.Query { mine: Bool = false, from: Text = "", limit: PageSize = 50 }
 
-fn list(caller: SignedIn<Text>, request: Request, wanted: Wanted) -> Page<Listing> {
-  database.read(request, state => {
-    paging.of(
-      if wanted.mine {
-        state.homes.all_with_key(it => it.occupant, caller.id).page<Listing>(
-          wanted.from,
-          wanted.limit,
-          (id, home) => listing(id, home),
-        )
-      } else {
-        state.homes.all().page<Listing>(wanted.from, wanted.limit, (id, home) => listing(id, home))
-      }
-    )
-  })
+fn page(state: State, member: Str, wanted: Wanted) -> Page<Listing> {
+  claim if succeeds and not state.is_agent(member) {
+    every item in result.items {
+      state.homes.row(item.id) is some(home)
+        and home.occupant == member
+        and identical(item, listing(item.id, home))
+    }
+  }
+
+  paging.of(
+    if wanted.mine or not state.is_agent(member) {
+      state.homes.all_with_key(it => it.occupant, member).page<Listing>(
+        wanted.from,
+        wanted.limit,
+        (id, home) => listing(id, home),
+      )
+    } else {
+      state.homes.all().page<Listing>(wanted.from, wanted.limit, (id, home) => listing(id, home))
+    }
+  )
 }
 
-fn show(_: SignedIn<Text>, request: Request, id: Str) -> Listing {
-  database.read(request, state => listing(id, error.found(state.homes.get(id))))
+fn list(caller: SignedIn<Text>, request: Request, wanted: Wanted) -> Page<Listing> {
+  database.read(request, state => page(state, caller.id, wanted))
+}
+
+fn show(caller: SignedIn<Text>, request: Request, id: Str) -> Listing {
+  database.read(request, state => listing(id, access.visible_home(state, caller.id, id)))
 }
 
 // Requests that were already sent stay as they are, for the occupant to answer.
 fn set_terms(caller: SignedIn<Text>, request: Request, id: Str, new: Terms) -> Response {
   database.write(request, caller, (state, tx) => {
-    var home = error.found(state.homes.get(id))
+    var home = access.visible_home(state, tx.user_id, id)
     if home.occupant != tx.user_id { fail error.forbidden() }
     home.terms = new
     state.homes.put(id, home)

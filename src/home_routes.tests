@@ -1,7 +1,7 @@
 import server/scenarios { TestClient, anonymous, becomes_true }
 import ./scenes {
-  answer, counter, inbox, list_home, new_agent, open_request, plan, sign_up, start_at, start_tour,
-  terms_body, with_server,
+  answer, counter, inbox, list_home, manager, new_agent, open_request, plan, sign_up, start_at,
+  start_tour, terms_body, with_server,
 }
 
 with scenarios
@@ -30,7 +30,7 @@ test "a home needs an address, a place on Earth and sound terms" {
   })
 }
 
-test "any member can browse the homes, without seeing who lives in them" {
+test "an agent can browse the homes, without seeing who lives in them" {
   with_server(() => {
     (olga, ann) = (sign_up("olga"), new_agent("ann"))
     id = olga.post("/homes", elm).text_at("id")
@@ -47,6 +47,24 @@ test "any member can browse the homes, without seeing who lives in them" {
 
     mine = olga.get("/homes?mine=true")
     expect mine.int_at("items.size") == 1 and mine.text_at("items.0.id") == id
+  })
+}
+
+test "anyone else sees only their own homes" {
+  with_server(() => {
+    (meg, olga, ann) = (manager(), sign_up("olga"), new_agent("ann"))
+    _ = meg.delete("/agents/ann")
+    (member, other) = (each(meg, olga, ann), list_home(sign_up("pia"), "oak"))
+    own = [list_home(member, "elm"), list_home(member, "ash")].sorted()
+
+    first = member.get("/homes?mine=false&limit=1")
+    second = member.get("/homes?limit=1&from={first.text_at("next")}")
+    expect own == [first.text_at("items.0.id"), second.text_at("items.0.id")]
+    expect second.json_at("next") == "null" and member.get("/homes/{own[0]}").status() == 200
+
+    (missing, terms) = (member.get("/homes/nowhere"), terms_body("13:00", "14:00"))
+    expect missing.status() == 404 and member.get("/homes/{other}").body == missing.body
+    expect member.put("/homes/{other}/terms", terms).body == missing.body
   })
 }
 

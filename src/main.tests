@@ -155,7 +155,7 @@ fn set_up_customer(name: Str) -> Customer {
 test "each route keeps members apart" {
   set_time_limit(5m)
   access_test.run(with_server, set_up_customer, [
-    // Any member may find a home, and ask to see it.
+    // Any agent may find a home, and ask to see it.
     :shared_reply("GET /homes"),
     :shared("GET /homes/:id"),
     :shared_input("POST /tours", "home"),

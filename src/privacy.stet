@@ -1,8 +1,10 @@
-// Proves what the replies about showings and tours can't depend on. Each proof asks the same thing
-// of two states that may differ in everything else, and compares refusals too. Nothing calls this
-// code. It trusts the handlers to pass the real caller.
+// Proves what the replies about homes, showings and tours can't depend on. Each proof asks the same
+// thing of two states that may differ in everything else, and compares refusals too. Nothing calls
+// this code. It trusts the handlers to pass the real caller.
 import error
 import server/http { SignedIn }
+import ./access
+import ./homes { Home }
 import ./inbox { Notice }
 import ./itinerary { Itinerary }
 import ./showings { Showing, Visit }
@@ -24,6 +26,31 @@ spec fn asked_of(viewer: Str, row: Showing?) -> Showing? {
 
 spec fn booked_by(viewer: Str, row: Tour?) -> Tour? {
   if row?.agent == viewer { row } else { none }
+}
+
+spec fn lived_in_by(viewer: Str, row: Home?) -> Home? {
+  if row?.occupant == viewer { row } else { none }
+}
+
+// To someone who isn't an agent, another member's home can't be told from one that doesn't exist.
+pub fn only_agents_find_other_homes(
+  one: State,
+  other: State,
+  viewer: Str,
+  id: Str,
+) -> ProofOnly<Bool> fails nothing {
+  claim result
+
+  first = outcome(() => access.visible_home(one, viewer, id))
+  second = outcome(() => access.visible_home(other, viewer, id))
+  spec own = lived_in_by(viewer, one.homes.row(id))
+  proof_only(
+    if not one.is_agent(viewer)
+        and not other.is_agent(viewer)
+        and identical(own, lived_in_by(viewer, other.homes.row(id))) {
+      identical(first, second)
+    }
+  )
 }
 
 // What an occupant is told of a request depends on that request alone. Anyone else's, and one

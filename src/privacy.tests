@@ -177,6 +177,30 @@ test "someone who isn't an agent can't tell which times are held at other people
   })
 }
 
+test "someone who isn't an agent can't tell that another member has a home" {
+  set_time_limit(5m)
+  two_worlds.run(with_server, worlds => {
+    (olga, pia, sue) = (sign_up("olga"), sign_up("pia"), new_agent("sue"))
+    elm = list_home(olga, "elm")
+    _ = start_tour(sue, [elm])
+    _ = worlds.secretly(
+      owner: pia,
+      outsiders: [olga, anonymous()],
+      () => pia.post(
+        "/homes",
+        """
+          \{"address":"oak","place":\{"latitude":0,"longitude":0},
+          "terms":{terms_body("13:00", "17:00")}}
+          """,
+      ),
+    )
+
+    worlds.also_get(["/homes?limit=1"])
+    try_every_answer([olga], olga)
+    try_to_move(olga, sue, elm)
+  })
+}
+
 test "an occupant can't find the tour's other homes by planning a tour of their own" {
   with_server(() => {
     (olga, pia, ann) = (sign_up("olga"), sign_up("pia"), new_agent("ann"))
