@@ -1,6 +1,9 @@
-import server/scenarios { TestClient, anonymous, start, stored_rows }
+import server/scenarios { Reply, TestClient, anonymous, power_loss, start, stored_rows, write_file }
 import ./main
-import ./scenes { log_in, manager, new_agent, sign_up, with_server }
+import ./scenes {
+  answer, inbox, list_home, log_in, manager, new_agent, open_request, plan, sign_up, start_at,
+  start_tour, tour_body, with_server,
+}
 
 with scenarios
 
@@ -77,5 +80,92 @@ test "the service starts without a manager, and can be given one later" {
     expect not is_manager(sign_up("olga"))
     start(["ADMIN_NAME=meg", "ADMIN_PASSWORD=meg password"])
     expect is_manager(manager())
+  })
+}
+
+fn is_not_agent(reply: Reply) -> Bool {
+  reply.status() == 403 and reply.text_at("error") == "not_agent"
+}
+
+// A tour of these homes between two times of the day.
+fn tour_between(homes: [Text], from: Str, to: Str) -> Text {
+  tour_body(homes).replace("T13:00", "T{from}").replace("T17:00", "T{to}")
+}
+
+test "an agent is approved, works, and loses their approval, while others are kept out" {
+  with_server(() => {
+    (meg, olga, pia, ann) = (manager(), sign_up("olga"), sign_up("pia"), sign_up("ann"))
+    elm = list_home(olga, "elm", to: "13:30")
+    (oak, ash) = (list_home(pia, "oak", to: "15:00"), list_home(pia, "ash"))
+    wanted = tour_between([elm, oak], "13:00", "15:00")
+
+    // Ann can't plan a tour, or approve herself.
+    expect is_not_agent(ann.post("/tours", wanted)) and inbox(olga) == "" and inbox(pia) == ""
+    refused = ann.put("/agents/ann", "")
+    expect refused.status() == 403 and ann.put("/agents/nobody", "").body == refused.body
+    expect meg.put("/agents/nobody", "").status() == 404
+
+    // Meg approves her, and that works with the token that she has.
+    for _ in 0..2 {
+      expect meg.put("/agents/ANN", "").body == `{"name":"ann","is_agent":true}`
+    }
+
+    expect ann.get("/homes").int_at("items.size") == 3
+    created = ann.post("/tours", wanted)
+    first = "/tours/{created.text_at("id")}"
+    expect created.status() == 201 and plan(ann, first) == "elm 13:00 requested, oak 13:35 planned"
+    expect meg.get(first).status() == 404 and is_not_agent(meg.post("/tours", wanted))
+    expect inbox(meg) == "" and meg.get(open_request(olga)).status() == 404
+
+    // Olga learns nothing of oak.
+    own = olga.get("/homes")
+    expect own.int_at("items.size") == 1 and own.text_at("items.0.id") == elm
+    expect olga.get("/homes/{oak}").status() == 404
+    probes = [tour_between([oak], "13:35", "14:05"), tour_between(["nowhere"], "13:35", "14:05")]
+    replies = probes.map(probe => olga.post("/tours", probe))
+    expect replies.all(is_not_agent) and replies[0].body == replies[1].body
+    _ = answer(olga, "decline")
+    for probe in probes { expect olga.post("/tours", probe).body == replies[0].body }
+    expect plan(ann, first) == "oak 13:00 requested, elm declined"
+
+    // Sam can't take ash.
+    (sam, oak_request) = (sign_up("sam"), open_request(pia))
+    expect is_not_agent(sam.post("/tours", tour_body([ash]).replace(`"}]`, `","minutes":240}]`)))
+    second = start_tour(ann, [ash])
+    expect plan(ann, second) == "ash 13:00 requested"
+
+    // Ann's tours outlast her approval.
+    expect pia.post("{oak_request}/accept", "").status() == 200
+    expect meg.delete("/agents/ann").body == `{"name":"ann","is_agent":false}`
+    expect is_not_agent(ann.post("/tours", wanted))
+    expect is_not_agent(ann.post("{first}/stops/{oak}/move", start_at("14:00")))
+    expect plan(ann, first) == "oak 13:00 accepted, elm declined"
+    _ = answer(pia, "accept")
+    expect ann.post("{second}/cancel", "").status() == 200
+    expect inbox(pia) == "ash 13:00 withdrawn, oak 13:00 accepted"
+
+    // A restart keeps the agents and the manager, and doesn't promote Olga.
+    expect meg.put("/agents/sam", "").status() == 200
+    if each(true, false) { power_loss() }
+    start(["ADMIN_NAME=olga"])
+    expect sam.post("/tours", wanted).status() == 201 and is_not_agent(ann.post("/tours", wanted))
+    expect not is_manager(olga) and is_manager(meg)
+  })
+}
+
+// The store as the version before approvals left it, in a scene where Olga listed elm and Ann
+// planned a tour of it.
+const before_agents = embed "before_agents/"
+
+test "a tour from before approvals carries on, and its agent needs one for the next" {
+  scenarios.run(main.main, autostart: false, scene: () => {
+    for (name, bytes) in before_agents { write_file("data/{name}", bytes) }
+    start(["ADMIN_NAME=meg", "ADMIN_PASSWORD=meg password"])
+    (olga, ann) = (log_in("olga"), log_in("ann"))
+    elm = answer(olga, "accept").text_at("home")
+    expect plan(ann, "/tours/{ann.get("/tours").text_at("items.0.id")}") == "elm 13:00 accepted"
+    expect is_not_agent(ann.post("/tours", tour_body([elm])))
+    _ = manager().put("/agents/ann", "")
+    expect ann.post("/tours", tour_body([elm])).status() == 201
   })
 }
