@@ -9,7 +9,7 @@ import server/scenarios { Reply, TestClient, checkpoint, move_clock, wait }
 import ./inbox { Notice }
 import ./itinerary { Itinerary, Visited }
 import ./paging { Page }
-import ./scenes { list_home, new_agent, sign_up, start_at, terms_body, with_server }
+import ./scenes { list_home, manager, new_agent, sign_up, start_at, terms_body, with_server }
 
 with scenarios
 
@@ -56,9 +56,12 @@ fn Booked.covers(self, held: Held) -> Bool { @from <= held.start and held.end <=
 
 fn Listed.is_open_for(self, held: Held) -> Bool { @from <= held.start and held.end <= @to }
 
+const agent_names: List<Text> = ["ann", "rex", "sue"]
+
 type World {
   rng: random.Rng,
   agents: List<TestClient>,
+  revoked: Set<Text> = Set(),  // the names of those who aren't agents for now
   homes: List<Listed> = [],
   tours: List<Booked> = [],
   approved: Map<(Text, Text), Int> = Map(),   // the start, by tour and home
@@ -135,6 +138,12 @@ fn World.add_tour(edit self) {
 
   is_in_time = now() <= to
   reply = agent.post("/tours", body.finish())
+  if @revoked.has(agent.name) {
+    expect verdict(reply) == "not_agent"
+    @agents.push(agent)
+    return
+  }
+
   expect reply.status() == if is_in_time { 201 } else { 400 }
   if is_in_time {
     @tours.push(Booked { id: reply.text_at("id"), agent, from, to, speed, is_private, wishes })
@@ -243,7 +252,9 @@ fn World.ask_to_move(edit self, tour: Booked, shown: Itinerary, stop: Visited) {
   wanted = @showing(tour.id, home.id, start)
   is_allowed =
     tour.covers(wanted) and home.is_open_for(wanted) and start >= now() + max(home.notice, 15)
-  expected = if stop.status is not :accepted or has_begun(stop) {
+  expected = if @revoked.has(tour.agent.name) {
+    "not_agent"
+  } else if stop.status is not :accepted or has_begun(stop) {
     "not_accepted"
   } else if start == minute(stop.start) {
     "same_time"
@@ -260,6 +271,14 @@ fn World.ask_to_move(edit self, tour: Booked, shown: Itinerary, stop: Visited) {
   if expected == "ok" {
     expect tour.shown().stops.any(it => it.home == home.id and it.moving_to.map(minute) == start)
   }
+}
+
+// Nothing else in the model depends on this, since a former agent's tours carry on.
+fn World.change_approval(edit self) {
+  name = agent_names[@rng.below(agent_names.size)]
+  method = if @revoked.has(name) { "PUT" } else { "DELETE" }
+  expect verdict(manager().call(method, "/agents/{name}", "")) == "ok"
+  if @revoked.has(name) { _ = @revoked.swap_remove(name) } else { @revoked.add(name) }
 }
 
 fn World.change_terms(edit self) {
@@ -385,16 +404,14 @@ fn World.check(edit self, since: Int) {
 test "the rules hold through random afternoons" (seed: u32) {
   set_time_limit(120s)
   with_server(() => {
-    var world = World {
-      rng: random.new(seed),
-      agents: ["ann", "rex", "sue"].map(name => new_agent(name)),
-    }
+    var world = World { rng: random.new(seed), agents: agent_names.map(name => new_agent(name)) }
 
     for name in ["olga", "pia", "quinn", "ravi", "tess"] { world.add_home(sign_up(name)) }
 
     // Half of the runs begin on the morning itself, and go on into the tours.
     if seed % 2 == 0 { move_clock(25h + 30m) }
     for step in 0..40 {
+      if step > 0 and world.rng.below(20) == 0 { world.change_approval() }
       choice = if step == 0 { 0 } else { world.rng.below(23) }
       if choice >= 20 { move_clock(1m * [10, 31, 75][choice - 20]) }
       since = now()
