@@ -1,47 +1,45 @@
 # Notes
 
 ## Open questions
-- **Where do driving times come from?** SPEC.md names no map service, so they're estimated from the
-  homes' coordinates and a speed that the agent chooses. The estimate knows nothing of rivers or
-  traffic.
-- **May an occupant know who the agent is?** We assume so, since they're letting that person in.
-  Occupants who compare notes outside the service can then tell that one agent visited both.
-- **How much may availability give away?** An agent who asks for a home can tell that someone holds
-  a time there, though not who. An occupant who suggests a time learns whether the tour took it,
-  though not why. Each request allows one suggestion. But an occupant can also act as an agent, note
-  which times are free at other homes, answer their own request, and look again. A home whose times
-  changed is on the same tour. A rival can likewise see a canceled tour's homes freed together. That
-  falls short of rule 4. Letting only approved agents plan tours would narrow it, and so would
-  releasing times after a random delay, which goes against rule 7.
-- **Who may list a home, or act as an agent?** Any member, and anyone can join. Nobody checks that
-  they live there or hold a license.
-  - A house that's listed twice counts as two homes, so its private showings can overlap.
-  - An agent can hold a home's whole afternoon without needing it, until its occupant declines or
-    the request expires, and then again with a new tour.
-  - The quotas are for each member, so many accounts can slow the service down or fill its store.
-- **Should an agent's tours be checked against each other?** They aren't, in case an office shares
-  an account. So one agent can be booked in two places at once.
-- **What should happen to shared showings when a home turns private?** Those that were already
-  requested or accepted stay shared, so two parties may still come together. The occupant can
-  decline them. The service could instead withdraw the open requests, and ask again.
-- **Is 20 requests for one stop enough?** SPEC.md sets no limit. Without one, an agent could fill an
-  inbox and the store. With it, the occupant of a higher-ranked home who keeps changing their hours
-  can use up another home's requests, and so get it left out of that tour.
+None.
 
 ## Rules that must always hold
 1. A showing that I accepted never moves unless I approve the new time, and nobody but me can
    accept a showing of my home.
 2. I always have time to drive from one stop of my tour to the next.
 3. Nobody else is in the home during a private showing.
-4. Occupants and rival agents never learn who my buyer is, or where else my tour goes.
+4. Occupants and rival agents never learn who my buyer is, or where else my tour goes. The limit is
+   that an agent can tell that a time is held, and might guess something from times that come free
+   together. We trust approved agents that far, and a former agent for the tours that they still
+   have. Releases aren't delayed to hide it.
 5. I'm only asked for a time that's in my visiting hours or that I suggested, and with the notice
    that I need.
 6. A home is never left out of my tour to make room for an unconfirmed one that I ranked lower.
 7. A time that no tour is going to use doesn't stay held at my home.
+8. Only a manager decides who is an agent.
+9. Only someone who is an approved agent at that moment can start a tour or ask for a move.
+10. If I'm not an agent and have no tour, I'm never shown a home that isn't mine, and can't ask what
+    is free there.
 
 ## Other rules
-- A drive takes 5 minutes to park, plus the straight-line distance at the tour's `speed_kph`. A tour
-  begins at its first home and ends at its last.
+- A manager stays one when the service is started with another `ADMIN_NAME`, which adds a second,
+  and a new `ADMIN_PASSWORD` doesn't change theirs. With no members yet, the service won't start if
+  `ADMIN_NAME` is set and the manager can't be added. Later on, it logs a warning and starts.
+- On `/agents/:name`, a member who isn't a manager gets 403 `forbidden`, and a caller who isn't
+  signed in gets 401, as on other routes.
+- `not_agent` comes before any complaint about the homes or the times, and before the repeat of an
+  `idempotency-key`'s first reply.
+- Setting the terms of someone else's home gets 403 for an agent, and 404 for anyone else.
+- A former agent's tours are still planned again, and still send their requests. A move that was
+  already asked for can still be accepted. A manager can't cancel them.
+- An agent can hold a home's whole afternoon, until its occupant declines or the request expires.
+  Nothing checks that they need it.
+- Occupants see the agent's name, so those who compare notes can tell that one agent visited both.
+- One agent's tours aren't checked against each other, so an agent can be booked in two places at
+  once.
+- A drive takes 5 minutes to park, plus the straight-line distance at the tour's `speed_kph`. That's
+  an estimate, which knows nothing of rivers or traffic. A tour begins at its first home and ends at
+  its last.
 - One home outweighs any number of lower-ranked ones, unless they're accepted. Among plans with the
   same homes, the best takes back the fewest requests, then drives least, then ends soonest.
 - The service proposes starts on multiples of 5 minutes. People may name any whole minute.
@@ -56,6 +54,8 @@
 - A request that has to move is withdrawn, and a new one is sent in its turn. A tour asks for a home
   at most 20 times, apart from moves. The last request only gives way to a higher-ranked home or a
   move, and if it's withdrawn, or its suggestion isn't booked, the home leaves the tour for good.
+- An occupant can use up the 20 requests of a lower-ranked home on the same tour, by changing their
+  own hours again and again.
 - A suggestion ends its request, and counts as approval of the suggested time. It's booked unless
   it's outside the tour, or would cost an accepted stop, a pending move or a higher-ranked home. The
   home then stays off the tour until that time fits, when its occupant is asked for it.
@@ -67,10 +67,10 @@
 - A showing that has begun can't be called off, moved or removed.
 - A showing is private unless both the home and the tour say otherwise.
 - New terms don't change requests that were already sent, or accepted showings, so a shared one stays
-  shared. Planned stops, moves and suggested times follow the new terms.
+  shared when its home turns private. Planned stops, moves and suggested times follow the new terms.
 - Visiting hours that end at 00:00 run to the end of the day.
 - A home's address and place never change, and a home is never removed. With no hours, it gets no
   new requests, apart from a time that its occupant suggested.
 - A tour lasts at most 24 hours, and ends within 366 days. A showing lasts 5 to 240 minutes. A
-  member has at most 1,000 homes and 1,000 tours.
+  member has at most 1,000 homes and 1,000 tours. Nothing limits the number of members.
 - A tour is removed 30 days after it ends, and a request 31 days after its showing's end.

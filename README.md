@@ -49,13 +49,17 @@ curl -s $api/tours/$tour -H "$ann" | jq
 ## Routes
 
 `POST /join` and `POST /login` take a `name` and a `password`, and return a bearer `token`, which
-`POST /logout` ends. Any member can be an occupant, an agent or both.
+`POST /logout` ends. A manager logs in like anyone else. Anyone may join, list a home and answer
+their inbox. Only a member whom a manager has approved is an agent, and that goes for managers too.
+Others get 403 `not_agent` if they plan a tour or ask for a move. Someone who loses their approval
+can still read the tours that they have, take homes off them and cancel them. In data from before
+there were approvals, nobody is approved yet.
 
 | Route | What it does |
 |-|-|
 | `PUT /agents/:name`, `DELETE /agents/:name` | Lets a manager approve a member as an agent, or take that back. Returns `name` and `is_agent` |
 | `POST /homes` | Lists a home: `address`, `place` and `terms` |
-| `GET /homes`, `GET /homes/:id` | Shows homes to any member. `?mine=true` keeps the caller's |
+| `GET /homes`, `GET /homes/:id` | Shows an agent every home, and anyone else only their own. `?mine=true` keeps the caller's |
 | `PUT /homes/:id/terms` | Sets `notice_minutes`, `time_zone`, `hours` and `is_private` (true) |
 | `POST /tours` | Plans a tour: `buyer`, `start`, `end`, `homes`, `speed_kph` (30) and `is_private` (true). `homes` go best first, each with its `home` and `minutes` (30) |
 | `GET /tours`, `GET /tours/:id` | Shows the agent's `stops` in driving order, and the homes `left_out` |
@@ -77,11 +81,22 @@ has `items` and `next`, and takes `?limit=` and `?from=NEXT`. An error has an `e
   two may come back.
 - A request is `requested`, `accepted`, `declined`, `countered`, `moved`, `expired` or `withdrawn`.
 
-NOTES.md has the finer rules, and the open questions.
+## Limits
+- An agent can tell that a time is held at a home, and might guess something about a tour from times
+  that come free together. We trust approved agents that far, and a former agent for the tours that
+  they still have.
+- Nobody checks who lives at a home. A house that's listed twice counts as two homes, so its private
+  showings can overlap.
+
+NOTES.md has the finer rules.
 
 ## How we know that it works
 
 **Proved,** for every route and job, starting from an empty store and trusting the store's library:
+- Only a caller with the manager's role changes who is an agent. That nothing but `ADMIN_NAME` gives
+  that role, and that a name finds the right member, are only tested.
+- A tour is only started, and a move only asked for, by the tour's own agent, who is approved at
+  that moment. An occupant can still answer a move with a time of their own.
 - Only a home's occupant can accept a showing there, and its time never changes once they've been
   asked. Until it's over, an accepted showing only ends if its occupant declines or moves it, or its
   agent withdraws it.
@@ -106,14 +121,15 @@ what they return, is only tested.
   No answer changes an accepted showing at another home, or of another tour. These functions never
   refuse to accept or decline an open request for its occupant. The proof doesn't rule out a panic,
   or the store's refusing the change, as when it's full.
+- Someone who isn't an agent is only listed their own homes, and gets the same refusal for anyone
+  else's as for one that doesn't exist. An agent can look up any home.
 - What an occupant is shown of a request depends on that request alone. Someone else's request or
   tour, or a stop that's only planned, gets the same refusal as one that doesn't exist.
 - An inbox reads no tour's buyer, window or list of homes, and an itinerary reads no other tour's.
 
 Those last proofs don't keep a tour's route secret by themselves. That an inbox or an itinerary
 shows none of the times that others hold is only tested, and so is what the planning gives away. It
-does give something away: see the open question on availability in NOTES.md. Nothing checks how long
-a reply takes.
+does give something away to agents: see Limits, above. Nothing checks how long a reply takes.
 
 **Checked on every change,** which is refused if it breaks them:
 - A request is sent with the notice and the privacy that are asked for at that moment, for a time in
@@ -127,9 +143,15 @@ a reply takes.
 - The planner's answer is the best one, against trying every plan for five homes.
 - Occupants and rivals get the same replies whoever the buyer is, and whichever of the times held at
   other homes belong to the tour, as those are moved, countered, declined, called off, removed or
-  left to expire. An occupant who doesn't ask for other homes can't tell why a request was withdrawn
-  or a suggestion wasn't taken. Members can't reach each other's tours or inboxes.
+  left to expire. An occupant who isn't an agent and has no tour can't tell why a request was
+  withdrawn or a suggestion wasn't taken. Members can't reach each other's tours or inboxes, and nor
+  can a manager.
+- No route tells someone who isn't an agent and has no tour that another member has a home, or which
+  times are held there. A repeated `idempotency-key` can still get them a reply that they were sent
+  in the past day, about a tour that has since been removed.
+- Approvals apply at once and survive a restart, and data from before there were any still opens.
 - Notice, visiting hours, ranks, privacy and the verdict on each answer and move, through random
-  afternoons with rivals. Lengths, windows and speeds vary, and homes change their terms.
+  afternoons with rivals. Lengths, windows and speeds vary, homes change their terms, and
+  agents lose and regain their approval.
 - The order of requests, their expiry, races, crashes, a month's outage, and a real server with 1,000
   of the largest tours, or with 14,000 that wait for one home.
