@@ -87,6 +87,8 @@ has `items` and `next`, and takes `?limit=` and `?from=NEXT`. An error has an `e
   they still have.
 - Nobody checks who lives at a home. A house that's listed twice counts as two homes, so its private
   showings can overlap.
+- Nobody checks whose a name is either, even one that looks like an email address. So a manager has
+  to know who joined under a name before approving it.
 
 NOTES.md has the finer rules.
 
