@@ -1,7 +1,8 @@
 # Notes
 
 ## Open questions
-None.
+- If one occupant has two homes on a tour, does a time that they turn down at one rule it out at the
+  other? For now it doesn't. Like a decline and the counts toward 20, it goes by the home.
 
 ## Rules that must always hold
 1. A showing that I accepted never moves unless I approve the new time, and nobody but me can
@@ -20,6 +21,11 @@ None.
 9. Only someone who is an approved agent at that moment can start a tour or ask for a move.
 10. If I'm not an agent and have no tour, I'm never shown a home that isn't mine, and can't ask what
     is free there.
+11. Revising or retrying never moves, resizes or ends an accepted showing, and never accepts one.
+12. Once I decline a tour's showing, that tour never asks for my home again. Declining a move only
+    turns down that time.
+13. Only a tour's own agent, approved at that moment, can revise it or retry a home. A tour's agent,
+    buyer, speed and privacy never change.
 
 ## Other rules
 - A manager stays one when the service is started with another `ADMIN_NAME`, which adds a second,
@@ -49,21 +55,38 @@ None.
   best rank.
 - The next request goes out when no other is open, or after 30 minutes of silence. A home with an
   hour or less left to give notice is asked at once, along with any harder ones.
-- A request expires after a day, or when the showing would start. Its home then leaves the tour for
-  good, as it does when its occupant declines.
+- A request expires after a day, or when the showing would start. Its home then leaves the tour
+  until it's retried.
 - A request that has to move is withdrawn, and a new one is sent in its turn. A tour asks for a home
-  at most 20 times, apart from moves. The last request only gives way to a higher-ranked home or a
-  move, and if it's withdrawn, or its suggestion isn't booked, the home leaves the tour for good.
+  at most 20 times, apart from moves and suggestions that are booked at once. The last request only
+  gives way to a higher-ranked home, a move or a revision, and if it's withdrawn, or its suggestion
+  isn't booked, the home leaves the tour for good.
 - An occupant can use up the 20 requests of a lower-ranked home on the same tour, by changing their
   own hours again and again.
 - A suggestion ends its request, and counts as approval of the suggested time. It's booked unless
   it's outside the tour, or would cost an accepted stop, a pending move or a higher-ranked home. The
-  home then stays off the tour until that time fits, when its occupant is asked for it.
+  home then stays off the tour until that time fits, when its occupant is asked for it, or until the
+  suggestion is forgotten. Retrying the home or lengthening its showing forgets it, and shortening
+  the showing doesn't.
+- The service never proposes a time that overlaps one that the occupant has turned down on that
+  tour, by suggesting another or by declining a move. They can still suggest such a time, and be
+  asked for it once it fits, and the agent can still ask to move to it. A home with no other time is
+  `unavailable`.
 - A suggestion that clashes with another viewer's hold, even a planned one, is refused, and leaves
   the request open.
 - An agent can ask to move an accepted showing to a time that the home's terms allow, up to 20
   times. Both times are held, and unconfirmed stops give way. The old time stands unless the
   occupant accepts, or suggests a time for which no other stop has to give way.
+- A revision keeps an open request if the best plan still has its start and length, and withdraws a
+  pending move that's outside the new window.
+- A home that stays on the list as `declined`, `unanswered`, `asked_too_often` or `removed` stays
+  that way. One that's left off and put back is retried, and lasts 30 minutes unless it's given a
+  length. If it can't be retried, it's left out as `declined` or `asked_too_often`.
+- A decline, the times turned down, and the counts toward 20 requests and 20 moves last as long as
+  the tour, whatever happens to its list or its window.
+- A revision or a retry gets `tour_over` before any other 409, and before a complaint about the
+  window or about which homes are named. Those complaints come before `accepted_stop`, and
+  `too_many_homes` comes last. A null in a revision gets 400.
 - A showing that has begun can't be called off, moved or removed.
 - A showing is private unless both the home and the tour say otherwise.
 - New terms don't change requests that were already sent, or accepted showings, so a shared one stays
@@ -73,4 +96,5 @@ None.
   new requests, apart from a time that its occupant suggested.
 - A tour lasts at most 24 hours, and ends within 366 days. A showing lasts 5 to 240 minutes. A
   member has at most 1,000 homes and 1,000 tours. Nothing limits the number of members.
-- A tour is removed 30 days after it ends, and a request 31 days after its showing's end.
+- A tour is removed 30 days after it ends, and a request 31 days after its showing's end, even if
+  its tour has been put off until later.
