@@ -67,7 +67,7 @@ pub fn accept(edit state: State, showing_id: Str, now: Moment) {
   state.book.accept(showing_id)
 }
 
-// Takes a home off the tour for good, and releases the unconfirmed times that the tour holds there.
+// Takes a home out of the planning, and releases the unconfirmed times that the tour holds there.
 // Only its occupant or its agent can end an accepted showing, so that's for the caller to do first.
 pub fn leave_out(edit state: State, id: Str, home: Str, reason: Reason, now: Moment) {
   require reason.is_final

@@ -54,10 +54,11 @@ fn try_every_answer(callers: [TestClient], occupant: TestClient) {
   }
 }
 
-// Has the caller ask to move a stop of the agent's tour.
-fn try_to_move(caller: TestClient, agent: TestClient, home: Str) {
+// Has the caller try to change a stop of the agent's tour.
+fn try_to_change(caller: TestClient, agent: TestClient, home: Str) {
   tour = agent.get("/tours").text_at("items.0.id")
   _ = caller.post("/tours/{tour}/stops/{home}/move", start_at("15:00"))
+  _ = caller.post("/tours/{tour}/stops/{home}/retry", "")
 }
 
 // An agent who asks for a home finds out which of its times are free. So the same times are held in
@@ -111,7 +112,7 @@ test "an occupant can't tell whether the tour has any other stop, or what become
     agent = if ann.get("/tours").contains(oak) { ann } else { sue }
     meet(fate, pia, agent, oak, () => _ = olga.get("/inbox"))
     try_every_answer([olga], olga)
-    try_to_move(olga, ann, elm)
+    try_to_change(olga, ann, elm)
   })
 }
 
@@ -137,7 +138,7 @@ test "an occupant isn't told whether a request was withdrawn by the agent or for
 
     expect olga.get("/inbox").text_at("items.0.status") == "withdrawn"
     try_every_answer([olga], olga)
-    try_to_move(olga, ann, elm)
+    try_to_change(olga, ann, elm)
   })
 }
 
@@ -160,7 +161,7 @@ test "an occupant isn't told whether a suggestion was outside the tour or clashe
 
     expect counter(olga, "16:15").json_at("booked") == "null"
     try_every_answer([olga], olga)
-    try_to_move(olga, ann, elm)
+    try_to_change(olga, ann, elm)
   })
 }
 
@@ -197,7 +198,7 @@ test "someone who isn't an agent can't tell that another member has a home" {
 
     worlds.also_get(["/homes?limit=1"])
     try_every_answer([olga], olga)
-    try_to_move(olga, sue, elm)
+    try_to_change(olga, sue, elm)
   })
 }
 

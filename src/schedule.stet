@@ -16,6 +16,10 @@ const step_minutes = 5
 // month.
 const max_requests = 20
 
+pub fn has_had_its_requests(book: Book, id: Str, home: Str) -> Bool {
+  book.times_asked(id, home) >= max_requests
+}
+
 pub fn visit_at(id: Str, tour: Tour, stop: Stop, home: Home, start: Minute) -> Visit {
   Visit {
     tour: id,
@@ -100,7 +104,7 @@ fn choice_for(
   }
 
   // Another time would take another request, unless it's the one that they've just suggested.
-  if state.book.times_asked(id, stop.home) >= max_requests {
+  if has_had_its_requests(state.book, id, stop.home) {
     excuse = :asked_too_often
     if offered_by != stop.home { starts.clear() }
   }
@@ -225,7 +229,7 @@ fn follow_up(edit state: State, id: Str, choices: [Choice], now: Moment) {
   state.tours.put(id, Tour { ..tour, review_at: next_review(state.book, id, tour) })
 }
 
-fn expire_requests(edit state: State, id: Str, now: Moment) {
+pub fn expire_requests(edit state: State, id: Str, now: Moment) {
   claim state.keeps_approvals_of(old state)
 
   for (showing_id, showing) in state.book.held_by(id) {

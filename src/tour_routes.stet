@@ -12,6 +12,7 @@ import ./itinerary { Itinerary }
 import ./moves
 import ./paging { Page, PageSize }
 import ./planner
+import ./revisions
 import ./schedule
 import ./slots { NewStart, Slot, WholeMinute }
 import ./state { State, database }
@@ -22,6 +23,7 @@ pub fn add_routes(edit router: http.Router<Text>) {
   router.read("GET /tours", list)
   router.read("GET /tours/:id", show)
   router.write("POST /tours/:id/stops/:home/move", move_stop)
+  router.write("POST /tours/:id/stops/:home/retry", retry_stop)
   router.write("DELETE /tours/:id/stops/:home", remove_stop)
   router.write("POST /tours/:id/cancel", cancel)
 }
@@ -113,6 +115,13 @@ fn move_stop(agent: Agent, request: Request, id: Str, home: Str, sent: NewStart)
   database.write(request, agent.caller, (state, tx) => {
     access.require_agent(state, tx.user_id)
     moves.ask(edit state, tx.user_id, id, home, slots.minute_of(sent.start), tx.now)
+    http.json_of(200, itinerary.of(state, agent.caller, id))
+  })
+}
+
+fn retry_stop(agent: Agent, request: Request, id: Str, home: Str) -> Response {
+  database.write(request, agent.caller, (state, tx) => {
+    revisions.retry(edit state, tx.user_id, id, home, tx.now)
     http.json_of(200, itinerary.of(state, agent.caller, id))
   })
 }

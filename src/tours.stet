@@ -5,7 +5,8 @@ import server/store
 import ./driving { Speed }
 import ./slots { Minute, Slot }
 
-// Why a home isn't on the tour. Unless that's final, each new plan tries the home again.
+// Why a home isn't on the tour. Unless that's final, each new plan tries the home again. Only a
+// retry undoes a final reason.
 pub table Reason  | is_final: Bool {
   unavailable     | false  // Its notice, its hours and its other viewers leave no time.
   no_room         | false  // It would push out a better home, or an accepted one.

@@ -1,0 +1,129 @@
+import server/scenarios { Reply, TestClient, move_clock, stored_rows, wait }
+import ./scenes {
+  answer, counter, inbox, list_home, manager, new_agent, open_request, plan, sign_up, start_tour,
+  with_server,
+}
+
+with scenarios
+
+data Cast {
+  olga: TestClient,
+  pia: TestClient,
+  ann: TestClient,
+  elm: Text,
+  oak: Text,
+  ash: Text,
+  tour: Text,
+}
+
+// Ann's tour has elm and oak, and not ash. Pia has accepted 13:00 at oak, and Olga has been asked
+// for 13:35 at elm.
+fn set_up() -> Cast {
+  (olga, pia, ann) = (sign_up("olga"), sign_up("pia"), new_agent("ann"))
+  (elm, oak) = (list_home(olga, "elm"), list_home(pia, "oak", to: "13:30"))
+  ash = list_home(pia, "ash", from: "14:30", to: "15:00")
+  tour = start_tour(ann, [elm, oak])
+  _ = answer(pia, "accept")
+  expect plan(ann, tour) == "oak 13:00 accepted, elm 13:35 requested"
+  Cast { olga, pia, ann, elm, oak, ash, tour }
+}
+
+fn Cast.plan(self) -> Text { plan(@ann, @tour) }
+
+fn Cast.retry(self, home: Str) -> Reply { @ann.post("{@tour}/stops/{home}/retry", "") }
+
+fn Cast.remove(self, home: Str) { expect @ann.delete("{@tour}/stops/{home}").status() == 200 }
+
+// Returns the status and the code, as in "409 closed", of a call that has to change nothing.
+fn refusal(call: fn() -> Reply) -> Text {
+  before = (stored_rows("tours"), stored_rows("book.rows"))
+  reply = call()
+  expect (stored_rows("tours"), stored_rows("book.rows")) == before
+  "{reply.status()} {reply.text_at("error")}"
+}
+
+test "a retry brings back a home that was removed, or whose request has just run out" {
+  with_server(() => {
+    cast = set_up()
+    (first, ending) = (open_request(cast.olga), each("withdrawn", "expired"))
+    if ending == "withdrawn" { cast.remove(cast.elm) } else { move_clock(24h + 1m) }
+    reply = cast.retry(cast.elm)
+    expect reply.status() == 200 and reply.body == cast.ann.get(cast.tour).body
+    expect cast.plan() == "oak 13:00 accepted, elm 13:35 requested"
+    expect cast.olga.get(first).text_at("status") == ending and open_request(cast.olga) != first
+  })
+}
+
+test "a retried home comes back at its rank, and may still find no room" {
+  with_server(() => {
+    (olga, ann) = (sign_up("olga"), new_agent("ann"))
+    (best, worse) = (list_home(olga, "best", to: "13:30"), list_home(olga, "worse", to: "13:30"))
+    tour = start_tour(ann, [best, worse])
+    _ = ann.post("{tour}/cancel", "")
+    for (home, planned) in [
+      (worse, "worse 13:00 requested, best removed"),
+      (best, "best 13:00 requested, worse no_room"),
+      (worse, "best 13:00 requested, worse no_room"),
+    ] {
+      expect ann.post("{tour}/stops/{home}/retry", "").status() == 200
+      expect plan(ann, tour) == planned
+    }
+  })
+}
+
+test "a retry forgets the occupant's suggestion" {
+  with_server(() => {
+    cast = set_up()
+    _ = counter(cast.olga, "16:45")
+    expect cast.retry(cast.elm).text_at("stops.1.status") == "requested"
+  })
+}
+
+test "a home can't be retried if it's a stop, isn't on the list, or has been declined" {
+  with_server(() => {
+    cast = set_up()
+    for home in [cast.elm, cast.oak] { expect refusal(() => cast.retry(home)) == "409 on_tour" }
+    expect refusal(() => cast.retry(cast.ash)) == "404 not_found"
+
+    request = open_request(cast.olga)
+    if each(true, false) { _ = answer(cast.olga, "accept") }
+    expect cast.olga.post("{request}/decline", "").status() == 200
+    cast.remove(cast.elm)
+    expect refusal(() => cast.retry(cast.elm)) == "409 closed"
+  })
+}
+
+test "a home that has had its 20 requests can't be retried" {
+  with_server(() => {
+    cast = set_up()
+    for _ in 1..20 {
+      cast.remove(cast.elm)
+      expect cast.retry(cast.elm).status() == 200
+    }
+
+    expect refusal(() => cast.retry(cast.elm)) == "409 on_tour"
+    cast.remove(cast.elm)
+    expect refusal(() => cast.retry(cast.elm)) == "409 closed"
+    expect cast.olga.get("/inbox").int_at("items.size") == 20
+  })
+}
+
+test "only a tour's own agent can change it, while they're approved and until it ends" {
+  with_server(() => {
+    (cast, rex) = (set_up(), new_agent("rex"))
+    cast.remove(cast.elm)
+    (method, path, body) = ("POST", "{cast.tour}/stops/{cast.elm}/retry", "")
+    expect refusal(() => rex.call(method, path, body)) == "404 not_found"
+    _ = manager().delete("/agents/ann")
+    for member in [cast.ann, cast.olga, manager()] {
+      expect refusal(() => member.call(method, path, body)) == "403 not_agent"
+    }
+
+    _ = manager().put("/agents/ann", "")
+    move_clock(31h + 59m)
+    expect cast.ann.call(method, path, body).status() == 200
+    move_clock(1m)
+    wait(3s)
+    expect refusal(() => cast.ann.call(method, path, body)) == "409 tour_over"
+  })
+}
