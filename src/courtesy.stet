@@ -10,10 +10,12 @@ fn State.asks_fairly(self, before: Showing?, after: Showing?, now: Moment) -> Bo
   (some(home), some(tour)) = (@homes.get(visit.home), @tours.get(visit.tour)) else return false
   was_suggested =
     tour.stops.any(stop => stop.home == visit.home and stop.suggested == visit.slot.start)
+  was_turned_down = @book.turned_down(visit.tour, visit.home).any(slot => slot.overlaps(visit.slot))
   @agrees_with(visit)
     and slots.moment(visit.slot.start) - now >= 1m * max(home.terms.notice_minutes, 15)
     and tour.window.contains(visit.slot)
     and (was_suggested or home.terms.open_slots(visit.slot) == [visit.slot])
+    and (was_suggested or showing.is_move_request() or not was_turned_down)
     and (showing.is_move_request() or @book.times_asked(visit.tour, visit.home) <= 20)
 }
 

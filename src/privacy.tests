@@ -84,8 +84,10 @@ test "what happens at another home doesn't show whether it's on the same tour" {
     _ = rex.post("/tours", tour_body([oak]).replace(`"}]`, `","minutes":60}]`))
     agent = if ann.get("/tours").contains(oak) { ann } else { sue }
     meet(fate, pia, agent, oak, () => _ = (olga.get("/inbox"), rex.get("/tours")))
-    _ = start_tour(rex, [oak, elm, ash])
+    own = start_tour(rex, [oak, elm, ash])
     try_every_answer([rex, olga], olga)
+    _ = (rex.delete("{own}/stops/{ash}"), rex.post("{own}/stops/{ash}/retry", ""))
+    for caller in [rex, olga] { try_to_change(caller, ann, elm) }
   })
 }
 

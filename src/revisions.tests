@@ -1,7 +1,7 @@
 import server/scenarios { Reply, TestClient, move_clock, stored_rows, wait }
 import ./scenes {
-  answer, counter, inbox, list_home, manager, new_agent, open_request, plan, sign_up, start_tour,
-  with_server,
+  answer, counter, inbox, list_home, manager, new_agent, open_request, plan, sign_up, start_at,
+  start_tour, tour_body, with_server,
 }
 
 with scenarios
@@ -31,6 +31,10 @@ fn set_up() -> Cast {
 fn Cast.plan(self) -> Text { plan(@ann, @tour) }
 
 fn Cast.retry(self, home: Str) -> Reply { @ann.post("{@tour}/stops/{home}/retry", "") }
+
+fn Cast.move(self, home: Str, time: Str) -> Reply {
+  @ann.post("{@tour}/stops/{home}/move", start_at(time))
+}
 
 fn Cast.remove(self, home: Str) { expect @ann.delete("{@tour}/stops/{home}").status() == 200 }
 
@@ -71,11 +75,44 @@ test "a retried home comes back at its rank, and may still find no room" {
   })
 }
 
-test "a retry forgets the occupant's suggestion" {
+test "a retry forgets the suggestion, and keeps clear of the times that were turned down" {
+  with_server(() => {
+    (cast, rex) = (set_up(), new_agent("rex"))
+    for next in ["14:05", "14:35", "15:05", "15:35", "16:05"] {
+      _ = (counter(cast.olga, "16:45"), cast.retry(cast.elm))
+      expect cast.plan() == "oak 13:00 accepted, elm {next} requested"
+    }
+
+    _ = (counter(cast.olga, "16:45"), cast.retry(cast.elm))
+    expect cast.plan() == "oak 13:00 accepted, elm no_room"
+
+    // That's nothing to another tour.
+    whole_afternoon = tour_body([cast.elm]).replace(`"}]`, `","minutes":240}]`)
+    expect rex.post("/tours", whole_afternoon).text_at("stops.0.status") == "requested"
+  })
+}
+
+test "a move that's declined or countered turns its time down, and one that's ignored doesn't" {
   with_server(() => {
     cast = set_up()
-    _ = counter(cast.olga, "16:45")
-    expect cast.retry(cast.elm).text_at("stops.1.status") == "requested"
+    _ = (counter(cast.olga, "16:00"), cast.move(cast.elm, "14:05"))
+    ending = each("declined", "countered", "ignored")
+    if ending == "declined" { _ = answer(cast.olga, "decline") }
+    if ending == "countered" { _ = counter(cast.olga, "18:00") }
+    if ending == "ignored" { move_clock(24h + 1m) }
+    cast.remove(cast.elm)
+    _ = cast.retry(cast.elm)
+    next = if ending == "ignored" { "14:05" } else { "14:35" }
+    expect cast.plan() == "oak 13:00 accepted, elm {next} requested"
+  })
+}
+
+test "an occupant can suggest a time that they turned down, and the agent can ask to move to one" {
+  with_server(() => {
+    cast = set_up()
+    _ = (counter(cast.olga, "18:00"), cast.retry(cast.elm), counter(cast.olga, "13:35"))
+    expect cast.plan() == "oak 13:00 accepted, elm 13:35 accepted"
+    expect cast.move(cast.elm, "14:05").status() == 200
   })
 }
 

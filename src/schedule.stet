@@ -36,7 +36,7 @@ pub fn visit_at(id: Str, tour: Tour, stop: Stop, home: Home, start: Minute) -> V
 }
 
 // The starts from `earliest` on that the home's occupant and its other viewers allow, in rising
-// order.
+// order. An occupant may suggest a time that they once turned down.
 fn open_starts(
   book: Book,
   id: Str,
@@ -57,13 +57,14 @@ fn open_starts(
     }
   }
 
-  taken = book.taken_during(Visit {
+  var ruled_out = book.taken_during(Visit {
     ..visit_at(id, tour, stop, home, tour.window.start),
     slot: tour.window,
   })
 
+  if stop.suggested is none { ruled_out.append(book.turned_down(id, stop.home)) }
   starts.retain(
-    start => not taken.any(slot => slot.overlaps(slots.starting_at(start, stop.minutes)))
+    start => not ruled_out.any(slot => slot.overlaps(slots.starting_at(start, stop.minutes)))
   )
   starts
 }

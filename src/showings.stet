@@ -47,6 +47,11 @@ pub fn Showing.open_request(self) -> Asked? {
 
 pub fn Showing.is_move_request(self) -> Bool { @status is :requested and @replaces is not none }
 
+// Whether its occupant said no to this time, by suggesting another or by declining a move.
+fn Showing.is_turned_down(self) -> Bool {
+  @status is :countered or (@status is :declined and @replaces is not none)
+}
+
 pub fn Showing.is_upcoming(self, now: Moment) -> Bool {
   @status is :accepted and now < slots.moment(@visit.slot.start)
 }
@@ -108,7 +113,8 @@ data ShowingIndexes {
   held_by: store.Index<Text>,          // by tour
   inbox: store.Index<(Text, Moment)>,  // by occupant
   inbox_by_status: store.Index<(Text, Text, Moment)>,
-  asked_for: store.Index<(Text, Text)>,  // by tour and home, apart from moves
+  asked_for: store.Index<(Text, Text)>,    // by tour and home, apart from moves
+  turned_down: store.Index<(Text, Text)>,  // by tour and home
   removal: store.Due,
 }
 
@@ -120,6 +126,7 @@ ShowingIndexes is store.Indexes<Text, Showing> {
       @held_by.add(showing.visit.tour)
     }
 
+    if showing.is_turned_down() { @turned_down.add((showing.visit.tour, showing.visit.home)) }
     if showing.asked is some(asked) {
       @inbox.add((showing.visit.occupant, asked.at))
       @inbox_by_status.add((showing.visit.occupant, showing.status.name, asked.at))
@@ -168,6 +175,11 @@ pub fn Book.holds_nothing_for(self, tour: Str) -> Bool {
 // How many times this tour has asked for this home, not counting moves.
 pub fn Book.times_asked(self, tour: Str, home: Str) -> Int {
   @rows.count_by(it => it.asked_for, (tour, home))
+}
+
+// The times that this home's occupant has turned down on this tour.
+pub fn Book.turned_down(self, tour: Str, home: Str) -> List<Slot> {
+  @rows.all_with_key(it => it.turned_down, (tour, home)).values().map(showing => showing.visit.slot)
 }
 
 // A page of ids of the showings that this occupant has been asked about, newest first.

@@ -200,13 +200,28 @@ test "a tour asks for a home at most 20 times" {
   var before = elm_and_tour()
   (earlier, now) = (each(19, 20), Moment.epoch())
   for i in 0..earlier {
-    before.book.plan("{i}", showings.visit("t1", "elm", 100))
+    before.book.plan("{i}", showings.visit("t1", "elm", 60))
     before.book.ask("{i}", now)
     before.book.end("{i}", if i % 2 == 0 { :withdrawn } else { :countered })
   }
 
   before.book.plan("next", showings.visit("t1", "elm", 100))
   expect is_allowed_in(before, "", now, state => state.book.ask("next", now)) == (earlier == 19)
+}
+
+test "a time that was turned down is only asked for if it's suggested" {
+  var before = elm_and_tour()
+  (start, is_suggested, now) = (each(70, 71, 100, 129, 130), each(true, false), Moment.epoch())
+  before.book.plan("s1", showings.visit("t1", "elm", 100))
+  before.book.ask("s1", now)
+  before.book.end("s1", :countered)
+  before.book.plan("s2", showings.visit("t1", "elm", start))
+  if is_suggested {
+    _ = before.tours.update("t1", tour => tour.stops[0].suggested = start)
+  }
+
+  expect is_allowed_in(before, "", now, state => state.book.ask("s2", now))
+    == (is_suggested or start is 70 | 130)
 }
 
 test "a request has the privacy that's asked for when it's sent" {
