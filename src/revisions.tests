@@ -145,6 +145,25 @@ test "a home that has had its 20 requests can't be retried" {
   })
 }
 
+test "a suggestion that's booked at once doesn't count as a request" {
+  with_server(() => {
+    cast = set_up()
+
+    // Each request turns down another half hour, so the afternoon only has room for a few.
+    for i in 1..20 {
+      if i <= 3 {
+        expect counter(cast.olga, "16:30").text_at("booked.status") == "accepted"
+      }
+
+      cast.remove(cast.elm)
+      expect cast.retry(cast.elm).status() == 200
+    }
+
+    cast.remove(cast.elm)
+    expect refusal(() => cast.retry(cast.elm)) == "409 closed"
+  })
+}
+
 test "only a tour's own agent can change it, while they're approved and until it ends" {
   with_server(() => {
     (cast, rex) = (set_up(), new_agent("rex"))

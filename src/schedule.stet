@@ -158,7 +158,7 @@ pub fn rebuild_with_offer(edit state: State, offer: Visit, now: Moment) -> Text?
   choices = replan(edit state, offer.tour, now, offered_by: offer.home)
   var booked: Text? = none
   if holds.hold_at(state.book, offer.tour, offer.home) is some((id, held)) and held.visit == offer {
-    state.book.ask(id, now)
+    state.book.ask(id, now, is_offer: true)
     state.book.accept(id)
     booked = id
   }

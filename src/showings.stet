@@ -30,11 +30,12 @@ pub table Status | holds_time: Bool {
   withdrawn      | false  // The tour no longer wants it. The occupant isn't told why.
 }
 
-pub data Asked { at: Moment, expires: Moment }
+// `is_offer` marks a suggestion that was booked at once, so that nobody had to be asked.
+pub data Asked { at: Moment, expires: Moment, is_offer: Bool = false }
 
 // An occupant has a day to answer, unless the showing starts sooner.
-fn Asked.new(now: Moment, start: Minute) -> Asked {
-  Asked { at: now, expires: min(now + 24h, slots.moment(start)) }
+fn Asked.new(now: Moment, start: Minute, is_offer: Bool = false) -> Asked {
+  Asked { at: now, expires: min(now + 24h, slots.moment(start)), is_offer }
 }
 
 // `asked` is none while it's only planned. `replaces` is the accepted showing that this one was
@@ -46,6 +47,9 @@ pub fn Showing.open_request(self) -> Asked? {
 }
 
 pub fn Showing.is_move_request(self) -> Bool { @status is :requested and @replaces is not none }
+
+// Whether it counts toward the limit on a tour's requests for a home.
+pub fn Showing.counts_as_request(self) -> Bool { @asked?.is_offer == false and @replaces is none }
 
 // Whether its occupant said no to this time, by suggesting another or by declining a move.
 fn Showing.is_turned_down(self) -> Bool {
@@ -113,7 +117,7 @@ data ShowingIndexes {
   held_by: store.Index<Text>,          // by tour
   inbox: store.Index<(Text, Moment)>,  // by occupant
   inbox_by_status: store.Index<(Text, Text, Moment)>,
-  asked_for: store.Index<(Text, Text)>,    // by tour and home, apart from moves
+  asked_for: store.Index<(Text, Text)>,    // by tour and home
   turned_down: store.Index<(Text, Text)>,  // by tour and home
   removal: store.Due,
 }
@@ -130,7 +134,7 @@ ShowingIndexes is store.Indexes<Text, Showing> {
     if showing.asked is some(asked) {
       @inbox.add((showing.visit.occupant, asked.at))
       @inbox_by_status.add((showing.visit.occupant, showing.status.name, asked.at))
-      if showing.replaces is none { @asked_for.add((showing.visit.tour, showing.visit.home)) }
+      if showing.counts_as_request() { @asked_for.add((showing.visit.tour, showing.visit.home)) }
     }
   }
 }
@@ -172,7 +176,7 @@ pub fn Book.holds_nothing_for(self, tour: Str) -> Bool {
   @held_by(tour).is_empty()
 }
 
-// How many times this tour has asked for this home, not counting moves.
+// How many times this tour has asked for this home, not counting moves or offers.
 pub fn Book.times_asked(self, tour: Str, home: Str) -> Int {
   @rows.count_by(it => it.asked_for, (tour, home))
 }
@@ -246,7 +250,7 @@ fn Book.holding(self, id: Str) -> Showing {
 }
 
 // Puts a planned showing in its occupant's inbox.
-pub fn Book.ask(edit self, id: Str, now: Moment) {
+pub fn Book.ask(edit self, id: Str, now: Moment, is_offer: Bool = false) {
   claim if (old self).is_free_of_clashes() { @is_free_of_clashes() }
 
   showing = @holding(id)
@@ -254,7 +258,7 @@ pub fn Book.ask(edit self, id: Str, now: Moment) {
   @rows.put(id, Showing {
     ..showing,
     status: :requested,
-    asked: Asked(now, showing.visit.slot.start),
+    asked: Asked(now, showing.visit.slot.start, is_offer),
   })
 }
 
