@@ -11,12 +11,13 @@ fn State.asks_fairly(self, before: Showing?, after: Showing?, now: Moment) -> Bo
   was_suggested =
     tour.stops.any(stop => stop.home == visit.home and stop.suggested == visit.slot.start)
   was_turned_down = @book.turned_down(visit.tour, visit.home).any(slot => slot.overlaps(visit.slot))
+  requests = @book.times_asked(visit.tour, visit.home) + tour.old_requests_for(visit.home)
   @agrees_with(visit)
     and slots.moment(visit.slot.start) - now >= 1m * max(home.terms.notice_minutes, 15)
     and tour.window.contains(visit.slot)
     and (was_suggested or home.terms.open_slots(visit.slot) == [visit.slot])
     and (was_suggested or showing.is_move_request() or not was_turned_down)
-    and (showing.is_move_request() or @book.times_asked(visit.tour, visit.home) <= 20)
+    and (showing.is_move_request() or requests <= 20)
 }
 
 // Whether the tour holds one time at each stop that's on it, and nothing else but one other time
@@ -32,11 +33,20 @@ fn State.holds_just_its_stops(self, id: Str) -> Bool {
   })
 }
 
-// The tours whose stops or showings differ from what they were before this change.
+// Whether each time that the tour holds is in its window, and as long as its stop.
+fn State.holds_only_times_that_fit(self, id: Str) -> Bool {
+  tour = @tours.get(id) else return true
+  @book.held_by(id).all(((_, Showing { visit, .. })) => {
+    tour.window.contains(visit.slot)
+      and tour.stops.any(stop => stop.home == visit.home and stop.minutes == visit.slot.minutes())
+  })
+}
+
+// The tours whose window, stops or showings differ from what they were before this change.
 fn State.rearranged_tours(self, before: State) -> Set<Text> {
   var ids = Set<Text>()
   _ = @tours.all_changes(before.tours, (id, was, new) => {
-    if was?.stops != new?.stops { ids.add(id) }
+    if was?.stops != new?.stops or was?.window != new?.window { ids.add(id) }
     true
   })
 

@@ -1,7 +1,7 @@
 // The facts about homes and tours that showings rely on, and what it means to keep them.
 part of state
 
-// In these two, none stands for a row that isn't there.
+// In these three, none stands for a row that isn't there.
 fn is_same_home(before: Home?, after: Home?) -> Bool {
   was = before else return true
   after is some(new)
@@ -13,9 +13,25 @@ fn is_same_home(before: Home?, after: Home?) -> Bool {
 fn is_same_tour(before: Tour?, after: Tour?) -> Bool {
   (some(was), some(new)) = (before, after) else return true
   new.agent == was.agent
-    and new.window == was.window
+    and new.buyer == was.buyer
     and new.speed == was.speed
     and new.is_private == was.is_private
+}
+
+// Whether the change is one that takes a revision or a retry.
+fn is_revised(before: Tour?, after: Tour?) -> Bool {
+  (some(was), some(new)) = (before, after) else return false
+  new.window != was.window
+    or new.stops.size != was.stops.size
+    or any rank in 0..was.stops.size { not is_same_wish(was.stops[rank], new.stops[rank]) }
+}
+
+// Whether the stop has its home and its length, and has been given no second chance.
+fn is_same_wish(was: Stop, new: Stop) -> Bool {
+  new.home == was.home
+    and new.minutes == was.minutes
+    and (was.is_wanted() or not new.is_wanted())
+    and (was.suggested is none or new.suggested is not none)
 }
 
 // Whether the visit has its home's and its tour's facts, and the privacy that they ask for now.

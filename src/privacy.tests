@@ -59,6 +59,7 @@ fn try_to_change(caller: TestClient, agent: TestClient, home: Str) {
   tour = agent.get("/tours").text_at("items.0.id")
   _ = caller.post("/tours/{tour}/stops/{home}/move", start_at("15:00"))
   _ = caller.post("/tours/{tour}/stops/{home}/retry", "")
+  _ = caller.patch("/tours/{tour}", start_at("12:00"))
 }
 
 // An agent who asks for a home finds out which of its times are free. So the same times are held in

@@ -1,12 +1,18 @@
 // Revising a tour and retrying its homes, for its agent. Accepted showings stay as they are.
 import error
+import json { Json }
 import ./access
 import ./holds
 import ./schedule
 import ./showings { Book }
-import ./slots
+import ./slots { WholeMinute }
 import ./state { State }
 import ./tours { Reason, Stop, Tour }
+import ./wishes
+
+// What's left out stays as it is.
+pub data Revision { start: WholeMinute?, end: WholeMinute? }
+pub Revision is Json { null_is_none = false }
 
 // Fails unless this agent may change the tour now. Overdue requests end first, so that it makes no
 // difference if the job that ends them is late.
@@ -21,22 +27,46 @@ fn tour_to_change(edit state: State, agent: Str, id: Str, now: Moment) -> Tour {
 }
 
 // Why the tour can never ask for this home again, if it can't.
-fn closed_as(book: Book, id: Str, stop: Stop) -> Reason? {
+fn closed_as(book: Book, id: Str, tour: Tour, stop: Stop) -> Reason? {
   if stop.left_out == :declined { return :declined }
-  if schedule.has_had_its_requests(book, id, stop.home) { :asked_too_often } else { none }
+  if schedule.has_had_its_requests(book, id, tour, stop.home) { :asked_too_often } else { none }
 }
 
 // Gives a home that's left out another chance.
 pub fn retry(edit state: State, agent: Str, id: Str, home: Str, now: Moment) {
-  stop = tour_to_change(edit state, agent, id, now).stop_at(home)
+  tour = tour_to_change(edit state, agent, id, now)
+  stop = tour.stop_at(home)
   if stop.left_out is none {
     fail error.conflict("that home is on the tour", code: "on_tour")
   }
 
-  if closed_as(state.book, id, stop) is not none {
+  if closed_as(state.book, id, tour, stop) is not none {
     fail error.conflict("this tour can't ask for that home again", code: "closed")
   }
 
   holds.edit_stop(edit state, id, home, it => (it.suggested, it.left_out) = (none, none))
   schedule.rebuild(edit state, id, now)
+}
+
+pub fn revise(edit state: State, agent: Str, id: Str, revision: Revision, now: Moment) {
+  var tour = tour_to_change(edit state, agent, id, now)
+  start = revision.start.map(slots.minute_of) else tour.window.start
+  end = revision.end.map(slots.minute_of) else tour.window.end
+  tour.window = wishes.window(start, end, now)
+  release_misfits(edit state, id, tour, now)
+  state.tours.put(id, tour)
+  schedule.rebuild(edit state, id, now)
+}
+
+// Releases the times that the revised tour can't use, since a plan takes it for granted that it
+// can keep an open request. Fails if one of them is accepted.
+fn release_misfits(edit state: State, id: Str, revised: Tour, now: Moment) {
+  for (showing_id, showing) in state.book.held_by(id) {
+    if revised.window.contains(showing.visit.slot) { continue }
+    if showing.status is :accepted {
+      fail error.conflict("take an accepted showing off the tour first", code: "accepted_stop")
+    }
+
+    holds.release(edit state, showing_id, :withdrawn, now)
+  }
 }

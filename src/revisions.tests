@@ -1,7 +1,7 @@
-import server/scenarios { Reply, TestClient, move_clock, stored_rows, wait }
+import server/scenarios { Reply, TestClient, becomes_true, day, move_clock, stored_rows, wait }
 import ./scenes {
-  answer, counter, inbox, list_home, manager, new_agent, open_request, plan, sign_up, start_at,
-  start_tour, tour_body, with_server,
+  answer, counter, inbox, list_home, log_in, manager, new_agent, open_request, plan, sign_up,
+  start_at, start_tour, tour_body, with_server,
 }
 
 with scenarios
@@ -31,6 +31,13 @@ fn set_up() -> Cast {
 fn Cast.plan(self) -> Text { plan(@ann, @tour) }
 
 fn Cast.retry(self, home: Str) -> Reply { @ann.post("{@tour}/stops/{home}/retry", "") }
+
+// Sends these members of a revision, such as `end("17:15")`.
+fn Cast.revise(self, members: [Text]) -> Reply { @ann.patch(@tour, "\{{members.join(",")}}") }
+
+fn start(time: Str, date: Str = "03-02") -> Text { "\"start\":\"2027-{date}T{time}:00Z\"" }
+
+fn end(time: Str, date: Str = "03-02") -> Text { "\"end\":\"2027-{date}T{time}:00Z\"" }
 
 fn Cast.move(self, home: Str, time: Str) -> Reply {
   @ann.post("{@tour}/stops/{home}/move", start_at(time))
@@ -168,7 +175,9 @@ test "only a tour's own agent can change it, while they're approved and until it
   with_server(() => {
     (cast, rex) = (set_up(), new_agent("rex"))
     cast.remove(cast.elm)
-    (method, path, body) = ("POST", "{cast.tour}/stops/{cast.elm}/retry", "")
+    (method, path, body) =
+      each(("POST", "{cast.tour}/stops/{cast.elm}/retry", ""), ("PATCH", cast.tour, "\{}"))
+
     expect refusal(() => rex.call(method, path, body)) == "404 not_found"
     _ = manager().delete("/agents/ann")
     for member in [cast.ann, cast.olga, manager()] {
@@ -181,5 +190,94 @@ test "only a tour's own agent can change it, while they're approved and until it
     move_clock(1m)
     wait(3s)
     expect refusal(() => cast.ann.call(method, path, body)) == "409 tour_over"
+  })
+}
+
+test "an open request stays open while it's wholly in the window" {
+  with_server(() => {
+    cast = set_up()
+    request = open_request(cast.olga)
+    expect cast.revise([start("12:00"), end("14:05")]).body == cast.ann.get(cast.tour).body
+    expect open_request(cast.olga) == request
+    expect cast.revise([end("14:04")]).text_at("start") == "2027-03-02T12:00:00Z"
+    expect cast.plan() == "oak 13:00 accepted, elm no_room"
+    expect inbox(cast.olga) == "elm 13:35 withdrawn"
+  })
+}
+
+test "a suggestion that now fits is asked for, even if it overlaps the time that it turned down" {
+  with_server(() => {
+    cast = set_up()
+    _ = (cast.revise([end("14:05")]), counter(cast.olga, "13:45"), cast.revise([end("14:15")]))
+    expect cast.plan() == "oak 13:00 accepted, elm 13:45 requested"
+  })
+}
+
+test "a revised window is checked as a new tour's is, and has to keep the accepted showings" {
+  with_server(() => {
+    cast = set_up()
+    for (member, refused) in [
+      (end("13:00"), "400 bad_window"),
+      (end("13:01", "03-03"), "400 bad_window"),
+      (start("16:59", "03-01"), "400 bad_window"),
+      ("{start("08:00", "03-01")},{end("09:00", "03-01")}", "400 bad_window"),
+      ("{start("13:00")},{end("17:00")}".replace("2027", "2029"), "400 bad_window"),
+      (start("13:01"), "409 accepted_stop"),
+      (end("13:29"), "409 accepted_stop"),
+    ] {
+      expect refusal(() => cast.revise([member])) == refused
+    }
+
+    for member in [`"end":null`, `"buyer":"Cy"`, `"is_private":false`, `"speed_kph":30`] {
+      expect refusal(() => cast.revise([member])).starts_with("400")
+    }
+
+    expect cast.revise([end("17:00").replace(":00Z", ":30Z")]).status() == 400
+  })
+}
+
+test "a pending move stays while it's in the window, and then its time goes to a waiting tour" {
+  with_server(() => {
+    (cast, rex) = (set_up(), new_agent("rex"))
+    _ = (answer(cast.olga, "accept"), cast.move(cast.elm, "16:30"), cast.revise([start("12:00")]))
+    rival =
+      "/tours/{rex.post("/tours", tour_body([cast.elm]).replace("T13:00", "T16:30")).text_at("id")}"
+    expect plan(rex, rival) == "elm unavailable"
+    _ = cast.revise([end("16:59")])
+    expect cast.plan() == "oak 13:00 accepted, elm 13:35 accepted"
+    expect becomes_true(5s, () => plan(rex, rival) == "elm 16:30 requested")
+    expect inbox(cast.olga) == "elm 13:35 accepted, elm 16:30 requested, elm 16:30 withdrawn"
+  })
+}
+
+// Lets days pass. That outlasts everyone's session.
+fn Cast.skip(edit self, days: Int) {
+  move_clock(day * days)
+  wait(5s)
+  (@olga, @pia, @ann) = (log_in("olga"), log_in("pia"), log_in("ann"))
+}
+
+test "a tour that's put off outlasts its old requests, and still counts them and their declines" {
+  with_server(() => {
+    var cast = set_up()
+    for _ in 1..19 {
+      cast.remove(cast.elm)
+      _ = cast.retry(cast.elm)
+    }
+
+    cast.remove(cast.elm)
+    _ = cast.pia.post("/inbox/{cast.pia.get("/inbox").text_at("items.0.id")}/decline", "")
+    expect cast.revise([start("13:00", "06-01"), end("17:00", "06-01")]).status() == 200
+
+    cast.skip(40)
+    expect inbox(cast.olga) == "" and inbox(cast.pia) == ""
+    expect cast.retry(cast.elm).text_at("stops.0.start") == "2027-06-01T13:00:00Z"
+    cast.remove(cast.elm)
+    for home in [cast.elm, cast.oak] { expect refusal(() => cast.retry(home)) == "409 closed" }
+
+    cast.skip(81)
+    expect cast.plan() == "elm removed, oak declined"
+    cast.skip(3)
+    expect stored_rows("tours").is_empty() and stored_rows("book.rows").is_empty()
   })
 }

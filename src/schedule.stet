@@ -16,8 +16,8 @@ const step_minutes = 5
 // month.
 const max_requests = 20
 
-pub fn has_had_its_requests(book: Book, id: Str, home: Str) -> Bool {
-  book.times_asked(id, home) >= max_requests
+pub fn has_had_its_requests(book: Book, id: Str, tour: Tour, home: Str) -> Bool {
+  book.times_asked(id, home) + tour.old_requests_for(home) >= max_requests
 }
 
 pub fn visit_at(id: Str, tour: Tour, stop: Stop, home: Home, start: Minute) -> Visit {
@@ -105,7 +105,7 @@ fn choice_for(
   }
 
   // Another time would take another request, unless it's the one that they've just suggested.
-  if has_had_its_requests(state.book, id, stop.home) {
+  if has_had_its_requests(state.book, id, tour, stop.home) {
     excuse = :asked_too_often
     if offered_by != stop.home { starts.clear() }
   }

@@ -60,8 +60,8 @@ pub fn Showing.is_upcoming(self, now: Moment) -> Bool {
   @status is :accepted and now < slots.moment(@visit.slot.start)
 }
 
-// This is a day longer than a tour is kept, so that a tour never outlasts its showings.
-fn Showing.kept_until(self) -> Moment { slots.moment(@visit.slot.end) + 24h * 31 }
+// This is a day longer than a tour is kept, so that a tour never outlasts the times that it holds.
+pub fn Showing.kept_until(self) -> Moment { slots.moment(@visit.slot.end) + 24h * 31 }
 
 // Whether two parties would be in a home together, when one of them was promised privacy.
 pub fn Visit.intrudes_on(self, other: Visit) -> Bool {
@@ -176,7 +176,7 @@ pub fn Book.holds_nothing_for(self, tour: Str) -> Bool {
   @held_by(tour).is_empty()
 }
 
-// How many times this tour has asked for this home, not counting moves or offers.
+// How many of this tour's requests for this home are in the book, not counting moves or offers.
 pub fn Book.times_asked(self, tour: Str, home: Str) -> Int {
   @rows.count_by(it => it.asked_for, (tour, home))
 }

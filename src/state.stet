@@ -8,7 +8,7 @@ import ./homes { Home, Homes }
 import ./rounds { Rounds }
 import ./showings { Book, Showing, Visit }
 import ./slots
-import ./tours { Tour, Tours }
+import ./tours { Stop, Tour, Tours }
 
 pub type State {
   pub homes: Homes = store.Table(),
@@ -55,6 +55,12 @@ pub State is saved_state.Stored {
     kept_moved_by_agent = tx.keeps_rule("only an agent asks for a move", moved_by_agent)
     proved require kept_moved_by_agent
 
+    revised_by_agent = tours.all_changes(before.tours, (_, was, new) => {
+      if is_revised(was, new) { is_agent and was?.agent == tx.user_id } else { true }
+    })
+
+    tx.guard_rule("only its agent revises a tour or retries a home", revised_by_agent)
+
     only_own_homes = homes.all_old_rows(before.homes, home => home.occupant == tx.user_id)
       and homes.all_new_values(before.homes, home => home.occupant, id => id == tx.user_id)
     kept_only_own_homes =
@@ -67,7 +73,7 @@ pub State is saved_state.Stored {
     proved require kept_homes_stay
 
     tours_stay = tours.all_changes(before.tours, (_, was, new) => is_same_tour(was, new))
-    kept_tours_stay = tx.keeps_rule("a tour keeps its agent, window, speed and privacy", tours_stay)
+    kept_tours_stay = tx.keeps_rule("a tour keeps its agent, buyer, speed and privacy", tours_stay)
     proved require kept_tours_stay
 
     visits_are_true = book.all_new_visits(before.book, visit => after.agrees_with(visit))
@@ -94,9 +100,15 @@ pub State is saved_state.Stored {
       book.all_changes(before.book, (was, new) => after.asks_fairly(was, new, tx.now)),
     )
 
+    rearranged = after.rearranged_tours(before)
     tx.guard_rule(
       "a tour holds just the times of its stops",
-      after.rearranged_tours(before).all(id => after.holds_just_its_stops(id)),
+      rearranged.all(id => after.holds_just_its_stops(id)),
+    )
+
+    tx.guard_rule(
+      "a tour's times are in its window, and have its stops' lengths",
+      rearranged.all(id => after.holds_only_times_that_fit(id)),
     )
 
     tx.guard_rule(

@@ -103,12 +103,48 @@ test "a home is never removed, and only its terms change" {
   expect not may_edit_home("olga", home => home.place.latitude = 1.0)
 }
 
-test "a tour keeps its agent, window, speed and privacy" {
+test "a tour keeps its agent, buyer, speed and privacy" {
   expect may_edit_tour(tour => tour.review_at += 1h)
   expect not may_edit_tour(tour => tour.agent = "rex")
-  expect not may_edit_tour(tour => tour.window = slots.starting_at(0, 30))
+  expect not may_edit_tour(tour => tour.buyer = Private<Text>("ann", "Cy"))
   expect not may_edit_tour(tour => tour.speed = 5)
   expect not may_edit_tour(tour => tour.is_private = false)
+}
+
+type Revision = window | length | home | list | brought_back | suggestion_forgotten
+
+test "only its own agent revises a tour or retries a home, and only while approved" {
+  var before = elm_and_tour()
+  before.agents.put("rex", ())
+  _ = before.tours.update("t1", tour => {
+    tour.stops[0] = Stop { ..elm_stop, left_out: :removed, suggested: 300 }
+  })
+
+  (user, is_approved) = (each("ann", "rex", "olga", ""), each(true, false))
+  if not is_approved { before.agents.remove("ann") }
+  revision = each(Revision.all)
+  expect is_allowed_in(before, user, Moment.epoch(), state => {
+    _ = state.tours.update("t1", tour => match revision {
+      :window => tour.window = slots.starting_at(0, 30)
+      :length => tour.stops[0].minutes = 15
+      :home => tour.stops[0].home = "oak"
+      :list => tour.stops.push(Stop { ..elm_stop, home: "oak", left_out: :no_room })
+      :brought_back => tour.stops[0].left_out = :no_room
+      :suggestion_forgotten => tour.stops[0].suggested = none
+    })
+  }) == (user == "ann" and is_approved)
+}
+
+test "a tour's times are in its window, and have its stops' lengths" {
+  var before = elm_and_tour()
+  before.book.plan("s1", showings.visit("t1", "elm", 100))
+  before.book.accept("s1")
+  (start, end, minutes) = (each(100, 101), each(129, 130), each(29, 30, 31))
+  expect is_allowed_in(before, "ann", Moment.epoch(), state => {
+    _ = state.tours.update("t1", tour => {
+      (tour.window, tour.stops[0].minutes) = (slots.Slot { start, end }, minutes)
+    })
+  }) == ((start, end, minutes) == (100, 130, 30))
 }
 
 test "a member lists at most 1,000 homes" {
@@ -205,8 +241,11 @@ test "a tour asks for a home at most 20 times" {
     before.book.end("{i}", if i % 2 == 0 { :withdrawn } else { :countered })
   }
 
+  old_home = each("elm", "oak")
+  _ = before.tours.update("t1", tour => tour.old_requests = [old_home])
   before.book.plan("next", showings.visit("t1", "elm", 100))
-  expect is_allowed_in(before, "", now, state => state.book.ask("next", now)) == (earlier == 19)
+  expect is_allowed_in(before, "", now, state => state.book.ask("next", now))
+    == (earlier == 19 and old_home != "elm")
 }
 
 test "a time that was turned down is only asked for if it's suggested" {

@@ -11,17 +11,18 @@ import ./ids
 import ./itinerary { Itinerary }
 import ./moves
 import ./paging { Page, PageSize }
-import ./planner
-import ./revisions
+import ./revisions { Revision }
 import ./schedule
-import ./slots { NewStart, Slot, WholeMinute }
+import ./slots { NewStart, WholeMinute }
 import ./state { State, database }
-import ./tours { ShowingMinutes, Stop, Tour }
+import ./tours { Tour }
+import ./wishes { Wishes }
 
 pub fn add_routes(edit router: http.Router<Text>) {
   router.write("POST /tours", create)
   router.read("GET /tours", list)
   router.read("GET /tours/:id", show)
+  router.write("PATCH /tours/:id", revise)
   router.write("POST /tours/:id/stops/:home/move", move_stop)
   router.write("POST /tours/:id/stops/:home/retry", retry_stop)
   router.write("DELETE /tours/:id/stops/:home", remove_stop)
@@ -29,8 +30,6 @@ pub fn add_routes(edit router: http.Router<Text>) {
 }
 
 type BuyerName = Text where not it.is_blank() and it.size <= 500
-data Wish { home: Text, minutes: ShowingMinutes = 30 }
-type Wishes = List<Wish> where 1 <= it.size <= planner.max_homes, "must have 1 to 10 homes"
 
 // `homes` are in order of rank, best first.
 data NewTour is Json {
@@ -42,38 +41,6 @@ data NewTour is Json {
   is_private: Bool = true,
 }
 
-fn NewTour.window(self, now: Moment) -> Slot {
-  (start, end) = (slots.minute_of(@start), slots.minute_of(@end))
-  error.check(
-    start < end <= start + 24 * 60,
-    "a tour ends within a day of its start",
-    code: "bad_window",
-  )
-  error.check(
-    now < slots.moment(end) <= now + 24h * 366,
-    "a tour ends in the coming year",
-    code: "bad_window",
-  )
-
-  Slot { start, end }
-}
-
-fn NewTour.stops(self, state: State) -> List<Stop> {
-  var stops = List<Stop>()
-  for wish in @homes {
-    home = state.homes.get(wish.home)
-      else fail error.bad_request("a home isn't listed", code: "unknown_home")
-    error.check(
-      stops.all(stop => stop.home != wish.home),
-      "a home is named twice",
-      code: "repeated_home",
-    )
-    stops.push(Stop { home: wish.home, address: home.address, minutes: wish.minutes })
-  }
-
-  stops
-}
-
 fn create(agent: Agent, request: Request, new: NewTour) -> Response {
   database.write(request, agent.caller, (state, tx) => {
     access.require_agent(state, tx.user_id)
@@ -83,10 +50,10 @@ fn create(agent: Agent, request: Request, new: NewTour) -> Response {
       agent: tx.user_id,
       agent_name: error.found(tx.members.get(tx.user_id)).name,
       buyer: Private<Text>(tx.user_id, new.buyer),
-      window: new.window(tx.now),
+      window: wishes.window(slots.minute_of(new.start), slots.minute_of(new.end), tx.now),
       speed: new.speed_kph,
       is_private: new.is_private,
-      stops: new.stops(state),
+      stops: wishes.stops(state, new.homes),
       review_at: tx.now,
     })
 
@@ -109,6 +76,13 @@ fn list(caller: SignedIn<Text>, request: Request, wanted: Wanted) -> Page<Itiner
 
 fn show(caller: SignedIn<Text>, request: Request, id: Str) -> Itinerary {
   database.read(request, state => itinerary.of(state, caller, id))
+}
+
+fn revise(agent: Agent, request: Request, id: Str, revision: Revision) -> Response {
+  database.write(request, agent.caller, (state, tx) => {
+    revisions.revise(edit state, tx.user_id, id, revision, tx.now)
+    http.json_of(200, itinerary.of(state, agent.caller, id))
+  })
 }
 
 fn move_stop(agent: Agent, request: Request, id: Str, home: Str, sent: NewStart) -> Response {

@@ -38,8 +38,11 @@ pub data Tour {
   speed: Speed,
   is_private: Bool,
   stops: List<Stop>,
-  review_at: Moment,  // when it next has to be planned again, if nobody answers first
+  review_at: Moment,              // when it next has to be planned again, if nobody answers first
+  old_requests: List<Text> = [],  // the home of each request that's been removed from the book
 }
+
+pub fn Tour.old_requests_for(self, home: Str) -> Int { @old_requests.count(it => it == home) }
 
 pub fn Tour.kept_until(self) -> Moment { slots.moment(@window.end) + 24h * 30 }
 

@@ -4,8 +4,9 @@ import server/jobs
 import server/saved_state { Tx }
 import ./holds
 import ./schedule
-import ./slots
+import ./showings { Visit }
 import ./state { State, database }
+import ./tours { Tour }
 import ./waking
 
 pub fn add_jobs(edit router: http.Router<Text>) {
@@ -48,9 +49,19 @@ fn release_unconfirmed(edit state: State, id: Str, now: Moment) {
 
 fn remove_showing(edit state: State, edit tx: Tx, id: Str) {
   showing = state.book.get(id) else panic("a row that's due is there")
-  if tx.now < slots.moment(showing.visit.slot.end) { return }  // The clock has been set back.
+  if tx.now < showing.kept_until() { return }  // The clock has been set back.
 
-  // Its tour is overdue for removal, but after a long outage the jobs may run in either order.
-  remove_tour(edit state, showing.visit.tour, tx.now)
+  Visit { tour: tour_id, home, .. } = showing.visit
+  if state.tours.get(tour_id) is some(tour) and tx.now < tour.kept_until() {
+    // The tour has been put off since then. A time that's past can't be proposed again, so only
+    // the count has to last.
+    if showing.counts_as_request() {
+      state.tours.put(tour_id, Tour { ..tour, old_requests: tour.old_requests + [home] })
+    }
+  } else {
+    // Its tour is overdue for removal, but after a long outage the jobs may run in either order.
+    remove_tour(edit state, tour_id, tx.now)
+  }
+
   state.book.remove(id)
 }
