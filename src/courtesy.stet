@@ -20,6 +20,29 @@ fn State.asks_fairly(self, before: Showing?, after: Showing?, now: Moment) -> Bo
     and (showing.is_move_request() or requests <= 20)
 }
 
+// Whether the tour notes that the home has declined, if this change declines a showing.
+fn State.notes_decline(self, before: Showing?, after: Showing?) -> Bool {
+  (some(was), some(new)) = (before, after) else return true
+  if new.status is not :declined or was.is_move_request() { return true }
+  @tours.get(new.visit.tour) is some(tour)
+    and tour.stops.any(stop => stop.home == new.visit.home and stop.left_out == :declined)
+}
+
+// Whether the tour still has each home that it has named, once, with its decline and its counts.
+fn remembers(before: Tour?, after: Tour?) -> Bool {
+  (some(was), some(new)) = (before, after) else return true
+  if new.old_requests.first_items(was.old_requests.size) != was.old_requests[..] { return false }
+  if new.stops == was.stops and new.dropped == was.dropped { return true }
+  named = new.named()
+  was.named().all(earlier => {
+    named.count(stop => stop.home == earlier.home) == 1 and named.any(stop => {
+      stop.home == earlier.home
+        and stop.moves_asked >= earlier.moves_asked
+        and (earlier.left_out != :declined or stop.left_out == :declined)
+    })
+  })
+}
+
 // Whether the tour holds one time at each stop that's on it, and nothing else but one other time
 // for an accepted showing that it has asked to move. A removed tour leaves only accepted showings.
 fn State.holds_just_its_stops(self, id: Str) -> Bool {

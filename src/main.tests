@@ -1,4 +1,5 @@
 // Tests of the whole server: races, crashes, and who can see or do what.
+import json
 import tasks
 import server/access_test { Customer }
 import server/request_search
@@ -119,6 +120,7 @@ test "occupants and rivals can't tell who the buyer is, or where else the tour g
     _ = (answer(olga, "accept"), start_tour(rex, [elm, oak, ash]))
     for client in [rex, olga] {
       _ = client.post("{open_request(olga)}/suggest", start_at("16:30"))
+      _ = client.patch("/tours/{ann.get("/tours").text_at("items.0.id")}", start_at("12:00"))
     }
   })
 }
@@ -143,6 +145,8 @@ fn set_up_customer(name: Str) -> Customer {
   accepted = answer(member, "accept").text_at("home")
   _ = member.post("{open_request(member)}/suggest", start_at("15:00"))
   _ = member.post("{tour}/stops/{accepted}/move", start_at("16:30"))
+  wishes = homes.map(home => json.object().put("home", home).finish()).join(",")
+  _ = member.patch(tour, "\{\"start\":\"2027-03-02T12:00:00Z\",\"homes\":[{wishes}]}")
   _ = member.put("/homes/{homes[0]}/terms", terms_body("12:00", "17:00"))
   Customer {
     people: [member],
@@ -159,6 +163,7 @@ test "each route keeps members apart" {
     :shared_reply("GET /homes"),
     :shared("GET /homes/:id"),
     :shared_input("POST /tours", "home"),
+    :shared_input("PATCH /tours/:id", "home"),
   ])
 }
 

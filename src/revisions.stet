@@ -3,15 +3,23 @@ import error
 import json { Json }
 import ./access
 import ./holds
+import ./planner
 import ./schedule
-import ./showings { Book }
-import ./slots { WholeMinute }
+import ./showings { Book, Visit }
+import ./slots { Minute, WholeMinute }
 import ./state { State }
-import ./tours { Reason, Stop, Tour }
-import ./wishes
+import ./tours { Reason, ShowingMinutes, Stop, Tour, stop_among }
+import ./wishes { Wish }
+
+// In a tour's whole life.
+const max_homes_named = 30
+
+pub data Listed { home: Text, minutes: ShowingMinutes? }
+pub Listed is Json { null_is_none = false }
+pub type NewList = List<Listed> where 1 <= it.size <= planner.max_homes, "must have 1 to 10 homes"
 
 // What's left out stays as it is.
-pub data Revision { start: WholeMinute?, end: WholeMinute? }
+pub data Revision { start: WholeMinute?, end: WholeMinute?, homes: NewList? }
 pub Revision is Json { null_is_none = false }
 
 // Fails unless this agent may change the tour now. Overdue requests end first, so that it makes no
@@ -53,16 +61,47 @@ pub fn revise(edit state: State, agent: Str, id: Str, revision: Revision, now: M
   start = revision.start.map(slots.minute_of) else tour.window.start
   end = revision.end.map(slots.minute_of) else tour.window.end
   tour.window = wishes.window(start, end, now)
+  if revision.homes is some(homes) { relist(edit tour, state, id, homes) }
   release_misfits(edit state, id, tour, now)
+  if tour.named().size > max_homes_named {
+    fail error.conflict("a tour can name 30 different homes", code: "too_many_homes")
+  }
+
   state.tours.put(id, tour)
   schedule.rebuild(edit state, id, now)
+}
+
+fn relist(edit tour: Tour, state: State, id: Str, homes: [Listed]) {
+  wished = homes.map(it => Wish {
+    home: it.home,
+    minutes: it.minutes else stop_among(tour.stops, it.home)?.minutes else wishes.usual_minutes,
+  })
+
+  stops = wishes.stops(state, wished).map(stop => with_its_past(state.book, id, tour, stop))
+  tour.dropped = tour.named().filter(it => stop_among(stops, it.home) is none)
+  tour.stops = stops
+}
+
+// A stop of the new list, along with what has happened at that home so far.
+fn with_its_past(book: Book, id: Str, tour: Tour, new: Stop) -> Stop {
+  if stop_among(tour.stops, new.home) is some(kept) {
+    // Its occupant only offered a showing of the old length.
+    suggested: Minute? = if new.minutes > kept.minutes { none } else { kept.suggested }
+    return Stop { ..kept, minutes: new.minutes, suggested }
+  }
+
+  put_back = stop_among(tour.dropped, new.home) else return new
+  Stop { ..new, left_out: closed_as(book, id, tour, put_back), moves_asked: put_back.moves_asked }
 }
 
 // Releases the times that the revised tour can't use, since a plan takes it for granted that it
 // can keep an open request. Fails if one of them is accepted.
 fn release_misfits(edit state: State, id: Str, revised: Tour, now: Moment) {
   for (showing_id, showing) in state.book.held_by(id) {
-    if revised.window.contains(showing.visit.slot) { continue }
+    Visit { home, slot, .. } = showing.visit
+    fits =
+      revised.window.contains(slot) and stop_among(revised.stops, home)?.minutes == slot.minutes()
+    if fits { continue }
     if showing.status is :accepted {
       fail error.conflict("take an accepted showing off the tour first", code: "accepted_stop")
     }

@@ -1,3 +1,4 @@
+import json
 import server/scenarios { Reply, TestClient, becomes_true, day, move_clock, stored_rows, wait }
 import ./scenes {
   answer, counter, inbox, list_home, log_in, manager, new_agent, open_request, plan, sign_up,
@@ -39,11 +40,27 @@ fn start(time: Str, date: Str = "03-02") -> Text { "\"start\":\"2027-{date}T{tim
 
 fn end(time: Str, date: Str = "03-02") -> Text { "\"end\":\"2027-{date}T{time}:00Z\"" }
 
+fn wish(home: Str, minutes: Int? = none) -> Text {
+  var object = json.object().put("home", home)
+  if minutes is some(length) { object = object.put("minutes", length) }
+  object.finish()
+}
+
+fn homes(list: [Text]) -> Text { "\"homes\":[{list.join(",")}]" }
+
+// Sends a new list of homes, with no lengths.
+fn Cast.relist(self, ids: [Text]) -> Reply { @revise([homes(ids.map(id => wish(id)))]) }
+
 fn Cast.move(self, home: Str, time: Str) -> Reply {
   @ann.post("{@tour}/stops/{home}/move", start_at(time))
 }
 
 fn Cast.remove(self, home: Str) { expect @ann.delete("{@tour}/stops/{home}").status() == 200 }
+
+fn start_tour_between(agent: TestClient, home: Str, from: Str, to: Str) -> Text {
+  body = tour_body([home]).replace("T13:00", "T{from}").replace("T17:00", "T{to}")
+  "/tours/{agent.post("/tours", body).text_at("id")}"
+}
 
 // Returns the status and the code, as in "409 closed", of a call that has to change nothing.
 fn refusal(call: fn() -> Reply) -> Text {
@@ -240,8 +257,7 @@ test "a pending move stays while it's in the window, and then its time goes to a
   with_server(() => {
     (cast, rex) = (set_up(), new_agent("rex"))
     _ = (answer(cast.olga, "accept"), cast.move(cast.elm, "16:30"), cast.revise([start("12:00")]))
-    rival =
-      "/tours/{rex.post("/tours", tour_body([cast.elm]).replace("T13:00", "T16:30")).text_at("id")}"
+    rival = start_tour_between(rex, cast.elm, "16:30", "17:00")
     expect plan(rex, rival) == "elm unavailable"
     _ = cast.revise([end("16:59")])
     expect cast.plan() == "oak 13:00 accepted, elm 13:35 accepted"
@@ -279,5 +295,107 @@ test "a tour that's put off outlasts its old requests, and still counts them and
     expect cast.plan() == "elm removed, oak declined"
     cast.skip(3)
     expect stored_rows("tours").is_empty() and stored_rows("book.rows").is_empty()
+  })
+}
+
+test "a home that's left off disappears, and its time goes to a waiting tour" {
+  with_server(() => {
+    (cast, rex) = (set_up(), new_agent("rex"))
+    rival = start_tour_between(rex, cast.elm, "13:35", "14:05")
+    reply = cast.relist([cast.ash, cast.oak])
+    expect not reply.contains(cast.elm) and cast.plan() == "oak 13:00 accepted, ash 14:30 requested"
+    expect becomes_true(5s, () => plan(rex, rival) == "elm 13:35 requested")
+    expect refusal(() => cast.retry(cast.elm)) == "404 not_found"
+    expect refusal(() => cast.ann.delete("{cast.tour}/stops/{cast.elm}")) == "404 not_found"
+  })
+}
+
+test "a listed home keeps its length, and one that's added or put back gets 30 minutes" {
+  with_server(() => {
+    cast = set_up()
+    expect cast.revise([homes([wish(cast.oak), wish(cast.elm, 45)])]).text_at("stops.1.end")
+      == "2027-03-02T14:20:00Z"
+    expect inbox(cast.olga) == "elm 13:35 requested, elm 13:35 withdrawn"
+    expect cast.relist([cast.elm, cast.oak]).text_at("stops.1.end") == "2027-03-02T14:20:00Z"
+    _ = cast.relist([cast.oak])
+    expect cast.relist([cast.elm, cast.oak]).text_at("stops.1.end") == "2027-03-02T14:05:00Z"
+  })
+}
+
+test "a revised list is checked as a new tour's is, and has to keep the accepted showings" {
+  with_server(() => {
+    cast = set_up()
+    expect refusal(() => cast.relist([cast.oak, "nowhere"])) == "400 unknown_home"
+    expect refusal(() => cast.relist([cast.elm, cast.elm])) == "400 repeated_home"
+    for member in [
+      `"homes":null`,
+      homes([]),
+      homes(List.filled(11, wish(cast.oak))),
+      homes([wish(cast.oak, 4)]),
+      homes([wish(cast.oak, 241)]),
+      homes([wish(cast.oak, 30).replace(":30", ":null")]),
+      homes([wish(cast.oak, 30).replace("minutes", "hours")]),
+    ] {
+      as_new = cast.ann.post("/tours", tour_body([]).replace(homes([]), member))
+      expect refusal(() => cast.revise([member])) == "400 {as_new.text_at("error")}"
+    }
+
+    expect refusal(() => cast.revise([homes([wish(cast.oak, each(29, 31))])]))
+      == "409 accepted_stop"
+    expect refusal(() => cast.relist([cast.elm])) == "409 accepted_stop"
+    cast.remove(cast.oak)
+    expect cast.relist([cast.elm]).status() == 200 and cast.plan() == "elm 13:35 requested"
+  })
+}
+
+test "a home that's out for good stays out while it's listed, and is retried if it's put back" {
+  with_server(() => {
+    cast = set_up()
+    (reason, put_back) = each(
+      ("removed", "13:35 requested"),
+      ("unanswered", "13:35 requested"),
+      ("declined", "declined"),
+      ("asked_too_often", "asked_too_often"),
+    )
+
+    match reason {
+      "removed" => cast.remove(cast.elm)
+      "unanswered" => move_clock(24h + 1m)
+      "declined" => _ = answer(cast.olga, "decline")
+      else => for i in 0..20 {
+        _ = cast.revise([homes([wish(cast.oak), wish(cast.elm, 31 + i)])])
+      }
+    }
+
+    _ = cast.revise([homes([wish(cast.oak), wish(cast.elm, 20)]), end("18:00")])
+    expect cast.plan() == "oak 13:00 accepted, elm {reason}"
+    _ = (cast.relist([cast.oak]), cast.relist([cast.oak]), cast.relist([cast.elm, cast.oak]))
+    expect cast.plan() == "oak 13:00 accepted, elm {put_back}"
+  })
+}
+
+test "a home that's put back loses its suggestion, and keeps its times turned down and its moves" {
+  with_server(() => {
+    cast = set_up()
+    _ = counter(cast.olga, "16:00")
+    for _ in 0..20 { expect cast.move(cast.elm, "15:00").status() == 200 }
+    cast.remove(cast.elm)
+    _ = (cast.relist([cast.oak]), cast.relist([cast.elm, cast.oak]))
+    expect cast.plan() == "oak 13:00 accepted, elm 14:05 requested"
+    _ = answer(cast.olga, "accept")
+    expect refusal(() => cast.move(cast.elm, "15:00")) == "409 too_many_moves"
+  })
+}
+
+test "a tour can name 30 different homes" {
+  with_server(() => {
+    cast = set_up()
+    others = List.filled_by(29, i => list_home(cast.olga, "{i}", from: "18:00", to: "19:00"))
+    for some_of_them in others[..28].chunks(9) {
+      expect cast.relist([cast.oak] + some_of_them).status() == 200
+    }
+
+    expect refusal(() => cast.relist([cast.oak, others[28]])) == "409 too_many_homes"
+    expect cast.relist([cast.oak, cast.elm, others[0]]).status() == 200
   })
 }

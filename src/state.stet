@@ -100,6 +100,12 @@ pub State is saved_state.Stored {
       book.all_changes(before.book, (was, new) => after.asks_fairly(was, new, tx.now)),
     )
 
+    tx.guard_rule(
+      "a tour never forgets a home, a decline or how often it has asked",
+      book.all_changes(before.book, (was, new) => after.notes_decline(was, new))
+        and tours.all_changes(before.tours, (_, was, new) => remembers(was, new)),
+    )
+
     rearranged = after.rearranged_tours(before)
     tx.guard_rule(
       "a tour holds just the times of its stops",

@@ -7,7 +7,7 @@ import ./homes { Home }
 import ./showings { Status, Visit }
 import ./slots
 import ./terms { Hours, Terms }
-import ./tours { Stop, Tour }
+import ./tours { Reason, Stop, Tour }
 
 fn home_of(occupant: Str) -> Home {
   // Minute 0 is on a Thursday.
@@ -127,7 +127,7 @@ test "only its own agent revises a tour or retries a home, and only while approv
     _ = state.tours.update("t1", tour => match revision {
       :window => tour.window = slots.starting_at(0, 30)
       :length => tour.stops[0].minutes = 15
-      :home => tour.stops[0].home = "oak"
+      :home => (tour.dropped, tour.stops[0].home) = (copy tour.stops, "oak")
       :list => tour.stops.push(Stop { ..elm_stop, home: "oak", left_out: :no_room })
       :brought_back => tour.stops[0].left_out = :no_room
       :suggestion_forgotten => tour.stops[0].suggested = none
@@ -147,6 +147,37 @@ test "a tour's times are in its window, and have its stops' lengths" {
   }) == ((start, end, minutes) == (100, 130, 30))
 }
 
+test "a tour never forgets a home, a decline or how often it has asked" {
+  var before = elm_and_tour()
+  elm = Stop { ..elm_stop, left_out: :declined, moves_asked: 2 }
+  _ = before.tours.update("t1", tour => (tour.stops, tour.old_requests) = ([elm], ["elm"]))
+  (dropped, stops, old_requests, is_kept): (List<Stop>, List<Stop>, List<Text>, Bool) = each(
+    ([elm], [], ["elm", "elm"], true),
+    ([], [], ["elm"], false),
+    ([elm], [], [], false),
+    ([Stop { ..elm, moves_asked: 1 }], [], ["elm"], false),
+    ([], [Stop { ..elm, left_out: :no_room }], ["elm"], false),
+    ([elm], [Stop { ..elm, left_out: :no_room }], ["elm"], false),
+  )
+
+  expect is_allowed_in(before, "ann", Moment.epoch(), state => {
+    _ = state.tours.update("t1", tour => {
+      (tour.dropped, tour.stops, tour.old_requests) = (dropped, stops, old_requests)
+    })
+  }) == is_kept
+}
+
+test "a showing that's declined is noted on its tour" {
+  var before = elm_and_tour()
+  before.book.plan("s1", showings.visit("t1", "elm", 100))
+  before.book.ask("s1", Moment.epoch())
+  reason = each(Reason.declined, :removed)
+  expect is_allowed_in(before, "olga", Moment.epoch(), state => {
+    state.book.end("s1", :declined)
+    _ = state.tours.update("t1", tour => tour.stops[0].left_out = reason)
+  }) == (reason is :declined)
+}
+
 test "a member lists at most 1,000 homes" {
   expect is_allowed("olga", state => for i in 1..1_000 { state.homes.put("{i}", home_of("olga")) })
   expect not is_allowed("olga", state => {
@@ -154,8 +185,9 @@ test "a member lists at most 1,000 homes" {
   })
 }
 
+// Ann already has the first.
 fn add_tours(edit state: State, count: Int) {
-  for i in 1..=count { state.tours.put("t{i}", tour_of("ann")) }
+  for i in 2..=count { state.tours.put("t{i}", tour_of("ann")) }
 }
 
 test "a member has at most 1,000 tours" {
@@ -208,7 +240,9 @@ test "only its parties end an accepted showing, and only until it begins" {
   is_party = user == if ending is :declined { "olga" } else { "ann" }
   expect is_allowed_in(before, user, slots.moment(minute), state => {
     state.book.end("s1", ending)
-    leave_out_elm(edit state)
+    _ = state.tours.update("t1", tour => {
+      tour.stops[0].left_out = if ending is :declined { :declined } else { :removed }
+    })
   }) == (is_party and minute < 100)
 }
 

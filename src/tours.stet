@@ -39,17 +39,23 @@ pub data Tour {
   is_private: Bool,
   stops: List<Stop>,
   review_at: Moment,              // when it next has to be planned again, if nobody answers first
+  dropped: List<Stop> = [],       // the homes that a revision left off the list, as they were then
   old_requests: List<Text> = [],  // the home of each request that's been removed from the book
 }
+
+// Every home that the tour has ever named.
+pub fn Tour.named(self) -> List<Stop> { @stops + @dropped }
 
 pub fn Tour.old_requests_for(self, home: Str) -> Int { @old_requests.count(it => it == home) }
 
 pub fn Tour.kept_until(self) -> Moment { slots.moment(@window.end) + 24h * 30 }
 
-// Fails with 404 if the home was never on the tour.
-pub fn Tour.stop_at(self, home: Str) -> Stop {
-  error.found(@stops.first_where(stop => stop.home == home))
+pub fn stop_among(stops: [Stop], home: Str) -> Stop? {
+  stops.first_where(stop => stop.home == home)
 }
+
+// Fails with 404 if the home isn't on the tour's list.
+pub fn Tour.stop_at(self, home: Str) -> Stop { error.found(stop_among(@stops, home)) }
 
 pub fn Stop.is_wanted(self) -> Bool { @left_out?.is_final != true }
 

@@ -5,7 +5,9 @@ import ./slots { Minute, Slot }
 import ./state { State }
 import ./tours { ShowingMinutes, Stop }
 
-pub data Wish { home: Text, minutes: ShowingMinutes = 30 }
+pub const usual_minutes = 30
+
+pub data Wish { home: Text, minutes: ShowingMinutes = usual_minutes }
 pub type Wishes = List<Wish> where 1 <= it.size <= planner.max_homes, "must have 1 to 10 homes"
 
 pub fn window(start: Minute, end: Minute, now: Moment) -> Slot {
