@@ -1,5 +1,8 @@
 import json
-import server/scenarios { Reply, TestClient, becomes_true, day, move_clock, stored_rows, wait }
+import server/scenarios {
+  Reply, TestClient, becomes_true, day, move_clock, power_loss, stored_rows, wait, write_file,
+}
+import ./main
 import ./scenes {
   answer, counter, inbox, list_home, log_in, manager, new_agent, open_request, plan, sign_up,
   start_at, start_tour, tour_body, with_server,
@@ -397,5 +400,118 @@ test "a tour can name 30 different homes" {
 
     expect refusal(() => cast.relist([cast.oak, others[28]])) == "409 too_many_homes"
     expect cast.relist([cast.oak, cast.elm, others[0]]).status() == 200
+  })
+}
+
+test "a tour is revised and retried, from a late suggestion to the end of its agent's approval" {
+  with_server(() => {
+    (cast, rex) = (set_up(), new_agent("rex"))
+    Cast { olga, pia, ann, elm, oak, ash, tour } = cast
+
+    // Ann stretches the tour to reach Olga's suggestion.
+    pias_inbox = pia.get("/inbox").body
+    expect counter(olga, "16:45").json_at("booked") == "null"
+    expect cast.plan() == "oak 13:00 accepted, elm unavailable"
+    _ = cast.revise([end("17:15")])
+    expect cast.plan() == "oak 13:00 accepted, elm 16:45 requested"
+    expect pia.get("/inbox").body == pias_inbox
+
+    // A shorter showing keeps the suggestion, and a longer one doesn't.
+    expect cast.revise([end("17:00")]).text_at("left_out.0.suggested") == "2027-03-02T16:45:00Z"
+    expect cast.plan() == "oak 13:00 accepted, elm unavailable"
+    expect inbox(olga) == "elm 13:35 countered, elm 16:45 withdrawn"
+    _ = cast.revise([homes([wish(elm, 15), wish(oak)])])
+    short = open_request(olga)
+    expect olga.get(short).text_at("start") == "2027-03-02T16:45:00Z"
+    expect olga.get(short).text_at("end") == "2027-03-02T17:00:00Z"
+    expect cast.relist([elm, oak]).status() == 200 and open_request(olga) == short
+    _ = cast.revise([homes([wish(elm, 30), wish(oak)])])
+    expect olga.get(short).text_at("status") == "withdrawn"
+    expect cast.plan() == "oak 13:00 accepted, elm 14:05 requested"
+
+    // A retry forgets the next suggestion.
+    expect counter(olga, "18:00").json_at("booked") == "null" and cast.retry(elm).status() == 200
+    expect cast.plan() == "oak 13:00 accepted, elm 14:35 requested"
+    for home in [elm, oak] { expect refusal(() => cast.retry(home)) == "409 on_tour" }
+    expect refusal(() => cast.retry(ash)) == "404 not_found"
+
+    // None of these changes anything.
+    before = (ann.get(tour).body, olga.get("/inbox").body, pia.get("/inbox").body)
+    for (member, refused) in [
+      (start("13:10"), "409 accepted_stop"),
+      (homes([wish(elm), wish(ash)]), "409 accepted_stop"),
+      (homes([wish(ash), wish(elm), wish(oak, 45)]), "409 accepted_stop"),
+      (homes([wish(elm), wish(oak), wish(elm)]), "400 repeated_home"),
+      (end("12:00"), "400 bad_window"),
+      (`"speed_kph":50`, "400 unknown_name"),
+    ] {
+      expect refusal(() => cast.revise([member])) == refused
+    }
+
+    expect cast.revise([]).status() == 200
+    expect (ann.get(tour).body, olga.get("/inbox").body, pia.get("/inbox").body) == before
+
+    // Ash only gets elm's time once it's ranked higher.
+    request = open_request(olga)
+    _ = cast.revise([end("15:05"), homes([wish(elm), wish(oak), wish(ash)])])
+    expect cast.plan() == "oak 13:00 accepted, elm 14:35 requested, ash no_room"
+    expect open_request(olga) == request
+    expect cast.relist([ash, elm, oak]).int_at("stops.0.rank") == 3
+    expect cast.plan() == "oak 13:00 accepted, ash 14:30 requested, elm no_room"
+    expect olga.get(request).text_at("status") == "withdrawn"
+
+    // Pia's decline outlasts ash's time off the list, and a restart.
+    _ = answer(pia, "decline")
+    expect cast.plan() == "oak 13:00 accepted, elm 14:35 requested, ash declined"
+    expect not cast.relist([elm, oak]).contains(ash)
+    power_loss()
+    scenarios.start([])
+    _ = cast.relist([ash, elm, oak])
+    expect cast.plan() == "oak 13:00 accepted, elm 14:35 requested, ash declined"
+    expect inbox(pia) == "ash 14:30 declined, oak 13:00 accepted"
+    expect refusal(() => cast.retry(ash)) == "409 closed"
+
+    // The time of a move that no longer fits goes to Rex.
+    _ = (answer(olga, "accept"), cast.revise([end("17:00")]), cast.move(elm, "16:00"))
+    (move, rival) = (open_request(olga), start_tour_between(rex, elm, "16:00", "16:30"))
+    expect plan(rex, rival) == "elm unavailable"
+    _ = cast.revise([end("16:15")])
+    expect olga.get(move).text_at("status") == "withdrawn"
+    expect cast.plan() == "oak 13:00 accepted, elm 14:35 accepted, ash declined"
+    expect becomes_true(5s, () => plan(rex, rival) == "elm 16:00 requested")
+
+    _ = manager().delete("/agents/ann")
+    for (agent, refused) in [(rex, "404 not_found"), (ann, "403 not_agent")] {
+      expect refusal(() => agent.patch(tour, start_at("12:00"))) == refused
+      expect refusal(() => agent.post("{tour}/stops/{ash}/retry", "")) == refused
+    }
+  })
+}
+
+// The store as the version before revisions left it, after `set_up` and Olga's suggestion of 16:45.
+const before_revisions = embed "before_revisions/"
+
+test "a tour from before revisions can be revised, and knows which times were turned down" {
+  scenarios.run(main.main, autostart: false, scene: () => {
+    for (name, bytes) in before_revisions { write_file("data/{name}", bytes) }
+    scenarios.start([])
+    (olga, pia, ann) = (log_in("olga"), log_in("pia"), log_in("ann"))
+    shown = ann.get("/tours")
+    (elm, oak) = (shown.text_at("items.0.left_out.0.home"), shown.text_at("items.0.stops.0.home"))
+    cast = Cast { olga, pia, ann, elm, oak, ash: "", tour: "/tours/{shown.text_at("items.0.id")}" }
+
+    _ = cast.retry(elm)
+    expect cast.plan() == "oak 13:00 accepted, elm 14:05 requested"
+    move_clock(day)
+    expect becomes_true(5s, () => cast.plan() == "oak 13:00 accepted, elm unanswered")
+    expect cast.relist([oak, elm]).int_at("left_out.0.rank") == 2
+    expect cast.plan() == "oak 13:00 accepted, elm unanswered"
+    _ = cast.retry(elm)
+    expect cast.plan() == "oak 13:00 accepted, elm 14:05 requested"
+
+    move_clock(8h)
+    wait(3s)
+    expect refusal(() => cast.revise([end("19:00")])) == "409 tour_over"
+    expect refusal(() => cast.retry(elm)) == "409 tour_over"
   })
 }
