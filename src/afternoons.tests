@@ -10,6 +10,7 @@ import ./inbox { Notice }
 import ./itinerary { Itinerary, Visited }
 import ./paging { Page }
 import ./scenes { list_home, manager, new_agent, sign_up, start_at, terms_body, with_server }
+import ./tours { Reason }
 
 with scenarios
 
@@ -57,6 +58,7 @@ fn Booked.covers(self, held: Held) -> Bool { @from <= held.start and held.end <=
 fn Listed.is_open_for(self, held: Held) -> Bool { @from <= held.start and held.end <= @to }
 
 const agent_names: List<Text> = ["ann", "rex", "sue"]
+const lengths = [5, 12, 20, 30, 47, 90]
 
 type World {
   rng: random.Rng,
@@ -66,8 +68,10 @@ type World {
   tours: List<Booked> = [],
   approved: Map<(Text, Text), Int> = Map(),   // the start, by tour and home
   suggested: Map<(Text, Text), Int> = Map(),  // likewise
-  held: List<Held> = [],                      // as of the last check
-  seen: Map<Text, Bool> = Map(),              // whether each request was private when it was sent
+  declined: Set<(Text, Text)> = Set(),
+  turned_down: List<Held> = [],
+  held: List<Held> = [],          // as of the last check
+  seen: Map<Text, Held> = Map(),  // each request, as it was sent
 }
 
 fn World.home(self, id: Str) -> Listed {
@@ -82,6 +86,13 @@ fn World.tour(self, id: Str) -> Booked {
 fn World.drive(self, tour: Str, from: Str, to: Str) -> Int {
   meters = 4_993 * (@home(from).step - @home(to).step).abs()
   5 + (meters * 60).ceil_div(@tour(tour).speed * 1_000)
+}
+
+fn World.is_turned_down(self, wanted: Held) -> Bool {
+  @turned_down.any(it => {
+    (it.tour, it.home) == (wanted.tour, wanted.home)
+      and max(it.start, wanted.start) < min(it.end, wanted.end)
+  })
 }
 
 // The showing that this tour would be given, if it were arranged now.
@@ -125,7 +136,7 @@ fn World.add_tour(edit self) {
   var homes = @homes.map(it => it.id)
   @rng.shuffle(edit homes)
   homes.truncate(2 + @rng.below(homes.size - 1))
-  wishes = homes.map(home => Wish { home, minutes: [5, 12, 20, 30, 47, 90][@rng.below(6)] })
+  wishes = homes.map(home => Wish { home, minutes: lengths[@rng.below(lengths.size)] })
   (from, to) = (740 + @rng.below(120), 900 + @rng.below(200))
   (speed, is_private) = ([7, 18, 30, 55, 120][@rng.below(5)], @rng.below(3) == 0)
   body = json.object()
@@ -175,7 +186,13 @@ fn World.answer(edit self) {
   } else {
     status = occupant.post("/inbox/{notice.id}/decline", "").status()
     expect status == if now() <= minute(notice.start) { 200 } else { 409 }
-    if status == 200 and notice.status is :accepted { _ = @approved.swap_remove(stop) }
+    if status != 200 { return }
+    if notice.status is :requested and notice.replaces is not none {
+      @turned_down.push(@showing(stop.0, notice.home, minute(notice.start)))
+    } else {
+      _ = @approved.swap_remove(stop)
+      @declined.add(stop)
+    }
   }
 }
 
@@ -209,6 +226,7 @@ fn World.suggest(edit self, notice: Notice) {
   expect verdict(reply) == expected
   if expected != "ok" { return }
 
+  @turned_down.push(@showing(tour.id, notice.home, minute(notice.start)))
   is_booked = reply.json_at("booked") != "null"
   rank = shown.stops.first_where(it => it.home == notice.home)?.rank else panic("no such stop")
   if notice.replaces is not none {
@@ -271,6 +289,135 @@ fn World.ask_to_move(edit self, tour: Booked, shown: Itinerary, stop: Visited) {
   if expected == "ok" {
     expect tour.shown().stops.any(it => it.home == home.id and it.moving_to.map(minute) == start)
   }
+}
+
+// What a revision or a retry gets, whatever it asks for.
+fn World.refusal(self, tour: Booked) -> Text? {
+  if @revoked.has(tour.agent.name) { return "not_agent" }
+  if now() > tour.to { "tour_over" } else { none }
+}
+
+fn World.retry(edit self) {
+  if @tours.is_empty() { return }
+  tour = copy @tours[@rng.below(@tours.size)]
+  shown = tour.shown()
+
+  // Aim at the homes that are left out.
+  homes = @homes.map(it => it.id) + shown.left_out.flat_map(it => List.filled(4, it.home))
+  home = homes[@rng.below(homes.size)]
+  expected = @refusal(tour)
+    else if not tour.wishes.any(it => it.home == home) {
+      "not_found"
+    } else if shown.stops.any(it => it.home == home) {
+      "on_tour"
+    } else if @declined.has((tour.id, home)) {
+      "closed"
+    } else {
+      "ok"
+    }
+
+  expect verdict(tour.agent.post("/tours/{tour.id}/stops/{home}/retry", "")) == expected
+  if expected != "ok" { return }
+  _ = @suggested.swap_remove((tour.id, home))
+  expect not tour.shown().left_out.any(it => it.home == home and it.reason.is_final)
+}
+
+// Returns a new list for the tour, and its JSON. Most of the homes stay, at their lengths.
+fn World.new_list(edit self, tour: Booked) -> (List<Wish>, Text) {
+  var homes = @homes.map(it => it.id), wishes = List<Wish>(), sent = List<Text>()
+  @rng.shuffle(edit homes)
+  for home in homes {
+    kept = tour.wishes.first_where(it => it.home == home)
+    if not wishes.is_empty() and @rng.below(if kept is none { 2 } else { 5 }) == 0 { continue }
+    if @rng.below(4) == 0 {
+      wish = Wish { home, minutes: lengths[@rng.below(lengths.size)] }
+      sent.push(json.encode(wish))
+      wishes.push(wish)
+    } else {
+      sent.push(json.object().put("home", home).finish())
+      wishes.push(Wish { home, minutes: kept?.minutes else 30 })
+    }
+  }
+
+  (wishes, "[{sent.join(",")}]")
+}
+
+fn World.revise(edit self) {
+  if @tours.is_empty() { return }
+  at = @rng.below(@tours.size)
+  tour = copy @tours[at]
+  var revised = copy tour, members = List<Text>()
+  if @rng.below(3) == 0 {
+    revised.from = 740 + @rng.below(120)
+    members.push("\"start\":\"2027-03-02T{clock(revised.from)}:00Z\"")
+  }
+
+  if @rng.below(3) == 0 {
+    revised.to = 820 + @rng.below(280)
+    members.push("\"end\":\"2027-03-02T{clock(revised.to)}:00Z\"")
+  }
+
+  if @rng.below(3) > 0 {
+    (wishes, sent) = @new_list(tour)
+    revised.wishes = wishes
+    members.push("\"homes\":{sent}")
+  }
+
+  shown = tour.shown()
+  loses_a_showing = shown.stops.any(stop => {
+    (start, end) = (minute(stop.start), minute(stop.end))
+    is_kept = revised.wishes.has(Wish { home: stop.home, minutes: end - start })
+    stop.status is :accepted and not (is_kept and revised.from <= start and end <= revised.to)
+  })
+
+  expected = @refusal(tour)
+    else if revised.to <= revised.from or revised.to < now() {
+      "bad_window"
+    } else if loses_a_showing {
+      "accepted_stop"
+    } else {
+      "ok"
+    }
+
+  expect verdict(tour.agent.patch("/tours/{tour.id}", "\{{members.join(",")}}")) == expected
+  if expected != "ok" {
+    expect tour.shown() == shown
+    return
+  }
+
+  for wish in tour.wishes {
+    if not revised.wishes.any(it => it.home == wish.home and it.minutes <= wish.minutes) {
+      _ = @suggested.swap_remove((tour.id, wish.home))
+    }
+  }
+
+  @tours[at] = revised
+  @check_revision(revised, shown)
+}
+
+// A home is out for good just if it was before, and a move is pending just if it was and still
+// fits.
+fn World.check_revision(self, tour: Booked, before: Itinerary) {
+  after = tour.shown()
+  for wish in tour.wishes {
+    expected: Reason? = if @declined.has((tour.id, wish.home)) {
+      :declined
+    } else {
+      final_reason(before, wish.home)
+    }
+
+    expect final_reason(after, wish.home) == expected
+  }
+
+  for stop in after.stops {
+    asked = before.stops.first_where(it => it.home == stop.home)?.moving_to
+    fits = asked is some(start) and tour.covers(@showing(tour.id, stop.home, minute(start)))
+    expect stop.moving_to == if fits { asked } else { none }
+  }
+}
+
+fn final_reason(shown: Itinerary, home: Str) -> Reason? {
+  shown.left_out.first_where(it => it.home == home and it.reason.is_final)?.reason
 }
 
 // Nothing else in the model depends on this, since a former agent's tours carry on.
@@ -348,7 +495,7 @@ fn World.check_ranks(self, tour: Booked, shown: Itinerary, held: [Held]) {
       is_offered = if @suggested.get((tour.id, home.id)) is some(only) {
         start == only
       } else {
-        start % 5 == 0 and home.is_open_for(wanted)
+        start % 5 == 0 and home.is_open_for(wanted) and not @is_turned_down(wanted)
       }
 
       if is_offered and tour.covers(wanted) { expect firm.any(it => @conflict(wanted, it)) }
@@ -356,7 +503,7 @@ fn World.check_ranks(self, tour: Booked, shown: Itinerary, held: [Held]) {
   }
 }
 
-// Rules 3, 4, 5 and 7. `since` is when the step began.
+// Rules 3, 4, 5, 7 and 12. `since` is when the step began.
 fn World.check_inbox(edit self, home: Listed, held: [Held], since: Int) {
   text = home.occupant.get("/inbox?limit=200").body
   expect not text.contains("Bea") and not @tours.any(it => text.contains(it.id))
@@ -364,18 +511,27 @@ fn World.check_inbox(edit self, home: Listed, held: [Held], since: Int) {
 
   for notice in home.inbox() {
     (tour, start) = (@tour_of(notice), minute(notice.start))
-    showing = @showing(tour, home.id, start)
-    expect minute(notice.end) == showing.end
+    told = Held {
+      tour,
+      home: home.id,
+      start,
+      end: minute(notice.end),
+      is_private: notice.is_private,
+    }
+
     if notice.status is :requested | :accepted {
-      expect held.has(Held { ..showing, is_private: notice.is_private })
+      expect held.has(told) and not @declined.has((tour, home.id))
     }
 
     if notice.status is :requested and not @seen.has(notice.id) {
+      is_suggested = @suggested.get((tour, home.id)) == start
       expect start >= since + max(home.notice, 15)
-      expect home.is_open_for(showing) or @suggested.get((tour, home.id)) == start
+      expect home.is_open_for(told) or is_suggested
+      expect not @is_turned_down(told) or is_suggested or notice.replaces is not none
     }
 
-    expect notice.is_private == @seen.get_or_insert(notice.id, showing.is_private)
+    if not @seen.has(notice.id) { @seen[notice.id] = @showing(tour, home.id, start) }
+    expect @seen.get(notice.id) == told
   }
 }
 
@@ -391,7 +547,7 @@ fn World.check(edit self, since: Int) {
     }
   }
 
-  expect accepted == @approved  // Rule 1.
+  expect accepted == @approved  // Rules 1 and 11.
   for a in held {
     expect @tour(a.tour).covers(a) and not held.any(b => @conflict(a, b))
   }
@@ -410,16 +566,18 @@ test "the rules hold through random afternoons" (seed: u32) {
 
     // Half of the runs begin on the morning itself, and go on into the tours.
     if seed % 2 == 0 { move_clock(25h + 30m) }
-    for step in 0..40 {
+    for step in 0..54 {
       if step > 0 and world.rng.below(20) == 0 { world.change_approval() }
-      choice = if step == 0 { 0 } else { world.rng.below(23) }
-      if choice >= 20 { move_clock(1m * [10, 31, 75][choice - 20]) }
+      choice = if step == 0 { 0 } else { world.rng.below(31) }
+      if choice >= 28 { move_clock(1m * [10, 31, 75][choice - 28]) }
       since = now()
       match choice {
         0..=2 => world.add_tour()
         3..=11 => world.answer()
         12..=15 => world.change_tour()
         16..=19 => world.change_terms()
+        20..=24 => world.revise()
+        25..=27 => world.retry()
         else => {}
       }
 

@@ -8,8 +8,8 @@ import server/scenarios {
 }
 import server/two_worlds
 import ./scenes {
-  answer, inbox, list_home, log_in, manager, new_agent, open_request, plan, sign_up, start_at,
-  start_tour, terms_body, tour_body, with_server,
+  answer, counter, inbox, list_home, log_in, manager, new_agent, open_request, plan, sign_up,
+  start_at, start_tour, terms_body, tour_body, with_server,
 }
 
 with scenarios
@@ -49,6 +49,42 @@ test "an acceptance that races a cancellation leaves nothing held" {
     })
 
     expect plan(ann, tour) == "elm removed" and inbox(olga) == "elm 13:00 withdrawn"
+  })
+}
+
+test "a revision that races an acceptance never loses the accepted showing" {
+  with_server(() => {
+    (olga, ann) = (sign_up("olga"), new_agent("ann"))
+    tour = start_tour(ann, [list_home(olga, "elm")])
+    request = open_request(olga)
+    (accepted, revised) = simulate(only: [], () => {
+      tasks.all(() => olga.post("{request}/accept", ""), () => ann.patch(tour, start_at("14:00")))
+    })
+
+    if accepted.status() == 200 {
+      expect revised.text_at("error") == "accepted_stop" and plan(ann, tour) == "elm 13:00 accepted"
+    } else {
+      expect accepted.text_at("error") == "not_open" and plan(ann, tour) == "elm 14:00 requested"
+    }
+  })
+}
+
+test "a revision or a retry that races the end of its agent's approval is saved whole or refused" {
+  with_server(() => {
+    (meg, olga, ann) = (manager(), sign_up("olga"), new_agent("ann"))
+    tour = start_tour(ann, [list_home(olga, "elm")])
+    elm = counter(olga, "12:00").text_at("request.home")
+    (method, path, body, asked) = each(
+      ("PATCH", tour, start_at("12:00"), "elm 12:00 requested"),
+      ("POST", "{tour}/stops/{elm}/retry", "", "elm 13:30 requested"),
+    )
+
+    (_, reply) = simulate(only: [], () => {
+      tasks.all(() => meg.delete("/agents/ann"), () => ann.call(method, path, body))
+    })
+
+    expect (reply.status(), plan(ann, tour))
+      == if reply.status() == 403 { (403, "elm unavailable") } else { (200, asked) }
   })
 }
 

@@ -7,6 +7,7 @@ import ./changes
 import ./driving { Place }
 import ./homes { Home }
 import ./moves
+import ./revisions { Listed, Revision }
 import ./schedule
 import ./showings { Status }
 import ./terms { Hours, Terms }
@@ -42,6 +43,7 @@ fn crowded_tour() -> State {
     state.homes.insert(home, Home { occupant: "olga", address: home, place, terms })
   }
 
+  state.agents.put("ann", ())
   state.tours.insert("ann's", tour_on(0, homes))
   schedule.rebuild(edit state, "ann's", dawn)
   answers.accept(edit state, "olga", showing(state, :requested), dawn)
@@ -67,6 +69,7 @@ type Event =
   | expired
   | forgotten
   | new_terms
+  | revised
 
 // Makes the one change in which the event happens.
 fn play(edit state: State, event: Event) {
@@ -82,6 +85,10 @@ fn play(edit state: State, event: Event) {
     :expired => upkeep.review(edit state, "ann's", dawn + 24h)
     :forgotten => upkeep.review(edit state, "ann's", dawn + 24h * 40)
     :new_terms => follow_new_terms(edit state, home, dawn)
+    :revised => {
+      revision = Revision { start: none, end: none, homes: [Listed { home, minutes: none }] }
+      revisions.revise(edit state, "ann", "ann's", revision, dawn)
+    }
   }
 }
 

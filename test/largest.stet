@@ -1,6 +1,7 @@
 // Runs the built server at its limits: the most homes in the longest tour, each with the most
-// visiting hours, and then as many such tours as one agent may have. Then it kills the server, and
-// checks that an accepted showing is still there.
+// visiting hours, and then as many such tours as one agent may have. It revises one of them until
+// it has named 30 homes. Then it kills the server, and checks that an accepted showing is still
+// there.
 import exec
 import json { Json }
 import settings
@@ -51,6 +52,8 @@ data NewHome is Json { address: Text, place: Place, terms: Terms }
 data Wish is Json { home: Text, minutes: Int }
 data NewTour is Json { buyer: Text, start: Text, end: Text, homes: List<Wish>, is_private: Bool }
 
+data Revision is Json { homes: List<Wish> }
+
 fn clock(minutes: Int) -> Text { "{(minutes / 60).zero_pad(2)}:{(minutes % 60).zero_pad(2)}" }
 
 fn new_home(number: Int) -> NewHome {
@@ -71,16 +74,26 @@ fn new_home(number: Int) -> NewHome {
   }
 }
 
-fn main() {
-  var server = start(), homes = List<Wish>()
-  (olga, ann) = (sign_in("join", "olga"), new_agent("ann"))
-  for number in 0..10 {
-    homes.push(Wish {
-      home: olga.post_json<Saved>("/homes", json.encode(new_home(number))).id,
-      minutes: 5,
-    })
-  }
+fn list_ten_homes(occupant: web.Client) -> List<Wish> {
+  List.filled_by(10, number => Wish {
+    home: occupant.post_json<Saved>("/homes", json.encode(new_home(number))).id,
+    minutes: 5,
+  })
+}
 
+// Gives the tour these homes, and then takes one of them off and retries it.
+fn revise(agent: web.Client, id: Str, homes: List<Wish>) {
+  body = json.encode(Revision { homes })
+  _ = agent.request("/tours/{id}", web.Request { method: "PATCH", body: :json(body) })
+  _ = agent.request("/tours/{id}/stops/{homes[0].home}", web.Request { method: "DELETE" })
+  tour = agent.post_json<Tour>("/tours/{id}/stops/{homes[0].home}/retry", json.object().finish())
+  if tour.stops.size != 10 { panic("a home is missing") }
+}
+
+fn main() {
+  var server = start()
+  (olga, ann) = (sign_in("join", "olga"), new_agent("ann"))
+  homes = list_ten_homes(olga)
   begins = (Clock.now() + 72h).round_down(1h)
   wanted = NewTour {
     buyer: "b".repeat(500),
@@ -98,11 +111,13 @@ fn main() {
 
   confirmed = ann.get_json<Tour>("/tours/{id}")
   if confirmed.stops.count(stop => stop.status == "accepted") != 10 { panic("a home is missing") }
+  var last = copy confirmed
   for _ in 1..1_000 {
-    if ann.post_json<Tour>("/tours", json.encode(wanted)).stops.size != 10 {
-      panic("a home is missing")
-    }
+    last = ann.post_json<Tour>("/tours", json.encode(wanted))
+    if last.stops.size != 10 { panic("a home is missing") }
   }
+
+  for list in [list_ten_homes(olga), list_ten_homes(olga), homes] { revise(ann, last.id, list) }
 
   _ = exec.stop(server, :kill, 0s)
   server = start()
