@@ -21,9 +21,11 @@ fn is_same_tour(before: Tour?, after: Tour?) -> Bool {
 // Whether the change is one that takes a revision or a retry.
 fn is_revised(before: Tour?, after: Tour?) -> Bool {
   (some(was), some(new)) = (before, after) else return false
-  new.window != was.window
-    or new.stops.size != was.stops.size
-    or any rank in 0..was.stops.size { not is_same_wish(was.stops[rank], new.stops[rank]) }
+  new.window != was.window or not are_same_wishes(was.stops, new.stops)
+}
+
+pub fn are_same_wishes(was: [Stop], new: [Stop]) -> Bool {
+  new.size == was.size and every rank in 0..was.size { is_same_wish(was[rank], new[rank]) }
 }
 
 // Whether the stop has its home and its length, and has been given no second chance.
@@ -78,15 +80,17 @@ pub spec fn State.has_true_copies(self) -> Bool {
 
 // What every function that rearranges a tour claims, so that `State.rules` can be proved of any
 // sequence of them.
-pub spec fn State.keeps_facts_of(self, earlier: State) -> Bool { @follows(earlier, none) }
+pub spec fn State.keeps_facts_of(self, earlier: State) -> Bool { @follows(earlier, none, none) }
 
-// `mover` is the only agent who may have asked for a move since then.
-spec fn State.follows(self, earlier: State, mover: Text?) -> Bool {
+// `mover` is the only agent who may have asked for a move since then, and `revised` is the only
+// tour that may have been revised or retried.
+spec fn State.follows(self, earlier: State, mover: Text?, revised: Text?) -> Bool {
   identical(@homes, earlier.homes)
     and identical(@agents, earlier.agents)
     and (every id: Text {
       (@tours.row(id) is none) == (earlier.tours.row(id) is none)
         and is_same_tour(earlier.tours.row(id), @tours.row(id))
+        and (revised == id or not is_revised(earlier.tours.row(id), @tours.row(id)))
     })
     and (every id: Text {
       if @book.row(id) is some(showing) {
@@ -124,9 +128,19 @@ pub spec fn State.keeps_approvals_of(self, earlier: State) -> Bool {
   @keeps_facts_of(earlier) and @has_approvals_of(earlier)
 }
 
+pub proof fn keeping_approvals_adds_up(first: State, second: State, third: State) {
+  require second.keeps_approvals_of(first), third.keeps_approvals_of(second)
+  claim third.keeps_approvals_of(first)
+}
+
 // The same again, except that it may ask for a move on one of this agent's tours.
 pub spec fn State.only_asks_to_move(self, earlier: State, agent: Text) -> Bool {
-  @follows(earlier, some(agent)) and @has_approvals_of(earlier)
+  @follows(earlier, some(agent), none) and @has_approvals_of(earlier)
+}
+
+// Or that it may revise this tour, or retry one of its homes.
+pub spec fn State.only_revises(self, earlier: State, id: Text) -> Bool {
+  @follows(earlier, none, some(id)) and @has_approvals_of(earlier)
 }
 
 spec fn State.has_approvals_of(self, earlier: State) -> Bool {

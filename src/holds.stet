@@ -29,16 +29,12 @@ pub fn moves_asked(book: Book, id: Str) -> List<Visit> {
     .map(((_, showing)) => showing.visit)
 }
 
+// This has no claims, so that each caller's proof sees what its `change` does.
 pub fn edit_stop(edit state: State, id: Str, home: Str, change: fn(edit Stop)) {
-  claim state.keeps_facts_of(old state) and identical(state.book, old state.book)
-
-  found = state.tours.update(id, tour => {
-    for edit stop in tour.stops {
-      if stop.home == home { change(edit stop) }
-    }
-  })
-
-  if not found { panic("a tour outlasts the times that it can hold") }
+  var tour = state.tours.get(id) else panic("a tour outlasts the times that it can hold")
+  rank = tour.stops.find_where(stop => stop.home == home) else panic("the home is on the list")
+  change(edit tour.stops[rank])
+  state.tours.put(id, tour)
 }
 
 // Ends a showing, and lets other tours have its time.
@@ -57,6 +53,8 @@ pub fn release(edit state: State, showing_id: Str, ending: Status, now: Moment) 
 
 // Accepts a request, and releases the showing that it replaces, if any.
 pub fn accept(edit state: State, showing_id: Str, now: Moment) {
+  claim state.books_only(old state, showing_id)
+
   showing = state.book.get(showing_id) else panic("the showing was just looked up")
   if showing.is_move_request() {
     (earlier, _) = accepted_at(state.book, showing.visit.tour, showing.visit.home)
@@ -74,10 +72,14 @@ pub fn leave_out(edit state: State, id: Str, home: Str, reason: Reason, now: Mom
   claim state.keeps_approvals_of(old state)
 
   for (showing_id, showing) in state.book.held_by(id) {
+    invariant state.keeps_approvals_of(old state)
+
     if showing.visit.home == home and showing.status is not :accepted {
       release(edit state, showing_id, :withdrawn, now)
     }
   }
 
+  spec released = state
   edit_stop(edit state, id, home, stop => stop.left_out = reason)
+  prove state.keeps_facts_of(released) and identical(state.book, released.book)
 }

@@ -48,6 +48,8 @@ fn make_way(edit state: State, visit: Visit, now: Moment) {
   claim state.keeps_approvals_of(old state)
 
   for (id, held) in state.book.held_by(visit.tour) {
+    invariant state.keeps_approvals_of(old state)
+
     is_earlier_move = held.is_move_request() and held.visit.home == visit.home
     if not is_earlier_move and not visit.crowds(held.visit) { continue }
     if not is_earlier_move and (held.status is :accepted or held.is_move_request()) {

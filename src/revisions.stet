@@ -22,9 +22,18 @@ pub type NewList = List<Listed> where 1 <= it.size <= planner.max_homes, "must h
 pub data Revision { start: WholeMinute?, end: WholeMinute?, homes: NewList? }
 pub Revision is Json { null_is_none = false }
 
+spec fn may_change(state: State, agent: Str, id: Str) -> Bool {
+  state.is_agent(agent) and state.tours.row(id)?.agent == agent
+}
+
 // Fails unless this agent may change the tour now. Overdue requests end first, so that it makes no
 // difference if the job that ends them is late.
 fn tour_to_change(edit state: State, agent: Str, id: Str, now: Moment) -> Tour {
+  claim state.keeps_approvals_of(old state)
+  claim if succeeds {
+    may_change(old state, agent, id) and identical(state.tours.row(id), some(result))
+  }
+
   access.require_agent(state, agent)
   if now >= slots.moment(access.own_tour(state, agent, id).window.end) {
     fail error.conflict("this tour has ended", code: "tour_over")
@@ -42,6 +51,9 @@ fn closed_as(book: Book, id: Str, tour: Tour, stop: Stop) -> Reason? {
 
 // Gives a home that's left out another chance.
 pub fn retry(edit state: State, agent: Str, id: Str, home: Str, now: Moment) {
+  claim state.only_revises(old state, id)
+  claim if succeeds { may_change(old state, agent, id) }
+
   tour = tour_to_change(edit state, agent, id, now)
   stop = tour.stop_at(home)
   if stop.left_out is none {
@@ -57,6 +69,9 @@ pub fn retry(edit state: State, agent: Str, id: Str, home: Str, now: Moment) {
 }
 
 pub fn revise(edit state: State, agent: Str, id: Str, revision: Revision, now: Moment) {
+  claim state.only_revises(old state, id)
+  claim if succeeds { may_change(old state, agent, id) }
+
   var tour = tour_to_change(edit state, agent, id, now)
   start = revision.start.map(slots.minute_of) else tour.window.start
   end = revision.end.map(slots.minute_of) else tour.window.end
@@ -97,7 +112,11 @@ fn with_its_past(book: Book, id: Str, tour: Tour, new: Stop) -> Stop {
 // Releases the times that the revised tour can't use, since a plan takes it for granted that it
 // can keep an open request. Fails if one of them is accepted.
 fn release_misfits(edit state: State, id: Str, revised: Tour, now: Moment) {
+  claim state.keeps_approvals_of(old state)
+
   for (showing_id, showing) in state.book.held_by(id) {
+    invariant state.keeps_approvals_of(old state)
+
     Visit { home, slot, .. } = showing.visit
     fits =
       revised.window.contains(slot) and stop_among(revised.stops, home)?.minutes == slot.minutes()

@@ -6,7 +6,7 @@ import ./ids
 import ./planner { Candidate, Standing }
 import ./showings { Book, Showing, Visit }
 import ./slots { Minute }
-import ./state { State }
+import ./state { State, are_same_wishes, keeping_approvals_adds_up }
 import ./tours { Reason, Stop, Tour }
 
 // The service proposes times that are multiples of this.
@@ -83,6 +83,8 @@ fn choice_for(
 ) -> Choice? {
   claim if result is some(choice) {
     identical(state.homes.row(choice.stop.home), some(choice.home))
+      and choice.rank == rank
+      and tour.stops[rank].is_wanted()
   }
 
   stop = tour.stops[rank]
@@ -177,6 +179,8 @@ fn replan(edit state: State, id: Str, now: Moment, offered_by: Str?) -> List<Cho
   for rank in 0..tour.stops.size {
     invariant every choice in choices {
       identical(state.homes.row(choice.stop.home), some(choice.home))
+        and 0 <= choice.rank < tour.stops.size
+        and tour.stops[choice.rank].is_wanted()
     }
 
     if choice_for(state, id, tour, rank, now, offered_by) is some(choice) { choices.push(choice) }
@@ -189,6 +193,7 @@ fn replan(edit state: State, id: Str, now: Moment, offered_by: Str?) -> List<Cho
   for i, choice in choices {
     invariant state.keeps_approvals_of(old state)
     invariant every visit in new_visits { state.is_current(visit) }
+    invariant are_same_wishes(tour.stops, stops)
 
     visit = plan[i].map(start => visit_at(id, tour, choice.stop, choice.home, start))
     if not keep_or_release(edit state, id, choice.stop.home, visit, now) and visit is some(wanted) {
@@ -234,12 +239,24 @@ pub fn expire_requests(edit state: State, id: Str, now: Moment) {
   claim state.keeps_approvals_of(old state)
 
   for (showing_id, showing) in state.book.held_by(id) {
+    invariant state.keeps_approvals_of(old state)
+
     if showing.open_request() is some(asked) and now >= asked.expires {
-      holds.release(edit state, showing_id, :expired, now)
-      if not showing.is_move_request() {
-        holds.leave_out(edit state, id, showing.visit.home, :unanswered, now)
-      }
+      prove (old state).book.approved(showing_id) is none
+      spec before = state
+      expire(edit state, id, showing_id, showing, now)
+      proof keeping_approvals_adds_up(old state, before, state)
     }
+  }
+}
+
+fn expire(edit state: State, id: Str, showing_id: Str, request: Showing, now: Moment) {
+  proved require state.book.approved(showing_id) is none
+  claim state.keeps_approvals_of(old state)
+
+  holds.release(edit state, showing_id, :expired, now)
+  if not request.is_move_request() {
+    holds.leave_out(edit state, id, request.visit.home, :unanswered, now)
   }
 }
 

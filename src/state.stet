@@ -59,7 +59,9 @@ pub State is saved_state.Stored {
       if is_revised(was, new) { is_agent and was?.agent == tx.user_id } else { true }
     })
 
-    tx.guard_rule("only its agent revises a tour or retries a home", revised_by_agent)
+    kept_revised_by_agent =
+      tx.keeps_rule("only its agent revises a tour or retries a home", revised_by_agent)
+    proved require kept_revised_by_agent
 
     only_own_homes = homes.all_old_rows(before.homes, home => home.occupant == tx.user_id)
       and homes.all_new_values(before.homes, home => home.occupant, id => id == tx.user_id)

@@ -43,6 +43,8 @@ fn release_unconfirmed(edit state: State, id: Str, now: Moment) {
   }
 
   for (showing_id, showing) in state.book.held_by(id) {
+    invariant state.keeps_approvals_of(old state)
+
     if showing.status is not :accepted { holds.release(edit state, showing_id, :expired, now) }
   }
 }
