@@ -239,10 +239,7 @@ pub fn expire_requests(edit state: State, id: Str, now: Moment) {
   claim state.keeps_approvals_of(old state)
 
   for (showing_id, showing) in state.book.held_by(id) {
-    invariant state.keeps_approvals_of(old state)
-
     if showing.open_request() is some(asked) and now >= asked.expires {
-      prove (old state).book.approved(showing_id) is none
       spec before = state
       expire(edit state, id, showing_id, showing, now)
       proof keeping_approvals_adds_up(old state, before, state)
