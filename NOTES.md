@@ -77,6 +77,8 @@
 - An agent can ask to move an accepted showing to a time that the home's terms allow, up to 20
   times. Both times are held, and unconfirmed stops give way. The old time stands unless the
   occupant accepts, or suggests a time for which no other stop has to give way.
+- In a tour that was stored before there were revisions, a suggestion that was booked back then
+  still counts as one of its home's 20 requests.
 - A revision keeps an open request if the best plan still has its start and length, and withdraws a
   pending move that's outside the new window.
 - A home that stays on the list as `declined`, `unanswered`, `asked_too_often` or `removed` stays

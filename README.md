@@ -4,7 +4,8 @@ An HTTP service that arranges a buyer's tour of homes with their occupants. An a
 homes. The service plans a driving order around each home's notice period, visiting hours and other
 viewers, and asks the occupants one by one, hardest home first. As they accept, decline or suggest
 other times, it rebuilds the tour around the accepted stops, drops the lowest-ranked homes if it has
-to, and releases the times that it no longer needs.
+to, and releases the times that it no longer needs. The agent can revise the tour's window and its
+homes without losing the approvals that it has.
 
 ## Running it
 
@@ -17,7 +18,8 @@ use. They never make a manager of someone who had already joined under that name
 also starts without them.
 
 With curl, jq and GNU date, this approves an agent, lists a home, plans a tour for the day after
-tomorrow, and makes a counteroffer:
+tomorrow, and makes a counteroffer that would overrun the tour. The agent then revises the tour to
+end later, so the occupant is asked for that time, and accepts:
 
 ```sh
 api=127.0.0.1:8080
@@ -42,7 +44,12 @@ tour=$(curl -s $api/tours -H "$ann" --json '{
 }' | jq -r .id)
 
 request=$(curl -s $api/inbox -H "$olga" | jq -r '.items[0].id')
-curl -s $api/inbox/$request/suggest -H "$olga" --json '{"start":"'$day'T15:30:00Z"}' | jq
+curl -s $api/inbox/$request/suggest -H "$olga" --json '{"start":"'$day'T16:45:00Z"}' | jq
+
+curl -s -X PATCH $api/tours/$tour -H "$ann" --json '{"end":"'$day'T17:15:00Z"}' | jq
+
+request=$(curl -s $api/inbox -H "$olga" | jq -r '.items[0].id')
+curl -s -X POST $api/inbox/$request/accept -H "$olga" | jq
 curl -s $api/tours/$tour -H "$ann" | jq
 ```
 
@@ -51,9 +58,9 @@ curl -s $api/tours/$tour -H "$ann" | jq
 `POST /join` and `POST /login` take a `name` and a `password`, and return a bearer `token`, which
 `POST /logout` ends. A manager logs in like anyone else. Anyone may join, list a home and answer
 their inbox. Only a member whom a manager has approved is an agent, and that goes for managers too.
-Others get 403 `not_agent` if they plan a tour or ask for a move. Someone who loses their approval
-can still read the tours that they have, take homes off them and cancel them. In data from before
-there were approvals, nobody is approved yet.
+Others get 403 `not_agent` if they plan or revise a tour, retry a home or ask for a move. Someone
+who loses their approval can still read the tours that they have, take homes off them and cancel
+them. In data from before there were approvals, nobody is approved yet.
 
 | Route | What it does |
 |-|-|
@@ -63,6 +70,8 @@ there were approvals, nobody is approved yet.
 | `PUT /homes/:id/terms` | Sets `notice_minutes`, `time_zone`, `hours` and `is_private` (true) |
 | `POST /tours` | Plans a tour: `buyer`, `start`, `end`, `homes`, `speed_kph` (30) and `is_private` (true). `homes` go best first, each with its `home` and `minutes` (30) |
 | `GET /tours`, `GET /tours/:id` | Shows the agent's `stops` in driving order, and the homes `left_out` |
+| `PATCH /tours/:id` | Revises any of `start`, `end` and `homes`, which is the whole new list. A listed home without `minutes` keeps its length |
+| `POST /tours/:id/stops/:home/retry` | Gives a home that's left out another chance, and forgets its occupant's suggestion |
 | `POST /tours/:id/stops/:home/move` | Asks to move an accepted showing to another `start` |
 | `DELETE /tours/:id/stops/:home` | Takes a home off the tour |
 | `POST /tours/:id/cancel` | Takes off every home whose showing hasn't begun |
@@ -78,8 +87,16 @@ has `items` and `next`, and takes `?limit=` and `?from=NEXT`. An error has an `e
 - A stop is `planned` (held, but not yet asked for), `requested` or `accepted`.
 - A home is left out as `unavailable` (its terms and other viewers leave no time), `no_room` (the
   rest of the tour leaves none), `declined`, `unanswered`, `asked_too_often` or `removed`. The first
-  two may come back.
+  two may come back by themselves, and an `unanswered` or `removed` one if it's retried.
 - A request is `requested`, `accepted`, `declined`, `countered`, `moved`, `expired` or `withdrawn`.
+
+A revision or a retry plans the tour again, and returns its itinerary. Either gets 409 `tour_over`
+once the tour has ended. The other 409s are:
+- `accepted_stop`, if a revision would leave an accepted showing off the list or not wholly in the
+  window, or change its length. Take that home off first.
+- `too_many_homes`, if the tour would have named more than 30 different homes in its life.
+- `on_tour`, for retrying a stop, and `closed`, for retrying a home whose occupant declined or that
+  has had its 20 requests.
 
 ## Limits
 - An agent can tell that a time is held at a home, and might guess something about a tour from times
@@ -99,6 +116,8 @@ NOTES.md has the finer rules.
   that role, and that a name finds the right member, are only tested.
 - A tour is only started, and a move only asked for, by the tour's own agent, who is approved at
   that moment. An occupant can still answer a move with a time of their own.
+- Only a tour's own agent, approved at that moment, changes its window, its list or its lengths,
+  brings back a home that had left the planning, or has a suggestion forgotten.
 - Only a home's occupant can accept a showing there, and its time never changes once they've been
   asked. Until it's over, an accepted showing only ends if its occupant declines or moves it, or its
   agent withdraws it.
@@ -107,7 +126,7 @@ NOTES.md has the finer rules.
 - Two tours never hold overlapping times at a home if either showing is private, and no tour has two
   accepted showings at one home. Every showing of a private tour is private, and so is every one
   whose time is first held while its home is private.
-- Only its occupant can change a home, and then only its terms. A tour keeps its agent, window, speed
+- Only its occupant can change a home, and then only its terms. A tour keeps its agent, buyer, speed
   and privacy.
 - The buyer's name that's saved with a tour can only be read for the signed-in member that it was
   saved under. That it's saved nowhere else that others can see is only tested.
@@ -118,7 +137,9 @@ that check, and that the estimate is worked out rightly, are only tested.
 
 **Proved of the functions behind the routes.** That each route passes them what was sent, and sends
 what they return, is only tested.
-- Planning a tour again never accepts a showing or changes an accepted one.
+- Planning a tour again, revising it or retrying a home never accepts a showing, and never changes
+  or ends an accepted one. That a revision does what was asked, and is only refused when it should
+  be, is only tested.
 - Accepting books the time that was asked for, and a suggestion books the suggested time or nothing.
   No answer changes an accepted showing at another home, or of another tour. These functions never
   refuse to accept or decline an open request for its occupant. The proof doesn't rule out a panic,
@@ -136,8 +157,13 @@ does give something away to agents: see Limits, above. Nothing checks how long a
 **Checked on every change,** which is refused if it breaks them:
 - A request is sent with the notice and the privacy that are asked for at that moment, for a time in
   the tour's window that's in visiting hours or was suggested.
-- A tour asks for a home at most 20 times, apart from moves.
+- A request doesn't overlap a time that was turned down at that home on that tour, unless it's for a
+  move or was suggested.
+- A tour asks for a home at most 20 times, apart from moves and suggestions that are booked at once.
 - A tour holds one time for each stop that's on it, and at most one more while it asks to move it.
+  Those are in its window, and have the stop's length. It holds none at any other home.
+- A home whose showing is declined stays declined for as long as the tour lasts, on its list or off
+  it, so it's never asked again. The tour's count of moves there never goes down.
 - A planned showing keeps its time, and one that has begun or ended stays as it is.
 - A member has at most 1,000 homes and 1,000 tours.
 
@@ -152,8 +178,10 @@ does give something away to agents: see Limits, above. Nothing checks how long a
   times are held there. A repeated `idempotency-key` can still get them a reply that they were sent
   in the past day, about a tour that has since been removed.
 - Approvals apply at once and survive a restart, and data from before there were any still opens.
-- Notice, visiting hours, ranks, privacy and the verdict on each answer and move, through random
-  afternoons with rivals. Lengths, windows and speeds vary, homes change their terms, and
-  agents lose and regain their approval.
+- A tour from before revisions can be revised, and one that's put off for months still counts its
+  old requests.
+- Notice, visiting hours, ranks, privacy and the verdict on each answer, move, revision and retry,
+  through random afternoons with rivals. Lengths, windows and speeds vary, homes change their terms,
+  and agents lose and regain their approval.
 - The order of requests, their expiry, races, crashes, a month's outage, and a real server with 1,000
   of the largest tours, or with 14,000 that wait for one home.
