@@ -1,8 +1,10 @@
 # Notes
 
 ## Open questions
-- If one occupant has two homes on a tour, does a time that they turn down at one rule it out at the
-  other? For now it doesn't. Like a decline and the counts toward 20, it goes by the home.
+- What if a slower speed leaves too little time to drive between two accepted showings? For now the
+  revision gets 409 `accepted_stop`, since rules 2 and 11 can't both hold otherwise. That goes for
+  showings that have begun too, and as those can't be taken off, a tour that's under way can't be
+  slowed by more than the drives behind it allow.
 
 ## Rules that must always hold
 1. A showing that I accepted never moves unless I approve the new time, and nobody but me can
@@ -24,8 +26,9 @@
 11. Revising or retrying never moves, resizes or ends an accepted showing, and never accepts one.
 12. Once I decline a tour's showing, that tour never asks for my home again. Declining a move only
     turns down that time.
-13. Only a tour's own agent, approved at that moment, can revise it or retry a home. A tour's agent,
-    buyer, speed and privacy never change.
+13. Only a tour's own agent, approved at that moment, can revise it, change its speed or retry a
+    home. A tour's agent, buyer and privacy never change.
+14. The drives in my itinerary are worked out at the speed that it shows.
 
 ## Other rules
 - A manager stays one when the service is started with another `ADMIN_NAME`, which adds a second,
@@ -71,7 +74,7 @@
 - The service never proposes a time that overlaps one that the occupant has turned down on that
   tour, by suggesting another or by declining a move. They can still suggest such a time, and be
   asked for it once it fits, and the agent can still ask to move to it. A home with no other time is
-  `unavailable`.
+  `unavailable`. This goes by the home, even if its occupant has another on the tour.
 - A suggestion that clashes with another viewer's hold, even a planned one, is refused, and leaves
   the request open.
 - An agent can ask to move an accepted showing to a time that the home's terms allow, up to 20
@@ -81,6 +84,10 @@
   still counts as one of its home's 20 requests.
 - A revision keeps an open request if the best plan still has its start and length, and withdraws a
   pending move that's outside the new window.
+- A slower speed withdraws a pending move that no longer leaves time for the drive to or from an
+  accepted showing, or a better-ranked home's pending move. Unconfirmed stops give way to the moves
+  that stay.
+- An agent can put a tour off any number of times, since the 366 days run from each revision.
 - A home that stays on the list as `declined`, `unanswered`, `asked_too_often` or `removed` stays
   that way. One that's left off and put back is retried, and lasts 30 minutes unless it's given a
   length. If it can't be retried, it's left out as `declined` or `asked_too_often`.
