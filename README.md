@@ -69,7 +69,7 @@ them. In data from before there were approvals, nobody is approved yet.
 | `GET /homes`, `GET /homes/:id` | Shows an agent every home, and anyone else only their own. `?mine=true` keeps the caller's |
 | `PUT /homes/:id/terms` | Sets `notice_minutes`, `time_zone`, `hours` and `is_private` (true) |
 | `POST /tours` | Plans a tour: `buyer`, `start`, `end`, `homes`, `speed_kph` (30) and `is_private` (true). `homes` go best first, each with its `home` and `minutes` (30) |
-| `GET /tours`, `GET /tours/:id` | Shows the agent's `stops` in driving order, and the homes `left_out` |
+| `GET /tours`, `GET /tours/:id` | Shows the tour's `speed_kph`, its `stops` in driving order, and the homes `left_out` |
 | `PATCH /tours/:id` | Revises any of `start`, `end` and `homes`, which is the whole new list. A listed home without `minutes` keeps its length |
 | `POST /tours/:id/stops/:home/retry` | Gives a home that's left out another chance, and forgets its occupant's suggestion |
 | `POST /tours/:id/stops/:home/move` | Asks to move an accepted showing to another `start` |

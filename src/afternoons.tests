@@ -471,6 +471,7 @@ fn World.conflict(self, a: Held, b: Held) -> Bool {
 // Each home is listed once, and the stops have the lengths and drives that the agent asked for.
 fn World.check_itinerary(self, tour: Booked, shown: Itinerary) {
   ranked = shown.stops.map(it => (it.rank, it.home)) + shown.left_out.map(it => (it.rank, it.home))
+  expect shown.speed_kph == tour.speed
   expect ranked.sorted() == List.filled_by(tour.wishes.size, i => (i + 1, tour.wishes[i].home))
   for i, stop in shown.stops {
     expect minute(stop.end) - minute(stop.start) == tour.minutes_at(stop.home)

@@ -3,7 +3,7 @@ import json { Json }
 import time { Timestamp }
 import server/http { SignedIn }
 import ./access
-import ./driving
+import ./driving { Speed }
 import ./holds
 import ./showings { Book, Showing, Status }
 import ./slots
@@ -31,6 +31,7 @@ pub data Itinerary is Json {
   buyer: Text,
   start: Timestamp,
   end: Timestamp,
+  speed_kph: Speed,
   stops: List<Visited>,
   left_out: List<LeftOut>,
 }
@@ -81,6 +82,7 @@ fn render(tour: Tour, book: Book, caller: SignedIn<Text>, id: Str) -> Itinerary 
     buyer: access.buyer(tour, caller),
     start: slots.timestamp(tour.window.start),
     end: slots.timestamp(tour.window.end),
+    speed_kph: tour.speed,
     stops,
     left_out,
   }
