@@ -40,7 +40,7 @@ fn is_same_wish(was: Stop, new: Stop) -> Bool {
 fn State.agrees_with(self, visit: Visit) -> Bool {
   (some(home), some(tour)) = (@homes.get(visit.home), @tours.get(visit.tour)) else return false
   (visit.occupant, visit.address, visit.place) == (home.occupant, home.address, home.place)
-    and (visit.agent, visit.speed) == (tour.agent, tour.speed)
+    and visit.agent == tour.agent
     and visit.is_private == (tour.is_private or home.terms.is_private)
 }
 
@@ -60,9 +60,7 @@ spec fn is_at(visit: Visit, home: Home) -> Bool {
 }
 
 spec fn is_part_of(visit: Visit, tour: Tour) -> Bool {
-  visit.agent == tour.agent
-    and visit.speed == tour.speed
-    and (visit.is_private or not tour.is_private)
+  visit.agent == tour.agent and (visit.is_private or not tour.is_private)
 }
 
 // Each showing's copies agree with its home, and while it holds a time, with its tour. A tour is
@@ -76,6 +74,11 @@ pub spec fn State.has_true_copies(self) -> Bool {
         })
     }
   }
+}
+
+// Whether the tour, if there is one, can drive between the times that it holds at its own speed.
+pub spec fn State.has_time_to_drive(self, id: Text) -> Bool {
+  if @tours.row(id) is some(tour) { @book.has_time_to_drive(id, tour.speed) }
 }
 
 // What every function that rearranges a tour claims, so that `State.rules` can be proved of any
@@ -108,6 +111,9 @@ spec fn State.follows(self, earlier: State, mover: Text?, revised: Text?) -> Boo
       }
     })
     and (if earlier.book.is_free_of_clashes() { @book.is_free_of_clashes() })
+    and (every id: Text {
+      if earlier.has_time_to_drive(id) { @has_time_to_drive(id) }
+    })
 }
 
 spec fn carries_on(before: Showing?, new: Showing) -> Bool {
@@ -163,7 +169,7 @@ pub spec fn State.books_only(self, earlier: State, booked: Text) -> Bool {
 // What the book's promises come to, in terms of the homes and tours and not of the copies.
 
 pub proof fn there_is_time_to_drive_between_the_homes(state: State, a: Text, b: Text) {
-  require state.book.is_free_of_clashes() and state.has_true_copies()
+  require state.has_true_copies(), every id: Text { state.has_time_to_drive(id) }
 
   claim if state.book.row(a) is some(first) and state.book.row(b) is some(next) {
     if first.status is :planned | :requested | :accepted

@@ -2,6 +2,7 @@
 // old one unless they approve the new one.
 import error
 import ./access
+import ./driving { Speed }
 import ./holds
 import ./ids
 import ./schedule
@@ -35,8 +36,8 @@ pub fn ask(edit state: State, agent: Str, id: Str, home_id: Str, start: Minute, 
     fail error.conflict("the home can't be seen then", code: "unavailable")
   }
 
-  make_way(edit state, visit, now)
-  state.book.ask_to_move(accepted_id, ids.new(), visit, now)
+  make_way(edit state, visit, tour.speed, now)
+  state.book.ask_to_move(accepted_id, ids.new(), visit, tour.speed, now)
   prove state.only_asks_to_move(old state, agent)
   holds.edit_stop(edit state, id, home_id, it => it.moves_asked += 1)
   schedule.rebuild(edit state, id, now)
@@ -44,14 +45,14 @@ pub fn ask(edit state: State, agent: Str, id: Str, home_id: Str, start: Minute, 
 
 // Releases the tour's unconfirmed stops that are in the way, and any earlier request to move this
 // one. The next plan finds those stops other times if it can.
-fn make_way(edit state: State, visit: Visit, now: Moment) {
+fn make_way(edit state: State, visit: Visit, speed: Speed, now: Moment) {
   claim state.keeps_approvals_of(old state)
 
   for (id, held) in state.book.held_by(visit.tour) {
     invariant state.keeps_approvals_of(old state)
 
     is_earlier_move = held.is_move_request() and held.visit.home == visit.home
-    if not is_earlier_move and not visit.crowds(held.visit) { continue }
+    if not is_earlier_move and not visit.crowds(held.visit, speed) { continue }
     if not is_earlier_move and (held.status is :accepted or held.is_move_request()) {
       fail error.conflict("that leaves too little time for another stop", code: "no_room")
     }
@@ -74,9 +75,10 @@ pub fn take_offer(edit state: State, accepted_id: Str, offer: Visit, now: Moment
   id = ids.new()
   fits = tour.window.contains(offer.slot)
     and state.book.has_room_for(id, Showing { visit: offer, status: :requested })
+    and state.book.has_time_for(offer, tour.speed)
   if not fits { return none }
 
-  state.book.ask_to_move(accepted_id, id, offer, now)
+  state.book.ask_to_move(accepted_id, id, offer, tour.speed, now)
   holds.accept(edit state, id, now)
   id
 }

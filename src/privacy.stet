@@ -21,7 +21,7 @@ fn outcome<T: Owned>(reply: fn() -> T fails error.Error) -> Outcome<T> {
 spec fn asked_of(viewer: Str, row: Showing?) -> Showing? {
   showing = row else return none
   if showing.visit.occupant != viewer or showing.status is :planned { return none }
-  Showing { ..showing, visit: Visit { ..showing.visit, tour: "", agent: "", speed: 1 } }
+  Showing { ..showing, visit: Visit { ..showing.visit, tour: "", agent: "" } }
 }
 
 spec fn booked_by(viewer: Str, row: Tour?) -> Tour? {

@@ -1,5 +1,6 @@
 // Brings a tour's holds in line with the best plan for it.
 import ./asking { Unasked }
+import ./driving { Speed }
 import ./holds
 import ./homes { Home }
 import ./ids
@@ -25,7 +26,6 @@ pub fn visit_at(id: Str, tour: Tour, stop: Stop, home: Home, start: Minute) -> V
     tour: id,
     agent: tour.agent,
     agent_name: tour.agent_name,
-    speed: tour.speed,
     home: stop.home,
     occupant: home.occupant,
     address: home.address,
@@ -103,7 +103,7 @@ fn choice_for(
 
   // The planner doesn't know about the times that the tour holds for moves.
   for move in holds.moves_asked(state.book, id) {
-    starts.retain(start => not visit_at(id, tour, stop, home, start).crowds(move))
+    starts.retain(start => not visit_at(id, tour, stop, home, start).crowds(move, tour.speed))
   }
 
   // Another time would take another request, unless it's the one that they've just suggested.
@@ -192,7 +192,7 @@ fn replan(edit state: State, id: Str, now: Moment, offered_by: Str?) -> List<Cho
   var stops = copy tour.stops, new_visits = List<Visit>()
   for i, choice in choices {
     invariant state.keeps_approvals_of(old state)
-    invariant every visit in new_visits { state.is_current(visit) }
+    invariant every visit in new_visits { state.is_current(visit) and visit.tour == id }
     invariant are_same_wishes(tour.stops, stops)
 
     visit = plan[i].map(start => visit_at(id, tour, choice.stop, choice.home, start))
@@ -203,7 +203,7 @@ fn replan(edit state: State, id: Str, now: Moment, offered_by: Str?) -> List<Cho
     stops[choice.rank].left_out = if visit is none { choice.excuse } else { none }
   }
 
-  hold_all(edit state, new_visits)
+  hold_all(edit state, new_visits, tour.speed)
   state.tours.put(id, Tour { ..tour, stops })
   choices
 }
@@ -219,11 +219,14 @@ fn keep_or_release(edit state: State, id: Str, home: Str, wanted: Visit?, now: M
   false
 }
 
-fn hold_all(edit state: State, visits: [Visit]) {
-  proved require every visit in visits { state.is_current(visit) }
+fn hold_all(edit state: State, visits: [Visit], speed: Speed) {
+  proved require every visit in visits {
+    state.is_current(visit) and state.tours.row(visit.tour)?.speed == speed
+  }
+
   claim state.keeps_approvals_of(old state)
 
-  for visit in visits { state.book.plan(ids.new(), visit) }
+  for visit in visits { state.book.plan(ids.new(), visit, speed) }
 }
 
 // Sends the requests that are due, and notes when to look at the tour again.

@@ -1,5 +1,5 @@
-// Every time that a tour holds, or once held, at a home. Only this module can edit them, and it
-// never lets two holds clash.
+// Every time that a tour holds, or once held, at a home. Only this module can edit them. It
+// never lets two holds clash, and only takes a new one that its tour can drive to and from.
 import server/store
 import ./driving { Place, Speed }
 import ./slots { Minute, Slot }
@@ -10,7 +10,6 @@ pub data Visit {
   tour: Text,
   agent: Text,
   agent_name: Text,
-  speed: Speed,
   home: Text,
   occupant: Text,
   address: Text,
@@ -18,6 +17,8 @@ pub data Visit {
   slot: Slot,
   is_private: Bool,
 }
+
+pub Visit is store.Row { removed = ["speed"] }  // It was a copy of the tour's.
 
 pub table Status | holds_time: Bool {
   planned        | true  // The occupant hasn't been asked yet, and can't see it.
@@ -71,20 +72,26 @@ pub fn Visit.intrudes_on(self, other: Visit) -> Bool {
     and @slot.overlaps(other.slot)
 }
 
-fn Visit.can_be_followed_by(self, next: Visit) -> Bool {
-  @slot.end + driving.minutes(@place, next.place, @speed) <= next.slot.start
+fn Visit.can_be_followed_by(self, next: Visit, speed: Speed) -> Bool {
+  @slot.end + driving.minutes(@place, next.place, speed) <= next.slot.start
 }
 
 // Whether one tour couldn't drive from either of these homes to the other in time.
-pub fn Visit.crowds(self, other: Visit) -> Bool {
+pub fn Visit.crowds(self, other: Visit, speed: Speed) -> Bool {
+  claim result == not are_far_enough_apart(self, other, speed)
+
   @tour == other.tour
     and @home != other.home
-    and not @can_be_followed_by(other)
-    and not other.can_be_followed_by(self)
+    and not @can_be_followed_by(other, speed)
+    and not other.can_be_followed_by(self, speed)
 }
 
-spec fn is_in_time(first: Visit, next: Visit) -> Bool {
-  next.slot.start - first.slot.end >= driving.estimate(first.place, next.place, first.speed)
+spec fn is_in_time(first: Visit, next: Visit, speed: Speed) -> Bool {
+  next.slot.start - first.slot.end >= driving.estimate(first.place, next.place, speed)
+}
+
+spec fn are_far_enough_apart(a: Visit, b: Visit, speed: Speed) -> Bool {
+  a.tour != b.tour or a.home == b.home or is_in_time(a, b, speed) or is_in_time(b, a, speed)
 }
 
 // What has to be true of any two showings. A tour may hold two times at one home, which may even
@@ -93,11 +100,10 @@ spec fn go_together(a: Showing, b: Showing) -> Bool {
   if not a.status.holds_time or not b.status.holds_time { return true }
   match (a.visit.tour == b.visit.tour, a.visit.home == b.visit.home) {
     (true, true) => a.status is not :accepted or b.status is not :accepted
-    (true, false) => is_in_time(a.visit, b.visit) or is_in_time(b.visit, a.visit)
     (false, true) => not (a.visit.is_private or b.visit.is_private)
       or a.visit.slot.end <= b.visit.slot.start
       or b.visit.slot.end <= a.visit.slot.start
-    (false, false) => true
+    (_, false) => true
   }
 }
 
@@ -108,7 +114,6 @@ fn clash(a: Showing, b: Showing) -> Bool {
   a.status.holds_time
     and b.status.holds_time
     and (a.visit.intrudes_on(b.visit)
-      or a.visit.crowds(b.visit)
       or (is_same_stop and a.status is :accepted and b.status is :accepted))
 }
 
@@ -153,6 +158,17 @@ pub spec fn Book.is_free_of_clashes(self) -> Bool {
   every a: Text, b: Text {
     if a != b and @rows.row(a) is some(first) and @rows.row(b) is some(second) {
       go_together(first, second)
+    }
+  }
+}
+
+// Whether any two times that the tour holds leave time for the drive between them, at this speed.
+pub spec fn Book.has_time_to_drive(self, tour: Text, speed: Speed) -> Bool {
+  every a: Text, b: Text {
+    if @rows.row(a) is some(first) and @rows.row(b) is some(second) {
+      if first.status.holds_time and second.status.holds_time and first.visit.tour == tour {
+        are_far_enough_apart(first.visit, second.visit, speed)
+      }
     }
   }
 }
@@ -230,16 +246,29 @@ pub fn Book.has_room_for(self, id: Str, showing: Showing) -> Bool {
     if row.key() != id and clash(showing, row.value()) { return false }
   }
 
-  @held_by(showing.visit.tour)
-    .all(((other_id, other)) => other_id == id or not clash(showing, other))
+  true
+}
+
+// Whether the visit leaves time for the drive to or from every other time that its tour holds.
+pub fn Book.has_time_for(self, visit: Visit, speed: Speed) -> Bool {
+  claim if result {
+    every id: Text {
+      if @rows.row(id) is some(other) and other.status.holds_time {
+        are_far_enough_apart(visit, other.visit, speed)
+      }
+    }
+  }
+
+  @held_by(visit.tour).all(((_, other)) => not visit.crowds(other.visit, speed))
 }
 
 // Holds a time that the occupant will be asked about later.
-pub fn Book.plan(edit self, id: Str, take visit: Visit) {
+pub fn Book.plan(edit self, id: Str, take visit: Visit, speed: Speed) {
   claim if (old self).is_free_of_clashes() { @is_free_of_clashes() }
 
   showing = Showing { visit, status: :planned }
   if not @has_room_for(id, showing) { panic("a plan only has times that are free") }
+  if not @has_time_for(showing.visit, speed) { panic("a plan leaves time to drive") }
   @rows.insert(id, showing)
 }
 
@@ -264,7 +293,14 @@ pub fn Book.ask(edit self, id: Str, now: Moment, is_offer: Bool = false) {
 
 // Holds another time for an accepted showing, and asks its occupant for it. They have to answer
 // before either time comes.
-pub fn Book.ask_to_move(edit self, accepted_id: Str, id: Str, take visit: Visit, now: Moment) {
+pub fn Book.ask_to_move(
+  edit self,
+  accepted_id: Str,
+  id: Str,
+  take visit: Visit,
+  speed: Speed,
+  now: Moment,
+) {
   claim if (old self).is_free_of_clashes() { @is_free_of_clashes() }
 
   first_start = min(@holding(accepted_id).visit.slot.start, visit.slot.start)
@@ -276,6 +312,7 @@ pub fn Book.ask_to_move(edit self, accepted_id: Str, id: Str, take visit: Visit,
   }
 
   if not @has_room_for(id, showing) { panic("a move is only to a time that's free") }
+  if not @has_time_for(showing.visit, speed) { panic("a move leaves time to drive") }
   @rows.insert(id, showing)
 }
 
@@ -361,7 +398,7 @@ pub inline fn Book.all_new_visits(self, before: Book, rule: fn(Visit) -> Bool) -
   })
 }
 
-// What being free of clashes means for the people involved, in terms that don't use `clash`.
+// What those promises mean for the people involved, in terms that don't use `clash` or `crowds`.
 
 pub proof fn nobody_walks_in_on_a_private_showing(book: Book, a: Text, b: Text, minute: Minute) {
   require book.is_free_of_clashes()
@@ -378,17 +415,18 @@ pub proof fn nobody_walks_in_on_a_private_showing(book: Book, a: Text, b: Text, 
   }
 }
 
-pub proof fn no_agent_is_late(book: Book, a: Text, b: Text) {
-  require book.is_free_of_clashes()
+pub proof fn no_agent_is_late(book: Book, tour: Text, speed: Speed, a: Text, b: Text) {
+  require book.has_time_to_drive(tour, speed)
 
   claim if book.rows.row(a) is some(first) and book.rows.row(b) is some(next) {
     if first.status is :planned | :requested | :accepted
         and next.status is :planned | :requested | :accepted
-        and first.visit.tour == next.visit.tour
+        and first.visit.tour == tour
+        and next.visit.tour == tour
         and first.visit.home != next.visit.home
         and first.visit.slot.start <= next.visit.slot.start {
       next.visit.slot.start - first.visit.slot.end
-        >= driving.estimate(first.visit.place, next.visit.place, first.visit.speed)
+        >= driving.estimate(first.visit.place, next.visit.place, speed)
     }
   }
 }

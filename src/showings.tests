@@ -4,7 +4,6 @@ pub fn visit(tour: Str, home: Str, start: Minute) -> Visit {
     tour,
     agent: "ann",
     agent_name: "ann",
-    speed: 30,
     home,
     occupant: "olga",
     address: "{home} St",
@@ -18,8 +17,9 @@ fn shared(take private: Visit) -> Visit { Visit { ..private, is_private: false }
 
 fn can_both_be_held(first: Visit, second: Visit) -> Bool {
   var book = Book()
-  book.plan("first", first)
+  book.plan("first", first, 30)
   book.has_room_for("second", Showing { visit: second, status: :planned })
+    and book.has_time_for(second, 30)
 }
 
 test "private showings may touch, but not overlap" {
@@ -40,6 +40,19 @@ test "a tour's stops leave time for the drive, before and after" {
   held = visit("t1", "elm", 100)
   expect can_both_be_held(held, visit("t1", "oak", each(65, 135)))
   expect not can_both_be_held(held, visit("t1", "oak", each(66, 100, 134)))
+}
+
+test "the time for a drive goes by the speed that's given" {
+  var book = Book()
+  book.plan("first", visit("t1", "elm", 100), 30)
+
+  // It's 8.9 km away, which takes 23 minutes at 30 km/h and 24 at 29.
+  next = Visit {
+    ..visit("t1", "oak", each(47, 153)),
+    place: Place { latitude: 0.08, longitude: 0.0 },
+  }
+
+  expect book.has_time_for(next, 30) and not book.has_time_for(next, 29)
 }
 
 fn at(start: Minute, status: Status) -> Showing {

@@ -134,6 +134,10 @@ pub State is saved_state.Stored {
     // With `new_state_is_sound`, these cover every state that the server can reach.
     if not tx.skips_proof {
       proved require if before.book.is_free_of_clashes() { book.is_free_of_clashes() }
+      proved require every id: Text {
+        if before.has_time_to_drive(id) { after.has_time_to_drive(id) }
+      }
+
       proved require if before.has_true_copies() { after.has_true_copies() }
       proved require if before.has_true_copies() { approvals_hold }
     }
@@ -142,4 +146,5 @@ pub State is saved_state.Stored {
 
 pub proof fn new_state_is_sound() {
   claim State {}.book.is_free_of_clashes() and State {}.has_true_copies()
+  claim every id: Text { State {}.has_time_to_drive(id) }
 }

@@ -77,7 +77,7 @@ test "only a manager decides who is an agent" {
 
 test "only an agent starts a tour or asks for a move, and only for themselves" {
   var before = elm_and_tour()
-  before.book.plan("s1", showings.visit("t1", "elm", 100))
+  before.book.plan("s1", showings.visit("t1", "elm", 100), 30)
   before.book.accept("s1")
   before.agents.put("rex", ())
   (user, is_approved, now) = (each("ann", "rex", "olga", ""), each(true, false), Moment.epoch())
@@ -85,7 +85,7 @@ test "only an agent starts a tour or asks for a move, and only for themselves" {
   may = user == "ann" and is_approved
   expect is_allowed_in(before, user, now, state => state.tours.insert("t2", tour_of("ann"))) == may
   expect is_allowed_in(before, user, now, state => {
-    state.book.ask_to_move("s1", "s2", showings.visit("t1", "elm", 140), now)
+    state.book.ask_to_move("s1", "s2", showings.visit("t1", "elm", 140), 30, now)
   }) == may
 }
 
@@ -137,7 +137,7 @@ test "only its own agent revises a tour or retries a home, and only while approv
 
 test "a tour's times are in its window, and have its stops' lengths" {
   var before = elm_and_tour()
-  before.book.plan("s1", showings.visit("t1", "elm", 100))
+  before.book.plan("s1", showings.visit("t1", "elm", 100), 30)
   before.book.accept("s1")
   (start, end, minutes) = (each(100, 101), each(129, 130), each(29, 30, 31))
   expect is_allowed_in(before, "ann", Moment.epoch(), state => {
@@ -169,7 +169,7 @@ test "a tour never forgets a home, a decline or how often it has asked" {
 
 test "a showing that's declined is noted on its tour" {
   var before = elm_and_tour()
-  before.book.plan("s1", showings.visit("t1", "elm", 100))
+  before.book.plan("s1", showings.visit("t1", "elm", 100), 30)
   before.book.ask("s1", Moment.epoch())
   reason = each(Reason.declined, :removed)
   expect is_allowed_in(before, "olga", Moment.epoch(), state => {
@@ -198,12 +198,12 @@ test "a member has at most 1,000 tours" {
 test "only the occupant accepts a showing" {
   user = each("olga", "ann", "")
   expect is_allowed(user, state => {
-    state.book.plan("s1", showings.visit("t1", "elm", 100))
+    state.book.plan("s1", showings.visit("t1", "elm", 100), 30)
     state.book.accept("s1")
   }) == (user == "olga")
 }
 
-fn may_plan(visit: Visit) -> Bool { is_allowed("ann", state => state.book.plan("s1", visit)) }
+fn may_plan(visit: Visit) -> Bool { is_allowed("ann", state => state.book.plan("s1", visit, 30)) }
 
 test "a new showing has the facts of its home and its tour" {
   visit = showings.visit("t1", "elm", 100)
@@ -216,7 +216,6 @@ test "a new showing has the facts of its home and its tour" {
       Visit { ..visit, place: Place { latitude: 1.0, longitude: 0.0 } },
       Visit { ..visit, tour: "nobody's" },
       Visit { ..visit, agent: "rex" },
-      Visit { ..visit, speed: 120 },
     )
   )
 }
@@ -227,13 +226,13 @@ test "a new showing is private unless both its home and its tour say otherwise" 
   _ = before.homes.update("elm", home => home.terms.is_private = in_home)
   expect is_allowed_in(before, "ann", Moment.epoch(), state => {
     state.tours.insert("t2", Tour { ..tour_of("ann"), is_private: in_tour, stops: [elm_stop] })
-    state.book.plan("s1", Visit { ..showings.visit("t2", "elm", 100), is_private: in_showing })
+    state.book.plan("s1", Visit { ..showings.visit("t2", "elm", 100), is_private: in_showing }, 30)
   }) == (in_showing == (in_home or in_tour))
 }
 
 test "only its parties end an accepted showing, and only until it begins" {
   var before = elm_and_tour()
-  before.book.plan("s1", showings.visit("t1", "elm", 100))
+  before.book.plan("s1", showings.visit("t1", "elm", 100), 30)
   before.book.accept("s1")
   (user, ending, minute) =
     (each("olga", "ann", ""), each(Status.declined, :withdrawn), each(99, 100))
@@ -252,7 +251,7 @@ fn may_ask(start: Int, now: Int, prepare: fn(edit Home, edit Tour)) -> Bool {
   prepare(edit home, edit tour)
   before.homes.insert("elm", home)
   before.tours.insert("t1", tour)
-  before.book.plan("s1", showings.visit("t1", "elm", start))
+  before.book.plan("s1", showings.visit("t1", "elm", start), 30)
   is_allowed_in(before, "", slots.moment(now), state => state.book.ask("s1", slots.moment(now)))
 }
 
@@ -270,14 +269,14 @@ test "a tour asks for a home at most 20 times" {
   var before = elm_and_tour()
   (earlier, now) = (each(19, 20), Moment.epoch())
   for i in 0..earlier {
-    before.book.plan("{i}", showings.visit("t1", "elm", 60))
+    before.book.plan("{i}", showings.visit("t1", "elm", 60), 30)
     before.book.ask("{i}", now)
     before.book.end("{i}", if i % 2 == 0 { :withdrawn } else { :countered })
   }
 
   old_home = each("elm", "oak")
   _ = before.tours.update("t1", tour => tour.old_requests = [old_home])
-  before.book.plan("next", showings.visit("t1", "elm", 100))
+  before.book.plan("next", showings.visit("t1", "elm", 100), 30)
   expect is_allowed_in(before, "", now, state => state.book.ask("next", now))
     == (earlier == 19 and old_home != "elm")
 }
@@ -285,10 +284,10 @@ test "a tour asks for a home at most 20 times" {
 test "a time that was turned down is only asked for if it's suggested" {
   var before = elm_and_tour()
   (start, is_suggested, now) = (each(70, 71, 100, 129, 130), each(true, false), Moment.epoch())
-  before.book.plan("s1", showings.visit("t1", "elm", 100))
+  before.book.plan("s1", showings.visit("t1", "elm", 100), 30)
   before.book.ask("s1", now)
   before.book.end("s1", :countered)
-  before.book.plan("s2", showings.visit("t1", "elm", start))
+  before.book.plan("s2", showings.visit("t1", "elm", start), 30)
   if is_suggested {
     _ = before.tours.update("t1", tour => tour.stops[0].suggested = start)
   }
@@ -308,12 +307,12 @@ test "a request has the privacy that's asked for when it's sent" {
 
 test "a tour holds one time for each of its stops, and one more while it asks to move" {
   var planned = elm_and_tour()
-  planned.book.plan("s1", showings.visit("t1", "elm", 100))
+  planned.book.plan("s1", showings.visit("t1", "elm", 100), 30)
   var accepted = copy planned
   accepted.book.accept("s1")
   (later, now) = (showings.visit("t1", "elm", 140), Moment.epoch())
 
-  expect not is_allowed_in(planned, "ann", now, state => state.book.plan("s2", later))
+  expect not is_allowed_in(planned, "ann", now, state => state.book.plan("s2", later, 30))
   expect not is_allowed_in(planned, "ann", now, state => state.book.end("s1", :withdrawn))
   expect not is_allowed_in(planned, "ann", now, leave_out_elm)
   expect not is_allowed_in(planned, "", now, state => state.tours.remove("t1"))
@@ -321,16 +320,16 @@ test "a tour holds one time for each of its stops, and one more while it asks to
     planned,
     "ann",
     now,
-    state => state.book.ask_to_move("s1", "s2", later, now),
+    state => state.book.ask_to_move("s1", "s2", later, 30, now),
   )
   expect is_allowed_in(accepted, "", now, state => state.tours.remove("t1"))
   expect is_allowed_in(
     accepted,
     "ann",
     now,
-    state => state.book.ask_to_move("s1", "s2", later, now),
+    state => state.book.ask_to_move("s1", "s2", later, 30, now),
   )
   expect not is_allowed_in(accepted, "ann", now, state => {
-    for id in ["s2", "s3"] { state.book.ask_to_move("s1", id, later, now) }
+    for id in ["s2", "s3"] { state.book.ask_to_move("s1", id, later, 30, now) }
   })
 }
