@@ -4,8 +4,8 @@ An HTTP service that arranges a buyer's tour of homes with their occupants. An a
 homes. The service plans a driving order around each home's notice period, visiting hours and other
 viewers, and asks the occupants one by one, hardest home first. As they accept, decline or suggest
 other times, it rebuilds the tour around the accepted stops, drops the lowest-ranked homes if it has
-to, and releases the times that it no longer needs. The agent can revise the tour's window and its
-homes without losing the approvals that it has.
+to, and releases the times that it no longer needs. The agent can revise the tour's window, its
+speed and its homes without losing the approvals that it has.
 
 ## Running it
 
@@ -70,7 +70,7 @@ them. In data from before there were approvals, nobody is approved yet.
 | `PUT /homes/:id/terms` | Sets `notice_minutes`, `time_zone`, `hours` and `is_private` (true) |
 | `POST /tours` | Plans a tour: `buyer`, `start`, `end`, `homes`, `speed_kph` (30) and `is_private` (true). `homes` go best first, each with its `home` and `minutes` (30) |
 | `GET /tours`, `GET /tours/:id` | Shows the tour's `speed_kph`, its `stops` in driving order, and the homes `left_out` |
-| `PATCH /tours/:id` | Revises any of `start`, `end` and `homes`, which is the whole new list. A listed home without `minutes` keeps its length |
+| `PATCH /tours/:id` | Revises any of `start`, `end`, `speed_kph` and `homes`, which is the whole new list. A listed home without `minutes` keeps its length |
 | `POST /tours/:id/stops/:home/retry` | Gives a home that's left out another chance, and forgets its occupant's suggestion |
 | `POST /tours/:id/stops/:home/move` | Asks to move an accepted showing to another `start` |
 | `DELETE /tours/:id/stops/:home` | Takes a home off the tour |
@@ -93,7 +93,8 @@ has `items` and `next`, and takes `?limit=` and `?from=NEXT`. An error has an `e
 A revision or a retry plans the tour again, and returns its itinerary. Either gets 409 `tour_over`
 once the tour has ended. The other 409s are:
 - `accepted_stop`, if a revision would leave an accepted showing off the list or not wholly in the
-  window, or change its length. Take that home off first.
+  window, change its length, or leave too little time to drive between two accepted showings. Take
+  that home off first.
 - `too_many_homes`, if the tour would have named more than 30 different homes in its life.
 - `on_tour`, for retrying a stop, and `closed`, for retrying a home whose occupant declined or that
   has had its 20 requests.

@@ -12,16 +12,13 @@ fn is_same_home(before: Home?, after: Home?) -> Bool {
 
 fn is_same_tour(before: Tour?, after: Tour?) -> Bool {
   (some(was), some(new)) = (before, after) else return true
-  new.agent == was.agent
-    and new.buyer == was.buyer
-    and new.speed == was.speed
-    and new.is_private == was.is_private
+  new.agent == was.agent and new.buyer == was.buyer and new.is_private == was.is_private
 }
 
 // Whether the change is one that takes a revision or a retry.
 fn is_revised(before: Tour?, after: Tour?) -> Bool {
   (some(was), some(new)) = (before, after) else return false
-  new.window != was.window or not are_same_wishes(was.stops, new.stops)
+  new.window != was.window or new.speed != was.speed or not are_same_wishes(was.stops, new.stops)
 }
 
 pub fn are_same_wishes(was: [Stop], new: [Stop]) -> Bool {

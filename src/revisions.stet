@@ -2,10 +2,11 @@
 import error
 import json { Json }
 import ./access
+import ./driving { Speed }
 import ./holds
 import ./planner
 import ./schedule
-import ./showings { Book, Visit }
+import ./showings { Book, Showing, Visit }
 import ./slots { Minute, WholeMinute }
 import ./state { State }
 import ./tours { Reason, ShowingMinutes, Stop, Tour, stop_among }
@@ -19,7 +20,7 @@ pub Listed is Json { null_is_none = false }
 pub type NewList = List<Listed> where 1 <= it.size <= planner.max_homes, "must have 1 to 10 homes"
 
 // What's left out stays as it is.
-pub data Revision { start: WholeMinute?, end: WholeMinute?, homes: NewList? }
+pub data Revision { start: WholeMinute?, end: WholeMinute?, homes: NewList?, speed_kph: Speed? }
 pub Revision is Json { null_is_none = false }
 
 spec fn may_change(state: State, agent: Str, id: Str) -> Bool {
@@ -76,14 +77,17 @@ pub fn revise(edit state: State, agent: Str, id: Str, revision: Revision, now: M
   start = revision.start.map(slots.minute_of) else tour.window.start
   end = revision.end.map(slots.minute_of) else tour.window.end
   tour.window = wishes.window(start, end, now)
+  tour.speed = revision.speed_kph else tour.speed
   if revision.homes is some(homes) { relist(edit tour, state, id, homes) }
   release_misfits(edit state, id, tour, now)
   if tour.named().size > max_homes_named {
     fail error.conflict("a tour can name 30 different homes", code: "too_many_homes")
   }
 
+  // At a slower speed, unconfirmed stops may crowd each other until the plan has chosen among them.
   state.tours.put(id, tour)
   schedule.rebuild(edit state, id, now)
+  if not state.book.can_be_driven(id, tour.speed) { panic("a plan leaves time to drive") }
 }
 
 fn relist(edit tour: Tour, state: State, id: Str, homes: [Listed]) {
@@ -109,18 +113,31 @@ fn with_its_past(book: Book, id: Str, tour: Tour, new: Stop) -> Stop {
   Stop { ..new, left_out: closed_as(book, id, tour, put_back), moves_asked: put_back.moves_asked }
 }
 
+// Accepted showings come first, then pending moves by rank, and then the unconfirmed stops.
+fn precedence(tour: Tour, showing: Showing) -> (Bool, Bool, Int) {
+  rank = tour.stops.find_where(stop => stop.home == showing.visit.home) else tour.stops.size
+  (showing.status is not :accepted, not showing.is_move_request(), rank)
+}
+
 // Releases the times that the revised tour can't use, since a plan takes it for granted that it
-// can keep an open request. Fails if one of them is accepted.
+// can keep an open request, and never takes back a move. Fails if one of them is accepted.
 fn release_misfits(edit state: State, id: Str, revised: Tour, now: Moment) {
   claim state.keeps_approvals_of(old state)
 
-  for (showing_id, showing) in state.book.held_by(id) {
+  held = state.book.held_by(id).sorted_by(((_, showing)) => precedence(revised, showing))
+  var firm = List<Visit>()  // the accepted showings and the moves that stay
+  for (showing_id, showing) in held {
     invariant state.keeps_approvals_of(old state)
 
     Visit { home, slot, .. } = showing.visit
-    fits =
-      revised.window.contains(slot) and stop_among(revised.stops, home)?.minutes == slot.minutes()
-    if fits { continue }
+    fits = revised.window.contains(slot)
+      and stop_among(revised.stops, home)?.minutes == slot.minutes()
+      and not firm.any(visit => visit.crowds(showing.visit, revised.speed))
+    if fits {
+      if showing.status is :accepted or showing.is_move_request() { firm.push(showing.visit) }
+      continue
+    }
+
     if showing.status is :accepted {
       fail error.conflict("take an accepted showing off the tour first", code: "accepted_stop")
     }

@@ -4,8 +4,8 @@ import server/scenarios {
 }
 import ./main
 import ./scenes {
-  answer, counter, inbox, list_home, log_in, manager, new_agent, open_request, plan, sign_up,
-  start_at, start_tour, tour_body, with_server,
+  answer, counter, inbox, list_home, log_in, manager, new_agent, open_request, plan, refusal,
+  sign_up, start_at, start_tour, tour_body, with_server,
 }
 
 with scenarios
@@ -63,14 +63,6 @@ fn Cast.remove(self, home: Str) { expect @ann.delete("{@tour}/stops/{home}").sta
 fn start_tour_between(agent: TestClient, home: Str, from: Str, to: Str) -> Text {
   body = tour_body([home]).replace("T13:00", "T{from}").replace("T17:00", "T{to}")
   "/tours/{agent.post("/tours", body).text_at("id")}"
-}
-
-// Returns the status and the code, as in "409 closed", of a call that has to change nothing.
-fn refusal(call: fn() -> Reply) -> Text {
-  before = (stored_rows("tours"), stored_rows("book.rows"))
-  reply = call()
-  expect (stored_rows("tours"), stored_rows("book.rows")) == before
-  "{reply.status()} {reply.text_at("error")}"
 }
 
 test "a retry brings back a home that was removed, or whose request has just run out" {
@@ -248,7 +240,7 @@ test "a revised window is checked as a new tour's is, and has to keep the accept
       expect refusal(() => cast.revise([member])) == refused
     }
 
-    for member in [`"end":null`, `"buyer":"Cy"`, `"is_private":false`, `"speed_kph":30`] {
+    for member in [`"end":null`, `"buyer":"Cy"`, `"is_private":false`] {
       expect refusal(() => cast.revise([member])).starts_with("400")
     }
 
@@ -443,7 +435,7 @@ test "a tour is revised and retried, from a late suggestion to the end of its ag
       (homes([wish(ash), wish(elm), wish(oak, 45)]), "409 accepted_stop"),
       (homes([wish(elm), wish(oak), wish(elm)]), "400 repeated_home"),
       (end("12:00"), "400 bad_window"),
-      (`"speed_kph":50`, "400 unknown_name"),
+      (`"is_private":false`, "400 unknown_name"),
     ] {
       expect refusal(() => cast.revise([member])) == refused
     }

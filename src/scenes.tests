@@ -1,7 +1,7 @@
 // Steps that the scenario tests share. They run the real server on a simulated network, disk and
 // clock, starting on Monday 2027-03-01 at 09:00 UTC. Tours are on the next afternoon.
 import json
-import server/scenarios { Reply, TestClient, anonymous, as_user }
+import server/scenarios { Reply, TestClient, anonymous, as_user, stored_rows }
 import ./main
 
 pub fn with_server(scene: fn()) {
@@ -111,4 +111,12 @@ pub fn start_at(time: Str) -> Text { json.object().put("start", "2027-03-02T{tim
 // Answers the occupant's only open request with another time.
 pub fn counter(occupant: TestClient, time: Str) -> Reply {
   occupant.post("{open_request(occupant)}/suggest", start_at(time))
+}
+
+// Returns the status and the code, as in "409 closed", of a call that has to change nothing.
+pub fn refusal(call: fn() -> Reply) -> Text {
+  before = (stored_rows("tours"), stored_rows("book.rows"))
+  reply = call()
+  expect (stored_rows("tours"), stored_rows("book.rows")) == before
+  "{reply.status()} {reply.text_at("error")}"
 }

@@ -262,6 +262,13 @@ pub fn Book.has_time_for(self, visit: Visit, speed: Speed) -> Bool {
   @held_by(visit.tour).all(((_, other)) => not visit.crowds(other.visit, speed))
 }
 
+// Whether that's true of every time that the tour holds.
+pub fn Book.can_be_driven(self, tour: Str, speed: Speed) -> Bool {
+  claim if result { @has_time_to_drive(tour, speed) }
+
+  @held_by(tour).all(((_, showing)) => @has_time_for(showing.visit, speed))
+}
+
 // Holds a time that the occupant will be asked about later.
 pub fn Book.plan(edit self, id: Str, take visit: Visit, speed: Speed) {
   claim if (old self).is_free_of_clashes() { @is_free_of_clashes() }

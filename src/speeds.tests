@@ -1,9 +1,10 @@
 // Showing and changing a tour's speed. These tours are on Sunday 2027-03-07, six days ahead.
-import server/scenarios { TestClient, write_file }
+import json
+import server/scenarios { Reply, TestClient, power_loss, wait, write_file }
 import ./main
 import ./scenes {
-  answer, list_home, log_in, new_agent, open_request, plan, sign_up, terms_body, tour_body,
-  with_server,
+  answer, inbox, list_home, log_in, manager, new_agent, open_request, plan, refusal, sign_up,
+  terms_body, tour_body, with_server,
 }
 
 with scenarios
@@ -33,6 +34,24 @@ fn set_up() -> Cast {
 
 fn Cast.plan(self) -> Text { plan(@ann, @tour) }
 
+fn Cast.inboxes(self) -> (Text, Text) { (@pia.get("/inbox").body, @olga.get("/inbox").body) }
+
+fn sunday_at(time: Str) -> Text { "2027-03-07T{time}:00Z" }
+
+fn start_at(time: Str) -> Text { json.object().put("start", sunday_at(time)).finish() }
+
+fn revision(speed: Int? = none, end: Str? = none) -> Text {
+  var body = json.object()
+  if speed is some(kph) { body = body.put("speed_kph", kph) }
+  if end is some(time) { body = body.put("end", sunday_at(time)) }
+  body.finish()
+}
+
+fn Cast.revise(self, speed: Int? = none, end: Str? = none) {
+  reply = @ann.patch(@tour, revision(speed, end))
+  expect reply.status() == 200 and reply.body == @ann.get(@tour).body
+}
+
 // The itinerary's speed, and the minutes of its first drive.
 fn Cast.speed_and_drive(self) -> (Int, Int) {
   shown = @ann.get(@tour)
@@ -51,10 +70,189 @@ test "an itinerary shows its tour's speed, and a request doesn't" {
   })
 }
 
+test "a tour is planned again at each new speed, and keeps the requests that still fit" {
+  with_server(() => {
+    (cast, rex) = (set_up(), new_agent("rex"))
+    Cast { olga, pia, ann, tour } = cast
+
+    // Nobody hears of a speed that the request still fits.
+    asked = cast.inboxes()
+    for (speed, drive) in [(28, 25), (60, 14)] {
+      cast.revise(speed)
+      expect cast.plan() == "oak 13:00 accepted, elm 13:55 requested"
+      expect cast.speed_and_drive() == (speed, drive) and cast.inboxes() == asked
+    }
+
+    // A slower one takes another request, and outlasts a restart.
+    request = open_request(olga)
+    cast.revise(15)
+    expect olga.get(request).text_at("status") == "withdrawn" and cast.inboxes().0 == asked.0
+    expect cast.plan() == "oak 13:00 accepted, elm 14:15 requested"
+    expect cast.speed_and_drive() == (15, 41)
+    slowed = ann.get(tour).body
+    power_loss()
+    scenarios.start([])
+    expect ann.get(tour).body == slowed
+
+    // The speed stays unless it's sent, and may be sent with a window.
+    cast.revise(end: "14:15")
+    expect ann.get(tour).int_at("speed_kph") == 15
+    expect cast.plan() == "oak 13:00 accepted, elm no_room"
+    cast.revise(60)
+    expect cast.plan() == "oak 13:00 accepted, elm 13:45 requested"
+    cast.revise(15, end: "14:45")
+    expect cast.plan() == "oak 13:00 accepted, elm 14:15 requested"
+
+    // A faster one reaches Olga's suggestion, and leaves accepted showings alone.
+    expect olga.post("{open_request(olga)}/suggest", start_at("13:45")).json_at("booked") == "null"
+    expect cast.plan() == "oak 13:00 accepted, elm no_room"
+    cast.revise(60)
+    expect cast.plan() == "oak 13:00 accepted, elm 13:45 requested"
+    _ = answer(olga, "accept")
+    accepted = cast.inboxes()
+    for (speed, drive) in [(120, 10), (60, 14)] {
+      cast.revise(speed)
+      expect cast.plan() == "oak 13:00 accepted, elm 13:45 accepted"
+      expect cast.speed_and_drive() == (speed, drive) and cast.inboxes() == accepted
+    }
+
+    // None of these changes anything.
+    before = ann.get(tour).body
+    for speed in ["0", "121", "22.5", `"fast"`, "null"] {
+      member = "\"speed_kph\":{speed}"
+      as_new = ann.post("/tours", tour_body(["any"]).replace(`"homes"`, "{member},\"homes\""))
+      expect refusal(() => ann.patch(tour, "\{{member}}")) == "400 {as_new.text_at("error")}"
+    }
+
+    expect refusal(() => ann.patch(tour, revision(90, end: "12:00"))) == "400 bad_window"
+    expect refusal(() => ann.patch(tour, `{"speed_kph":90,"is_private":false}`))
+      == "400 unknown_name"
+    expect refusal(() => rex.patch(tour, revision(90))) == "404 not_found"
+    _ = manager().delete("/agents/ann")
+    expect refusal(() => ann.patch(tour, revision(90))) == "403 not_agent"
+    expect ann.get(tour).body == before and cast.speed_and_drive() == (60, 14)
+  })
+}
+
+test "a speed that leaves too little time between accepted showings is refused" {
+  with_server(() => {
+    cast = set_up()
+    _ = answer(cast.olga, "accept")
+    expect refusal(() => cast.ann.patch(cast.tour, revision(26))) == "409 accepted_stop"
+    cast.revise(27)
+    expect cast.speed_and_drive() == (27, 25)
+
+    elm = cast.ann.get(cast.tour).text_at("stops.1.home")
+    _ = cast.ann.delete("{cast.tour}/stops/{elm}")
+    cast.revise(1)
+    expect cast.plan() == "oak 13:00 accepted, elm removed"
+  })
+}
+
+// Accepts the occupant's only open request at this other time.
+fn book_at(occupant: TestClient, time: Str) {
+  reply = occupant.post("{open_request(occupant)}/suggest", start_at(time))
+  expect reply.text_at("booked.status") == "accepted"
+}
+
+fn Cast.move(self, home: Str, time: Str) -> Reply {
+  @ann.post("{@tour}/stops/{home}/move", start_at(time))
+}
+
+test "a pending move stays while there's time to drive to it, and the next goes by the new speed" {
+  with_server(() => {
+    cast = set_up()
+    book_at(cast.olga, "15:00")
+    elm = cast.ann.get(cast.tour).text_at("stops.1.home")
+    _ = cast.move(elm, "13:55")
+    asked = cast.inboxes()
+    cast.revise(27)
+    expect cast.inboxes() == asked
+    cast.revise(26)
+    expect inbox(cast.olga) == "elm 13:55 countered, elm 13:55 withdrawn, elm 15:00 accepted"
+    expect refusal(() => cast.move(elm, "13:55")) == "409 no_room"
+    cast.revise(120)
+    expect cast.move(elm, "13:40").status() == 200
+    _ = answer(cast.olga, "accept")
+    expect cast.plan() == "oak 13:00 accepted, elm 13:40 accepted"
+  })
+}
+
+// In the next three, the drive takes 15 minutes at 30 km/h, and 20 at 20.
+
+test "of two pending moves that come to crowd each other, the better-ranked home's stays" {
+  with_server(() => {
+    (olga, pia, ann) = (sign_up("olga"), sign_up("pia"), new_agent("ann"))
+    (oak, elm) = (list_home(pia, "oak", to: "15:00"), list_home(olga, "elm", step: 1))
+    is_oak_better = each(true, false)
+    tour = start_sunday_tour(ann, if is_oak_better { [oak, elm] } else { [elm, oak] })
+    cast = Cast { olga, pia, ann, tour }
+    book_at(pia, "13:01")
+    book_at(olga, "16:30")
+    _ = (cast.move(oak, "14:30"), cast.move(elm, "15:15"))
+    (oaks, elms) = (open_request(pia), open_request(olga))
+    cast.revise(20)
+    expect cast.plan() == "oak 13:01 accepted, elm 16:30 accepted"
+    expect (pia.get(oaks).text_at("status"), olga.get(elms).text_at("status"))
+      == if is_oak_better { ("requested", "withdrawn") } else { ("withdrawn", "requested") }
+  })
+}
+
+test "an open request gives way to a pending move, unless that's withdrawn too" {
+  with_server(() => {
+    (olga, pia, ann) = (sign_up("olga"), sign_up("pia"), new_agent("ann"))
+    oak = list_home(pia, "oak", to: "15:15")
+    elm = list_home(olga, "elm", step: 1, from: "14:00")
+    cast = Cast { olga, pia, ann, tour: start_sunday_tour(ann, [elm, oak]) }
+    _ = (answer(pia, "accept"), cast.move(oak, "14:45"))
+    (end, oaks, elms, planned) = each(
+      ("17:00", "oak 14:45 requested", "elm 14:00 withdrawn", "elm 15:35 planned"),
+      ("15:00", "oak 14:45 withdrawn", "elm 14:00 requested", "elm 14:00 requested"),
+    )
+
+    cast.revise(20, end)
+    expect inbox(pia) == "oak 13:00 accepted, {oaks}" and inbox(olga) == elms
+    expect cast.plan() == "oak 13:00 accepted, {planned}"
+  })
+}
+
+test "of two open requests that come to crowd each other, the best plan chooses" {
+  with_server(() => {
+    (olga, pia, ann) = (sign_up("olga"), sign_up("pia"), new_agent("ann"))
+    (closes, planned, kept) = each(
+      ("17:00", "oak 13:00 requested, elm 13:50 requested", pia),
+      ("14:15", "elm 13:45 requested, oak no_room", olga),
+    )
+
+    (oak, elm) = (list_home(pia, "oak", to: "13:30"), list_home(olga, "elm", step: 1, to: closes))
+    cast = Cast { olga, pia, ann, tour: start_sunday_tour(ann, [elm, oak]) }
+    wait(31m)
+    expect cast.plan() == "oak 13:00 requested, elm 13:45 requested"
+    asked = kept.get("/inbox").body
+    cast.revise(20)
+    expect cast.plan() == planned and kept.get("/inbox").body == asked
+  })
+}
+
+test "a request that's kept doesn't count again, and one that's sent again does" {
+  with_server(() => {
+    cast = set_up()
+    for speed in 31..60 { cast.revise(speed) }
+
+    // At 1 km/h there's no room for elm.
+    for _ in 1..20 { _ = (cast.revise(1), cast.revise(30)) }
+    last = cast.inboxes()
+    cast.revise(60)
+    expect cast.plan() == "oak 13:00 accepted, elm 13:55 requested" and cast.inboxes() == last
+    cast.revise(15)
+    expect cast.plan() == "oak 13:00 accepted, elm asked_too_often"
+  })
+}
+
 // The store as it was written before speeds could change, after `set_up` with a speed of 20.
 const before_speeds = embed "before_speeds/"
 
-test "a tour from before speeds could change shows its speed" {
+test "a tour from before speeds could change shows its speed, and can have it changed" {
   scenarios.run(main.main, autostart: false, scene: () => {
     for (name, bytes) in before_speeds { write_file("data/{name}", bytes) }
     scenarios.start([])
@@ -62,5 +260,11 @@ test "a tour from before speeds could change shows its speed" {
     cast = Cast { olga, pia, ann, tour: "/tours/{ann.get("/tours").text_at("items.0.id")}" }
     expect cast.plan() == "oak 13:00 accepted, elm 14:05 requested"
     expect cast.speed_and_drive() == (20, 32)
+
+    asked = cast.inboxes()
+    cast.revise(30)
+    expect cast.speed_and_drive() == (30, 23) and cast.inboxes() == asked
+    _ = answer(olga, "accept")
+    expect cast.plan() == "oak 13:00 accepted, elm 14:05 accepted"
   })
 }

@@ -75,7 +75,7 @@ pub State is saved_state.Stored {
     proved require kept_homes_stay
 
     tours_stay = tours.all_changes(before.tours, (_, was, new) => is_same_tour(was, new))
-    kept_tours_stay = tx.keeps_rule("a tour keeps its agent, buyer, speed and privacy", tours_stay)
+    kept_tours_stay = tx.keeps_rule("a tour keeps its agent, buyer and privacy", tours_stay)
     proved require kept_tours_stay
 
     visits_are_true = book.all_new_visits(before.book, visit => after.agrees_with(visit))

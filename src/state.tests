@@ -103,15 +103,14 @@ test "a home is never removed, and only its terms change" {
   expect not may_edit_home("olga", home => home.place.latitude = 1.0)
 }
 
-test "a tour keeps its agent, buyer, speed and privacy" {
+test "a tour keeps its agent, buyer and privacy" {
   expect may_edit_tour(tour => tour.review_at += 1h)
   expect not may_edit_tour(tour => tour.agent = "rex")
   expect not may_edit_tour(tour => tour.buyer = Private<Text>("ann", "Cy"))
-  expect not may_edit_tour(tour => tour.speed = 5)
   expect not may_edit_tour(tour => tour.is_private = false)
 }
 
-type Revision = window | length | home | list | brought_back | suggestion_forgotten
+type Revision = window | speed | length | home | list | brought_back | suggestion_forgotten
 
 test "only its own agent revises a tour or retries a home, and only while approved" {
   var before = elm_and_tour()
@@ -126,6 +125,7 @@ test "only its own agent revises a tour or retries a home, and only while approv
   expect is_allowed_in(before, user, Moment.epoch(), state => {
     _ = state.tours.update("t1", tour => match revision {
       :window => tour.window = slots.starting_at(0, 30)
+      :speed => tour.speed = 5
       :length => tour.stops[0].minutes = 15
       :home => (tour.dropped, tour.stops[0].home) = (copy tour.stops, "oak")
       :list => tour.stops.push(Stop { ..elm_stop, home: "oak", left_out: :no_room })

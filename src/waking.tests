@@ -86,7 +86,13 @@ fn play(edit state: State, event: Event) {
     :forgotten => upkeep.review(edit state, "ann's", dawn + 24h * 40)
     :new_terms => follow_new_terms(edit state, home, dawn)
     :revised => {
-      revision = Revision { start: none, end: none, homes: [Listed { home, minutes: none }] }
+      revision = Revision {
+        start: none,
+        end: none,
+        homes: [Listed { home, minutes: none }],
+        speed_kph: none,
+      }
+
       revisions.revise(edit state, "ann", "ann's", revision, dawn)
     }
   }
