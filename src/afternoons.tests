@@ -59,6 +59,7 @@ fn Listed.is_open_for(self, held: Held) -> Bool { @from <= held.start and held.e
 
 const agent_names: List<Text> = ["ann", "rex", "sue"]
 const lengths = [5, 12, 20, 30, 47, 90]
+const speeds = [7, 18, 30, 55, 120]
 
 type World {
   rng: random.Rng,
@@ -83,9 +84,9 @@ fn World.tour(self, id: Str) -> Booked {
 }
 
 // The homes stand in a row, 4,993 meters apart.
-fn World.drive(self, tour: Str, from: Str, to: Str) -> Int {
+fn World.drive(self, speed: Int, from: Str, to: Str) -> Int {
   meters = 4_993 * (@home(from).step - @home(to).step).abs()
-  5 + (meters * 60).ceil_div(@tour(tour).speed * 1_000)
+  5 + (meters * 60).ceil_div(speed * 1_000)
 }
 
 fn World.is_turned_down(self, wanted: Held) -> Bool {
@@ -138,7 +139,7 @@ fn World.add_tour(edit self) {
   homes.truncate(2 + @rng.below(homes.size - 1))
   wishes = homes.map(home => Wish { home, minutes: lengths[@rng.below(lengths.size)] })
   (from, to) = (740 + @rng.below(120), 900 + @rng.below(200))
-  (speed, is_private) = ([7, 18, 30, 55, 120][@rng.below(5)], @rng.below(3) == 0)
+  (speed, is_private) = (speeds[@rng.below(speeds.size)], @rng.below(3) == 0)
   body = json.object()
     .put("buyer", "Bea Buyer")
     .put("start", "2027-03-02T{clock(from)}:00Z")
@@ -363,17 +364,28 @@ fn World.revise(edit self) {
     members.push("\"homes\":{sent}")
   }
 
-  shown = tour.shown()
+  if @rng.below(2) == 0 {
+    revised.speed = speeds[@rng.below(speeds.size)]
+    members.push("\"speed_kph\":{revised.speed}")
+  }
+
+  (shown, live) = (tour.shown(), @live_notices())
   loses_a_showing = shown.stops.any(stop => {
     (start, end) = (minute(stop.start), minute(stop.end))
     is_kept = revised.wishes.has(Wish { home: stop.home, minutes: end - start })
     stop.status is :accepted and not (is_kept and revised.from <= start and end <= revised.to)
   })
 
+  accepted = shown.stops.filter(stop => stop.status is :accepted)
+  is_too_slow = accepted.any(first => accepted.any(next => {
+    minute(first.start) < minute(next.start)
+      and minute(first.end) + @drive(revised.speed, first.home, next.home) > minute(next.start)
+  }))
+
   expected = @refusal(tour)
     else if revised.to <= revised.from or revised.to < now() {
       "bad_window"
-    } else if loses_a_showing {
+    } else if loses_a_showing or is_too_slow {
       "accepted_stop"
     } else {
       "ok"
@@ -393,10 +405,22 @@ fn World.revise(edit self) {
 
   @tours[at] = revised
   @check_revision(revised, shown)
+  @check_kept_requests(revised, live)
+}
+
+// A stop that still has the time that was asked for has the very same request.
+fn World.check_kept_requests(self, tour: Booked, before: [Notice]) {
+  for stop in tour.shown().stops {
+    for notice in before.filter(it => @tour_of(it) == tour.id) {
+      if (notice.home, notice.start, notice.end) == (stop.home, stop.start, stop.end) {
+        expect @home(stop.home).inbox().has(notice)
+      }
+    }
+  }
 }
 
 // A home is out for good just if it was before, and a move is pending just if it was and still
-// fits.
+// fits, beside the accepted showings and the moves of better homes.
 fn World.check_revision(self, tour: Booked, before: Itinerary) {
   after = tour.shown()
   for wish in tour.wishes {
@@ -409,10 +433,18 @@ fn World.check_revision(self, tour: Booked, before: Itinerary) {
     expect final_reason(after, wish.home) == expected
   }
 
-  for stop in after.stops {
+  var firm = after.stops
+    .filter(it => it.status is :accepted)
+    .map(it => @showing(tour.id, it.home, minute(it.start)))
+  for stop in after.stops.sorted_by(it => it.rank) {
     asked = before.stops.first_where(it => it.home == stop.home)?.moving_to
-    fits = asked is some(start) and tour.covers(@showing(tour.id, stop.home, minute(start)))
-    expect stop.moving_to == if fits { asked } else { none }
+    move = asked.map(start => @showing(tour.id, stop.home, minute(start)))
+    if move is some(wanted) and tour.covers(wanted) and not firm.any(it => @conflict(wanted, it)) {
+      expect stop.moving_to == asked
+      firm.push(wanted)
+    } else {
+      expect stop.moving_to is none
+    }
   }
 }
 
@@ -462,7 +494,7 @@ fn World.times_of(self, tour: Booked, shown: Itinerary, live: [Notice]) -> List<
 fn World.conflict(self, a: Held, b: Held) -> Bool {
   gap = max(a.start, b.start) - min(a.end, b.end)
   if a.tour == b.tour {
-    return a.home != b.home and gap < @drive(a.tour, a.home, b.home)
+    return a.home != b.home and gap < @drive(@tour(a.tour).speed, a.home, b.home)
   }
 
   a.home == b.home and (a.is_private or b.is_private) and gap < 0
@@ -476,7 +508,7 @@ fn World.check_itinerary(self, tour: Booked, shown: Itinerary) {
   for i, stop in shown.stops {
     expect minute(stop.end) - minute(stop.start) == tour.minutes_at(stop.home)
     expect stop.drive_minutes
-      == shown.stops.get(i - 1).map(it => @drive(tour.id, it.home, stop.home))
+      == shown.stops.get(i - 1).map(it => @drive(shown.speed_kph, it.home, stop.home))
     if shown.stops.get(i - 1) is some(last) { expect minute(last.end) < minute(stop.start) }
   }
 }

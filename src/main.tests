@@ -69,6 +69,27 @@ test "a revision that races an acceptance never loses the accepted showing" {
   })
 }
 
+test "a slower speed that races an acceptance always leaves time to drive" {
+  with_server(() => {
+    (olga, ann) = (sign_up("olga"), new_agent("ann"))
+    tour = start_tour(ann, [list_home(olga, "oak", to: "13:30"), list_home(olga, "elm", step: 1)])
+    _ = answer(olga, "accept")
+    request = open_request(olga)
+    (accepted, revised) = simulate(only: [], () => {
+      tasks.all(() => olga.post("{request}/accept", ""), () => ann.patch(tour, `{"speed_kph":20}`))
+    })
+
+    (refused, code, speed, elm) = if accepted.status() == 200 {
+      (revised, "accepted_stop", 30, "13:45 accepted")
+    } else {
+      (accepted, "not_open", 20, "13:50 requested")
+    }
+
+    expect refused.text_at("error") == code and ann.get(tour).int_at("speed_kph") == speed
+    expect plan(ann, tour) == "oak 13:00 accepted, elm {elm}"
+  })
+}
+
 test "a revision or a retry that races the end of its agent's approval is saved whole or refused" {
   with_server(() => {
     (meg, olga, ann) = (manager(), sign_up("olga"), new_agent("ann"))

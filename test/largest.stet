@@ -1,7 +1,7 @@
 // Runs the built server at its limits: the most homes in the longest tour, each with the most
 // visiting hours, and then as many such tours as one agent may have. It revises one of them until
-// it has named 30 homes. Then it kills the server, and checks that an accepted showing is still
-// there.
+// it has named 30 homes, at several speeds. Then it kills the server, and checks that an accepted
+// showing is still there.
 import exec
 import json { Json }
 import settings
@@ -12,7 +12,7 @@ data Joined is Json { token: Text }
 data Saved is Json { id: Text }
 data Inbox is Json { items: List<Saved> }
 data Stop is Json { home: Text, status: Text, start: Text }
-data Tour is Json { id: Text, stops: List<Stop> }
+data Tour is Json { id: Text, speed_kph: Int, stops: List<Stop> }
 
 fn start() -> exec.Child {
   program = settings.program("PROGRAM") else panic("PROGRAM isn't set")
@@ -52,7 +52,7 @@ data NewHome is Json { address: Text, place: Place, terms: Terms }
 data Wish is Json { home: Text, minutes: Int }
 data NewTour is Json { buyer: Text, start: Text, end: Text, homes: List<Wish>, is_private: Bool }
 
-data Revision is Json { homes: List<Wish> }
+data Revision is Json { homes: List<Wish>?, speed_kph: Int }
 
 fn clock(minutes: Int) -> Text { "{(minutes / 60).zero_pad(2)}:{(minutes % 60).zero_pad(2)}" }
 
@@ -81,10 +81,19 @@ fn list_ten_homes(occupant: web.Client) -> List<Wish> {
   })
 }
 
-// Gives the tour these homes, and then takes one of them off and retries it.
-fn revise(agent: web.Client, id: Str, homes: List<Wish>) {
-  body = json.encode(Revision { homes })
+fn send(agent: web.Client, id: Str, revision: Revision) {
+  body = json.encode(revision)
   _ = agent.request("/tours/{id}", web.Request { method: "PATCH", body: :json(body) })
+  if agent.get_json<Tour>("/tours/{id}").speed_kph != revision.speed_kph {
+    panic("the speed wasn't saved")
+  }
+}
+
+// Gives the tour these homes at the slowest speed, and then speeds it up. After that, it takes one
+// of them off and retries it.
+fn revise(agent: web.Client, id: Str, homes: List<Wish>) {
+  send(agent, id, Revision { homes, speed_kph: 1 })
+  for speed_kph in [10, 120] { send(agent, id, Revision { homes: none, speed_kph }) }
   _ = agent.request("/tours/{id}/stops/{homes[0].home}", web.Request { method: "DELETE" })
   tour = agent.post_json<Tour>("/tours/{id}/stops/{homes[0].home}/retry", json.object().finish())
   if tour.stops.size != 10 { panic("a home is missing") }
@@ -109,6 +118,7 @@ fn main() {
     _ = olga.post_json<Saved>("/inbox/{request}/accept", json.object().finish())
   }
 
+  send(ann, id, Revision { homes: none, speed_kph: 120 })
   confirmed = ann.get_json<Tour>("/tours/{id}")
   if confirmed.stops.count(stop => stop.status == "accepted") != 10 { panic("a home is missing") }
   var last = copy confirmed
