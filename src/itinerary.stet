@@ -36,14 +36,30 @@ pub data Itinerary is Json {
   left_out: List<LeftOut>,
 }
 
+// Whether each drive is the one between those two homes, at the speed that the itinerary shows.
+spec fn drives_at_its_speed(shown: Itinerary, state: State) -> Bool {
+  every i in 1..shown.stops.size {
+    state.homes.row(shown.stops[i - 1].home) is some(from)
+      and state.homes.row(shown.stops[i].home) is some(to)
+      and shown.stops[i].drive_minutes == driving.estimate(from.place, to.place, shown.speed_kph)
+  }
+}
+
 // Fails with 404 unless the tour is the caller's.
 pub fn of(state: State, caller: SignedIn<Text>, id: Str) -> Itinerary {
+  claim if succeeds { state.tours.row(id)?.speed == result.speed_kph }
+  claim if succeeds and state.has_true_copies() { drives_at_its_speed(result, state) }
+
   render(access.own_tour(state, caller.id, id), state.book, caller, id)
 }
 
 fn render(tour: Tour, book: Book, caller: SignedIn<Text>, id: Str) -> Itinerary {
   var held = List<(Int, Showing)>(), left_out = List<LeftOut>()
   for i, stop in tour.stops {
+    invariant every entry in held {
+      any row_id: Text { identical(book.row(row_id), some(entry.1)) }
+    }
+
     if stop.left_out is some(reason) {
       left_out.push(LeftOut {
         home: stop.home,
@@ -62,6 +78,13 @@ fn render(tour: Tour, book: Book, caller: SignedIn<Text>, id: Str) -> Itinerary 
   moves = holds.moves_asked(book, id)
   var stops = List<Visited>()
   for i, (rank, Showing { visit, status, .. }) in held {
+    invariant stops.size == i
+    invariant every at in 0..i { stops[at].home == held[at].1.visit.home }
+    invariant every at in 1..i {
+      stops[at].drive_minutes
+        == driving.estimate(held[at - 1].1.visit.place, held[at].1.visit.place, tour.speed)
+    }
+
     stops.push(Visited {
       home: visit.home,
       address: visit.address,

@@ -8,7 +8,7 @@ import ./ids
 import ./schedule
 import ./showings { Showing, Visit }
 import ./slots { Minute }
-import ./state { State }
+import ./state { State, keeping_approvals_adds_up }
 
 // Each one is a message to the occupant, and a row that's kept for a month.
 const max_moves = 20
@@ -57,7 +57,9 @@ fn make_way(edit state: State, visit: Visit, speed: Speed, now: Moment) {
       fail error.conflict("that leaves too little time for another stop", code: "no_room")
     }
 
+    spec before = state
     holds.release(edit state, id, :withdrawn, now)
+    proof keeping_approvals_adds_up(old state, before, state)
   }
 }
 

@@ -8,7 +8,7 @@ import ./planner
 import ./schedule
 import ./showings { Book, Showing, Visit }
 import ./slots { Minute, WholeMinute }
-import ./state { State }
+import ./state { State, keeping_approvals_adds_up }
 import ./tours { Reason, ShowingMinutes, Stop, Tour, stop_among }
 import ./wishes { Wish }
 
@@ -142,6 +142,8 @@ fn release_misfits(edit state: State, id: Str, revised: Tour, now: Moment) {
       fail error.conflict("take an accepted showing off the tour first", code: "accepted_stop")
     }
 
+    spec before = state
     holds.release(edit state, showing_id, :withdrawn, now)
+    proof keeping_approvals_adds_up(old state, before, state)
   }
 }
