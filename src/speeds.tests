@@ -1,6 +1,6 @@
 // Showing and changing a tour's speed. These tours are on Sunday 2027-03-07, six days ahead.
 import json
-import server/scenarios { Reply, TestClient, power_loss, wait, write_file }
+import server/scenarios { Reply, TestClient, move_clock, power_loss, wait, write_file }
 import ./main
 import ./scenes {
   answer, inbox, list_home, log_in, manager, new_agent, open_request, plan, refusal, sign_up,
@@ -146,6 +146,17 @@ test "a speed that leaves too little time between accepted showings is refused" 
     _ = cast.ann.delete("{cast.tour}/stops/{elm}")
     cast.revise(1)
     expect cast.plan() == "oak 13:00 accepted, elm removed"
+  })
+}
+
+test "showings that have begun still need time for the drive between them" {
+  with_server(() => {
+    cast = set_up()
+    _ = answer(cast.olga, "accept")
+    move_clock(24h * 6 + 5h)  // to 14:00 on Sunday
+    ann = log_in("ann")
+    expect refusal(() => ann.patch(cast.tour, revision(26))) == "409 accepted_stop"
+    expect ann.patch(cast.tour, revision(27)).int_at("stops.1.drive_minutes") == 25
   })
 }
 
