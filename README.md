@@ -80,9 +80,10 @@ them. In data from before there were approvals, nobody is approved yet.
 | `POST /inbox/:id/decline` | Declines a request, or calls off an accepted showing |
 | `POST /inbox/:id/suggest` | Offers another `start`. The reply's `booked` is null if the tour didn't take it |
 
-Defaults are in parentheses. Times are RFC 3339, in whole minutes, and are returned in UTC. A list
-has `items` and `next`, and takes `?limit=` and `?from=NEXT`. An error has an `error` code and a
-`message`. A write that repeats an `idempotency-key` header gets its first reply.
+Defaults are in parentheses. A speed is a whole number from 1 to 120. Times are RFC 3339, in whole
+minutes, and are returned in UTC. A list has `items` and `next`, and takes `?limit=` and
+`?from=NEXT`. An error has an `error` code and a `message`. A write that repeats an
+`idempotency-key` header gets its first reply.
 
 - A stop is `planned` (held, but not yet asked for), `requested` or `accepted`.
 - A home is left out as `unavailable` (its terms and other viewers leave no time), `no_room` (the
@@ -117,30 +118,33 @@ NOTES.md has the finer rules.
   that role, and that a name finds the right member, are only tested.
 - A tour is only started, and a move only asked for, by the tour's own agent, who is approved at
   that moment. An occupant can still answer a move with a time of their own.
-- Only a tour's own agent, approved at that moment, changes its window, its list or its lengths,
-  brings back a home that had left the planning, or has a suggestion forgotten.
+- Only a tour's own agent, approved at that moment, changes its window, its speed, its list or its
+  lengths, brings back a home that had left the planning, or has a suggestion forgotten.
 - Only a home's occupant can accept a showing there, and its time never changes once they've been
   asked. Until it's over, an accepted showing only ends if its occupant declines or moves it, or its
   agent withdraws it.
 - Any two times that a tour holds at different homes leave the estimated drive between those homes'
-  places, at that tour's speed.
+  places, at the speed that the tour has now.
 - Two tours never hold overlapping times at a home if either showing is private, and no tour has two
   accepted showings at one home. Every showing of a private tour is private, and so is every one
   whose time is first held while its home is private.
-- Only its occupant can change a home, and then only its terms. A tour keeps its agent, buyer, speed
-  and privacy.
+- Only its occupant can change a home, and then only its terms. A tour keeps its agent, buyer and
+  privacy.
 - The buyer's name that's saved with a tour can only be read for the signed-in member that it was
   saved under. That it's saved nowhere else that others can see is only tested.
 
 The proofs of driving time and overlaps hold because each new hold is checked against the others
-before it's saved, and a new tour's random id against those in use. That the planner never runs into
-that check, and that the estimate is worked out rightly, are only tested.
+before it's saved, all of a tour's drives after each revision, and a new tour's random id against
+those in use. That the planner never runs into those checks, and that the estimate is worked out
+rightly, are only tested.
 
 **Proved of the functions behind the routes.** That each route passes them what was sent, and sends
 what they return, is only tested.
 - Planning a tour again, revising it or retrying a home never accepts a showing, and never changes
   or ends an accepted one. That a revision does what was asked, and is only refused when it should
   be, is only tested.
+- An itinerary shows its tour's speed, and each `drive_minutes` is the estimate from the home before
+  at that speed.
 - Accepting books the time that was asked for, and a suggestion books the suggested time or nothing.
   No answer changes an accepted showing at another home, or of another tour. These functions never
   refuse to accept or decline an open request for its occupant. The proof doesn't rule out a panic,
@@ -149,7 +153,8 @@ what they return, is only tested.
   else's as for one that doesn't exist. An agent can look up any home.
 - What an occupant is shown of a request depends on that request alone. Someone else's request or
   tour, or a stop that's only planned, gets the same refusal as one that doesn't exist.
-- An inbox reads no tour's buyer, window or list of homes, and an itinerary reads no other tour's.
+- An inbox reads no tour's buyer, window, speed or list of homes, and an itinerary reads no other
+  tour's.
 
 Those last proofs don't keep a tour's route secret by themselves. That an inbox or an itinerary
 shows none of the times that others hold is only tested, and so is what the planning gives away. It
@@ -180,9 +185,11 @@ does give something away to agents: see Limits, above. Nothing checks how long a
   in the past day, about a tour that has since been removed.
 - Approvals apply at once and survive a restart, and data from before there were any still opens.
 - A tour from before revisions can be revised, and one that's put off for months still counts its
-  old requests.
+  old requests. A tour from before speeds could change shows its speed, and can have it changed.
+- A request that a new speed leaves in place keeps its `id` and `answer_by`, and doesn't count
+  again. A slower speed withdraws just the pending moves that no longer leave time.
 - Notice, visiting hours, ranks, privacy and the verdict on each answer, move, revision and retry,
-  through random afternoons with rivals. Lengths, windows and speeds vary, homes change their terms,
-  and agents lose and regain their approval.
+  through random afternoons with rivals. Tours change their lengths, windows and speeds, homes
+  change their terms, and agents lose and regain their approval.
 - The order of requests, their expiry, races, crashes, a month's outage, and a real server with 1,000
   of the largest tours, or with 14,000 that wait for one home.

@@ -72,7 +72,7 @@ pub fn a_notice_shows_only_its_request(
   )
 }
 
-// An inbox doesn't depend on any tour's buyer, window or list of homes.
+// An inbox doesn't depend on any tour's buyer, window, speed or list of homes.
 pub fn an_inbox_ignores_the_tours(
   one: State,
   other: State,
