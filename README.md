@@ -85,7 +85,8 @@ minutes, and are returned in UTC. A list has `items` and `next`, and takes `?lim
 `?from=NEXT`. An error has an `error` code and a `message`. A write that repeats an
 `idempotency-key` header gets its first reply.
 
-- A stop is `planned` (held, but not yet asked for), `requested` or `accepted`.
+- A stop is `planned` (held, but not yet asked for), `requested` or `accepted`. Until it's accepted,
+  a new plan may give it another time or leave it out.
 - A home is left out as `unavailable` (its terms and other viewers leave no time), `no_room` (the
   rest of the tour leaves none), `declined`, `unanswered`, `asked_too_often` or `removed`. The first
   two may come back by themselves, and an `unanswered` or `removed` one if it's retried.
@@ -118,28 +119,31 @@ NOTES.md has the finer rules.
   that role, and that a name finds the right member, are only tested.
 - A tour is only started, and a move only asked for, by the tour's own agent, who is approved at
   that moment. An occupant can still answer a move with a time of their own.
-- Only a tour's own agent, approved at that moment, changes its window, its speed, its list or its
-  lengths, brings back a home that had left the planning, or has a suggestion forgotten.
-- Only a home's occupant can accept a showing there, and its time never changes once they've been
-  asked. Until it's over, an accepted showing only ends if its occupant declines or moves it, or its
-  agent withdraws it.
-- Any two times that a tour holds at different homes leave the estimated drive between those homes'
-  places, at the speed that the tour has now.
+- Only a tour's own agent, approved at that moment, revises it or retries one of its homes. That
+  nobody else can take an unconfirmed home off it with `DELETE` is only tested.
+- Only a home's occupant can accept a showing there. A request's time never changes, so another time
+  takes another request. Until it's over, an accepted showing only ends if its occupant declines or
+  moves it, or its agent withdraws it.
+- Any two times that a tour holds at different homes leave time for the estimated drive, at the
+  speed that the tour has now.
 - Two tours never hold overlapping times at a home if either showing is private, and no tour has two
   accepted showings at one home. Every showing of a private tour is private, and so is every one
   whose time is first held while its home is private.
 - Only its occupant can change a home, and then only its terms. A tour keeps its agent, buyer and
   privacy.
-- The buyer's name that's saved with a tour can only be read for the signed-in member that it was
-  saved under. That it's saved nowhere else that others can see is only tested.
+- A tour's buyer is saved for one member, and can only be read by them. That this member is the
+  tour's agent, and that the name is copied nowhere that others can see, are only tested.
 
-The proofs of driving time and overlaps hold because each new hold is checked against the others
-before it's saved, all of a tour's drives after each revision, and a new tour's random id against
-those in use. That the planner never runs into those checks, and that the estimate is worked out
-rightly, are only tested.
+Driving time and overlaps are checked whenever a time is held, and a tour's drives again after each
+revision. The proof is that nothing gets past those checks. That the planner never fails them, and
+that the estimate is worked out rightly, are only tested.
 
-**Proved of the functions behind the routes.** That each route passes them what was sent, and sends
-what they return, is only tested.
+These proofs are about what's stored. That a home's place and terms, and a tour's speed and privacy,
+are stored as they were sent is only tested. So is that an inbox or an itinerary shows the stored
+times and statuses.
+
+**Proved of the functions behind the routes.** That each route passes them the real caller and what
+was sent, and sends what they return, is only tested.
 - Planning a tour again, revising it or retrying a home never accepts a showing, and never changes
   or ends an accepted one. That a revision does what was asked, and is only refused when it should
   be, is only tested.
@@ -149,12 +153,13 @@ what they return, is only tested.
   No answer changes an accepted showing at another home, or of another tour. These functions never
   refuse to accept or decline an open request for its occupant. The proof doesn't rule out a panic,
   or the store's refusing the change, as when it's full.
-- Someone who isn't an agent is only listed their own homes, and gets the same refusal for anyone
-  else's as for one that doesn't exist. An agent can look up any home.
-- What an occupant is shown of a request depends on that request alone. Someone else's request or
-  tour, or a stop that's only planned, gets the same refusal as one that doesn't exist.
-- An inbox reads no tour's buyer, window, speed or list of homes, and an itinerary reads no other
-  tour's.
+- Someone who isn't an agent can only list and look up their own homes. An agent can look up any.
+- Looking up a home, a request or a tour that you may not see gets the same refusal as one that
+  doesn't exist. So does a request that hasn't been sent yet. That an attempt to change them gives
+  nothing away either is only tested.
+- What an occupant is shown of a request depends on that request alone.
+- An inbox doesn't depend on any tour's buyer, window, speed or list of homes, and an itinerary
+  doesn't depend on any other tour's.
 
 Those last proofs don't keep a tour's route secret by themselves. That an inbox or an itinerary
 shows none of the times that others hold is only tested, and so is what the planning gives away. It
@@ -170,7 +175,7 @@ does give something away to agents: see Limits, above. Nothing checks how long a
   Those are in its window, and have the stop's length. It holds none at any other home.
 - A home whose showing is declined stays declined for as long as the tour lasts, on its list or off
   it, so it's never asked again. The tour's count of moves there never goes down.
-- A planned showing keeps its time, and one that has begun or ended stays as it is.
+- A showing that has begun or ended stays as it is.
 - A member has at most 1,000 homes and 1,000 tours.
 
 **Tested:**
