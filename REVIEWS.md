@@ -46,3 +46,69 @@ README.md or NOTES.md allows each of these, but each could hurt a user. I saw th
 9. **A home that turns private can still get two parties at once.** Two shared requests for 13:00
    are open when Olga makes her home private, and she can accept both. Each does show `is_private`
    false.
+
+## 2027-01-09, at eaadf12
+
+**One bug found.** I looked where the last review didn't, and ran the built server with its clock
+shifted:
+- About 20,000 random steps before, during and after four rivals' tours, with 6,400 jumps of the
+  clock, 1,900 outages and 95 upgrades from three older builds. A separate model checked notice,
+  expiry, removal, showings that have begun, each revision's verdict, and that no better set of
+  homes would fit.
+- Tours under way, by hand, and the clock set back, a key repeated after 23 hours and a restart, and
+  old sessions.
+- Data files cut short, changed, missing or behind a link, a second server on the same data, and a
+  full store. No loss went unreported.
+- A search of over 100,000 ten-home tours for a slow plan, which found none.
+- Visiting hours in every time zone, in January and July. They match Python's, but for some in
+  Canada, Cuba and Morocco. Python's zone data was older (2025b against 2026f), so I couldn't judge
+  those.
+
+### Bug: during a tour, a showing is booked sooner than the agent can drive there
+All homes are at longitude 0, in UTC, and need no notice. The speed is 30, and showings last 30
+minutes.
+
+| Home | Latitude | Open |
+|-|-|-|
+| Oak | 51.50 | 13:00–13:30 |
+| Elm | 51.58 | 14:00–14:30 |
+| Ash | 51.42 | 13:00–17:00 |
+| Far | 51.26 | 16:00–17:00 |
+
+**Input.** Ann plans Oak, Elm and Ash, in that order, from 13:00 to 15:00. Oak is accepted at 13:00
+and Elm at 14:00, and Ash is `no_room`. On the day, at 13:55, Elm's occupant calls the showing off.
+
+**The right answer.** Ash isn't asked for a time that Ann can't make. By the service's own estimate,
+it's 23 minutes from Oak and 41 from Elm, where her itinerary has just sent her. So she can't be
+there before 14:18 even if she never left Oak, or before about 14:36 from Elm. NOTES.md's rule 2 is
+"I always have time to drive from one stop of my tour to the next", and SPEC.md promises enough
+driving time.
+
+**What it did.** It requested Ash at 14:10, 15 minutes away, and the occupant's acceptance booked
+it. The itinerary shows Oak at 13:00 and Ash at 14:10, with `drive_minutes` 23 and no warning. Those
+two times are far enough apart, as is proved, but Ann would have had to set off at 13:47, before Ash
+was on her tour.
+
+A suggestion does it too, with no home called off. At 10:00 on the day, Ann plans Oak and Far from
+13:00 to 17:00. Oak is accepted at 13:00, and Far is requested at 16:00. At 14:15 its occupant
+suggests 14:30, which is booked at once, with `drive_minutes` 59. Ann had no reason to leave Oak
+before 15:01, and would arrive at 15:14, after the showing has ended.
+
+### For the owner to decide
+These add to the list above. README.md or NOTES.md allows each, and I saw them all. Worst first:
+
+10. **A stranger can fill the store.** With `STET_MEMORY=256M`, 26 new accounts listed 25,450 homes
+    in 18 seconds. A new tour then got 507, and joining got 503, though answers and canceling still
+    worked. A restart made room for a tour, but nobody can remove those homes or accounts.
+11. **An occupant can start a tour hours early, on 15 minutes' notice to its agent.** Ann's window
+    opens at 13:00, and her only stop is requested at 16:00. At 12:45 its occupant suggests 13:00,
+    which is booked at once. She only finds out if she reads her itinerary again.
+12. **A suggested time can't be taken up inside the home's notice period.** Oak needs a day's
+    notice. At 09:00 on the day, its occupant suggests 16:45, which overruns the tour. Ann moves the
+    end to 18:00, but Oak stays `unavailable`, even after a retry, though both want that time.
+13. **Shortening a showing can lose the home.** That same Oak has an open request for 13:00. At
+    09:00, Ann cuts it from 30 minutes to 25. The request is withdrawn, it's too late to give notice
+    of another, and going back to 30 doesn't help.
+14. **The agent never sees a time that's suggested in answer to a move, unless it's booked.** Ann
+    asks to move to 16:00, and the occupant offers 16:45, which overruns the tour. Her itinerary is
+    then just as it was before she asked, so she can't tell that a later end would do.
