@@ -2,7 +2,7 @@ import server/scenarios { Reply, TestClient, anonymous, power_loss, start, store
 import ./main
 import ./scenes {
   answer, inbox, list_home, log_in, manager, new_agent, open_request, plan, sign_up, start_at,
-  start_tour, tour_body, with_server,
+  start_tour, tour_between, tour_body, with_server,
 }
 
 with scenarios
@@ -85,11 +85,6 @@ test "the service starts without a manager, and can be given one later" {
 
 fn is_not_agent(reply: Reply) -> Bool {
   reply.status() == 403 and reply.text_at("error") == "not_agent"
-}
-
-// A tour of these homes between two times of the day.
-fn tour_between(homes: [Text], from: Str, to: Str) -> Text {
-  tour_body(homes).replace("T13:00", "T{from}").replace("T17:00", "T{to}")
 }
 
 test "an agent is approved, works, and loses their approval, while others are kept out" {

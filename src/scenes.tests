@@ -1,7 +1,10 @@
 // Steps that the scenario tests share. They run the real server on a simulated network, disk and
 // clock, starting on Monday 2027-03-01 at 09:00 UTC. Tours are on the next afternoon.
 import json
-import server/scenarios { Reply, TestClient, anonymous, as_user, stored_rows }
+import time
+import server/scenarios {
+  Reply, TestClient, anonymous, as_user, checkpoint, move_clock, stored_rows,
+}
 import ./main
 
 pub fn with_server(scene: fn()) {
@@ -51,12 +54,32 @@ pub fn list_home(
   occupant.post("/homes", body).text_at("id")
 }
 
+// The same, for a home at longitude 0.
+pub fn list_at(
+  occupant: TestClient,
+  address: Str,
+  latitude: Str,
+  from: Str = "13:00",
+  to: Str = "17:00",
+) -> Text {
+  body = """
+    \{"address":"{address}","place":\{"latitude":{latitude},"longitude":0},
+    "terms":{terms_body(from, to)}}
+    """
+  occupant.post("/homes", body).text_at("id")
+}
+
 pub fn tour_body(homes: [Text], is_private: Bool = true) -> Text {
   wishes = homes.map(home => json.object().put("home", home).finish()).join(",")
   """
     \{"buyer":"Bea Buyer","start":"2027-03-02T13:00:00Z","end":"2027-03-02T17:00:00Z",
     "is_private":{is_private},"homes":[{wishes}]}
     """
+}
+
+// A tour of these homes between two times of the day.
+pub fn tour_between(homes: [Text], from: Str, to: Str) -> Text {
+  tour_body(homes).replace("T13:00", "T{from}").replace("T17:00", "T{to}")
 }
 
 // Returns the tour's path.
@@ -107,6 +130,16 @@ pub fn answer(occupant: TestClient, verb: Str) -> Reply {
 
 // The body of a request that names a time on the day of the tours.
 pub fn start_at(time: Str) -> Text { json.object().put("start", "2027-03-02T{time}:00Z").finish() }
+
+// The body of a revision that ends a tour at this time.
+pub fn end_at(time: Str) -> Text { json.object().put("end", "2027-03-02T{time}:00Z").finish() }
+
+// Moves the clock on to just before this time on the day of the tours, so that it's the first whole
+// minute that's still to come.
+pub fn set_clock(to: Str) {
+  minute = time.parse("2027-03-02T{to}:00Z") else panic("that isn't a time of day")
+  move_clock(minute - Moment.from_ms(checkpoint().at) - 30s)
+}
 
 // Answers the occupant's only open request with another time.
 pub fn counter(occupant: TestClient, time: Str) -> Reply {

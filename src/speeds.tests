@@ -3,21 +3,13 @@ import json
 import server/scenarios { Reply, TestClient, move_clock, power_loss, wait, write_file }
 import ./main
 import ./scenes {
-  answer, inbox, list_home, log_in, manager, new_agent, open_request, plan, refusal, sign_up,
-  terms_body, tour_body, with_server,
+  answer, inbox, list_at, list_home, log_in, manager, new_agent, open_request, plan, refusal,
+  sign_up, tour_body, with_server,
 }
 
 with scenarios
 
 data Cast { olga: TestClient, pia: TestClient, ann: TestClient, tour: Text }
-
-fn list_at(occupant: TestClient, address: Str, latitude: Str, to: Str) -> Text {
-  body = """
-    \{"address":"{address}","place":\{"latitude":{latitude},"longitude":0},
-    "terms":{terms_body("13:00", to)}}
-    """
-  occupant.post("/homes", body).text_at("id")
-}
 
 fn start_sunday_tour(agent: TestClient, homes: [Text]) -> Text {
   "/tours/{agent.post("/tours", tour_body(homes).replace("03-02", "03-07")).text_at("id")}"
@@ -26,7 +18,7 @@ fn start_sunday_tour(agent: TestClient, homes: [Text]) -> Text {
 // Oak and elm are 8.9 km apart. Ann gives no speed, and Pia accepts 13:00 at oak.
 fn set_up() -> Cast {
   (olga, pia, ann) = (sign_up("olga"), sign_up("pia"), new_agent("ann"))
-  (oak, elm) = (list_at(pia, "oak", "51.50", "13:30"), list_at(olga, "elm", "51.58", "17:00"))
+  (oak, elm) = (list_at(pia, "oak", "51.50", to: "13:30"), list_at(olga, "elm", "51.58"))
   tour = start_sunday_tour(ann, [oak, elm])
   _ = answer(pia, "accept")
   Cast { olga, pia, ann, tour }

@@ -1,0 +1,181 @@
+// New times during a tour. From oak, it's a drive of 23 minutes to elm or to ash, and 59 to far.
+// Elm is 41 minutes from ash.
+import json
+import server/scenarios { Reply, TestClient, power_loss, start, write_file }
+import ./main
+import ./scenes {
+  answer, counter, end_at, inbox, list_at, log_in, new_agent, open_request, plan, set_clock,
+  sign_up, start_at, start_tour, tour_between, with_server,
+}
+
+with scenarios
+
+data Cast { olga: TestClient, ann: TestClient, oak: Text, tour: Text }
+
+// At 09:00 on the day, Ann plans oak and then these homes, and Olga accepts 13:00 at oak.
+fn set_up(others: [Text], end: Str = "17:00") -> Cast {
+  (olga, ann) = (sign_up("olga"), new_agent("ann"))
+  oak = list_at(olga, "oak", "51.50", to: "13:30")
+  set_clock("09:00")
+  tour = "/tours/{ann.post("/tours", tour_between([oak] + others, "13:00", end)).text_at("id")}"
+  _ = answer(olga, "accept")
+  Cast { olga, ann, oak, tour }
+}
+
+fn Cast.plan(self) -> Text { plan(@ann, @tour) }
+
+fn Cast.revise(self, body: Str) { expect @ann.patch(@tour, body).status() == 200 }
+
+fn Cast.relist(self, homes: [Text]) {
+  @revise("\{\"homes\":[{homes.map(it => json.object().put("home", it).finish()).join(",")}]}")
+}
+
+fn Cast.move(self, home: Str, time: Str) {
+  expect @ann.post("{@tour}/stops/{home}/move", start_at(time)).status() == 200
+}
+
+fn call_off(occupant: TestClient) {
+  id = occupant.get("/inbox?status=accepted").text_at("items.0.id")
+  expect occupant.post("/inbox/{id}/decline", "").status() == 200
+}
+
+fn is_booked(reply: Reply) -> Bool { reply.json_at("booked") != "null" }
+
+test "a new time leaves time to drive from a showing that was called off or taken off" {
+  with_server(() => {
+    (pia, quinn) = (sign_up("pia"), sign_up("quinn"))
+    (elm, ash) = (list_at(pia, "elm", "51.58", "14:00", "14:30"), list_at(quinn, "ash", "51.42"))
+    cast = set_up([elm, ash], end: "15:00")
+    _ = answer(pia, "accept")
+    expect cast.plan() == "oak 13:00 accepted, elm 14:00 accepted, ash no_room"
+
+    set_clock("13:55")
+    reason = each("declined", "removed")
+    if reason == "declined" {
+      call_off(pia)
+    } else {
+      _ = cast.ann.delete("{cast.tour}/stops/{elm}")
+    }
+
+    expect cast.plan() == "oak 13:00 accepted, elm {reason}, ash no_room" and inbox(quinn) == ""
+
+    // Elm still counts after a restart, and once it's off the list.
+    power_loss()
+    start([])
+    set_clock("13:56")
+    if each(true, false) { cast.relist([cast.oak, ash]) }
+    cast.revise(end_at("15:30"))
+    expect inbox(quinn) == "ash 14:40 requested"
+
+    // The request stays open when there's no longer time for the drive.
+    set_clock("14:30")
+    cast.revise(end_at("15:35"))
+    _ = answer(quinn, "accept")
+    expect cast.plan().starts_with("oak 13:00 accepted, ash 14:40 accepted")
+  })
+}
+
+test "a suggestion is only booked if there's time to drive there" {
+  with_server(() => {
+    pia = sign_up("pia")
+    cast = set_up([list_at(pia, "far", "51.26", from: "16:00")])
+    expect cast.plan() == "oak 13:00 accepted, far 16:00 requested"
+
+    set_clock("14:14")
+    (time, fits) =
+      each(("14:30", false), ("15:10", false), ("15:12", false), ("15:13", true), ("15:15", true))
+    reply = counter(pia, time)
+    expect is_booked(reply) == fits and reply.text_at("request.status") == "countered"
+    expect cast.plan()
+      == "oak 13:00 accepted, far {if fits { "{time} accepted" } else { "no_room" }}"
+  })
+}
+
+test "a home that's added leaves time for the drive, and only its agent can name a sooner time" {
+  with_server(() => {
+    pia = sign_up("pia")
+    (far, cast) = (list_at(pia, "far", "51.26"), set_up([]))
+    set_clock("14:14")
+    cast.relist([cast.oak, far])
+    expect cast.plan() == "oak 13:00 accepted, far 15:15 requested"
+    _ = answer(pia, "accept")
+
+    cast.move(far, "14:30")
+    expect inbox(pia) == "far 14:30 requested, far 15:15 accepted"
+    expect not is_booked(counter(pia, "15:00"))
+    expect inbox(pia) == "far 14:30 countered, far 15:15 accepted"
+
+    // The time that's accepted already isn't a new one.
+    set_clock("14:40")
+    cast.move(far, "15:00")
+    expect is_booked(counter(pia, "15:15"))
+
+    cast.move(far, "14:55")
+    _ = answer(pia, "accept")
+    expect cast.plan() == "oak 13:00 accepted, far 14:55 accepted"
+  })
+}
+
+test "a stop is asked at once if the drive leaves an hour or less to ask for it" {
+  with_server(() => {
+    far = list_at(sign_up("pia"), "far", "51.26", "16:00", "16:35")
+    gem = list_at(sign_up("quinn"), "gem", "51.26", "17:00", "17:30")
+    cast = set_up([], end: "18:00")
+    (now, status) = each(("14:00", "planned"), ("14:02", "requested"), ("14:40", "requested"))
+    set_clock(now)
+    cast.relist([cast.oak, far, gem])
+    expect cast.plan() == "oak 13:00 accepted, far 16:00 {status}, gem 17:00 requested"
+  })
+}
+
+// Until far's occupant suggests 16:00, it's asked for the time at which oak would be seen.
+test "a suggestion that's booked counts for the other stops at once" {
+  with_server(() => {
+    (olga, pia, ann) = (sign_up("olga"), sign_up("pia"), new_agent("ann"))
+    (closes, planned) = each(
+      ("14:30", "oak 14:00 requested, far 16:00 accepted"),
+      ("14:25", "far 16:00 accepted, oak no_room"),
+    )
+
+    oak = list_at(olga, "oak", "51.50", to: closes)
+    far = list_at(pia, "far", "51.26", to: "13:45")
+    set_clock("13:00")
+    tour = start_tour(ann, [far, oak])
+    expect plan(ann, tour) == "far 13:15 requested, oak no_room"
+    expect is_booked(counter(pia, "16:00")) and plan(ann, tour) == planned
+  })
+}
+
+test "a suggestion isn't booked if the drive from its home would cost a better one" {
+  with_server(() => {
+    (olga, pia, ann) = (sign_up("olga"), sign_up("pia"), new_agent("ann"))
+    oak = list_at(olga, "oak", "51.50", "14:30", "15:05")
+    far = list_at(pia, "far", "51.26", "18:00", "18:30")
+    set_clock("13:00")
+
+    // At 15 km/h the drive takes 112 minutes, so oak has to be asked before far is accepted.
+    body = tour_between([oak, far], "13:00", "19:00").replace(`"homes"`, `"speed_kph":15,"homes"`)
+    tour = "/tours/{ann.post("/tours", body).text_at("id")}"
+    expect plan(ann, tour) == "oak 14:30 planned, far 18:00 requested"
+    expect not is_booked(counter(pia, "17:30"))
+    expect plan(ann, tour) == "oak 14:30 requested, far no_room"
+    _ = answer(olga, "accept")
+    expect plan(ann, tour) == "oak 14:30 accepted, far 17:30 requested"
+  })
+}
+
+// The store as it was written before the drive counted. Ann had planned oak, elm and ash from 13:00
+// to 15:00, and the first two were accepted. Meg and then Max had been added as managers.
+const before_reach = embed "before_reach/"
+
+test "a showing that was accepted before the drive counted still counts once it's called off" {
+  scenarios.run(main.main, autostart: false, scene: () => {
+    for (name, bytes) in before_reach { write_file("data/{name}", bytes) }
+    start([])
+    set_clock("13:55")
+    call_off(log_in("pia"))
+    ann = log_in("ann")
+    tour = "/tours/{ann.get("/tours").text_at("items.0.id")}"
+    expect plan(ann, tour) == "oak 13:00 accepted, elm declined, ash no_room"
+  })
+}
