@@ -9,7 +9,9 @@ import server/scenarios { Reply, TestClient, checkpoint, move_clock, wait }
 import ./inbox { Notice }
 import ./itinerary { Itinerary, Visited }
 import ./paging { Page }
-import ./scenes { list_home, manager, new_agent, sign_up, start_at, terms_body, with_server }
+import ./scenes {
+  list_home, manager, new_agent, set_clock, sign_up, start_at, terms_body, with_server,
+}
 import ./tours { Reason }
 
 with scenarios
@@ -70,6 +72,7 @@ type World {
   approved: Map<(Text, Text), Int> = Map(),   // the start, by tour and home
   suggested: Map<(Text, Text), Int> = Map(),  // likewise
   declined: Set<(Text, Text)> = Set(),
+  ever_approved: Set<(Text, Text)> = Set(),
   turned_down: List<Held> = [],
   held: List<Held> = [],          // as of the last check
   seen: Map<Text, Held> = Map(),  // each request, as it was sent
@@ -87,6 +90,21 @@ fn World.tour(self, id: Str) -> Booked {
 fn World.drive(self, speed: Int, from: Str, to: Str) -> Int {
   meters = 4_993 * (@home(from).step - @home(to).step).abs()
   5 + (meters * 60).ceil_div(speed * 1_000)
+}
+
+// The longest drive to the home from another where the tour has had a showing accepted.
+fn World.longest_drive(self, tour: Str, home: Str) -> Int {
+  others = @homes.filter(it => it.id != home and @ever_approved.has((tour, it.id)))
+  others.map(it => @drive(@tour(tour).speed, it.id, home)).max() else 0
+}
+
+// Whether booking this home could put a better one's time out of reach.
+fn World.endangers_a_better_home(self, shown: Itinerary, home: Str, rank: Int) -> Bool {
+  shown.stops.any(it => {
+    it.rank < rank
+      and it.status is not :accepted
+      and minute(it.start) < now() + @drive(shown.speed_kph, home, it.home)
+  })
 }
 
 fn World.is_turned_down(self, wanted: Held) -> Bool {
@@ -209,7 +227,10 @@ fn World.is_crowded_out(self, wanted: Held, shown: Itinerary, stays: fn(Visited)
 
 fn World.suggest(edit self, notice: Notice) {
   tour = copy @tour(@tour_of(notice))
-  (start, shown) = (@any_time(tour.id), tour.shown())
+  (any_time, shown) = (@any_time(tour.id), tour.shown())
+
+  // During a tour, aim at the times that are hard to reach.
+  start = if now() > tour.from and @rng.below(2) == 0 { now() + @rng.below(60) } else { any_time }
   offer = @showing(tour.id, notice.home, start)
   expected = if notice.status is not :requested {
     "not_open"
@@ -230,11 +251,16 @@ fn World.suggest(edit self, notice: Notice) {
   @turned_down.push(@showing(tour.id, notice.home, minute(notice.start)))
   is_booked = reply.json_at("booked") != "null"
   rank = shown.stops.first_where(it => it.home == notice.home)?.rank else panic("no such stop")
-  if notice.replaces is not none {
+  is_new = @approved.get((tour.id, notice.home)) != start
+  if is_new and start < now() + @longest_drive(tour.id, notice.home) {
+    expect not is_booked
+  } else if notice.replaces is not none {
     expect is_booked == (tour.covers(offer) and not @is_crowded_out(offer, shown, _ => true))
   } else if tour.covers(offer) and not @is_crowded_out(offer, shown, it => it.rank < rank) {
     // A better home that was waiting may get the time first.
-    expect is_booked or shown.left_out.any(it => it.rank < rank and not it.reason.is_final)
+    expect is_booked
+      or shown.left_out.any(it => it.rank < rank and not it.reason.is_final)
+      or @endangers_a_better_home(shown, notice.home, rank)
   }
 
   if notice.replaces is none { @suggested[(tour.id, notice.home)] = start }
@@ -523,7 +549,15 @@ fn World.check_ranks(self, tour: Booked, shown: Itinerary, held: [Held]) {
       shown.stops.filter(it => it.rank > out.rank and it.status is not :accepted).map(it => it.home)
     firm =
       held.filter(it => it.tour != tour.id or (out.reason is :no_room and not weaker.has(it.home)))
-    for start in max(tour.from, now() + max(home.notice, 15))..tour.to {
+    is_suggested = @suggested.has((tour.id, home.id))
+    if out.reason is :no_room
+        and is_suggested
+        and @endangers_a_better_home(shown, home.id, out.rank) {
+      continue
+    }
+
+    drive = if out.reason is :no_room { @longest_drive(tour.id, home.id) } else { 0 }
+    for start in max(tour.from, now() + max(max(home.notice, 15), drive))..tour.to {
       wanted = @showing(tour.id, home.id, start)
       is_offered = if @suggested.get((tour.id, home.id)) is some(only) {
         start == only
@@ -536,7 +570,7 @@ fn World.check_ranks(self, tour: Booked, shown: Itinerary, held: [Held]) {
   }
 }
 
-// Rules 3, 4, 5, 7 and 12. `since` is when the step began.
+// Rules 3, 4, 5, 7, 12 and 15. `since` is when the step began.
 fn World.check_inbox(edit self, home: Listed, held: [Held], since: Int) {
   text = home.occupant.get("/inbox?limit=200").body
   expect not text.contains("Bea") and not @tours.any(it => text.contains(it.id))
@@ -559,6 +593,7 @@ fn World.check_inbox(edit self, home: Listed, held: [Held], since: Int) {
     if notice.status is :requested and not @seen.has(notice.id) {
       is_suggested = @suggested.get((tour, home.id)) == start
       expect start >= since + max(home.notice, 15)
+      expect start >= since + @longest_drive(tour, home.id) or notice.replaces is not none
       expect home.is_open_for(told) or is_suggested
       expect not @is_turned_down(told) or is_suggested or notice.replaces is not none
     }
@@ -581,6 +616,7 @@ fn World.check(edit self, since: Int) {
   }
 
   expect accepted == @approved  // Rules 1 and 11.
+  @ever_approved.extend(accepted.keys())
   for a in held {
     expect @tour(a.tour).covers(a) and not held.any(b => @conflict(a, b))
   }
@@ -590,15 +626,13 @@ fn World.check(edit self, since: Int) {
   @held = held
 }
 
-test "the rules hold through random afternoons" (seed: u32) {
-  set_time_limit(120s)
+// With no time to begin at, it begins on the day before the tours.
+fn play(seed: u32, begins: Str?) {
   with_server(() => {
     var world = World { rng: random.new(seed), agents: agent_names.map(name => new_agent(name)) }
 
     for name in ["olga", "pia", "quinn", "ravi", "tess"] { world.add_home(sign_up(name)) }
-
-    // Half of the runs begin on the morning itself, and go on into the tours.
-    if seed % 2 == 0 { move_clock(25h + 30m) }
+    if begins is some(time) { set_clock(time) }
     for step in 0..54 {
       if step > 0 and world.rng.below(20) == 0 { world.change_approval() }
       choice = if step == 0 { 0 } else { world.rng.below(31) }
@@ -618,4 +652,16 @@ test "the rules hold through random afternoons" (seed: u32) {
       world.check(since)
     }
   })
+}
+
+test "the rules hold through random afternoons" (seed: u32) {
+  set_time_limit(120s)
+
+  // Half of the runs begin on the morning itself, and go on into the tours.
+  play(seed, if seed % 2 == 0 { "10:30" } else { none })
+}
+
+test "the rules hold through random tours that are under way" (seed: u32) {
+  set_time_limit(120s)
+  play(seed, each("12:30", "13:00", "13:30"))
 }

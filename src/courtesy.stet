@@ -1,5 +1,5 @@
-// What occupants are owed: requests on their own terms, and no holds that a tour won't use. These
-// are checked on every change, and aren't proved.
+// What occupants are owed: requests on their own terms, that an agent can turn up for, and no holds
+// that a tour won't use. These are checked on every change, and aren't proved.
 part of state
 
 // Whether a showing may go into an inbox now, if this change puts it there.
@@ -20,6 +20,35 @@ fn State.asks_fairly(self, before: Showing?, after: Showing?, now: Moment) -> Bo
     and (showing.is_move_request() or requests <= 20)
 }
 
+// Whether the agent could arrive by leaving now, from each other home where the tour has had a
+// showing accepted, if this change asks for or books a new time that they didn't name.
+fn State.is_in_reach(self, earlier: Book, before: Showing?, after: Showing?, now: Moment) -> Bool {
+  showing = after else return true
+  was_sent = before is some(was) and was.status is not :planned
+  if was_sent or showing.status is not :requested | :accepted or showing.is_move_request() {
+    return true
+  }
+
+  visit = showing.visit
+  if earlier.accepted_by(visit.tour).any(it => (it.home, it.slot) == (visit.home, visit.slot)) {
+    return true
+  }
+
+  tour = @tours.get(visit.tour) else return false
+  (@book.accepted_by(visit.tour).map(it => it.home) + tour.once_accepted).all(id => {
+    from = @homes.get(id) else return false
+    arrival = now + 1m * driving.minutes(from.place, visit.place, tour.speed)
+    id == visit.home or arrival <= slots.moment(visit.slot.start)
+  })
+}
+
+// Whether the tour notes the home, if this change ends an accepted showing there.
+fn State.notes_lost_approval(self, before: Showing?, after: Showing?) -> Bool {
+  (some(was), some(new)) = (before, after) else return true
+  if was.status is not :accepted or new.status is :accepted { return true }
+  @tours.get(new.visit.tour) is some(tour) and tour.once_accepted.has(new.visit.home)
+}
+
 // Whether the tour notes that the home has declined, if this change declines a showing.
 fn State.notes_decline(self, before: Showing?, after: Showing?) -> Bool {
   (some(was), some(new)) = (before, after) else return true
@@ -28,10 +57,11 @@ fn State.notes_decline(self, before: Showing?, after: Showing?) -> Bool {
     and tour.stops.any(stop => stop.home == new.visit.home and stop.left_out == :declined)
 }
 
-// Whether the tour still has each home that it has named, once, with its decline and its counts.
+// Whether the tour still has each home that it has named, once, with all that it noted of it.
 fn remembers(before: Tour?, after: Tour?) -> Bool {
   (some(was), some(new)) = (before, after) else return true
   if new.old_requests.first_items(was.old_requests.size) != was.old_requests[..] { return false }
+  if not was.once_accepted.all(home => new.once_accepted.has(home)) { return false }
   if new.stops == was.stops and new.dropped == was.dropped { return true }
   named = new.named()
   was.named().all(earlier => {

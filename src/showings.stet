@@ -182,6 +182,12 @@ pub fn Book.held_by(self, tour: Str) -> List<(Text, Showing)> {
   @rows.all_with_key(it => it.held_by, tour).to_list()
 }
 
+pub fn Book.accepted_by(self, tour: Str) -> List<Visit> {
+  @held_by(tour)
+    .filter(((_, showing)) => showing.status is :accepted)
+    .map(((_, showing)) => showing.visit)
+}
+
 pub fn Book.holds_nothing_for(self, tour: Str) -> Bool {
   claim if result {
     every id: Text {

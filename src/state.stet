@@ -103,8 +103,14 @@ pub State is saved_state.Stored {
     )
 
     tx.guard_rule(
-      "a tour never forgets a home, a decline or how often it has asked",
-      book.all_changes(before.book, (was, new) => after.notes_decline(was, new))
+      "a new time leaves the agent time to drive there",
+      book.all_changes(before.book, (was, new) => after.is_in_reach(before.book, was, new, tx.now)),
+    )
+
+    tx.guard_rule(
+      "a tour never forgets a home, an approval, a decline or how often it has asked",
+      book.all_changes(before.book, (was, new) => after.notes_lost_approval(was, new))
+        and book.all_changes(before.book, (was, new) => after.notes_decline(was, new))
         and tours.all_changes(before.tours, (_, was, new) => remembers(was, new)),
     )
 

@@ -178,6 +178,39 @@ test "a showing that's declined is noted on its tour" {
   }) == (reason is :declined)
 }
 
+test "an accepted showing that ends is noted on its tour for good" {
+  var before = elm_and_tour()
+  before.book.plan("s1", showings.visit("t1", "elm", 100), 30)
+  before.book.accept("s1")
+  _ = before.tours.update("t1", tour => tour.once_accepted = ["oak"])
+  noted: List<Text> = each(["oak", "elm"], ["oak"], ["elm"])
+  expect is_allowed_in(before, "ann", Moment.epoch(), state => {
+    state.book.end("s1", :withdrawn)
+    leave_out_elm(edit state)
+    _ = state.tours.update("t1", tour => tour.once_accepted = noted)
+  }) == (noted.size == 2)
+}
+
+test "a new time leaves time to drive from a home where a showing is or was accepted" {
+  var before = elm_and_tour()
+  place = Place { latitude: 0.08, longitude: 0.0 }  // a drive of 23 minutes
+  before.homes.insert("oak", Home { ..home_of("olga"), place })
+  if each(true, false) {
+    _ = before.tours.update("t1", tour => tour.stops.push(Stop { ..elm_stop, home: "oak" }))
+    before.book.plan("s1", Visit { ..showings.visit("t1", "oak", 0), place }, 30)
+    before.book.accept("s1")
+  } else {
+    _ = before.tours.update("t1", tour => tour.once_accepted = ["oak"])
+  }
+
+  before.book.plan("s2", showings.visit("t1", "elm", 100), 30)
+  (now, is_booked) = (slots.moment(77) + each(0ms, 1ms), each(true, false))
+  expect is_allowed_in(before, "olga", now, state => {
+    state.book.ask("s2", now)
+    if is_booked { state.book.accept("s2") }
+  }) == (now == slots.moment(77))
+}
+
 test "a member lists at most 1,000 homes" {
   expect is_allowed("olga", state => for i in 1..1_000 { state.homes.put("{i}", home_of("olga")) })
   expect not is_allowed("olga", state => {
@@ -241,6 +274,7 @@ test "only its parties end an accepted showing, and only until it begins" {
     state.book.end("s1", ending)
     _ = state.tours.update("t1", tour => {
       tour.stops[0].left_out = if ending is :declined { :declined } else { :removed }
+      tour.once_accepted = ["elm"]
     })
   }) == (is_party and minute < 100)
 }
