@@ -29,6 +29,8 @@
 13. Only a tour's own agent, approved at that moment, can revise it, change its speed or retry a
     home. A tour's agent, buyer and privacy never change.
 14. The drives in my itinerary are worked out at the speed that it shows.
+15. Unless I name the time myself, my tour never asks for or books a new time that I couldn't reach,
+    leaving now, from each home where it has had a showing accepted.
 
 ## Other rules
 - A manager stays one when the service is started with another `ADMIN_NAME`, which adds a second,
@@ -54,10 +56,13 @@
 - The service proposes starts on multiples of 5 minutes. People may name any whole minute.
 - Notice runs from when a request is sent, and is at least 15 minutes. A suggested time only has to
   be 15 minutes away, and may be outside visiting hours.
-- The hardest home has the fewest possible starts, then the least time left to give notice, then the
-  best rank.
+- The drive of rule 15 goes by the tour's present speed. A home counts for as long as the tour
+  lasts, on its list or off it, unless its showing had already ended in data from before that rule.
+  Accepting one home can so put another's planned time out of reach, even a better-ranked one's.
+- The hardest home has the fewest possible starts, then the least time left to ask, then the best
+  rank. That time goes by its notice or the drive of rule 15, whichever is longer.
 - The next request goes out when no other is open, or after 30 minutes of silence. A home with an
-  hour or less left to give notice is asked at once, along with any harder ones.
+  hour or less left to ask is asked at once, along with any harder ones.
 - A request expires after a day, or when the showing would start. Its home then leaves the tour
   until it's retried.
 - A request that has to move is withdrawn, and a new one is sent in its turn. A tour asks for a home
@@ -67,8 +72,9 @@
 - An occupant can use up the 20 requests of a lower-ranked home on the same tour, by changing their
   own hours again and again.
 - A suggestion ends its request, and counts as approval of the suggested time. It's booked unless
-  it's outside the tour, or would cost an accepted stop, a pending move or a higher-ranked home. The
-  home then stays off the tour until that time fits, when its occupant is asked for it, or until the
+  it's outside the tour or out of reach, or would cost an accepted stop, a pending move or a
+  higher-ranked home, as it may by putting that home out of reach. The home then stays off the tour
+  until a later plan has room for that time, when its occupant is asked for it, or until the
   suggestion is forgotten. Retrying the home or lengthening its showing forgets it, and shortening
   the showing doesn't.
 - The service never proposes a time that overlaps one that the occupant has turned down on that
@@ -79,7 +85,8 @@
   the request open.
 - An agent can ask to move an accepted showing to a time that the home's terms allow, up to 20
   times. Both times are held, and unconfirmed stops give way. The old time stands unless the
-  occupant accepts, or suggests a time for which no other stop has to give way.
+  occupant accepts, or suggests a time that's in reach and for which no other stop has to give way.
+  The time that's accepted already isn't a new one, so it's always in reach.
 - In a tour that was stored before there were revisions, a suggestion that was booked back then
   still counts as one of its home's 20 requests.
 - A revision keeps an open request if the best plan still has its start and length, and withdraws a

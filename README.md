@@ -88,9 +88,16 @@ minutes, and are returned in UTC. A list has `items` and `next`, and takes `?lim
 - A stop is `planned` (held, but not yet asked for), `requested` or `accepted`. Until it's accepted,
   a new plan may give it another time or leave it out.
 - A home is left out as `unavailable` (its terms and other viewers leave no time), `no_room` (the
-  rest of the tour leaves none), `declined`, `unanswered`, `asked_too_often` or `removed`. The first
-  two may come back by themselves, and an `unanswered` or `removed` one if it's retried.
+  rest of the tour or the drive there leaves none), `declined`, `unanswered`, `asked_too_often` or
+  `removed`. The first two may come back by themselves, and an `unanswered` or `removed` one if it's
+  retried.
 - A request is `requested`, `accepted`, `declined`, `countered`, `moved`, `expired` or `withdrawn`.
+
+The service can't know where an agent is. So a new time is at least as far from now as the longest
+drive to that home from any other where the tour has had a showing accepted, even one since called
+off or taken off. This works like notice, and the longer of the two counts. A suggestion that's too
+soon for it ends its request, and isn't booked. It doesn't touch open requests, accepting them,
+accepted showings, or a move that the agent asks for.
 
 A revision or a retry plans the tour again, and returns its itinerary. Either gets 409 `tour_over`
 once the tour has ended. The other 409s are:
@@ -102,6 +109,8 @@ once the tour has ended. The other 409s are:
   has had its 20 requests.
 
 ## Limits
+- An agent may have to set off for a stop before it's accepted. There's time for the drive when a
+  request is sent, but its occupant can accept it until it starts.
 - An agent can tell that a time is held at a home, and might guess something about a tour from times
   that come free together. We trust approved agents that far, and a former agent for the tours that
   they still have.
@@ -168,6 +177,9 @@ does give something away to agents: see Limits, above. Nothing checks how long a
 **Checked on every change,** which is refused if it breaks them:
 - A request is sent with the notice and the privacy that are asked for at that moment, for a time in
   the tour's window that's in visiting hours or was suggested.
+- A time that's asked for or booked leaves time to drive there from each other home where the tour
+  has had a showing accepted, unless it's a move that the agent asked for. A tour never forgets
+  those homes.
 - A request doesn't overlap a time that was turned down at that home on that tour, unless it's for a
   move or was suggested.
 - A tour asks for a home at most 20 times, apart from moves and suggestions that are booked at once.
@@ -193,8 +205,9 @@ does give something away to agents: see Limits, above. Nothing checks how long a
   old requests. A tour from before speeds could change shows its speed, and can have it changed.
 - A request that a new speed leaves in place keeps its `id` and `answer_by`, and doesn't count
   again. A slower speed withdraws just the pending moves that no longer leave time.
-- Notice, visiting hours, ranks, privacy and the verdict on each answer, move, revision and retry,
-  through random afternoons with rivals. Tours change their lengths, windows and speeds, homes
-  change their terms, and agents lose and regain their approval.
+- Notice, the drive to a new time, visiting hours, ranks, privacy and the verdict on each answer,
+  move, revision and retry, through random afternoons with rivals, before and during the tours.
+  Tours change their lengths, windows and speeds, homes change their terms, and agents lose and
+  regain their approval.
 - The order of requests, their expiry, races, crashes, a month's outage, and a real server with 1,000
   of the largest tours, or with 14,000 that wait for one home.

@@ -5,6 +5,7 @@ import ./access
 import ./driving { Speed }
 import ./holds
 import ./ids
+import ./reach
 import ./schedule
 import ./showings { Showing, Visit }
 import ./slots { Minute }
@@ -63,8 +64,8 @@ fn make_way(edit state: State, visit: Visit, speed: Speed, now: Moment) {
   }
 }
 
-// Takes the time that an occupant offers in answer to a move, if no other stop has to give way.
-// Returns the id of the new showing.
+// Takes the time that an occupant offers in answer to a move, if the agent can get there and no
+// other stop has to give way. Returns the id of the new showing.
 pub fn take_offer(edit state: State, accepted_id: Str, offer: Visit, now: Moment) -> Text? {
   proved require state.is_current(offer)
   claim if result is some(id) {
@@ -75,7 +76,11 @@ pub fn take_offer(edit state: State, accepted_id: Str, offer: Visit, now: Moment
 
   tour = state.tours.get(offer.tour) else panic("a tour outlasts the times that it can hold")
   id = ids.new()
+  origins = reach.origins(state.book, offer.tour, tour)
+  drive = reach.longest_drive(state.homes, origins, offer.home, tour.speed)
+  is_new_time = state.book.get(accepted_id)?.visit.slot != offer.slot
   fits = tour.window.contains(offer.slot)
+    and (not is_new_time or offer.slot.start >= slots.first_minute_from(now) + drive)
     and state.book.has_room_for(id, Showing { visit: offer, status: :requested })
     and state.book.has_time_for(offer, tour.speed)
   if not fits { return none }

@@ -27,6 +27,11 @@ pub data Candidate {
 // The start of each candidate, or none if it's left out.
 pub type Plan = List<Minute?>
 
+// Whether the best-ranked home that's in only one of these plans is in the first.
+pub fn has_better_homes(plan: Plan, other: Plan) -> Bool {
+  plan.map(start => start is not none) > other.map(start => start is not none)
+}
+
 fn Candidate.current_start(self) -> Minute? {
   match @standing {
     :none_yet => none

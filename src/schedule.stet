@@ -4,7 +4,8 @@ import ./driving { Speed }
 import ./holds
 import ./homes { Home }
 import ./ids
-import ./planner { Candidate, Standing }
+import ./planner { Candidate, Plan, Standing }
+import ./reach
 import ./showings { Book, Showing, Visit }
 import ./slots { Minute }
 import ./state { State, are_same_wishes, keeping_approvals_adds_up }
@@ -69,9 +70,10 @@ fn open_starts(
   starts
 }
 
-// A stop that the next plan may visit. `rank` is its position in the tour's stops, and `excuse` is
-// the reason that's given if the plan leaves it out.
-data Choice { rank: Int, stop: Stop, home: Home, candidate: Candidate, excuse: Reason }
+// A stop that the next plan may visit. `rank` is its position in the tour's stops, `lead` is how
+// many minutes ahead it has to be asked for, and `excuse` is the reason that's given if the plan
+// leaves it out.
+data Choice { rank: Int, stop: Stop, home: Home, candidate: Candidate, lead: Int, excuse: Reason }
 
 fn choice_for(
   state: State,
@@ -100,6 +102,12 @@ fn choice_for(
 
   var starts = open_starts(state.book, id, tour, stop, home, earliest)
   var excuse: Reason = if starts.is_empty() { :unavailable } else { :no_room }
+
+  // An offer that's booked is one more home that the agent may have to drive from.
+  var origins = reach.origins(state.book, id, tour)
+  if offered_by is some(offered) { origins.push(offered) }
+  drive = reach.longest_drive(state.homes, origins, stop.home, tour.speed)
+  starts.retain(start => start >= slots.first_minute_from(now) + drive)
 
   // The planner doesn't know about the times that the tour holds for moves.
   for move in holds.moves_asked(state.book, id) {
@@ -130,8 +138,55 @@ fn choice_for(
     stop,
     home,
     candidate: Candidate { place: home.place, minutes: stop.minutes, starts, standing },
+    lead: max(home.terms.lead_minutes(), drive),
     excuse,
   }
+}
+
+fn choices_for(state: State, id: Str, tour: Tour, now: Moment, offered_by: Str?) -> List<Choice> {
+  claim are_for(result, state, tour)
+
+  var choices = List<Choice>()
+  for rank in 0..tour.stops.size {
+    invariant are_for(choices, state, tour)
+
+    if choice_for(state, id, tour, rank, now, offered_by) is some(choice) { choices.push(choice) }
+  }
+
+  choices
+}
+
+spec fn are_for(choices: [Choice], state: State, tour: Tour) -> Bool {
+  every choice in choices {
+    identical(state.homes.row(choice.stop.home), some(choice.home))
+      and 0 <= choice.rank < tour.stops.size
+      and tour.stops[choice.rank].is_wanted()
+  }
+}
+
+// Returns the best plan, and the stops that it was chosen from.
+fn choose(
+  state: State,
+  id: Str,
+  tour: Tour,
+  now: Moment,
+  offered_by: Str?,
+) -> (Plan, List<Choice>) {
+  claim are_for(result.1, state, tour)
+
+  choices = choices_for(state, id, tour, now, offered_by)
+  plan = planner.best_plan(choices.map(choice => choice.candidate), tour.speed)
+  if offered_by is none or not plan.has(none) { return (plan, choices) }
+
+  // The drive from the offer's home may be what keeps a home out, and it only counts if the offer
+  // is booked. So compare the plan that does without it.
+  unbooked = choices_for(state, id, tour, now, offered_by: none)
+  candidates = unbooked.map(it => {
+    if offered_by == it.stop.home { Candidate { ..it.candidate, starts: [] } } else { it.candidate }
+  })
+
+  fallback = planner.best_plan(candidates, tour.speed)
+  if planner.has_better_homes(plan, fallback) { (plan, choices) } else { (fallback, unbooked) }
 }
 
 // Plans the tour again, releases the holds that it no longer needs, takes those that it does, and
@@ -175,18 +230,7 @@ fn replan(edit state: State, id: Str, now: Moment, offered_by: Str?) -> List<Cho
 
   expire_requests(edit state, id, now)
   tour = state.tours.get(id) else panic("a tour outlasts the times that it can hold")
-  var choices = List<Choice>()
-  for rank in 0..tour.stops.size {
-    invariant every choice in choices {
-      identical(state.homes.row(choice.stop.home), some(choice.home))
-        and 0 <= choice.rank < tour.stops.size
-        and tour.stops[choice.rank].is_wanted()
-    }
-
-    if choice_for(state, id, tour, rank, now, offered_by) is some(choice) { choices.push(choice) }
-  }
-
-  plan = planner.best_plan(choices.map(choice => choice.candidate), tour.speed)
+  (plan, choices) = choose(state, id, tour, now, offered_by)
 
   // New holds come last, since they may need the times that others give up.
   var stops = copy tour.stops, new_visits = List<Visit>()
@@ -282,7 +326,7 @@ fn due_requests(book: Book, id: Str, choices: [Choice], now: Moment) -> List<Tex
     unasked.push(Unasked {
       showing: showing_id,
       choices: choice.candidate.starts.size,
-      last_chance: slots.moment(showing.visit.slot.start - choice.home.terms.lead_minutes()),
+      last_chance: slots.moment(showing.visit.slot.start - choice.lead),
       rank: choice.rank,
     })
   }

@@ -9,7 +9,7 @@ import ./slots { Minute, Slot }
 // retry undoes a final reason.
 pub table Reason  | is_final: Bool {
   unavailable     | false  // Its notice, its hours and its other viewers leave no time.
-  no_room         | false  // It would push out a better home, or an accepted one.
+  no_room         | false  // It would push out a better or an accepted home, or is out of reach.
   declined        | true
   unanswered      | true
   removed         | true  // by the agent
