@@ -1,11 +1,10 @@
 // New times during a tour. From oak, it's a drive of 23 minutes to elm or to ash, and 59 to far.
 // Elm is 41 minutes from ash.
 import json
-import server/scenarios { Reply, TestClient, power_loss, start, write_file }
-import ./main
+import server/scenarios { Reply, TestClient, power_loss, start }
 import ./scenes {
   answer, counter, end_at, inbox, list_at, log_in, new_agent, open_request, plan, set_clock,
-  sign_up, start_at, start_tour, tour_between, with_server,
+  sign_up, start_at, start_tour, tour_between, with_data_from_before_reach, with_server,
 }
 
 with scenarios
@@ -164,14 +163,8 @@ test "a suggestion isn't booked if the drive from its home would cost a better o
   })
 }
 
-// The store as it was written before the drive counted. Ann had planned oak, elm and ash from 13:00
-// to 15:00, and the first two were accepted. Meg and then Max had been added as managers.
-const before_reach = embed "before_reach/"
-
 test "a showing that was accepted before the drive counted still counts once it's called off" {
-  scenarios.run(main.main, autostart: false, scene: () => {
-    for (name, bytes) in before_reach { write_file("data/{name}", bytes) }
-    start([])
+  with_data_from_before_reach(() => {
     set_clock("13:55")
     call_off(log_in("pia"))
     ann = log_in("ann")

@@ -11,6 +11,19 @@ pub fn with_server(scene: fn()) {
   scenarios.run(main.main, settings: ["ADMIN_NAME=meg", "ADMIN_PASSWORD=meg password"], scene)
 }
 
+// The store as it was written before the drive to a new time counted. Ann had planned Olga's oak,
+// Pia's elm and Quinn's ash from 13:00 to 15:00, and the first two were accepted. Meg and then Max
+// had been added as managers.
+const before_reach = embed "before_reach/"
+
+pub fn with_data_from_before_reach(scene: fn()) {
+  scenarios.run(main.main, autostart: false, scene: () => {
+    for (name, bytes) in before_reach { scenarios.write_file("data/{name}", bytes) }
+    scenarios.start([])
+    scene()
+  })
+}
+
 pub fn sign_up(name: Str) -> TestClient {
   as_user(name).with_login(anonymous().post("/join", "name={name}&password={name}+password", :form))
 }
