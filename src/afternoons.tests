@@ -478,7 +478,7 @@ fn final_reason(shown: Itinerary, home: Str) -> Reason? {
   shown.left_out.first_where(it => it.home == home and it.reason.is_final)?.reason
 }
 
-// Nothing else in the model depends on this, since a former agent's tours carry on.
+// A former agent's tours carry on, so this changes no plan.
 fn World.change_approval(edit self) {
   name = agent_names[@rng.below(agent_names.size)]
   method = if @revoked.has(name) { "PUT" } else { "DELETE" }
@@ -570,13 +570,15 @@ fn World.check_ranks(self, tour: Booked, shown: Itinerary, held: [Held]) {
   }
 }
 
-// Rules 3, 4, 5, 7, 12 and 15. `since` is when the step began.
+// Rules 3, 4, 5, 7, 12, 15 and 16. `since` is when the step began.
 fn World.check_inbox(edit self, home: Listed, held: [Held], since: Int) {
   text = home.occupant.get("/inbox?limit=200").body
   expect not text.contains("Bea") and not @tours.any(it => text.contains(it.id))
   expect not @homes.any(it => it.id != home.id and text.contains(it.id))
 
-  for notice in home.inbox() {
+  for i, notice in home.inbox() {
+    is_approved = json.parse(text).at("items").item(i).at("agent_is_approved").opt_bool()
+    expect is_approved == not @revoked.has(notice.agent)
     (tour, start) = (@tour_of(notice), minute(notice.start))
     told = Held {
       tour,
