@@ -31,6 +31,9 @@
 14. The drives in my itinerary are worked out at the speed that it shows.
 15. Unless I name the time myself, my tour never asks for or books a new time that I couldn't reach,
     leaving now, from each home where it has had a showing accepted.
+16. I'm never shown that an agent is approved when they aren't, except in the repeat of an
+    `idempotency-key`'s first reply. Beyond that, what I'm shown of a request depends on that request
+    alone.
 
 ## Other rules
 - A manager stays one when the service is started with another `ADMIN_NAME`, which adds a second,

@@ -92,6 +92,8 @@ minutes, and are returned in UTC. A list has `items` and `next`, and takes `?lim
   `removed`. The first two may come back by themselves, and an `unanswered` or `removed` one if it's
   retried.
 - A request is `requested`, `accepted`, `declined`, `countered`, `moved`, `expired` or `withdrawn`.
+  Wherever it's shown, `agent_is_approved` says whether its agent is approved at that moment. A
+  former agent's tours carry on, so it's for the occupant to decide whether to let them in.
 
 The service can't know where an agent is. So a new time is at least as far from now as the longest
 drive to that home from any other where the tour has had a showing accepted, even one since called
@@ -166,7 +168,8 @@ was sent, and sends what they return, is only tested.
 - Looking up a home, a request or a tour that you may not see gets the same refusal as one that
   doesn't exist. So does a request that hasn't been sent yet. That an attempt to change them gives
   nothing away either is only tested.
-- What an occupant is shown of a request depends on that request alone.
+- A request's `agent_is_approved` is true just when its agent is approved. The rest of what an
+  occupant is shown of it depends on that request alone.
 - An inbox doesn't depend on any tour's buyer, window, speed or list of homes, and an itinerary
   doesn't depend on any other tour's.
 

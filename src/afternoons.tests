@@ -576,9 +576,8 @@ fn World.check_inbox(edit self, home: Listed, held: [Held], since: Int) {
   expect not text.contains("Bea") and not @tours.any(it => text.contains(it.id))
   expect not @homes.any(it => it.id != home.id and text.contains(it.id))
 
-  for i, notice in home.inbox() {
-    is_approved = json.parse(text).at("items").item(i).at("agent_is_approved").opt_bool()
-    expect is_approved == not @revoked.has(notice.agent)
+  for notice in home.inbox() {
+    expect notice.agent_is_approved == not @revoked.has(notice.agent)
     (tour, start) = (@tour_of(notice), minute(notice.start))
     told = Held {
       tour,

@@ -24,6 +24,7 @@ pub data Notice is Json {
   home: Text,
   address: Text,
   agent: Text,
+  agent_is_approved: Bool,
   start: Timestamp,
   end: Timestamp,
   is_private: Bool,
@@ -34,6 +35,11 @@ pub data Notice is Json {
 
 // Fails with 404 unless the showing is in this occupant's inbox.
 pub fn notice(state: State, occupant: Str, id: Str) -> Notice {
+  claim if succeeds {
+    state.book.row(id) is some(request)
+      and result.agent_is_approved == state.is_agent(request.visit.agent)
+  }
+
   showing = access.own_request(state, occupant, id)
   visit = showing.visit
   Notice {
@@ -41,6 +47,7 @@ pub fn notice(state: State, occupant: Str, id: Str) -> Notice {
     home: visit.home,
     address: visit.address,
     agent: visit.agent_name,
+    agent_is_approved: state.is_agent(visit.agent),
     start: slots.timestamp(visit.slot.start),
     end: slots.timestamp(visit.slot.end),
     is_private: visit.is_private,

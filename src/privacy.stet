@@ -24,6 +24,10 @@ spec fn asked_of(viewer: Str, row: Showing?) -> Showing? {
   Showing { ..showing, visit: Visit { ..showing.visit, tour: "", agent: "" } }
 }
 
+spec fn is_from_an_agent(state: State, id: Str) -> Bool {
+  state.book.row(id) is some(showing) and state.is_agent(showing.visit.agent)
+}
+
 spec fn booked_by(viewer: Str, row: Tour?) -> Tour? {
   if row?.agent == viewer { row } else { none }
 }
@@ -53,8 +57,8 @@ pub fn only_agents_find_other_homes(
   )
 }
 
-// What an occupant is told of a request depends on that request alone. Anyone else's, and one
-// that's only planned, can't be told from one that doesn't exist.
+// What an occupant is told of a request depends on that request and its agent's approval alone.
+// Anyone else's, and one that's only planned, can't be told from one that doesn't exist.
 pub fn a_notice_shows_only_its_request(
   one: State,
   other: State,
@@ -65,8 +69,10 @@ pub fn a_notice_shows_only_its_request(
 
   first = outcome(() => inbox.notice(one, viewer, id))
   second = outcome(() => inbox.notice(other, viewer, id))
+  spec own = asked_of(viewer, one.book.row(id))
   proof_only(
-    if identical(asked_of(viewer, one.book.row(id)), asked_of(viewer, other.book.row(id))) {
+    if identical(own, asked_of(viewer, other.book.row(id)))
+        and (own is none or is_from_an_agent(one, id) == is_from_an_agent(other, id)) {
       identical(first, second)
     }
   )
@@ -83,7 +89,11 @@ pub fn an_inbox_ignores_the_tours(
 
   first = outcome(() => inbox.page(one, viewer, wanted))
   second = outcome(() => inbox.page(other, viewer, wanted))
-  proof_only(if identical(one.book, other.book) { identical(first, second) })
+  proof_only(
+    if identical(one.book, other.book) and identical(one.agents, other.agents) {
+      identical(first, second)
+    }
+  )
 }
 
 // A rival's tour can't be told from one that doesn't exist, and doesn't show in the caller's own.
