@@ -1,5 +1,5 @@
 // Replacing a manager.
-import server/scenarios { TestClient, start }
+import server/scenarios { TestClient, anonymous, as_user, power_loss, start }
 import ./scenes {
   list_home, log_in, manager, new_agent, sign_up, tour_body, with_data_from_before_reach,
   with_server,
@@ -50,5 +50,46 @@ test "two managers from before they were replaced both stay, until a start adds 
     expect is_manager(meg) and is_manager(max)
     restart_with("mo")
     expect not is_manager(meg) and not is_manager(max) and is_manager(log_in("mo"))
+  })
+}
+
+type Name = meg | max | mo | ann
+
+// A start adds nobody without a password that can be used, or under a name that's taken.
+type Event = started(Name) | started_with_a_bad_password(Name) | joined(Name) | lost_power
+type Events = List<Event> where it.size <= 8
+
+test "after any starts, the only manager is the last one who was added" (events: Events) {
+  with_server(() => {
+    _ = sign_up("olga")
+    var members = Map.of_pairs([(Name.meg, manager())]), newest = Name.meg
+    for event in events {
+      match event {
+        :started(who) => {
+          restart_with(who.name)
+          if not members.has(who) { (members[who], newest) = (log_in(who.name), who) }
+        }
+        :started_with_a_bad_password(who) => start(["ADMIN_NAME={who.name}", "ADMIN_PASSWORD=x"])
+        :joined(who) => if not members.has(who) { members[who] = sign_up(who.name) }
+        :lost_power => {
+          power_loss()
+          start([])
+        }
+      }
+
+      for who, member in members { expect is_manager(member) == (who == newest) }
+    }
+  })
+}
+
+test "whatever fails as a manager is replaced, there's just one afterwards" {
+  with_server(() => {
+    (meg, _) = (manager(), sign_up("olga"))
+    simulate(() => restart_with("max"))
+    power_loss()
+    start(["ADMIN_NAME="])
+    reply = anonymous().post("/login", "name=max&password=max+password", :form)
+    expect is_manager(meg) == (reply.status() != 200)
+    if reply.status() == 200 { expect is_manager(as_user("max").with_login(reply)) }
   })
 }
