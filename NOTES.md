@@ -34,11 +34,12 @@
 16. I'm never shown that an agent is approved when they aren't, except in the repeat of an
     `idempotency-key`'s first reply. Beyond that, what I'm shown of a request depends on that request
     alone.
+17. A manager who has been replaced can never again change who is an agent.
 
 ## Other rules
-- A manager stays one when the service is started with another `ADMIN_NAME`, which adds a second,
-  and a new `ADMIN_PASSWORD` doesn't change theirs. With no members yet, the service won't start if
-  `ADMIN_NAME` is set and the manager can't be added. Later on, it logs a warning and starts.
+- With no members yet, the service won't start if `ADMIN_NAME` is set and the manager can't be added.
+  Later on, it logs a warning and starts.
+- Data from before managers were replaced may have several. They all stay until a start adds another.
 - On `/agents/:name`, a member who isn't a manager gets 403 `forbidden`, and a caller who isn't
   signed in gets 401, as on other routes.
 - `not_agent` comes before any complaint about the homes or the times, and before the repeat of an

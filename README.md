@@ -17,6 +17,12 @@ and `ADMIN_PASSWORD` add a manager, who approves agents, so choose a password of
 use. They never make a manager of someone who had already joined under that name, and the service
 also starts without them.
 
+To replace a manager, as when their password has leaked, restart with an `ADMIN_NAME` that nobody
+has used, and a password for it. Every earlier manager becomes an ordinary member for good, even with
+a token from before. Approvals stay, including any that a manager gave themselves, so take back
+those that you don't trust. A start that adds nobody changes nobody, as when the name is taken or
+only `ADMIN_PASSWORD` is new. So check that the new manager can log in and approve an agent.
+
 With curl, jq and GNU date, this approves an agent, lists a home, plans a tour for the day after
 tomorrow, and makes a counteroffer that would overrun the tour. The agent then revises the tour to
 end later, so the occupant is asked for that time, and accepts:
@@ -126,8 +132,9 @@ NOTES.md has the finer rules.
 ## How we know that it works
 
 **Proved,** for every route and job, starting from an empty store and trusting the store's library:
-- Only a caller with the manager's role changes who is an agent. That nothing but `ADMIN_NAME` gives
-  that role, and that a name finds the right member, are only tested.
+- Only a caller with the manager's role changes who is an agent, and no member's role is ever set to
+  it. That `ADMIN_NAME` only gives it to a new member, that the earlier managers then lose it, and
+  that a name finds the right member, are only tested.
 - A tour is only started, and a move only asked for, by the tour's own agent, who is approved at
   that moment. An occupant can still answer a move with a time of their own.
 - Only a tour's own agent, approved at that moment, revises it or retries one of its homes. That
@@ -204,6 +211,7 @@ does give something away to agents: see Limits, above. Nothing checks how long a
   times are held there. A repeated `idempotency-key` can still get them a reply that they were sent
   in the past day, about a tour that has since been removed.
 - Approvals apply at once and survive a restart, and data from before there were any still opens.
+- After any starts, and a crash during one, the last manager who was added is the only one.
 - A tour from before revisions can be revised, and one that's put off for months still counts its
   old requests. A tour from before speeds could change shows its speed, and can have it changed.
 - A request that a new speed leaves in place keeps its `id` and `answer_by`, and doesn't count

@@ -15,6 +15,7 @@ import ./accounts
 import ./agent_routes
 import ./home_routes
 import ./inbox
+import ./managers
 import ./privacy
 import ./state { database }
 import ./tour_routes
@@ -23,6 +24,9 @@ import ./upkeep
 // A buyer's name can only be read for the signed-in agent who saved it. That takes this claim and
 // the one on `access.buyer`.
 claim never uses private_rows.read_as except [access.buyer]
+
+// A member's role is only ever taken away, so a manager who has been replaced never gets it back.
+claim before members.set_role(role: given) { given < state.manager_role }
 
 fn add_routes(edit router: http.Router<Text>) {
   accounts.add_routes(edit router)
@@ -39,7 +43,7 @@ fn sign_in(request: http.SignInRequest) -> auth.SignIn<Text> {
 }
 
 // HOSTS lists the names that the server answers to, and DATA is the folder for its data. ADMIN_NAME
-// and ADMIN_PASSWORD add a manager.
+// and ADMIN_PASSWORD add a manager, in place of any earlier one.
 fn main() {
   system.private_file_modes()  // so that this machine's other users can't read what it saves
   host = settings.host("HOST") else "127.0.0.1"
@@ -54,7 +58,7 @@ fn main() {
   // Check the settings first, since opening the data may upgrade it, and that can't be undone.
   http_config.validate(host)
   with saved_state.Store = database.open() {
-    members.add_admin_from_env("ADMIN_NAME", "ADMIN_PASSWORD", database, role: state.manager_role)
+    managers.replace_from_settings()
 
     // Up to four cores serve requests. They share what's provided above, and each has its own
     // copy of anything that's created inside this call.
