@@ -71,6 +71,7 @@ type World {
   tours: List<Booked> = [],
   approved: Map<(Text, Text), Int> = Map(),   // the start, by tour and home
   suggested: Map<(Text, Text), Int> = Map(),  // likewise
+  suggested_moves: Map<(Text, Text), Int> = Map(),
   declined: Set<(Text, Text)> = Set(),
   ever_approved: Set<(Text, Text)> = Set(),
   turned_down: List<Held> = [],
@@ -90,6 +91,17 @@ fn World.tour(self, id: Str) -> Booked {
 fn World.drive(self, speed: Int, from: Str, to: Str) -> Int {
   meters = 4_993 * (@home(from).step - @home(to).step).abs()
   5 + (meters * 60).ceil_div(speed * 1_000)
+}
+
+// The minutes of notice that the home's occupant needs of this start.
+fn World.notice_of(self, tour: Str, home: Listed, start: Int) -> Int {
+  stop = (tour, home.id[..])
+  is_suggested = @suggested.get(stop) == start or @suggested_moves.get(stop) == start
+  if is_suggested { 15 } else { max(home.notice, 15) }
+}
+
+fn World.forget_suggestions(edit self, tour: Str, home: Str) {
+  _ = (@suggested.swap_remove((tour, home)), @suggested_moves.swap_remove((tour, home)))
 }
 
 // The longest drive to the home from another where the tour has had a showing accepted.
@@ -263,7 +275,8 @@ fn World.suggest(edit self, notice: Notice) {
       or @endangers_a_better_home(shown, notice.home, rank)
   }
 
-  if notice.replaces is none { @suggested[(tour.id, notice.home)] = start }
+  edit suggestions = if notice.replaces is none { @suggested } else { @suggested_moves }
+  suggestions[(tour.id, notice.home)] = start
   if is_booked { @approved[(tour.id, notice.home)] = start }
 }
 
@@ -291,12 +304,15 @@ fn World.change_tour(edit self) {
 fn has_begun(stop: Visited) -> Bool { stop.status is :accepted and minute(stop.start) < now() }
 
 fn World.ask_to_move(edit self, tour: Booked, shown: Itinerary, stop: Visited) {
-  // Most of a tour is outside any one home's hours, so aim at those.
+  // Most of a tour is outside any one home's hours, so aim at those, or at a suggestion.
   home = copy @home(stop.home)
-  start = home.from - 10 + @rng.below(home.to - home.from + 10)
+  var start = home.from - 10 + @rng.below(home.to - home.from + 10)
+  suggested = @suggested_moves.get((tour.id, home.id)) else @suggested.get((tour.id, home.id))
+  if suggested is some(time) and @rng.below(3) == 0 { start = time }
   wanted = @showing(tour.id, home.id, start)
-  is_allowed =
-    tour.covers(wanted) and home.is_open_for(wanted) and start >= now() + max(home.notice, 15)
+  is_allowed = tour.covers(wanted)
+    and home.is_open_for(wanted)
+    and start >= now() + @notice_of(tour.id, home, start)
   expected = if @revoked.has(tour.agent.name) {
     "not_agent"
   } else if stop.status is not :accepted or has_begun(stop) {
@@ -345,7 +361,7 @@ fn World.retry(edit self) {
 
   expect verdict(tour.agent.post("/tours/{tour.id}/stops/{home}/retry", "")) == expected
   if expected != "ok" { return }
-  _ = @suggested.swap_remove((tour.id, home))
+  @forget_suggestions(tour.id, home)
   expect not tour.shown().left_out.any(it => it.home == home and it.reason.is_final)
 }
 
@@ -425,7 +441,7 @@ fn World.revise(edit self) {
 
   for wish in tour.wishes {
     if not revised.wishes.any(it => it.home == wish.home and it.minutes <= wish.minutes) {
-      _ = @suggested.swap_remove((tour.id, wish.home))
+      @forget_suggestions(tour.id, wish.home)
     }
   }
 
@@ -557,7 +573,8 @@ fn World.check_ranks(self, tour: Booked, shown: Itinerary, held: [Held]) {
     }
 
     drive = if out.reason is :no_room { @longest_drive(tour.id, home.id) } else { 0 }
-    for start in max(tour.from, now() + max(max(home.notice, 15), drive))..tour.to {
+    for start in max(tour.from, now() + drive)..tour.to {
+      if start < now() + @notice_of(tour.id, home, start) { continue }
       wanted = @showing(tour.id, home.id, start)
       is_offered = if @suggested.get((tour.id, home.id)) is some(only) {
         start == only
@@ -593,7 +610,7 @@ fn World.check_inbox(edit self, home: Listed, held: [Held], since: Int) {
 
     if notice.status is :requested and not @seen.has(notice.id) {
       is_suggested = @suggested.get((tour, home.id)) == start
-      expect start >= since + max(home.notice, 15)
+      expect start >= since + @notice_of(tour, home, start)
       expect start >= since + @longest_drive(tour, home.id) or notice.replaces is not none
       expect home.is_open_for(told) or is_suggested
       expect not @is_turned_down(told) or is_suggested or notice.replaces is not none
