@@ -16,7 +16,7 @@
    together. We trust approved agents that far, and a former agent for the tours that they still
    have. Releases aren't delayed to hide it.
 5. I'm only asked for a time that's in my visiting hours or that I suggested, and with the notice
-   that I need.
+   that I need. For a time that I suggested, that's 15 minutes.
 6. A home is never left out of my tour to make room for an unconfirmed one that I ranked lower.
 7. A time that no tour is going to use doesn't stay held at my home.
 8. Only a manager decides who is an agent.
@@ -59,7 +59,11 @@
   same homes, the best takes back the fewest requests, then drives least, then ends soonest.
 - The service proposes starts on multiples of 5 minutes. People may name any whole minute.
 - Notice runs from when a request is sent, and is at least 15 minutes. A suggested time only has to
-  be 15 minutes away, and may be outside visiting hours.
+  be 15 minutes away, when it's suggested and whenever it's asked for, and may be outside visiting
+  hours.
+- A move to a suggested time needs only 15 minutes' notice too, but has to be in visiting hours. A
+  stop remembers the latest suggestion in answer to a move, and the latest in answer to any other
+  request.
 - The drive of rule 15 goes by the tour's present speed. A home counts for as long as the tour
   lasts, on its list or off it, unless its showing had already ended in data from before that rule.
   Accepting one home can so put another's planned time out of reach, even a better-ranked one's.

@@ -186,7 +186,8 @@ does give something away to agents: see Limits, above. Nothing checks how long a
 
 **Checked on every change,** which is refused if it breaks them:
 - A request is sent with the notice and the privacy that are asked for at that moment, for a time in
-  the tour's window that's in visiting hours or was suggested.
+  the tour's window that's in visiting hours or was suggested. A suggested time only needs 15
+  minutes' notice.
 - A time that's asked for or booked leaves time to drive there from each other home where the tour
   has had a showing accepted, unless it's a move that the agent asked for. A tour never forgets
   those homes.

@@ -81,7 +81,7 @@ pub fn suggest(edit state: State, occupant: Str, id: Str, start: Minute, now: Mo
     code: "same_time",
   )
   error.check(
-    start >= slots.first_minute_from(now) + terms.least_notice_minutes,
+    start >= terms.earliest_suggested_start(now),
     "suggest a time that's at least 15 minutes away",
     code: "too_soon",
   )
@@ -97,6 +97,7 @@ pub fn suggest(edit state: State, occupant: Str, id: Str, start: Minute, now: Mo
 
   holds.release(edit state, id, :countered, now)
   if showing.replaces is some(accepted_id) {
+    holds.edit_stop(edit state, offer.tour, offer.home, stop => stop.suggested_move = start)
     booked = moves.take_offer(edit state, accepted_id, offer, now)
     schedule.rebuild(edit state, offer.tour, now)
     return booked

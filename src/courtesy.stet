@@ -8,12 +8,12 @@ fn State.asks_fairly(self, before: Showing?, after: Showing?, now: Moment) -> Bo
   if showing.status is not :requested or before?.status == :requested { return true }
   visit = showing.visit
   (some(home), some(tour)) = (@homes.get(visit.home), @tours.get(visit.tour)) else return false
-  was_suggested =
-    tour.stops.any(stop => stop.home == visit.home and stop.suggested == visit.slot.start)
+  was_suggested = tour.stops.any(it => it.home == visit.home and it.was_suggested(visit.slot.start))
+  notice = if was_suggested { 15 } else { max(home.terms.notice_minutes, 15) }
   was_turned_down = @book.turned_down(visit.tour, visit.home).any(slot => slot.overlaps(visit.slot))
   requests = @book.times_asked(visit.tour, visit.home) + tour.old_requests_for(visit.home)
   @agrees_with(visit)
-    and slots.moment(visit.slot.start) - now >= 1m * max(home.terms.notice_minutes, 15)
+    and slots.moment(visit.slot.start) - now >= 1m * notice
     and tour.window.contains(visit.slot)
     and (was_suggested or home.terms.open_slots(visit.slot) == [visit.slot])
     and (was_suggested or showing.is_move_request() or not was_turned_down)

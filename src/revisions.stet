@@ -65,7 +65,10 @@ pub fn retry(edit state: State, agent: Str, id: Str, home: Str, now: Moment) {
     fail error.conflict("this tour can't ask for that home again", code: "closed")
   }
 
-  holds.edit_stop(edit state, id, home, it => (it.suggested, it.left_out) = (none, none))
+  holds.edit_stop(edit state, id, home, it => {
+    (it.suggested, it.suggested_move, it.left_out) = (none, none, none)
+  })
+
   schedule.rebuild(edit state, id, now)
 }
 

@@ -9,6 +9,7 @@ import ./reach
 import ./showings { Book, Showing, Visit }
 import ./slots { Minute }
 import ./state { State, are_same_wishes, keeping_approvals_adds_up }
+import ./terms
 import ./tours { Reason, Stop, Tour }
 
 // The service proposes times that are multiples of this.
@@ -93,9 +94,8 @@ fn choice_for(
   if not stop.is_wanted() { return none }
   home = state.homes.get(stop.home) else panic("a home is never removed")
 
-  // An occupant needs no notice of a time that they've just suggested.
-  earliest = if offered_by == stop.home {
-    slots.first_minute_from(now)
+  earliest = if stop.suggested is not none {
+    terms.earliest_suggested_start(now)
   } else {
     home.terms.earliest_start(now)
   }
@@ -138,7 +138,7 @@ fn choice_for(
     stop,
     home,
     candidate: Candidate { place: home.place, minutes: stop.minutes, starts, standing },
-    lead: max(home.terms.lead_minutes(), drive),
+    lead: max(earliest - slots.first_minute_from(now), drive),
     excuse,
   }
 }

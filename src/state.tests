@@ -299,6 +299,14 @@ test "an occupant is asked with notice, for a time in their hours or one that th
   expect not may_ask(211, 0, (_, tour) => tour.stops[0].suggested = 211)
 }
 
+test "a time that was suggested needs 15 minutes' notice, and no other time does for that" {
+  (start, now, is_for_move) = (each(100, 101), each(85, 86), each(true, false))
+  expect may_ask(100, now, (home, tour) => {
+    home.terms.notice_minutes = 60
+    if is_for_move { tour.stops[0].suggested_move = start } else { tour.stops[0].suggested = start }
+  }) == ((start, now) == (100, 85))
+}
+
 test "a tour asks for a home at most 20 times" {
   var before = elm_and_tour()
   (earlier, now) = (each(19, 20), Moment.epoch())

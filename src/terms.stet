@@ -26,15 +26,18 @@ pub data Terms is Json {
 }
 
 // Even an occupant who needs no notice needs time to answer.
-pub const least_notice_minutes = 15
-
-pub fn Terms.lead_minutes(self) -> Int { max(@notice_minutes, least_notice_minutes) }
+const least_notice_minutes = 15
 
 // The earliest start that the occupant may be asked for at `now`.
 pub fn Terms.earliest_start(self, now: Moment) -> Minute {
   claim result * 60_000_000 - now.micros() >= @notice_minutes * 60_000_000
 
-  slots.first_minute_from(now) + @lead_minutes()
+  slots.first_minute_from(now) + max(@notice_minutes, least_notice_minutes)
+}
+
+// The same, for a time that they suggest or have suggested.
+pub fn earliest_suggested_start(now: Moment) -> Minute {
+  slots.first_minute_from(now) + least_notice_minutes
 }
 
 fn Hours.include(self, local: zone.LocalTime) -> Bool {

@@ -26,6 +26,11 @@ pub data Stop {
   suggested: Minute? = none,
   left_out: Reason? = none,
   moves_asked: Int = 0,
+  suggested_move: Minute? = none,  // their latest suggestion in answer to a move
+}
+
+pub fn Stop.was_suggested(self, start: Minute) -> Bool {
+  @suggested == start or @suggested_move == start
 }
 
 // `stops` are in order of rank, best first. Occupants' answers have to rebuild the tour, but only
