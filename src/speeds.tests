@@ -4,7 +4,7 @@ import server/scenarios { Reply, TestClient, move_clock, power_loss, wait, write
 import ./main
 import ./scenes {
   answer, inbox, list_at, list_home, log_in, manager, new_agent, open_request, plan, refusal,
-  sign_up, tour_body, with_server,
+  set_clock, sign_up, start_tour, tour_body, with_server,
 }
 
 with scenarios
@@ -149,6 +149,40 @@ test "showings that have begun still need time for the drive between them" {
     ann = log_in("ann")
     expect refusal(() => ann.patch(cast.tour, revision(26))) == "409 accepted_stop"
     expect ann.patch(cast.tour, revision(27)).int_at("stops.1.drive_minutes") == 25
+  })
+}
+
+// The message of an `accepted_stop`.
+fn advice(agent: TestClient, tour: Str, body: Str) -> Text {
+  expect refusal(() => agent.patch(tour, body)) == "409 accepted_stop"
+  agent.patch(tour, body).text_at("message")
+}
+
+test "a refusal of a speed alone gives the slowest that fits, before or after the showings" {
+  with_server(() => {
+    (olga, pia, ann) = (sign_up("olga"), sign_up("pia"), new_agent("ann"))
+    oak = list_at(pia, "oak", "51.50", to: "13:30")
+    tour = start_tour(ann, [oak, list_at(olga, "elm", "51.58", "13:55", "14:25")])
+    _ = (answer(pia, "accept"), answer(olga, "accept"))
+    set_clock(each("09:00", "14:30"))
+    for body in [revision(20), revision(26), `{"speed_kph":1,"end":"2027-03-02T15:00:00Z"}`] {
+      expect advice(ann, tour, body) == "the slowest speed that fits the accepted showings is 27"
+    }
+
+    expect ann.patch(tour, revision(27)).int_at("stops.1.drive_minutes") == 25
+  })
+}
+
+test "a refusal only says to take a showing off if that's needed, and can be done" {
+  with_server(() => {
+    cast = set_up()
+    _ = answer(cast.olga, "accept")
+    move_clock(24h * 6 + 4h + 10m)  // to 13:10 on Sunday
+    (ann, speed) = (log_in("ann"), each(20, 30))
+    expect advice(ann, cast.tour, revision(speed, end: "14:24"))
+      == "take an accepted showing off the tour first"
+    expect advice(ann, cast.tour, revision(speed, end: each("13:29", "13:15")))
+      == "a showing that has begun has to stay on the tour as it is"
   })
 }
 
