@@ -412,28 +412,25 @@ fn World.revise(edit self) {
   }
 
   (shown, live) = (tour.shown(), @live_notices())
-  loses_a_showing = shown.stops.any(stop => {
+  accepted = shown.stops.filter(stop => stop.status is :accepted)
+  lost = accepted.filter(stop => {
     (start, end) = (minute(stop.start), minute(stop.end))
     is_kept = revised.wishes.has(Wish { home: stop.home, minutes: end - start })
-    stop.status is :accepted and not (is_kept and revised.from <= start and end <= revised.to)
+    not (is_kept and revised.from <= start and end <= revised.to)
   })
-
-  accepted = shown.stops.filter(stop => stop.status is :accepted)
-  is_too_slow = accepted.any(first => accepted.any(next => {
-    minute(first.start) < minute(next.start)
-      and minute(first.end) + @drive(revised.speed, first.home, next.home) > minute(next.start)
-  }))
 
   expected = @refusal(tour)
     else if revised.to <= revised.from or revised.to < now() {
       "bad_window"
-    } else if loses_a_showing or is_too_slow {
+    } else if not lost.is_empty() or @is_too_slow(revised.speed, accepted) {
       "accepted_stop"
     } else {
       "ok"
     }
 
-  expect verdict(tour.agent.patch("/tours/{tour.id}", "\{{members.join(",")}}")) == expected
+  reply = tour.agent.patch("/tours/{tour.id}", "\{{members.join(",")}}")
+  expect verdict(reply) == expected
+  if expected == "accepted_stop" { @check_advice(reply.text_at("message"), accepted, lost) }
   if expected != "ok" {
     expect tour.shown() == shown
     return
@@ -448,6 +445,24 @@ fn World.revise(edit self) {
   @tours[at] = revised
   @check_revision(revised, shown)
   @check_kept_requests(revised, live)
+}
+
+fn World.is_too_slow(self, speed: Int, accepted: [Visited]) -> Bool {
+  accepted.any(first => accepted.any(next => {
+    minute(first.start) < minute(next.start)
+      and minute(first.end) + @drive(speed, first.home, next.home) > minute(next.start)
+  }))
+}
+
+// A refusal only advises what's needed and can be done. `lost` has the accepted showings that the
+// new window or list wouldn't keep.
+fn World.check_advice(self, message: Str, accepted: [Visited], lost: [Visited]) {
+  expect message.contains("off the tour") == (not lost.is_empty() and not lost.any(has_begun))
+  speed = message.words().filter_map(word => word.to_int()).first()
+  expect (speed is not none) == lost.is_empty()
+  if speed is some(slowest) {
+    expect not @is_too_slow(slowest, accepted) and @is_too_slow(slowest - 1, accepted)
+  }
 }
 
 // A stop that still has the time that was asked for has the very same request.
