@@ -1,10 +1,7 @@
 # Notes
 
 ## Open questions
-- What if a slower speed leaves too little time to drive between two accepted showings? For now the
-  revision gets 409 `accepted_stop`, since rules 2 and 11 can't both hold otherwise. That goes for
-  showings that have begun too, and as those can't be taken off, a tour that's under way can't be
-  slowed by more than the drives behind it allow.
+None.
 
 ## Rules that must always hold
 1. A showing that I accepted never moves unless I approve the new time, and nobody but me can

@@ -110,8 +110,9 @@ accepted showings, or a move that the agent asks for.
 A revision or a retry plans the tour again, and returns its itinerary. Either gets 409 `tour_over`
 once the tour has ended. The other 409s are:
 - `accepted_stop`, if a revision would leave an accepted showing off the list or not wholly in the
-  window, change its length, or leave too little time to drive between two accepted showings. Take
-  that home off first.
+  window, change its length, or leave too little time to drive between two accepted showings, even
+  ones that are over. If only the speed is at fault, the `message` gives the slowest that fits.
+  Otherwise take that home off first, which can't be done once its showing has begun.
 - `too_many_homes`, if the tour would have named more than 30 different homes in its life.
 - `on_tour`, for retrying a stop, and `closed`, for retrying a home whose occupant declined or that
   has had its 20 requests.
@@ -164,7 +165,7 @@ times and statuses.
 was sent, and sends what they return, is only tested.
 - Planning a tour again, revising it or retrying a home never accepts a showing, and never changes
   or ends an accepted one. That a revision does what was asked, and is only refused when it should
-  be, is only tested.
+  be and with the right advice, is only tested.
 - An itinerary shows its tour's speed, and each `drive_minutes` is the estimate from the home before
   at that speed.
 - Accepting books the time that was asked for, and a suggestion books the suggested time or nothing.

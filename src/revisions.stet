@@ -122,6 +122,34 @@ fn precedence(tour: Tour, showing: Showing) -> (Bool, Bool, Int) {
   (showing.status is not :accepted, not showing.is_move_request(), rank)
 }
 
+// Whether the visit is in the tour's window, and on its list at that length.
+fn has_place_for(tour: Tour, visit: Visit) -> Bool {
+  tour.window.contains(visit.slot)
+    and stop_among(tour.stops, visit.home)?.minutes == visit.slot.minutes()
+}
+
+// The slowest speed that leaves time to drive between these showings. Their tour's own speed does.
+fn slowest_speed(accepted: [Visit]) -> Speed {
+  var speed: Speed = 1
+  while accepted.any(one => accepted.any(other => one.crowds(other, speed))) { speed += 1 }
+  speed
+}
+
+// Tells the agent what they can do about a revision that doesn't fit these accepted showings.
+fn accepted_stop(accepted: [Visit], revised: Tour, now: Moment) -> error.Error {
+  lost = accepted.filter(visit => not has_place_for(revised, visit))
+  error.conflict(
+    if lost.is_empty() {
+      "the slowest speed that fits the accepted showings is {slowest_speed(accepted)}"
+    } else if lost.any(visit => now >= slots.moment(visit.slot.start)) {
+      "a showing that has begun has to stay on the tour as it is"
+    } else {
+      "take an accepted showing off the tour first"
+    },
+    code: "accepted_stop",
+  )
+}
+
 // Releases the times that the revised tour can't use, since a plan takes it for granted that it
 // can keep an open request, and never takes back a move. Fails if one of them is accepted.
 fn release_misfits(edit state: State, id: Str, revised: Tour, now: Moment) {
@@ -132,18 +160,14 @@ fn release_misfits(edit state: State, id: Str, revised: Tour, now: Moment) {
   for (showing_id, showing) in held {
     invariant state.keeps_approvals_of(old state)
 
-    Visit { home, slot, .. } = showing.visit
-    fits = revised.window.contains(slot)
-      and stop_among(revised.stops, home)?.minutes == slot.minutes()
+    fits = has_place_for(revised, showing.visit)
       and not firm.any(visit => visit.crowds(showing.visit, revised.speed))
     if fits {
       if showing.status is :accepted or showing.is_move_request() { firm.push(showing.visit) }
       continue
     }
 
-    if showing.status is :accepted {
-      fail error.conflict("take an accepted showing off the tour first", code: "accepted_stop")
-    }
+    if showing.status is :accepted { fail accepted_stop(state.book.accepted_by(id), revised, now) }
 
     spec before = state
     holds.release(edit state, showing_id, :withdrawn, now)
