@@ -75,7 +75,7 @@ None.
   gives way to a higher-ranked home, a move or a revision, and if it's withdrawn, or its suggestion
   isn't booked, the home leaves the tour for good.
 - An occupant can use up the 20 requests of a lower-ranked home on the same tour, by changing their
-  own hours again and again.
+  own hours again and again. That home is then off the tour for good.
 - A suggestion ends its request, and counts as approval of the suggested time. It's booked unless
   it's outside the tour or out of reach, or would cost an accepted stop, a pending move or a
   higher-ranked home, as it may by putting that home out of reach. The home then stays off the tour
@@ -92,10 +92,15 @@ None.
   times. Both times are held, and unconfirmed stops give way. The old time stands unless the
   occupant accepts, or suggests a time that's in reach and for which no other stop has to give way.
   The time that's accepted already isn't a new one, so it's always in reach.
+- The agent never sees a time that's suggested in answer to a move, unless it's booked.
 - In a tour that was stored before there were revisions, a suggestion that was booked back then
   still counts as one of its home's 20 requests.
 - A revision keeps an open request if the best plan still has its start and length, and withdraws a
   pending move that's outside the new window.
+- Changing the length of a requested showing withdraws the request, and if it's too late to give
+  notice of another, the home is `unavailable`. Going back to the old length doesn't undo that.
+- Accepted showings that are too close for a slower speed keep the tour at a faster one, so its
+  itinerary may show drives that are too short. Moving one that hasn't begun can make room.
 - A slower speed withdraws a pending move that no longer leaves time for the drive to or from an
   accepted showing, or a better-ranked home's pending move. Unconfirmed stops give way to the moves
   that stay.
@@ -111,7 +116,8 @@ None.
 - A showing that has begun can't be called off, moved or removed.
 - A showing is private unless both the home and the tour say otherwise.
 - New terms don't change requests that were already sent, or accepted showings, so a shared one stays
-  shared when its home turns private. Planned stops, moves and suggested times follow the new terms.
+  shared when its home turns private, and its occupant can still accept two that overlap. Planned
+  stops, moves and suggested times follow the new terms.
 - Visiting hours that end at 00:00 run to the end of the day.
 - A home's address and place never change, and a home is never removed. With no hours, it gets no
   new requests, apart from a time that its occupant suggested.

@@ -124,9 +124,14 @@ once the tour has ended. The other 409s are:
   that come free together. We trust approved agents that far, and a former agent for the tours that
   they still have.
 - Nobody checks who lives at a home. A house that's listed twice counts as two homes, so its private
-  showings can overlap.
+  showings can overlap. A listing doesn't say whose it is, so an agent can't tell which is real.
 - Nobody checks whose a name is either, even one that looks like an email address. So a manager has
-  to know who joined under a name before approving it.
+  to know who joined under a name before approving it. Two names can look the same, as with a
+  Cyrillic letter in one, so a manager should type a name and not paste it.
+- Anyone can join and list homes, and neither can be removed, so a stranger can fill the store. New
+  tours then get 507, and joining fails.
+- An occupant's suggestion can start a tour hours earlier than was planned, anywhere in its window,
+  and as little as 15 minutes ahead. The agent only finds out by reading the itinerary again.
 
 NOTES.md has the finer rules.
 
