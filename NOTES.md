@@ -29,14 +29,15 @@ None.
 15. Unless I name the time myself, my tour never asks for or books a new time that I couldn't reach,
     leaving now, from each home where it has had a showing accepted.
 16. I'm never shown that an agent is approved when they aren't, except in the repeat of an
-    `idempotency-key`'s first reply. Beyond that, what I'm shown of a request depends on that request
-    alone.
+    `idempotency-key`'s first reply. Beyond that, what I'm shown of a request depends on that
+    request alone.
 17. A manager who has been replaced can never again change who is an agent.
 
 ## Other rules
-- With no members yet, the service won't start if `ADMIN_NAME` is set and the manager can't be added.
-  Later on, it logs a warning and starts.
-- Data from before managers were replaced may have several. They all stay until a start adds another.
+- With no members yet, the service won't start if `ADMIN_NAME` is set and the manager can't be
+  added. Later on, it logs a warning and starts.
+- Data from before managers were replaced may have several. They all stay until a start adds
+  another.
 - On `/agents/:name`, a member who isn't a manager gets 403 `forbidden`, and a caller who isn't
   signed in gets 401, as on other routes.
 - `not_agent` comes before any complaint about the homes or the times, and before the repeat of an
@@ -115,9 +116,9 @@ None.
   `too_many_homes` comes last. A null in a revision gets 400.
 - A showing that has begun can't be called off, moved or removed.
 - A showing is private unless both the home and the tour say otherwise.
-- New terms don't change requests that were already sent, or accepted showings, so a shared one stays
-  shared when its home turns private, and its occupant can still accept two that overlap. Planned
-  stops, moves and suggested times follow the new terms.
+- New terms don't change requests that were already sent, or accepted showings, so a shared one
+  stays shared when its home turns private, and its occupant can still accept two that overlap.
+  Planned stops, moves and suggested times follow the new terms.
 - Visiting hours that end at 00:00 run to the end of the day.
 - A home's address and place never change, and a home is never removed. With no hours, it gets no
   new requests, apart from a time that its occupant suggested.

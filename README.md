@@ -18,8 +18,8 @@ use. They never make a manager of someone who had already joined under that name
 also starts without them.
 
 To replace a manager, as when their password has leaked, restart with an `ADMIN_NAME` that nobody
-has used, and a password for it. Every earlier manager becomes an ordinary member for good, even with
-a token from before. Approvals stay, including any that a manager gave themselves, so take back
+has used, and a password for it. Every earlier manager becomes an ordinary member for good, even
+with a token from before. Approvals stay, including any that a manager gave themselves, so take back
 those that you don't trust. A start that adds nobody changes nobody, as when the name is taken or
 only `ADMIN_PASSWORD` is new. So check that the new manager can log in and approve an agent.
 
@@ -138,9 +138,9 @@ NOTES.md has the finer rules.
 ## How we know that it works
 
 **Proved,** for every route and job, starting from an empty store and trusting the store's library:
-- Only a caller with the manager's role changes who is an agent, and no member's role is ever set to
-  it. That `ADMIN_NAME` only gives it to a new member, that the earlier managers then lose it, and
-  that a name finds the right member, are only tested.
+- Only a caller with the manager's role changes who is an agent, and nobody who has joined is ever
+  given it. That `ADMIN_NAME` only gives it to a new member, that the earlier managers then lose it,
+  and that a name finds the right member, are only tested.
 - A tour is only started, and a move only asked for, by the tour's own agent, who is approved at
   that moment. An occupant can still answer a move with a time of their own.
 - Only a tour's own agent, approved at that moment, revises it or retries one of its homes. That
@@ -194,9 +194,9 @@ does give something away to agents: see Limits, above. Nothing checks how long a
 - A request is sent with the notice and the privacy that are asked for at that moment, for a time in
   the tour's window that's in visiting hours or was suggested. A suggested time only needs 15
   minutes' notice.
-- A time that's asked for or booked leaves time to drive there from each other home where the tour
-  has had a showing accepted, unless it's a move that the agent asked for. A tour never forgets
-  those homes.
+- A new time that's asked for, or that a suggestion books, leaves time to drive there from each
+  other home where the tour has had a showing accepted, unless it's a move that the agent asked for.
+  A tour never forgets those homes.
 - A request doesn't overlap a time that was turned down at that home on that tour, unless it's for a
   move or was suggested.
 - A tour asks for a home at most 20 times, apart from moves and suggestions that are booked at once.
@@ -227,5 +227,5 @@ does give something away to agents: see Limits, above. Nothing checks how long a
   move, revision and retry, through random afternoons with rivals, before and during the tours.
   Tours change their lengths, windows and speeds, homes change their terms, and agents lose and
   regain their approval.
-- The order of requests, their expiry, races, crashes, a month's outage, and a real server with 1,000
-  of the largest tours, or with 14,000 that wait for one home.
+- The order of requests, their expiry, races, crashes, a month's outage, and a real server with
+  1,000 of the largest tours, or with 14,000 that wait for one home.
