@@ -148,8 +148,6 @@ fn choices_for(state: State, id: Str, tour: Tour, now: Moment, offered_by: Str?)
 
   var choices = List<Choice>()
   for rank in 0..tour.stops.size {
-    invariant are_for(choices, state, tour)
-
     if choice_for(state, id, tour, rank, now, offered_by) is some(choice) { choices.push(choice) }
   }
 

@@ -241,6 +241,7 @@ pub fn Book.has_room_for(self, id: Str, showing: Showing) -> Bool {
   }
 
   for row in @rows.all_with_key(it => it.held_at, showing.visit.home) {
+    // Each showing at this home goes with it, or is still to come. No other can clash.
     invariant every other_id: Text {
       if other_id != id
           and @rows.row(other_id) is some(other)
