@@ -86,10 +86,9 @@ them. In data from before there were approvals, nobody is approved yet.
 | `POST /inbox/:id/decline` | Declines a request, or calls off an accepted showing |
 | `POST /inbox/:id/suggest` | Offers another `start`. The reply's `booked` is null if the tour didn't take it |
 
-Defaults are in parentheses. A speed is a whole number from 1 to 120. Times are RFC 3339, in whole
-minutes, and are returned in UTC. A list has `items` and `next`, and takes `?limit=` and
-`?from=NEXT`. An error has an `error` code and a `message`. A write that repeats an
-`idempotency-key` header gets its first reply.
+Defaults are in parentheses. Times are RFC 3339, in whole minutes, and are returned in UTC. A list
+has `items` and `next`, and takes `?from=NEXT` and a `?limit=` from 1 to 200 (50). An error has an
+`error` code and a `message`. A write that repeats an `idempotency-key` header gets its first reply.
 
 - A stop is `planned` (held, but not yet asked for), `requested` or `accepted`. Until it's accepted,
   a new plan may give it another time or leave it out.
@@ -118,20 +117,54 @@ once the tour has ended. The other 409s are:
   has had its 20 requests.
 
 ## Limits
+These are the sizes that the service allows:
+- A tour has 1 to 10 homes at a time, and 30 different ones in its life. A showing lasts 5 to 240
+  minutes, and a speed is a whole number from 1 to 120.
+- A tour lasts at most 24 hours, and ends within 366 days. Those days run from each revision, so an
+  agent can put a tour off any number of times.
+- A tour sends each home at most 20 requests, and asks it for at most 20 moves.
+- A member has at most 1,000 homes and 1,000 tours. Nothing limits the number of members.
+- A tour is removed 30 days after it ends. A request is removed 31 days after its showing's end,
+  even if its tour has been put off until later.
+
+These things can go wrong for an agent:
+- A drive takes 5 minutes to park, plus the straight-line distance at the tour's `speed_kph`. That's
+  an estimate, which knows nothing of rivers or traffic.
+- Accepted showings that are too close for a slower speed keep the tour at a faster one, so its
+  itinerary may show drives that are too short. Moving one that hasn't begun can make room.
 - An agent may have to set off for a stop before it's accepted. There's time for the drive when a
   request is sent, but its occupant can accept it until it starts.
-- An agent can tell that a time is held at a home, and might guess something about a tour from times
-  that come free together. We trust approved agents that far, and a former agent for the tours that
-  they still have.
-- Nobody checks who lives at a home. A house that's listed twice counts as two homes, so its private
-  showings can overlap. A listing doesn't say whose it is, so an agent can't tell which is real.
-- Nobody checks whose a name is either, even one that looks like an email address. So a manager has
-  to know who joined under a name before approving it. Two names can look the same, as with a
-  Cyrillic letter in one, so a manager should type a name and not paste it.
-- Anyone can join and list homes, and neither can be removed, so a stranger can fill the store. New
-  tours then get 507, and joining fails.
+- One agent's tours aren't checked against each other, so an agent can be booked in two places at
+  once.
 - An occupant's suggestion can start a tour hours earlier than was planned, anywhere in its window,
   and as little as 15 minutes ahead. The agent only finds out by reading the itinerary again.
+- The agent never sees a time that's suggested in answer to a move, unless it's booked.
+- Changing the length of a requested showing withdraws the request, and if it's too late to give
+  notice of another, the home is `unavailable`. Going back to the old length doesn't undo that.
+- An occupant can use up the 20 requests of a lower-ranked home on the same tour, by changing their
+  own hours again and again. That home is then off the tour for good.
+- Another agent can tell that a time is held at a home, and might guess something about a tour from
+  times that come free together, since releases aren't delayed. We trust approved agents that far,
+  and a former agent for the tours that they still have.
+- Occupants see the agent's name, so those who compare notes can tell that one agent visited both.
+
+These can go wrong for an occupant:
+- An agent can hold a home's whole afternoon, until its occupant declines or the request expires.
+  Nothing checks that they need it.
+- A former agent's tours are still planned again, and still send their requests. A move that was
+  already asked for can still be accepted. A manager can't cancel those tours.
+- A shared request stays shared when its home turns private, so its occupant can still accept two
+  that overlap.
+- Nobody checks who lives at a home. A house that's listed twice counts as two homes, so its private
+  showings can overlap. A listing doesn't say whose it is, so an agent can't tell which is real.
+- A home is never removed, and its address and place can't be corrected.
+
+These can go wrong for a manager:
+- Nobody checks whose a name is, even one that looks like an email address. So a manager has to know
+  who joined under a name before approving it. Two names can look the same, as with a Cyrillic
+  letter in one, so a manager should type a name and not paste it.
+- Anyone can join and list homes, and neither can be removed, so a stranger can fill the store. New
+  tours then get 507, and joining fails.
 
 NOTES.md has the finer rules.
 

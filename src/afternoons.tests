@@ -602,7 +602,7 @@ fn World.check_ranks(self, tour: Booked, shown: Itinerary, held: [Held]) {
   }
 }
 
-// Rules 3, 4, 5, 7, 12, 15 and 16. `since` is when the step began.
+// Rules 3, 4, 5, 7, 11, 12 and 13. `since` is when the step began.
 fn World.check_inbox(edit self, home: Listed, held: [Held], since: Int) {
   text = home.occupant.get("/inbox?limit=200").body
   expect not text.contains("Bea") and not @tours.any(it => text.contains(it.id))
@@ -648,7 +648,7 @@ fn World.check(edit self, since: Int) {
     }
   }
 
-  expect accepted == @approved  // Rules 1 and 11.
+  expect accepted == @approved  // Rule 1.
   @ever_approved.extend(accepted.keys())
   for a in held {
     expect @tour(a.tour).covers(a) and not held.any(b => @conflict(a, b))

@@ -223,7 +223,7 @@ test "an occupant can't find the tour's other homes by planning a tour of their 
   })
 }
 
-// This is the limit that NOTES.md gives to rule 4.
+// README.md gives this as a limit on rule 4.
 test "an occupant who's also an agent can see another home freed when their request is withdrawn" {
   with_server(() => {
     (olga, pia, ann) = (new_agent("olga"), sign_up("pia"), new_agent("ann"))
