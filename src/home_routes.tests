@@ -1,7 +1,7 @@
 import server/scenarios { TestClient, anonymous, becomes_true }
 import ./scenes {
-  answer, counter, inbox, list_home, manager, new_agent, open_request, plan, sign_up, start_at,
-  start_tour, terms_body, with_server,
+  answer, counter, inbox, list_at, list_home, manager, new_agent, open_request, plan, sign_up,
+  start_at, start_tour, terms_body, with_server,
 }
 
 with scenarios
@@ -128,6 +128,27 @@ test "a request keeps the privacy that it was sent with" {
     sue = new_agent("sue")
     expect plan(sue, start_tour(sue, [home], is_private: false))
       == if was_private { "elm 14:00 requested" } else { "elm 13:30 requested" }
+  })
+}
+
+test "two shared requests can both be accepted after their home turns private" {
+  with_server(() => {
+    (olga, ann, rex, sue) = (sign_up("olga"), new_agent("ann"), new_agent("rex"), new_agent("sue"))
+    oak = list_at(olga, "oak", "51.50", is_private: false)
+    for agent in [ann, rex] {
+      expect plan(agent, start_tour(agent, [oak], is_private: false)) == "oak 13:00 requested"
+    }
+
+    set_privacy(olga, oak, true)
+    requests = olga.get("/inbox")
+    for i in 0..2 {
+      reply = olga.post("/inbox/{requests.text_at("items.{i}.id")}/accept", "")
+      expect reply.json_at("is_private") == "false"
+    }
+
+    expect inbox(olga) == "oak 13:00 accepted, oak 13:00 accepted"
+    expect plan(sue, start_tour(sue, [oak], is_private: false)) == "oak 13:30 requested"
+    expect olga.get(open_request(olga)).json_at("is_private") == "true"
   })
 }
 

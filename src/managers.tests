@@ -1,5 +1,6 @@
 // Replacing a manager.
-import server/scenarios { TestClient, anonymous, as_user, power_loss, start }
+import server/scenarios { TestClient, anonymous, as_user, power_loss, run_command, start }
+import ./main
 import ./scenes {
   list_home, log_in, manager, new_agent, sign_up, tour_body, with_data_from_before_reach,
   with_server,
@@ -17,6 +18,15 @@ fn is_manager(member: TestClient) -> Bool {
   if replies.all(it => it.status() == 200) { return true }
   expect replies.all(it => it.status() == 403 and it.text_at("error") == "forbidden")
   false
+}
+
+test "the first start fails if its manager can't be added, and the next can add them" {
+  scenarios.run(main.main, autostart: false, scene: () => {
+    expect run_command("DATA=data ADMIN_NAME=meg ADMIN_PASSWORD=x").exit_code != 0
+    restart_with("meg")
+    _ = sign_up("olga")
+    expect is_manager(manager())
+  })
 }
 
 test "a start that adds a manager makes an ordinary member of the last one, for good" {

@@ -1,7 +1,7 @@
 import server/scenarios { Reply, TestClient, becomes_true, move_clock }
 import ./scenes {
-  answer, counter, inbox, list_home, new_agent, open_request, plan, sign_up, start_at, start_tour,
-  with_server,
+  answer, counter, inbox, list_at, refusal, set_clock, list_home, new_agent, open_request, plan,
+  sign_up, start_at, start_tour, with_server,
 }
 
 with scenarios
@@ -45,6 +45,23 @@ test "a move that's declined or ignored leaves the showing where it was" {
     if ending == "declined" { _ = answer(cast.olga, "decline") } else { move_clock(25h) }
     expect becomes_true(5s, () => inbox(cast.olga) == "elm 13:00 accepted, elm 15:00 {ending}")
     expect cast.plan() == "elm 13:00 accepted, oak 13:35 accepted"
+  })
+}
+
+test "a request to move expires when the showing begins" {
+  with_server(() => {
+    (olga, ann) = (sign_up("olga"), new_agent("ann"))
+    oak = list_at(olga, "oak", "51.50")
+    set_clock("09:00")
+    tour = start_tour(ann, [oak])
+    _ = (answer(olga, "accept"), ann.post("{tour}/stops/{oak}/move", start_at("15:00")))
+    request = open_request(olga)
+    expect olga.get(request).text_at("answer_by") == "2027-03-02T13:00:00Z"
+
+    set_clock("13:01")
+    expect becomes_true(5s, () => olga.get(request).text_at("status") == "expired")
+    expect refusal(() => olga.post("{request}/accept", "")) == "409 not_open"
+    expect plan(ann, tour) == "oak 13:00 accepted" and not ann.get(tour).contains("moving_to")
   })
 }
 

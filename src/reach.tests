@@ -74,6 +74,25 @@ test "a new time leaves time to drive from a showing that was called off or take
   })
 }
 
+test "a new time goes by the tour's present speed, and an open request outlasts a slower one" {
+  with_server(() => {
+    (pia, quinn) = (sign_up("pia"), sign_up("quinn"))
+    (elm, ash) = (list_at(pia, "elm", "51.58", "14:00", "14:30"), list_at(quinn, "ash", "51.42"))
+    cast = set_up([elm, ash], end: "15:00")
+    _ = answer(pia, "accept")
+    set_clock("13:55")
+    call_off(pia)
+    expect cast.plan() == "oak 13:00 accepted, elm declined, ash no_room"
+    cast.revise(`{"speed_kph":35}`)
+    expect cast.plan() == "oak 13:00 accepted, elm declined, ash no_room"
+    for body in [`{"speed_kph":36}`, `{"speed_kph":15}`] {
+      cast.revise(body)
+      expect cast.plan() == "oak 13:00 accepted, ash 14:30 requested, elm declined"
+      expect inbox(quinn) == "ash 14:30 requested"
+    }
+  })
+}
+
 test "a suggestion is only booked if there's time to drive there" {
   with_server(() => {
     pia = sign_up("pia")

@@ -4,8 +4,8 @@ import server/scenarios {
 }
 import ./main
 import ./scenes {
-  answer, counter, inbox, list_home, log_in, manager, new_agent, open_request, plan, refusal,
-  sign_up, start_at, start_tour, tour_body, with_server,
+  answer, counter, inbox, list_at, set_clock, list_home, log_in, manager, new_agent, open_request,
+  plan, refusal, sign_up, start_at, start_tour, tour_body, with_server,
 }
 
 with scenarios
@@ -392,6 +392,39 @@ test "a tour can name 30 different homes" {
 
     expect refusal(() => cast.relist([cast.oak, others[28]])) == "409 too_many_homes"
     expect cast.relist([cast.oak, cast.elm, others[0]]).status() == 200
+  })
+}
+
+test "a revision is refused for its window, an unknown home, an accepted stop and then a 31st home" {
+  with_server(() => {
+    (olga, pia, ann) = (sign_up("olga"), sign_up("pia"), new_agent("ann"))
+    oak = list_at(olga, "oak", "51.50")
+    cast = Cast { olga, pia, ann, elm: "", oak, ash: "", tour: start_tour(ann, [oak]) }
+    _ = answer(olga, "accept")
+    others = List.filled_by(30, i => list_at(pia, "{i}", "51.50", from: "18:00", to: "19:00"))
+    for some_of_them in others[..29].chunks(9) {
+      expect cast.relist([oak] + some_of_them).status() == 200
+    }
+
+    expect refusal(() => cast.revise([end("12:00"), homes([wish("nowhere")])])) == "400 bad_window"
+    expect refusal(() => cast.relist(["nowhere"])) == "400 unknown_home"
+    expect refusal(() => cast.relist([others[29]])) == "409 accepted_stop"
+    expect refusal(() => cast.relist([oak, others[29]])) == "409 too_many_homes"
+  })
+}
+
+test "a new length loses a request for good, if it's too late to give notice of another" {
+  with_server(() => {
+    (olga, ann) = (sign_up("olga"), new_agent("ann"))
+    oak = list_at(olga, "oak", "51.50", notice: 1_440)
+    move_clock(3h)
+    tour = start_tour(ann, [oak])
+    expect plan(ann, tour) == "oak 13:00 requested"
+    set_clock("09:00")
+    for minutes in [25, 30] {
+      expect ann.patch(tour, "\{{homes([wish(oak, minutes)])}}").status() == 200
+      expect plan(ann, tour) == "oak unavailable" and inbox(olga) == "oak 13:00 withdrawn"
+    }
   })
 }
 

@@ -74,18 +74,20 @@ pub fn list_at(
   latitude: Str,
   from: Str = "13:00",
   to: Str = "17:00",
+  notice: Int = 0,
+  is_private: Bool = true,
 ) -> Text {
   body = """
     \{"address":"{address}","place":\{"latitude":{latitude},"longitude":0},
-    "terms":{terms_body(from, to)}}
+    "terms":{terms_body(from, to, notice, is_private)}}
     """
   occupant.post("/homes", body).text_at("id")
 }
 
-pub fn tour_body(homes: [Text], is_private: Bool = true) -> Text {
+pub fn tour_body(homes: [Text], is_private: Bool = true, date: Str = "2027-03-02") -> Text {
   wishes = homes.map(home => json.object().put("home", home).finish()).join(",")
   """
-    \{"buyer":"Bea Buyer","start":"2027-03-02T13:00:00Z","end":"2027-03-02T17:00:00Z",
+    \{"buyer":"Bea Buyer","start":"{date}T13:00:00Z","end":"{date}T17:00:00Z",
     "is_private":{is_private},"homes":[{wishes}]}
     """
 }

@@ -116,3 +116,20 @@ test "a retry also forgets a time that was suggested in answer to a move" {
     expect refusal(() => cast.move("16:45")) == "409 unavailable"
   })
 }
+
+test "a suggested time is asked for at a home with no hours, until a longer showing forgets it" {
+  with_server(() => {
+    (olga, ann) = (sign_up("olga"), new_agent("ann"))
+    oak = list_at(olga, "oak", "51.50")
+    tour = start_tour(ann, [oak])
+    expect counter(olga, "16:45").json_at("booked") == "null"
+    no_hours = `{"notice_minutes":0,"time_zone":"UTC","hours":[]}`
+    expect olga.put("/homes/{oak}/terms", no_hours).status() == 200
+    _ = ann.patch(tour, end_at("17:15"))
+    expect plan(ann, tour) == "oak 16:45 requested"
+
+    longer = "\{\"end\":\"2027-03-02T18:00:00Z\",\"homes\":[\{\"home\":\"{oak}\",\"minutes\":35}]}"
+    expect not ann.patch(tour, longer).contains("suggested")
+    expect plan(ann, tour) == "oak unavailable"
+  })
+}

@@ -1,0 +1,50 @@
+import server/scenarios { Reply, move_clock }
+import ./scenes { list_at, new_agent, sign_up, tour_body, with_server }
+
+with scenarios
+
+// The day of the month on which each item of a page starts.
+fn days(page: Reply) -> Text {
+  starts = List.filled_by(page.int_at("items.size"), i => page.text_at("items.{i}.start"))
+  starts.map(start => start[8..10]).join(", ")
+}
+
+test "tours are listed latest first, and requests newest first" {
+  with_server(() => {
+    (olga, ann) = (sign_up("olga"), new_agent("ann"))
+    oak = list_at(olga, "oak", "51.50")
+    all_week = `
+      {"notice_minutes":0,"time_zone":"UTC","hours":[
+      {"days":["mon","tue","wed","thu","fri","sat","sun"],"from":"13:00","to":"17:00"}]}
+      `
+    expect olga.put("/homes/{oak}/terms", all_week).status() == 200
+    for day in ["10", "09", "11"] {
+      expect ann.post("/tours", tour_body([oak], date: "2027-03-{day}")).status() == 201
+      move_clock(1m)
+    }
+
+    for (member, path, on_first, on_last) in [
+      (ann, "/tours", "11, 10", "09"),
+      (olga, "/inbox", "11, 09", "10"),
+    ] {
+      first = member.get("{path}?limit=2")
+      last = member.get("{path}?limit=2&from={first.text_at("next")}")
+      expect days(first) == on_first and days(last) == on_last and last.json_at("next") == "null"
+    }
+
+    earliest = "/tours/{ann.get("/tours").text_at("items.2.id")}"
+    _ = ann.patch(earliest, `{"start":"2027-03-12T13:00:00Z","end":"2027-03-12T17:00:00Z"}`)
+    expect days(ann.get("/tours")) == "12, 11, 10"
+  })
+}
+
+test "a page has 1 to 200 items" {
+  with_server(() => {
+    ann = new_agent("ann")
+    for path in ["/tours", "/inbox", "/homes"] {
+      for (limit, status) in [(0, 400), (1, 200), (200, 200), (201, 400)] {
+        expect ann.get("{path}?limit={limit}").status() == status
+      }
+    }
+  })
+}
