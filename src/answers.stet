@@ -90,7 +90,7 @@ pub fn suggest(edit state: State, occupant: Str, id: Str, start: Minute, now: Mo
   tour =
     state.tours.get(showing.visit.tour) else panic("a tour outlasts the times that it can hold")
   home = state.homes.get(showing.visit.home) else panic("a home is never removed")
-  offer = schedule.visit_at(showing.visit.tour, tour, tour.stop_at(showing.visit.home), home, start)
+  offer = holds.visit_at(showing.visit.tour, tour, tour.stop_at(showing.visit.home), home, start)
   if not state.book.is_free_for(offer) {
     fail error.conflict("that time is held for another viewer", code: "time_taken")
   }

@@ -1,9 +1,25 @@
 // Finds and releases the times that a tour holds. A release may let other tours do better, so it
 // has them planned again.
+import ./homes { Home }
 import ./showings { Book, Showing, Status, Visit }
+import ./slots { Minute }
 import ./state { State }
-import ./tours { Reason, Stop }
+import ./tours { Reason, Stop, Tour }
 import ./waking
+
+pub fn visit_at(id: Str, tour: Tour, stop: Stop, home: Home, start: Minute) -> Visit {
+  Visit {
+    tour: id,
+    agent: tour.agent,
+    agent_name: tour.agent_name,
+    home: stop.home,
+    occupant: home.occupant,
+    address: home.address,
+    place: home.place,
+    slot: slots.starting_at(start, stop.minutes),
+    is_private: tour.is_private or home.terms.is_private,
+  }
+}
 
 // The showing that gives the tour its time at this home.
 pub fn hold_at(book: Book, id: Str, home: Str) -> (Text, Showing)? {

@@ -29,7 +29,7 @@ pub fn ask(edit state: State, agent: Str, id: Str, home_id: Str, start: Minute, 
   }
 
   home = state.homes.get(home_id) else panic("a home is never removed")
-  visit = schedule.visit_at(id, tour, stop, home, start)
+  visit = holds.visit_at(id, tour, stop, home, start)
   error.check(visit.slot != accepted.visit.slot, "that's the accepted time", code: "same_time")
   earliest = if stop.was_suggested(start) {
     terms.earliest_suggested_start(now)

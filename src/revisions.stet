@@ -5,6 +5,7 @@ import ./access
 import ./driving { Speed }
 import ./holds
 import ./planner
+import ./requests
 import ./schedule
 import ./showings { Book, Showing, Visit }
 import ./slots { Minute, WholeMinute }
@@ -40,14 +41,14 @@ fn tour_to_change(edit state: State, agent: Str, id: Str, now: Moment) -> Tour {
     fail error.conflict("this tour has ended", code: "tour_over")
   }
 
-  schedule.expire_requests(edit state, id, now)
+  requests.expire_overdue(edit state, id, now)
   access.own_tour(state, agent, id)
 }
 
 // Why the tour can never ask for this home again, if it can't.
 fn closed_as(book: Book, id: Str, tour: Tour, stop: Stop) -> Reason? {
   if stop.left_out == :declined { return :declined }
-  if schedule.has_had_its_requests(book, id, tour, stop.home) { :asked_too_often } else { none }
+  if requests.are_used_up(book, id, tour, stop.home) { :asked_too_often } else { none }
 }
 
 // Gives a home that's left out another chance.

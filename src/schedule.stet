@@ -1,41 +1,19 @@
 // Brings a tour's holds in line with the best plan for it.
-import ./asking { Unasked }
 import ./driving { Speed }
 import ./holds
 import ./homes { Home }
 import ./ids
 import ./planner { Candidate, Plan, Standing }
 import ./reach
+import ./requests
 import ./showings { Book, Showing, Visit }
 import ./slots { Minute }
-import ./state { State, are_same_wishes, keeping_approvals_adds_up }
+import ./state { State, are_same_wishes }
 import ./terms
 import ./tours { Reason, Stop, Tour }
 
 // The service proposes times that are multiples of this.
 const step_minutes = 5
-
-// For one stop, apart from moves. Each is a message to the occupant, and a row that's kept for a
-// month.
-const max_requests = 20
-
-pub fn has_had_its_requests(book: Book, id: Str, tour: Tour, home: Str) -> Bool {
-  book.times_asked(id, home) + tour.old_requests_for(home) >= max_requests
-}
-
-pub fn visit_at(id: Str, tour: Tour, stop: Stop, home: Home, start: Minute) -> Visit {
-  Visit {
-    tour: id,
-    agent: tour.agent,
-    agent_name: tour.agent_name,
-    home: stop.home,
-    occupant: home.occupant,
-    address: home.address,
-    place: home.place,
-    slot: slots.starting_at(start, stop.minutes),
-    is_private: tour.is_private or home.terms.is_private,
-  }
-}
 
 // The starts from `earliest` on that the home's occupant and its other viewers allow, in rising
 // order. An occupant may suggest a time that they once turned down.
@@ -60,7 +38,7 @@ fn open_starts(
   }
 
   var ruled_out = book.taken_during(Visit {
-    ..visit_at(id, tour, stop, home, tour.window.start),
+    ..holds.visit_at(id, tour, stop, home, tour.window.start),
     slot: tour.window,
   })
 
@@ -74,7 +52,14 @@ fn open_starts(
 // A stop that the next plan may visit. `rank` is its position in the tour's stops, `lead` is how
 // many minutes ahead it has to be asked for, and `excuse` is the reason that's given if the plan
 // leaves it out.
-data Choice { rank: Int, stop: Stop, home: Home, candidate: Candidate, lead: Int, excuse: Reason }
+pub data Choice {
+  rank: Int,
+  stop: Stop,
+  home: Home,
+  candidate: Candidate,
+  lead: Int,
+  excuse: Reason,
+}
 
 fn choice_for(
   state: State,
@@ -111,11 +96,11 @@ fn choice_for(
 
   // The planner doesn't know about the times that the tour holds for moves.
   for move in holds.moves_asked(state.book, id) {
-    starts.retain(start => not visit_at(id, tour, stop, home, start).crowds(move, tour.speed))
+    starts.retain(start => not holds.visit_at(id, tour, stop, home, start).crowds(move, tour.speed))
   }
 
   // Another time would take another request, unless it's the one that they've just suggested.
-  if has_had_its_requests(state.book, id, tour, stop.home) {
+  if requests.are_used_up(state.book, id, tour, stop.home) {
     excuse = :asked_too_often
     if offered_by != stop.home { starts.clear() }
   }
@@ -193,7 +178,7 @@ pub fn rebuild(edit state: State, id: Str, now: Moment) {
   claim state.keeps_approvals_of(old state)
 
   choices = replan(edit state, id, now, offered_by: none)
-  follow_up(edit state, id, choices, now)
+  requests.send_due(edit state, id, choices, now)
 }
 
 // The same, in a change in which an occupant suggests this visit. That counts as their approval, so
@@ -218,7 +203,7 @@ pub fn rebuild_with_offer(edit state: State, offer: Visit, now: Moment) -> Text?
     booked = id
   }
 
-  follow_up(edit state, offer.tour, choices, now)
+  requests.send_due(edit state, offer.tour, choices, now)
   booked
 }
 
@@ -226,7 +211,7 @@ pub fn rebuild_with_offer(edit state: State, offer: Visit, now: Moment) -> Text?
 fn replan(edit state: State, id: Str, now: Moment, offered_by: Str?) -> List<Choice> {
   claim state.keeps_approvals_of(old state)
 
-  expire_requests(edit state, id, now)
+  requests.expire_overdue(edit state, id, now)
   tour = state.tours.get(id) else panic("a tour outlasts the times that it can hold")
   (plan, choices) = choose(state, id, tour, now, offered_by)
 
@@ -237,7 +222,7 @@ fn replan(edit state: State, id: Str, now: Moment, offered_by: Str?) -> List<Cho
     invariant every visit in new_visits { state.is_current(visit) and visit.tour == id }
     invariant are_same_wishes(tour.stops, stops)
 
-    visit = plan[i].map(start => visit_at(id, tour, choice.stop, choice.home, start))
+    visit = plan[i].map(start => holds.visit_at(id, tour, choice.stop, choice.home, start))
     if not keep_or_release(edit state, id, choice.stop.home, visit, now) and visit is some(wanted) {
       new_visits.push(wanted)
     }
@@ -269,72 +254,6 @@ fn hold_all(edit state: State, visits: [Visit], speed: Speed) {
   claim state.keeps_approvals_of(old state)
 
   for visit in visits { state.book.plan(ids.new(), visit, speed) }
-}
-
-// Sends the requests that are due, and notes when to look at the tour again.
-fn follow_up(edit state: State, id: Str, choices: [Choice], now: Moment) {
-  claim state.keeps_approvals_of(old state)
-
-  for showing_id in due_requests(state.book, id, choices, now) { state.book.ask(showing_id, now) }
-  tour = state.tours.get(id) else panic("a tour outlasts the times that it can hold")
-  state.tours.put(id, Tour { ..tour, review_at: next_review(state.book, id, tour) })
-}
-
-pub fn expire_requests(edit state: State, id: Str, now: Moment) {
-  claim state.keeps_approvals_of(old state)
-
-  for (showing_id, showing) in state.book.held_by(id) {
-    if showing.open_request() is some(asked) and now >= asked.expires {
-      spec before = state
-      expire(edit state, id, showing_id, showing, now)
-      proof keeping_approvals_adds_up(old state, before, state)
-    }
-  }
-}
-
-fn expire(edit state: State, id: Str, showing_id: Str, request: Showing, now: Moment) {
-  proved require state.book.approved(showing_id) is none
-  claim state.keeps_approvals_of(old state)
-
-  holds.release(edit state, showing_id, :expired, now)
-  if not request.is_move_request() {
-    holds.leave_out(edit state, id, request.visit.home, :unanswered, now)
-  }
-}
-
-// When a request expires or the next one is due, or else when the tour is removed.
-fn next_review(book: Book, id: Str, tour: Tour) -> Moment {
-  var next = tour.kept_until()
-  for (_, showing) in book.held_by(id) {
-    if showing.open_request() is some(asked) { next = min(next, asked.expires) }
-    if showing.status is :planned {
-      waiting_since = last_asked(book, id) else panic("a stop only waits behind an open request")
-      next = min(next, waiting_since + asking.patience)
-    }
-  }
-
-  next
-}
-
-fn due_requests(book: Book, id: Str, choices: [Choice], now: Moment) -> List<Text> {
-  var unasked = List<Unasked>()
-  for choice in choices {
-    (showing_id, showing) = holds.hold_at(book, id, choice.stop.home) else continue
-    if showing.status is not :planned { continue }
-    unasked.push(Unasked {
-      showing: showing_id,
-      choices: choice.candidate.starts.size,
-      last_chance: slots.moment(showing.visit.slot.start - choice.lead),
-      rank: choice.rank,
-    })
-  }
-
-  asking.due(unasked, last_asked(book, id), now)
-}
-
-// When the tour's newest open request was sent.
-fn last_asked(book: Book, id: Str) -> Moment? {
-  book.held_by(id).filter_map(((_, showing)) => showing.open_request()?.at).max()
 }
 
 // Whether a hold can stay. Until its occupant is asked, it also follows changes to the home's
