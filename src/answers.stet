@@ -2,11 +2,11 @@
 import error
 import ./access
 import ./holds
-import ./moves
 import ./schedule
 import ./showings { Showing }
 import ./slots { Minute }
 import ./state { State }
+import ./suggestions
 import ./terms
 
 // The deadline is checked here, since the job that ends a request may be late.
@@ -98,11 +98,11 @@ pub fn suggest(edit state: State, occupant: Str, id: Str, start: Minute, now: Mo
   holds.release(edit state, id, :countered, now)
   if showing.replaces is some(accepted_id) {
     holds.edit_stop(edit state, offer.tour, offer.home, stop => stop.suggested_move = start)
-    booked = moves.take_offer(edit state, accepted_id, offer, now)
+    booked = suggestions.book_in_place_of(edit state, accepted_id, offer, now)
     schedule.rebuild(edit state, offer.tour, now)
     return booked
   }
 
   holds.edit_stop(edit state, offer.tour, offer.home, stop => stop.suggested = start)
-  schedule.rebuild_with_offer(edit state, offer, now)
+  suggestions.book(edit state, offer, now)
 }

@@ -5,9 +5,8 @@ import ./access
 import ./driving { Speed }
 import ./holds
 import ./ids
-import ./reach
 import ./schedule
-import ./showings { Showing, Visit }
+import ./showings { Visit }
 import ./slots { Minute }
 import ./state { State, keeping_approvals_adds_up }
 import ./terms
@@ -69,30 +68,4 @@ fn make_way(edit state: State, visit: Visit, speed: Speed, now: Moment) {
     holds.release(edit state, id, :withdrawn, now)
     proof keeping_approvals_adds_up(old state, before, state)
   }
-}
-
-// Takes the time that an occupant offers in answer to a move, if the agent can get there and no
-// other stop has to give way. Returns the id of the new showing.
-pub fn take_offer(edit state: State, accepted_id: Str, offer: Visit, now: Moment) -> Text? {
-  proved require state.is_current(offer)
-  claim if result is some(id) {
-    state.books_only(old state, id) and identical(state.book.row(id)?.visit, some(offer))
-  } else {
-    identical(state, old state)
-  }
-
-  tour = state.tours.get(offer.tour) else panic("a tour outlasts the times that it can hold")
-  id = ids.new()
-  origins = reach.origins(state.book, offer.tour, tour)
-  drive = reach.longest_drive(state.homes, origins, offer.home, tour.speed)
-  is_new_time = state.book.get(accepted_id)?.visit.slot != offer.slot
-  fits = tour.window.contains(offer.slot)
-    and (not is_new_time or offer.slot.start >= slots.first_minute_from(now) + drive)
-    and state.book.has_room_for(id, Showing { visit: offer, status: :requested })
-    and state.book.has_time_for(offer, tour.speed)
-  if not fits { return none }
-
-  state.book.ask_to_move(accepted_id, id, offer, tour.speed, now)
-  holds.accept(edit state, id, now)
-  id
 }

@@ -1,7 +1,7 @@
 // Sends a tour's requests when they're due, counts them, and ends those that nobody answers.
 import ./asking { Unasked }
+import ./choices { Choice }
 import ./holds
-import ./schedule { Choice }
 import ./showings { Book, Showing }
 import ./slots
 import ./state { State, keeping_approvals_adds_up }
@@ -67,7 +67,7 @@ fn showings_due(book: Book, id: Str, choices: [Choice], now: Moment) -> List<Tex
     if showing.status is not :planned { continue }
     unasked.push(Unasked {
       showing: showing_id,
-      choices: choice.candidate.starts.size,
+      choices: choice.starts.size,
       last_chance: slots.moment(showing.visit.slot.start - choice.lead),
       rank: choice.rank,
     })
