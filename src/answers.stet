@@ -5,9 +5,9 @@ import ./holds
 import ./schedule
 import ./showings { Showing }
 import ./slots { Minute }
+import ./soonest
 import ./state { State }
 import ./suggestions
-import ./terms
 
 // The deadline is checked here, since the job that ends a request may be late.
 fn require_open(showing: Showing, now: Moment) {
@@ -81,7 +81,7 @@ pub fn suggest(edit state: State, occupant: Str, id: Str, start: Minute, now: Mo
     code: "same_time",
   )
   error.check(
-    start >= terms.earliest_suggested_start(now),
+    start >= soonest.if_suggested(now),
     "suggest a time that's at least 15 minutes away",
     code: "too_soon",
   )

@@ -2,12 +2,11 @@
 import ./holds
 import ./homes { Home }
 import ./planner { Candidate, Standing }
-import ./reach
 import ./requests
 import ./showings { Book, Visit }
 import ./slots { Minute }
+import ./soonest
 import ./state { State }
-import ./terms
 import ./tours { Reason, Stop, Tour }
 
 // The service proposes times that are multiples of this.
@@ -20,7 +19,7 @@ pub data Choice {
   home: Home,
   standing: Standing,
   starts: List<Minute>,  // that suit both the home and the tour, in rising order
-  lead: Int,             // how many minutes ahead it has to be asked for
+  arrival: Minute,       // the soonest that the agent could be there
   is_available: Bool,    // whether any start suits the home, whatever the rest of the tour does
   has_requests_left: Bool,
 }
@@ -42,10 +41,14 @@ pub fn Choice.candidate_at(self, starts: [Minute]) -> Candidate {
   Candidate { place: @home.place, minutes: @stop.minutes, starts, standing }
 }
 
-// The same choice, if the agent needs this many minutes to get there.
-pub fn Choice.after_drive(self, minutes: Int, now: Moment) -> Choice {
-  starts = @starts.filter(start => start >= slots.first_minute_from(now) + minutes)
-  Choice { ..self, starts, lead: max(@lead, minutes) }
+// The same choice, if the agent might not be there until `arrival`.
+pub fn Choice.not_before(self, arrival: Minute) -> Choice {
+  Choice { ..self, starts: @starts.filter(it => it >= arrival), arrival: max(@arrival, arrival) }
+}
+
+// The latest that its occupant can be asked for this start.
+pub fn Choice.last_chance(self, start: Minute, now: Moment) -> Moment {
+  soonest.last_chance(@stop, @home.terms, start, @arrival, now)
 }
 
 // Whether each choice is for a stop that the tour wants, and has that home as it's stored.
@@ -74,16 +77,9 @@ fn choice_for(state: State, id: Str, tour: Tour, rank: Int, now: Moment) -> Choi
 
   stop = tour.stops[rank]
   home = state.homes.get(stop.home) else panic("a home is never removed")
-  earliest = if stop.suggested is not none {
-    terms.earliest_suggested_start(now)
-  } else {
-    home.terms.earliest_start(now)
-  }
-
-  open = open_starts(state.book, id, tour, stop, home, earliest)
-  origins = reach.origins(state.book, id, tour)
-  drive = reach.longest_drive(state.homes, origins, stop.home, tour.speed)
-  var starts = open.filter(start => start >= slots.first_minute_from(now) + drive)
+  open = open_starts(state.book, id, tour, stop, home, now)
+  arrival = soonest.arrival(state, id, tour, stop.home, now)
+  var starts = open.filter(start => start >= arrival)
 
   // The planner doesn't know about the times that the tour holds for moves.
   for move in holds.moves_asked(state.book, id) {
@@ -96,30 +92,28 @@ fn choice_for(state: State, id: Str, tour: Tour, rank: Int, now: Moment) -> Choi
     home,
     standing: standing_at(state.book, id, stop.home),
     starts,
-    lead: max(earliest - slots.first_minute_from(now), drive),
+    arrival,
     is_available: not open.is_empty(),
     has_requests_left: not requests.are_used_up(state.book, id, tour, stop.home),
   }
 }
 
-// The starts from `earliest` on that the home's occupant and its other viewers allow, in rising
-// order. An occupant may suggest a time that they once turned down.
+// The starts that the home's occupant and its other viewers allow, in rising order. An occupant may
+// suggest a time that they once turned down.
 fn open_starts(
   book: Book,
   id: Str,
   tour: Tour,
   stop: Stop,
   home: Home,
-  earliest: Minute,
+  now: Moment,
 ) -> List<Minute> {
   var starts = List<Minute>()
   if stop.suggested is some(start) {
-    if start >= earliest and tour.window.contains(slots.starting_at(start, stop.minutes)) {
-      starts.push(start)
-    }
+    if tour.window.contains(slots.starting_at(start, stop.minutes)) { starts.push(start) }
   } else {
     for open in home.terms.open_slots(tour.window) {
-      first = max(open.start, earliest).round_up(step_minutes)
+      first = open.start.round_up(step_minutes)
       for start in first..=open.end - stop.minutes by step_minutes { starts.push(start) }
     }
   }
@@ -130,9 +124,11 @@ fn open_starts(
   })
 
   if stop.suggested is none { ruled_out.append(book.turned_down(id, stop.home)) }
-  starts.retain(
-    start => not ruled_out.any(slot => slot.overlaps(slots.starting_at(start, stop.minutes)))
-  )
+  starts.retain(start => {
+    soonest.has_notice(stop, home.terms, start, now)
+      and not ruled_out.any(slot => slot.overlaps(slots.starting_at(start, stop.minutes)))
+  })
+
   starts
 }
 

@@ -8,8 +8,8 @@ import ./ids
 import ./schedule
 import ./showings { Visit }
 import ./slots { Minute }
+import ./soonest
 import ./state { State, keeping_approvals_adds_up }
-import ./terms
 
 // Each one is a message to the occupant, and a row that's kept for a month.
 const max_moves = 20
@@ -30,13 +30,7 @@ pub fn ask(edit state: State, agent: Str, id: Str, home_id: Str, start: Minute, 
   home = state.homes.get(home_id) else panic("a home is never removed")
   visit = holds.visit_at(id, tour, stop, home, start)
   error.check(visit.slot != accepted.visit.slot, "that's the accepted time", code: "same_time")
-  earliest = if stop.was_suggested(start) {
-    terms.earliest_suggested_start(now)
-  } else {
-    home.terms.earliest_start(now)
-  }
-
-  is_available = start >= earliest
+  is_available = soonest.has_notice(stop, home.terms, start, now)
     and home.terms.open_slots(tour.window).any(open => open.contains(visit.slot))
     and state.book.is_free_for(visit)
   if not is_available {

@@ -3,7 +3,6 @@ import ./asking { Unasked }
 import ./choices { Choice }
 import ./holds
 import ./showings { Book, Showing }
-import ./slots
 import ./state { State, keeping_approvals_adds_up }
 import ./tours { Tour }
 
@@ -68,7 +67,7 @@ fn showings_due(book: Book, id: Str, choices: [Choice], now: Moment) -> List<Tex
     unasked.push(Unasked {
       showing: showing_id,
       choices: choice.starts.size,
-      last_chance: slots.moment(showing.visit.slot.start - choice.lead),
+      last_chance: choice.last_chance(showing.visit.slot.start, now),
       rank: choice.rank,
     })
   }

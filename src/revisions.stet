@@ -8,7 +8,7 @@ import ./planner
 import ./requests
 import ./schedule
 import ./showings { Book, Showing, Visit }
-import ./slots { Minute, WholeMinute }
+import ./slots { WholeMinute }
 import ./state { State, keeping_approvals_adds_up }
 import ./tours { Reason, ShowingMinutes, Stop, Tour, stop_among }
 import ./wishes { Wish }
@@ -67,7 +67,8 @@ pub fn retry(edit state: State, agent: Str, id: Str, home: Str, now: Moment) {
   }
 
   holds.edit_stop(edit state, id, home, it => {
-    (it.suggested, it.suggested_move, it.left_out) = (none, none, none)
+    it.forget_suggestions()
+    it.left_out = none
   })
 
   schedule.rebuild(edit state, id, now)
@@ -108,9 +109,11 @@ fn relist(edit tour: Tour, state: State, id: Str, homes: [Listed]) {
 // A stop of the new list, along with what has happened at that home so far.
 fn with_its_past(book: Book, id: Str, tour: Tour, new: Stop) -> Stop {
   if stop_among(tour.stops, new.home) is some(kept) {
-    // Its occupant only offered a showing of the old length.
-    suggested: Minute? = if new.minutes > kept.minutes { none } else { kept.suggested }
-    return Stop { ..kept, minutes: new.minutes, suggested }
+    var stop = Stop { ..kept, minutes: new.minutes }
+
+    // Its occupant only suggested a showing of the old length.
+    if new.minutes > kept.minutes { stop.forget_suggestions() }
+    return stop
   }
 
   put_back = stop_among(tour.dropped, new.home) else return new

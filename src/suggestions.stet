@@ -4,11 +4,10 @@ import ./choices { Choice, are_for, choices_for }
 import ./holds
 import ./ids
 import ./planner { Plan }
-import ./reach
 import ./requests
 import ./schedule
 import ./showings { Showing, Visit }
-import ./slots
+import ./soonest
 import ./state { State }
 import ./tours { Tour }
 
@@ -56,7 +55,7 @@ fn choose_plan(state: State, id: Str, tour: Tour, home: Str, now: Moment) -> (Pl
   // Once it's booked, it's one more home that the agent may have to drive from.
   unbooked = choices_for(state, id, tour, now)
   booked = unbooked.map(it => {
-    it.after_drive(reach.longest_drive(state.homes, [home], it.stop.home, tour.speed), now)
+    it.not_before(soonest.arrival_from(state, [home], it.stop.home, tour.speed, now))
   })
 
   // Booking it takes no request, so it doesn't matter whether the home has any left.
@@ -92,11 +91,10 @@ pub fn book_in_place_of(edit state: State, accepted_id: Str, offer: Visit, now: 
 
   tour = state.tours.get(offer.tour) else panic("a tour outlasts the times that it can hold")
   id = ids.new()
-  origins = reach.origins(state.book, offer.tour, tour)
-  drive = reach.longest_drive(state.homes, origins, offer.home, tour.speed)
+  arrival = soonest.arrival(state, offer.tour, tour, offer.home, now)
   is_new_time = state.book.get(accepted_id)?.visit.slot != offer.slot
   fits = tour.window.contains(offer.slot)
-    and (not is_new_time or offer.slot.start >= slots.first_minute_from(now) + drive)
+    and (not is_new_time or offer.slot.start >= arrival)
     and state.book.has_room_for(id, Showing { visit: offer, status: :requested })
     and state.book.has_time_for(offer, tour.speed)
   if not fits { return none }

@@ -3,7 +3,7 @@ import json { Json }
 import time { TimeOfDay }
 import tzdata
 import zone
-import ./slots { Minute, Slot }
+import ./slots { Slot }
 
 pub type Weekday = mon | tue | wed | thu | fri | sat | sun
 
@@ -23,21 +23,6 @@ pub data Terms is Json {
   time_zone: ZoneName,
   hours: Week,
   is_private: Bool = true,
-}
-
-// Even an occupant who needs no notice needs time to answer.
-const least_notice_minutes = 15
-
-// The earliest start that the occupant may be asked for at `now`.
-pub fn Terms.earliest_start(self, now: Moment) -> Minute {
-  claim result * 60_000_000 - now.micros() >= @notice_minutes * 60_000_000
-
-  slots.first_minute_from(now) + max(@notice_minutes, least_notice_minutes)
-}
-
-// The same, for a time that they suggest or have suggested.
-pub fn earliest_suggested_start(now: Moment) -> Minute {
-  slots.first_minute_from(now) + least_notice_minutes
 }
 
 fn Hours.include(self, local: zone.LocalTime) -> Bool {

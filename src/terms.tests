@@ -42,9 +42,3 @@ test "a home with no hours is never open" {
 test "hours have to end after they begin" {
   expect in_new_york(`{"days":["sun"],"from":"14:00","to":"13:00"}`) fails json.Error { .. }
 }
-
-test "notice is counted from the next whole minute, and is at least a quarter of an hour" {
-  terms = in_new_york("")
-  expect terms.earliest_start(slots.moment(100) + 1s) == 161
-  expect Terms { ..terms, notice_minutes: 0 }.earliest_start(slots.moment(100)) == 115
-}

@@ -18,7 +18,10 @@ pub table Reason  | is_final: Bool {
 
 pub type ShowingMinutes = Int where 5 <= it <= 240
 
-// Once the occupant has `suggested` a start, no other is asked for.
+// Each suggestion is its occupant's latest of that kind, and both need only the least notice.
+// - `suggested` answered an ordinary request. From then on, a plan asks for no other start.
+// - `suggested_move` answered a move. It's only set while the stop has an accepted showing, which
+//   no plan moves, so it only matters to a later move.
 pub data Stop {
   home: Text,
   address: Text,
@@ -26,12 +29,14 @@ pub data Stop {
   suggested: Minute? = none,
   left_out: Reason? = none,
   moves_asked: Int = 0,
-  suggested_move: Minute? = none,  // their latest suggestion in answer to a move
+  suggested_move: Minute? = none,
 }
 
 pub fn Stop.was_suggested(self, start: Minute) -> Bool {
   @suggested == start or @suggested_move == start
 }
+
+pub fn Stop.forget_suggestions(edit self) { (@suggested, @suggested_move) = (none, none) }
 
 // `stops` are in order of rank, best first. Occupants' answers have to rebuild the tour, but only
 // access.stet can open `buyer`, and only for the agent.

@@ -40,6 +40,12 @@ fn call_off(occupant: TestClient) {
 
 fn is_booked(reply: Reply) -> Bool { reply.json_at("booked") != "null" }
 
+test "notice is counted from the next whole minute, and is at least a quarter of an hour" {
+  terms = Terms { notice_minutes: 60, time_zone: "America/New_York", hours: [] }
+  expect on_terms(terms, slots.moment(100) + 1s) == 161
+  expect on_terms(Terms { ..terms, notice_minutes: 0 }, slots.moment(100)) == 115
+}
+
 test "a new time leaves time to drive from a showing that was called off or taken off" {
   with_server(() => {
     (pia, quinn) = (sign_up("pia"), sign_up("quinn"))
