@@ -6,12 +6,11 @@ import json { Json }
 import random
 import time { Timestamp }
 import server/scenarios { Reply, TestClient, checkpoint, move_clock, wait }
+import ./bodies { start_at, terms_body }
 import ./inbox { Notice }
 import ./itinerary { Itinerary, Visited }
 import ./paging { Page }
-import ./scenes {
-  list_home, manager, new_agent, set_clock, sign_up, start_at, terms_body, with_server,
-}
+import ./scenes { list_home, manager, new_agent, set_clock, sign_up, with_server }
 import ./tours { Reason }
 
 with scenarios
@@ -158,7 +157,15 @@ fn World.add_home(edit self, take occupant: TestClient) {
   (step, from) = (@rng.below(5), 780 + 10 * @rng.below(15))
   (to, is_private) = (from + 30 + 10 * @rng.below(18), @rng.below(2) == 0)
   notice = [0, 60, 120, 29 * 60][@rng.below(4)]
-  id = list_home(occupant, "{occupant.name} St", step, clock(from), clock(to), notice, is_private)
+  id = list_home(
+    occupant,
+    "{occupant.name} St",
+    step,
+    from: clock(from),
+    to: clock(to),
+    notice: notice,
+    is_private: is_private,
+  )
   @homes.push(Listed { id, occupant, step, from, to, notice, is_private })
 }
 

@@ -1,8 +1,9 @@
 import server/scenarios { Reply, TestClient, anonymous, power_loss, start, stored_rows, write_file }
+import ./bodies { start_at, tour_body }
 import ./main
 import ./scenes {
-  answer, inbox, list_home, log_in, manager, new_agent, open_request, plan, sign_up, start_at,
-  start_tour, tour_between, tour_body, with_server,
+  answer, inbox, list_home, log_in, manager, new_agent, open_request, plan, sign_up, start_tour,
+  with_server,
 }
 
 with scenarios
@@ -92,7 +93,7 @@ test "an agent is approved, works, and loses their approval, while others are ke
     (meg, olga, pia, ann) = (manager(), sign_up("olga"), sign_up("pia"), sign_up("ann"))
     elm = list_home(olga, "elm", to: "13:30")
     (oak, ash) = (list_home(pia, "oak", to: "15:00"), list_home(pia, "ash"))
-    wanted = tour_between([elm, oak], "13:00", "15:00")
+    wanted = tour_body([elm, oak], "13:00", "15:00")
 
     // Ann can't plan a tour, or approve herself.
     expect is_not_agent(ann.post("/tours", wanted)) and inbox(olga) == "" and inbox(pia) == ""
@@ -116,7 +117,7 @@ test "an agent is approved, works, and loses their approval, while others are ke
     own = olga.get("/homes")
     expect own.int_at("items.size") == 1 and own.text_at("items.0.id") == elm
     expect olga.get("/homes/{oak}").status() == 404
-    probes = [tour_between([oak], "13:35", "14:05"), tour_between(["nowhere"], "13:35", "14:05")]
+    probes = [tour_body([oak], "13:35", "14:05"), tour_body(["nowhere"], "13:35", "14:05")]
     replies = probes.map(probe => olga.post("/tours", probe))
     expect replies.all(is_not_agent) and replies[0].body == replies[1].body
     _ = answer(olga, "decline")
@@ -125,7 +126,7 @@ test "an agent is approved, works, and loses their approval, while others are ke
 
     // Sam can't take ash.
     (sam, oak_request) = (sign_up("sam"), open_request(pia))
-    expect is_not_agent(sam.post("/tours", tour_body([ash]).replace(`"}]`, `","minutes":240}]`)))
+    expect is_not_agent(sam.post("/tours", tour_body([ash], minutes: [240])))
     second = start_tour(ann, [ash])
     expect plan(ann, second) == "ash 13:00 requested"
 

@@ -141,7 +141,7 @@ test "a suggestion that can't be meant is refused, and leaves the request open" 
     _ = (start_tour(rex, [elm]), answer(olga, "accept"), start_tour(ann, [elm]))
     expect counter(olga, "13:29").text_at("error") == "time_taken"
     expect counter(olga, "13:30").text_at("error") == "same_time"
-    past = olga.post("{open_request(olga)}/suggest", `{"start":"2027-03-01T09:10:00Z"}`)
+    past = counter(olga, "2027-03-01T09:10:00Z")
     expect past.text_at("error") == "too_soon"
     expect inbox(olga) == "elm 13:00 accepted, elm 13:30 requested"
   })

@@ -1,40 +1,46 @@
 import server/scenarios { TestClient, anonymous, becomes_true }
+import ./bodies { home_body, start_at, terms_body, terms_with }
 import ./scenes {
-  answer, counter, inbox, list_at, list_home, manager, new_agent, open_request, plan, sign_up,
-  start_at, start_tour, terms_body, with_server,
+  answer, counter, inbox, list_home, manager, new_agent, open_request, plan, sign_up, start_tour,
+  with_server,
 }
 
 with scenarios
 
-const elm = """
-  \{"address":"1 Elm St","place":\{"latitude":40,"longitude":-75},
-  "terms":\{"notice_minutes":60,"time_zone":"America/New_York","hours":[]}}
-  """
+fn american_home(
+  address: Str = "1 Elm St",
+  latitude: F64 = 40.0,
+  longitude: F64 = -75.0,
+  notice: Int = 60,
+  time_zone: Str = "America/New_York",
+) -> Text {
+  home_body(address, terms_with([], notice, time_zone: time_zone), latitude, longitude)
+}
 
 test "a member lists a home" {
   with_server(() => {
-    reply = sign_up("olga").post("/homes", elm)
+    reply = sign_up("olga").post("/homes", american_home())
     expect reply.status() == 201 and reply.text_at("address") == "1 Elm St"
-    expect anonymous().post("/homes", elm).status() == 401
+    expect anonymous().post("/homes", american_home()).status() == 401
   })
 }
 
 test "a home needs an address, a place on Earth and sound terms" {
   with_server(() => {
     olga = sign_up("olga")
-    expect olga.post("/homes", elm.replace("1 Elm St", " ")).status() == 400
-    expect olga.post("/homes", elm.replace("40", "91")).status() == 400
-    expect olga.post("/homes", elm.replace("-75", "-181")).status() == 400
-    expect olga.post("/homes", elm.replace("60", "-1")).status() == 400
-    expect olga.post("/homes", elm.replace("New_York", "Gotham")).status() == 400
+    expect olga.post("/homes", american_home(address: " ")).status() == 400
+    expect olga.post("/homes", american_home(latitude: 91.0)).status() == 400
+    expect olga.post("/homes", american_home(longitude: -181.0)).status() == 400
+    expect olga.post("/homes", american_home(notice: -1)).status() == 400
+    expect olga.post("/homes", american_home(time_zone: "America/Gotham")).status() == 400
   })
 }
 
 test "an agent can browse the homes, without seeing who lives in them" {
   with_server(() => {
     (olga, ann) = (sign_up("olga"), new_agent("ann"))
-    id = olga.post("/homes", elm).text_at("id")
-    _ = ann.post("/homes", elm.replace("Elm", "Oak"))
+    id = olga.post("/homes", american_home()).text_at("id")
+    _ = ann.post("/homes", american_home(address: "1 Oak St"))
 
     shown = ann.get("/homes/{id}")
     expect shown.int_at("terms.notice_minutes") == 60 and not shown.contains("olga")
@@ -134,7 +140,7 @@ test "a request keeps the privacy that it was sent with" {
 test "two shared requests can both be accepted after their home turns private" {
   with_server(() => {
     (olga, ann, rex, sue) = (sign_up("olga"), new_agent("ann"), new_agent("rex"), new_agent("sue"))
-    oak = list_at(olga, "oak", "51.50", is_private: false)
+    oak = list_home(olga, "oak", latitude: 51.50, is_private: false)
     for agent in [ann, rex] {
       expect plan(agent, start_tour(agent, [oak], is_private: false)) == "oak 13:00 requested"
     }

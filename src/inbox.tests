@@ -1,7 +1,7 @@
 import server/scenarios { TestClient }
 import ./scenes {
-  answer, counter, inbox, list_at, list_home, log_in, manager, new_agent, open_request, plan,
-  sign_up, start_tour, with_data_from_before_reach, with_server,
+  answer, counter, inbox, list_home, log_in, manager, new_agent, open_request, plan, sign_up,
+  start_tour, with_data_from_before_reach, with_server,
 }
 
 with scenarios
@@ -40,7 +40,10 @@ fn shown_approval(occupant: TestClient) -> Text {
 test "a request says whether its agent is approved at that moment" {
   with_server(() => {
     (meg, olga, pia, ann) = (manager(), sign_up("olga"), sign_up("pia"), new_agent("ann"))
-    _ = start_tour(ann, [list_at(olga, "oak", "51.50", to: "13:30"), list_at(pia, "ash", "51.42")])
+    _ = start_tour(ann, [
+      list_home(olga, "oak", latitude: 51.50, to: "13:30"),
+      list_home(pia, "ash", latitude: 51.42),
+    ])
     expect shown_approval(olga) == "true"
 
     _ = meg.delete("/agents/ann")

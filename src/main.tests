@@ -1,15 +1,13 @@
 // Tests of the whole server: races, crashes, and who can see or do what.
-import json
 import tasks
 import server/access_test { Customer }
 import server/request_search
-import server/scenarios {
-  Reply, TestClient, anonymous, checkpoint, kill, move_clock, power_loss, start,
-}
+import server/scenarios { anonymous, checkpoint, power_loss, start }
 import server/two_worlds
+import ./bodies { revision_body, start_at, terms_body, tour_body, wish }
 import ./scenes {
   answer, counter, inbox, list_home, log_in, manager, new_agent, open_request, plan, sign_up,
-  start_at, start_tour, terms_body, tour_body, with_server,
+  start_tour, with_server,
 }
 
 with scenarios
@@ -58,7 +56,10 @@ test "a revision that races an acceptance never loses the accepted showing" {
     tour = start_tour(ann, [list_home(olga, "elm")])
     request = open_request(olga)
     (accepted, revised) = simulate(only: [], () => {
-      tasks.all(() => olga.post("{request}/accept", ""), () => ann.patch(tour, start_at("14:00")))
+      tasks.all(
+        () => olga.post("{request}/accept", ""),
+        () => ann.patch(tour, revision_body(start: "14:00")),
+      )
     })
 
     if accepted.status() == 200 {
@@ -76,7 +77,10 @@ test "a slower speed that races an acceptance always leaves time to drive" {
     _ = answer(olga, "accept")
     request = open_request(olga)
     (accepted, revised) = simulate(only: [], () => {
-      tasks.all(() => olga.post("{request}/accept", ""), () => ann.patch(tour, `{"speed_kph":20}`))
+      tasks.all(
+        () => olga.post("{request}/accept", ""),
+        () => ann.patch(tour, revision_body(speed_kph: 20)),
+      )
     })
 
     (refused, code, speed, elm) = if accepted.status() == 200 {
@@ -96,7 +100,7 @@ test "a revision or a retry that races the end of its agent's approval is saved 
     tour = start_tour(ann, [list_home(olga, "elm")])
     elm = counter(olga, "12:00").text_at("request.home")
     (method, path, body, asked) = each(
-      ("PATCH", tour, start_at("12:00"), "elm 12:00 requested"),
+      ("PATCH", tour, revision_body(start: "12:00"), "elm 12:00 requested"),
       ("POST", "{tour}/stops/{elm}/retry", "", "elm 13:30 requested"),
     )
 
@@ -170,14 +174,17 @@ test "occupants and rivals can't tell who the buyer is, or where else the tour g
       },
       () => {
         _ = start_tour(sue, [oak])
-        ann.post("/tours", tour_body([elm, ash]).replace("Bea Buyer", "Cy Client"))
+        ann.post("/tours", tour_body([elm, ash], buyer: "Cy Client"))
       },
     )
 
     _ = (answer(olga, "accept"), start_tour(rex, [elm, oak, ash]))
     for client in [rex, olga] {
       _ = client.post("{open_request(olga)}/suggest", start_at("16:30"))
-      _ = client.patch("/tours/{ann.get("/tours").text_at("items.0.id")}", start_at("12:00"))
+      _ = client.patch(
+        "/tours/{ann.get("/tours").text_at("items.0.id")}",
+        revision_body(start: "12:00"),
+      )
     }
   })
 }
@@ -198,12 +205,11 @@ fn set_up_customer(name: Str) -> Customer {
   (meg, member, spare) = (manager(), sign_up(name), log_in(name))
   _ = meg.put("/agents/{name}", "")
   homes = List.filled_by(4, i => list_home(member, "{i} {name} St"))
-  tour = "/tours/{member.post("/tours", tour_body(homes).replace("Bea", name)).text_at("id")}"
+  tour = "/tours/{member.post("/tours", tour_body(homes, buyer: "{name} Buyer")).text_at("id")}"
   accepted = answer(member, "accept").text_at("home")
   _ = member.post("{open_request(member)}/suggest", start_at("15:00"))
   _ = member.post("{tour}/stops/{accepted}/move", start_at("16:30"))
-  wishes = homes.map(home => json.object().put("home", home).finish()).join(",")
-  _ = member.patch(tour, "\{\"start\":\"2027-03-02T12:00:00Z\",\"homes\":[{wishes}]}")
+  _ = member.patch(tour, revision_body(start: "12:00", homes: homes.map(home => wish(home))))
   _ = member.put("/homes/{homes[0]}/terms", terms_body("12:00", "17:00"))
   Customer {
     people: [member],

@@ -1,9 +1,9 @@
 // Replacing a manager.
 import server/scenarios { TestClient, anonymous, as_user, power_loss, run_command, start }
+import ./bodies { tour_body }
 import ./main
 import ./scenes {
-  list_home, log_in, manager, new_agent, sign_up, tour_body, with_data_from_before_reach,
-  with_server,
+  list_home, log_in, manager, new_agent, sign_up, with_data_from_before_reach, with_server,
 }
 
 with scenarios

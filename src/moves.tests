@@ -1,7 +1,8 @@
 import server/scenarios { Reply, TestClient, becomes_true, move_clock }
+import ./bodies { start_at, terms_body }
 import ./scenes {
-  answer, counter, inbox, list_at, refusal, set_clock, list_home, new_agent, open_request, plan,
-  sign_up, start_at, start_tour, with_server,
+  answer, counter, inbox, list_home, new_agent, open_request, plan, refusal, set_clock, sign_up,
+  start_tour, with_server,
 }
 
 with scenarios
@@ -13,7 +14,7 @@ fn set_up() -> Cast {
   (olga, pia, ann) = (sign_up("olga"), sign_up("pia"), new_agent("ann"))
   elm = list_home(olga, "elm", to: "13:30")
   tour = start_tour(ann, [elm, list_home(pia, "oak")])
-  _ = olga.put("/homes/{elm}/terms", scenes.terms_body("13:00", "16:00"))
+  _ = olga.put("/homes/{elm}/terms", terms_body("13:00", "16:00"))
   _ = answer(olga, "accept")
   Cast { olga, pia, ann, elm, tour }
 }
@@ -51,7 +52,7 @@ test "a move that's declined or ignored leaves the showing where it was" {
 test "a request to move expires when the showing begins" {
   with_server(() => {
     (olga, ann) = (sign_up("olga"), new_agent("ann"))
-    oak = list_at(olga, "oak", "51.50")
+    oak = list_home(olga, "oak", latitude: 51.50)
     set_clock("09:00")
     tour = start_tour(ann, [oak])
     _ = (answer(olga, "accept"), ann.post("{tour}/stops/{oak}/move", start_at("15:00")))
@@ -109,10 +110,7 @@ test "a move needs an accepted showing, and a time that the home and the tour ca
 
     expect plan(rex, start_tour(rex, [cast.elm])) == "elm 13:30 requested"
     expect cast.move_to("13:01").text_at("error") == "unavailable"
-    _ = cast.olga.put(
-      "/homes/{cast.elm}/terms",
-      scenes.terms_body("13:00", "16:00", notice: 48 * 60),
-    )
+    _ = cast.olga.put("/homes/{cast.elm}/terms", terms_body("13:00", "16:00", notice: 48 * 60))
     expect cast.move_to("15:00").text_at("error") == "unavailable"
   })
 }
@@ -129,7 +127,7 @@ test "a home whose only time is kept for a move is left out for lack of room, an
   with_server(() => {
     cast = set_up()
     oak = cast.ann.get(cast.tour).text_at("stops.1.home")
-    _ = cast.pia.put("/homes/{oak}/terms", scenes.terms_body("13:35", "14:05"))
+    _ = cast.pia.put("/homes/{oak}/terms", terms_body("13:35", "14:05"))
     _ = cast.move_to("13:35")
     expect cast.plan() == "elm 13:00 accepted, oak no_room"
     _ = answer(cast.olga, "decline")

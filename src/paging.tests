@@ -1,5 +1,6 @@
 import server/scenarios { Reply, move_clock }
-import ./scenes { list_at, new_agent, sign_up, tour_body, with_server }
+import ./bodies { Hours, revision_body, terms_with }
+import ./scenes { list_home, new_agent, sign_up, start_tour, with_server }
 
 with scenarios
 
@@ -12,14 +13,11 @@ fn days(page: Reply) -> Text {
 test "tours are listed latest first, and requests newest first" {
   with_server(() => {
     (olga, ann) = (sign_up("olga"), new_agent("ann"))
-    oak = list_at(olga, "oak", "51.50")
-    all_week = `
-      {"notice_minutes":0,"time_zone":"UTC","hours":[
-      {"days":["mon","tue","wed","thu","fri","sat","sun"],"from":"13:00","to":"17:00"}]}
-      `
-    expect olga.put("/homes/{oak}/terms", all_week).status() == 200
+    oak = list_home(olga, "oak", latitude: 51.50)
+    hours = Hours { days: ["tue", "wed", "thu", "fri"], from: "13:00", to: "17:00" }
+    expect olga.put("/homes/{oak}/terms", terms_with([hours])).status() == 200
     for day in ["10", "09", "11"] {
-      expect ann.post("/tours", tour_body([oak], date: "2027-03-{day}")).status() == 201
+      _ = start_tour(ann, [oak], "2027-03-{day}T13:00:00Z", "2027-03-{day}T17:00:00Z")
       move_clock(1m)
     }
 
@@ -33,7 +31,7 @@ test "tours are listed latest first, and requests newest first" {
     }
 
     earliest = "/tours/{ann.get("/tours").text_at("items.2.id")}"
-    _ = ann.patch(earliest, `{"start":"2027-03-12T13:00:00Z","end":"2027-03-12T17:00:00Z"}`)
+    _ = ann.patch(earliest, revision_body("2027-03-12T13:00:00Z", "2027-03-12T17:00:00Z"))
     expect days(ann.get("/tours")) == "12, 11, 10"
   })
 }

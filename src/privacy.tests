@@ -1,9 +1,10 @@
 // Plays scenes in two worlds that differ in a secret, and compares all that outsiders are sent.
 import server/scenarios { Reply, TestClient, anonymous, move_clock, wait }
 import server/two_worlds
+import ./bodies { home_body, revision_body, start_at, terms_body, tour_body }
 import ./scenes {
-  answer, counter, inbox, list_home, new_agent, open_request, plan, sign_up, start_at, start_tour,
-  terms_body, tour_body, with_server,
+  answer, counter, inbox, list_home, new_agent, open_request, plan, sign_up, start_tour,
+  with_server,
 }
 
 with scenarios
@@ -42,7 +43,7 @@ fn meet(fate: Fate, occupant: TestClient, agent: TestClient, home: Str, look: fn
 }
 
 fn tour_of(agent: TestClient, homes: [Text], buyer: Str = "Bea Buyer") -> Reply {
-  agent.post("/tours", tour_body(homes).replace("Bea Buyer", buyer))
+  agent.post("/tours", tour_body(homes, buyer: buyer))
 }
 
 // Has each caller answer the occupant's newest request in every way.
@@ -59,7 +60,7 @@ fn try_to_change(caller: TestClient, agent: TestClient, home: Str) {
   tour = agent.get("/tours").text_at("items.0.id")
   _ = caller.post("/tours/{tour}/stops/{home}/move", start_at("15:00"))
   _ = caller.post("/tours/{tour}/stops/{home}/retry", "")
-  _ = caller.patch("/tours/{tour}", start_at("12:00"))
+  _ = caller.patch("/tours/{tour}", revision_body(start: "12:00"))
 }
 
 // An agent who asks for a home finds out which of its times are free. So the same times are held in
@@ -82,7 +83,7 @@ test "what happens at another home doesn't show whether it's on the same tour" {
 
     // Rex waits for the whole hour at oak, so he hears at once when it's free.
     _ = (answer(olga, "accept"), answer(quinn, "accept"))
-    _ = rex.post("/tours", tour_body([oak]).replace(`"}]`, `","minutes":60}]`))
+    _ = rex.post("/tours", tour_body([oak], minutes: [60]))
     agent = if ann.get("/tours").contains(oak) { ann } else { sue }
     meet(fate, pia, agent, oak, () => _ = (olga.get("/inbox"), rex.get("/tours")))
     own = start_tour(rex, [oak, elm, ash])
@@ -159,7 +160,7 @@ test "an occupant isn't told whether a suggestion was outside the tour or clashe
         wait(31m, jumps: 2)
         answer(pia, "accept")
       },
-      () => ann.post("/tours", tour_body([elm]).replace("T17", "T16")),
+      () => ann.post("/tours", tour_body([elm], end: "16:00")),
     )
 
     expect counter(olga, "16:15").json_at("booked") == "null"
@@ -190,13 +191,7 @@ test "someone who isn't an agent can't tell that another member has a home" {
     _ = worlds.secretly(
       owner: pia,
       outsiders: [olga, anonymous()],
-      () => pia.post(
-        "/homes",
-        """
-          \{"address":"oak","place":\{"latitude":0,"longitude":0},
-          "terms":{terms_body("13:00", "17:00")}}
-          """,
-      ),
+      () => pia.post("/homes", home_body("oak", terms_body("13:00", "17:00"))),
     )
 
     worlds.also_get(["/homes?limit=1"])
@@ -212,7 +207,7 @@ test "an occupant can't find the tour's other homes by planning a tour of their 
     tour = start_tour(ann, [elm, oak])
     expect plan(ann, tour) == "elm 13:00 requested, oak 13:35 planned"
 
-    probe = tour_body([oak]).replace("T13:00", "T13:35").replace("T17:00", "T14:05")
+    probe = tour_body([oak], "13:35", "14:05")
     (reply, own_tours) = (olga.post("/tours", probe), olga.get("/tours"))
     _ = answer(olga, "decline")
     wait(3s)

@@ -2,10 +2,11 @@ import json
 import server/scenarios {
   Reply, TestClient, becomes_true, day, move_clock, power_loss, stored_rows, wait, write_file,
 }
+import ./bodies { revision_body, start_at, tour_body }
 import ./main
 import ./scenes {
-  answer, counter, inbox, list_at, set_clock, list_home, log_in, manager, new_agent, open_request,
-  plan, refusal, sign_up, start_at, start_tour, tour_body, with_server,
+  answer, counter, inbox, list_home, log_in, manager, new_agent, open_request, plan, refusal,
+  set_clock, sign_up, start_tour, with_server,
 }
 
 with scenarios
@@ -60,11 +61,6 @@ fn Cast.move(self, home: Str, time: Str) -> Reply {
 
 fn Cast.remove(self, home: Str) { expect @ann.delete("{@tour}/stops/{home}").status() == 200 }
 
-fn start_tour_between(agent: TestClient, home: Str, from: Str, to: Str) -> Text {
-  body = tour_body([home]).replace("T13:00", "T{from}").replace("T17:00", "T{to}")
-  "/tours/{agent.post("/tours", body).text_at("id")}"
-}
-
 test "a retry brings back a home that was removed, or whose request has just run out" {
   with_server(() => {
     cast = set_up()
@@ -106,7 +102,7 @@ test "a retry forgets the suggestion, and keeps clear of the times that were tur
     expect cast.plan() == "oak 13:00 accepted, elm no_room"
 
     // That's nothing to another tour.
-    whole_afternoon = tour_body([cast.elm]).replace(`"}]`, `","minutes":240}]`)
+    whole_afternoon = tour_body([cast.elm], minutes: [240])
     expect rex.post("/tours", whole_afternoon).text_at("stops.0.status") == "requested"
   })
 }
@@ -252,7 +248,7 @@ test "a pending move stays while it's in the window, and then its time goes to a
   with_server(() => {
     (cast, rex) = (set_up(), new_agent("rex"))
     _ = (answer(cast.olga, "accept"), cast.move(cast.elm, "16:30"), cast.revise([start("12:00")]))
-    rival = start_tour_between(rex, cast.elm, "16:30", "17:00")
+    rival = start_tour(rex, [cast.elm], "16:30", "17:00")
     expect plan(rex, rival) == "elm unavailable"
     _ = cast.revise([end("16:59")])
     expect cast.plan() == "oak 13:00 accepted, elm 13:35 accepted"
@@ -296,7 +292,7 @@ test "a tour that's put off outlasts its old requests, and still counts them and
 test "a home that's left off disappears, and its time goes to a waiting tour" {
   with_server(() => {
     (cast, rex) = (set_up(), new_agent("rex"))
-    rival = start_tour_between(rex, cast.elm, "13:35", "14:05")
+    rival = start_tour(rex, [cast.elm], "13:35", "14:05")
     reply = cast.relist([cast.ash, cast.oak])
     expect not reply.contains(cast.elm) and cast.plan() == "oak 13:00 accepted, ash 14:30 requested"
     expect becomes_true(5s, () => plan(rex, rival) == "elm 13:35 requested")
@@ -398,10 +394,11 @@ test "a tour can name 30 different homes" {
 test "a revision is refused for its window, an unknown home, an accepted stop and then a 31st home" {
   with_server(() => {
     (olga, pia, ann) = (sign_up("olga"), sign_up("pia"), new_agent("ann"))
-    oak = list_at(olga, "oak", "51.50")
+    oak = list_home(olga, "oak", latitude: 51.50)
     cast = Cast { olga, pia, ann, elm: "", oak, ash: "", tour: start_tour(ann, [oak]) }
     _ = answer(olga, "accept")
-    others = List.filled_by(30, i => list_at(pia, "{i}", "51.50", from: "18:00", to: "19:00"))
+    others =
+      List.filled_by(30, i => list_home(pia, "{i}", latitude: 51.50, from: "18:00", to: "19:00"))
     for some_of_them in others[..29].chunks(9) {
       expect cast.relist([oak] + some_of_them).status() == 200
     }
@@ -416,7 +413,7 @@ test "a revision is refused for its window, an unknown home, an accepted stop an
 test "a new length loses a request for good, if it's too late to give notice of another" {
   with_server(() => {
     (olga, ann) = (sign_up("olga"), new_agent("ann"))
-    oak = list_at(olga, "oak", "51.50", notice: 1_440)
+    oak = list_home(olga, "oak", latitude: 51.50, notice: 1_440)
     move_clock(3h)
     tour = start_tour(ann, [oak])
     expect plan(ann, tour) == "oak 13:00 requested"
@@ -498,7 +495,7 @@ test "a tour is revised and retried, from a late suggestion to the end of its ag
 
     // The time of a move that no longer fits goes to Rex.
     _ = (answer(olga, "accept"), cast.revise([end("17:00")]), cast.move(elm, "16:00"))
-    (move, rival) = (open_request(olga), start_tour_between(rex, elm, "16:00", "16:30"))
+    (move, rival) = (open_request(olga), start_tour(rex, [elm], "16:00", "16:30"))
     expect plan(rex, rival) == "elm unavailable"
     _ = cast.revise([end("16:15")])
     expect olga.get(move).text_at("status") == "withdrawn"
@@ -507,7 +504,7 @@ test "a tour is revised and retried, from a late suggestion to the end of its ag
 
     _ = manager().delete("/agents/ann")
     for (agent, refused) in [(rex, "404 not_found"), (ann, "403 not_agent")] {
-      expect refusal(() => agent.patch(tour, start_at("12:00"))) == refused
+      expect refusal(() => agent.patch(tour, revision_body(start: "12:00"))) == refused
       expect refusal(() => agent.post("{tour}/stops/{ash}/retry", "")) == refused
     }
   })

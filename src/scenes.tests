@@ -1,10 +1,10 @@
 // Steps that the scenario tests share. They run the real server on a simulated network, disk and
 // clock, starting on Monday 2027-03-01 at 09:00 UTC. Tours are on the next afternoon.
-import json
 import time
 import server/scenarios {
   Reply, TestClient, anonymous, as_user, checkpoint, move_clock, stored_rows,
 }
+import ./bodies { home_body, start_at, terms_body, timestamp, tour_body }
 import ./main
 
 pub fn with_server(scene: fn()) {
@@ -42,64 +42,33 @@ pub fn new_agent(name: Str) -> TestClient {
   agent
 }
 
-pub fn terms_body(from: Str, to: Str, notice: Int = 0, is_private: Bool = true) -> Text {
-  """
-    \{"notice_minutes":{notice},"time_zone":"UTC","is_private":{is_private},
-    "hours":[\{"days":["mon","tue","sun"],"from":"{from}","to":"{to}"}]}
-    """
-}
-
-// Returns the home's id. Homes stand in a row, and each step along it is a drive of 10 minutes.
-// Parking takes 5 more.
+// Returns the home's id. It's placed either by its latitude or by its step along a row of homes.
+// Each step is a drive of 10 minutes, and parking takes 5 more.
 pub fn list_home(
   occupant: TestClient,
   address: Str,
   step: Int = 0,
+  latitude: F64 = 0.0,
   from: Str = "13:00",
   to: Str = "17:00",
   notice: Int = 0,
   is_private: Bool = true,
 ) -> Text {
-  body = """
-    \{"address":"{address}","place":\{"latitude":0,"longitude":{F64(step) * 0.0449}},
-    "terms":{terms_body(from, to, notice, is_private)}}
-    """
-  occupant.post("/homes", body).text_at("id")
-}
-
-// The same, for a home at longitude 0.
-pub fn list_at(
-  occupant: TestClient,
-  address: Str,
-  latitude: Str,
-  from: Str = "13:00",
-  to: Str = "17:00",
-  notice: Int = 0,
-  is_private: Bool = true,
-) -> Text {
-  body = """
-    \{"address":"{address}","place":\{"latitude":{latitude},"longitude":0},
-    "terms":{terms_body(from, to, notice, is_private)}}
-    """
-  occupant.post("/homes", body).text_at("id")
-}
-
-pub fn tour_body(homes: [Text], is_private: Bool = true, date: Str = "2027-03-02") -> Text {
-  wishes = homes.map(home => json.object().put("home", home).finish()).join(",")
-  """
-    \{"buyer":"Bea Buyer","start":"{date}T13:00:00Z","end":"{date}T17:00:00Z",
-    "is_private":{is_private},"homes":[{wishes}]}
-    """
-}
-
-// A tour of these homes between two times of the day.
-pub fn tour_between(homes: [Text], from: Str, to: Str) -> Text {
-  tour_body(homes).replace("T13:00", "T{from}").replace("T17:00", "T{to}")
+  terms = terms_body(from, to, notice, is_private)
+  occupant.post("/homes", home_body(address, terms, latitude, F64(step) * 0.0449)).text_at("id")
 }
 
 // Returns the tour's path.
-pub fn start_tour(agent: TestClient, homes: [Text], is_private: Bool = true) -> Text {
-  "/tours/{agent.post("/tours", tour_body(homes, is_private)).text_at("id")}"
+pub fn start_tour(
+  agent: TestClient,
+  homes: [Text],
+  start: Str = "13:00",
+  end: Str = "17:00",
+  speed_kph: Int? = none,
+  is_private: Bool = true,
+) -> Text {
+  body = tour_body(homes, start, end, speed_kph: speed_kph, is_private: is_private)
+  "/tours/{agent.post("/tours", body).text_at("id")}"
 }
 
 // Sums up a tour, as in "elm 13:00 accepted, oak declined".
@@ -143,16 +112,10 @@ pub fn answer(occupant: TestClient, verb: Str) -> Reply {
   reply
 }
 
-// The body of a request that names a time on the day of the tours.
-pub fn start_at(time: Str) -> Text { json.object().put("start", "2027-03-02T{time}:00Z").finish() }
-
-// The body of a revision that ends a tour at this time.
-pub fn end_at(time: Str) -> Text { json.object().put("end", "2027-03-02T{time}:00Z").finish() }
-
 // Moves the clock on to just before this time on the day of the tours, so that it's the first whole
 // minute that's still to come.
 pub fn set_clock(to: Str) {
-  minute = time.parse("2027-03-02T{to}:00Z") else panic("that isn't a time of day")
+  minute = time.parse(timestamp(to)) else panic("that isn't a time of day")
   move_clock(minute - Moment.from_ms(checkpoint().at) - 30s)
 }
 

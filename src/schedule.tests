@@ -1,7 +1,6 @@
 import server/scenarios { TestClient, wait }
-import ./scenes {
-  answer, counter, list_home, new_agent, plan, sign_up, start_tour, terms_body, with_server,
-}
+import ./bodies { Hours, terms_body, terms_with }
+import ./scenes { answer, counter, list_home, new_agent, plan, sign_up, start_tour, with_server }
 
 with scenarios
 
@@ -11,11 +10,8 @@ data Cast { olga: TestClient, ann: TestClient, own: Text, tour: Text }
 fn set_up(is_own_better: Bool) -> Cast {
   (olga, ann) = (sign_up("olga"), new_agent("ann"))
   (elm, own) = (list_home(olga, "elm"), list_home(ann, "own", from: "18:00", to: "19:00"))
-  first_and_last = """
-    \{"notice_minutes":0,"time_zone":"UTC","hours":[
-    \{"days":["tue"],"from":"13:00","to":"13:30"},\{"days":["tue"],"from":"16:30","to":"17:00"}]}
-    """
-  _ = olga.put("/homes/{elm}/terms", first_and_last)
+  hours = [Hours { from: "13:00", to: "13:30" }, Hours { from: "16:30", to: "17:00" }]
+  _ = olga.put("/homes/{elm}/terms", terms_with(hours))
   tour = start_tour(ann, if is_own_better { [own, elm] } else { [elm, own] })
   Cast { olga, ann, own, tour }
 }

@@ -1,10 +1,10 @@
 // New times during a tour. From oak, it's a drive of 23 minutes to elm or to ash, and 59 to far.
 // Elm is 41 minutes from ash.
-import json
 import server/scenarios { Reply, TestClient, power_loss, start }
+import ./bodies { revision_body, start_at, wish }
 import ./scenes {
-  answer, counter, end_at, inbox, list_at, log_in, new_agent, open_request, plan, set_clock,
-  sign_up, start_at, start_tour, tour_between, with_data_from_before_reach, with_server,
+  answer, counter, inbox, list_home, log_in, new_agent, plan, set_clock, sign_up, start_tour,
+  with_data_from_before_reach, with_server,
 }
 
 with scenarios
@@ -14,9 +14,9 @@ data Cast { olga: TestClient, ann: TestClient, oak: Text, tour: Text }
 // At 09:00 on the day, Ann plans oak and then these homes, and Olga accepts 13:00 at oak.
 fn set_up(others: [Text], end: Str = "17:00") -> Cast {
   (olga, ann) = (sign_up("olga"), new_agent("ann"))
-  oak = list_at(olga, "oak", "51.50", to: "13:30")
+  oak = list_home(olga, "oak", latitude: 51.50, to: "13:30")
   set_clock("09:00")
-  tour = "/tours/{ann.post("/tours", tour_between([oak] + others, "13:00", end)).text_at("id")}"
+  tour = start_tour(ann, [oak] + others, end: end)
   _ = answer(olga, "accept")
   Cast { olga, ann, oak, tour }
 }
@@ -25,9 +25,7 @@ fn Cast.plan(self) -> Text { plan(@ann, @tour) }
 
 fn Cast.revise(self, body: Str) { expect @ann.patch(@tour, body).status() == 200 }
 
-fn Cast.relist(self, homes: [Text]) {
-  @revise("\{\"homes\":[{homes.map(it => json.object().put("home", it).finish()).join(",")}]}")
-}
+fn Cast.relist(self, homes: [Text]) { @revise(revision_body(homes: homes.map(home => wish(home)))) }
 
 fn Cast.move(self, home: Str, time: Str) {
   expect @ann.post("{@tour}/stops/{home}/move", start_at(time)).status() == 200
@@ -49,7 +47,10 @@ test "notice is counted from the next whole minute, and is at least a quarter of
 test "a new time leaves time to drive from a showing that was called off or taken off" {
   with_server(() => {
     (pia, quinn) = (sign_up("pia"), sign_up("quinn"))
-    (elm, ash) = (list_at(pia, "elm", "51.58", "14:00", "14:30"), list_at(quinn, "ash", "51.42"))
+    (elm, ash) = (
+      list_home(pia, "elm", latitude: 51.58, from: "14:00", to: "14:30"),
+      list_home(quinn, "ash", latitude: 51.42),
+    )
     cast = set_up([elm, ash], end: "15:00")
     _ = answer(pia, "accept")
     expect cast.plan() == "oak 13:00 accepted, elm 14:00 accepted, ash no_room"
@@ -69,12 +70,12 @@ test "a new time leaves time to drive from a showing that was called off or take
     start([])
     set_clock("13:56")
     if each(true, false) { cast.relist([cast.oak, ash]) }
-    cast.revise(end_at("15:30"))
+    cast.revise(revision_body(end: "15:30"))
     expect inbox(quinn) == "ash 14:40 requested"
 
     // The request stays open when there's no longer time for the drive.
     set_clock("14:30")
-    cast.revise(end_at("15:35"))
+    cast.revise(revision_body(end: "15:35"))
     _ = answer(quinn, "accept")
     expect cast.plan().starts_with("oak 13:00 accepted, ash 14:40 accepted")
   })
@@ -83,16 +84,19 @@ test "a new time leaves time to drive from a showing that was called off or take
 test "a new time goes by the tour's present speed, and an open request outlasts a slower one" {
   with_server(() => {
     (pia, quinn) = (sign_up("pia"), sign_up("quinn"))
-    (elm, ash) = (list_at(pia, "elm", "51.58", "14:00", "14:30"), list_at(quinn, "ash", "51.42"))
+    (elm, ash) = (
+      list_home(pia, "elm", latitude: 51.58, from: "14:00", to: "14:30"),
+      list_home(quinn, "ash", latitude: 51.42),
+    )
     cast = set_up([elm, ash], end: "15:00")
     _ = answer(pia, "accept")
     set_clock("13:55")
     call_off(pia)
     expect cast.plan() == "oak 13:00 accepted, elm declined, ash no_room"
-    cast.revise(`{"speed_kph":35}`)
+    cast.revise(revision_body(speed_kph: 35))
     expect cast.plan() == "oak 13:00 accepted, elm declined, ash no_room"
-    for body in [`{"speed_kph":36}`, `{"speed_kph":15}`] {
-      cast.revise(body)
+    for speed in [36, 15] {
+      cast.revise(revision_body(speed_kph: speed))
       expect cast.plan() == "oak 13:00 accepted, ash 14:30 requested, elm declined"
       expect inbox(quinn) == "ash 14:30 requested"
     }
@@ -102,7 +106,7 @@ test "a new time goes by the tour's present speed, and an open request outlasts 
 test "a suggestion is only booked if there's time to drive there" {
   with_server(() => {
     pia = sign_up("pia")
-    cast = set_up([list_at(pia, "far", "51.26", from: "16:00")])
+    cast = set_up([list_home(pia, "far", latitude: 51.26, from: "16:00")])
     expect cast.plan() == "oak 13:00 accepted, far 16:00 requested"
 
     set_clock("14:14")
@@ -118,7 +122,7 @@ test "a suggestion is only booked if there's time to drive there" {
 test "a home that's added leaves time for the drive, and only its agent can name a sooner time" {
   with_server(() => {
     pia = sign_up("pia")
-    (far, cast) = (list_at(pia, "far", "51.26"), set_up([]))
+    (far, cast) = (list_home(pia, "far", latitude: 51.26), set_up([]))
     set_clock("14:14")
     cast.relist([cast.oak, far])
     expect cast.plan() == "oak 13:00 accepted, far 15:15 requested"
@@ -142,8 +146,8 @@ test "a home that's added leaves time for the drive, and only its agent can name
 
 test "a stop is asked at once if the drive leaves an hour or less to ask for it" {
   with_server(() => {
-    far = list_at(sign_up("pia"), "far", "51.26", "16:00", "16:35")
-    gem = list_at(sign_up("quinn"), "gem", "51.26", "17:00", "17:30")
+    far = list_home(sign_up("pia"), "far", latitude: 51.26, from: "16:00", to: "16:35")
+    gem = list_home(sign_up("quinn"), "gem", latitude: 51.26, from: "17:00", to: "17:30")
     cast = set_up([], end: "18:00")
     (now, status) = each(("14:00", "planned"), ("14:02", "requested"), ("14:40", "requested"))
     set_clock(now)
@@ -161,8 +165,8 @@ test "a suggestion that's booked counts for the other stops at once" {
       ("14:25", "far 16:00 accepted, oak no_room"),
     )
 
-    oak = list_at(olga, "oak", "51.50", to: closes)
-    far = list_at(pia, "far", "51.26", to: "13:45")
+    oak = list_home(olga, "oak", latitude: 51.50, to: closes)
+    far = list_home(pia, "far", latitude: 51.26, to: "13:45")
     set_clock("13:00")
     tour = start_tour(ann, [far, oak])
     expect plan(ann, tour) == "far 13:15 requested, oak no_room"
@@ -173,13 +177,12 @@ test "a suggestion that's booked counts for the other stops at once" {
 test "a suggestion isn't booked if the drive from its home would cost a better one" {
   with_server(() => {
     (olga, pia, ann) = (sign_up("olga"), sign_up("pia"), new_agent("ann"))
-    oak = list_at(olga, "oak", "51.50", "14:30", "15:05")
-    far = list_at(pia, "far", "51.26", "18:00", "18:30")
+    oak = list_home(olga, "oak", latitude: 51.50, from: "14:30", to: "15:05")
+    far = list_home(pia, "far", latitude: 51.26, from: "18:00", to: "18:30")
     set_clock("13:00")
 
     // At 15 km/h the drive takes 112 minutes, so oak has to be asked before far is accepted.
-    body = tour_between([oak, far], "13:00", "19:00").replace(`"homes"`, `"speed_kph":15,"homes"`)
-    tour = "/tours/{ann.post("/tours", body).text_at("id")}"
+    tour = start_tour(ann, [oak, far], end: "19:00", speed_kph: 15)
     expect plan(ann, tour) == "oak 14:30 planned, far 18:00 requested"
     expect not is_booked(counter(pia, "17:30"))
     expect plan(ann, tour) == "oak 14:30 requested, far no_room"

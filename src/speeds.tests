@@ -1,25 +1,23 @@
-// Showing and changing a tour's speed. These tours are on Sunday 2027-03-07, six days ahead.
+// Showing and changing a tour's speed.
 import json
-import server/scenarios { Reply, TestClient, move_clock, power_loss, wait, write_file }
+import server/scenarios { Reply, TestClient, power_loss, wait, write_file }
+import ./bodies { revision_body, start_at, tour_body_with }
 import ./main
 import ./scenes {
-  answer, inbox, list_at, list_home, log_in, manager, new_agent, open_request, plan, refusal,
-  set_clock, sign_up, start_tour, tour_body, with_server,
+  answer, counter, inbox, list_home, log_in, manager, new_agent, open_request, plan, refusal,
+  set_clock, sign_up, start_tour, with_server,
 }
 
 with scenarios
 
 data Cast { olga: TestClient, pia: TestClient, ann: TestClient, tour: Text }
 
-fn start_sunday_tour(agent: TestClient, homes: [Text]) -> Text {
-  "/tours/{agent.post("/tours", tour_body(homes).replace("03-02", "03-07")).text_at("id")}"
-}
-
 // Oak and elm are 8.9 km apart. Ann gives no speed, and Pia accepts 13:00 at oak.
 fn set_up() -> Cast {
   (olga, pia, ann) = (sign_up("olga"), sign_up("pia"), new_agent("ann"))
-  (oak, elm) = (list_at(pia, "oak", "51.50", to: "13:30"), list_at(olga, "elm", "51.58"))
-  tour = start_sunday_tour(ann, [oak, elm])
+  (oak, elm) =
+    (list_home(pia, "oak", latitude: 51.50, to: "13:30"), list_home(olga, "elm", latitude: 51.58))
+  tour = start_tour(ann, [oak, elm])
   _ = answer(pia, "accept")
   Cast { olga, pia, ann, tour }
 }
@@ -28,19 +26,8 @@ fn Cast.plan(self) -> Text { plan(@ann, @tour) }
 
 fn Cast.inboxes(self) -> (Text, Text) { (@pia.get("/inbox").body, @olga.get("/inbox").body) }
 
-fn sunday_at(time: Str) -> Text { "2027-03-07T{time}:00Z" }
-
-fn start_at(time: Str) -> Text { json.object().put("start", sunday_at(time)).finish() }
-
-fn revision(speed: Int? = none, end: Str? = none) -> Text {
-  var body = json.object()
-  if speed is some(kph) { body = body.put("speed_kph", kph) }
-  if end is some(time) { body = body.put("end", sunday_at(time)) }
-  body.finish()
-}
-
 fn Cast.revise(self, speed: Int? = none, end: Str? = none) {
-  reply = @ann.patch(@tour, revision(speed, end))
+  reply = @ann.patch(@tour, revision_body(end: end, speed_kph: speed))
   expect reply.status() == 200 and reply.body == @ann.get(@tour).body
 }
 
@@ -96,7 +83,7 @@ test "a tour is planned again at each new speed, and keeps the requests that sti
     expect cast.plan() == "oak 13:00 accepted, elm 14:15 requested"
 
     // A faster one reaches Olga's suggestion, and leaves accepted showings alone.
-    expect olga.post("{open_request(olga)}/suggest", start_at("13:45")).json_at("booked") == "null"
+    expect counter(olga, "13:45").json_at("booked") == "null"
     expect cast.plan() == "oak 13:00 accepted, elm no_room"
     cast.revise(60)
     expect cast.plan() == "oak 13:00 accepted, elm 13:45 requested"
@@ -111,17 +98,18 @@ test "a tour is planned again at each new speed, and keeps the requests that sti
     // None of these changes anything.
     before = ann.get(tour).body
     for speed in ["0", "121", "22.5", `"fast"`, "null"] {
-      member = "\"speed_kph\":{speed}"
-      as_new = ann.post("/tours", tour_body(["any"]).replace(`"homes"`, "{member},\"homes\""))
-      expect refusal(() => ann.patch(tour, "\{{member}}")) == "400 {as_new.text_at("error")}"
+      as_new = ann.post("/tours", tour_body_with("speed_kph", speed))
+      revision = json.object().raw("speed_kph", speed).finish()
+      expect refusal(() => ann.patch(tour, revision)) == "400 {as_new.text_at("error")}"
     }
 
-    expect refusal(() => ann.patch(tour, revision(90, end: "12:00"))) == "400 bad_window"
+    expect refusal(() => ann.patch(tour, revision_body(end: "12:00", speed_kph: 90)))
+      == "400 bad_window"
     expect refusal(() => ann.patch(tour, `{"speed_kph":90,"is_private":false}`))
       == "400 unknown_name"
-    expect refusal(() => rex.patch(tour, revision(90))) == "404 not_found"
+    expect refusal(() => rex.patch(tour, revision_body(speed_kph: 90))) == "404 not_found"
     _ = manager().delete("/agents/ann")
-    expect refusal(() => ann.patch(tour, revision(90))) == "403 not_agent"
+    expect refusal(() => ann.patch(tour, revision_body(speed_kph: 90))) == "403 not_agent"
     expect ann.get(tour).body == before and cast.speed_and_drive() == (60, 14)
   })
 }
@@ -130,7 +118,8 @@ test "a speed that leaves too little time between accepted showings is refused" 
   with_server(() => {
     cast = set_up()
     _ = answer(cast.olga, "accept")
-    expect refusal(() => cast.ann.patch(cast.tour, revision(26))) == "409 accepted_stop"
+    expect refusal(() => cast.ann.patch(cast.tour, revision_body(speed_kph: 26)))
+      == "409 accepted_stop"
     cast.revise(27)
     expect cast.speed_and_drive() == (27, 25)
 
@@ -145,10 +134,10 @@ test "showings that have begun still need time for the drive between them" {
   with_server(() => {
     cast = set_up()
     _ = answer(cast.olga, "accept")
-    move_clock(24h * 6 + 5h)  // to 14:00 on Sunday
-    ann = log_in("ann")
-    expect refusal(() => ann.patch(cast.tour, revision(26))) == "409 accepted_stop"
-    expect ann.patch(cast.tour, revision(27)).int_at("stops.1.drive_minutes") == 25
+    set_clock("14:00")
+    ann = cast.ann
+    expect refusal(() => ann.patch(cast.tour, revision_body(speed_kph: 26))) == "409 accepted_stop"
+    expect ann.patch(cast.tour, revision_body(speed_kph: 27)).int_at("stops.1.drive_minutes") == 25
   })
 }
 
@@ -161,15 +150,20 @@ fn advice(agent: TestClient, tour: Str, body: Str) -> Text {
 test "a refusal of a speed alone gives the slowest that fits, before or after the showings" {
   with_server(() => {
     (olga, pia, ann) = (sign_up("olga"), sign_up("pia"), new_agent("ann"))
-    oak = list_at(pia, "oak", "51.50", to: "13:30")
-    tour = start_tour(ann, [oak, list_at(olga, "elm", "51.58", "13:55", "14:25")])
+    oak = list_home(pia, "oak", latitude: 51.50, to: "13:30")
+    tour =
+      start_tour(ann, [oak, list_home(olga, "elm", latitude: 51.58, from: "13:55", to: "14:25")])
     _ = (answer(pia, "accept"), answer(olga, "accept"))
     set_clock(each("09:00", "14:30"))
-    for body in [revision(20), revision(26), `{"speed_kph":1,"end":"2027-03-02T15:00:00Z"}`] {
+    for body in [
+      revision_body(speed_kph: 20),
+      revision_body(speed_kph: 26),
+      revision_body(end: "15:00", speed_kph: 1),
+    ] {
       expect advice(ann, tour, body) == "the slowest speed that fits the accepted showings is 27"
     }
 
-    expect ann.patch(tour, revision(27)).int_at("stops.1.drive_minutes") == 25
+    expect ann.patch(tour, revision_body(speed_kph: 27)).int_at("stops.1.drive_minutes") == 25
   })
 }
 
@@ -177,19 +171,18 @@ test "a refusal only says to take a showing off if that's needed, and can be don
   with_server(() => {
     cast = set_up()
     _ = answer(cast.olga, "accept")
-    move_clock(24h * 6 + 4h + 10m)  // to 13:10 on Sunday
-    (ann, speed) = (log_in("ann"), each(20, 30))
-    expect advice(ann, cast.tour, revision(speed, end: "14:24"))
+    set_clock("13:10")
+    (ann, speed) = (cast.ann, each(20, 30))
+    expect advice(ann, cast.tour, revision_body(end: "14:24", speed_kph: speed))
       == "take an accepted showing off the tour first"
-    expect advice(ann, cast.tour, revision(speed, end: each("13:29", "13:15")))
+    expect advice(ann, cast.tour, revision_body(end: each("13:29", "13:15"), speed_kph: speed))
       == "a showing that has begun has to stay on the tour as it is"
   })
 }
 
 // Accepts the occupant's only open request at this other time.
 fn book_at(occupant: TestClient, time: Str) {
-  reply = occupant.post("{open_request(occupant)}/suggest", start_at(time))
-  expect reply.text_at("booked.status") == "accepted"
+  expect counter(occupant, time).text_at("booked.status") == "accepted"
 }
 
 fn Cast.move(self, home: Str, time: Str) -> Reply {
@@ -222,7 +215,7 @@ test "of two pending moves that come to crowd each other, the better-ranked home
     (olga, pia, ann) = (sign_up("olga"), sign_up("pia"), new_agent("ann"))
     (oak, elm) = (list_home(pia, "oak", to: "15:00"), list_home(olga, "elm", step: 1))
     is_oak_better = each(true, false)
-    tour = start_sunday_tour(ann, if is_oak_better { [oak, elm] } else { [elm, oak] })
+    tour = start_tour(ann, if is_oak_better { [oak, elm] } else { [elm, oak] })
     cast = Cast { olga, pia, ann, tour }
     book_at(pia, "13:01")
     book_at(olga, "16:30")
@@ -240,7 +233,7 @@ test "an open request gives way to a pending move, unless that's withdrawn too" 
     (olga, pia, ann) = (sign_up("olga"), sign_up("pia"), new_agent("ann"))
     oak = list_home(pia, "oak", to: "15:15")
     elm = list_home(olga, "elm", step: 1, from: "14:00")
-    cast = Cast { olga, pia, ann, tour: start_sunday_tour(ann, [elm, oak]) }
+    cast = Cast { olga, pia, ann, tour: start_tour(ann, [elm, oak]) }
     _ = (answer(pia, "accept"), cast.move(oak, "14:45"))
     (end, oaks, elms, planned) = each(
       ("17:00", "oak 14:45 requested", "elm 14:00 withdrawn", "elm 15:35 planned"),
@@ -262,7 +255,7 @@ test "of two open requests that come to crowd each other, the best plan chooses"
     )
 
     (oak, elm) = (list_home(pia, "oak", to: "13:30"), list_home(olga, "elm", step: 1, to: closes))
-    cast = Cast { olga, pia, ann, tour: start_sunday_tour(ann, [elm, oak]) }
+    cast = Cast { olga, pia, ann, tour: start_tour(ann, [elm, oak]) }
     wait(31m)
     expect cast.plan() == "oak 13:00 requested, elm 13:45 requested"
     asked = kept.get("/inbox").body

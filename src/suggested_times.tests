@@ -1,8 +1,9 @@
 // The notice that an occupant needs of a time that they suggested.
 import server/scenarios { Reply, TestClient, move_clock }
+import ./bodies { revision_body, start_at, terms_body, terms_with, wish }
 import ./scenes {
-  answer, counter, end_at, inbox, list_at, list_home, new_agent, plan, refusal, set_clock, sign_up,
-  start_at, start_tour, terms_body, with_server,
+  answer, counter, inbox, list_home, new_agent, plan, refusal, set_clock, sign_up, start_tour,
+  with_server,
 }
 
 with scenarios
@@ -21,7 +22,9 @@ fn set_up() -> Cast {
 
 fn Cast.plan(self) -> Text { plan(@ann, @tour) }
 
-fn Cast.extend(self) { expect @ann.patch(@tour, end_at("18:00")).status() == 200 }
+fn Cast.extend(self) {
+  expect @ann.patch(@tour, revision_body(end: "18:00")).status() == 200
+}
 
 fn Cast.retry(self) {
   expect @ann.post("{@tour}/stops/{@oak}/retry", "").status() == 200
@@ -61,7 +64,10 @@ test "a suggested time isn't asked for on less, or once it's forgotten" {
 test "a suggested time waits for its turn, and still needs time for the drive" {
   with_server(() => {
     (olga, pia, ann) = (sign_up("olga"), sign_up("pia"), new_agent("ann"))
-    (oak, far) = (list_at(olga, "oak", "51.50", to: "14:30"), list_at(pia, "far", "51.26", "16:00"))
+    (oak, far) = (
+      list_home(olga, "oak", latitude: 51.50, to: "14:30"),
+      list_home(pia, "far", latitude: 51.26, from: "16:00"),
+    )
     tour = start_tour(ann, [oak, far])
     _ = (counter(pia, "16:45"), answer(olga, "accept"))
     _ = pia.put("/homes/{far}/terms", terms_body("16:00", "17:00", notice: 1_440))
@@ -75,7 +81,7 @@ test "a suggested time waits for its turn, and still needs time for the drive" {
     // At noon there's an open request to wait behind.
     set_clock(now)
     if now == "12:00" { _ = ann.post("{tour}/stops/{oak}/move", start_at("14:00")) }
-    _ = ann.patch(tour, end_at("18:00"))
+    _ = ann.patch(tour, revision_body(end: "18:00"))
     expect plan(ann, tour) == "oak 13:00 accepted, {planned}"
   })
 }
@@ -120,15 +126,14 @@ test "a retry also forgets a time that was suggested in answer to a move" {
 test "a suggested time is asked for at a home with no hours, until a longer showing forgets it" {
   with_server(() => {
     (olga, ann) = (sign_up("olga"), new_agent("ann"))
-    oak = list_at(olga, "oak", "51.50")
+    oak = list_home(olga, "oak", latitude: 51.50)
     tour = start_tour(ann, [oak])
     expect counter(olga, "16:45").json_at("booked") == "null"
-    no_hours = `{"notice_minutes":0,"time_zone":"UTC","hours":[]}`
-    expect olga.put("/homes/{oak}/terms", no_hours).status() == 200
-    _ = ann.patch(tour, end_at("17:15"))
+    expect olga.put("/homes/{oak}/terms", terms_with([])).status() == 200
+    _ = ann.patch(tour, revision_body(end: "17:15"))
     expect plan(ann, tour) == "oak 16:45 requested"
 
-    longer = "\{\"end\":\"2027-03-02T18:00:00Z\",\"homes\":[\{\"home\":\"{oak}\",\"minutes\":35}]}"
+    longer = revision_body(end: "18:00", homes: [wish(oak, 35)])
     expect not ann.patch(tour, longer).contains("suggested")
     expect plan(ann, tour) == "oak unavailable"
   })

@@ -1,8 +1,6 @@
 import server/scenarios { stored_rows }
-import ./scenes {
-  answer, list_home, manager, new_agent, plan, sign_up, start_at, start_tour, tour_body,
-  with_server,
-}
+import ./bodies { start_at, tour_body }
+import ./scenes { answer, list_home, manager, new_agent, plan, sign_up, start_tour, with_server }
 
 with scenarios
 
@@ -59,17 +57,17 @@ test "a tour needs listed homes, each once, and a window in the coming year" {
     for (body, code) in [
       (tour_body(["nowhere"]), "unknown_home"),
       (tour_body([elm, elm]), "repeated_home"),
-      (tour_body([elm]).replace("T17", "T13"), "bad_window"),
-      (tour_body([elm]).replace("02T17", "03T17"), "bad_window"),
-      (tour_body([elm]).replace("2027", "1927"), "bad_window"),
-      (tour_body([elm]).replace("2027", "9999"), "bad_window"),
+      (tour_body([elm], end: "13:00"), "bad_window"),
+      (tour_body([elm], end: "2027-03-03T17:00:00Z"), "bad_window"),
+      (tour_body([elm], "1927-03-02T13:00:00Z", "1927-03-02T17:00:00Z"), "bad_window"),
+      (tour_body([elm], "9999-03-02T13:00:00Z", "9999-03-02T17:00:00Z"), "bad_window"),
     ] {
       refused = ann.post("/tours", body)
       expect refused.status() == 400 and refused.text_at("error") == code
     }
 
     expect ann.post("/tours", tour_body([])).status() == 400
-    expect ann.post("/tours", tour_body([elm]).replace("17:00:00", "17:00:30")).status() == 400
+    expect ann.post("/tours", tour_body([elm], end: "2027-03-02T17:00:30Z")).status() == 400
     expect ann.get("/tours").int_at("items.size") == 0
   })
 }
@@ -90,8 +88,11 @@ test "a stranger can't shut buyers out of a home" {
     // The made-up home is asked first, so the time at ash would be held without Pia's hearing of
     // it.
     made_up = list_home(sam, "made up", from: "12:00", to: "12:30")
-    wishes = if each(true, false) { [made_up, ash][..] } else { [ash][..] }
-    body = tour_body(wishes).replace("T13", "T12").replace(`"}]`, `","minutes":240}]`)
+    body = each(
+      tour_body([made_up, ash], start: "12:00", minutes: [30, 240]),
+      tour_body([ash], start: "12:00", minutes: [240]),
+    )
+
     reply = sam.post("/tours", body)
     expect plan(ann, start_tour(ann, [ash])) == "ash 13:00 requested"
     expect reply.status() == 403 and reply.text_at("error") == "not_agent"
@@ -110,8 +111,8 @@ test "someone who isn't an agent gets one refusal for any tour or move, and noth
       ("/tours", tour_body([elm])),
       ("/tours", tour_body(["nowhere"])),
       ("/tours", tour_body([])),
-      ("/tours", tour_body([elm]).replace("2027", "1927")),
-      ("/tours", tour_body([elm]).replace("17:00:00", "17:00:30")),
+      ("/tours", tour_body([elm], "1927-03-02T13:00:00Z", "1927-03-02T17:00:00Z")),
+      ("/tours", tour_body([elm], end: "2027-03-02T17:00:30Z")),
       (move, start_at("14:00")),
       (move, start_at("23:00")),
       (move, start_at("noon")),

@@ -1,6 +1,7 @@
 import server/scenarios { becomes_true, day, kill, move_clock, start, wait }
+import ./bodies { terms_body }
 import ./scenes {
-  answer, inbox, list_home, log_in, new_agent, plan, sign_up, start_tour, terms_body, with_server,
+  answer, inbox, list_home, log_in, new_agent, plan, sign_up, start_tour, with_server,
 }
 
 with scenarios
