@@ -1,9 +1,9 @@
 import server/scenarios { Reply, TestClient, anonymous, power_loss, start, stored_rows, write_file }
-import ./bodies { start_at, tour_body }
+import ./bodies { tour_body }
 import ./main
 import ./scenes {
-  answer, inbox, list_home, log_in, manager, new_agent, open_request, plan, sign_up, start_tour,
-  with_server,
+  answer, created_tour, inbox, latest_tour, list_home, log_in, manager, new_agent, open_request,
+  sign_up, start_tour, with_server,
 }
 
 with scenarios
@@ -108,9 +108,9 @@ test "an agent is approved, works, and loses their approval, while others are ke
 
     expect ann.get("/homes").int_at("items.size") == 3
     created = ann.post("/tours", wanted)
-    first = "/tours/{created.text_at("id")}"
-    expect created.status() == 201 and plan(ann, first) == "elm 13:00 requested, oak 13:35 planned"
-    expect meg.get(first).status() == 404 and is_not_agent(meg.post("/tours", wanted))
+    first = created_tour(ann, created)
+    expect created.status() == 201 and first.plan() == "elm 13:00 requested, oak 13:35 planned"
+    expect first.by(meg).get().status() == 404 and is_not_agent(meg.post("/tours", wanted))
     expect inbox(meg) == "" and meg.get(open_request(olga)).status() == 404
 
     // Olga learns nothing of oak.
@@ -122,22 +122,22 @@ test "an agent is approved, works, and loses their approval, while others are ke
     expect replies.all(is_not_agent) and replies[0].body == replies[1].body
     _ = answer(olga, "decline")
     for probe in probes { expect olga.post("/tours", probe).body == replies[0].body }
-    expect plan(ann, first) == "oak 13:00 requested, elm declined"
+    expect first.plan() == "oak 13:00 requested, elm declined"
 
     // Sam can't take ash.
     (sam, oak_request) = (sign_up("sam"), open_request(pia))
     expect is_not_agent(sam.post("/tours", tour_body([ash], minutes: [240])))
     second = start_tour(ann, [ash])
-    expect plan(ann, second) == "ash 13:00 requested"
+    expect second.plan() == "ash 13:00 requested"
 
     // Ann's tours outlast her approval.
     expect pia.post("{oak_request}/accept", "").status() == 200
     expect meg.delete("/agents/ann").body == `{"name":"ann","is_agent":false}`
     expect is_not_agent(ann.post("/tours", wanted))
-    expect is_not_agent(ann.post("{first}/stops/{oak}/move", start_at("14:00")))
-    expect plan(ann, first) == "oak 13:00 accepted, elm declined"
+    expect is_not_agent(first.move(oak, "14:00"))
+    expect first.plan() == "oak 13:00 accepted, elm declined"
     _ = answer(pia, "accept")
-    expect ann.post("{second}/cancel", "").status() == 200
+    expect second.cancel().status() == 200
     expect inbox(pia) == "ash 13:00 withdrawn, oak 13:00 accepted"
 
     // A restart keeps the agents and the manager, and doesn't promote Olga.
@@ -159,7 +159,7 @@ test "a tour from before approvals carries on, and its agent needs one for the n
     start(["ADMIN_NAME=meg", "ADMIN_PASSWORD=meg password"])
     (olga, ann) = (log_in("olga"), log_in("ann"))
     elm = answer(olga, "accept").text_at("home")
-    expect plan(ann, "/tours/{ann.get("/tours").text_at("items.0.id")}") == "elm 13:00 accepted"
+    expect latest_tour(ann).plan() == "elm 13:00 accepted"
     expect is_not_agent(ann.post("/tours", tour_body([elm])))
     _ = manager().put("/agents/ann", "")
     expect ann.post("/tours", tour_body([elm])).status() == 201

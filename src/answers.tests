@@ -1,7 +1,6 @@
 import server/scenarios { move_clock, wait }
 import ./scenes {
-  answer, counter, inbox, list_home, new_agent, open_request, plan, sign_up, start_tour,
-  with_server,
+  answer, counter, inbox, list_home, new_agent, open_request, sign_up, start_tour, with_server,
 }
 
 with scenarios
@@ -11,9 +10,9 @@ test "each answer sends the next request, until the tour is confirmed" {
     (olga, pia, ann) = (sign_up("olga"), sign_up("pia"), new_agent("ann"))
     tour = start_tour(ann, [list_home(olga, "easy"), list_home(pia, "hard", to: "13:30")])
     expect answer(pia, "accept").text_at("status") == "accepted"
-    expect plan(ann, tour) == "hard 13:00 accepted, easy 13:35 requested"
+    expect tour.plan() == "hard 13:00 accepted, easy 13:35 requested"
     _ = answer(olga, "accept")
-    expect plan(ann, tour) == "hard 13:00 accepted, easy 13:35 accepted"
+    expect tour.plan() == "hard 13:00 accepted, easy 13:35 accepted"
   })
 }
 
@@ -22,10 +21,10 @@ test "a refusal makes room for a home that was left out, and frees the time" {
     (olga, pia, ann, rex) = (sign_up("olga"), sign_up("pia"), new_agent("ann"), new_agent("rex"))
     (best, worse) = (list_home(olga, "best", to: "13:30"), list_home(pia, "worse", to: "13:30"))
     tour = start_tour(ann, [best, worse])
-    expect plan(ann, tour) == "best 13:00 requested, worse no_room"
+    expect tour.plan() == "best 13:00 requested, worse no_room"
     _ = answer(olga, "decline")
-    expect plan(ann, tour) == "worse 13:00 requested, best declined"
-    expect plan(rex, start_tour(rex, [best])) == "best 13:00 requested"
+    expect tour.plan() == "worse 13:00 requested, best declined"
+    expect start_tour(rex, [best]).plan() == "best 13:00 requested"
   })
 }
 
@@ -36,7 +35,7 @@ test "an occupant can call off a showing, and the other accepted ones stay where
     request = open_request(olga)
     _ = (answer(olga, "accept"), answer(pia, "accept"))
     expect olga.post("{request}/decline", "").status() == 200
-    expect plan(ann, tour) == "oak 13:35 accepted, elm declined"
+    expect tour.plan() == "oak 13:35 accepted, elm declined"
     expect olga.post("{request}/accept", "").status() == 409
     expect inbox(olga) == "elm 13:00 declined"
   })
@@ -71,7 +70,7 @@ test "a suggested time is booked, even outside visiting hours, and planned stops
     reply = counter(pia, "13:07")
     expect reply.text_at("request.status") == "countered"
     expect reply.text_at("booked.start") == "2027-03-02T13:07:00Z"
-    expect plan(ann, tour) == "hard 13:07 accepted, easy 13:45 requested"
+    expect tour.plan() == "hard 13:07 accepted, easy 13:45 requested"
   })
 }
 
@@ -80,7 +79,7 @@ test "an occupant needs no notice of a time that they suggest" {
     (olga, ann) = (sign_up("olga"), new_agent("ann"))
     tour = start_tour(ann, [list_home(olga, "slow", notice: 30 * 60)])
     _ = counter(olga, "13:00")
-    expect plan(ann, tour) == "slow 13:00 accepted"
+    expect tour.plan() == "slow 13:00 accepted"
   })
 }
 
@@ -92,7 +91,7 @@ test "a suggestion can move another request, whose old time can then no longer b
     wait(31m, jumps: 2)
     old_request = open_request(olga)
     _ = counter(pia, "13:00")
-    expect plan(ann, tour) == "oak 13:00 accepted, elm 13:35 requested"
+    expect tour.plan() == "oak 13:00 accepted, elm 13:35 requested"
     expect inbox(olga) == "elm 13:00 withdrawn, elm 13:35 requested"
     expect olga.post("{old_request}/accept", "").status() == 409
   })
@@ -106,7 +105,7 @@ test "a suggestion pushes out a lower-ranked home" {
       list_home(pia, "worse", from: "16:30"),
     ])
     _ = counter(olga, "16:15")
-    expect plan(ann, tour) == "best 16:15 accepted, worse no_room"
+    expect tour.plan() == "best 16:15 accepted, worse no_room"
   })
 }
 
@@ -116,10 +115,10 @@ test "a suggestion doesn't push out a better home, and is asked for again if tha
     homes = [list_home(olga, "best", from: "16:25"), list_home(pia, "worse", to: "13:30")]
     tour = start_tour(ann, homes)
     expect counter(pia, "16:15").json_at("booked") == "null"
-    expect plan(ann, tour) == "best 16:25 requested, worse no_room"
-    expect ann.get(tour).text_at("left_out.0.suggested") == "2027-03-02T16:15:00Z"
+    expect tour.plan() == "best 16:25 requested, worse no_room"
+    expect tour.get().text_at("left_out.0.suggested") == "2027-03-02T16:15:00Z"
     _ = answer(olga, "decline")
-    expect plan(ann, tour) == "worse 16:15 requested, best declined"
+    expect tour.plan() == "worse 16:15 requested, best declined"
   })
 }
 
@@ -130,7 +129,7 @@ test "a suggestion never moves an accepted stop, or stretches the tour" {
     _ = answer(pia, "accept")
     (time, reason) = each(("13:34", "no_room"), ("16:31", "unavailable"), ("12:00", "unavailable"))
     expect counter(olga, time).json_at("booked") == "null"
-    expect plan(ann, tour) == "worse 13:00 accepted, best {reason}"
+    expect tour.plan() == "worse 13:00 accepted, best {reason}"
   })
 }
 
@@ -154,6 +153,6 @@ test "a suggestion at the end of time doesn't break the agent's view of the tour
     path = "{open_request(olga)}/suggest"
     expect olga.post(path, `{"start":"9999-12-31T23:59:00-12:00"}`).status() == 400
     expect olga.post(path, `{"start":"9999-12-31T23:59:00Z"}`).json_at("booked") == "null"
-    expect ann.get(tour).text_at("left_out.0.suggested") == "9999-12-31T23:59:00Z"
+    expect tour.get().text_at("left_out.0.suggested") == "9999-12-31T23:59:00Z"
   })
 }

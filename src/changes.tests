@@ -1,5 +1,5 @@
 import server/scenarios { becomes_true, move_clock }
-import ./scenes { answer, inbox, list_home, new_agent, plan, sign_up, start_tour, with_server }
+import ./scenes { answer, inbox, list_home, new_agent, sign_up, start_tour, with_server }
 
 with scenarios
 
@@ -8,10 +8,10 @@ test "removing a stop withdraws its request, and makes room for another home" {
     (olga, pia, ann) = (sign_up("olga"), sign_up("pia"), new_agent("ann"))
     (best, worse) = (list_home(olga, "best", to: "13:30"), list_home(pia, "worse", to: "13:30"))
     tour = start_tour(ann, [best, worse])
-    expect olga.delete("{tour}/stops/{best}").status() == 404
-    expect ann.delete("{tour}/stops/nowhere").status() == 404
-    expect ann.delete("{tour}/stops/{best}").status() == 200
-    expect plan(ann, tour) == "worse 13:00 requested, best removed"
+    expect tour.by(olga).remove(best).status() == 404
+    expect tour.remove("nowhere").status() == 404
+    expect tour.remove(best).status() == 200
+    expect tour.plan() == "worse 13:00 requested, best removed"
     expect inbox(olga) == "best 13:00 withdrawn"
   })
 }
@@ -28,13 +28,13 @@ test "canceling a tour releases its accepted, requested and planned times" {
     tour = start_tour(ann, homes)
     _ = answer(olga, "accept")
     rival = start_tour(rex, homes)
-    expect plan(rex, rival) == "a unavailable, b unavailable, c unavailable"
-    expect rex.post("{tour}/cancel", "").status() == 404
-    expect ann.post("{tour}/cancel", "").status() == 200
-    expect plan(ann, tour) == "a removed, b removed, c removed"
+    expect rival.plan() == "a unavailable, b unavailable, c unavailable"
+    expect tour.by(rex).cancel().status() == 404
+    expect tour.cancel().status() == 200
+    expect tour.plan() == "a removed, b removed, c removed"
     expect becomes_true(
       5s,
-      () => plan(rex, rival) == "a 13:00 requested, b 14:00 planned, c 15:00 planned",
+      () => rival.plan() == "a 13:00 requested, b 14:00 planned, c 15:00 planned",
     )
     expect inbox(olga) == "a 13:00 requested, a 13:00 withdrawn, b 14:00 withdrawn"
   })
@@ -47,8 +47,8 @@ test "a showing that has begun stays on the tour" {
     tour = start_tour(ann, [elm, list_home(olga, "oak")])
     _ = (answer(olga, "accept"), answer(olga, "accept"))
     move_clock(28h + 10m)
-    expect ann.delete("{tour}/stops/{elm}").text_at("error") == "begun"
-    _ = ann.post("{tour}/cancel", "")
-    expect plan(ann, tour) == "elm 13:00 accepted, oak removed"
+    expect tour.remove(elm).text_at("error") == "begun"
+    _ = tour.cancel()
+    expect tour.plan() == "elm 13:00 accepted, oak removed"
   })
 }

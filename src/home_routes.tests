@@ -1,7 +1,7 @@
 import server/scenarios { TestClient, anonymous, becomes_true }
 import ./bodies { home_body, start_at, terms_body, terms_with }
 import ./scenes {
-  answer, counter, inbox, list_home, manager, new_agent, open_request, plan, sign_up, start_tour,
+  answer, counter, inbox, list_home, manager, new_agent, open_request, sign_up, start_tour,
   with_server,
 }
 
@@ -83,11 +83,11 @@ test "new terms apply to the stops that haven't been asked for, and only the occ
     expect ann.put("/homes/{closed}/terms", terms_body("13:00", "17:00")).status() == 403
 
     expect olga.put("/homes/{closed}/terms", terms_body("16:00", "17:00")).status() == 200
-    expect becomes_true(5s, () => plan(ann, tour).ends_with("closed 16:00 planned"))
+    expect becomes_true(5s, () => tour.plan().ends_with("closed 16:00 planned"))
     _ = olga.put("/homes/{asked}/terms", terms_body("14:00", "15:00"))
     _ = olga.put("/homes/{planned}/terms", terms_body("15:00", "16:00"))
     expect becomes_true(5s, () => {
-      plan(ann, tour) == "asked 13:00 requested, planned 15:00 planned, closed 16:00 planned"
+      tour.plan() == "asked 13:00 requested, planned 15:00 planned, closed 16:00 planned"
     })
   })
 }
@@ -113,11 +113,11 @@ test "a planned stop follows its home's privacy" {
     hard = list_home(sign_up("pia"), "hard", from: "13:35", to: "14:05")
     tour = start_tour(ann, [home, hard], is_private: false)
     sharing = "elm 13:00 planned, hard 13:35 requested"
-    expect plan(ann, tour) == sharing
+    expect tour.plan() == sharing
     set_privacy(olga, home, true)
-    expect becomes_true(5s, () => plan(ann, tour) == "hard 13:35 requested, elm 14:10 planned")
+    expect becomes_true(5s, () => tour.plan() == "hard 13:35 requested, elm 14:10 planned")
     set_privacy(olga, home, false)
-    expect becomes_true(5s, () => plan(ann, tour) == sharing)
+    expect becomes_true(5s, () => tour.plan() == sharing)
   })
 }
 
@@ -128,11 +128,11 @@ test "a request keeps the privacy that it was sent with" {
     tour = start_tour(ann, [home], is_private: false)
     set_privacy(olga, home, not was_private)
     expect answer(olga, "accept").json_at("is_private") == "{was_private}"
-    expect plan(ann, tour) == if was_private { "elm 13:30 accepted" } else { "elm 13:00 accepted" }
+    expect tour.plan() == if was_private { "elm 13:30 accepted" } else { "elm 13:00 accepted" }
 
     // Either the two showings or the new one is private, so it can't join them.
     sue = new_agent("sue")
-    expect plan(sue, start_tour(sue, [home], is_private: false))
+    expect start_tour(sue, [home], is_private: false).plan()
       == if was_private { "elm 14:00 requested" } else { "elm 13:30 requested" }
   })
 }
@@ -142,7 +142,7 @@ test "two shared requests can both be accepted after their home turns private" {
     (olga, ann, rex, sue) = (sign_up("olga"), new_agent("ann"), new_agent("rex"), new_agent("sue"))
     oak = list_home(olga, "oak", latitude: 51.50, is_private: false)
     for agent in [ann, rex] {
-      expect plan(agent, start_tour(agent, [oak], is_private: false)) == "oak 13:00 requested"
+      expect start_tour(agent, [oak], is_private: false).plan() == "oak 13:00 requested"
     }
 
     set_privacy(olga, oak, true)
@@ -153,7 +153,7 @@ test "two shared requests can both be accepted after their home turns private" {
     }
 
     expect inbox(olga) == "oak 13:00 accepted, oak 13:00 accepted"
-    expect plan(sue, start_tour(sue, [oak], is_private: false)) == "oak 13:30 requested"
+    expect start_tour(sue, [oak], is_private: false).plan() == "oak 13:30 requested"
     expect olga.get(open_request(olga)).json_at("is_private") == "true"
   })
 }
@@ -163,9 +163,7 @@ test "a time that's suggested in a home that has become private can't be shared"
     Sharing { olga, ann, home } = set_up_sharing(home_is_private: false)
     tour = start_tour(ann, [home], is_private: false)
     is_move = each(true, false)
-    if is_move {
-      _ = (answer(olga, "accept"), ann.post("{tour}/stops/{home}/move", start_at("15:00")))
-    }
+    if is_move { _ = (answer(olga, "accept"), tour.move(home, "15:00")) }
 
     set_privacy(olga, home, true)
     expect counter(olga, "13:15").text_at("error") == "time_taken"
@@ -180,7 +178,7 @@ test "a time that's suggested in a home that's no longer private can be shared" 
     _ = start_tour(ann, [home], is_private: false)
     request = open_request(olga)
     set_privacy(olga, home, false)
-    expect plan(rex, start_tour(rex, [home], is_private: false)) == "elm 13:30 requested"
+    expect start_tour(rex, [home], is_private: false).plan() == "elm 13:30 requested"
     expect olga.post("{request}/suggest", start_at("13:00")).text_at("error") == "same_time"
     expect olga.post("{request}/suggest", start_at("13:30")).json_at("booked.is_private") == "false"
   })

@@ -1,7 +1,7 @@
 import server/scenarios { TestClient }
 import ./scenes {
-  answer, counter, inbox, list_home, log_in, manager, new_agent, open_request, plan, sign_up,
-  start_tour, with_data_from_before_reach, with_server,
+  answer, counter, inbox, list_home, log_in, manager, new_agent, open_request, sign_up, start_tour,
+  with_data_from_before_reach, with_server,
 }
 
 with scenarios
@@ -10,7 +10,7 @@ test "the hardest home is asked first, and the others hear nothing yet" {
   with_server(() => {
     (olga, pia, ann) = (sign_up("olga"), sign_up("pia"), new_agent("ann"))
     tour = start_tour(ann, [list_home(olga, "easy"), list_home(pia, "hard", from: "16:30")])
-    expect plan(ann, tour) == "easy 13:00 planned, hard 16:30 requested"
+    expect tour.plan() == "easy 13:00 planned, hard 16:30 requested"
     expect inbox(olga) == "" and olga.get("/inbox?status=planned").int_at("items.size") == 0
     expect inbox(pia) == "hard 16:30 requested"
 
@@ -25,7 +25,7 @@ test "a home whose notice is about to run out is asked at once, for a time that 
   with_server(() => {
     (olga, pia, ann) = (sign_up("olga"), sign_up("pia"), new_agent("ann"))
     homes = [list_home(olga, "slow", notice: 29 * 60 + 10), list_home(pia, "hard", to: "13:30")]
-    expect plan(ann, start_tour(ann, homes)) == "hard 13:00 requested, slow 14:15 requested"
+    expect start_tour(ann, homes).plan() == "hard 13:00 requested, slow 14:15 requested"
   })
 }
 

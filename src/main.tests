@@ -6,8 +6,8 @@ import server/scenarios { anonymous, checkpoint, power_loss, start }
 import server/two_worlds
 import ./bodies { revision_body, start_at, terms_body, tour_body, wish }
 import ./scenes {
-  answer, counter, inbox, list_home, log_in, manager, new_agent, open_request, plan, sign_up,
-  start_tour, with_server,
+  answer, counter, created_tour, inbox, latest_tour, list_home, log_in, manager, new_agent,
+  open_request, sign_up, start_tour, with_server,
 }
 
 with scenarios
@@ -17,7 +17,7 @@ test "agents who ask for one home at once get different times" {
     elm = list_home(sign_up("olga"), "elm", to: "14:00")
     agents = ["ann", "rex", "sue"].map(name => new_agent(name))
     tours = simulate(only: [], () => tasks.map_index(3, i => start_tour(agents[i], [elm])))
-    expect List.filled_by(3, i => plan(agents[i], tours[i])).sorted()
+    expect List.filled_by(3, i => tours[i].plan()).sorted()
       == ["elm 13:00 requested", "elm 13:30 requested", "elm unavailable"]
   })
 }
@@ -33,7 +33,7 @@ test "when two occupants suggest the same time at once, only one is booked" {
     })
 
     expect replies.count(reply => reply.json_at("booked") == "null") == 1
-    expect plan(ann, tour) == "home 16:00 accepted, home no_room"
+    expect tour.plan() == "home 16:00 accepted, home no_room"
   })
 }
 
@@ -43,10 +43,10 @@ test "an acceptance that races a cancellation leaves nothing held" {
     tour = start_tour(ann, [list_home(olga, "elm")])
     request = open_request(olga)
     _ = simulate(only: [], () => {
-      tasks.all(() => olga.post("{request}/accept", ""), () => ann.post("{tour}/cancel", ""))
+      tasks.all(() => olga.post("{request}/accept", ""), () => tour.cancel())
     })
 
-    expect plan(ann, tour) == "elm removed" and inbox(olga) == "elm 13:00 withdrawn"
+    expect tour.plan() == "elm removed" and inbox(olga) == "elm 13:00 withdrawn"
   })
 }
 
@@ -56,16 +56,13 @@ test "a revision that races an acceptance never loses the accepted showing" {
     tour = start_tour(ann, [list_home(olga, "elm")])
     request = open_request(olga)
     (accepted, revised) = simulate(only: [], () => {
-      tasks.all(
-        () => olga.post("{request}/accept", ""),
-        () => ann.patch(tour, revision_body(start: "14:00")),
-      )
+      tasks.all(() => olga.post("{request}/accept", ""), () => tour.revise(start: "14:00"))
     })
 
     if accepted.status() == 200 {
-      expect revised.text_at("error") == "accepted_stop" and plan(ann, tour) == "elm 13:00 accepted"
+      expect revised.text_at("error") == "accepted_stop" and tour.plan() == "elm 13:00 accepted"
     } else {
-      expect accepted.text_at("error") == "not_open" and plan(ann, tour) == "elm 14:00 requested"
+      expect accepted.text_at("error") == "not_open" and tour.plan() == "elm 14:00 requested"
     }
   })
 }
@@ -77,10 +74,7 @@ test "a slower speed that races an acceptance always leaves time to drive" {
     _ = answer(olga, "accept")
     request = open_request(olga)
     (accepted, revised) = simulate(only: [], () => {
-      tasks.all(
-        () => olga.post("{request}/accept", ""),
-        () => ann.patch(tour, revision_body(speed_kph: 20)),
-      )
+      tasks.all(() => olga.post("{request}/accept", ""), () => tour.revise(speed_kph: 20))
     })
 
     (refused, code, speed, elm) = if accepted.status() == 200 {
@@ -89,8 +83,8 @@ test "a slower speed that races an acceptance always leaves time to drive" {
       (accepted, "not_open", 20, "13:50 requested")
     }
 
-    expect refused.text_at("error") == code and ann.get(tour).int_at("speed_kph") == speed
-    expect plan(ann, tour) == "oak 13:00 accepted, elm {elm}"
+    expect refused.text_at("error") == code and tour.get().int_at("speed_kph") == speed
+    expect tour.plan() == "oak 13:00 accepted, elm {elm}"
   })
 }
 
@@ -100,15 +94,15 @@ test "a revision or a retry that races the end of its agent's approval is saved 
     tour = start_tour(ann, [list_home(olga, "elm")])
     elm = counter(olga, "12:00").text_at("request.home")
     (method, path, body, asked) = each(
-      ("PATCH", tour, revision_body(start: "12:00"), "elm 12:00 requested"),
-      ("POST", "{tour}/stops/{elm}/retry", "", "elm 13:30 requested"),
+      ("PATCH", tour.path, revision_body(start: "12:00"), "elm 12:00 requested"),
+      ("POST", "{tour.path}/stops/{elm}/retry", "", "elm 13:30 requested"),
     )
 
     (_, reply) = simulate(only: [], () => {
       tasks.all(() => meg.delete("/agents/ann"), () => ann.call(method, path, body))
     })
 
-    expect (reply.status(), plan(ann, tour))
+    expect (reply.status(), tour.plan())
       == if reply.status() == 403 { (403, "elm unavailable") } else { (200, asked) }
   })
 }
@@ -117,7 +111,7 @@ test "a tour or a move that races the end of its agent's approval is saved whole
   with_server(() => {
     (meg, olga, ann) = (manager(), sign_up("olga"), new_agent("ann"))
     (elm, oak) = (list_home(olga, "elm"), list_home(olga, "oak"))
-    move = "{start_tour(ann, [elm])}/stops/{elm}/move"
+    move = "{start_tour(ann, [elm]).path}/stops/{elm}/move"
     _ = answer(olga, "accept")
     (path, body, asked) = each(
       ("/tours", tour_body([oak]), "oak 13:00 requested"),
@@ -147,11 +141,11 @@ test "whatever fails, an answer is saved whole, and a retry doesn't apply it twi
       ("elm 13:00 requested, oak 13:35 planned", "elm 13:10 accepted, oak 13:45 requested")
 
     reply = simulate(() => retrying.post(path, start_at("13:10")))
-    expect plan(ann, tour) == after or (plan(ann, tour) == before and reply.end is not :status(200))
+    expect tour.plan() == after or (tour.plan() == before and reply.end is not :status(200))
     expect retrying.post(path, start_at("13:10")).status() == 200
     power_loss()
     start([])
-    expect plan(ann, tour) == after and inbox(pia) == "oak 13:45 requested"
+    expect tour.plan() == after and inbox(pia) == "oak 13:45 requested"
   })
 }
 
@@ -181,10 +175,7 @@ test "occupants and rivals can't tell who the buyer is, or where else the tour g
     _ = (answer(olga, "accept"), start_tour(rex, [elm, oak, ash]))
     for client in [rex, olga] {
       _ = client.post("{open_request(olga)}/suggest", start_at("16:30"))
-      _ = client.patch(
-        "/tours/{ann.get("/tours").text_at("items.0.id")}",
-        revision_body(start: "12:00"),
-      )
+      _ = latest_tour(ann).by(client).revise(start: "12:00")
     }
   })
 }
@@ -205,11 +196,11 @@ fn set_up_customer(name: Str) -> Customer {
   (meg, member, spare) = (manager(), sign_up(name), log_in(name))
   _ = meg.put("/agents/{name}", "")
   homes = List.filled_by(4, i => list_home(member, "{i} {name} St"))
-  tour = "/tours/{member.post("/tours", tour_body(homes, buyer: "{name} Buyer")).text_at("id")}"
+  tour = created_tour(member, member.post("/tours", tour_body(homes, buyer: "{name} Buyer")))
   accepted = answer(member, "accept").text_at("home")
   _ = member.post("{open_request(member)}/suggest", start_at("15:00"))
-  _ = member.post("{tour}/stops/{accepted}/move", start_at("16:30"))
-  _ = member.patch(tour, revision_body(start: "12:00", homes: homes.map(home => wish(home))))
+  _ = tour.move(accepted, "16:30")
+  _ = tour.revise(start: "12:00", homes: homes.map(home => wish(home)))
   _ = member.put("/homes/{homes[0]}/terms", terms_body("12:00", "17:00"))
   Customer {
     people: [member],

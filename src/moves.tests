@@ -1,13 +1,13 @@
 import server/scenarios { Reply, TestClient, becomes_true, move_clock }
-import ./bodies { start_at, terms_body }
+import ./bodies { terms_body }
 import ./scenes {
-  answer, counter, inbox, list_home, new_agent, open_request, plan, refusal, set_clock, sign_up,
+  TestTour, answer, counter, inbox, list_home, new_agent, open_request, refusal, set_clock, sign_up,
   start_tour, with_server,
 }
 
 with scenarios
 
-data Cast { olga: TestClient, pia: TestClient, ann: TestClient, elm: Text, tour: Text }
+data Cast { olga: TestClient, pia: TestClient, ann: TestClient, elm: Text, tour: TestTour }
 
 // Olga has accepted 13:00 at elm, and Pia has been asked for 13:35 at oak.
 fn set_up() -> Cast {
@@ -19,9 +19,9 @@ fn set_up() -> Cast {
   Cast { olga, pia, ann, elm, tour }
 }
 
-fn Cast.move_to(self, time: Str) -> Reply { @ann.post("{@tour}/stops/{@elm}/move", start_at(time)) }
+fn Cast.move_to(self, time: Str) -> Reply { @tour.move(@elm, time) }
 
-fn Cast.plan(self) -> Text { plan(@ann, @tour) }
+fn Cast.plan(self) -> Text { @tour.plan() }
 
 test "a showing moves only once its occupant accepts, and both times are held until then" {
   with_server(() => {
@@ -34,7 +34,7 @@ test "a showing moves only once its occupant accepts, and both times are held un
     _ = answer(cast.olga, "accept")
     expect cast.plan() == "oak 13:35 requested, elm 15:00 accepted"
     expect inbox(cast.olga) == "elm 13:00 moved, elm 15:00 accepted"
-    expect plan(rex, start_tour(rex, [cast.elm])) == "elm 13:00 requested"
+    expect start_tour(rex, [cast.elm]).plan() == "elm 13:00 requested"
   })
 }
 
@@ -55,14 +55,14 @@ test "a request to move expires when the showing begins" {
     oak = list_home(olga, "oak", latitude: 51.50)
     set_clock("09:00")
     tour = start_tour(ann, [oak])
-    _ = (answer(olga, "accept"), ann.post("{tour}/stops/{oak}/move", start_at("15:00")))
+    _ = (answer(olga, "accept"), tour.move(oak, "15:00"))
     request = open_request(olga)
     expect olga.get(request).text_at("answer_by") == "2027-03-02T13:00:00Z"
 
     set_clock("13:01")
     expect becomes_true(5s, () => olga.get(request).text_at("status") == "expired")
     expect refusal(() => olga.post("{request}/accept", "")) == "409 not_open"
-    expect plan(ann, tour) == "oak 13:00 accepted" and not ann.get(tour).contains("moving_to")
+    expect tour.plan() == "oak 13:00 accepted" and not tour.get().contains("moving_to")
   })
 }
 
@@ -99,16 +99,15 @@ test "calling off a showing also ends the request to move it" {
 test "a move needs an accepted showing, and a time that the home and the tour can both make" {
   with_server(() => {
     (cast, rex) = (set_up(), new_agent("rex"))
-    oak = cast.ann.get(cast.tour).text_at("stops.1.home")
-    expect cast.ann.post("{cast.tour}/stops/{oak}/move", start_at("15:00")).text_at("error")
-      == "not_accepted"
-    expect rex.post("{cast.tour}/stops/{cast.elm}/move", start_at("15:00")).status() == 404
+    oak = cast.tour.get().text_at("stops.1.home")
+    expect cast.tour.move(oak, "15:00").text_at("error") == "not_accepted"
+    expect cast.tour.by(rex).move(cast.elm, "15:00").status() == 404
     _ = answer(cast.pia, "accept")
     expect cast.move_to("13:00").text_at("error") == "same_time"
     expect cast.move_to("14:09").text_at("error") == "no_room"
     expect cast.move_to("15:31").text_at("error") == "unavailable"
 
-    expect plan(rex, start_tour(rex, [cast.elm])) == "elm 13:30 requested"
+    expect start_tour(rex, [cast.elm]).plan() == "elm 13:30 requested"
     expect cast.move_to("13:01").text_at("error") == "unavailable"
     _ = cast.olga.put("/homes/{cast.elm}/terms", terms_body("13:00", "16:00", notice: 48 * 60))
     expect cast.move_to("15:00").text_at("error") == "unavailable"
@@ -126,7 +125,7 @@ test "an occupant is asked to move at most 20 times" {
 test "a home whose only time is kept for a move is left out for lack of room, and comes back" {
   with_server(() => {
     cast = set_up()
-    oak = cast.ann.get(cast.tour).text_at("stops.1.home")
+    oak = cast.tour.get().text_at("stops.1.home")
     _ = cast.pia.put("/homes/{oak}/terms", terms_body("13:35", "14:05"))
     _ = cast.move_to("13:35")
     expect cast.plan() == "elm 13:00 accepted, oak no_room"

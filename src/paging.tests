@@ -1,6 +1,6 @@
 import server/scenarios { Reply, move_clock }
-import ./bodies { Hours, revision_body, terms_with }
-import ./scenes { list_home, new_agent, sign_up, start_tour, with_server }
+import ./bodies { Hours, terms_with }
+import ./scenes { TestTour, list_home, new_agent, sign_up, start_tour, with_server }
 
 with scenarios
 
@@ -30,8 +30,8 @@ test "tours are listed latest first, and requests newest first" {
       expect days(first) == on_first and days(last) == on_last and last.json_at("next") == "null"
     }
 
-    earliest = "/tours/{ann.get("/tours").text_at("items.2.id")}"
-    _ = ann.patch(earliest, revision_body("2027-03-12T13:00:00Z", "2027-03-12T17:00:00Z"))
+    earliest = TestTour { agent: ann, path: "/tours/{ann.get("/tours").text_at("items.2.id")}" }
+    _ = earliest.revise("2027-03-12T13:00:00Z", "2027-03-12T17:00:00Z")
     expect days(ann.get("/tours")) == "12, 11, 10"
   })
 }

@@ -1,9 +1,9 @@
 // Plays scenes in two worlds that differ in a secret, and compares all that outsiders are sent.
 import server/scenarios { Reply, TestClient, anonymous, move_clock, wait }
 import server/two_worlds
-import ./bodies { home_body, revision_body, start_at, terms_body, tour_body }
+import ./bodies { home_body, start_at, terms_body, tour_body }
 import ./scenes {
-  answer, counter, inbox, list_home, new_agent, open_request, plan, sign_up, start_tour,
+  answer, counter, inbox, latest_tour, list_home, new_agent, open_request, sign_up, start_tour,
   with_server,
 }
 
@@ -15,12 +15,12 @@ type Fate = moved | countered | declined | called_off | removed | expired
 // Takes the stop at `home` to its fate, and calls `look` after each step. Its occupant has been
 // asked for 15:00.
 fn meet(fate: Fate, occupant: TestClient, agent: TestClient, home: Str, look: fn()) {
-  stop = "/tours/{agent.get("/tours").text_at("items.0.id")}/stops/{home}"
+  tour = latest_tour(agent)
   request = open_request(occupant)
   if fate is :moved | :called_off | :removed {
     _ = answer(occupant, "accept")
     look()
-    expect agent.post("{stop}/move", start_at("15:30")).status() == 200
+    expect tour.move(home, "15:30").status() == 200
     look()
   }
 
@@ -28,7 +28,7 @@ fn meet(fate: Fate, occupant: TestClient, agent: TestClient, home: Str, look: fn
     :moved => _ = answer(occupant, "accept")
     :countered => expect counter(occupant, "16:15").text_at("booked.status") == "accepted"
     :declined | :called_off => expect occupant.post("{request}/decline", "").status() == 200
-    :removed => expect agent.delete(stop).status() == 200
+    :removed => expect tour.remove(home).status() == 200
     :expired => move_clock(24h + 1m)
   }
 
@@ -57,10 +57,8 @@ fn try_every_answer(callers: [TestClient], occupant: TestClient) {
 
 // Has the caller try to change a stop of the agent's tour.
 fn try_to_change(caller: TestClient, agent: TestClient, home: Str) {
-  tour = agent.get("/tours").text_at("items.0.id")
-  _ = caller.post("/tours/{tour}/stops/{home}/move", start_at("15:00"))
-  _ = caller.post("/tours/{tour}/stops/{home}/retry", "")
-  _ = caller.patch("/tours/{tour}", revision_body(start: "12:00"))
+  tour = latest_tour(agent).by(caller)
+  _ = (tour.move(home, "15:00"), tour.retry(home), tour.revise(start: "12:00"))
 }
 
 // An agent who asks for a home finds out which of its times are free. So the same times are held in
@@ -88,7 +86,7 @@ test "what happens at another home doesn't show whether it's on the same tour" {
     meet(fate, pia, agent, oak, () => _ = (olga.get("/inbox"), rex.get("/tours")))
     own = start_tour(rex, [oak, elm, ash])
     try_every_answer([rex, olga], olga)
-    _ = (rex.delete("{own}/stops/{ash}"), rex.post("{own}/stops/{ash}/retry", ""))
+    _ = (own.remove(ash), own.retry(ash))
     for caller in [rex, olga] { try_to_change(caller, ann, elm) }
   })
 }
@@ -133,11 +131,7 @@ test "an occupant isn't told whether a request was withdrawn by the agent or for
       owner: ann,
       outsiders: [olga],
       () => counter(pia, "13:00"),
-      () => if is_canceled {
-        ann.post("{tour}/cancel", "")
-      } else {
-        ann.delete("{tour}/stops/{elm}")
-      },
+      () => if is_canceled { tour.cancel() } else { tour.remove(elm) },
     )
 
     expect olga.get("/inbox").text_at("items.0.status") == "withdrawn"
@@ -176,7 +170,7 @@ test "someone who isn't an agent can't tell which times are held at other people
     (elm, oak) = (list_home(olga, "elm"), list_home(pia, "oak", to: "13:30"))
     tour = start_tour(sue, [elm])
     _ = worlds.secretly(owner: ann, outsiders: [olga], () => tour_of(ann, [oak]))
-    _ = (tour_of(olga, [oak]), olga.post("{tour}/stops/{oak}/move", start_at("13:00")))
+    _ = (tour_of(olga, [oak]), tour.by(olga).move(oak, "13:00"))
     _ = olga.put("/homes/{oak}/terms", terms_body("13:00", "17:00"))
     try_every_answer([olga], olga)
   })
@@ -205,7 +199,7 @@ test "an occupant can't find the tour's other homes by planning a tour of their 
     (olga, pia, ann) = (sign_up("olga"), sign_up("pia"), new_agent("ann"))
     (elm, oak) = (list_home(olga, "elm", to: "13:30"), list_home(pia, "oak", to: "15:00"))
     tour = start_tour(ann, [elm, oak])
-    expect plan(ann, tour) == "elm 13:00 requested, oak 13:35 planned"
+    expect tour.plan() == "elm 13:00 requested, oak 13:35 planned"
 
     probe = tour_body([oak], "13:35", "14:05")
     (reply, own_tours) = (olga.post("/tours", probe), olga.get("/tours"))
@@ -214,7 +208,7 @@ test "an occupant can't find the tour's other homes by planning a tour of their 
     expect olga.get("/tours").body == own_tours.body
     expect reply.status() == 403 and reply.text_at("error") == "not_agent"
     expect olga.post("/tours", each(probe, tour_body(["nowhere"]))).body == reply.body
-    expect plan(ann, tour) == "oak 13:00 requested, elm declined"
+    expect tour.plan() == "oak 13:00 requested, elm declined"
   })
 }
 
@@ -224,9 +218,9 @@ test "an occupant who's also an agent can see another home freed when their requ
     (olga, pia, ann) = (new_agent("olga"), sign_up("pia"), new_agent("ann"))
     (elm, oak) = (list_home(olga, "elm", to: "13:30"), list_home(pia, "oak", from: "16:30"))
     (tour, probe) = (start_tour(ann, [elm, oak]), start_tour(olga, [oak]))
-    expect plan(olga, probe) == "oak unavailable"
-    _ = ann.post("{tour}/cancel", "")
+    expect probe.plan() == "oak unavailable"
+    _ = tour.cancel()
     wait(3s)
-    expect inbox(olga) == "elm 13:00 withdrawn" and plan(olga, probe) == "oak 16:30 requested"
+    expect inbox(olga) == "elm 13:00 withdrawn" and probe.plan() == "oak 16:30 requested"
   })
 }

@@ -2,11 +2,11 @@ import json
 import server/scenarios {
   Reply, TestClient, becomes_true, day, move_clock, power_loss, stored_rows, wait, write_file,
 }
-import ./bodies { revision_body, start_at, tour_body }
+import ./bodies { tour_body }
 import ./main
 import ./scenes {
-  answer, counter, inbox, list_home, log_in, manager, new_agent, open_request, plan, refusal,
-  set_clock, sign_up, start_tour, with_server,
+  TestTour, answer, counter, inbox, latest_tour, list_home, log_in, manager, new_agent,
+  open_request, refusal, set_clock, sign_up, start_tour, with_server,
 }
 
 with scenarios
@@ -18,7 +18,7 @@ data Cast {
   elm: Text,
   oak: Text,
   ash: Text,
-  tour: Text,
+  tour: TestTour,
 }
 
 // Ann's tour has elm and oak, and not ash. Pia has accepted 13:00 at oak, and Olga has been asked
@@ -29,16 +29,16 @@ fn set_up() -> Cast {
   ash = list_home(pia, "ash", from: "14:30", to: "15:00")
   tour = start_tour(ann, [elm, oak])
   _ = answer(pia, "accept")
-  expect plan(ann, tour) == "oak 13:00 accepted, elm 13:35 requested"
+  expect tour.plan() == "oak 13:00 accepted, elm 13:35 requested"
   Cast { olga, pia, ann, elm, oak, ash, tour }
 }
 
-fn Cast.plan(self) -> Text { plan(@ann, @tour) }
+fn Cast.plan(self) -> Text { @tour.plan() }
 
-fn Cast.retry(self, home: Str) -> Reply { @ann.post("{@tour}/stops/{home}/retry", "") }
+fn Cast.retry(self, home: Str) -> Reply { @tour.retry(home) }
 
 // Sends these members of a revision, such as `end("17:15")`.
-fn Cast.revise(self, members: [Text]) -> Reply { @ann.patch(@tour, "\{{members.join(",")}}") }
+fn Cast.revise(self, members: [Text]) -> Reply { @tour.patch("\{{members.join(",")}}") }
 
 fn start(time: Str, date: Str = "03-02") -> Text { "\"start\":\"2027-{date}T{time}:00Z\"" }
 
@@ -55,11 +55,9 @@ fn homes(list: [Text]) -> Text { "\"homes\":[{list.join(",")}]" }
 // Sends a new list of homes, with no lengths.
 fn Cast.relist(self, ids: [Text]) -> Reply { @revise([homes(ids.map(id => wish(id)))]) }
 
-fn Cast.move(self, home: Str, time: Str) -> Reply {
-  @ann.post("{@tour}/stops/{home}/move", start_at(time))
-}
+fn Cast.move(self, home: Str, time: Str) -> Reply { @tour.move(home, time) }
 
-fn Cast.remove(self, home: Str) { expect @ann.delete("{@tour}/stops/{home}").status() == 200 }
+fn Cast.remove(self, home: Str) { expect @tour.remove(home).status() == 200 }
 
 test "a retry brings back a home that was removed, or whose request has just run out" {
   with_server(() => {
@@ -67,7 +65,7 @@ test "a retry brings back a home that was removed, or whose request has just run
     (first, ending) = (open_request(cast.olga), each("withdrawn", "expired"))
     if ending == "withdrawn" { cast.remove(cast.elm) } else { move_clock(24h + 1m) }
     reply = cast.retry(cast.elm)
-    expect reply.status() == 200 and reply.body == cast.ann.get(cast.tour).body
+    expect reply.status() == 200 and reply.body == cast.tour.get().body
     expect cast.plan() == "oak 13:00 accepted, elm 13:35 requested"
     expect cast.olga.get(first).text_at("status") == ending and open_request(cast.olga) != first
   })
@@ -78,14 +76,14 @@ test "a retried home comes back at its rank, and may still find no room" {
     (olga, ann) = (sign_up("olga"), new_agent("ann"))
     (best, worse) = (list_home(olga, "best", to: "13:30"), list_home(olga, "worse", to: "13:30"))
     tour = start_tour(ann, [best, worse])
-    _ = ann.post("{tour}/cancel", "")
+    _ = tour.cancel()
     for (home, planned) in [
       (worse, "worse 13:00 requested, best removed"),
       (best, "best 13:00 requested, worse no_room"),
       (worse, "best 13:00 requested, worse no_room"),
     ] {
-      expect ann.post("{tour}/stops/{home}/retry", "").status() == 200
-      expect plan(ann, tour) == planned
+      expect tour.retry(home).status() == 200
+      expect tour.plan() == planned
     }
   })
 }
@@ -183,8 +181,10 @@ test "only a tour's own agent can change it, while they're approved and until it
   with_server(() => {
     (cast, rex) = (set_up(), new_agent("rex"))
     cast.remove(cast.elm)
-    (method, path, body) =
-      each(("POST", "{cast.tour}/stops/{cast.elm}/retry", ""), ("PATCH", cast.tour, "\{}"))
+    (method, path, body) = each(
+      ("POST", "{cast.tour.path}/stops/{cast.elm}/retry", ""),
+      ("PATCH", cast.tour.path, "\{}"),
+    )
 
     expect refusal(() => rex.call(method, path, body)) == "404 not_found"
     _ = manager().delete("/agents/ann")
@@ -205,7 +205,7 @@ test "an open request stays open while it's wholly in the window" {
   with_server(() => {
     cast = set_up()
     request = open_request(cast.olga)
-    expect cast.revise([start("12:00"), end("14:05")]).body == cast.ann.get(cast.tour).body
+    expect cast.revise([start("12:00"), end("14:05")]).body == cast.tour.get().body
     expect open_request(cast.olga) == request
     expect cast.revise([end("14:04")]).text_at("start") == "2027-03-02T12:00:00Z"
     expect cast.plan() == "oak 13:00 accepted, elm no_room"
@@ -249,10 +249,10 @@ test "a pending move stays while it's in the window, and then its time goes to a
     (cast, rex) = (set_up(), new_agent("rex"))
     _ = (answer(cast.olga, "accept"), cast.move(cast.elm, "16:30"), cast.revise([start("12:00")]))
     rival = start_tour(rex, [cast.elm], "16:30", "17:00")
-    expect plan(rex, rival) == "elm unavailable"
+    expect rival.plan() == "elm unavailable"
     _ = cast.revise([end("16:59")])
     expect cast.plan() == "oak 13:00 accepted, elm 13:35 accepted"
-    expect becomes_true(5s, () => plan(rex, rival) == "elm 16:30 requested")
+    expect becomes_true(5s, () => rival.plan() == "elm 16:30 requested")
     expect inbox(cast.olga) == "elm 13:35 accepted, elm 16:30 requested, elm 16:30 withdrawn"
   })
 }
@@ -262,6 +262,7 @@ fn Cast.skip(edit self, days: Int) {
   move_clock(day * days)
   wait(5s)
   (@olga, @pia, @ann) = (log_in("olga"), log_in("pia"), log_in("ann"))
+  @tour = @tour.by(@ann)
 }
 
 test "a tour that's put off outlasts its old requests, and still counts them and their declines" {
@@ -295,9 +296,9 @@ test "a home that's left off disappears, and its time goes to a waiting tour" {
     rival = start_tour(rex, [cast.elm], "13:35", "14:05")
     reply = cast.relist([cast.ash, cast.oak])
     expect not reply.contains(cast.elm) and cast.plan() == "oak 13:00 accepted, ash 14:30 requested"
-    expect becomes_true(5s, () => plan(rex, rival) == "elm 13:35 requested")
+    expect becomes_true(5s, () => rival.plan() == "elm 13:35 requested")
     expect refusal(() => cast.retry(cast.elm)) == "404 not_found"
-    expect refusal(() => cast.ann.delete("{cast.tour}/stops/{cast.elm}")) == "404 not_found"
+    expect refusal(() => cast.tour.remove(cast.elm)) == "404 not_found"
   })
 }
 
@@ -416,11 +417,11 @@ test "a new length loses a request for good, if it's too late to give notice of 
     oak = list_home(olga, "oak", latitude: 51.50, notice: 1_440)
     move_clock(3h)
     tour = start_tour(ann, [oak])
-    expect plan(ann, tour) == "oak 13:00 requested"
+    expect tour.plan() == "oak 13:00 requested"
     set_clock("09:00")
     for minutes in [25, 30] {
-      expect ann.patch(tour, "\{{homes([wish(oak, minutes)])}}").status() == 200
-      expect plan(ann, tour) == "oak unavailable" and inbox(olga) == "oak 13:00 withdrawn"
+      expect tour.patch("\{{homes([wish(oak, minutes)])}}").status() == 200
+      expect tour.plan() == "oak unavailable" and inbox(olga) == "oak 13:00 withdrawn"
     }
   })
 }
@@ -458,7 +459,7 @@ test "a tour is revised and retried, from a late suggestion to the end of its ag
     expect refusal(() => cast.retry(ash)) == "404 not_found"
 
     // None of these changes anything.
-    before = (ann.get(tour).body, olga.get("/inbox").body, pia.get("/inbox").body)
+    before = (tour.get().body, olga.get("/inbox").body, pia.get("/inbox").body)
     for (member, refused) in [
       (start("13:10"), "409 accepted_stop"),
       (homes([wish(elm), wish(ash)]), "409 accepted_stop"),
@@ -471,7 +472,7 @@ test "a tour is revised and retried, from a late suggestion to the end of its ag
     }
 
     expect cast.revise([]).status() == 200
-    expect (ann.get(tour).body, olga.get("/inbox").body, pia.get("/inbox").body) == before
+    expect (tour.get().body, olga.get("/inbox").body, pia.get("/inbox").body) == before
 
     // Ash only gets elm's time once it's ranked higher.
     request = open_request(olga)
@@ -496,16 +497,16 @@ test "a tour is revised and retried, from a late suggestion to the end of its ag
     // The time of a move that no longer fits goes to Rex.
     _ = (answer(olga, "accept"), cast.revise([end("17:00")]), cast.move(elm, "16:00"))
     (move, rival) = (open_request(olga), start_tour(rex, [elm], "16:00", "16:30"))
-    expect plan(rex, rival) == "elm unavailable"
+    expect rival.plan() == "elm unavailable"
     _ = cast.revise([end("16:15")])
     expect olga.get(move).text_at("status") == "withdrawn"
     expect cast.plan() == "oak 13:00 accepted, elm 14:35 accepted, ash declined"
-    expect becomes_true(5s, () => plan(rex, rival) == "elm 16:00 requested")
+    expect becomes_true(5s, () => rival.plan() == "elm 16:00 requested")
 
     _ = manager().delete("/agents/ann")
     for (agent, refused) in [(rex, "404 not_found"), (ann, "403 not_agent")] {
-      expect refusal(() => agent.patch(tour, revision_body(start: "12:00"))) == refused
-      expect refusal(() => agent.post("{tour}/stops/{ash}/retry", "")) == refused
+      expect refusal(() => tour.by(agent).revise(start: "12:00")) == refused
+      expect refusal(() => tour.by(agent).retry(ash)) == refused
     }
   })
 }
@@ -520,7 +521,7 @@ test "a tour from before revisions can be revised, and knows which times were tu
     (olga, pia, ann) = (log_in("olga"), log_in("pia"), log_in("ann"))
     shown = ann.get("/tours")
     (elm, oak) = (shown.text_at("items.0.left_out.0.home"), shown.text_at("items.0.stops.0.home"))
-    cast = Cast { olga, pia, ann, elm, oak, ash: "", tour: "/tours/{shown.text_at("items.0.id")}" }
+    cast = Cast { olga, pia, ann, elm, oak, ash: "", tour: latest_tour(ann) }
 
     _ = cast.retry(elm)
     expect cast.plan() == "oak 13:00 accepted, elm 14:05 requested"

@@ -4,7 +4,7 @@ import time
 import server/scenarios {
   Reply, TestClient, anonymous, as_user, checkpoint, move_clock, stored_rows,
 }
-import ./bodies { home_body, start_at, terms_body, timestamp, tour_body }
+import ./bodies { Wish, home_body, revision_body, start_at, terms_body, timestamp, tour_body, wish }
 import ./main
 
 pub fn with_server(scene: fn()) {
@@ -58,7 +58,10 @@ pub fn list_home(
   occupant.post("/homes", home_body(address, terms, latitude, F64(step) * 0.0449)).text_at("id")
 }
 
-// Returns the tour's path.
+// A tour, and the member who acts on it. Each method that sends a change returns the reply, whether
+// or not it's a refusal.
+pub data TestTour { agent: TestClient, path: Text }
+
 pub fn start_tour(
   agent: TestClient,
   homes: [Text],
@@ -66,14 +69,53 @@ pub fn start_tour(
   end: Str = "17:00",
   speed_kph: Int? = none,
   is_private: Bool = true,
-) -> Text {
+) -> TestTour {
   body = tour_body(homes, start, end, speed_kph: speed_kph, is_private: is_private)
-  "/tours/{agent.post("/tours", body).text_at("id")}"
+  created_tour(agent, agent.post("/tours", body))
 }
 
+pub fn created_tour(agent: TestClient, reply: Reply) -> TestTour {
+  TestTour { agent, path: "/tours/{reply.text_at("id")}" }
+}
+
+// The agent's tour that starts last.
+pub fn latest_tour(agent: TestClient) -> TestTour {
+  TestTour { agent, path: "/tours/{agent.get("/tours").text_at("items.0.id")}" }
+}
+
+// The same tour, for another member to act on.
+pub fn TestTour.by(self, member: TestClient) -> TestTour { TestTour { ..self, agent: member } }
+
+pub fn TestTour.get(self) -> Reply { @agent.get(@path) }
+
+pub fn TestTour.patch(self, body: Str) -> Reply { @agent.patch(@path, body) }
+
+pub fn TestTour.revise(
+  self,
+  start: Str? = none,
+  end: Str? = none,
+  take homes: List<Wish>? = none,
+  speed_kph: Int? = none,
+) -> Reply {
+  @patch(revision_body(start, end, homes, speed_kph))
+}
+
+// Sends a new list of homes, with no lengths.
+pub fn TestTour.relist(self, homes: [Text]) -> Reply { @revise(homes: homes.map(it => wish(it))) }
+
+pub fn TestTour.move(self, home: Str, time: Str) -> Reply {
+  @agent.post("{@path}/stops/{home}/move", start_at(time))
+}
+
+pub fn TestTour.retry(self, home: Str) -> Reply { @agent.post("{@path}/stops/{home}/retry", "") }
+
+pub fn TestTour.remove(self, home: Str) -> Reply { @agent.delete("{@path}/stops/{home}") }
+
+pub fn TestTour.cancel(self) -> Reply { @agent.post("{@path}/cancel", "") }
+
 // Sums up a tour, as in "elm 13:00 accepted, oak declined".
-pub fn plan(agent: TestClient, tour: Str) -> Text {
-  shown = agent.get(tour)
+pub fn TestTour.plan(self) -> Text {
+  shown = @get()
   var lines = List<Text>()
   for i in 0..shown.int_at("stops.size") {
     (address, start) = (shown.text_at("stops.{i}.address"), shown.text_at("stops.{i}.start"))

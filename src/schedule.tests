@@ -1,10 +1,12 @@
 import server/scenarios { TestClient, wait }
 import ./bodies { Hours, terms_body, terms_with }
-import ./scenes { answer, counter, list_home, new_agent, plan, sign_up, start_tour, with_server }
+import ./scenes {
+  TestTour, answer, counter, list_home, new_agent, sign_up, start_tour, with_server,
+}
 
 with scenarios
 
-data Cast { olga: TestClient, ann: TestClient, own: Text, tour: Text }
+data Cast { olga: TestClient, ann: TestClient, own: Text, tour: TestTour }
 
 // Ann's tour has Olga's home, which is open for its first and last half hour, and one of her own.
 fn set_up(is_own_better: Bool) -> Cast {
@@ -35,7 +37,7 @@ test "an agent can't have an occupant asked without end, by changing another hom
     cast = set_up(is_own_better)
     cast.pester(30)
     expect cast.olga.get("/inbox").int_at("items.size") == 20
-    expect plan(cast.ann, cast.tour) == ending
+    expect cast.tour.plan() == ending
   })
 }
 
@@ -49,6 +51,6 @@ test "an occupant can still accept the last request, or suggest another time" {
       ("13:05", "own 13:00 requested, elm asked_too_often"),
     )
     _ = if time == "" { answer(cast.olga, "accept") } else { counter(cast.olga, time) }
-    expect plan(cast.ann, cast.tour) == ending
+    expect cast.tour.plan() == ending
   })
 }

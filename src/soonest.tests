@@ -1,15 +1,15 @@
 // New times during a tour. From oak, it's a drive of 23 minutes to elm or to ash, and 59 to far.
 // Elm is 41 minutes from ash.
 import server/scenarios { Reply, TestClient, power_loss, start }
-import ./bodies { revision_body, start_at, wish }
+import ./bodies { revision_body, wish }
 import ./scenes {
-  answer, counter, inbox, list_home, log_in, new_agent, plan, set_clock, sign_up, start_tour,
-  with_data_from_before_reach, with_server,
+  TestTour, answer, counter, inbox, latest_tour, list_home, log_in, new_agent, set_clock, sign_up,
+  start_tour, with_data_from_before_reach, with_server,
 }
 
 with scenarios
 
-data Cast { olga: TestClient, ann: TestClient, oak: Text, tour: Text }
+data Cast { olga: TestClient, ann: TestClient, oak: Text, tour: TestTour }
 
 // At 09:00 on the day, Ann plans oak and then these homes, and Olga accepts 13:00 at oak.
 fn set_up(others: [Text], end: Str = "17:00") -> Cast {
@@ -21,15 +21,13 @@ fn set_up(others: [Text], end: Str = "17:00") -> Cast {
   Cast { olga, ann, oak, tour }
 }
 
-fn Cast.plan(self) -> Text { plan(@ann, @tour) }
+fn Cast.plan(self) -> Text { @tour.plan() }
 
-fn Cast.revise(self, body: Str) { expect @ann.patch(@tour, body).status() == 200 }
+fn Cast.revise(self, body: Str) { expect @tour.patch(body).status() == 200 }
 
 fn Cast.relist(self, homes: [Text]) { @revise(revision_body(homes: homes.map(home => wish(home)))) }
 
-fn Cast.move(self, home: Str, time: Str) {
-  expect @ann.post("{@tour}/stops/{home}/move", start_at(time)).status() == 200
-}
+fn Cast.move(self, home: Str, time: Str) { expect @tour.move(home, time).status() == 200 }
 
 fn call_off(occupant: TestClient) {
   id = occupant.get("/inbox?status=accepted").text_at("items.0.id")
@@ -57,11 +55,7 @@ test "a new time leaves time to drive from a showing that was called off or take
 
     set_clock("13:55")
     reason = each("declined", "removed")
-    if reason == "declined" {
-      call_off(pia)
-    } else {
-      _ = cast.ann.delete("{cast.tour}/stops/{elm}")
-    }
+    if reason == "declined" { call_off(pia) } else { _ = cast.tour.remove(elm) }
 
     expect cast.plan() == "oak 13:00 accepted, elm {reason}, ash no_room" and inbox(quinn) == ""
 
@@ -169,8 +163,8 @@ test "a suggestion that's booked counts for the other stops at once" {
     far = list_home(pia, "far", latitude: 51.26, to: "13:45")
     set_clock("13:00")
     tour = start_tour(ann, [far, oak])
-    expect plan(ann, tour) == "far 13:15 requested, oak no_room"
-    expect is_booked(counter(pia, "16:00")) and plan(ann, tour) == planned
+    expect tour.plan() == "far 13:15 requested, oak no_room"
+    expect is_booked(counter(pia, "16:00")) and tour.plan() == planned
   })
 }
 
@@ -183,11 +177,11 @@ test "a suggestion isn't booked if the drive from its home would cost a better o
 
     // At 15 km/h the drive takes 112 minutes, so oak has to be asked before far is accepted.
     tour = start_tour(ann, [oak, far], end: "19:00", speed_kph: 15)
-    expect plan(ann, tour) == "oak 14:30 planned, far 18:00 requested"
+    expect tour.plan() == "oak 14:30 planned, far 18:00 requested"
     expect not is_booked(counter(pia, "17:30"))
-    expect plan(ann, tour) == "oak 14:30 requested, far no_room"
+    expect tour.plan() == "oak 14:30 requested, far no_room"
     _ = answer(olga, "accept")
-    expect plan(ann, tour) == "oak 14:30 accepted, far 17:30 requested"
+    expect tour.plan() == "oak 14:30 accepted, far 17:30 requested"
   })
 }
 
@@ -196,7 +190,7 @@ test "a showing that was accepted before the drive counted still counts once it'
     set_clock("13:55")
     call_off(log_in("pia"))
     ann = log_in("ann")
-    tour = "/tours/{ann.get("/tours").text_at("items.0.id")}"
-    expect plan(ann, tour) == "oak 13:00 accepted, elm declined, ash no_room"
+    tour = latest_tour(ann)
+    expect tour.plan() == "oak 13:00 accepted, elm declined, ash no_room"
   })
 }

@@ -1,16 +1,16 @@
 // Showing and changing a tour's speed.
 import json
 import server/scenarios { Reply, TestClient, power_loss, wait, write_file }
-import ./bodies { revision_body, start_at, tour_body_with }
+import ./bodies { revision_body, tour_body_with }
 import ./main
 import ./scenes {
-  answer, counter, inbox, list_home, log_in, manager, new_agent, open_request, plan, refusal,
-  set_clock, sign_up, start_tour, with_server,
+  TestTour, answer, counter, inbox, latest_tour, list_home, log_in, manager, new_agent,
+  open_request, refusal, set_clock, sign_up, start_tour, with_server,
 }
 
 with scenarios
 
-data Cast { olga: TestClient, pia: TestClient, ann: TestClient, tour: Text }
+data Cast { olga: TestClient, pia: TestClient, ann: TestClient, tour: TestTour }
 
 // Oak and elm are 8.9 km apart. Ann gives no speed, and Pia accepts 13:00 at oak.
 fn set_up() -> Cast {
@@ -22,18 +22,18 @@ fn set_up() -> Cast {
   Cast { olga, pia, ann, tour }
 }
 
-fn Cast.plan(self) -> Text { plan(@ann, @tour) }
+fn Cast.plan(self) -> Text { @tour.plan() }
 
 fn Cast.inboxes(self) -> (Text, Text) { (@pia.get("/inbox").body, @olga.get("/inbox").body) }
 
 fn Cast.revise(self, speed: Int? = none, end: Str? = none) {
-  reply = @ann.patch(@tour, revision_body(end: end, speed_kph: speed))
-  expect reply.status() == 200 and reply.body == @ann.get(@tour).body
+  reply = @tour.revise(end: end, speed_kph: speed)
+  expect reply.status() == 200 and reply.body == @tour.get().body
 }
 
 // The itinerary's speed, and the minutes of its first drive.
 fn Cast.speed_and_drive(self) -> (Int, Int) {
-  shown = @ann.get(@tour)
+  shown = @tour.get()
   (shown.int_at("speed_kph"), shown.int_at("stops.1.drive_minutes"))
 }
 
@@ -68,14 +68,14 @@ test "a tour is planned again at each new speed, and keeps the requests that sti
     expect olga.get(request).text_at("status") == "withdrawn" and cast.inboxes().0 == asked.0
     expect cast.plan() == "oak 13:00 accepted, elm 14:15 requested"
     expect cast.speed_and_drive() == (15, 41)
-    slowed = ann.get(tour).body
+    slowed = tour.get().body
     power_loss()
     scenarios.start([])
-    expect ann.get(tour).body == slowed
+    expect tour.get().body == slowed
 
     // The speed stays unless it's sent, and may be sent with a window.
     cast.revise(end: "14:15")
-    expect ann.get(tour).int_at("speed_kph") == 15
+    expect tour.get().int_at("speed_kph") == 15
     expect cast.plan() == "oak 13:00 accepted, elm no_room"
     cast.revise(60)
     expect cast.plan() == "oak 13:00 accepted, elm 13:45 requested"
@@ -96,21 +96,19 @@ test "a tour is planned again at each new speed, and keeps the requests that sti
     }
 
     // None of these changes anything.
-    before = ann.get(tour).body
+    before = tour.get().body
     for speed in ["0", "121", "22.5", `"fast"`, "null"] {
       as_new = ann.post("/tours", tour_body_with("speed_kph", speed))
       revision = json.object().raw("speed_kph", speed).finish()
-      expect refusal(() => ann.patch(tour, revision)) == "400 {as_new.text_at("error")}"
+      expect refusal(() => tour.patch(revision)) == "400 {as_new.text_at("error")}"
     }
 
-    expect refusal(() => ann.patch(tour, revision_body(end: "12:00", speed_kph: 90)))
-      == "400 bad_window"
-    expect refusal(() => ann.patch(tour, `{"speed_kph":90,"is_private":false}`))
-      == "400 unknown_name"
-    expect refusal(() => rex.patch(tour, revision_body(speed_kph: 90))) == "404 not_found"
+    expect refusal(() => tour.revise(end: "12:00", speed_kph: 90)) == "400 bad_window"
+    expect refusal(() => tour.patch(`{"speed_kph":90,"is_private":false}`)) == "400 unknown_name"
+    expect refusal(() => tour.by(rex).revise(speed_kph: 90)) == "404 not_found"
     _ = manager().delete("/agents/ann")
-    expect refusal(() => ann.patch(tour, revision_body(speed_kph: 90))) == "403 not_agent"
-    expect ann.get(tour).body == before and cast.speed_and_drive() == (60, 14)
+    expect refusal(() => tour.revise(speed_kph: 90)) == "403 not_agent"
+    expect tour.get().body == before and cast.speed_and_drive() == (60, 14)
   })
 }
 
@@ -118,13 +116,12 @@ test "a speed that leaves too little time between accepted showings is refused" 
   with_server(() => {
     cast = set_up()
     _ = answer(cast.olga, "accept")
-    expect refusal(() => cast.ann.patch(cast.tour, revision_body(speed_kph: 26)))
-      == "409 accepted_stop"
+    expect refusal(() => cast.tour.revise(speed_kph: 26)) == "409 accepted_stop"
     cast.revise(27)
     expect cast.speed_and_drive() == (27, 25)
 
-    elm = cast.ann.get(cast.tour).text_at("stops.1.home")
-    _ = cast.ann.delete("{cast.tour}/stops/{elm}")
+    elm = cast.tour.get().text_at("stops.1.home")
+    _ = cast.tour.remove(elm)
     cast.revise(1)
     expect cast.plan() == "oak 13:00 accepted, elm removed"
   })
@@ -135,16 +132,15 @@ test "showings that have begun still need time for the drive between them" {
     cast = set_up()
     _ = answer(cast.olga, "accept")
     set_clock("14:00")
-    ann = cast.ann
-    expect refusal(() => ann.patch(cast.tour, revision_body(speed_kph: 26))) == "409 accepted_stop"
-    expect ann.patch(cast.tour, revision_body(speed_kph: 27)).int_at("stops.1.drive_minutes") == 25
+    expect refusal(() => cast.tour.revise(speed_kph: 26)) == "409 accepted_stop"
+    expect cast.tour.revise(speed_kph: 27).int_at("stops.1.drive_minutes") == 25
   })
 }
 
 // The message of an `accepted_stop`.
-fn advice(agent: TestClient, tour: Str, body: Str) -> Text {
-  expect refusal(() => agent.patch(tour, body)) == "409 accepted_stop"
-  agent.patch(tour, body).text_at("message")
+fn advice(tour: TestTour, body: Str) -> Text {
+  expect refusal(() => tour.patch(body)) == "409 accepted_stop"
+  tour.patch(body).text_at("message")
 }
 
 test "a refusal of a speed alone gives the slowest that fits, before or after the showings" {
@@ -160,10 +156,10 @@ test "a refusal of a speed alone gives the slowest that fits, before or after th
       revision_body(speed_kph: 26),
       revision_body(end: "15:00", speed_kph: 1),
     ] {
-      expect advice(ann, tour, body) == "the slowest speed that fits the accepted showings is 27"
+      expect advice(tour, body) == "the slowest speed that fits the accepted showings is 27"
     }
 
-    expect ann.patch(tour, revision_body(speed_kph: 27)).int_at("stops.1.drive_minutes") == 25
+    expect tour.revise(speed_kph: 27).int_at("stops.1.drive_minutes") == 25
   })
 }
 
@@ -172,10 +168,10 @@ test "a refusal only says to take a showing off if that's needed, and can be don
     cast = set_up()
     _ = answer(cast.olga, "accept")
     set_clock("13:10")
-    (ann, speed) = (cast.ann, each(20, 30))
-    expect advice(ann, cast.tour, revision_body(end: "14:24", speed_kph: speed))
+    speed = each(20, 30)
+    expect advice(cast.tour, revision_body(end: "14:24", speed_kph: speed))
       == "take an accepted showing off the tour first"
-    expect advice(ann, cast.tour, revision_body(end: each("13:29", "13:15"), speed_kph: speed))
+    expect advice(cast.tour, revision_body(end: each("13:29", "13:15"), speed_kph: speed))
       == "a showing that has begun has to stay on the tour as it is"
   })
 }
@@ -185,15 +181,13 @@ fn book_at(occupant: TestClient, time: Str) {
   expect counter(occupant, time).text_at("booked.status") == "accepted"
 }
 
-fn Cast.move(self, home: Str, time: Str) -> Reply {
-  @ann.post("{@tour}/stops/{home}/move", start_at(time))
-}
+fn Cast.move(self, home: Str, time: Str) -> Reply { @tour.move(home, time) }
 
 test "a pending move stays while there's time to drive to it, and the next goes by the new speed" {
   with_server(() => {
     cast = set_up()
     book_at(cast.olga, "15:00")
-    elm = cast.ann.get(cast.tour).text_at("stops.1.home")
+    elm = cast.tour.get().text_at("stops.1.home")
     _ = cast.move(elm, "13:55")
     asked = cast.inboxes()
     cast.revise(27)
@@ -287,7 +281,7 @@ test "a tour from before speeds could change shows its speed, and can have it ch
     for (name, bytes) in before_speeds { write_file("data/{name}", bytes) }
     scenarios.start([])
     (olga, pia, ann) = (log_in("olga"), log_in("pia"), log_in("ann"))
-    cast = Cast { olga, pia, ann, tour: "/tours/{ann.get("/tours").text_at("items.0.id")}" }
+    cast = Cast { olga, pia, ann, tour: latest_tour(ann) }
     expect cast.plan() == "oak 13:00 accepted, elm 14:05 requested"
     expect cast.speed_and_drive() == (20, 32)
 

@@ -1,14 +1,14 @@
 // The notice that an occupant needs of a time that they suggested.
 import server/scenarios { Reply, TestClient, move_clock }
-import ./bodies { revision_body, start_at, terms_body, terms_with, wish }
+import ./bodies { revision_body, terms_body, terms_with, wish }
 import ./scenes {
-  answer, counter, inbox, list_home, new_agent, plan, refusal, set_clock, sign_up, start_tour,
+  TestTour, answer, counter, inbox, list_home, new_agent, refusal, set_clock, sign_up, start_tour,
   with_server,
 }
 
 with scenarios
 
-data Cast { olga: TestClient, ann: TestClient, oak: Text, tour: Text }
+data Cast { olga: TestClient, ann: TestClient, oak: Text, tour: TestTour }
 
 // Oak needs a day's notice. At noon on the day before, Olga is asked for 13:00.
 fn set_up() -> Cast {
@@ -16,21 +16,17 @@ fn set_up() -> Cast {
   oak = list_home(olga, "oak", to: "18:00", notice: 1_440)
   move_clock(3h)
   tour = start_tour(ann, [oak])
-  expect plan(ann, tour) == "oak 13:00 requested"
+  expect tour.plan() == "oak 13:00 requested"
   Cast { olga, ann, oak, tour }
 }
 
-fn Cast.plan(self) -> Text { plan(@ann, @tour) }
+fn Cast.plan(self) -> Text { @tour.plan() }
 
-fn Cast.extend(self) {
-  expect @ann.patch(@tour, revision_body(end: "18:00")).status() == 200
-}
+fn Cast.extend(self) { expect @tour.revise(end: "18:00").status() == 200 }
 
-fn Cast.retry(self) {
-  expect @ann.post("{@tour}/stops/{@oak}/retry", "").status() == 200
-}
+fn Cast.retry(self) { expect @tour.retry(@oak).status() == 200 }
 
-fn Cast.move(self, time: Str) -> Reply { @ann.post("{@tour}/stops/{@oak}/move", start_at(time)) }
+fn Cast.move(self, time: Str) -> Reply { @tour.move(@oak, time) }
 
 // On the morning, Olga suggests a time that overruns the tour.
 fn Cast.overrun(self) {
@@ -80,9 +76,9 @@ test "a suggested time waits for its turn, and still needs time for the drive" {
 
     // At noon there's an open request to wait behind.
     set_clock(now)
-    if now == "12:00" { _ = ann.post("{tour}/stops/{oak}/move", start_at("14:00")) }
-    _ = ann.patch(tour, revision_body(end: "18:00"))
-    expect plan(ann, tour) == "oak 13:00 accepted, {planned}"
+    if now == "12:00" { _ = tour.move(oak, "14:00") }
+    _ = tour.revise(end: "18:00")
+    expect tour.plan() == "oak 13:00 accepted, {planned}"
   })
 }
 
@@ -114,7 +110,7 @@ test "a retry also forgets a time that was suggested in answer to a move" {
     cast = set_up()
     _ = (answer(cast.olga, "accept"), cast.move("14:00"))
     expect counter(cast.olga, "16:45").json_at("booked") == "null"
-    _ = cast.ann.delete("{cast.tour}/stops/{cast.oak}")
+    _ = cast.tour.remove(cast.oak)
     cast.retry()
     _ = answer(cast.olga, "accept")
     set_clock("09:00")
@@ -130,11 +126,11 @@ test "a suggested time is asked for at a home with no hours, until a longer show
     tour = start_tour(ann, [oak])
     expect counter(olga, "16:45").json_at("booked") == "null"
     expect olga.put("/homes/{oak}/terms", terms_with([])).status() == 200
-    _ = ann.patch(tour, revision_body(end: "17:15"))
-    expect plan(ann, tour) == "oak 16:45 requested"
+    _ = tour.revise(end: "17:15")
+    expect tour.plan() == "oak 16:45 requested"
 
     longer = revision_body(end: "18:00", homes: [wish(oak, 35)])
-    expect not ann.patch(tour, longer).contains("suggested")
-    expect plan(ann, tour) == "oak unavailable"
+    expect not tour.patch(longer).contains("suggested")
+    expect tour.plan() == "oak unavailable"
   })
 }

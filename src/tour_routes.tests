@@ -1,6 +1,6 @@
 import server/scenarios { stored_rows }
 import ./bodies { start_at, tour_body }
-import ./scenes { answer, list_home, manager, new_agent, plan, sign_up, start_tour, with_server }
+import ./scenes { answer, list_home, manager, new_agent, sign_up, start_tour, with_server }
 
 with scenarios
 
@@ -14,8 +14,8 @@ test "a tour takes its homes in driving order" {
     ]
 
     tour = start_tour(ann, homes)
-    expect plan(ann, tour) == "near 13:00 requested, middle 13:45 planned, far 14:30 planned"
-    shown = ann.get(tour)
+    expect tour.plan() == "near 13:00 requested, middle 13:45 planned, far 14:30 planned"
+    shown = tour.get()
     expect shown.text_at("buyer") == "Bea Buyer" and shown.int_at("stops.1.drive_minutes") == 15
     expect shown.int_at("stops.2.rank") == 1
     expect ann.get("/tours").json_at("items.0") == shown.body
@@ -32,7 +32,7 @@ test "a home is left out if it can't be seen, or if a better one needs its time"
       list_home(olga, "evening", from: "16:45", to: "20:00"),
     ]
 
-    expect plan(ann, start_tour(ann, homes))
+    expect start_tour(ann, homes).plan()
       == "best 13:00 requested, slow unavailable, worse no_room, evening unavailable"
   })
 }
@@ -45,8 +45,7 @@ test "a tour works around other viewers, unless everyone is willing to share" {
     elm = list_home(olga, "elm", is_private: home_is_private)
     _ = start_tour(rex, [elm], is_private: first_is_private)
     start = if home_is_private or first_is_private or second_is_private { "13:30" } else { "13:00" }
-    expect plan(ann, start_tour(ann, [elm], is_private: second_is_private))
-      == "elm {start} requested"
+    expect start_tour(ann, [elm], is_private: second_is_private).plan() == "elm {start} requested"
   })
 }
 
@@ -76,7 +75,7 @@ test "only its agent sees a tour" {
   with_server(() => {
     (olga, ann) = (sign_up("olga"), new_agent("ann"))
     tour = start_tour(ann, [list_home(olga, "elm")])
-    expect olga.get(tour).status() == 404 and olga.get("/tours").int_at("items.size") == 0
+    expect tour.by(olga).get().status() == 404 and olga.get("/tours").int_at("items.size") == 0
   })
 }
 
@@ -94,7 +93,7 @@ test "a stranger can't shut buyers out of a home" {
     )
 
     reply = sam.post("/tours", body)
-    expect plan(ann, start_tour(ann, [ash])) == "ash 13:00 requested"
+    expect start_tour(ann, [ash]).plan() == "ash 13:00 requested"
     expect reply.status() == 403 and reply.text_at("error") == "not_agent"
   })
 }
@@ -105,7 +104,7 @@ test "someone who isn't an agent gets one refusal for any tour or move, and noth
     elm = list_home(olga, "elm")
     tour = start_tour(ann, [elm])
     _ = (answer(olga, "accept"), manager().delete("/agents/ann"))
-    (member, move) = (each(ann, olga, manager()), "{tour}/stops/{elm}/move")
+    (member, move) = (each(ann, olga, manager()), "{tour.path}/stops/{elm}/move")
     (tours, showings) = (stored_rows("tours"), stored_rows("book.rows"))
     for (path, body) in [
       ("/tours", tour_body([elm])),
@@ -116,7 +115,7 @@ test "someone who isn't an agent gets one refusal for any tour or move, and noth
       (move, start_at("14:00")),
       (move, start_at("23:00")),
       (move, start_at("noon")),
-      ("{tour}/stops/nowhere/move", start_at("14:00")),
+      ("{tour.path}/stops/nowhere/move", start_at("14:00")),
       ("/tours/none/stops/{elm}/move", start_at("14:00")),
     ] {
       refused = member.post(path, body)

@@ -1,8 +1,6 @@
 import server/scenarios { becomes_true, day, kill, move_clock, start, wait }
 import ./bodies { terms_body }
-import ./scenes {
-  answer, inbox, list_home, log_in, new_agent, plan, sign_up, start_tour, with_server,
-}
+import ./scenes { answer, inbox, list_home, log_in, new_agent, sign_up, start_tour, with_server }
 
 with scenarios
 
@@ -13,7 +11,7 @@ test "a silent occupant holds up the next request for only half an hour" {
     wait(29m, jumps: 2)
     expect inbox(pia) == ""
     wait(2m, jumps: 2)
-    expect plan(ann, tour) == "hard 13:00 requested, easy 13:35 requested"
+    expect tour.plan() == "hard 13:00 requested, easy 13:35 requested"
   })
 }
 
@@ -25,7 +23,7 @@ test "an unanswered request gives up its time after a day, even across a restart
     kill()
     move_clock(day + 1m)
     start([])
-    expect becomes_true(5s, () => plan(ann, tour) == "worse 13:00 requested, best unanswered")
+    expect becomes_true(5s, () => tour.plan() == "worse 13:00 requested, best unanswered")
     expect inbox(olga) == "best 13:00 expired"
   })
 }
@@ -36,9 +34,9 @@ test "a time that's released goes to a tour that was waiting for it" {
     elm = list_home(olga, "elm", to: "13:30")
     _ = start_tour(rex, [elm])
     tour = start_tour(ann, [elm])
-    expect plan(ann, tour) == "elm unavailable"
+    expect tour.plan() == "elm unavailable"
     _ = answer(olga, "decline")
-    expect becomes_true(5s, () => plan(ann, tour) == "elm 13:00 requested")
+    expect becomes_true(5s, () => tour.plan() == "elm 13:00 requested")
   })
 }
 
@@ -60,7 +58,7 @@ test "a tour that's removed after a month's outage leaves no time held" {
   with_server(() => {
     (olga, ann) = (sign_up("olga"), new_agent("ann"))
     (hard, easy) = (list_home(olga, "hard", to: "13:30"), list_home(olga, "easy", from: "16:00"))
-    expect plan(ann, start_tour(ann, [hard, easy])) == "hard 13:00 requested, easy 16:00 planned"
+    expect start_tour(ann, [hard, easy]).plan() == "hard 13:00 requested, easy 16:00 planned"
     kill()
 
     // By then the tour is due to be removed, and in the second case its first showing is too.
