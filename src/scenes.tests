@@ -166,6 +166,8 @@ pub fn counter(occupant: TestClient, time: Str) -> Reply {
   occupant.post("{open_request(occupant)}/suggest", start_at(time))
 }
 
+pub fn expect_ok(reply: Reply) { expect reply.status() == 200 }
+
 // Returns the status and the code, as in "409 closed", of a call that has to change nothing.
 pub fn refusal(call: fn() -> Reply) -> Text {
   before = (stored_rows("tours"), stored_rows("book.rows"))

@@ -1,33 +1,22 @@
 // New times during a tour. From oak, it's a drive of 23 minutes to elm or to ash, and 59 to far.
 // Elm is 41 minutes from ash.
 import server/scenarios { Reply, TestClient, power_loss, start }
-import ./bodies { revision_body, wish }
 import ./scenes {
-  TestTour, answer, counter, inbox, latest_tour, list_home, log_in, new_agent, set_clock, sign_up,
-  start_tour, with_data_from_before_reach, with_server,
+  TestTour, answer, counter, expect_ok, inbox, latest_tour, list_home, log_in, new_agent, set_clock,
+  sign_up, start_tour, with_data_from_before_reach, with_server,
 }
 
 with scenarios
 
-data Cast { olga: TestClient, ann: TestClient, oak: Text, tour: TestTour }
-
 // At 09:00 on the day, Ann plans oak and then these homes, and Olga accepts 13:00 at oak.
-fn set_up(others: [Text], end: Str = "17:00") -> Cast {
+fn set_up(others: [Text], end: Str = "17:00") -> (Text, TestTour) {
   (olga, ann) = (sign_up("olga"), new_agent("ann"))
   oak = list_home(olga, "oak", latitude: 51.50, to: "13:30")
   set_clock("09:00")
   tour = start_tour(ann, [oak] + others, end: end)
   _ = answer(olga, "accept")
-  Cast { olga, ann, oak, tour }
+  (oak, tour)
 }
-
-fn Cast.plan(self) -> Text { @tour.plan() }
-
-fn Cast.revise(self, body: Str) { expect @tour.patch(body).status() == 200 }
-
-fn Cast.relist(self, homes: [Text]) { @revise(revision_body(homes: homes.map(home => wish(home)))) }
-
-fn Cast.move(self, home: Str, time: Str) { expect @tour.move(home, time).status() == 200 }
 
 fn call_off(occupant: TestClient) {
   id = occupant.get("/inbox?status=accepted").text_at("items.0.id")
@@ -49,29 +38,29 @@ test "a new time leaves time to drive from a showing that was called off or take
       list_home(pia, "elm", latitude: 51.58, from: "14:00", to: "14:30"),
       list_home(quinn, "ash", latitude: 51.42),
     )
-    cast = set_up([elm, ash], end: "15:00")
+    (oak, tour) = set_up([elm, ash], end: "15:00")
     _ = answer(pia, "accept")
-    expect cast.plan() == "oak 13:00 accepted, elm 14:00 accepted, ash no_room"
+    expect tour.plan() == "oak 13:00 accepted, elm 14:00 accepted, ash no_room"
 
     set_clock("13:55")
     reason = each("declined", "removed")
-    if reason == "declined" { call_off(pia) } else { _ = cast.tour.remove(elm) }
+    if reason == "declined" { call_off(pia) } else { _ = tour.remove(elm) }
 
-    expect cast.plan() == "oak 13:00 accepted, elm {reason}, ash no_room" and inbox(quinn) == ""
+    expect tour.plan() == "oak 13:00 accepted, elm {reason}, ash no_room" and inbox(quinn) == ""
 
     // Elm still counts after a restart, and once it's off the list.
     power_loss()
     start([])
     set_clock("13:56")
-    if each(true, false) { cast.relist([cast.oak, ash]) }
-    cast.revise(revision_body(end: "15:30"))
+    if each(true, false) { expect_ok(tour.relist([oak, ash])) }
+    expect_ok(tour.revise(end: "15:30"))
     expect inbox(quinn) == "ash 14:40 requested"
 
     // The request stays open when there's no longer time for the drive.
     set_clock("14:30")
-    cast.revise(revision_body(end: "15:35"))
+    expect_ok(tour.revise(end: "15:35"))
     _ = answer(quinn, "accept")
-    expect cast.plan().starts_with("oak 13:00 accepted, ash 14:40 accepted")
+    expect tour.plan().starts_with("oak 13:00 accepted, ash 14:40 accepted")
   })
 }
 
@@ -82,16 +71,16 @@ test "a new time goes by the tour's present speed, and an open request outlasts 
       list_home(pia, "elm", latitude: 51.58, from: "14:00", to: "14:30"),
       list_home(quinn, "ash", latitude: 51.42),
     )
-    cast = set_up([elm, ash], end: "15:00")
+    (_, tour) = set_up([elm, ash], end: "15:00")
     _ = answer(pia, "accept")
     set_clock("13:55")
     call_off(pia)
-    expect cast.plan() == "oak 13:00 accepted, elm declined, ash no_room"
-    cast.revise(revision_body(speed_kph: 35))
-    expect cast.plan() == "oak 13:00 accepted, elm declined, ash no_room"
+    expect tour.plan() == "oak 13:00 accepted, elm declined, ash no_room"
+    expect_ok(tour.revise(speed_kph: 35))
+    expect tour.plan() == "oak 13:00 accepted, elm declined, ash no_room"
     for speed in [36, 15] {
-      cast.revise(revision_body(speed_kph: speed))
-      expect cast.plan() == "oak 13:00 accepted, ash 14:30 requested, elm declined"
+      expect_ok(tour.revise(speed_kph: speed))
+      expect tour.plan() == "oak 13:00 accepted, ash 14:30 requested, elm declined"
       expect inbox(quinn) == "ash 14:30 requested"
     }
   })
@@ -100,15 +89,15 @@ test "a new time goes by the tour's present speed, and an open request outlasts 
 test "a suggestion is only booked if there's time to drive there" {
   with_server(() => {
     pia = sign_up("pia")
-    cast = set_up([list_home(pia, "far", latitude: 51.26, from: "16:00")])
-    expect cast.plan() == "oak 13:00 accepted, far 16:00 requested"
+    (_, tour) = set_up([list_home(pia, "far", latitude: 51.26, from: "16:00")])
+    expect tour.plan() == "oak 13:00 accepted, far 16:00 requested"
 
     set_clock("14:14")
     (time, fits) =
       each(("14:30", false), ("15:10", false), ("15:12", false), ("15:13", true), ("15:15", true))
     reply = counter(pia, time)
     expect is_booked(reply) == fits and reply.text_at("request.status") == "countered"
-    expect cast.plan()
+    expect tour.plan()
       == "oak 13:00 accepted, far {if fits { "{time} accepted" } else { "no_room" }}"
   })
 }
@@ -116,25 +105,26 @@ test "a suggestion is only booked if there's time to drive there" {
 test "a home that's added leaves time for the drive, and only its agent can name a sooner time" {
   with_server(() => {
     pia = sign_up("pia")
-    (far, cast) = (list_home(pia, "far", latitude: 51.26), set_up([]))
+    far = list_home(pia, "far", latitude: 51.26)
+    (oak, tour) = set_up([])
     set_clock("14:14")
-    cast.relist([cast.oak, far])
-    expect cast.plan() == "oak 13:00 accepted, far 15:15 requested"
+    expect_ok(tour.relist([oak, far]))
+    expect tour.plan() == "oak 13:00 accepted, far 15:15 requested"
     _ = answer(pia, "accept")
 
-    cast.move(far, "14:30")
+    expect_ok(tour.move(far, "14:30"))
     expect inbox(pia) == "far 14:30 requested, far 15:15 accepted"
     expect not is_booked(counter(pia, "15:00"))
     expect inbox(pia) == "far 14:30 countered, far 15:15 accepted"
 
     // The time that's accepted already isn't a new one.
     set_clock("14:40")
-    cast.move(far, "15:00")
+    expect_ok(tour.move(far, "15:00"))
     expect is_booked(counter(pia, "15:15"))
 
-    cast.move(far, "14:55")
+    expect_ok(tour.move(far, "14:55"))
     _ = answer(pia, "accept")
-    expect cast.plan() == "oak 13:00 accepted, far 14:55 accepted"
+    expect tour.plan() == "oak 13:00 accepted, far 14:55 accepted"
   })
 }
 
@@ -142,11 +132,11 @@ test "a stop is asked at once if the drive leaves an hour or less to ask for it"
   with_server(() => {
     far = list_home(sign_up("pia"), "far", latitude: 51.26, from: "16:00", to: "16:35")
     gem = list_home(sign_up("quinn"), "gem", latitude: 51.26, from: "17:00", to: "17:30")
-    cast = set_up([], end: "18:00")
+    (oak, tour) = set_up([], end: "18:00")
     (now, status) = each(("14:00", "planned"), ("14:02", "requested"), ("14:40", "requested"))
     set_clock(now)
-    cast.relist([cast.oak, far, gem])
-    expect cast.plan() == "oak 13:00 accepted, far 16:00 {status}, gem 17:00 requested"
+    expect_ok(tour.relist([oak, far, gem]))
+    expect tour.plan() == "oak 13:00 accepted, far 16:00 {status}, gem 17:00 requested"
   })
 }
 

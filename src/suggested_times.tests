@@ -1,59 +1,49 @@
 // The notice that an occupant needs of a time that they suggested.
-import server/scenarios { Reply, TestClient, move_clock }
+import server/scenarios { TestClient, move_clock }
 import ./bodies { revision_body, terms_body, terms_with, wish }
 import ./scenes {
-  TestTour, answer, counter, inbox, list_home, new_agent, refusal, set_clock, sign_up, start_tour,
-  with_server,
+  TestTour, answer, counter, expect_ok, inbox, list_home, new_agent, refusal, set_clock, sign_up,
+  start_tour, with_server,
 }
 
 with scenarios
 
-data Cast { olga: TestClient, ann: TestClient, oak: Text, tour: TestTour }
-
 // Oak needs a day's notice. At noon on the day before, Olga is asked for 13:00.
-fn set_up() -> Cast {
+fn set_up() -> (TestClient, Text, TestTour) {
   (olga, ann) = (sign_up("olga"), new_agent("ann"))
   oak = list_home(olga, "oak", to: "18:00", notice: 1_440)
   move_clock(3h)
   tour = start_tour(ann, [oak])
   expect tour.plan() == "oak 13:00 requested"
-  Cast { olga, ann, oak, tour }
+  (olga, oak, tour)
 }
 
-fn Cast.plan(self) -> Text { @tour.plan() }
-
-fn Cast.extend(self) { expect @tour.revise(end: "18:00").status() == 200 }
-
-fn Cast.retry(self) { expect @tour.retry(@oak).status() == 200 }
-
-fn Cast.move(self, time: Str) -> Reply { @tour.move(@oak, time) }
-
 // On the morning, Olga suggests a time that overruns the tour.
-fn Cast.overrun(self) {
+fn overrun(olga: TestClient) {
   set_clock("09:00")
-  expect counter(@olga, "16:45").json_at("booked") == "null"
+  expect counter(olga, "16:45").json_at("booked") == "null"
 }
 
 test "a suggested time is asked for on 15 minutes' notice, once it fits" {
   with_server(() => {
-    cast = set_up()
-    cast.overrun()
-    expect cast.plan() == "oak unavailable"
+    (olga, _, tour) = set_up()
+    overrun(olga)
+    expect tour.plan() == "oak unavailable"
     set_clock(each("09:01", "16:30"))
-    cast.extend()
-    expect cast.plan() == "oak 16:45 requested"
-    _ = answer(cast.olga, "accept")
-    expect cast.plan() == "oak 16:45 accepted"
+    expect_ok(tour.revise(end: "18:00"))
+    expect tour.plan() == "oak 16:45 requested"
+    _ = answer(olga, "accept")
+    expect tour.plan() == "oak 16:45 accepted"
   })
 }
 
 test "a suggested time isn't asked for on less, or once it's forgotten" {
   with_server(() => {
-    cast = set_up()
-    cast.overrun()
-    if each(true, false) { set_clock("16:31") } else { cast.retry() }
-    cast.extend()
-    expect cast.plan() == "oak unavailable" and inbox(cast.olga) == "oak 13:00 countered"
+    (olga, oak, tour) = set_up()
+    overrun(olga)
+    if each(true, false) { set_clock("16:31") } else { expect_ok(tour.retry(oak)) }
+    expect_ok(tour.revise(end: "18:00"))
+    expect tour.plan() == "oak unavailable" and inbox(olga) == "oak 13:00 countered"
   })
 }
 
@@ -84,38 +74,38 @@ test "a suggested time waits for its turn, and still needs time for the drive" {
 
 test "a move to a time that was suggested needs 15 minutes' notice, and any other needs it all" {
   with_server(() => {
-    cast = set_up()
-    _ = (counter(cast.olga, "15:00"), cast.move("14:00"))
-    _ = (answer(cast.olga, "accept"), cast.move("13:30"))
-    cast.overrun()
-    cast.extend()
+    (olga, oak, tour) = set_up()
+    _ = (counter(olga, "15:00"), tour.move(oak, "14:00"))
+    _ = (answer(olga, "accept"), tour.move(oak, "13:30"))
+    overrun(olga)
+    expect_ok(tour.revise(end: "18:00"))
     for time in ["13:30", "15:01", "16:44"] {
-      expect refusal(() => cast.move(time)) == "409 unavailable"
+      expect refusal(() => tour.move(oak, time)) == "409 unavailable"
     }
 
     time = each("15:00", "16:45")
-    expect cast.move(time).status() == 200 and cast.plan() == "oak 14:00 accepted"
-    _ = answer(cast.olga, "accept")
+    expect tour.move(oak, time).status() == 200 and tour.plan() == "oak 14:00 accepted"
+    _ = answer(olga, "accept")
     set_clock("14:46")
     if time == "16:45" {
-      expect refusal(() => cast.move("15:00")) == "409 unavailable"
+      expect refusal(() => tour.move(oak, "15:00")) == "409 unavailable"
     }
 
-    expect cast.plan() == "oak {time} accepted"
+    expect tour.plan() == "oak {time} accepted"
   })
 }
 
 test "a retry also forgets a time that was suggested in answer to a move" {
   with_server(() => {
-    cast = set_up()
-    _ = (answer(cast.olga, "accept"), cast.move("14:00"))
-    expect counter(cast.olga, "16:45").json_at("booked") == "null"
-    _ = cast.tour.remove(cast.oak)
-    cast.retry()
-    _ = answer(cast.olga, "accept")
+    (olga, oak, tour) = set_up()
+    _ = (answer(olga, "accept"), tour.move(oak, "14:00"))
+    expect counter(olga, "16:45").json_at("booked") == "null"
+    _ = tour.remove(oak)
+    expect_ok(tour.retry(oak))
+    _ = answer(olga, "accept")
     set_clock("09:00")
-    cast.extend()
-    expect refusal(() => cast.move("16:45")) == "409 unavailable"
+    expect_ok(tour.revise(end: "18:00"))
+    expect refusal(() => tour.move(oak, "16:45")) == "409 unavailable"
   })
 }
 
