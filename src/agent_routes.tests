@@ -1,9 +1,8 @@
-import server/scenarios { Reply, TestClient, anonymous, power_loss, start, stored_rows, write_file }
+import server/scenarios { Reply, anonymous, power_loss, start, stored_rows }
 import ./bodies { tour_body }
-import ./main
 import ./scenes {
-  answer, created_tour, inbox, latest_tour, list_home, log_in, manager, new_agent, open_request,
-  sign_up, start_tour, with_server,
+  answer, created_tour, inbox, is_manager, latest_tour, list_home, log_in, manager, new_agent,
+  open_request, sign_up, start_tour, with_old_data, with_server,
 }
 
 with scenarios
@@ -63,24 +62,6 @@ test "anyone but a manager is refused, whether or not the name exists" {
 
     expect anonymous().call(method, "/agents/ann", "").status() == 401
     expect stored_rows("agents").size == 1
-  })
-}
-
-fn is_manager(member: TestClient) -> Bool { member.put("/agents/olga", "").status() == 200 }
-
-test "the settings never make a manager of someone who had already joined" {
-  with_server(() => {
-    olga = sign_up("olga")
-    start(["ADMIN_NAME={each("olga", "OLGA")}", "ADMIN_PASSWORD=olga password"])
-    expect not is_manager(olga) and not is_manager(log_in("olga")) and is_manager(manager())
-  })
-}
-
-test "the service starts without a manager, and can be given one later" {
-  scenarios.run(main.main, () => {
-    expect not is_manager(sign_up("olga"))
-    start(["ADMIN_NAME=meg", "ADMIN_PASSWORD=meg password"])
-    expect is_manager(manager())
   })
 }
 
@@ -154,9 +135,7 @@ test "an agent is approved, works, and loses their approval, while others are ke
 const before_agents = embed "before_agents/"
 
 test "a tour from before approvals carries on, and its agent needs one for the next" {
-  scenarios.run(main.main, autostart: false, scene: () => {
-    for (name, bytes) in before_agents { write_file("data/{name}", bytes) }
-    start(["ADMIN_NAME=meg", "ADMIN_PASSWORD=meg password"])
+  with_old_data(before_agents, ["ADMIN_NAME=meg", "ADMIN_PASSWORD=meg password"], () => {
     (olga, ann) = (log_in("olga"), log_in("ann"))
     elm = answer(olga, "accept").text_at("home")
     expect latest_tour(ann).plan() == "elm 13:00 accepted"

@@ -5,17 +5,6 @@ import ./scenes {
 
 with scenarios
 
-test "each answer sends the next request, until the tour is confirmed" {
-  with_server(() => {
-    (olga, pia, ann) = (sign_up("olga"), sign_up("pia"), new_agent("ann"))
-    tour = start_tour(ann, [list_home(olga, "easy"), list_home(pia, "hard", to: "13:30")])
-    expect answer(pia, "accept").text_at("status") == "accepted"
-    expect tour.plan() == "hard 13:00 accepted, easy 13:35 requested"
-    _ = answer(olga, "accept")
-    expect tour.plan() == "hard 13:00 accepted, easy 13:35 accepted"
-  })
-}
-
 test "a refusal makes room for a home that was left out, and frees the time" {
   with_server(() => {
     (olga, pia, ann, rex) = (sign_up("olga"), sign_up("pia"), new_agent("ann"), new_agent("rex"))

@@ -2,12 +2,11 @@
 import tasks
 import server/access_test { Customer }
 import server/request_search
-import server/scenarios { anonymous, checkpoint, power_loss, start }
-import server/two_worlds
+import server/scenarios { power_loss, start }
 import ./bodies { revision_body, start_at, terms_body, tour_body, wish }
 import ./scenes {
-  answer, counter, created_tour, inbox, latest_tour, list_home, log_in, manager, new_agent,
-  open_request, sign_up, start_tour, with_server,
+  answer, counter, created_tour, inbox, list_home, log_in, manager, new_agent, open_request,
+  sign_up, start_tour, with_server,
 }
 
 with scenarios
@@ -146,47 +145,6 @@ test "whatever fails, an answer is saved whole, and a retry doesn't apply it twi
     power_loss()
     start([])
     expect tour.plan() == after and inbox(pia) == "oak 13:45 requested"
-  })
-}
-
-// An agent who asks for a home finds out which of its times are free. So the same times are held in
-// both worlds, and the secret is which of them belong to the tour that visits Olga.
-test "occupants and rivals can't tell who the buyer is, or where else the tour goes" {
-  set_time_limit(5m)
-  two_worlds.run(with_server, worlds => {
-    (olga, pia, ann) = (sign_up("olga"), sign_up("pia"), new_agent("ann"))
-    (rex, sue) = (new_agent("rex"), new_agent("sue"))
-    elm = list_home(olga, "elm", to: "14:00")
-    oak = list_home(pia, "oak", step: 1, from: "15:00")
-    ash = list_home(pia, "ash", step: 3, from: "15:00")
-    _ = worlds.secretly_either(
-      owner: ann,
-      outsiders: [olga, rex, anonymous()],
-      () => {
-        _ = start_tour(sue, [ash])
-        ann.post("/tours", tour_body([elm, oak]))
-      },
-      () => {
-        _ = start_tour(sue, [oak])
-        ann.post("/tours", tour_body([elm, ash], buyer: "Cy Client"))
-      },
-    )
-
-    _ = (answer(olga, "accept"), start_tour(rex, [elm, oak, ash]))
-    for client in [rex, olga] {
-      _ = client.post("{open_request(olga)}/suggest", start_at("16:30"))
-      _ = latest_tour(ann).by(client).revise(start: "12:00")
-    }
-  })
-}
-
-test "the buyer's name is never logged" {
-  with_server(() => {
-    (olga, ann) = (sign_up("olga"), new_agent("ann"))
-    since = checkpoint()
-    _ = (start_tour(ann, [list_home(olga, "elm")]), ann.post("/tours", tour_body(["nowhere"])))
-    _ = answer(olga, "accept")
-    expect since.was_logged("POST /tours") and since.places_reached("Bea Buyer").is_empty()
   })
 }
 

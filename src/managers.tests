@@ -1,9 +1,10 @@
-// Replacing a manager.
-import server/scenarios { TestClient, anonymous, as_user, power_loss, run_command, start }
+// Adding and replacing a manager.
+import server/scenarios { anonymous, as_user, power_loss, run_command, start }
 import ./bodies { tour_body }
 import ./main
 import ./scenes {
-  list_home, log_in, manager, new_agent, sign_up, with_data_from_before_reach, with_server,
+  before_reach, is_manager, list_home, log_in, manager, new_agent, sign_up, with_old_data,
+  with_server,
 }
 
 with scenarios
@@ -12,12 +13,20 @@ fn restart_with(name: Str) {
   start(["ADMIN_NAME={name}", "ADMIN_PASSWORD={name} password"])
 }
 
-// Tries both routes on Olga, and so leaves her as she was.
-fn is_manager(member: TestClient) -> Bool {
-  replies = [member.put("/agents/olga", ""), member.delete("/agents/olga")]
-  if replies.all(it => it.status() == 200) { return true }
-  expect replies.all(it => it.status() == 403 and it.text_at("error") == "forbidden")
-  false
+test "the service starts without a manager, and can be given one later" {
+  scenarios.run(main.main, () => {
+    expect not is_manager(sign_up("olga"))
+    start(["ADMIN_NAME=meg", "ADMIN_PASSWORD=meg password"])
+    expect is_manager(manager())
+  })
+}
+
+test "the settings never make a manager of someone who had already joined" {
+  with_server(() => {
+    olga = sign_up("olga")
+    start(["ADMIN_NAME={each("olga", "OLGA")}", "ADMIN_PASSWORD=olga password"])
+    expect not is_manager(olga) and not is_manager(log_in("olga")) and is_manager(manager())
+  })
 }
 
 test "the first start fails if its manager can't be added, and the next can add them" {
@@ -54,7 +63,7 @@ test "a start that adds a manager makes an ordinary member of the last one, for 
 }
 
 test "two managers from before they were replaced both stay, until a start adds another" {
-  with_data_from_before_reach(() => {
+  with_old_data(before_reach, () => {
     (meg, max) = (manager(), log_in("max"))
     restart_with(each("meg", "max"))
     expect is_manager(meg) and is_manager(max)

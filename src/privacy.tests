@@ -1,5 +1,5 @@
 // Plays scenes in two worlds that differ in a secret, and compares all that outsiders are sent.
-import server/scenarios { Reply, TestClient, anonymous, move_clock, wait }
+import server/scenarios { Reply, TestClient, anonymous, checkpoint, move_clock, wait }
 import server/two_worlds
 import ./bodies { home_body, start_at, terms_body, tour_body }
 import ./scenes {
@@ -62,7 +62,37 @@ fn try_to_change(caller: TestClient, agent: TestClient, home: Str) {
 }
 
 // An agent who asks for a home finds out which of its times are free. So the same times are held in
-// both worlds, and meet the same fate. The secret is which belong to the tour that visits Olga.
+// both worlds, and the secret is which of them belong to the tour that visits Olga.
+test "occupants and rivals can't tell who the buyer is, or where else the tour goes" {
+  set_time_limit(5m)
+  two_worlds.run(with_server, worlds => {
+    (olga, pia, ann) = (sign_up("olga"), sign_up("pia"), new_agent("ann"))
+    (rex, sue) = (new_agent("rex"), new_agent("sue"))
+    elm = list_home(olga, "elm", to: "14:00")
+    oak = list_home(pia, "oak", step: 1, from: "15:00")
+    ash = list_home(pia, "ash", step: 3, from: "15:00")
+    _ = worlds.secretly_either(
+      owner: ann,
+      outsiders: [olga, rex, anonymous()],
+      () => {
+        _ = start_tour(sue, [ash])
+        ann.post("/tours", tour_body([elm, oak]))
+      },
+      () => {
+        _ = start_tour(sue, [oak])
+        ann.post("/tours", tour_body([elm, ash], buyer: "Cy Client"))
+      },
+    )
+
+    _ = (answer(olga, "accept"), start_tour(rex, [elm, oak, ash]))
+    for client in [rex, olga] {
+      _ = client.post("{open_request(olga)}/suggest", start_at("16:30"))
+      _ = latest_tour(ann).by(client).revise(start: "12:00")
+    }
+  })
+}
+
+// Here too the same times are held in both worlds, and they meet the same fate.
 test "what happens at another home doesn't show whether it's on the same tour" {
   set_time_limit(5m)
   fate = each(Fate.all)
@@ -222,5 +252,15 @@ test "an occupant who's also an agent can see another home freed when their requ
     _ = tour.cancel()
     wait(3s)
     expect inbox(olga) == "elm 13:00 withdrawn" and probe.plan() == "oak 16:30 requested"
+  })
+}
+
+test "the buyer's name is never logged" {
+  with_server(() => {
+    (olga, ann) = (sign_up("olga"), new_agent("ann"))
+    since = checkpoint()
+    _ = (start_tour(ann, [list_home(olga, "elm")]), ann.post("/tours", tour_body(["nowhere"])))
+    _ = answer(olga, "accept")
+    expect since.was_logged("POST /tours") and since.places_reached("Bea Buyer").is_empty()
   })
 }

@@ -1,12 +1,9 @@
 import json
-import server/scenarios {
-  TestClient, becomes_true, day, move_clock, power_loss, stored_rows, wait, write_file,
-}
+import server/scenarios { TestClient, becomes_true, day, move_clock, power_loss, stored_rows, wait }
 import ./bodies { revision_body, tour_body, tour_body_with, wish }
-import ./main
 import ./scenes {
   TestTour, answer, counter, expect_ok, inbox, latest_tour, list_home, log_in, manager, new_agent,
-  open_request, refusal, set_clock, sign_up, start_tour, with_server,
+  open_request, refusal, set_clock, sign_up, start_tour, with_old_data, with_server,
 }
 
 with scenarios
@@ -480,9 +477,7 @@ test "a tour is revised and retried, from a late suggestion to the end of its ag
 const before_revisions = embed "before_revisions/"
 
 test "a tour from before revisions can be revised, and knows which times were turned down" {
-  scenarios.run(main.main, autostart: false, scene: () => {
-    for (name, bytes) in before_revisions { write_file("data/{name}", bytes) }
-    scenarios.start([])
+  with_old_data(before_revisions, () => {
     tour = latest_tour(log_in("ann"))
     (elm, oak) = (tour.get().text_at("left_out.0.home"), tour.get().text_at("stops.0.home"))
 

@@ -11,18 +11,19 @@ pub fn with_server(scene: fn()) {
   scenarios.run(main.main, settings: ["ADMIN_NAME=meg", "ADMIN_PASSWORD=meg password"], scene)
 }
 
-// The store as it was written before the drive to a new time counted. Ann had planned Olga's oak,
-// Pia's elm and Quinn's ash from 13:00 to 15:00, and the first two were accepted. Meg and then Max
-// had been added as managers.
-const before_reach = embed "before_reach/"
-
-pub fn with_data_from_before_reach(scene: fn()) {
+// Starts the server on the files that an earlier build left in its data folder.
+pub fn with_old_data(files: [(Str, [u8])], settings: [Text] = [], scene: fn()) {
   scenarios.run(main.main, autostart: false, scene: () => {
-    for (name, bytes) in before_reach { scenarios.write_file("data/{name}", bytes) }
-    scenarios.start([])
+    for (name, bytes) in files { scenarios.write_file("data/{name}", bytes) }
+    scenarios.start(settings)
     scene()
   })
 }
+
+// The store as it was written before the drive to a new time counted. Ann had planned Olga's oak,
+// Pia's elm and Quinn's ash from 13:00 to 15:00, and the first two were accepted. Meg and then Max
+// had been added as managers.
+pub const before_reach = embed "before_reach/"
 
 pub fn sign_up(name: Str) -> TestClient {
   as_user(name).with_login(anonymous().post("/join", "name={name}&password={name}+password", :form))
@@ -34,6 +35,14 @@ pub fn log_in(name: Str) -> TestClient {
 }
 
 pub fn manager() -> TestClient { log_in("meg") }
+
+// Tries both of a manager's routes on Olga, who has to have joined, and is left as no agent.
+pub fn is_manager(member: TestClient) -> Bool {
+  replies = [member.put("/agents/olga", ""), member.delete("/agents/olga")]
+  if replies.all(it => it.status() == 200) { return true }
+  expect replies.all(it => it.status() == 403 and it.text_at("error") == "forbidden")
+  false
+}
 
 // Signs up a member, and has the manager approve them.
 pub fn new_agent(name: Str) -> TestClient {

@@ -1,54 +1,49 @@
-import server/scenarios { TestClient, wait }
-import ./bodies { Hours, terms_body, terms_with }
-import ./scenes {
-  TestTour, answer, counter, list_home, new_agent, sign_up, start_tour, with_server,
-}
+import server/scenarios
+import ./scenes { list_home, new_agent, sign_up, start_tour, with_server }
 
 with scenarios
 
-// Ann's tour has Olga's home, which is open for its first and last half hour, and one of her own.
-fn set_up(is_own_better: Bool) -> (TestClient, Text, TestTour) {
-  (olga, ann) = (sign_up("olga"), new_agent("ann"))
-  (elm, own) = (list_home(olga, "elm"), list_home(ann, "own", from: "18:00", to: "19:00"))
-  hours = [Hours { from: "13:00", to: "13:30" }, Hours { from: "16:30", to: "17:00" }]
-  _ = olga.put("/homes/{elm}/terms", terms_with(hours))
-  tour = start_tour(ann, if is_own_better { [own, elm] } else { [elm, own] })
-  (olga, own, tour)
-}
-
-// Keeps opening Ann's home at just the time that Olga was last asked for.
-fn pester(ann: TestClient, own: Str, times: Int) {
-  for i in 0..times {
-    hours = if i % 2 == 0 { terms_body("13:00", "13:45") } else { terms_body("16:15", "17:00") }
-    expect ann.put("/homes/{own}/terms", hours).status() == 200
-    wait(3s)
-  }
-}
-
-test "an agent can't have an occupant asked without end, by changing another home's hours" {
-  (is_own_better, ending) = each(
-    (true, "own 16:15 requested, elm asked_too_often"),
-    // The last request doesn't give way to a worse home.
-    (false, "elm 16:30 requested, own no_room"),
-  )
+test "a tour takes its homes in driving order" {
   with_server(() => {
-    (olga, own, tour) = set_up(is_own_better)
-    pester(tour.agent, own, 30)
-    expect olga.get("/inbox").int_at("items.size") == 20
-    expect tour.plan() == ending
+    (olga, ann) = (sign_up("olga"), new_agent("ann"))
+    homes = [
+      list_home(olga, "far", step: 2),
+      list_home(olga, "near", to: "13:30"),
+      list_home(olga, "middle", step: 1),
+    ]
+
+    tour = start_tour(ann, homes)
+    expect tour.plan() == "near 13:00 requested, middle 13:45 planned, far 14:30 planned"
+    shown = tour.get()
+    expect shown.text_at("buyer") == "Bea Buyer" and shown.int_at("stops.1.drive_minutes") == 15
+    expect shown.int_at("stops.2.rank") == 1
+    expect ann.get("/tours").json_at("items.0") == shown.body
   })
 }
 
-test "an occupant can still accept the last request, or suggest another time" {
+test "a home is left out if it can't be seen, or if a better one needs its time" {
   with_server(() => {
-    (olga, own, tour) = set_up(is_own_better: true)
-    pester(tour.agent, own, 19)
-    (time, ending) = each(
-      ("", "own 13:00 requested, elm 16:30 accepted"),
-      ("15:00", "own 13:00 requested, elm 15:00 accepted"),
-      ("13:05", "own 13:00 requested, elm asked_too_often"),
-    )
-    _ = if time == "" { answer(olga, "accept") } else { counter(olga, time) }
-    expect tour.plan() == ending
+    (olga, ann) = (sign_up("olga"), new_agent("ann"))
+    homes = [
+      list_home(olga, "slow", notice: 48 * 60),
+      list_home(olga, "best", to: "14:00"),
+      list_home(olga, "worse", to: "14:00"),
+      list_home(olga, "evening", from: "16:45", to: "20:00"),
+    ]
+
+    expect start_tour(ann, homes).plan()
+      == "best 13:00 requested, slow unavailable, worse no_room, evening unavailable"
+  })
+}
+
+test "a tour works around other viewers, unless everyone is willing to share" {
+  with_server(() => {
+    (olga, ann, rex) = (sign_up("olga"), new_agent("ann"), new_agent("rex"))
+    (home_is_private, first_is_private) = (each(true, false), each(true, false))
+    second_is_private = each(true, false)
+    elm = list_home(olga, "elm", is_private: home_is_private)
+    _ = start_tour(rex, [elm], is_private: first_is_private)
+    start = if home_is_private or first_is_private or second_is_private { "13:30" } else { "13:00" }
+    expect start_tour(ann, [elm], is_private: second_is_private).plan() == "elm {start} requested"
   })
 }

@@ -2,8 +2,8 @@
 // Elm is 41 minutes from ash.
 import server/scenarios { Reply, TestClient, power_loss, start }
 import ./scenes {
-  TestTour, answer, counter, expect_ok, inbox, latest_tour, list_home, log_in, new_agent, set_clock,
-  sign_up, start_tour, with_data_from_before_reach, with_server,
+  TestTour, answer, before_reach, counter, expect_ok, inbox, latest_tour, list_home, log_in,
+  new_agent, set_clock, sign_up, start_tour, with_old_data, with_server,
 }
 
 with scenarios
@@ -176,7 +176,7 @@ test "a suggestion isn't booked if the drive from its home would cost a better o
 }
 
 test "a showing that was accepted before the drive counted still counts once it's called off" {
-  with_data_from_before_reach(() => {
+  with_old_data(before_reach, () => {
     set_clock("13:55")
     call_off(log_in("pia"))
     ann = log_in("ann")

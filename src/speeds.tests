@@ -1,11 +1,10 @@
 // Showing and changing a tour's speed.
 import json
-import server/scenarios { TestClient, power_loss, wait, write_file }
+import server/scenarios { TestClient, power_loss, wait }
 import ./bodies { revision_body, tour_body_with }
-import ./main
 import ./scenes {
   TestTour, answer, counter, inbox, latest_tour, list_home, log_in, manager, new_agent,
-  open_request, refusal, set_clock, sign_up, start_tour, with_server,
+  open_request, refusal, set_clock, sign_up, start_tour, with_old_data, with_server,
 }
 
 with scenarios
@@ -109,45 +108,20 @@ test "a tour is planned again at each new speed, and keeps the requests that sti
   })
 }
 
-test "a speed that leaves too little time between accepted showings is refused" {
-  with_server(() => {
-    (olga, _, tour) = set_up()
-    _ = answer(olga, "accept")
-    expect refusal(() => tour.revise(speed_kph: 26)) == "409 accepted_stop"
-    set_speed(tour, 27)
-    expect speed_and_drive(tour) == (27, 25)
-
-    elm = tour.get().text_at("stops.1.home")
-    _ = tour.remove(elm)
-    set_speed(tour, 1)
-    expect tour.plan() == "oak 13:00 accepted, elm removed"
-  })
-}
-
-test "showings that have begun still need time for the drive between them" {
-  with_server(() => {
-    (olga, _, tour) = set_up()
-    _ = answer(olga, "accept")
-    set_clock("14:00")
-    expect refusal(() => tour.revise(speed_kph: 26)) == "409 accepted_stop"
-    expect tour.revise(speed_kph: 27).int_at("stops.1.drive_minutes") == 25
-  })
-}
-
 // The message of an `accepted_stop`.
 fn advice(tour: TestTour, body: Str) -> Text {
   expect refusal(() => tour.patch(body)) == "409 accepted_stop"
   tour.patch(body).text_at("message")
 }
 
-test "a refusal of a speed alone gives the slowest that fits, before or after the showings" {
+test "a speed that's too slow for accepted showings is refused, with the slowest that fits" {
   with_server(() => {
-    (olga, pia, ann) = (sign_up("olga"), sign_up("pia"), new_agent("ann"))
-    oak = list_home(pia, "oak", latitude: 51.50, to: "13:30")
-    tour =
-      start_tour(ann, [oak, list_home(olga, "elm", latitude: 51.58, from: "13:55", to: "14:25")])
-    _ = (answer(pia, "accept"), answer(olga, "accept"))
-    set_clock(each("09:00", "14:30"))
+    (olga, _, tour) = set_up()
+    elm = answer(olga, "accept").text_at("home")
+
+    // That's on the day before, on the morning, during elm's showing, and after it.
+    now = each("", "09:00", "14:00", "14:30")
+    if now != "" { set_clock(now) }
     for body in [
       revision_body(speed_kph: 20),
       revision_body(speed_kph: 26),
@@ -156,7 +130,13 @@ test "a refusal of a speed alone gives the slowest that fits, before or after th
       expect advice(tour, body) == "the slowest speed that fits the accepted showings is 27"
     }
 
-    expect tour.revise(speed_kph: 27).int_at("stops.1.drive_minutes") == 25
+    set_speed(tour, 27)
+    expect speed_and_drive(tour) == (27, 25)
+    if now is "" | "09:00" {
+      _ = tour.remove(elm)
+      set_speed(tour, 1)
+      expect tour.plan() == "oak 13:00 accepted, elm removed"
+    }
   })
 }
 
@@ -267,13 +247,12 @@ test "a request that's kept doesn't count again, and one that's sent again does"
   })
 }
 
-// The store as it was written before speeds could change, after `set_up` with a speed of 20.
+// The store as it was written before speeds could change, after `set_up` with a speed of 20, for a
+// tour on Sunday.
 const before_speeds = embed "before_speeds/"
 
 test "a tour from before speeds could change shows its speed, and can have it changed" {
-  scenarios.run(main.main, autostart: false, scene: () => {
-    for (name, bytes) in before_speeds { write_file("data/{name}", bytes) }
-    scenarios.start([])
+  with_old_data(before_speeds, () => {
     (olga, pia, ann) = (log_in("olga"), log_in("pia"), log_in("ann"))
     tour = latest_tour(ann)
     expect tour.plan() == "oak 13:00 accepted, elm 14:05 requested"

@@ -4,17 +4,6 @@ import ./scenes { answer, inbox, list_home, log_in, new_agent, sign_up, start_to
 
 with scenarios
 
-test "a silent occupant holds up the next request for only half an hour" {
-  with_server(() => {
-    (olga, pia, ann) = (sign_up("olga"), sign_up("pia"), new_agent("ann"))
-    tour = start_tour(ann, [list_home(olga, "hard", to: "13:30"), list_home(pia, "easy")])
-    wait(29m, jumps: 2)
-    expect inbox(pia) == ""
-    wait(2m, jumps: 2)
-    expect tour.plan() == "hard 13:00 requested, easy 13:35 requested"
-  })
-}
-
 test "an unanswered request gives up its time after a day, even across a restart" {
   with_server(() => {
     (olga, pia, ann) = (sign_up("olga"), sign_up("pia"), new_agent("ann"))
