@@ -1,33 +1,14 @@
 // Has 14 members fill their quotas with the largest tours, all waiting for one home. That's more
 // than the store can write in one change. The home's occupant must still be able to change its
 // terms and to decline, and the freed time must still go to a tour that's waiting.
-import exec
 import json { Json }
-import settings
 import tasks
 import time
 import web
+import ./harness { Saved, new_agent, open_requests, sign_in, start, stop }
 
-data Joined is Json { token: Text }
-data Saved is Json { id: Text }
-data Inbox is Json { items: List<Saved> }
 data Wish is Json { home: Text }
 data NewTour is Json { buyer: Text, start: Text, end: Text, homes: List<Wish> }
-
-// `route` is "join" or "login".
-fn sign_in(route: Str, name: Str) -> web.Client {
-  url = settings.url("URL") else panic("URL isn't set")
-  var api = web.Client { site: web.site(url) }
-  login = json.object().put("name", name).put("password", "a long password").finish()
-  api.auth = web.bearer_from_secret(copy api.post_json<Joined>("/{route}", login).token, url)
-  api
-}
-
-fn new_agent(name: Str) -> web.Client {
-  agent = sign_in("join", name)
-  _ = sign_in("login", "meg").request("/agents/{name}", web.Request { method: "PUT" })
-  agent
-}
 
 const closed = `{"notice_minutes":0,"time_zone":"UTC","hours":[]}`
 const open = """
@@ -43,24 +24,8 @@ fn list_home(occupant: web.Client, terms: Str) -> Wish {
   Wish { home: json.decode<Saved>(reply.body).id }
 }
 
-fn open_requests(occupant: web.Client) -> List<Saved> {
-  occupant.get_json<Inbox>("/inbox?status=requested").items
-}
-
 fn main() {
-  program = settings.program("PROGRAM") else panic("PROGRAM isn't set")
-  options = exec.Start {
-    output: :pipe,
-    overrides: exec.any_environment(),
-    settings: [
-      exec.EnvVar { name: "ADMIN_NAME", value: "meg" },
-      exec.EnvVar { name: "ADMIN_PASSWORD", value: "a long password" },
-    ],
-  }
-
-  :started(server) = exec.start(program, options) else panic("the server didn't start")
-  if Exec.stream(server, :output)?.next() is none { panic("the server didn't start") }
-
+  server = start()
   olga = sign_in("join", "olga")
   homes = List.filled_by(10, i => list_home(olga, if i == 0 { open } else { closed }))
   begins = (Clock.now() + 72h).round_down(1h)
@@ -88,5 +53,5 @@ fn main() {
     _ = tasks.sleep(100ms)
   }
 
-  if exec.stop(server, :term, 10s) is not :exited(0) { panic("the server didn't stop cleanly") }
+  stop(server)
 }

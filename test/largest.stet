@@ -4,46 +4,12 @@
 // showing is still there.
 import exec
 import json { Json }
-import settings
 import time
 import web
+import ./harness { Saved, new_agent, open_requests, sign_in, start, stop }
 
-data Joined is Json { token: Text }
-data Saved is Json { id: Text }
-data Inbox is Json { items: List<Saved> }
 data Stop is Json { home: Text, status: Text, start: Text }
 data Tour is Json { id: Text, speed_kph: Int, stops: List<Stop> }
-
-fn start() -> exec.Child {
-  program = settings.program("PROGRAM") else panic("PROGRAM isn't set")
-  options = exec.Start {
-    output: :pipe,
-    overrides: exec.any_environment(),
-    settings: [
-      exec.EnvVar { name: "ADMIN_NAME", value: "meg" },
-      exec.EnvVar { name: "ADMIN_PASSWORD", value: "a long password" },
-    ],
-  }
-
-  :started(server) = exec.start(program, options) else panic("the server didn't start")
-  if Exec.stream(server, :output)?.next() is none { panic("the server didn't start") }
-  server
-}
-
-// `route` is "join" or "login".
-fn sign_in(route: Str, name: Str) -> web.Client {
-  url = settings.url("URL") else panic("URL isn't set")
-  var api = web.Client { site: web.site(url) }
-  login = json.object().put("name", name).put("password", "a long password").finish()
-  api.auth = web.bearer_from_secret(copy api.post_json<Joined>("/{route}", login).token, url)
-  api
-}
-
-fn new_agent(name: Str) -> web.Client {
-  agent = sign_in("join", name)
-  _ = sign_in("login", "meg").request("/agents/{name}", web.Request { method: "PUT" })
-  agent
-}
 
 data Place is Json { latitude: F64, longitude: F64 }
 data Hours is Json { days: List<Text>, from: Text, to: Text }
@@ -114,13 +80,13 @@ fn main() {
 
   id = ann.post_json<Tour>("/tours", json.encode(wanted)).id
   for _ in homes {
-    request = olga.get_json<Inbox>("/inbox?status=requested").items[0].id
+    request = open_requests(olga)[0].id
     _ = olga.post_json<Saved>("/inbox/{request}/accept", json.object().finish())
   }
 
   send(ann, id, Revision { homes: none, speed_kph: 120 })
   confirmed = ann.get_json<Tour>("/tours/{id}")
-  if confirmed.stops.count(stop => stop.status == "accepted") != 10 { panic("a home is missing") }
+  if confirmed.stops.count(it => it.status == "accepted") != 10 { panic("a home is missing") }
   var last = copy confirmed
   for _ in 1..1_000 {
     last = ann.post_json<Tour>("/tours", json.encode(wanted))
@@ -132,5 +98,5 @@ fn main() {
   _ = exec.stop(server, :kill, 0s)
   server = start()
   if ann.get_json<Tour>("/tours/{id}") != confirmed { panic("the confirmed tour has changed") }
-  if exec.stop(server, :term, 10s) is not :exited(0) { panic("the server didn't stop cleanly") }
+  stop(server)
 }
