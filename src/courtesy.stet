@@ -1,6 +1,29 @@
-// What occupants are owed: requests on their own terms, that an agent can turn up for, and no holds
-// that a tour won't use. These are checked on every change, and aren't proved.
+// The rules about what occupants are owed: requests on their own terms, and no holds that a tour
+// won't use.
 part of state
+
+// These repeat the limits in soonest.stet and requests.stet on purpose. The rules are a second
+// opinion on that code, and if they shared its constants, one slip would change both.
+const least_notice_owed = 15  // minutes
+const most_requests_allowed = 20
+
+fn guard_courtesy(before: State, after: State, edit tx: Tx) {
+  tx.guard_rule(
+    "an occupant is only asked on their own terms, and not too often",
+    after.book.all_changes(before.book, (was, new) => after.asks_fairly(was, new, tx.now)),
+  )
+
+  rearranged = after.rearranged_tours(before)
+  tx.guard_rule(
+    "a tour holds just the times of its stops",
+    rearranged.all(id => after.holds_just_its_stops(id)),
+  )
+
+  tx.guard_rule(
+    "a tour's times are in its window, and have its stops' lengths",
+    rearranged.all(id => after.holds_only_times_that_fit(id)),
+  )
+}
 
 // Whether a showing may go into an inbox now, if this change puts it there.
 fn State.asks_fairly(self, before: Showing?, after: Showing?, now: Moment) -> Bool {
@@ -9,7 +32,7 @@ fn State.asks_fairly(self, before: Showing?, after: Showing?, now: Moment) -> Bo
   visit = showing.visit
   (some(home), some(tour)) = (@homes.get(visit.home), @tours.get(visit.tour)) else return false
   was_suggested = tour.stops.any(it => it.home == visit.home and it.was_suggested(visit.slot.start))
-  notice = if was_suggested { 15 } else { max(home.terms.notice_minutes, 15) }
+  notice = max(if was_suggested { 0 } else { home.terms.notice_minutes }, least_notice_owed)
   was_turned_down = @book.turned_down(visit.tour, visit.home).any(slot => slot.overlaps(visit.slot))
   requests = @book.times_asked(visit.tour, visit.home) + tour.old_requests_for(visit.home)
   @agrees_with(visit)
@@ -17,60 +40,7 @@ fn State.asks_fairly(self, before: Showing?, after: Showing?, now: Moment) -> Bo
     and tour.window.contains(visit.slot)
     and (was_suggested or home.terms.open_slots(visit.slot) == [visit.slot])
     and (was_suggested or showing.is_move_request() or not was_turned_down)
-    and (showing.is_move_request() or requests <= 20)
-}
-
-// Whether the agent could arrive by leaving now, from each other home where the tour has had a
-// showing accepted, if this change asks for or books a new time that they didn't name.
-fn State.is_in_reach(self, earlier: Book, before: Showing?, after: Showing?, now: Moment) -> Bool {
-  showing = after else return true
-  was_sent = before is some(was) and was.status is not :planned
-  if was_sent or showing.status is not :requested | :accepted or showing.is_move_request() {
-    return true
-  }
-
-  visit = showing.visit
-  if earlier.accepted_by(visit.tour).any(it => (it.home, it.slot) == (visit.home, visit.slot)) {
-    return true
-  }
-
-  tour = @tours.get(visit.tour) else return false
-  (@book.accepted_by(visit.tour).map(it => it.home) + tour.once_accepted).all(id => {
-    from = @homes.get(id) else return false
-    arrival = now + 1m * driving.minutes(from.place, visit.place, tour.speed)
-    id == visit.home or arrival <= slots.moment(visit.slot.start)
-  })
-}
-
-// Whether the tour notes the home, if this change ends an accepted showing there.
-fn State.notes_lost_approval(self, before: Showing?, after: Showing?) -> Bool {
-  (some(was), some(new)) = (before, after) else return true
-  if was.status is not :accepted or new.status is :accepted { return true }
-  @tours.get(new.visit.tour) is some(tour) and tour.once_accepted.has(new.visit.home)
-}
-
-// Whether the tour notes that the home has declined, if this change declines a showing.
-fn State.notes_decline(self, before: Showing?, after: Showing?) -> Bool {
-  (some(was), some(new)) = (before, after) else return true
-  if new.status is not :declined or was.is_move_request() { return true }
-  @tours.get(new.visit.tour) is some(tour)
-    and tour.stops.any(stop => stop.home == new.visit.home and stop.left_out == :declined)
-}
-
-// Whether the tour still has each home that it has named, once, with all that it noted of it.
-fn remembers(before: Tour?, after: Tour?) -> Bool {
-  (some(was), some(new)) = (before, after) else return true
-  if new.old_requests.first_items(was.old_requests.size) != was.old_requests[..] { return false }
-  if not was.once_accepted.all(home => new.once_accepted.has(home)) { return false }
-  if new.stops == was.stops and new.dropped == was.dropped { return true }
-  named = new.named()
-  was.named().all(earlier => {
-    named.count(stop => stop.home == earlier.home) == 1 and named.any(stop => {
-      stop.home == earlier.home
-        and stop.moves_asked >= earlier.moves_asked
-        and (earlier.left_out != :declined or stop.left_out == :declined)
-    })
-  })
+    and (showing.is_move_request() or requests <= most_requests_allowed)
 }
 
 // Whether the tour holds one time at each stop that's on it, and nothing else but one other time

@@ -1,6 +1,21 @@
 // The facts about homes and tours that showings rely on, and what it means to keep them.
 part of state
 
+fn keep_facts(before: State, after: State, edit tx: Tx) {
+  homes_stay = after.homes.all_changes(before.homes, (_, was, new) => is_same_home(was, new))
+  kept_homes_stay = tx.keeps_rule("a home is never removed, and only its terms change", homes_stay)
+  proved require kept_homes_stay
+
+  tours_stay = after.tours.all_changes(before.tours, (_, was, new) => is_same_tour(was, new))
+  kept_tours_stay = tx.keeps_rule("a tour keeps its agent, buyer and privacy", tours_stay)
+  proved require kept_tours_stay
+
+  visits_are_true = after.book.all_new_visits(before.book, visit => after.agrees_with(visit))
+  kept_visits_are_true =
+    tx.keeps_rule("a new showing follows its home and its tour", visits_are_true)
+  proved require kept_visits_are_true
+}
+
 // In these three, none stands for a row that isn't there.
 fn is_same_home(before: Home?, after: Home?) -> Bool {
   was = before else return true
