@@ -180,6 +180,7 @@ pub spec fn State.books_only(self, earlier: State, booked: Text) -> Bool {
 
 // What the book's promises come to, in terms of the homes and tours and not of the copies.
 
+// No agent is late, going by where the homes really are and by the tour's own speed.
 pub proof fn there_is_time_to_drive_between_the_homes(state: State, a: Text, b: Text) {
   require state.has_true_copies(), every id: Text { state.has_time_to_drive(id) }
 
@@ -195,6 +196,11 @@ pub proof fn there_is_time_to_drive_between_the_homes(state: State, a: Text, b: 
         and next.visit.slot.start - first.visit.slot.end
           >= driving.estimate(from.place, to.place, tour.speed)
     }
+  }
+
+  // The book promises this of its copies of the places, and `has_true_copies` does the rest.
+  if state.book.row(a) is some(first) and state.tours.row(first.visit.tour) is some(tour) {
+    showings.there_is_time_between_the_copied_places(state.book, first.visit.tour, tour.speed, a, b)
   }
 }
 

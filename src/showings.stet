@@ -429,7 +429,16 @@ pub proof fn nobody_walks_in_on_a_private_showing(book: Book, a: Text, b: Text, 
   }
 }
 
-pub proof fn no_agent_is_late(book: Book, tour: Text, speed: Speed, a: Text, b: Text) {
+// The book only knows the places that were copied into its visits, and no tour's speed. So this is
+// the first half of `there_is_time_to_drive_between_the_homes`, in facts.stet, which ties it to
+// both.
+pub proof fn there_is_time_between_the_copied_places(
+  book: Book,
+  tour: Text,
+  speed: Speed,
+  a: Text,
+  b: Text,
+) {
   require book.has_time_to_drive(tour, speed)
 
   claim if book.rows.row(a) is some(first) and book.rows.row(b) is some(next) {
