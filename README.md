@@ -84,7 +84,7 @@ them. In data from before there were approvals, nobody is approved yet.
 | `GET /inbox`, `GET /inbox/:id` | Shows an occupant's requests, newest first. `?status=requested` keeps the open ones |
 | `POST /inbox/:id/accept` | Accepts a request |
 | `POST /inbox/:id/decline` | Declines a request, or calls off an accepted showing |
-| `POST /inbox/:id/suggest` | Offers another `start`. The reply's `booked` is null if the tour didn't take it |
+| `POST /inbox/:id/suggest` | Suggests another `start`. The reply's `booked` is null if the tour didn't take it |
 
 Defaults are in parentheses. Times are RFC 3339, in whole minutes, and are returned in UTC. A list
 has `items` and `next`, and takes `?from=NEXT` and a `?limit=` from 1 to 200 (50). An error has an

@@ -7,7 +7,7 @@ import random
 import time { Timestamp }
 import server/scenarios { Reply, TestClient, checkpoint, move_clock, wait }
 import ./bodies { start_at, terms_body }
-import ./inbox { Notice }
+import ./inbox { ShownRequest }
 import ./itinerary { Itinerary, Visited }
 import ./paging { Page }
 import ./scenes { list_home, manager, new_agent, set_clock, sign_up, with_server }
@@ -138,13 +138,13 @@ fn World.showing(self, tour: Str, home: Str, start: Int) -> Held {
 
 fn Booked.shown(self) -> Itinerary { json.decode<Itinerary>(@agent.get("/tours/{@id}").body) }
 
-fn Listed.inbox(self) -> List<Notice> {
-  json.decode<Page<Notice>>(@occupant.get("/inbox?limit=200").body).items
+fn Listed.inbox(self) -> List<ShownRequest> {
+  json.decode<Page<ShownRequest>>(@occupant.get("/inbox?limit=200").body).items
 }
 
 // Each tour has an agent of its own, so a request's agent says which tour it's for.
-fn World.tour_of(self, notice: Notice) -> Text {
-  @tours.first_where(it => it.agent.name == notice.agent)?.id else panic("no such agent")
+fn World.tour_of(self, request: ShownRequest) -> Text {
+  @tours.first_where(it => it.agent.name == request.agent)?.id else panic("no such agent")
 }
 
 // A time in the tour, or just outside it.
@@ -204,29 +204,29 @@ fn verdict(reply: Reply) -> Text {
   if reply.status() == 200 { "ok" } else { reply.text_at("error") }
 }
 
-fn World.live_notices(self) -> List<Notice> {
+fn World.live_requests(self) -> List<ShownRequest> {
   @homes.flat_map(home => home.inbox()).filter(it => it.status is :requested | :accepted)
 }
 
 fn World.answer(edit self) {
-  live = @live_notices()
+  live = @live_requests()
   if live.is_empty() { return }
-  notice = live[@rng.below(live.size)]
-  occupant = @home(notice.home).occupant
-  stop = (@tour_of(notice), notice.home)
+  request = live[@rng.below(live.size)]
+  occupant = @home(request.home).occupant
+  stop = (@tour_of(request), request.home)
   choice = @rng.below(10)
   if choice < 6 {
-    status = occupant.post("/inbox/{notice.id}/accept", "").status()
-    expect status == if notice.status is :requested { 200 } else { 409 }
-    if status == 200 { @approved[stop] = minute(notice.start) }
+    status = occupant.post("/inbox/{request.id}/accept", "").status()
+    expect status == if request.status is :requested { 200 } else { 409 }
+    if status == 200 { @approved[stop] = minute(request.start) }
   } else if choice < 9 {
-    @suggest(notice)
+    @suggest(request)
   } else {
-    status = occupant.post("/inbox/{notice.id}/decline", "").status()
-    expect status == if now() <= minute(notice.start) { 200 } else { 409 }
+    status = occupant.post("/inbox/{request.id}/decline", "").status()
+    expect status == if now() <= minute(request.start) { 200 } else { 409 }
     if status != 200 { return }
-    if notice.status is :requested and notice.replaces is not none {
-      @turned_down.push(@showing(stop.0, notice.home, minute(notice.start)))
+    if request.status is :requested and request.replaces is not none {
+      @turned_down.push(@showing(stop.0, request.home, minute(request.start)))
     } else {
       _ = @approved.swap_remove(stop)
       @declined.add(stop)
@@ -244,47 +244,47 @@ fn World.is_crowded_out(self, wanted: Held, shown: Itinerary, stays: fn(Visited)
   @held.any(it => it.tour == wanted.tour and firm.has(it.home) and @conflict(wanted, it))
 }
 
-fn World.suggest(edit self, notice: Notice) {
-  tour = copy @tour(@tour_of(notice))
+fn World.suggest(edit self, request: ShownRequest) {
+  tour = copy @tour(@tour_of(request))
   (any_time, shown) = (@any_time(tour.id), tour.shown())
 
   // During a tour, aim at the times that are hard to reach.
   start = if now() > tour.from and @rng.below(2) == 0 { now() + @rng.below(60) } else { any_time }
-  offer = @showing(tour.id, notice.home, start)
-  expected = if notice.status is not :requested {
+  wanted = @showing(tour.id, request.home, start)
+  expected = if request.status is not :requested {
     "not_open"
-  } else if start == minute(notice.start) {
+  } else if start == minute(request.start) {
     "same_time"
   } else if start < now() + 15 {
     "too_soon"
-  } else if @is_taken(offer) {
+  } else if @is_taken(wanted) {
     "time_taken"
   } else {
     "ok"
   }
 
-  reply = @home(notice.home).occupant.post("/inbox/{notice.id}/suggest", start_at(clock(start)))
+  reply = @home(request.home).occupant.post("/inbox/{request.id}/suggest", start_at(clock(start)))
   expect verdict(reply) == expected
   if expected != "ok" { return }
 
-  @turned_down.push(@showing(tour.id, notice.home, minute(notice.start)))
+  @turned_down.push(@showing(tour.id, request.home, minute(request.start)))
   is_booked = reply.json_at("booked") != "null"
-  rank = shown.stops.first_where(it => it.home == notice.home)?.rank else panic("no such stop")
-  is_new = @approved.get((tour.id, notice.home)) != start
-  if is_new and start < now() + @longest_drive(tour.id, notice.home) {
+  rank = shown.stops.first_where(it => it.home == request.home)?.rank else panic("no such stop")
+  is_new = @approved.get((tour.id, request.home)) != start
+  if is_new and start < now() + @longest_drive(tour.id, request.home) {
     expect not is_booked
-  } else if notice.replaces is not none {
-    expect is_booked == (tour.covers(offer) and not @is_crowded_out(offer, shown, _ => true))
-  } else if tour.covers(offer) and not @is_crowded_out(offer, shown, it => it.rank < rank) {
+  } else if request.replaces is not none {
+    expect is_booked == (tour.covers(wanted) and not @is_crowded_out(wanted, shown, _ => true))
+  } else if tour.covers(wanted) and not @is_crowded_out(wanted, shown, it => it.rank < rank) {
     // A better home that was waiting may get the time first.
     expect is_booked
       or shown.left_out.any(it => it.rank < rank and not it.reason.is_final)
-      or @endangers_a_better_home(shown, notice.home, rank)
+      or @endangers_a_better_home(shown, request.home, rank)
   }
 
-  edit suggestions = if notice.replaces is none { @suggested } else { @suggested_moves }
-  suggestions[(tour.id, notice.home)] = start
-  if is_booked { @approved[(tour.id, notice.home)] = start }
+  edit suggestions = if request.replaces is none { @suggested } else { @suggested_moves }
+  suggestions[(tour.id, request.home)] = start
+  if is_booked { @approved[(tour.id, request.home)] = start }
 }
 
 fn World.change_tour(edit self) {
@@ -418,7 +418,7 @@ fn World.revise(edit self) {
     members.push("\"speed_kph\":{revised.speed}")
   }
 
-  (shown, live) = (tour.shown(), @live_notices())
+  (shown, live) = (tour.shown(), @live_requests())
   accepted = shown.stops.filter(stop => stop.status is :accepted)
   lost = accepted.filter(stop => {
     (start, end) = (minute(stop.start), minute(stop.end))
@@ -473,11 +473,11 @@ fn World.check_advice(self, message: Str, accepted: [Visited], lost: [Visited]) 
 }
 
 // A stop that still has the time that was asked for has the very same request.
-fn World.check_kept_requests(self, tour: Booked, before: [Notice]) {
+fn World.check_kept_requests(self, tour: Booked, before: [ShownRequest]) {
   for stop in tour.shown().stops {
-    for notice in before.filter(it => @tour_of(it) == tour.id) {
-      if (notice.home, notice.start, notice.end) == (stop.home, stop.start, stop.end) {
-        expect @home(stop.home).inbox().has(notice)
+    for request in before.filter(it => @tour_of(it) == tour.id) {
+      if (request.home, request.start, request.end) == (stop.home, stop.start, stop.end) {
+        expect @home(stop.home).inbox().has(request)
       }
     }
   }
@@ -538,7 +538,7 @@ fn World.change_terms(edit self) {
 }
 
 // A time keeps the privacy that its occupant was told of. Until then, it follows the home's terms.
-fn World.times_of(self, tour: Booked, shown: Itinerary, live: [Notice]) -> List<Held> {
+fn World.times_of(self, tour: Booked, shown: Itinerary, live: [ShownRequest]) -> List<Held> {
   var held = List<Held>()
   for stop in shown.stops {
     for start in [some(stop.start), stop.moving_to].filter_map(it => it) {
@@ -598,13 +598,13 @@ fn World.check_ranks(self, tour: Booked, shown: Itinerary, held: [Held]) {
     for start in max(tour.from, now() + drive)..tour.to {
       if start < now() + @notice_of(tour.id, home, start) { continue }
       wanted = @showing(tour.id, home.id, start)
-      is_offered = if @suggested.get((tour.id, home.id)) is some(only) {
+      is_possible = if @suggested.get((tour.id, home.id)) is some(only) {
         start == only
       } else {
         start % 5 == 0 and home.is_open_for(wanted) and not @is_turned_down(wanted)
       }
 
-      if is_offered and tour.covers(wanted) { expect firm.any(it => @conflict(wanted, it)) }
+      if is_possible and tour.covers(wanted) { expect firm.any(it => @conflict(wanted, it)) }
     }
   }
 }
@@ -615,36 +615,36 @@ fn World.check_inbox(edit self, home: Listed, held: [Held], since: Int) {
   expect not text.contains("Bea") and not @tours.any(it => text.contains(it.id))
   expect not @homes.any(it => it.id != home.id and text.contains(it.id))
 
-  for notice in home.inbox() {
-    expect notice.agent_is_approved == not @revoked.has(notice.agent)
-    (tour, start) = (@tour_of(notice), minute(notice.start))
+  for request in home.inbox() {
+    expect request.agent_is_approved == not @revoked.has(request.agent)
+    (tour, start) = (@tour_of(request), minute(request.start))
     told = Held {
       tour,
       home: home.id,
       start,
-      end: minute(notice.end),
-      is_private: notice.is_private,
+      end: minute(request.end),
+      is_private: request.is_private,
     }
 
-    if notice.status is :requested | :accepted {
+    if request.status is :requested | :accepted {
       expect held.has(told) and not @declined.has((tour, home.id))
     }
 
-    if notice.status is :requested and not @seen.has(notice.id) {
+    if request.status is :requested and not @seen.has(request.id) {
       is_suggested = @suggested.get((tour, home.id)) == start
       expect start >= since + @notice_of(tour, home, start)
-      expect start >= since + @longest_drive(tour, home.id) or notice.replaces is not none
+      expect start >= since + @longest_drive(tour, home.id) or request.replaces is not none
       expect home.is_open_for(told) or is_suggested
-      expect not @is_turned_down(told) or is_suggested or notice.replaces is not none
+      expect not @is_turned_down(told) or is_suggested or request.replaces is not none
     }
 
-    if not @seen.has(notice.id) { @seen[notice.id] = @showing(tour, home.id, start) }
-    expect @seen.get(notice.id) == told
+    if not @seen.has(request.id) { @seen[request.id] = @showing(tour, home.id, start) }
+    expect @seen.get(request.id) == told
   }
 }
 
 fn World.check(edit self, since: Int) {
-  (shown, live) = (@tours.map(it => it.shown()), @live_notices())
+  (shown, live) = (@tours.map(it => it.shown()), @live_requests())
   var held = List<Held>(), accepted = Map<(Text, Text), Int>()
   for i, tour in @tours {
     @check_itinerary(tour, shown[i])

@@ -56,8 +56,8 @@ pub fn decline(edit state: State, occupant: Str, id: Str, now: Moment) {
   schedule.rebuild(edit state, showing.visit.tour, now)
 }
 
-// Turns down the requested time and offers another. Returns the id of the accepted showing, if the
-// tour takes it.
+// Turns down the requested time and suggests another. Returns the id of the accepted showing, if
+// the tour takes it.
 //
 // This ends the request either way. Otherwise an occupant could try one time after another, and so
 // map out the rest of the tour.
@@ -90,19 +90,19 @@ pub fn suggest(edit state: State, occupant: Str, id: Str, start: Minute, now: Mo
   tour =
     state.tours.get(showing.visit.tour) else panic("a tour outlasts the times that it can hold")
   home = state.homes.get(showing.visit.home) else panic("a home is never removed")
-  offer = holds.visit_at(showing.visit.tour, tour, tour.stop_at(showing.visit.home), home, start)
-  if not state.book.is_free_for(offer) {
+  visit = holds.visit_at(showing.visit.tour, tour, tour.stop_at(showing.visit.home), home, start)
+  if not state.book.is_free_for(visit) {
     fail error.conflict("that time is held for another viewer", code: "time_taken")
   }
 
   holds.release(edit state, id, :countered, now)
   if showing.replaces is some(accepted_id) {
-    holds.edit_stop(edit state, offer.tour, offer.home, stop => stop.suggested_move = start)
-    booked = suggestions.book_in_place_of(edit state, accepted_id, offer, now)
-    schedule.rebuild(edit state, offer.tour, now)
+    holds.edit_stop(edit state, visit.tour, visit.home, stop => stop.suggested_move = start)
+    booked = suggestions.book_in_place_of(edit state, accepted_id, visit, now)
+    schedule.rebuild(edit state, visit.tour, now)
     return booked
   }
 
-  holds.edit_stop(edit state, offer.tour, offer.home, stop => stop.suggested = start)
-  suggestions.book(edit state, offer, now)
+  holds.edit_stop(edit state, visit.tour, visit.home, stop => stop.suggested = start)
+  suggestions.book(edit state, visit, now)
 }

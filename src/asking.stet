@@ -7,7 +7,7 @@
 pub const patience = 30m
 
 // A planned stop. `choices` counts the starts that its home could be given, and `last_chance` is
-// the latest that it can be asked for with enough notice.
+// the latest that it can be asked for, with enough notice and with time left to drive there.
 pub data Unasked { showing: Text, choices: Int, last_chance: Moment, rank: Int }
 
 // Returns the showings to ask about now. `last_asked` is when the newest request that's still open

@@ -17,7 +17,7 @@ test "an open request holds up the next one for half an hour" {
   expect due([stop("next", 2)], noon - 30m, noon) == ["next"]
 }
 
-test "a home whose notice is running out doesn't wait, and nor do harder ones" {
+test "a home whose time to ask is running out doesn't wait, and nor do harder ones" {
   expect due([stop("easy", 9), stop("urgent", 5, 1h), stop("hard", 2)], noon, noon)
     == ["hard", "urgent"]
 }

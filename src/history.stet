@@ -15,7 +15,7 @@ fn guard_history(before: State, after: State, edit tx: Tx) {
 fn State.notes_lost_approval(self, before: Showing?, after: Showing?) -> Bool {
   (some(was), some(new)) = (before, after) else return true
   if was.status is not :accepted or new.status is :accepted { return true }
-  @tours.get(new.visit.tour) is some(tour) and tour.once_accepted.has(new.visit.home)
+  @tours.get(new.visit.tour) is some(tour) and tour.ended_approvals.has(new.visit.home)
 }
 
 // Whether the tour notes that the home has declined, if this change declines a showing.
@@ -30,7 +30,7 @@ fn State.notes_decline(self, before: Showing?, after: Showing?) -> Bool {
 fn remembers(before: Tour?, after: Tour?) -> Bool {
   (some(was), some(new)) = (before, after) else return true
   if new.old_requests.first_items(was.old_requests.size) != was.old_requests[..] { return false }
-  if not was.once_accepted.all(home => new.once_accepted.has(home)) { return false }
+  if not was.ended_approvals.all(home => new.ended_approvals.has(home)) { return false }
   if new.stops == was.stops and new.dropped == was.dropped { return true }
   named = new.named()
   was.named().all(earlier => {

@@ -65,11 +65,11 @@ pub fn release(edit state: State, showing_id: Str, ending: Status, now: Moment) 
   showing = state.book.get(showing_id) else panic("the showing was just looked up")
   Visit { tour, home, slot, .. } = showing.visit
   if showing.status is :accepted {
-    _ = state.tours.update(tour, it => it.once_accepted.push_unique(home))
+    _ = state.tours.update(tour, it => it.ended_approvals.push_unique(home))
   }
 
   state.book.end(showing_id, ending)
-  waking.offer_time(edit state, home, slot, now)
+  waking.announce_free_time(edit state, home, slot, now)
 }
 
 // Accepts a request, and releases the showing that it replaces, if any.

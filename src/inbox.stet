@@ -19,7 +19,7 @@ pub fn add_routes(edit router: http.Router<Text>) {
 }
 
 // All that an occupant is told about a showing.
-pub data Notice is Json {
+pub data ShownRequest is Json {
   id: Text,
   home: Text,
   address: Text,
@@ -34,7 +34,7 @@ pub data Notice is Json {
 }
 
 // Fails with 404 unless the showing is in this occupant's inbox.
-pub fn notice(state: State, occupant: Str, id: Str) -> Notice {
+pub fn shown_request(state: State, occupant: Str, id: Str) -> ShownRequest {
   claim if succeeds {
     state.book.row(id) is some(request)
       and result.agent_is_approved == state.is_agent(request.visit.agent)
@@ -42,7 +42,7 @@ pub fn notice(state: State, occupant: Str, id: Str) -> Notice {
 
   showing = access.own_request(state, occupant, id)
   visit = showing.visit
-  Notice {
+  ShownRequest {
     id,
     home: visit.home,
     address: visit.address,
@@ -59,43 +59,43 @@ pub fn notice(state: State, occupant: Str, id: Str) -> Notice {
 
 pub data Wanted is http.Query { status: Status?, from: Text = "", limit: PageSize = 50 }
 
-pub fn page(state: State, occupant: Str, wanted: Wanted) -> Page<Notice> {
+pub fn page(state: State, occupant: Str, wanted: Wanted) -> Page<ShownRequest> {
   ids = state.book.inbox(occupant, wanted.status, wanted.from, wanted.limit)
-  Page { items: ids.items.map(id => notice(state, occupant, id)), next: ids.next }
+  Page { items: ids.items.map(id => shown_request(state, occupant, id)), next: ids.next }
 }
 
-fn list(caller: SignedIn<Text>, request: Request, wanted: Wanted) -> Page<Notice> {
+fn list(caller: SignedIn<Text>, request: Request, wanted: Wanted) -> Page<ShownRequest> {
   database.read(request, state => page(state, caller.id, wanted))
 }
 
-fn show(caller: SignedIn<Text>, request: Request, id: Str) -> Notice {
-  database.read(request, state => notice(state, caller.id, id))
+fn show(caller: SignedIn<Text>, request: Request, id: Str) -> ShownRequest {
+  database.read(request, state => shown_request(state, caller.id, id))
 }
 
 fn accept(caller: SignedIn<Text>, request: Request, id: Str) -> Response {
   database.write(request, caller, (state, tx) => {
     answers.accept(edit state, tx.user_id, id, tx.now)
-    http.json_of(200, notice(state, tx.user_id, id))
+    http.json_of(200, shown_request(state, tx.user_id, id))
   })
 }
 
 fn decline(caller: SignedIn<Text>, request: Request, id: Str) -> Response {
   database.write(request, caller, (state, tx) => {
     answers.decline(edit state, tx.user_id, id, tx.now)
-    http.json_of(200, notice(state, tx.user_id, id))
+    http.json_of(200, shown_request(state, tx.user_id, id))
   })
 }
 
 // `booked` is null if the tour didn't take the time. It doesn't say why.
-data Outcome { request: Notice, booked: Notice? }
+data Outcome { request: ShownRequest, booked: ShownRequest? }
 Outcome is Json { writes_null = true }
 
 fn suggest(caller: SignedIn<Text>, request: Request, id: Str, sent: NewStart) -> Response {
   database.write(request, caller, (state, tx) => {
     booked = answers.suggest(edit state, tx.user_id, id, slots.minute_of(sent.start), tx.now)
     http.json_of(200, Outcome {
-      request: notice(state, tx.user_id, id),
-      booked: booked.map(booked_id => notice(state, tx.user_id, booked_id)),
+      request: shown_request(state, tx.user_id, id),
+      booked: booked.map(booked_id => shown_request(state, tx.user_id, booked_id)),
     })
   })
 }

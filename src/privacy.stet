@@ -5,7 +5,7 @@ import error
 import server/http { SignedIn }
 import ./access
 import ./homes { Home }
-import ./inbox { Notice }
+import ./inbox { ShownRequest }
 import ./itinerary { Itinerary }
 import ./showings { Showing, Visit }
 import ./state { State }
@@ -59,7 +59,7 @@ pub fn only_agents_find_other_homes(
 
 // What an occupant is told of a request depends on that request and its agent's approval alone.
 // Anyone else's, and one that's only planned, can't be told from one that doesn't exist.
-pub fn a_notice_shows_only_its_request(
+pub fn a_shown_request_ignores_the_others(
   one: State,
   other: State,
   viewer: Str,
@@ -67,8 +67,8 @@ pub fn a_notice_shows_only_its_request(
 ) -> ProofOnly<Bool> fails nothing {
   claim result
 
-  first = outcome(() => inbox.notice(one, viewer, id))
-  second = outcome(() => inbox.notice(other, viewer, id))
+  first = outcome(() => inbox.shown_request(one, viewer, id))
+  second = outcome(() => inbox.shown_request(other, viewer, id))
   spec own = asked_of(viewer, one.book.row(id))
   proof_only(
     if identical(own, asked_of(viewer, other.book.row(id)))

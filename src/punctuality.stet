@@ -27,7 +27,7 @@ fn State.is_in_reach(self, earlier: Book, before: Showing?, after: Showing?, now
   }
 
   tour = @tours.get(visit.tour) else return false
-  (@book.accepted_by(visit.tour).map(it => it.home) + tour.once_accepted).all(id => {
+  (@book.accepted_by(visit.tour).map(it => it.home) + tour.ended_approvals).all(id => {
     from = @homes.get(id) else return false
     arrival = now + 1m * driving.minutes(from.place, visit.place, tour.speed)
     id == visit.home or arrival <= slots.moment(visit.slot.start)

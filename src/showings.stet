@@ -31,12 +31,14 @@ pub table Status | holds_time: Bool {
   withdrawn      | false  // The tour no longer wants it. The occupant isn't told why.
 }
 
-// `is_offer` marks a suggestion that was booked at once, so that nobody had to be asked.
-pub data Asked { at: Moment, expires: Moment, is_offer: Bool = false }
+// `is_suggestion` marks a suggestion that was booked at once, so that nobody had to be asked.
+pub data Asked { at: Moment, expires: Moment, is_suggestion: Bool = false }
+
+pub Asked is store.Row { is_suggestion as "is_offer" }
 
 // An occupant has a day to answer, unless the showing starts sooner.
-fn Asked.new(now: Moment, start: Minute, is_offer: Bool = false) -> Asked {
-  Asked { at: now, expires: min(now + 24h, slots.moment(start)), is_offer }
+fn Asked.new(now: Moment, start: Minute, is_suggestion: Bool = false) -> Asked {
+  Asked { at: now, expires: min(now + 24h, slots.moment(start)), is_suggestion }
 }
 
 // `asked` is none while it's only planned. `replaces` is the accepted showing that this one was
@@ -50,7 +52,9 @@ pub fn Showing.open_request(self) -> Asked? {
 pub fn Showing.is_move_request(self) -> Bool { @status is :requested and @replaces is not none }
 
 // Whether it counts toward the limit on a tour's requests for a home.
-pub fn Showing.counts_as_request(self) -> Bool { @asked?.is_offer == false and @replaces is none }
+pub fn Showing.counts_as_request(self) -> Bool {
+  @asked?.is_suggestion == false and @replaces is none
+}
 
 // Whether its occupant said no to this time, by suggesting another or by declining a move.
 fn Showing.is_turned_down(self) -> Bool {
@@ -198,7 +202,8 @@ pub fn Book.holds_nothing_for(self, tour: Str) -> Bool {
   @held_by(tour).is_empty()
 }
 
-// How many of this tour's requests for this home are in the book, not counting moves or offers.
+// How many of this tour's requests for this home are in the book, not counting moves or booked
+// suggestions.
 pub fn Book.times_asked(self, tour: Str, home: Str) -> Int {
   @rows.count_by(it => it.asked_for, (tour, home))
 }
@@ -293,7 +298,7 @@ fn Book.holding(self, id: Str) -> Showing {
 }
 
 // Puts a planned showing in its occupant's inbox.
-pub fn Book.ask(edit self, id: Str, now: Moment, is_offer: Bool = false) {
+pub fn Book.ask(edit self, id: Str, now: Moment, is_suggestion: Bool = false) {
   claim if (old self).is_free_of_clashes() { @is_free_of_clashes() }
 
   showing = @holding(id)
@@ -301,7 +306,7 @@ pub fn Book.ask(edit self, id: Str, now: Moment, is_offer: Bool = false) {
   @rows.put(id, Showing {
     ..showing,
     status: :requested,
-    asked: Asked(now, showing.visit.slot.start, is_offer),
+    asked: Asked(now, showing.visit.slot.start, is_suggestion),
   })
 }
 

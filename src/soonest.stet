@@ -32,7 +32,7 @@ pub fn has_notice(stop: Stop, terms: Terms, start: Minute, now: Moment) -> Bool 
 // When the agent could be at this home, by leaving now. The service can't know where they are, so
 // it allows for any home where the tour has had a showing accepted.
 pub fn arrival(state: State, id: Str, tour: Tour, home: Str, now: Moment) -> Minute {
-  origins = state.book.accepted_by(id).map(visit => visit.home) + tour.once_accepted
+  origins = state.book.accepted_by(id).map(visit => visit.home) + tour.ended_approvals
   arrival_from(state, origins, home, tour.speed, now)
 }
 

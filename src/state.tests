@@ -182,12 +182,12 @@ test "an accepted showing that ends is noted on its tour for good" {
   var before = elm_and_tour()
   before.book.plan("s1", showings.visit("t1", "elm", 100), 30)
   before.book.accept("s1")
-  _ = before.tours.update("t1", tour => tour.once_accepted = ["oak"])
+  _ = before.tours.update("t1", tour => tour.ended_approvals = ["oak"])
   noted: List<Text> = each(["oak", "elm"], ["oak"], ["elm"])
   expect is_allowed_in(before, "ann", Moment.epoch(), state => {
     state.book.end("s1", :withdrawn)
     leave_out_elm(edit state)
-    _ = state.tours.update("t1", tour => tour.once_accepted = noted)
+    _ = state.tours.update("t1", tour => tour.ended_approvals = noted)
   }) == (noted.size == 2)
 }
 
@@ -200,7 +200,7 @@ test "a new time leaves time to drive from a home where a showing is or was acce
     before.book.plan("s1", Visit { ..showings.visit("t1", "oak", 0), place }, 30)
     before.book.accept("s1")
   } else {
-    _ = before.tours.update("t1", tour => tour.once_accepted = ["oak"])
+    _ = before.tours.update("t1", tour => tour.ended_approvals = ["oak"])
   }
 
   before.book.plan("s2", showings.visit("t1", "elm", 100), 30)
@@ -274,7 +274,7 @@ test "only its parties end an accepted showing, and only until it begins" {
     state.book.end("s1", ending)
     _ = state.tours.update("t1", tour => {
       tour.stops[0].left_out = if ending is :declined { :declined } else { :removed }
-      tour.once_accepted = ["elm"]
+      tour.ended_approvals = ["elm"]
     })
   }) == (is_party and minute < 100)
 }

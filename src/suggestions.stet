@@ -13,10 +13,10 @@ import ./tours { Tour }
 
 // Rebuilds the tour, and books the visit if the best plan has room for it. Returns the id of the
 // accepted showing.
-pub fn book(edit state: State, offer: Visit, now: Moment) -> Text? {
+pub fn book(edit state: State, visit: Visit, now: Moment) -> Text? {
   claim state.keeps_facts_of(old state)
   claim if result is some(id) {
-    state.book.approved(id)?.visit == offer
+    state.book.approved(id)?.visit == visit
       and ((old state).book.row(id) is none or (old state).book.row(id)?.status == :planned)
   }
 
@@ -24,15 +24,15 @@ pub fn book(edit state: State, offer: Visit, now: Moment) -> Text? {
     result == other or identical(state.book.approved(other), (old state).book.approved(other))
   }
 
-  choices = plan_around(edit state, offer.tour, offer.home, now)
+  choices = plan_around(edit state, visit.tour, visit.home, now)
   var booked: Text? = none
-  if holds.hold_at(state.book, offer.tour, offer.home) is some((id, held)) and held.visit == offer {
-    state.book.ask(id, now, is_offer: true)
+  if holds.hold_at(state.book, visit.tour, visit.home) is some((id, held)) and held.visit == visit {
+    state.book.ask(id, now, is_suggestion: true)
     state.book.accept(id)
     booked = id
   }
 
-  requests.send_due(edit state, offer.tour, choices, now)
+  requests.send_due(edit state, visit.tour, choices, now)
   booked
 }
 
@@ -81,25 +81,25 @@ fn choose_plan(state: State, id: Str, tour: Tour, home: Str, now: Moment) -> (Pl
 
 // Books the time that an occupant suggests in answer to a move, if the agent can get there and no
 // other stop has to give way. Returns the id of the new showing.
-pub fn book_in_place_of(edit state: State, accepted_id: Str, offer: Visit, now: Moment) -> Text? {
-  proved require state.is_current(offer)
+pub fn book_in_place_of(edit state: State, accepted_id: Str, visit: Visit, now: Moment) -> Text? {
+  proved require state.is_current(visit)
   claim if result is some(id) {
-    state.books_only(old state, id) and identical(state.book.row(id)?.visit, some(offer))
+    state.books_only(old state, id) and identical(state.book.row(id)?.visit, some(visit))
   } else {
     identical(state, old state)
   }
 
-  tour = state.tours.get(offer.tour) else panic("a tour outlasts the times that it can hold")
+  tour = state.tours.get(visit.tour) else panic("a tour outlasts the times that it can hold")
   id = ids.new()
-  arrival = soonest.arrival(state, offer.tour, tour, offer.home, now)
-  is_new_time = state.book.get(accepted_id)?.visit.slot != offer.slot
-  fits = tour.window.contains(offer.slot)
-    and (not is_new_time or offer.slot.start >= arrival)
-    and state.book.has_room_for(id, Showing { visit: offer, status: :requested })
-    and state.book.has_time_for(offer, tour.speed)
+  arrival = soonest.arrival(state, visit.tour, tour, visit.home, now)
+  is_new_time = state.book.get(accepted_id)?.visit.slot != visit.slot
+  fits = tour.window.contains(visit.slot)
+    and (not is_new_time or visit.slot.start >= arrival)
+    and state.book.has_room_for(id, Showing { visit: visit, status: :requested })
+    and state.book.has_time_for(visit, tour.speed)
   if not fits { return none }
 
-  state.book.ask_to_move(accepted_id, id, offer, tour.speed, now)
+  state.book.ask_to_move(accepted_id, id, visit, tour.speed, now)
   holds.accept(edit state, id, now)
   id
 }

@@ -5,12 +5,12 @@ import server/http { Created, Reply, Request, Response, SignedIn }
 import server/private_rows { Private }
 import server/verbs { Verbs }
 import ./access { Agent }
-import ./changes
 import ./driving { Speed }
 import ./ids
 import ./itinerary { Itinerary }
 import ./moves
 import ./paging { Page, PageSize }
+import ./removals
 import ./revisions { Revision }
 import ./schedule
 import ./slots { NewStart, WholeMinute }
@@ -102,14 +102,14 @@ fn retry_stop(agent: Agent, request: Request, id: Str, home: Str) -> Response {
 
 fn remove_stop(caller: SignedIn<Text>, request: Request, id: Str, home: Str) -> Response {
   database.write(request, caller, (state, tx) => {
-    changes.remove_stop(edit state, tx.user_id, id, home, tx.now)
+    removals.remove_stop(edit state, tx.user_id, id, home, tx.now)
     http.json_of(200, itinerary.of(state, caller, id))
   })
 }
 
 fn cancel(caller: SignedIn<Text>, request: Request, id: Str) -> Response {
   database.write(request, caller, (state, tx) => {
-    changes.cancel(edit state, tx.user_id, id, tx.now)
+    removals.cancel(edit state, tx.user_id, id, tx.now)
     http.json_of(200, itinerary.of(state, caller, id))
   })
 }

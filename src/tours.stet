@@ -48,11 +48,13 @@ pub data Tour {
   speed: Speed,
   is_private: Bool,
   stops: List<Stop>,
-  review_at: Moment,               // when it next has to be planned again, if nobody answers first
-  dropped: List<Stop> = [],        // the homes that a revision left off the list, as they were then
-  old_requests: List<Text> = [],   // the home of each request that's been removed from the book
-  once_accepted: List<Text> = [],  // the homes where an accepted showing has been ended
+  review_at: Moment,  // when it next has to be planned again, if nobody answers first
+  dropped: List<Stop> = [],  // the homes that a revision left off the list, as they were then
+  old_requests: List<Text> = [],  // the home of each request that's been removed from the book
+  ended_approvals: List<Text> = [],  // the homes where an accepted showing has been ended
 }
+
+pub Tour is store.Row { ended_approvals as "once_accepted" }
 
 // Every home that the tour has ever named.
 pub fn Tour.named(self) -> List<Stop> { @stops + @dropped }

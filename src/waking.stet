@@ -10,7 +10,7 @@ import ./tours { Tour }
 // Any number of tours can want one home, and the store refuses a change that's too large.
 const tours_per_step = 20
 
-pub fn offer_time(edit state: State, home: Str, free: Slot, now: Moment) {
+pub fn announce_free_time(edit state: State, home: Str, free: Slot, now: Moment) {
   claim state.keeps_facts_of(old state) and identical(state.book, old state.book)
 
   announce(edit state, home, News { times: free, has_new_terms: false }, now)

@@ -3,10 +3,10 @@
 import json
 import server/private_rows { Private }
 import ./answers
-import ./changes
 import ./driving { Place }
 import ./homes { Home }
 import ./moves
+import ./removals
 import ./revisions { Listed, Revision }
 import ./schedule
 import ./showings { Status }
@@ -80,8 +80,8 @@ fn play(edit state: State, event: Event) {
     :called_off => answers.decline(edit state, "olga", accepted, dawn)
     :countered => _ = answers.suggest(edit state, "olga", requested, saturday + 500, dawn)
     :moved => moves.ask(edit state, "ann", "ann's", home, saturday + 100, dawn)
-    :removed => changes.remove_stop(edit state, "ann", "ann's", home, dawn)
-    :canceled => changes.cancel(edit state, "ann", "ann's", dawn)
+    :removed => removals.remove_stop(edit state, "ann", "ann's", home, dawn)
+    :canceled => removals.cancel(edit state, "ann", "ann's", dawn)
     :expired => upkeep.review(edit state, "ann's", dawn + 24h)
     :forgotten => upkeep.review(edit state, "ann's", dawn + 24h * 40)
     :new_terms => follow_new_terms(edit state, home, dawn)
@@ -117,7 +117,7 @@ fn waiting_for_elm(count: Int) -> State {
 }
 
 fn free_elm(edit state: State, day: Int) {
-  offer_time(edit state, "elm", slots.starting_at(saturday + day * 1_440, 30), dawn)
+  announce_free_time(edit state, "elm", slots.starting_at(saturday + day * 1_440, 30), dawn)
 }
 
 fn woken(state: State) -> Int {

@@ -49,7 +49,7 @@ fn main() {
 
   deadline = Clock.monotonic() + 60s
   while open_requests(olga).is_empty() {
-    if Clock.monotonic() > deadline { panic("no tour was offered the time") }
+    if Clock.monotonic() > deadline { panic("no tour got the time") }
     _ = tasks.sleep(100ms)
   }
 
