@@ -4,24 +4,19 @@ import json { Json }
 import ./access
 import ./driving { Speed }
 import ./holds
-import ./planner
 import ./requests
 import ./schedule
 import ./showings { Book, Showing, Visit }
 import ./slots { WholeMinute }
 import ./state { State, keeping_approvals_adds_up }
-import ./tours { Reason, ShowingMinutes, Stop, Tour, stop_among }
-import ./wishes { Wish }
+import ./tours { Reason, Stop, Tour, stop_among }
+import ./wishes { Wish, Wishes }
 
 // In a tour's whole life.
 const max_homes_named = 30
 
-pub data Listed { home: Text, minutes: ShowingMinutes? }
-pub Listed is Json { null_is_none = false }
-pub type NewList = List<Listed> where 1 <= it.size <= planner.max_homes, "must have 1 to 10 homes"
-
 // What's left out stays as it is.
-pub data Revision { start: WholeMinute?, end: WholeMinute?, homes: NewList?, speed_kph: Speed? }
+pub data Revision { start: WholeMinute?, end: WholeMinute?, homes: Wishes?, speed_kph: Speed? }
 pub Revision is Json { null_is_none = false }
 
 spec fn may_change(state: State, agent: Str, id: Str) -> Bool {
@@ -95,13 +90,9 @@ pub fn revise(edit state: State, agent: Str, id: Str, revision: Revision, now: M
   if not state.book.can_be_driven(id, tour.speed) { panic("a plan leaves time to drive") }
 }
 
-fn relist(edit tour: Tour, state: State, id: Str, homes: [Listed]) {
-  wished = homes.map(it => Wish {
-    home: it.home,
-    minutes: it.minutes else stop_among(tour.stops, it.home)?.minutes else wishes.usual_minutes,
-  })
-
-  stops = wishes.stops(state, wished).map(stop => with_its_past(state.book, id, tour, stop))
+fn relist(edit tour: Tour, state: State, id: Str, homes: [Wish]) {
+  stops =
+    wishes.stops(state, homes, tour.stops).map(stop => with_its_past(state.book, id, tour, stop))
   tour.dropped = tour.named().filter(it => stop_among(stops, it.home) is none)
   tour.stops = stops
 }

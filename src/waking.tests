@@ -7,12 +7,13 @@ import ./driving { Place }
 import ./homes { Home }
 import ./moves
 import ./removals
-import ./revisions { Listed, Revision }
+import ./revisions { Revision }
 import ./schedule
 import ./showings { Status }
 import ./terms { Hours, Terms }
 import ./tours { Stop }
 import ./upkeep
+import ./wishes { Wish }
 
 // This is a Thursday, and the tours are on the Saturday after.
 const dawn = Moment.epoch()
@@ -89,7 +90,7 @@ fn play(edit state: State, event: Event) {
       revision = Revision {
         start: none,
         end: none,
-        homes: [Listed { home, minutes: none }],
+        homes: [Wish { home, minutes: none }],
         speed_kph: none,
       }
 

@@ -1,13 +1,15 @@
 // Checks the window and the homes that an agent asks for, in a new tour or a revision.
 import error
+import json { Json }
 import ./planner
 import ./slots { Minute, Slot }
 import ./state { State }
-import ./tours { ShowingMinutes, Stop }
+import ./tours { ShowingMinutes, Stop, stop_among }
 
-pub const usual_minutes = 30
+const usual_minutes = 30
 
-pub data Wish { home: Text, minutes: ShowingMinutes = usual_minutes }
+pub data Wish { home: Text, minutes: ShowingMinutes? }
+pub Wish is Json { null_is_none = false }
 pub type Wishes = List<Wish> where 1 <= it.size <= planner.max_homes, "must have 1 to 10 homes"
 
 pub fn window(start: Minute, end: Minute, now: Moment) -> Slot {
@@ -25,7 +27,8 @@ pub fn window(start: Minute, end: Minute, now: Moment) -> Slot {
   Slot { start, end }
 }
 
-pub fn stops(state: State, wishes: [Wish]) -> List<Stop> {
+// A wish without a length keeps the one that its home has in `earlier`, or else gets the usual one.
+pub fn stops(state: State, wishes: [Wish], earlier: [Stop] = []) -> List<Stop> {
   var listed = List<Stop>()
   for wish in wishes {
     home = state.homes.get(wish.home)
@@ -35,7 +38,9 @@ pub fn stops(state: State, wishes: [Wish]) -> List<Stop> {
       "a home is named twice",
       code: "repeated_home",
     )
-    listed.push(Stop { home: wish.home, address: home.address, minutes: wish.minutes })
+
+    minutes = wish.minutes else stop_among(earlier, wish.home)?.minutes else usual_minutes
+    listed.push(Stop { home: wish.home, address: home.address, minutes })
   }
 
   listed
