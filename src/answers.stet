@@ -87,9 +87,8 @@ pub fn suggest(edit state: State, occupant: Str, id: Str, start: Minute, now: Mo
   )
 
   // This is a new showing, so it follows the home's terms as they are now.
-  tour =
-    state.tours.get(showing.visit.tour) else panic("a tour outlasts the times that it can hold")
-  home = state.homes.get(showing.visit.home) else panic("a home is never removed")
+  tour = state.tour(showing.visit.tour)
+  home = state.home(showing.visit.home)
   visit = holds.visit_at(showing.visit.tour, tour, tour.stop_at(showing.visit.home), home, start)
   if not state.book.is_free_for(visit) {
     fail error.conflict("that time is held for another viewer", code: "time_taken")

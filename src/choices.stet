@@ -76,7 +76,7 @@ fn choice_for(state: State, id: Str, tour: Tour, rank: Int, now: Moment) -> Choi
   claim identical(state.homes.row(result.stop.home), some(result.home)) and result.rank == rank
 
   stop = tour.stops[rank]
-  home = state.homes.get(stop.home) else panic("a home is never removed")
+  home = state.home(stop.home)
   open = open_starts(state.book, id, tour, stop, home, now)
   arrival = soonest.arrival(state, id, tour, stop.home, now)
   var starts = open.filter(start => start >= arrival)

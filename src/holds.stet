@@ -47,7 +47,7 @@ pub fn moves_asked(book: Book, id: Str) -> List<Visit> {
 
 // This has no claims, so that each caller's proof sees what its `change` does.
 pub fn edit_stop(edit state: State, id: Str, home: Str, change: fn(edit Stop)) {
-  var tour = state.tours.get(id) else panic("a tour outlasts the times that it can hold")
+  var tour = state.tour(id)
   rank = tour.stops.find_where(stop => stop.home == home) else panic("the home is on the list")
   change(edit tour.stops[rank])
   state.tours.put(id, tour)

@@ -27,7 +27,7 @@ pub fn ask(edit state: State, agent: Str, id: Str, home_id: Str, start: Minute, 
     fail error.conflict("this occupant has been asked to move too often", code: "too_many_moves")
   }
 
-  home = state.homes.get(home_id) else panic("a home is never removed")
+  home = state.home(home_id)
   visit = holds.visit_at(id, tour, stop, home, start)
   error.check(visit.slot != accepted.visit.slot, "that's the accepted time", code: "same_time")
   is_available = soonest.has_notice(stop, home.terms, start, now)

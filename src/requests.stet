@@ -19,7 +19,7 @@ pub fn send_due(edit state: State, id: Str, choices: [Choice], now: Moment) {
   claim state.keeps_approvals_of(old state)
 
   for showing_id in showings_due(state.book, id, choices, now) { state.book.ask(showing_id, now) }
-  tour = state.tours.get(id) else panic("a tour outlasts the times that it can hold")
+  tour = state.tour(id)
   state.tours.put(id, Tour { ..tour, review_at: next_review(state.book, id, tour) })
 }
 

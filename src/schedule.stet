@@ -15,7 +15,7 @@ pub fn rebuild(edit state: State, id: Str, now: Moment) {
   claim state.keeps_approvals_of(old state)
 
   requests.expire_overdue(edit state, id, now)
-  tour = state.tours.get(id) else panic("a tour outlasts the times that it can hold")
+  tour = state.tour(id)
   choices = choices_for(state, id, tour, now)
   plan = planner.best_plan(choices.map(choice => choice.candidate()), tour.speed)
   follow_plan(edit state, id, tour, choices, plan, now)

@@ -38,10 +38,10 @@ pub fn arrival(state: State, id: Str, tour: Tour, home: Str, now: Moment) -> Min
 
 // The same, from the farthest of these homes.
 pub fn arrival_from(state: State, origins: [Text], home: Str, speed: Speed, now: Moment) -> Minute {
-  to = state.homes.get(home) else panic("a home is never removed")
+  to = state.home(home)
   var longest = 0
   for origin in origins {
-    from = state.homes.get(origin) else panic("a home is never removed")
+    from = state.home(origin)
     if origin != home {
       longest = max(longest, driving.minutes(from.place, to.place, speed))
     }

@@ -22,6 +22,13 @@ pub State is store.Tables
 
 pub fn State.is_agent(self, member: Str) -> Bool { @agents.has(member) }
 
+// These two are for an id that's stored or was just checked. A caller's goes through access.stet.
+pub fn State.home(self, id: Str) -> Home { @homes.get(id) else panic("a home is never removed") }
+
+pub fn State.tour(self, id: Str) -> Tour {
+  @tours.get(id) else panic("a tour outlasts the times that it can hold")
+}
+
 pub const manager_role = 1
 
 pub const database = saved_state.Database<State>.new()

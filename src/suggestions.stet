@@ -41,7 +41,7 @@ fn plan_around(edit state: State, id: Str, home: Str, now: Moment) -> List<Choic
   claim state.keeps_approvals_of(old state)
 
   requests.expire_overdue(edit state, id, now)
-  tour = state.tours.get(id) else panic("a tour outlasts the times that it can hold")
+  tour = state.tour(id)
   (plan, choices) = choose_plan(state, id, tour, home, now)
   schedule.follow_plan(edit state, id, tour, choices, plan, now)
   choices
@@ -89,7 +89,7 @@ pub fn book_in_place_of(edit state: State, accepted_id: Str, visit: Visit, now: 
     identical(state, old state)
   }
 
-  tour = state.tours.get(visit.tour) else panic("a tour outlasts the times that it can hold")
+  tour = state.tour(visit.tour)
   id = ids.new()
   arrival = soonest.arrival(state, visit.tour, tour, visit.home, now)
   is_new_time = state.book.get(accepted_id)?.visit.slot != visit.slot

@@ -22,7 +22,7 @@ fn go_round(edit state: State, edit tx: Tx, home: Str) {
 fn review_tour(edit state: State, edit tx: Tx, id: Str) { review(edit state, id, tx.now) }
 
 pub fn review(edit state: State, id: Str, now: Moment) {
-  tour = state.tours.get(id) else panic("a row that's due is there")
+  tour = state.tour(id)
   if now >= tour.kept_until() {
     remove_tour(edit state, id, now)
   } else {

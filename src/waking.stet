@@ -40,7 +40,7 @@ fn take_step(edit state: State, home: Str, round: Round, now: Moment) {
   still_to_come = state.tours.all_with_key(it => it.wanting, home).after(round.last_tour)
   ids = still_to_come.limit(tours_per_step).keys()
   for id in ids {
-    tour = state.tours.get(id) else panic("the tour was just looked up")
+    tour = state.tour(id)
     if tour.review_at > now and is_affected(state.book, id, tour, home, round.news) {
       state.tours.put(id, Tour { ..tour, review_at: now })
     }
