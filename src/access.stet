@@ -17,7 +17,8 @@ pub fn require_agent(state: State, member: Str) {
 }
 
 // A route that takes this refuses other members before it reads what they sent, or repeats an
-// earlier reply. Its change has to check again, since a manager may act in between.
+// earlier reply. A manager may act between that and the change, so the function that makes the
+// change begins with `require_agent` too. The handler doesn't.
 pub check Agent { pub readonly caller: SignedIn<Text> }
 
 pub Agent is verbs.Caller<Text> {

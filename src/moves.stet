@@ -16,7 +16,9 @@ const max_moves = 20
 
 pub fn ask(edit state: State, agent: Str, id: Str, home_id: Str, start: Minute, now: Moment) {
   claim state.only_asks_to_move(old state, agent)
+  claim if succeeds { (old state).is_agent(agent) }
 
+  access.require_agent(state, agent)
   tour = access.own_tour(state, agent, id)
   stop = tour.stop_at(home_id)
   not_accepted =

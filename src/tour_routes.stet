@@ -1,22 +1,16 @@
 // The routes with which agents arrange their tours.
 import error
-import json { Json }
 import server/http { Created, Reply, Request, Response, SignedIn }
-import server/private_rows { Private }
 import server/verbs { Verbs }
 import ./access { Agent }
-import ./driving { Speed }
-import ./ids
 import ./itinerary { Itinerary }
 import ./moves
+import ./new_tours { NewTour }
 import ./paging { Page, PageSize }
 import ./removals
 import ./revisions { Revision }
-import ./schedule
-import ./slots { NewStart, WholeMinute }
-import ./state { State, database }
-import ./tours { Tour }
-import ./wishes { Wishes }
+import ./slots { NewStart }
+import ./state { database }
 
 pub fn add_routes(edit router: http.Router<Text>) {
   router.write("POST /tours", create)
@@ -29,35 +23,10 @@ pub fn add_routes(edit router: http.Router<Text>) {
   router.write("POST /tours/:id/cancel", cancel)
 }
 
-type BuyerName = Text where not it.is_blank() and it.size <= 500
-
-// `homes` are in order of rank, best first.
-data NewTour is Json {
-  buyer: BuyerName,
-  start: WholeMinute,
-  end: WholeMinute,
-  homes: Wishes,
-  speed_kph: Speed = 30,
-  is_private: Bool = true,
-}
-
 fn create(agent: Agent, request: Request, new: NewTour) -> Response {
   database.write(request, agent.caller, (state, tx) => {
-    access.require_agent(state, tx.user_id)
-    id = ids.new()
-    if not state.book.holds_nothing_for(id) { panic("a random id is never drawn twice") }
-    state.tours.insert(id, Tour {
-      agent: tx.user_id,
-      agent_name: error.found(tx.members.get(tx.user_id)).name,
-      buyer: Private<Text>(tx.user_id, new.buyer),
-      window: wishes.window(slots.minute_of(new.start), slots.minute_of(new.end), tx.now),
-      speed: new.speed_kph,
-      is_private: new.is_private,
-      stops: wishes.stops(state, new.homes),
-      review_at: tx.now,
-    })
-
-    schedule.rebuild(edit state, id, tx.now)
+    name = error.found(tx.members.get(tx.user_id)).name
+    id = new_tours.start(edit state, tx.user_id, name, new, tx.now)
     Created(itinerary.of(state, agent.caller, id)).respond()
   })
 }
@@ -87,7 +56,6 @@ fn revise(agent: Agent, request: Request, id: Str, revision: Revision) -> Respon
 
 fn move_stop(agent: Agent, request: Request, id: Str, home: Str, sent: NewStart) -> Response {
   database.write(request, agent.caller, (state, tx) => {
-    access.require_agent(state, tx.user_id)
     moves.ask(edit state, tx.user_id, id, home, slots.minute_of(sent.start), tx.now)
     http.json_of(200, itinerary.of(state, agent.caller, id))
   })
