@@ -78,12 +78,12 @@ fn guard_quotas(after: State, edit tx: Tx) {
   tx.guard_rule(
     "a member lists at most 1,000 homes",
     after.homes.count_by(it => it.occupant, tx.user_id) <= 1_000,
-    message: "You have too many after.homes.",
+    message: "You have too many homes.",
   )
 
   tx.guard_rule(
     "a member has at most 1,000 tours",
     after.tours.all_by(it => it.agent).under(tx.user_id).count() <= 1_000,
-    message: "You have too many after.tours.",
+    message: "You have too many tours.",
   )
 }

@@ -50,10 +50,15 @@ fn leave_out_elm(edit state: State) {
 }
 
 fn is_allowed_in(before: State, user_id: Str, now: Moment, make_edit: fn(edit State)) -> Bool {
+  refusal_in(before, user_id, now, make_edit) is none
+}
+
+// The broken rule's message, or its name if it has none.
+fn refusal_in(before: State, user_id: Str, now: Moment, make_edit: fn(edit State)) -> Text? {
   var after = copy before, tx = saved_state.fake_tx(user_id, now)
   make_edit(edit after)
   saved_state.run_rules(before, after, edit tx)
-  tx.broken_rule is none
+  tx.broken_rule.map(rule => "{rule.text()}")
 }
 
 fn may_edit_home(user_id: Str, change: fn(edit Home)) -> Bool {
@@ -213,9 +218,9 @@ test "a new time leaves time to drive from a home where a showing is or was acce
 
 test "a member lists at most 1,000 homes" {
   expect is_allowed("olga", state => for i in 1..1_000 { state.homes.put("{i}", home_of("olga")) })
-  expect not is_allowed("olga", state => {
+  expect refusal_in(elm_and_tour(), "olga", Moment.epoch(), state => {
     for i in 1..1_001 { state.homes.put("{i}", home_of("olga")) }
-  })
+  }) == "You have too many homes."
 }
 
 // Ann already has the first.
@@ -225,7 +230,8 @@ fn add_tours(edit state: State, count: Int) {
 
 test "a member has at most 1,000 tours" {
   expect is_allowed("ann", state => add_tours(edit state, 1_000))
-  expect not is_allowed("ann", state => add_tours(edit state, 1_001))
+  expect refusal_in(elm_and_tour(), "ann", Moment.epoch(), state => add_tours(edit state, 1_001))
+    == "You have too many tours."
 }
 
 test "only the occupant accepts a showing" {
