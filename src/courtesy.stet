@@ -31,7 +31,11 @@ fn State.asks_fairly(self, before: Showing?, after: Showing?, now: Moment) -> Bo
   if showing.status is not :requested or before?.status == :requested { return true }
   visit = showing.visit
   (some(home), some(tour)) = (@homes.get(visit.home), @tours.get(visit.tour)) else return false
-  was_suggested = tour.stops.any(it => it.home == visit.home and it.was_suggested(visit.slot.start))
+  was_suggested = tour.stops.any(it => {
+    it.home == visit.home
+      and (it.suggested == visit.slot.start or it.suggested_move == visit.slot.start)
+  })
+
   notice = max(if was_suggested { 0 } else { home.terms.notice_minutes }, least_notice_owed)
   was_turned_down = @book.turned_down(visit.tour, visit.home).any(slot => slot.overlaps(visit.slot))
   requests = @book.times_asked(visit.tour, visit.home) + tour.old_requests_for(visit.home)

@@ -59,18 +59,14 @@ fn choose_plan(state: State, id: Str, tour: Tour, home: Str, now: Moment) -> (Pl
   })
 
   // Booking it takes no request, so it doesn't matter whether the home has any left.
-  plan = planner.best_plan(
-    booked.map(it => if it.stop.home == home {
-      it.candidate_at(it.starts)
-    } else {
-      it.candidate()
-    }),
-    tour.speed,
-  )
+  candidates = booked.map(it => {
+    if it.stop.home == home { it.candidate_at(it.starts) } else { it.candidate() }
+  })
 
+  plan = planner.best_plan(candidates, tour.speed)
   if not plan.has(none) { return (plan, booked) }
 
-  // That drive may be what keeps a home out, so see who would be in without it.
+  // That drive may be what keeps a home out, so compare the plan that does without this home.
   fallback = planner.best_plan(
     unbooked.map(it => if it.stop.home == home { it.candidate_at([]) } else { it.candidate() }),
     tour.speed,
@@ -95,7 +91,7 @@ pub fn book_in_place_of(edit state: State, accepted_id: Str, visit: Visit, now: 
   is_new_time = state.book.get(accepted_id)?.visit.slot != visit.slot
   fits = tour.window.contains(visit.slot)
     and (not is_new_time or visit.slot.start >= arrival)
-    and state.book.has_room_for(id, Showing { visit: visit, status: :requested })
+    and state.book.has_room_for(id, Showing { visit, status: :requested })
     and state.book.has_time_for(visit, tour.speed)
   if not fits { return none }
 
