@@ -4,8 +4,8 @@
 None.
 
 ## Rules that must always hold
-1. A showing that I accepted never moves or changes its length unless I approve the new time, and
-   nobody but me can accept a showing of my home. Revising or retrying a tour never ends one.
+1. A showing that I accepted never moves unless I approve the new time, and nobody but me can accept
+   a showing of my home. Revising or retrying never accepts one, or moves, resizes or ends one.
 2. I always have time to drive from one stop of my tour to the next, and the drives in my itinerary
    are worked out at the speed that it shows.
 3. Nobody else is in the home during a private showing.

@@ -1,11 +1,12 @@
 # An Afternoon of House Showings
 
-An HTTP service that arranges a buyer's tour of homes with their occupants. An agent ranks up to ten
-homes. The service plans a driving order around each home's notice period, visiting hours and other
-viewers, and asks the occupants one by one, hardest home first. As they accept, decline or suggest
-other times, it rebuilds the tour around the accepted stops, drops the lowest-ranked homes if it has
-to, and releases the times that it no longer needs. The agent can revise the tour's window, its
-speed and its homes without losing the approvals that it has.
+This is an HTTP service that arranges a buyer's tour of homes with the people who live in them.
+
+An agent ranks up to ten homes. The service plans a driving order around each home's notice period,
+visiting hours and other viewers, and asks the occupants one by one, hardest home first. As they
+accept, decline or suggest other times, it rebuilds the tour around the accepted stops, drops the
+lowest-ranked homes if it has to, and releases the times that it no longer needs. The agent can
+revise the tour's window, its speed and its homes without losing the approvals that it has.
 
 ## Running it
 
@@ -14,50 +15,87 @@ speed and its homes without losing the approvals that it has.
 
 It listens on `HOST` and `PORT` (127.0.0.1:8080), and keeps its data in `DATA` (data/). `ADMIN_NAME`
 and `ADMIN_PASSWORD` add a manager, who approves agents, so choose a password of your own for real
-use. They never make a manager of someone who had already joined under that name, and the service
-also starts without them.
+use.
+
+## A first tour
+
+Start the service as above, with no data yet, and run this script in another terminal. It needs
+curl, jq and GNU date. Meg approves Ann as an agent, three occupants list their homes, and Ann plans
+a tour of them for the day after tomorrow.
+
+```sh
+api=127.0.0.1:8080
+day=$(date -u -d '2 days' +%F)
+token() { curl -s $api/$1 --json '{"name":"'$2'","password":"a long password"}' | jq -r .token; }
+meg=$(token login meg) ann=$(token join ann)
+olga=$(token join olga) pia=$(token join pia) quinn=$(token join quinn)
+
+# Takes a token, a method, a path and perhaps a body.
+call() { curl -s -H "Authorization: Bearer $1" -X $2 $api/$3 --json "${4-}"; }
+
+# Takes an occupant's token, an address, a latitude and the visiting hours.
+list_home() {
+  call $1 POST homes '{"address": "'$2'", "place": {"latitude": '$3', "longitude": 0},
+    "terms": {"notice_minutes": 120, "time_zone": "UTC", "hours": [{"from": "'$4'", "to": "'$5'",
+      "days": ["mon", "tue", "wed", "thu", "fri", "sat", "sun"]}]}}' | jq -r .id
+}
+
+# Takes an occupant's token, an answer to their open request and perhaps a body.
+answer() {
+  id=$(call $1 GET 'inbox?status=requested' | jq -r '.items[0].id')
+  call $1 POST inbox/$id/$2 "${3-}" > /dev/null
+}
+
+show() {
+  call $ann GET tours/$tour | jq -r '[(.stops[] | "\(.address) \(.start[11:16]) \(.status)"),
+    (.left_out[] | "\(.address) \(.reason)")] | join(", ")'
+}
+
+call $meg PUT agents/ann > /dev/null
+oak=$(list_home $olga Oak 51.50 13:00 17:00)
+elm=$(list_home $pia Elm 51.58 14:00 14:30)
+ash=$(list_home $quinn Ash 51.42 13:00 17:00)
+
+tour=$(call $ann POST tours '{
+  "buyer": "Bea Buyer", "start": "'$day'T13:00:00Z", "end": "'$day'T17:00:00Z",
+  "homes": [{"home": "'$oak'"}, {"home": "'$elm'"}, {"home": "'$ash'"}]}' | jq -r .id)
+show
+
+answer $pia accept; show
+answer $olga suggest '{"start": "'$day'T13:00:00Z"}'; show
+answer $quinn suggest '{"start": "'$day'T16:45:00Z"}'; show
+call $ann PATCH tours/$tour '{"end": "'$day'T17:15:00Z"}' > /dev/null; show
+answer $quinn accept; show
+```
+
+It prints Ann's itinerary after each step:
+
+```text
+Elm 14:00 requested, Oak 14:55 planned, Ash 15:50 planned
+Elm 14:00 accepted, Oak 14:55 requested, Ash 15:50 planned
+Oak 13:00 accepted, Elm 14:00 accepted, Ash 15:15 requested
+Oak 13:00 accepted, Elm 14:00 accepted, Ash unavailable
+Oak 13:00 accepted, Elm 14:00 accepted, Ash 16:45 requested
+Oak 13:00 accepted, Elm 14:00 accepted, Ash 16:45 accepted
+```
+
+1. Elm has only one possible time, so Pia is asked first. The other two times are held.
+2. Pia accepts, and Olga is asked next.
+3. Olga suggests 13:00 instead. That's booked at once, and Ash moves up.
+4. Quinn suggests 16:45, which would overrun the tour, so Ash is left out.
+5. Ann ends the tour later, so Quinn is asked for that time.
+6. Quinn accepts, and the tour is confirmed.
+
+## Managers
+
+`ADMIN_NAME` never makes a manager of someone who had already joined under that name, and the
+service also starts without it.
 
 To replace a manager, as when their password has leaked, restart with an `ADMIN_NAME` that nobody
 has used, and a password for it. Every earlier manager becomes an ordinary member for good, even
 with a token from before. Approvals stay, including any that a manager gave themselves, so take back
 those that you don't trust. A start that adds nobody changes nobody, as when the name is taken or
 only `ADMIN_PASSWORD` is new. So check that the new manager can log in and approve an agent.
-
-With curl, jq and GNU date, this approves an agent, lists a home, plans a tour for the day after
-tomorrow, and makes a counteroffer that would overrun the tour. The agent then revises the tour to
-end later, so the occupant is asked for that time, and accepts:
-
-```sh
-api=127.0.0.1:8080
-day=$(date -u -d '2 days' +%F)
-token() { curl -s $api/$1 --json '{"name":"'$2'","password":"a long password"}' | jq -r .token; }
-meg="Authorization: Bearer $(token login meg)"
-olga="Authorization: Bearer $(token join olga)"
-ann="Authorization: Bearer $(token join ann)"
-
-curl -s -X PUT $api/agents/ann -H "$meg" | jq
-
-home=$(curl -s $api/homes -H "$olga" --json '{
-  "address": "12 Elm Street",
-  "place": {"latitude": 51.51, "longitude": -0.13},
-  "terms": {"notice_minutes": 120, "time_zone": "Europe/London", "hours": [
-    {"days": ["mon", "tue", "wed", "thu", "fri", "sat", "sun"], "from": "14:00", "to": "18:00"}]}
-}' | jq -r .id)
-
-tour=$(curl -s $api/tours -H "$ann" --json '{
-  "buyer": "Bea Buyer", "start": "'$day'T12:00:00Z", "end": "'$day'T17:00:00Z",
-  "homes": [{"home": "'$home'"}]
-}' | jq -r .id)
-
-request=$(curl -s $api/inbox -H "$olga" | jq -r '.items[0].id')
-curl -s $api/inbox/$request/suggest -H "$olga" --json '{"start":"'$day'T16:45:00Z"}' | jq
-
-curl -s -X PATCH $api/tours/$tour -H "$ann" --json '{"end":"'$day'T17:15:00Z"}' | jq
-
-request=$(curl -s $api/inbox -H "$olga" | jq -r '.items[0].id')
-curl -s -X POST $api/inbox/$request/accept -H "$olga" | jq
-curl -s $api/tours/$tour -H "$ann" | jq
-```
 
 ## Routes
 
@@ -170,95 +208,104 @@ NOTES.md has the finer rules.
 
 ## How we know that it works
 
-**Proved,** for every route and job, starting from an empty store and trusting the store's library:
-- Only a caller with the manager's role changes who is an agent, and nobody who has joined is ever
-  given it. That `ADMIN_NAME` only gives it to a new member, that the earlier managers then lose it,
-  and that a name finds the right member, are only tested.
-- A tour is only started, and a move only asked for, by the tour's own agent, who is approved at
-  that moment. An occupant can still answer a move with a time of their own.
-- Only a tour's own agent, approved at that moment, revises it or retries one of its homes. That
-  nobody else can take an unconfirmed home off it with `DELETE` is only tested.
-- Only a home's occupant can accept a showing there. A request's time never changes, so another time
-  takes another request. Until it's over, an accepted showing only ends if its occupant declines or
-  moves it, or its agent withdraws it.
-- Any two times that a tour holds at different homes leave time for the estimated drive, at the
-  speed that the tour has now.
-- Two tours never hold overlapping times at a home if either showing is private, and no tour has two
-  accepted showings at one home. Every showing of a private tour is private, and so is every one
-  whose time is first held while its home is private.
-- Only its occupant can change a home, and then only its terms. A tour keeps its agent, buyer and
-  privacy.
-- A tour's buyer is saved for one member, and can only be read by them. That this member is the
-  tour's agent, and that the name is copied nowhere that others can see, are only tested.
+Each promise below gives the number of its rule in NOTES.md, if it has one, and says how sure we are
+of each part:
+- **Proved** means that it holds for every route and job, starting from an empty store and trusting
+  the store's library. `stet prove --thorough` runs the proofs.
+- **Proved of the function** means that it holds for the function behind the route. That the route
+  passes it the real caller and what was sent, and sends what it returns, is only tested.
+- **Checked** means that every change is checked as it's made, and is refused if it breaks the rule.
+  That no honest request is refused in this way is only tested.
+- **Only tested** means that `stet test --thorough --scripts` tries it. The tests include random
+  afternoons with rival agents, which a separate model judges after every step.
 
-Driving time and overlaps are checked whenever a time is held, and a tour's drives again after each
-revision. The proof is that nothing gets past those checks. That the planner never fails them, and
-that the estimate is worked out rightly, are only tested.
+The proofs and checks are about what's stored. That places, terms, speeds and privacy are stored as
+they were sent, and that an inbox or an itinerary shows the stored times and statuses, is only
+tested. No proof rules out a panic or a full store.
 
-These proofs are about what's stored. That a home's place and terms, and a tour's speed and privacy,
-are stored as they were sent is only tested. So is that an inbox or an itinerary shows the stored
-times and statuses.
+### An accepted showing never moves without its occupant's approval (rule 1)
+- **Proved:** Only a home's occupant can accept a showing there, and a request's time never changes.
+  Until it's over, an accepted showing only ends if its occupant declines or moves it, or its agent
+  withdraws it.
+- **Proved of the function:** Planning again, revising or retrying never accepts a showing, or
+  changes or ends an accepted one. Accepting books the time that was asked for, and a suggestion
+  books the suggested time or nothing. No answer changes an accepted showing of another home or
+  tour. Accepting or declining an open request is never refused to its occupant.
+- **Checked:** A showing that has begun or ended stays as it is.
 
-**Proved of the functions behind the routes.** That each route passes them the real caller and what
-was sent, and sends what they return, is only tested.
-- Planning a tour again, revising it or retrying a home never accepts a showing, and never changes
-  or ends an accepted one. That a revision does what was asked, and is only refused when it should
-  be and with the right advice, is only tested.
-- An itinerary shows its tour's speed, and each `drive_minutes` is the estimate from the home before
-  at that speed.
-- Accepting books the time that was asked for, and a suggestion books the suggested time or nothing.
-  No answer changes an accepted showing at another home, or of another tour. These functions never
-  refuse to accept or decline an open request for its occupant. The proof doesn't rule out a panic,
-  or the store's refusing the change, as when it's full.
-- Someone who isn't an agent can only list and look up their own homes. An agent can look up any.
-- Looking up a home, a request or a tour that you may not see gets the same refusal as one that
-  doesn't exist. So does a request that hasn't been sent yet. That an attempt to change them gives
-  nothing away either is only tested.
-- A request's `agent_is_approved` is true just when its agent is approved. The rest of what an
-  occupant is shown of it depends on that request alone.
-- An inbox doesn't depend on any tour's buyer, window, speed or list of homes, and an itinerary
-  doesn't depend on any other tour's.
+### There's time to drive between the stops (rule 2)
+- **Checked:** Any two times that a tour holds at different homes leave time for the estimated
+  drive, at the tour's present speed. It's proved that no route or job gets past this check.
+- **Proved of the function:** An itinerary shows its tour's speed, and each `drive_minutes` is the
+  estimate from the home before at that speed.
+- **Only tested:** The estimate is worked out rightly.
 
-Those last proofs don't keep a tour's route secret by themselves. That an inbox or an itinerary
-shows none of the times that others hold is only tested, and so is what the planning gives away. It
-does give something away to agents: see Limits, above. Nothing checks how long a reply takes.
+### The agent can get to a new time (rule 12)
+- **Checked:** A new time that's asked for, or that a suggestion books, leaves time to drive there
+  from each other home where the tour has had a showing accepted, unless it's a move that the agent
+  asked for. A tour never forgets those homes.
 
-**Checked on every change,** which is refused if it breaks them:
-- A request is sent with the notice and the privacy that are asked for at that moment, for a time in
-  the tour's window that's in visiting hours or was suggested. A suggested time only needs 15
-  minutes' notice.
-- A new time that's asked for, or that a suggestion books, leaves time to drive there from each
-  other home where the tour has had a showing accepted, unless it's a move that the agent asked for.
-  A tour never forgets those homes.
-- A request doesn't overlap a time that was turned down at that home on that tour, unless it's for a
-  move or was suggested.
-- A tour asks for a home at most 20 times, apart from moves and suggestions that are booked at once.
-- A tour holds one time for each stop that's on it, and at most one more while it asks to move it.
-  Those are in its window, and have the stop's length. It holds none at any other home.
-- A home whose showing is declined stays declined for as long as the tour lasts, on its list or off
-  it, so it's never asked again. The tour's count of moves there never goes down.
-- A showing that has begun or ended stays as it is.
-- A member has at most 1,000 homes and 1,000 tours.
+### Private showings never overlap (rule 3)
+- **Proved:** Every showing of a private tour is private, and so is every one whose time is first
+  held while its home is private.
+- **Checked:** Two tours never hold overlapping times at a home if either showing is private, and no
+  tour has two accepted showings at one home. It's proved that no route or job gets past this check.
+  A request is also checked to have the privacy that's asked for when it's sent.
 
-**Tested:**
-- The planner's answer is the best one, against trying every plan for five homes.
-- Occupants and rivals get the same replies whoever the buyer is, and whichever of the times held at
-  other homes belong to the tour, as those are moved, countered, declined, called off, removed or
-  left to expire. An occupant who isn't an agent and has no tour can't tell why a request was
-  withdrawn or a suggestion wasn't taken. Members can't reach each other's tours or inboxes, and nor
-  can a manager.
-- No route tells someone who isn't an agent and has no tour that another member has a home, or which
-  times are held there. A repeated `idempotency-key` can still get them a reply that they were sent
-  in the past day, about a tour that has since been removed.
-- Approvals apply at once and survive a restart, and data from before there were any still opens.
-- After any starts, and a crash during one, the last manager who was added is the only one.
-- A tour from before revisions can be revised, and one that's put off for months still counts its
-  old requests. A tour from before speeds could change shows its speed, and can have it changed.
-- A request that a new speed leaves in place keeps its `id` and `answer_by`, and doesn't count
-  again. A slower speed withdraws just the pending moves that no longer leave time.
-- Notice, the drive to a new time, visiting hours, ranks, privacy and the verdict on each answer,
-  move, revision and retry, through random afternoons with rivals, before and during the tours.
-  Tours change their lengths, windows and speeds, homes change their terms, and agents lose and
-  regain their approval.
-- The order of requests, their expiry, races, crashes, a month's outage, and a real server with
-  1,000 of the largest tours, or with 14,000 that wait for one home.
+### The buyer and the rest of the tour stay secret (rule 4)
+- **Proved:** A tour's buyer is saved for one member, and can only be read by them.
+- **Proved of the function:** An inbox doesn't depend on any tour's buyer, window, speed or list of
+  homes, and an itinerary doesn't depend on any other tour's. Looking up a tour or a request that
+  you may not see, or a request that hasn't been sent, gets the same refusal as a missing one.
+- **Only tested:** That one member is the tour's agent, and the name is copied nowhere that others
+  can see. Nobody can reach another's tour or inbox, or learn anything by trying to change them.
+  Occupants and rivals get the same replies whichever of the times held at other homes belong to the
+  tour. An occupant who isn't an agent and has no tour can't tell why a request was withdrawn or a
+  suggestion wasn't taken.
+- Agents can still guess something, as Limits says, and nothing checks how long a reply takes.
+
+### Occupants are asked on their own terms, and not too often (rules 5 and 11)
+- **Checked:** A request gives the notice that's due, and is for a time that's in visiting hours or
+  was suggested. It doesn't overlap a time that was turned down at that home on that tour, unless
+  it's for a move or was suggested. A tour sends a home at most 20 requests. A home that declines
+  stays declined for as long as the tour lasts, and the count of its moves never goes down.
+- **Only tested:** Visiting hours are read rightly in their time zone, requests go out in the right
+  order and expire on time, and a home is asked for at most 20 moves.
+
+### Better homes come first (rule 6)
+- **Only tested:** The plan is the best one. The tests compare it with every plan for five homes.
+
+### No time stays held that won't be used (rule 7)
+- **Checked:** A tour holds one time for each stop that's on it, and at most one more while it asks
+  to move it. Those are in its window, and have the stop's length. It holds none at any other home.
+- **Only tested:** A time that's released goes to a tour that was waiting for it.
+
+### Only a manager decides who is an agent (rule 8)
+- **Proved:** Only a caller with the manager's role changes who is an agent, and nobody who has
+  joined is ever given that role.
+- **Only tested:** `ADMIN_NAME` only gives the role to a new member, and the earlier managers then
+  lose it, even if the start crashes. A name finds the right member.
+
+### Only an approved agent arranges a tour (rule 9)
+- **Proved:** Only a tour's own agent, approved at that moment, starts it, revises it, retries one
+  of its homes or asks for a move. A tour keeps its agent, buyer and privacy.
+- **Only tested:** Nobody else can take an unconfirmed home off it. A revision does what was asked,
+  and is only refused when it should be, with the right advice.
+
+### A home is its occupant's, and only agents see other people's (rule 10)
+- **Proved:** Only its occupant can change a home, and then only its terms.
+- **Proved of the function:** Someone who isn't an agent can only list and look up their own homes,
+  and gets the same refusal for another's as for a missing one. An agent can look up any.
+- **Only tested:** No route tells someone who isn't an agent and has no tour that another member has
+  a home, or which times are held there. A repeated `idempotency-key` can still get them a reply
+  that they were sent in the past day, about a tour that has since been removed.
+
+### A request says whether its agent is approved (rule 13)
+- **Proved of the function:** `agent_is_approved` is true just when the agent is approved. The rest
+  of what an occupant is shown of a request depends on that request alone.
+
+### The data is kept, and stays within its limits
+- **Checked:** A member has at most 1,000 homes and 1,000 tours.
+- **Only tested:** The data survives races, crashes and a month's outage, and data from four earlier
+  builds still opens. A real server copes with 1,000 of the largest tours, and with 14,000 that wait
+  for one home.
